@@ -1,0 +1,63 @@
+// Rounds an exact result to as many digits as the original's precision supports.
+
+import big { Integer }
+import ./ratio { Ratio }
+
+// A rounded number, whose last digit counts units of 10^place. So 16 at place -1 is 1.6.
+pub data Figure { digits: Integer, place: Int }
+
+pub fn Figure.value(self) -> Ratio { Ratio.whole(@digits).times(Ratio.power_of_ten(@place)) }
+
+// |a - b| < step / 2, in whole numbers.
+pub spec fn is_within_half(a: Ratio, b: Ratio, step: Ratio) -> Bool {
+  gap = 2 * (a.top() * b.bottom() - b.top() * a.bottom()) * step.bottom()
+  limit = step.top() * a.bottom() * b.bottom()
+  gap < limit and -gap < limit
+}
+
+// Rounds a value that is known to the nearest `step`. It starts at the decimal place that is
+// closest to the step, and adds digits until it's off by less than half a step, and by no more than
+// `slack`.
+pub fn round(exact: Ratio, step: Ratio, slack: Ratio) -> Figure {
+  // Without these, no number of digits would be enough.
+  require step.sign() > 0
+  require slack.sign() > 0 or (slack.sign() == 0 and exact.sign() == 0)
+  claim is_within_half(result.value(), exact, step)
+
+  var place = leading_place(step.times(Ratio(3)))
+  loop {
+    figure = Figure { digits: exact.times(Ratio.power_of_ten(-place)).nearest(), place }
+    value = figure.value()
+    if is_close(value, exact, step) and not slack.is_below(value.distance_to(exact)) {
+      return figure
+    }
+
+    place -= 1
+  }
+}
+
+fn is_close(a: Ratio, b: Ratio, step: Ratio) -> Bool {
+  claim result == is_within_half(a, b, step)
+
+  twice = a.minus(b).times(Ratio(2))
+  prove twice.top() == 2 * (a.top() * b.bottom() - b.top() * a.bottom())
+  prove twice.bottom() == a.bottom() * b.bottom()
+  twice.is_below(step) and twice.negated().is_below(step)
+}
+
+// Returns the place of a positive number's first digit, which is 0 for 7 and -2 for 0.03.
+fn leading_place(number: Ratio) -> Int {
+  guess = number.numerator.decimal().size - number.denominator.decimal().size
+  if number.is_below(Ratio.power_of_ten(guess)) { guess - 1 } else { guess }
+}
+
+pub fn Figure.text(self) -> Text {
+  if @place >= 0 {
+    return @digits.mul(Integer.from_int(10).pow(@place)).decimal()
+  }
+
+  digits = @digits.abs().decimal().pad_start(1 - @place, '0')
+  point = digits.size + @place
+  sign = if @digits.negative { "-" } else { "" }
+  "{sign}{digits[..point]}.{digits[point..]}"
+}
