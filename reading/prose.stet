@@ -1,0 +1,42 @@
+// Small questions about the characters and words of running text.
+
+import unicode
+
+// The ordinary, no-break, thin and narrow no-break spaces. A tab separates columns, not words.
+pub fn is_space(char: Char) -> Bool { char is ' ' | '\u{a0}' | '\u{2009}' | '\u{202f}' }
+
+// Skips the space between two words, which may wrap a line but can't end a paragraph.
+pub fn skip_space(text: Str) -> Str {
+  (_, rest) = unicode.split_prefix_where(text, is_space)
+  next_line = rest.trim_prefix("\r").strip_prefix("\n") else return rest
+  unicode.split_prefix_where(next_line, is_space).1
+}
+
+pub fn first_char(text: Str) -> Char? {
+  var rest = text
+  rest.next_char()
+}
+
+pub fn starts_with_digit(text: Str) -> Bool { text.get(0) is some(byte) and byte.is_digit() }
+
+pub fn starts_with_letter(text: Str) -> Bool {
+  first_char(text) is some(char) and unicode.is_letter(char)
+}
+
+// Returns what follows a phrase at the start of the text, however its words are spaced.
+pub fn strip_phrase(text: Str, phrase: Str, ignore_case: Bool = true) -> Str? {
+  var rest = text
+  for index, word in phrase.split(' ') {
+    if index > 0 {
+      after_space = skip_space(rest)
+      if after_space.size == rest.size { return none }
+      rest = after_space
+    }
+
+    found = try rest.slice(0, word.size)
+    if found != word and not (ignore_case and found.equals_no_case_ascii(word)) { return none }
+    rest = rest[word.size..]
+  }
+
+  rest
+}

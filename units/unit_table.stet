@@ -1,0 +1,184 @@
+// A table of units: the rows that a caller writes, and their checked form.
+
+import ../numbers/ratio { Ratio }
+import ../reading/prose
+
+pub type System = metric | customary | other(Text)
+pub type Quantity = length | area | volume | mass | speed | pressure | temperature | other(Text)
+
+pub data Name { singular: Text, plural: Text }
+
+// One unit of a table. Results use its first symbol and its first name.
+pub data UnitRow {
+  quantity: Quantity,
+  system: System,
+  // Its size in any base unit that the quantity's rows share, such as "0.3048" or "5/9".
+  size: Text,
+  // What it reads when the base unit reads zero, such as "32" for Fahrenheit.
+  zero: Text = "0",
+  // Symbols are matched exactly, and names in any ASCII case.
+  symbols: List<Text>,
+  names: List<Name>,
+  // Symbols of the units that it should become. If none is in the target system, any unit will do.
+  prefers: List<Text> = [],
+}
+
+pub type Fault =
+  | no_symbol_or_name
+  | bad_size
+  | bad_zero
+  | bad_spelling(Text)
+  | repeated_spelling(Text)
+  | bad_reference(Text)
+
+// Rows are counted from 0.
+pub data TableError { row: Int, fault: Fault }
+
+TableError is Shown {
+  fn text(self) -> Text {
+    problem = match @fault {
+      :no_symbol_or_name => "a unit needs a symbol and a name"
+      :bad_size => "the size isn't a positive number"
+      :bad_zero => "the zero isn't a number, or the unit isn't a temperature"
+      :bad_spelling(spelling) => "\"{spelling}\" can't be read as a unit"
+      :repeated_spelling(spelling) => "\"{spelling}\" already means another unit"
+      :bad_reference(symbol) => "\"{symbol}\" isn't the symbol of a suitable unit"
+    }
+
+    "unit row {@row}: {problem}"
+  }
+}
+
+// A row whose numbers have been read. Its id is its position in the table.
+pub data Unit { id: Size, row: UnitRow, size: Ratio, zero: Ratio } where size.sign() > 0
+
+pub type Form = symbol | singular | plural
+
+data Spelling { text: Text, form: Form, unit_id: Size }
+
+pub type UnitTable {
+  pub readonly units: List<Unit>,
+  // The spellings for each first byte in lower case, with the longest first.
+  spellings: Map<u8, List<Spelling>>,
+}
+
+pub fn UnitTable.new(rows: [UnitRow]) -> UnitTable fails TableError {
+  var units = UnitTable { units: [], spellings: Map() }
+  for id, row in rows {
+    units.add(row) catch fault { fail TableError { row: id, fault } }
+  }
+
+  for unit in units.units {
+    units.check_references(unit) catch fault { fail TableError { row: unit.id, fault } }
+  }
+
+  units
+}
+
+fn UnitTable.add(edit self, row: UnitRow) fails Fault {
+  if row.symbols.is_empty() or row.names.is_empty() { fail :no_symbol_or_name }
+  size = Ratio.parse(row.size) else fail :bad_size
+  if size.sign() <= 0 { fail :bad_size }
+  zero = Ratio.parse(row.zero) else fail :bad_zero
+  if zero.sign() != 0 and row.quantity != :temperature { fail :bad_zero }
+
+  unit_id = @units.size
+  @units.push(Unit { id: unit_id, row, size, zero })
+  for symbol in row.symbols {
+    @add_spelling(Spelling { text: symbol, form: :symbol, unit_id })
+  }
+
+  for name in row.names {
+    @add_spelling(Spelling { text: name.plural, form: :plural, unit_id })
+    @add_spelling(Spelling { text: name.singular, form: :singular, unit_id })
+  }
+}
+
+fn UnitTable.add_spelling(edit self, spelling: Spelling) fails Fault {
+  if not is_readable(spelling.text) { fail :bad_spelling(spelling.text) }
+  edit similar = @spellings.get_or_insert(spelling.text[0].lower_ascii(), [])
+  if similar.any(other => clash(spelling, other)) { fail :repeated_spelling(spelling.text) }
+  similar.insert(similar.partition_point(other => other.text.size >= spelling.text.size), spelling)
+}
+
+const reserved = ascii_set("()[]\t\r\n")
+
+// A second run has to be able to read each result, or it would convert the original again.
+fn is_readable(spelling: Str) -> Bool {
+  first = prose.first_char(spelling) else return false
+  (prose.starts_with_letter(spelling)
+      or first is '°' | '℃' | '℉' | '\'' | '"' | '′' | '\u{2033}' | '’' | '”' | '%' | '#')
+    and spelling.find_in(reserved) is none
+    and not spelling.split(' ').has("")
+}
+
+fn clash(a: Spelling, b: Spelling) -> Bool {
+  if a.unit_id == b.unit_id { return false }
+  if a.form == :symbol and b.form == :symbol { return a.text == b.text }
+  a.text.equals_no_case_ascii(b.text)
+}
+
+fn UnitTable.check_references(self, unit: Unit) fails Fault {
+  for symbol in unit.row.prefers {
+    if @relative(unit, symbol) is none { fail :bad_reference(symbol) }
+  }
+}
+
+// Finds a unit of the same quantity by its symbol.
+fn UnitTable.relative(self, unit: Unit, symbol: Str) -> read Unit? {
+  @units.first_where(
+    other => other.row.quantity == unit.row.quantity and other.row.symbols.has(symbol)
+  )
+}
+
+// A unit as it was written.
+pub data Mention { unit: read Unit, form: Form, text: Str }
+
+// Reads the longest spelling of a unit at the start of the text.
+pub fn UnitTable.read_unit(self, text: Str) -> Mention? {
+  first = try text.get(0)
+  for spelling in try @spellings.get(first.lower_ascii()) {
+    rest =
+      prose.strip_phrase(text, spelling.text, ignore_case: spelling.form != :symbol) else continue
+    if prose.starts_with_letter(rest) { continue }
+    return Mention {
+      unit: @units[spelling.unit_id],
+      form: spelling.form,
+      text: text[..text.size - rest.size],
+    }
+  }
+
+  none
+}
+
+// Picks the unit in which to write an amount, whose magnitude is in base units. That's the largest
+// candidate of which there's at least one, or else the smallest.
+pub fn UnitTable.target(self, source: Unit, system: System, magnitude: Ratio) -> read Unit? {
+  claim (result is none) == not @units.any(unit => can_become(source, unit, system))
+  claim if result is some(unit) {
+    unit.row.system == system and unit.row.quantity == source.row.quantity
+  }
+
+  var best: Size? = none
+  for id, unit in @units {
+    if not can_become(source, unit, system) { continue }
+    if best is some(rival) and not suits_better(unit, @units[rival], source, magnitude) { continue }
+    best = id
+  }
+
+  @units[try best]
+}
+
+fn can_become(source: Unit, unit: Unit, system: System) -> Bool {
+  unit.row.quantity == source.row.quantity and unit.row.system == system
+}
+
+fn suits_better(unit: Unit, rival: Unit, source: Unit, magnitude: Ratio) -> Bool {
+  if source.prefers(unit) != source.prefers(rival) { return source.prefers(unit) }
+  if magnitude.is_below(rival.size) { return unit.size.is_below(rival.size) }
+  rival.size.is_below(unit.size) and not magnitude.is_below(unit.size)
+}
+
+fn Unit.prefers(self, other: Unit) -> Bool {
+  @row.prefers.any(symbol => other.row.symbols.has(symbol))
+}
