@@ -17,14 +17,15 @@ pub data UnitRow {
   // What it reads when the base unit reads zero, such as "32" for Fahrenheit.
   zero: Text = "0",
   // Symbols are matched exactly, and names in any ASCII case.
-  symbols: List<Text>,
+  symbols: List<Text> = [],
   names: List<Name>,
-  // Symbols of the units that it should become. If none is in the target system, any unit will do.
+  // The units that it should become, by symbol or singular name. If none of them is in the target
+  // system, any unit will do.
   prefers: List<Text> = [],
 }
 
 pub type Fault =
-  | no_symbol_or_name
+  | no_name
   | bad_size
   | bad_zero
   | bad_spelling(Text)
@@ -37,12 +38,12 @@ pub data TableError { row: Int, fault: Fault }
 TableError is Shown {
   fn text(self) -> Text {
     problem = match @fault {
-      :no_symbol_or_name => "a unit needs a symbol and a name"
+      :no_name => "a unit needs a name"
       :bad_size => "the size isn't a positive number"
       :bad_zero => "the zero isn't a number, or the unit isn't a temperature"
       :bad_spelling(spelling) => "\"{spelling}\" can't be read as a unit"
       :repeated_spelling(spelling) => "\"{spelling}\" already means another unit"
-      :bad_reference(symbol) => "\"{symbol}\" isn't the symbol of a suitable unit"
+      :bad_reference(label) => "\"{label}\" doesn't name a suitable unit"
     }
 
     "unit row {@row}: {problem}"
@@ -76,7 +77,7 @@ pub fn UnitTable.new(rows: [UnitRow]) -> UnitTable fails TableError {
 }
 
 fn UnitTable.add(edit self, row: UnitRow) fails Fault {
-  if row.symbols.is_empty() or row.names.is_empty() { fail :no_symbol_or_name }
+  if row.names.is_empty() { fail :no_name }
   size = Ratio.parse(row.size) else fail :bad_size
   if size.sign() <= 0 { fail :bad_size }
   zero = Ratio.parse(row.zero) else fail :bad_zero
@@ -119,16 +120,14 @@ fn clash(a: Spelling, b: Spelling) -> Bool {
 }
 
 fn UnitTable.check_references(self, unit: Unit) fails Fault {
-  for symbol in unit.row.prefers {
-    if @relative(unit, symbol) is none { fail :bad_reference(symbol) }
+  for label in unit.row.prefers {
+    if @relative(unit, label) is none { fail :bad_reference(label) }
   }
 }
 
-// Finds a unit of the same quantity by its symbol.
-fn UnitTable.relative(self, unit: Unit, symbol: Str) -> read Unit? {
-  @units.first_where(
-    other => other.row.quantity == unit.row.quantity and other.row.symbols.has(symbol)
-  )
+// Finds a unit of the same quantity by a symbol or a singular name.
+fn UnitTable.relative(self, unit: Unit, label: Str) -> read Unit? {
+  @units.first_where(other => other.row.quantity == unit.row.quantity and other.is_called(label))
 }
 
 // A unit as it was written.
@@ -179,6 +178,8 @@ fn suits_better(unit: Unit, rival: Unit, source: Unit, magnitude: Ratio) -> Bool
   rival.size.is_below(unit.size) and not magnitude.is_below(unit.size)
 }
 
-fn Unit.prefers(self, other: Unit) -> Bool {
-  @row.prefers.any(symbol => other.row.symbols.has(symbol))
+fn Unit.prefers(self, other: Unit) -> Bool { @row.prefers.any(label => other.is_called(label)) }
+
+fn Unit.is_called(self, label: Str) -> Bool {
+  @row.symbols.has(label) or @row.names.any(name => name.singular == label)
 }

@@ -40,7 +40,7 @@ test "a preferred unit wins, whatever the amount" {
 test "a faulty row is refused" {
   rod = length(:customary, "5.0292", "rd", "rod")
   (row, fault) = each(
-    (UnitRow { ..rod, names: [] }, Fault.no_symbol_or_name),
+    (UnitRow { ..rod, names: [] }, Fault.no_name),
     (UnitRow { ..rod, size: "0" }, Fault.bad_size),
     (UnitRow { ..rod, size: "long" }, Fault.bad_size),
     (UnitRow { ..rod, zero: "3" }, Fault.bad_zero),
