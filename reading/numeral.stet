@@ -1,0 +1,125 @@
+// Reads a number as it's written in prose, and judges its precision from its digits.
+
+import ../numbers/ratio { Ratio }
+import ./prose
+
+pub data Numeral {
+  // The sign as it was written, such as "−" or "minus ", if there is one.
+  sign: Str = "",
+  // What follows the sign, such as "1,200.5" or "2 1/2".
+  digits: Str,
+  magnitude: Ratio,
+  // The writer is taken to have rounded to the nearest multiple of this.
+  step: Ratio,
+} where step.sign() > 0
+
+const signs: List<Text> = ["-", "−", "–", "minus ", "negative ", "+/-", "+", "±"]
+const digit_set = ascii_set("0123456789")
+
+pub fn Numeral.is_tolerance(self) -> Bool { @sign is "±" | "+/-" }
+
+pub fn Numeral.is_negative(self) -> Bool { @sign is not "" | "+" and not @is_tolerance() }
+
+pub fn Numeral.value(self) -> Ratio {
+  if @is_negative() { @magnitude.negated() } else { @magnitude }
+}
+
+pub fn Numeral.size(self) -> Size { @sign.size + @digits.size }
+
+// Reads the number at the start of the text.
+pub fn read_numeral(text: Str) -> Numeral? {
+  if read_unsigned(text) is some(numeral) { return numeral }
+  for sign in signs {
+    rest = prose.strip_phrase(text, sign) else continue
+    return Numeral { ..try read_unsigned(rest), sign: text[..text.size - rest.size] }
+  }
+
+  none
+}
+
+fn read_unsigned(text: Str) -> Numeral? {
+  if read_fraction(text) is some(fraction) { return fraction }
+  point = end_of_whole_part(text)
+  if text.get(point) == '.' and prose.starts_with_digit(text[point + 1..]) {
+    end = text.bytes.skip(point + 1, digit_set)
+    digits = text[..end]
+    return Numeral {
+      digits,
+      magnitude: value_of(digits),
+      step: Ratio.power_of_ten(point + 1 - end),
+    }
+  }
+
+  // A padded number such as 007 is a code, or part of a date.
+  if point == 0 or (point > 1 and text[0] == '0') { return none }
+  whole = text[..point]
+  rest = text[point..].strip_prefix("-") else prose.skip_space(text[point..])
+  if read_fraction(rest) is some(fraction) {
+    return Numeral {
+      digits: text[..text.size - rest.size + fraction.size()],
+      magnitude: value_of(whole).plus(fraction.magnitude),
+      step: fraction.step,
+    }
+  }
+
+  Numeral { digits: whole, magnitude: value_of(whole), step: step_of_whole(whole) }
+}
+
+// Commas only belong to a number if they mark off groups of three digits.
+fn end_of_whole_part(text: Str) -> Size {
+  var end = text.bytes.skip(0, digit_set)
+  if end == 0 or end > 3 or text[0] == '0' { return end }
+  while text.get(end) == ',' and text.bytes.skip(end + 1, digit_set) == end + 4 { end += 4 }
+  end
+}
+
+// Trailing zeros only hold places, but the first two digits always count. So 10 is taken to the
+// nearest 1, and 3,000 to the nearest 100.
+fn step_of_whole(whole: Str) -> Ratio {
+  digits = whole.replace(",", "")
+  significant = max(digits.trim_end_chars("0").size, min(digits.size, 2))
+  Ratio.power_of_ten(digits.size - significant)
+}
+
+fn value_of(digits: Str) -> Ratio {
+  Ratio.parse(digits.replace(",", "")) else panic("only digits and a point were taken")
+}
+
+// Reads a proper fraction, such as "3/8" or "½". One such as 24/7 isn't an amount.
+fn read_fraction(text: Str) -> Numeral? {
+  first = try prose.first_char(text)
+  if vulgar_fraction(first) is some((parts, whole)) {
+    return Numeral {
+      digits: text[..first.utf8_size()],
+      magnitude: Ratio(parts, whole),
+      step: Ratio(1, whole),
+    }
+  }
+
+  if first is not '1'..='9' { return none }
+  slash = text.bytes.skip(0, digit_set)
+  rest = try (text[slash..].strip_prefix("/") else text[slash..].strip_prefix("\u{2044}"))
+  size = rest.bytes.skip(0, digit_set)
+  if size == 0 { return none }
+  numerator = value_of(text[..slash])
+  denominator = value_of(rest[..size])
+  if not numerator.is_below(denominator) { return none }
+  Numeral {
+    digits: text[..text.size - rest.size + size],
+    magnitude: numerator.over(denominator),
+    step: Ratio(1).over(denominator),
+  }
+}
+
+table vulgar_fraction(char: Char) -> (Int, Int)? {
+  '½'  => (1, 2)
+  '⅓'  => (1, 3)
+  '⅔'  => (2, 3)
+  '¼'  => (1, 4)
+  '¾'  => (3, 4)
+  '⅛'  => (1, 8)
+  '⅜'  => (3, 8)
+  '⅝'  => (5, 8)
+  '⅞'  => (7, 8)
+  else => none
+}

@@ -1,0 +1,32 @@
+test "a number's digits give its value and its precision" {
+  (text, value, step) = each(
+    ("0", "0", "1"),
+    ("7", "7", "1"),
+    ("10", "10", "1"),
+    ("100", "100", "10"),
+    ("105", "105", "1"),
+    ("3,000", "3000", "100"),
+    ("1,250,000", "1250000", "10000"),
+    ("2.50", "2.5", "0.01"),
+    (".5", "0.5", "0.1"),
+    ("3/8", "0.375", "1/8"),
+    ("2 1/2", "2.5", "0.5"),
+    ("2-1/4", "2.25", "0.25"),
+    ("1¾", "1.75", "0.25"),
+    ("−40", "-40", "1"),
+    ("Minus 3", "-3", "1"),
+    ("±2", "2", "1"),
+  )
+  numeral = read_numeral("{text} more") else panic("not read")
+  expect numeral.size() == text.size
+  expect numeral.value().equals(value_of(value)) and numeral.step.equals(value_of(step))
+}
+
+test "a number ends where its form does" {
+  (text, digits) = each(("5.", "5"), ("1,5", "1"), ("1,2345", "1"), ("24/7", "24"), ("1/0", "1"))
+  expect read_numeral(text)?.digits == digits
+}
+
+test "other text isn't a number" {
+  expect read_numeral(each("", "-", ".", "007", "minus", "minus3", "ten")) is none
+}
