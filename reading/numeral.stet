@@ -14,7 +14,7 @@ pub data Numeral {
 } where step.sign() > 0
 
 const signs: List<Text> = ["-", "−", "–", "minus ", "negative ", "+/-", "+", "±"]
-const digit_set = ascii_set("0123456789")
+pub const digit_set = ascii_set("0123456789")
 
 pub fn Numeral.is_tolerance(self) -> Bool { @sign is "±" | "+/-" }
 

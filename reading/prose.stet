@@ -40,3 +40,16 @@ pub fn strip_phrase(text: Str, phrase: Str, ignore_case: Bool = true) -> Str? {
 
   rest
 }
+
+pub fn last_char(text: Str) -> Char? {
+  var rest = text
+  rest.next_back()
+}
+
+// Says whether a new word can begin after this text. It can't in "$5", "I-95" or "v1.5".
+pub fn ends_with_opening(text: Str) -> Bool {
+  last = last_char(text) else return true
+  last.is_space() or is_space(last) or text.ends_with("--") or openers.has(last)
+}
+
+const openers = "([\{\"'“‘«—~≈=<>≤≥*_|;".char_list()

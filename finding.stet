@@ -1,0 +1,38 @@
+// Decides what becomes of each measurement in a text.
+
+import ./reading/measurement { Measurement, find_measurements }
+import ./units/restating
+import ./units/unit_table { System, UnitTable }
+import ./writing/wording
+
+// The measurement is `text[start..end]`, counted in bytes.
+pub data Finding { start: Size, end: Size, outcome: Outcome }
+
+pub type Outcome =
+  | converted(Text)
+  | already_in_system
+  // The target system has no unit of this quantity.
+  | no_target_unit
+
+pub fn find_all(text: Str, units: UnitTable, system: System) -> List<Finding> {
+  var findings = List<Finding>()
+  for found in find_measurements(text, units) {
+    outcome = decide(found, units, system)
+    findings.push(Finding { start: found.start(), end: found.end(), outcome })
+  }
+
+  findings
+}
+
+fn decide(found: Measurement, units: UnitTable, system: System) -> Outcome {
+  if found.amounts.all(amount => amount.mention.unit.row.system == system) {
+    return :already_in_system
+  }
+
+  amount = found.last()
+  source = amount.mention.unit
+  target = units.target(source, system, amount.magnitude()) else return :no_target_unit
+  number = amount.term.numeral
+  figure = restating.restate(number.value(), number.step, source, target, :level)
+  :converted(wording.write(found, [figure], target))
+}

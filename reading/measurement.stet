@@ -1,0 +1,55 @@
+// Finds the measurements in a text, by their form alone.
+
+import unicode
+import ../numbers/ratio { Ratio }
+import ../units/unit_table { Mention, UnitTable }
+import ./prose
+import ./term { Term, find_terms }
+
+// One number of a measurement, and the unit that it counts.
+pub data Amount { term: Term, mention: Mention }
+
+// Returns the size of the amount in base units, ignoring its sign.
+pub fn Amount.magnitude(self) -> Ratio { @term.numeral.magnitude.times(@mention.unit.size) }
+
+// `before` and `after` reach only as far as the neighboring measurements. So converting one doesn't
+// change the context of another, and a second run decides as the first did.
+pub data Measurement { amounts: List<Amount>, before: Str, after: Str } where amounts.size > 0
+
+pub fn Measurement.last(self) -> read Amount { @amounts[@amounts.size - 1] }
+pub fn Measurement.start(self) -> Size { @amounts[0].term.start }
+pub fn Measurement.end(self) -> Size { @last().term.end }
+
+pub fn find_measurements(text: Str, units: UnitTable) -> List<Measurement> {
+  var found = List<Measurement>()
+  for term in find_terms(text, units) {
+    mention = term.mention else continue
+    amounts: List<Amount> = [Amount { term, mention }]
+    before = text[(found.last()?.end() else 0)..amounts[0].term.start]
+    after = text[amounts[amounts.size - 1].term.end..]
+    starts_cleanly = if found.is_empty() {
+      prose.ends_with_opening(before)
+    } else {
+      separates(before)
+    }
+
+    if not starts_cleanly or continues_unit(after, units) { continue }
+    if edit found.last() is some(previous) { previous.after = before }
+    found.push(Measurement { amounts, before, after })
+  }
+
+  found
+}
+
+fn separates(gap: Str) -> Bool { gap == "/" or (gap != "" and prose.ends_with_opening(gap)) }
+
+// Says whether the unit is only the start of one that the table lacks, as in "5 lb/ft", "30 ft-lb"
+// or "9 meters squared".
+fn continues_unit(after: Str, units: UnitTable) -> Bool {
+  first = prose.first_char(after) else return false
+  if unicode.is_digit(first) or first is '²' | '³' | '^' | '·' | '⋅' { return true }
+  if first is '/' | '.' and prose.starts_with_letter(after[1..]) { return true }
+  next = after.strip_prefix("-") else prose.skip_space(after)
+  if next.starts_with("squared") or next.starts_with("cubed") { return true }
+  prose.starts_with_letter(next) and units.read_unit(next) is some(mention) and mention.text != "in"
+}

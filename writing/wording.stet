@@ -1,0 +1,74 @@
+// Writes a result in the style of its original.
+
+import ../numbers/ratio { Ratio }
+import ../numbers/rounding { Figure }
+import ../reading/measurement { Amount, Measurement }
+import ../reading/numeral { Numeral }
+import ../reading/prose
+import ../units/unit_table { Unit }
+
+// There's one figure for each amount, and one unit for them all.
+pub fn write(original: Measurement, figures: [Figure], unit: Unit) -> Text {
+  require figures.size == original.amounts.size
+
+  var out = ""
+  for index, amount in original.amounts {
+    number = write_number(figures[index], amount.term.numeral)
+    out.add(number)
+    out.add(write_unit(unit, amount, is_singular: number is "1" | "-1" or is_adjective(amount)))
+  }
+
+  out
+}
+
+fn write_number(figure: Figure, original: Numeral) -> Text {
+  var digits = Figure { ..figure, digits: figure.digits.abs() }.text()
+  if not original.digits.has('.') { digits = digits.without_trailing_zeros() }
+  if not omits_commas(original) { digits = digits.with_commas() }
+  write_sign(figure, original) + digits
+}
+
+fn omits_commas(original: Numeral) -> Bool { original.digits.bytes.skip(0, numeral.digit_set) > 3 }
+
+fn write_sign(figure: Figure, original: Numeral) -> Text {
+  if figure.digits.negative == original.is_negative() { return on_one_line(original.sign) }
+  if figure.digits.negative { "-" } else { "" }
+}
+
+// The unit stays singular in "a 10-mile hike" and "the 10 mile mark".
+fn is_adjective(amount: Amount) -> Bool {
+  amount.term.joint == "-"
+    or (amount.mention.form == :singular and Ratio(1).is_below(amount.term.numeral.magnitude))
+}
+
+// Writes the unit, and what joins it to its number.
+fn write_unit(unit: Unit, original: Amount, is_singular: Bool) -> Text {
+  joint = on_one_line(original.term.joint)
+  if original.mention.form == :symbol and unit.row.symbols.first() is some(symbol) {
+    // A mark such as ′ always touches its number, which says nothing of the writer's taste.
+    can_touch = not symbol.has(' ')
+      and (prose.starts_with_letter(original.mention.text) or not prose.starts_with_letter(symbol))
+    return if joint == "" and not can_touch { " {symbol}" } else { joint + symbol }
+  }
+
+  name = unit.row.names[0]
+  word = if is_singular { name.singular } else { name.plural }
+  "{if joint == "" { " " } else { joint }}{in_case_of(original, word)}"
+}
+
+fn in_case_of(original: Amount, name: Str) -> Text {
+  model = original.mention.text
+  if original.mention.form == :symbol or model[0] is not 'A'..='Z' { return name }
+  if model == model.upper_ascii() { return name.upper_ascii() }
+  name.split(' ').map(word => capitalized(word)).join(" ")
+}
+
+fn capitalized(word: Str) -> Text {
+  first = word.first_chars(1)
+  if word == "per" { word } else { first.upper_ascii() + word[first.size..] }
+}
+
+fn on_one_line(text: Str) -> Text {
+  (line, next) = text.cut('\n')
+  if next is some(rest) { "{line.trim_end()} {on_one_line(rest.trim_start())}" } else { text }
+}
