@@ -1,5 +1,6 @@
 // Decides what becomes of each measurement in a text.
 
+import ./context/repeats
 import ./reading/measurement { Measurement, find_measurements }
 import ./units/restating
 import ./units/unit_table { System, UnitTable }
@@ -11,13 +12,22 @@ pub data Finding { start: Size, end: Size, outcome: Outcome }
 pub type Outcome =
   | converted(Text)
   | already_in_system
+  // It has a conversion beside it, or it is one.
+  | already_converted
   // The target system has no unit of this quantity.
   | no_target_unit
 
 pub fn find_all(text: Str, units: UnitTable, system: System) -> List<Finding> {
   var findings = List<Finding>()
-  for found in find_measurements(text, units) {
-    outcome = decide(found, units, system)
+  measurements = find_measurements(text, units)
+  is_paired = repeats.mark_pairs(measurements)
+  for index, found in measurements {
+    outcome = if is_paired[index] {
+      Outcome.already_converted
+    } else {
+      decide(found, units, system)
+    }
+
     findings.push(Finding { start: found.start(), end: found.end(), outcome })
   }
 
@@ -25,9 +35,7 @@ pub fn find_all(text: Str, units: UnitTable, system: System) -> List<Finding> {
 }
 
 fn decide(found: Measurement, units: UnitTable, system: System) -> Outcome {
-  if found.amounts.all(amount => amount.mention.unit.row.system == system) {
-    return :already_in_system
-  }
+  if found.is_in(system) { return :already_in_system }
 
   amount = found.last()
   source = amount.mention.unit

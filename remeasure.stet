@@ -7,6 +7,7 @@
 pub module
 
 import ./finding
+import ./reading/prose
 import ./units/standard
 import ./units/unit_table
 
@@ -48,11 +49,16 @@ pub fn convert(
   for found in find(text, units, system) {
     :converted(conversion) = found.outcome else continue
     match placement {
-      :parentheses => out.add("{text[done..found.end]} ({conversion})")
-      :replace => out.add("{text[done..found.start]}{conversion}")
+      :parentheses => {
+        end = found.end + prose.tail_size(text[found.end..])
+        out.add("{text[done..end]} ({conversion})")
+        done = end
+      }
+      :replace => {
+        out.add("{text[done..found.start]}{conversion}")
+        done = found.end
+      }
     }
-
-    done = found.end
   }
 
   out + text[done..]

@@ -2,7 +2,7 @@
 
 import unicode
 import ../numbers/ratio { Ratio }
-import ../units/unit_table { Mention, UnitTable }
+import ../units/unit_table { Mention, System, UnitTable }
 import ./prose
 import ./term { Term, find_terms }
 
@@ -19,6 +19,10 @@ pub data Measurement { amounts: List<Amount>, before: Str, after: Str } where am
 pub fn Measurement.last(self) -> read Amount { @amounts[@amounts.size - 1] }
 pub fn Measurement.start(self) -> Size { @amounts[0].term.start }
 pub fn Measurement.end(self) -> Size { @last().term.end }
+
+pub fn Measurement.is_in(self, system: System) -> Bool {
+  @amounts.all(amount => amount.mention.unit.row.system == system)
+}
 
 pub fn find_measurements(text: Str, units: UnitTable) -> List<Measurement> {
   var found = List<Measurement>()

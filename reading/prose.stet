@@ -53,3 +53,26 @@ pub fn ends_with_opening(text: Str) -> Bool {
 }
 
 const openers = "([\{\"'“‘«—~≈=<>≤≥*_|;".char_list()
+
+// Returns the runs of letters in a text, in lower case.
+pub fn words(text: Str) -> List<Text> {
+  unicode
+    .split_where(text, char => not unicode.is_letter(char))
+    .filter(word => word != "")
+    .map(word => word.lower_ascii())
+}
+
+pub fn word_set(text: Str) -> Set<Text> { Set.of(words(text)) }
+
+pub const hedges =
+  word_set("about almost approx approximately around exactly just nearly only roughly some")
+
+const tails: List<Text> = ["-long", "-wide", "-tall", "-high", "-deep", "-thick"]
+
+// Returns the size of the ending in "10-mile-long", which a parenthesis mustn't cut off.
+pub fn tail_size(after: Str) -> Size {
+  tail = tails.first_where(
+    tail => after.strip_prefix(tail) is some(rest) and not starts_with_letter(rest)
+  )
+  tail?.size else 0
+}

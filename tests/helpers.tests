@@ -2,13 +2,22 @@ import remeasure { Placement, System }
 
 pub const units = remeasure.standard_table()
 
+// Every example also checks that a second run changes nothing.
 pub fn converted(text: Str, system: System, placement: Placement) -> Text {
-  remeasure.convert(text, units, system, placement)
+  once = remeasure.convert(text, units, system, placement)
+  expect remeasure.convert(once, units, system, :parentheses) == once
+  expect remeasure.convert(once, units, system, :replace) == once
+  once
 }
 
-pub fn to_metric(text: Str) -> Text { converted(text, :metric, :replace) }
-pub fn to_customary(text: Str) -> Text { converted(text, :customary, :replace) }
+pub fn to_metric(text: Str) -> Text { replaced(text, :metric) }
+pub fn to_customary(text: Str) -> Text { replaced(text, :customary) }
 pub fn with_metric(text: Str) -> Text { converted(text, :metric, :parentheses) }
+
+fn replaced(text: Str, system: System) -> Text {
+  _ = converted(text, system, :parentheses)
+  converted(text, system, :replace)
+}
 
 pub fn expect_left_alone(text: Str) {
   expect to_metric(text) == text

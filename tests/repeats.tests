@@ -1,0 +1,32 @@
+import ./helpers { expect_left_alone, with_metric }
+
+test "a measurement that has a conversion doesn't get another, in either direction" {
+  expect_left_alone(
+    each(
+      "10 miles (16 km)",
+      "16 km [10 miles]",
+      "10 miles (approx. 16 km)",
+      "10 mi. (16 km.)",
+      "10 miles\n(16 km)",
+      "10 miles (20 km)",
+      "1 cup (120 g)",
+      "10 mi/16 km",
+      "10 miles, or about 16 km",
+      "1 mile is 1.6 km",
+      "6 feet tall (1.8 m)",
+      "10 miles (16 km; 8.7 nmi)",
+      "a 10-mile-long (16-kilometer) lake",
+    )
+  )
+}
+
+test "a neighbor that says something else isn't a conversion" {
+  expect with_metric("10 mi (2 km of it uphill)") == "10 mi (16 km) (2 km of it uphill)"
+  expect with_metric("10 mi or 2 km") == "10 mi (16 km) or 2 km"
+  expect with_metric("I ran 10 mi. 16 km is far.") == "I ran 10 mi (16 km). 16 km is far."
+  expect with_metric("1 lb (16 oz)") == "1 lb (450 g) (16 oz (450 g))"
+}
+
+test "a parenthesis doesn't split a hyphenated word" {
+  expect with_metric("a 10-mile-long lake") == "a 10-mile-long (16-kilometer) lake"
+}
