@@ -1,5 +1,6 @@
 // Decides what becomes of each measurement in a text.
 
+import ./context/ambiguity
 import ./context/repeats
 import ./reading/measurement { Measurement, find_measurements }
 import ./units/restating
@@ -14,6 +15,8 @@ pub type Outcome =
   | already_in_system
   // It has a conversion beside it, or it is one.
   | already_converted
+  // Nothing nearby shows that a word such as "in" is a unit.
+  | may_be_prose
   // The target system has no unit of this quantity.
   | no_target_unit
 
@@ -35,6 +38,7 @@ pub fn find_all(text: Str, units: UnitTable, system: System) -> List<Finding> {
 }
 
 fn decide(found: Measurement, units: UnitTable, system: System) -> Outcome {
+  if ambiguity.may_be_prose(found) { return :may_be_prose }
   if found.is_in(system) { return :already_in_system }
 
   amount = found.last()

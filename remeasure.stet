@@ -13,6 +13,7 @@ import ./units/unit_table
 
 pub type UnitRow = unit_table.UnitRow
 pub type Name = unit_table.Name
+pub type Ambiguity = unit_table.Ambiguity
 pub type System = unit_table.System
 pub type Quantity = unit_table.Quantity
 pub type TableError = unit_table.TableError

@@ -76,3 +76,46 @@ pub fn tail_size(after: Str) -> Size {
   )
   tail?.size else 0
 }
+
+pub const articles = word_set("a an the")
+
+pub const determiners =
+  articles.union(word_set("my your his her its our their this these those each every"))
+
+// Returns the last few words of the clause that ends here, nearest first and in lower case.
+pub fn words_before(text: Str, limit: Size) -> List<Text> {
+  var found = List<Text>(), rest = text
+  while found.size < limit {
+    (head, gap) = unicode.split_suffix_where(
+      rest,
+      char => is_between_words(char) or char is ':' | '(' | '~' | '≈',
+    )
+    (earlier, word) = unicode.split_suffix_where(head, unicode.is_letter)
+    if word == "" or gap.count("\n") > 1 { break }
+    found.push(word.lower_ascii())
+    rest = earlier
+  }
+
+  found
+}
+
+// Returns the next few words of the clause that goes on from here, in lower case.
+pub fn words_after(text: Str, limit: Size) -> List<Text> {
+  var found = List<Text>(), rest = text
+  while found.size < limit and next_word(rest) is some((word, later)) {
+    found.push(word)
+    rest = later
+  }
+
+  found
+}
+
+// Returns the next word of the clause in lower case, and the text after it.
+pub fn next_word(text: Str) -> (Text, Str)? {
+  (gap, tail) = unicode.split_prefix_where(text, is_between_words)
+  (word, later) = unicode.split_prefix_where(tail, unicode.is_letter)
+  if word == "" or gap.count("\n") > 1 { none } else { (word.lower_ascii(), later) }
+}
+
+// Asterisks and underscores are Markdown's emphasis.
+fn is_between_words(char: Char) -> Bool { is_space(char) or char is '\r' | '\n' | '-' | '*' | '_' }

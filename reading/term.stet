@@ -11,6 +11,8 @@ pub data Term {
   // What stands between the number and its unit: a space, a hyphen or nothing.
   joint: Str = "",
   mention: Mention? = none,
+  // Whether the unit ends with an abbreviation's period.
+  has_period: Bool = false,
 }
 
 pub fn find_terms(text: Str, units: UnitTable) -> List<Term> {
@@ -41,5 +43,23 @@ fn read_term(text: Str, start: Size, follows_term: Bool, units: UnitTable) -> Te
   rest = text[end..].strip_prefix("-") else prose.skip_space(text[end..])
   mention = units.read_unit(rest) else return Term { start, end, numeral: number }
   joint = text[end..text.size - rest.size]
-  Term { start, end: end + joint.size + mention.text.size, numeral: number, joint, mention }
+  after = rest[mention.text.size..]
+  has_period = is_abbreviation(mention) and starts_with_inner_period(after)
+  Term {
+    start,
+    end: text.size - after.size + if has_period { 1 } else { 0 },
+    numeral: number,
+    joint,
+    mention,
+    has_period,
+  }
+}
+
+fn is_abbreviation(mention: Mention) -> Bool {
+  mention.form == :symbol and prose.last_char(mention.text) is some('a'..='z')
+}
+
+// Says whether there's a period here that plainly doesn't end the sentence.
+fn starts_with_inner_period(text: Str) -> Bool {
+  text.bytes is ['.', ',' | ';' | '-', ..] | ['.', ' ', 'a'..='z', ..]
 }

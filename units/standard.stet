@@ -1,6 +1,7 @@
 // The everyday metric and US customary units, with their exact legal sizes.
 
-import ./unit_table { Name, Quantity, UnitRow }
+import ./standard_cues as cues
+import ./unit_table { Ambiguity, Name, Quantity, UnitRow }
 
 pub fn rows() -> List<UnitRow> {
   lengths() + areas() + volumes() + masses() + speeds() + pressures()
@@ -11,10 +12,10 @@ fn lengths() -> List<UnitRow> {
   [
     metric(:length, "0.001", ["mm"], ["millimeter", "millimetre"], ["in"]),
     metric(:length, "0.01", ["cm"], ["centimeter", "centimetre"], ["in"]),
-    metric(:length, "1", ["m"], ["meter", "metre"], ["in", "ft"]),
+    metric(:length, "1", ["m"], ["meter", "metre"], ["in", "ft"], cues.meter),
     metric(:length, "1000", ["km", "kms"], ["kilometer", "kilometre"], ["mi"]),
-    us(:length, "0.0254", ["in", "\u{2033}"], ["inch/inches"], ["mm", "cm"]),
-    us(:length, "0.3048", ["ft", "′"], ["foot/feet"], ["cm", "m"]),
+    us(:length, "0.0254", ["in", "\u{2033}", "\"", "”"], ["inch/inches"], ["mm", "cm"], cues.inch),
+    us(:length, "0.3048", ["ft", "′", "'", "’"], ["foot/feet"], ["cm", "m"], cues.foot),
     us(:length, "0.9144", ["yd", "yds"], ["yard"], ["m"]),
     us(:length, "1609.344", ["mi"], ["mile"], ["m", "km"]),
   ]
@@ -78,8 +79,9 @@ fn masses() -> List<UnitRow> {
     metric(:mass, "1", ["kg", "kgs"], ["kilogram", "kilo"], ["lb"]),
     metric(:mass, "1000", [], ["tonne", "metric ton"], ["short ton"]),
     us(:mass, "0.45359237/16", ["oz"], ["ounce"], ["g", "kg"]),
-    us(:mass, "0.45359237", ["lb", "lbs"], ["pound"], ["g", "kg"]),
-    us(:mass, "907.18474", [], ["short ton"], ["tonne"]),
+    us(:mass, "0.45359237", ["lb", "lbs"], ["pound"], ["g", "kg"], cues.pound),
+    us(:mass, "6.35029318", ["st"], ["stone/stone"], ["kg"], cues.stone),
+    us(:mass, "907.18474", [], ["short ton", "ton"], ["tonne"]),
   ]
 }
 
@@ -125,6 +127,7 @@ fn metric(
   symbols: [Text],
   names: [Text],
   prefers: [Text] = [],
+  ambiguity: Ambiguity = Ambiguity {},
 ) -> UnitRow {
   UnitRow {
     quantity,
@@ -133,6 +136,7 @@ fn metric(
     symbols,
     names: names.map(name => inflect(name)),
     prefers,
+    ambiguity,
   }
 }
 
@@ -142,8 +146,9 @@ fn us(
   symbols: [Text],
   names: [Text],
   prefers: [Text] = [],
+  ambiguity: Ambiguity = Ambiguity {},
 ) -> UnitRow {
-  UnitRow { ..metric(quantity, size, symbols, names, prefers), system: :customary }
+  UnitRow { ..metric(quantity, size, symbols, names, prefers, ambiguity), system: :customary }
 }
 
 // A name takes an s, unless its plural follows a slash.

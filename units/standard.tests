@@ -33,6 +33,7 @@ const definitions: List<(Text, Text, Text)> = [
   ("tonne", "1000", "kg"),
   ("lb", "453.59237", "g"),
   ("lb", "16", "oz"),
+  ("st", "14", "lb"),
   ("short ton", "2000", "lb"),
   ("m/s", "3600/1000", "km/h"),
   ("ft/s", "0.3048", "m/s"),

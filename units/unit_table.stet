@@ -22,6 +22,24 @@ pub data UnitRow {
   // The units that it should become, by symbol or singular name. If none of them is in the target
   // system, any unit will do.
   prefers: List<Text> = [],
+  ambiguity: Ambiguity = Ambiguity {},
+}
+
+// The spellings of a unit that may be ordinary prose, and the context that settles it. The words of
+// context are in lower case.
+pub data Ambiguity {
+  // Spellings that are in doubt when they stand apart from the number, as in "5 in".
+  words: List<Text> = [],
+  // Spellings that are in doubt when they touch it, as in "5m".
+  suffixes: List<Text> = [],
+  // It's a unit if one of these is among the four words before it.
+  cues_before: List<Text> = [],
+  // It's a unit if one of these is the next word.
+  cues_after: List<Text> = [],
+  // It's a unit if it describes one of these, as in "a 9 in pan".
+  things: List<Text> = [],
+  // It's prose if one of these is within four words, whatever else is there.
+  against: List<Text> = [],
 }
 
 pub type Fault =

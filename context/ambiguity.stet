@@ -1,0 +1,79 @@
+// Tells a unit from ordinary prose that's spelled the same, as in "1 in 5" and "paid 20 pounds".
+
+import ../numbers/ratio { Ratio }
+import ../reading/measurement { Amount, Measurement }
+import ../reading/prose
+
+pub fn may_be_prose(found: Measurement) -> Bool {
+  is_proper_name(found.last()) or (is_doubtful(found.last()) and not is_supported(found))
+}
+
+// "8 Mile Road" is a name. A heading would say "8 Miles" or "8-Mile".
+fn is_proper_name(amount: Amount) -> Bool {
+  amount.mention.form == :singular
+    and amount.mention.text[0] is 'A'..='Z'
+    and amount.term.joint != "-"
+    and Ratio(1).is_below(amount.term.numeral.magnitude)
+}
+
+fn is_doubtful(amount: Amount) -> Bool {
+  ambiguity = amount.mention.unit.row.ambiguity
+  spellings = if amount.term.joint == "" { ambiguity.suffixes } else { ambiguity.words }
+  spellings.any(spelling => spelling.equals_no_case_ascii(amount.mention.text))
+}
+
+fn is_supported(found: Measurement) -> Bool {
+  last = found.last()
+  ambiguity = last.mention.unit.row.ambiguity
+  before = prose.words_before(found.before, 4)
+  after = prose.words_after(found.after, 4)
+  if (before + after).any(word => ambiguity.against.has(word)) or closes_quotation(found) {
+    return false
+  }
+
+  if last.term.has_period { return true }
+
+  // It describes a noun, as in "a 10-pound turkey" and "a 9 in pan".
+  if before.first() is some(previous)
+      and prose.determiners.has(previous)
+      and after.first() is some(noun) {
+    if ambiguity.things.has(noun) { return true }
+    if last.term.joint == "-" and not found.after.starts_with("-") { return true }
+  }
+
+  has_cue_before = before.any(word => ambiguity.cues_before.has(word))
+  has_cue_after = after.first() is some(next) and ambiguity.cues_after.has(next)
+  if last.mention.text != "in" { return has_cue_before or has_cue_after }
+
+  // "In" is a preposition if anything could be its object, as in "ranked 5 in high school".
+  if has_cue_after and prose.next_word(found.after) is some((cue, rest)) {
+    return cue == "of" or ends_phrase(rest)
+  }
+
+  has_cue_before and ends_phrase(found.after)
+}
+
+const phrase_starters =
+  prose.word_set("and or but by with at in on for from to when while so that which")
+
+fn ends_phrase(text: Str) -> Bool {
+  if prose.next_word(text) is some((word, _)) { return phrase_starters.has(word) }
+
+  // If there's only a space, then another measurement comes next.
+  next = prose.first_char(prose.skip_space(text)) else return text == "" or text.has('\n')
+  next is '.' | ',' | ';' | ':' | '!' | '?' | ')' | ']' | '—' | '|' | '\r' | '\n'
+}
+
+// The mark in `a "Top 10" high` isn't inches.
+fn closes_quotation(found: Measurement) -> Bool {
+  closing = found.last().mention.text
+  opening = match closing {
+    "\"" | "'" => closing
+    "”" => "“"
+    "’" => "‘"
+    else => return false
+  }
+
+  (outside, quoted) = found.before.cut_last_text(opening)
+  quoted is some(text) and prose.ends_with_opening(outside) and not text.contains(closing)
+}
