@@ -2,8 +2,9 @@
 
 import ./context/ambiguity
 import ./context/repeats
+import ./conversion
 import ./reading/measurement { Measurement, find_measurements }
-import ./units/restating
+import ./units/restating { Sense }
 import ./units/unit_table { System, UnitTable }
 import ./writing/wording
 
@@ -17,6 +18,8 @@ pub type Outcome =
   | already_converted
   // Nothing nearby shows that a word such as "in" is a unit.
   | may_be_prose
+  // It can be read in two ways that would convert differently.
+  | unclear
   // The target system has no unit of this quantity.
   | no_target_unit
 
@@ -41,10 +44,9 @@ fn decide(found: Measurement, units: UnitTable, system: System) -> Outcome {
   if ambiguity.may_be_prose(found) { return :may_be_prose }
   if found.is_in(system) { return :already_in_system }
 
-  amount = found.last()
-  source = amount.mention.unit
-  target = units.target(source, system, amount.magnitude()) else return :no_target_unit
-  number = amount.term.numeral
-  figure = restating.restate(number.value(), number.step, source, target, :level)
-  :converted(wording.write(found, [figure], target))
+  if ambiguity.is_half_of_range(found) { return :unclear }
+  senses =
+    found.amounts.map(amount => if amount.is_tolerance() { Sense.change } else { Sense.level })
+  converted = conversion.convert(found.amounts, senses, units, system) else return :no_target_unit
+  :converted(wording.write(found, converted))
 }

@@ -5,7 +5,13 @@ import ../reading/measurement { Amount, Measurement }
 import ../reading/prose
 
 pub fn may_be_prose(found: Measurement) -> Bool {
-  is_proper_name(found.last()) or (is_doubtful(found.last()) and not is_supported(found))
+  if is_proper_name(found.last()) or is_relay(found) { return true }
+  is_doubtful(found.last()) and not is_supported(found)
+}
+
+// The "4 x 100 m relay" is a race, and not an area.
+fn is_relay(found: Measurement) -> Bool {
+  found.last().link == :times and prose.words_after(found.after, 2).has("relay")
 }
 
 // "8 Mile Road" is a name. A heading would say "8 Miles" or "8-Mile".
@@ -41,7 +47,7 @@ fn is_supported(found: Measurement) -> Bool {
     if last.term.joint == "-" and not found.after.starts_with("-") { return true }
   }
 
-  has_cue_before = before.any(word => ambiguity.cues_before.has(word))
+  has_cue_before = before.any(word => ambiguity.cues_before.has(word)) or has_telling_form(found)
   has_cue_after = after.first() is some(next) and ambiguity.cues_after.has(next)
   if last.mention.text != "in" { return has_cue_before or has_cue_after }
 
@@ -51,6 +57,13 @@ fn is_supported(found: Measurement) -> Bool {
   }
 
   has_cue_before and ends_phrase(found.after)
+}
+
+// Dimensions are a cue, and so is an earlier unit that isn't in doubt.
+fn has_telling_form(found: Measurement) -> Bool {
+  found.amounts.any(
+    amount => amount.link == :times or (amount.term.mention is not none and not is_doubtful(amount))
+  )
 }
 
 const phrase_starters =
@@ -76,4 +89,23 @@ fn closes_quotation(found: Measurement) -> Bool {
 
   (outside, quoted) = found.before.cut_last_text(opening)
   quoted is some(text) and prose.ends_with_opening(outside) and not text.contains(closing)
+}
+
+const number_words =
+  prose.word_set("zero one two three four five six seven eight nine ten eleven twelve half")
+
+// Says whether it's one end of a range whose other end shares its unit but wasn't read, as in "five
+// to 10 miles" or "from 5 miles to 10". A new unit would change the meaning of that end.
+pub fn is_half_of_range(found: Measurement) -> Bool {
+  before = prose.words_before(found.before, 2)
+  if before is ["to" | "or" | "and" | "by", word] and number_words.has(word) { return true }
+  link = match before {
+    ["from", ..] => "to "
+    ["between", ..] => "and "
+    else => return false
+  }
+
+  found.amounts.size == 1
+    and prose.strip_phrase(prose.skip_space(found.after), link) is some(rest)
+    and prose.starts_with_digit(rest)
 }

@@ -1,6 +1,7 @@
 // Recognizes measurements that already have a conversion, from the writer or from an earlier run.
 
 import ../numbers/ratio { Ratio }
+import ../reading/link { link_words }
 import ../reading/measurement { Amount, Measurement }
 import ../reading/prose
 import ../units/restating { Sense }
@@ -9,7 +10,7 @@ import ../units/restating { Sense }
 pub fn mark_pairs(found: [Measurement]) -> List<Bool> {
   claim result.size == found.size
 
-  var is_paired = List.filled(found.size, false)
+  var is_paired = found.map(each_found => is_dashed_pair(each_found))
   for second in 1..found.size {
     if end_of_aside(found, second - 1) is some(last) {
       for index in second - 1..=last { is_paired[index] = true }
@@ -22,6 +23,14 @@ pub fn mark_pairs(found: [Measurement]) -> List<Bool> {
   is_paired
 }
 
+// "10 miles - 16 km" has the form of a range.
+fn is_dashed_pair(found: Measurement) -> Bool {
+  [first, second] = found.amounts else return false
+  second.link == :dash
+    and not found.is_in(first.mention.unit.row.system)
+    and are_alike(first, second)
+}
+
 const brackets = ascii_set("()[]")
 const opening_brackets = ascii_set("([")
 const sentence_ends = ascii_set(".!?")
@@ -29,7 +38,7 @@ const sentence_ends = ascii_set(".!?")
 const equating_words =
   prose.hedges.union(prose.word_set("or is are equals equal i e c ca that s which"))
 
-const aside_words = equating_words
+const aside_words = equating_words.union(link_words)
 
 // Looks for a bracket right after a measurement that holds nothing but measurements in another
 // system, and returns the index of its last. The values needn't agree, as in "1 cup (120 g)". This

@@ -3,15 +3,27 @@
 import unicode
 import ../numbers/ratio { Ratio }
 import ../units/unit_table { Mention, System, UnitTable }
+import ./link { Link }
 import ./prose
 import ./term { Term, find_terms }
 
 // One number of a measurement, and the unit that it counts.
-pub data Amount { term: Term, mention: Mention }
+pub data Amount {
+  term: Term,
+  // The term's own unit, or else the next that's written.
+  mention: Mention,
+  // How it's joined to the amount before it, and by what text.
+  link: Link? = none,
+  lead: Str = "",
+}
+
+pub fn Amount.is_tolerance(self) -> Bool { @link == :tolerance or @term.numeral.is_tolerance() }
 
 // Returns the size of the amount in base units, ignoring its sign.
 pub fn Amount.magnitude(self) -> Ratio { @term.numeral.magnitude.times(@mention.unit.size) }
 
+// A single amount, a range, a list or a set of dimensions.
+//
 // `before` and `after` reach only as far as the neighboring measurements. So converting one doesn't
 // change the context of another, and a second run decides as the first did.
 pub data Measurement { amounts: List<Amount>, before: Str, after: Str } where amounts.size > 0
@@ -26,9 +38,7 @@ pub fn Measurement.is_in(self, system: System) -> Bool {
 
 pub fn find_measurements(text: Str, units: UnitTable) -> List<Measurement> {
   var found = List<Measurement>()
-  for term in find_terms(text, units) {
-    mention = term.mention else continue
-    amounts: List<Amount> = [Amount { term, mention }]
+  for amounts in take group(text, find_terms(text, units)) {
     before = text[(found.last()?.end() else 0)..amounts[0].term.start]
     after = text[amounts[amounts.size - 1].term.end..]
     starts_cleanly = if found.is_empty() {
@@ -45,13 +55,40 @@ pub fn find_measurements(text: Str, units: UnitTable) -> List<Measurement> {
   found
 }
 
+// Gathers the terms that are linked. It works backward, since a series ends with its unit.
+fn group(text: Str, take terms: List<Term>) -> List<List<Amount>> {
+  var groups = List<List<Amount>>()
+  while terms.pop() is some(last) {
+    mention = last.mention else continue
+    var amounts = List<Amount>(), first = Amount { term: last, mention }
+    while terms.last() is some(left) {
+      quantity = first.mention.unit.row.quantity
+      first.link = link.between(text, left, first.term, quantity, amounts.last()?.link) else break
+      first.lead = text[left.end..first.term.start]
+      earlier = Amount { term: left, mention: left.mention else first.mention }
+      amounts.push(replace(edit first, earlier))
+      _ = terms.pop()
+    }
+
+    amounts.push(first)
+    amounts.reverse()
+    groups.push(amounts)
+  }
+
+  groups.reverse()
+  groups
+}
+
 fn separates(gap: Str) -> Bool { gap == "/" or (gap != "" and prose.ends_with_opening(gap)) }
 
 // Says whether the unit is only the start of one that the table lacks, as in "5 lb/ft", "30 ft-lb"
 // or "9 meters squared".
 fn continues_unit(after: Str, units: UnitTable) -> Bool {
   first = prose.first_char(after) else return false
-  if unicode.is_digit(first) or first is '²' | '³' | '^' | '·' | '⋅' { return true }
+  if unicode.is_digit(first) or unicode.is_letter(first) or first is '²' | '³' | '^' | '·' | '⋅' {
+    return true
+  }
+
   if first is '/' | '.' and prose.starts_with_letter(after[1..]) { return true }
   next = after.strip_prefix("-") else prose.skip_space(after)
   if next.starts_with("squared") or next.starts_with("cubed") { return true }

@@ -157,7 +157,7 @@ pub fn UnitTable.read_unit(self, text: Str) -> Mention? {
   for spelling in try @spellings.get(first.lower_ascii()) {
     rest =
       prose.strip_phrase(text, spelling.text, ignore_case: spelling.form != :symbol) else continue
-    if prose.starts_with_letter(rest) { continue }
+    if continues_word(rest) { continue }
     return Mention {
       unit: @units[spelling.unit_id],
       form: spelling.form,
@@ -168,9 +168,15 @@ pub fn UnitTable.read_unit(self, text: Str) -> Mention? {
   none
 }
 
+// The x in "3mx4m" isn't part of a word.
+fn continues_word(rest: Str) -> Bool {
+  prose.starts_with_letter(rest) and rest.bytes is not ['x' | 'X', '0'..='9', ..]
+}
+
 // Picks the unit in which to write an amount, whose magnitude is in base units. That's the largest
 // candidate of which there's at least one, or else the smallest.
 pub fn UnitTable.target(self, source: Unit, system: System, magnitude: Ratio) -> read Unit? {
+  from self
   claim (result is none) == not @units.any(unit => can_become(source, unit, system))
   claim if result is some(unit) {
     unit.row.system == system and unit.row.quantity == source.row.quantity

@@ -1,5 +1,6 @@
 // Writes a result in the style of its original.
 
+import ../conversion { Conversion }
 import ../numbers/ratio { Ratio }
 import ../numbers/rounding { Figure }
 import ../reading/measurement { Amount, Measurement }
@@ -7,18 +8,31 @@ import ../reading/numeral { Numeral }
 import ../reading/prose
 import ../units/unit_table { Unit }
 
-// There's one figure for each amount, and one unit for them all.
-pub fn write(original: Measurement, figures: [Figure], unit: Unit) -> Text {
-  require figures.size == original.amounts.size
+pub fn write(original: Measurement, converted: Conversion) -> Text {
+  require converted.figures.size == original.amounts.size
 
   var out = ""
   for index, amount in original.amounts {
-    number = write_number(figures[index], amount.term.numeral)
+    number = write_number(converted.figures[index], amount.term.numeral)
+    out.add(write_link(amount, out, number))
     out.add(number)
-    out.add(write_unit(unit, amount, is_singular: number is "1" | "-1" or is_adjective(amount)))
+    if amount.term.mention is none { continue }
+    out.add(
+      write_unit(converted.unit, amount, is_singular: number is "1" | "-1" or is_adjective(amount))
+    )
   }
 
   out
+}
+
+// Keeps the writer's link, unless it would give "-12--7" or "23 cmx33 cm".
+fn write_link(amount: Amount, written: Str, number: Str) -> Text {
+  if amount.link == :dash and not prose.starts_with_digit(number) { return " to " }
+  if amount.lead is "x" | "X" and prose.last_char(written) is not some('0'..='9') {
+    return " {amount.lead} "
+  }
+
+  on_one_line(amount.lead)
 }
 
 fn write_number(figure: Figure, original: Numeral) -> Text {

@@ -1,0 +1,88 @@
+// Decides whether two neighboring numbers belong to one measurement.
+
+import unicode
+import ../units/unit_table { Quantity }
+import ./prose
+import ./term { Term }
+
+pub type Link = dash | to | times | both | either | comma | tolerance
+
+pub const link_words = prose.word_set("to up down through x by and or plus minus")
+
+table link_named(word: Str) -> Link? {
+  "" or "–" or "—" or "−" or "~"            => :dash
+  "to" or "up to" or "down to" or "through" => :to
+  "x" or "×" or "by"                        => :times
+  "and" or ", and" or "&"                   => :both
+  "or" or ", or"                            => :either
+  ","                                       => :comma
+  "±" or "+/" or "plus or minus"            => :tolerance
+  else                                      => none
+}
+
+// Returns the link from `left` to `right`, whose unit is of this quantity. `next` is the link that
+// follows `right`, if there's one.
+pub fn between(text: Str, left: Term, right: Term, quantity: Quantity, next: Link?) -> Link? {
+  gap = text[left.end..right.start]
+  link = if right.numeral.is_tolerance() and prose.skip_space(gap) == "" {
+    Link.tolerance
+  } else {
+    try read_link(gap)
+  }
+
+  // The 2 in "2 x 500 mL" is a count.
+  if link == :times and quantity != :length { return none }
+
+  previous_word = prose.words_before(text[..left.start], 1).first() else ""
+  is_linked = match left.mention {
+    some(own) => own.unit.row.quantity == quantity and joins_amounts(link, previous_word)
+    none =>
+      not is_label(left, previous_word) and shares_unit(link, left, right, previous_word, next)
+  }
+
+  if is_linked { link } else { none }
+}
+
+// Hyphens around a link don't matter, as in "5- to 10-mile".
+fn read_link(gap: Str) -> Link? {
+  word = unicode.trim_where(gap, char => prose.is_space(char) or char is '-' | '\r' | '\n')
+  if gap.count("\n") > 1 or (word == "" and not gap.has('-')) or gap == "," { return none }
+  link = try link_named(word.lower_ascii())
+
+  // A dash that starts a line is a bullet.
+  if link == :dash and gap.trim_end().has('\n') { none } else { link }
+}
+
+// Says whether two amounts that each have a unit need to keep to the same one.
+fn joins_amounts(link: Link, previous_word: Str) -> Bool {
+  match link {
+    :dash | :to | :times | :tolerance => true
+    :both => previous_word == "between"
+    :either | :comma => false
+  }
+}
+
+// Says whether a number without a unit takes the unit of the next.
+fn shares_unit(link: Link, left: Term, right: Term, previous_word: Str, next: Link?) -> Bool {
+  match link {
+    :dash | :to | :times | :either | :tolerance => true
+    // "He was 25 and 180 lb" gives an age.
+    :both => previous_word is not "is" | "was" | "am" | "s" | "m"
+    :comma => next is some(:both | :either | :comma)
+      and left.numeral.value().is_below(right.numeral.value())
+  }
+}
+
+const labels = prose.word_set("""
+  january february march april may june july august september october november december
+  day week year age aged turned step stage lap round page chapter section figure table item
+  number route highway exit level mark model
+  """)
+
+const before_years = prose.word_set("in since during until by")
+
+// Says whether a number names something, as in "from 3 miles in 1990 to 5 miles".
+fn is_label(term: Term, previous_word: Str) -> Bool {
+  is_year = term.numeral.digits.to_int() is some(year) and 1000 <= year <= 2200
+  labels.has(previous_word) or (is_year and before_years.has(previous_word))
+}

@@ -1,0 +1,45 @@
+import ./helpers { expect_left_alone, to_customary, to_metric, with_metric }
+
+test "a range is converted as a whole" {
+  expect with_metric("5–10 miles") == "5–10 miles (8–16 kilometers)"
+  expect to_metric("5-10 mi; 5 to 10 mi; from 10 to 5 mi") == "8-16 km; 8 to 16 km; from 16 to 8 km"
+  expect with_metric("between 5 and 10 lb") == "between 5 and 10 lb (2.3 and 4.5 kg)"
+  expect to_metric("a 5- to 10-mile hike") == "a 8- to 16-kilometer hike"
+}
+
+test "both ends get the same unit" {
+  expect to_metric("2 to 9 ft") == "0.6 to 2.7 m"
+  expect to_metric("between 900 feet and 2 miles") == "between 0.274 kilometers and 3.2 kilometers"
+  expect to_metric("500 m to 2 mi") == "0.5 km to 3.2 km"
+}
+
+test "close ends stay apart and in order" { expect to_metric("299–300 mi") == "481–483 km" }
+
+test "dimensions share a unit, and a count doesn't" {
+  expect to_metric("10 by 12 feet; 2×4×8 ft") == "3 by 3.7 meters; 0.6×1.2×2.4 m"
+  expect to_metric(`a 9x13-inch pan; 9"x13"; 8½ x 11 in.`)
+    == "a 23x33-centimeter pan; 23 cm x 33 cm; 22 x 28 cm."
+  expect to_customary("5m x 3m; 2 x 500 ml") == "16ft x 10ft; 2 x 17 fl oz"
+  expect_left_alone(each("a 4x4 in snow", "1920 x 1080 in fullscreen", "the 4 x 100 m relay"))
+}
+
+test "lists and tolerances share a unit" {
+  expect to_metric("5, 10, or 15 mi") == "8, 16, or 24 km"
+  expect to_metric("depths of 5 and 100 ft") == "depths of 1.5 and 30 m"
+  expect to_customary("100 ± 0.5 mm; 100 +/-5 kg") == "3.937 ± 0.02 in; 220 +/-11 lb"
+}
+
+test "a number that counts something else is no part of it" {
+  expect to_metric("from 3 mi in 1990 to 5 mi") == "from 5 km in 1990 to 8 km"
+  expect to_metric("On May 3, 5 or 10 mi") == "On May 3, 8 or 16 km"
+  expect to_metric("He was 25 and 165 lb. Day 2 - 5 mi") == "He was 25 and 75 kg. Day 2 - 8 km"
+  expect with_metric("- 5 mi\n- 10 mi") == "- 5 mi (8 km)\n- 10 mi (16 km)"
+}
+
+test "half of a range is never converted" {
+  expect_left_alone(each("five to 10 miles", "from 5 miles to 10.", "from 3 feet to 5 in a year"))
+}
+
+test "a range with a conversion is left alone" {
+  expect_left_alone(each("5–10 mi (8 to 16 km)", "5-10 mi/8-16 km", "10 miles - 16 km"))
+}
