@@ -6,7 +6,7 @@ import ../reading/prose
 
 pub fn may_be_prose(found: Measurement) -> Bool {
   if is_proper_name(found.last()) or is_relay(found) { return true }
-  is_doubtful(found.last()) and not is_supported(found)
+  found.last().term.is_doubtful() and not is_supported(found)
 }
 
 // The "4 x 100 m relay" is a race, and not an area.
@@ -20,12 +20,6 @@ fn is_proper_name(amount: Amount) -> Bool {
     and amount.mention.text[0] is 'A'..='Z'
     and amount.term.joint != "-"
     and Ratio(1).is_below(amount.term.numeral.magnitude)
-}
-
-fn is_doubtful(amount: Amount) -> Bool {
-  ambiguity = amount.mention.unit.row.ambiguity
-  spellings = if amount.term.joint == "" { ambiguity.suffixes } else { ambiguity.words }
-  spellings.any(spelling => spelling.equals_no_case_ascii(amount.mention.text))
 }
 
 fn is_supported(found: Measurement) -> Bool {
@@ -62,7 +56,8 @@ fn is_supported(found: Measurement) -> Bool {
 // Dimensions are a cue, and so is an earlier unit that isn't in doubt.
 fn has_telling_form(found: Measurement) -> Bool {
   found.amounts.any(
-    amount => amount.link == :times or (amount.term.mention is not none and not is_doubtful(amount))
+    amount => amount.link == :times
+      or (amount.term.mention is not none and not amount.term.is_doubtful())
   )
 }
 

@@ -44,7 +44,7 @@ pub fn between(text: Str, left: Term, right: Term, quantity: Quantity, next: Lin
 }
 
 // Hyphens around a link don't matter, as in "5- to 10-mile".
-fn read_link(gap: Str) -> Link? {
+pub fn read_link(gap: Str) -> Link? {
   word = unicode.trim_where(gap, char => prose.is_space(char) or char is '-' | '\r' | '\n')
   if gap.count("\n") > 1 or (word == "" and not gap.has('-')) or gap == "," { return none }
   link = try link_named(word.lower_ascii())

@@ -3,6 +3,7 @@
 import unicode
 import ../numbers/ratio { Ratio }
 import ../units/unit_table { Mention, System, UnitTable }
+import ./compound { merge_compounds }
 import ./link { Link }
 import ./prose
 import ./term { Term, find_terms }
@@ -38,7 +39,8 @@ pub fn Measurement.is_in(self, system: System) -> Bool {
 
 pub fn find_measurements(text: Str, units: UnitTable) -> List<Measurement> {
   var found = List<Measurement>()
-  for amounts in take group(text, find_terms(text, units)) {
+  terms = merge_compounds(text, find_terms(text, units), units)
+  for amounts in take group(text, terms) {
     before = text[(found.last()?.end() else 0)..amounts[0].term.start]
     after = text[amounts[amounts.size - 1].term.end..]
     starts_cleanly = if found.is_empty() {

@@ -1,5 +1,6 @@
 // Finds each number in a text, with the unit that follows it if there is one.
 
+import ../numbers/ratio { Ratio }
 import ../units/unit_table { Mention, UnitTable }
 import ./numeral { Numeral, read_numeral }
 import ./prose
@@ -13,6 +14,20 @@ pub data Term {
   mention: Mention? = none,
   // Whether the unit ends with an abbreviation's period.
   has_period: Bool = false,
+  last_part: Part? = none,
+}
+
+// The smallest part of a compound. `whole` is the sum of the parts before it, in the term's unit.
+pub data Part { unit_size: Ratio, is_named: Bool, whole: Ratio }
+
+// Says whether its unit is spelled like ordinary prose. The units of a compound vouch for each
+// other.
+pub fn Term.is_doubtful(self) -> Bool {
+  mention = @mention else return false
+  if @last_part?.is_named == true { return false }
+  ambiguity = mention.unit.row.ambiguity
+  spellings = if @joint == "" { ambiguity.suffixes } else { ambiguity.words }
+  spellings.any(spelling => spelling.equals_no_case_ascii(mention.text))
 }
 
 pub fn find_terms(text: Str, units: UnitTable) -> List<Term> {

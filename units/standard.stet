@@ -15,7 +15,15 @@ fn lengths() -> List<UnitRow> {
     metric(:length, "1", ["m"], ["meter", "metre"], ["in", "ft"], cues.meter),
     metric(:length, "1000", ["km", "kms"], ["kilometer", "kilometre"], ["mi"]),
     us(:length, "0.0254", ["in", "\u{2033}", "\"", "”"], ["inch/inches"], ["mm", "cm"], cues.inch),
-    us(:length, "0.3048", ["ft", "′", "'", "’"], ["foot/feet"], ["cm", "m"], cues.foot),
+    us(
+      :length,
+      "0.3048",
+      ["ft", "′", "'", "’"],
+      ["foot/feet"],
+      ["cm", "m"],
+      cues.foot,
+      subunit: "in",
+    ),
     us(:length, "0.9144", ["yd", "yds"], ["yard"], ["m"]),
     us(:length, "1609.344", ["mi"], ["mile"], ["m", "km"]),
   ]
@@ -79,8 +87,8 @@ fn masses() -> List<UnitRow> {
     metric(:mass, "1", ["kg", "kgs"], ["kilogram", "kilo"], ["lb"]),
     metric(:mass, "1000", [], ["tonne", "metric ton"], ["short ton"]),
     us(:mass, "0.45359237/16", ["oz"], ["ounce"], ["g", "kg"]),
-    us(:mass, "0.45359237", ["lb", "lbs"], ["pound"], ["g", "kg"], cues.pound),
-    us(:mass, "6.35029318", ["st"], ["stone/stone"], ["kg"], cues.stone),
+    us(:mass, "0.45359237", ["lb", "lbs"], ["pound"], ["g", "kg"], cues.pound, subunit: "oz"),
+    us(:mass, "6.35029318", ["st"], ["stone/stone"], ["kg"], cues.stone, subunit: "lb"),
     us(:mass, "907.18474", [], ["short ton", "ton"], ["tonne"]),
   ]
 }
@@ -147,8 +155,13 @@ fn us(
   names: [Text],
   prefers: [Text] = [],
   ambiguity: Ambiguity = Ambiguity {},
+  subunit: Text? = none,
 ) -> UnitRow {
-  UnitRow { ..metric(quantity, size, symbols, names, prefers, ambiguity), system: :customary }
+  UnitRow {
+    ..metric(quantity, size, symbols, names, prefers, ambiguity),
+    system: :customary,
+    subunit,
+  }
 }
 
 // A name takes an s, unless its plural follows a slash.

@@ -22,6 +22,8 @@ pub data UnitRow {
   // The units that it should become, by symbol or singular name. If none of them is in the target
   // system, any unit will do.
   prefers: List<Text> = [],
+  // The smaller unit that follows it in a compound, as inches follow feet.
+  subunit: Text? = none,
   ambiguity: Ambiguity = Ambiguity {},
 }
 
@@ -141,10 +143,31 @@ fn UnitTable.check_references(self, unit: Unit) fails Fault {
   for label in unit.row.prefers {
     if @relative(unit, label) is none { fail :bad_reference(label) }
   }
+
+  label = unit.row.subunit else return
+  if not (@subunit(unit) is some(part) and divides_evenly(unit, part)) {
+    fail :bad_reference(label)
+  }
+}
+
+fn divides_evenly(whole: Unit, part: Unit) -> Bool {
+  count = whole.size.over(part.size)
+  whole.row.system == part.row.system
+    and whole.row.quantity != :temperature
+    and Ratio(1).is_below(count)
+    and count.equals(Ratio.whole(count.nearest()))
+}
+
+pub fn UnitTable.subunit(self, unit: Unit) -> read Unit? {
+  from self
+
+  @relative(unit, try unit.row.subunit)
 }
 
 // Finds a unit of the same quantity by a symbol or a singular name.
 fn UnitTable.relative(self, unit: Unit, label: Str) -> read Unit? {
+  from self
+
   @units.first_where(other => other.row.quantity == unit.row.quantity and other.is_called(label))
 }
 
@@ -204,6 +227,6 @@ fn suits_better(unit: Unit, rival: Unit, source: Unit, magnitude: Ratio) -> Bool
 
 fn Unit.prefers(self, other: Unit) -> Bool { @row.prefers.any(label => other.is_called(label)) }
 
-fn Unit.is_called(self, label: Str) -> Bool {
+pub fn Unit.is_called(self, label: Str) -> Bool {
   @row.symbols.has(label) or @row.names.any(name => name.singular == label)
 }

@@ -49,6 +49,7 @@ test "a faulty row is refused" {
     (UnitRow { ..rod, symbols: ["rd (US)"] }, Fault.bad_spelling("rd (US)")),
     (UnitRow { ..rod, symbols: ["Yard"] }, Fault.repeated_spelling("Yard")),
     (UnitRow { ..rod, prefers: ["kg"] }, Fault.bad_reference("kg")),
+    (UnitRow { ..rod, subunit: "yd" }, Fault.bad_reference("yd")),
   )
   expect UnitTable(sample_rows() + [row]) fails TableError { row: 5, fault: found }
     and found == fault

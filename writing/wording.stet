@@ -6,6 +6,7 @@ import ../numbers/rounding { Figure }
 import ../reading/measurement { Amount, Measurement }
 import ../reading/numeral { Numeral }
 import ../reading/prose
+import ../reading/term { Term }
 import ../units/unit_table { Unit }
 
 pub fn write(original: Measurement, converted: Conversion) -> Text {
@@ -13,7 +14,7 @@ pub fn write(original: Measurement, converted: Conversion) -> Text {
 
   var out = ""
   for index, amount in original.amounts {
-    number = write_number(converted.figures[index], amount.term.numeral)
+    number = write_number(converted.figures[index], amount.term)
     out.add(write_link(amount, out, number))
     out.add(number)
     if amount.term.mention is none { continue }
@@ -35,11 +36,12 @@ fn write_link(amount: Amount, written: Str, number: Str) -> Text {
   on_one_line(amount.lead)
 }
 
-fn write_number(figure: Figure, original: Numeral) -> Text {
+fn write_number(figure: Figure, original: Term) -> Text {
   var digits = Figure { ..figure, digits: figure.digits.abs() }.text()
-  if not original.digits.has('.') { digits = digits.without_trailing_zeros() }
-  if not omits_commas(original) { digits = digits.with_commas() }
-  write_sign(figure, original) + digits
+  is_fine = original.numeral.digits.has('.') or original.last_part is not none
+  if not is_fine { digits = digits.without_trailing_zeros() }
+  if not omits_commas(original.numeral) { digits = digits.with_commas() }
+  write_sign(figure, original.numeral) + digits
 }
 
 fn omits_commas(original: Numeral) -> Bool { original.digits.bytes.skip(0, numeral.digit_set) > 3 }
@@ -52,7 +54,9 @@ fn write_sign(figure: Figure, original: Numeral) -> Text {
 // The unit stays singular in "a 10-mile hike" and "the 10 mile mark".
 fn is_adjective(amount: Amount) -> Bool {
   amount.term.joint == "-"
-    or (amount.mention.form == :singular and Ratio(1).is_below(amount.term.numeral.magnitude))
+    or (amount.mention.form == :singular
+      and amount.term.last_part is none
+      and Ratio(1).is_below(amount.term.numeral.magnitude))
 }
 
 // Writes the unit, and what joins it to its number.

@@ -1,0 +1,143 @@
+// Merges the parts of a compound, such as "5 ft 10 in", into one term in its largest unit.
+
+import ../numbers/ratio { Ratio }
+import ../units/unit_table { Mention, UnitTable }
+import ./link
+import ./prose
+import ./term { Part, Term }
+
+pub fn merge_compounds(text: Str, take terms: List<Term>, units: UnitTable) -> List<Term> {
+  var merged = List<Term>()
+  for right in take terms {
+    if edit merged.last() is some(left) and absorb(text, edit left, right, units) { continue }
+    merged.push(right)
+  }
+
+  for index in 1..merged.size {
+    part = inherited_part(text, merged[index - 1], merged[index]) else continue
+    var end = Term { ..merged[index - 1], start: merged[index].start, last_part: none }
+    if add_part(edit end, merged[index], part) { merged[index] = end }
+  }
+
+  merged
+}
+
+// Adds `right` to `left` and returns true, if it's the next part of a compound.
+fn absorb(text: Str, edit left: Term, right: Term, units: UnitTable) -> Bool {
+  major = left.mention else return false
+  is_whole = not left.numeral.step.times(major.unit.size).is_below(size_of_last_unit(left, major))
+  if not is_whole or right.numeral.sign != "" or major.unit.row.quantity == :temperature {
+    return false
+  }
+
+  whole = left.numeral.magnitude
+  if right.mention is some(minor) and not is_preposition(text, right) {
+    return continues(text, left, major, right, minor)
+      and add_part(edit left, right, Part { unit_size: minor.unit.size, is_named: true, whole })
+  }
+
+  bare = Term {
+    start: right.start,
+    end: right.start + right.numeral.size(),
+    numeral: right.numeral,
+  }
+
+  if left.last_part is not none or not implies_subunit(text, left, major, bare) { return false }
+  subunit = units.subunit(major.unit) else return false
+  add_part(edit left, bare, Part { unit_size: subunit.size, is_named: false, whole })
+}
+
+fn size_of_last_unit(compound: Term, major: Mention) -> Ratio {
+  compound.last_part?.unit_size else major.unit.size
+}
+
+// Returns false, and changes nothing, unless the part is less than one of the unit before it.
+fn add_part(edit left: Term, right: Term, part: Part) -> Bool {
+  major = left.mention else return false
+  limit = size_of_last_unit(left, major)
+  if not part.unit_size.is_below(limit)
+      or not right.numeral.magnitude.times(part.unit_size).is_below(limit) {
+    return false
+  }
+
+  scale = part.unit_size.over(major.unit.size)
+  left.numeral.magnitude = part.whole.plus(right.numeral.magnitude.times(scale))
+  left.numeral.step = right.numeral.step.times(scale)
+  left.end = right.end
+  left.has_period = right.has_period
+  left.last_part = part
+  true
+}
+
+// As in "6 ft 2 in his socks" and "6 ft 2 in height".
+fn is_preposition(text: Str, part: Term) -> Bool {
+  part.mention?.text == "in"
+    and part.joint != ""
+    and not part.has_period
+    and prose.next_word(text[part.end..]) is some((word, _))
+    and (prose.determiners.has(word) or word is "height" | "length")
+}
+
+// Says whether a term with a unit is the next part of a compound.
+fn continues(text: Str, left: Term, major: Mention, right: Term, minor: Mention) -> Bool {
+  (larger, smaller) = (major.unit.row, minor.unit.row)
+  if smaller.quantity != larger.quantity or smaller.system != larger.system { return false }
+
+  // "The 1st 5 lb" isn't a stone and five pounds.
+  previous_word = prose.words_before(text[..left.start], 1).first() else ""
+  if text[left.start..left.end] == "1st" and prose.determiners.has(previous_word) { return false }
+
+  is_usual = is_subunit(major, minor)
+  is_plain = is_usual
+    and (not right.is_doubtful() or (major.form == :symbol) == (minor.form == :symbol))
+    and not prose.starts_with_digit(prose.skip_space(text[right.end..]))
+  gap = prose.skip_space(
+    text[left.end..right.start].trim_prefix(if major.form == :symbol { "." } else { "" })
+  )
+  if gap is "-" | "- " {
+    return is_usual and not text[left.end..right.start].has('\n')
+  }
+
+  if gap.strip_prefix(",") is some(rest) { return is_plain and prose.skip_space(rest) == "" }
+  if gap.strip_prefix("and") is some(rest) {
+    return is_plain and prose.skip_space(rest) == "" and previous_word != "between"
+  }
+
+  gap == ""
+}
+
+const after_height = prose.word_set("tall high long wide deep in to or and but with by x")
+
+// Says whether a bare number counts the subunit, as in "6 foot 2" but not "lift 5 lb 8 times".
+fn implies_subunit(text: Str, left: Term, major: Mention, bare: Term) -> Bool {
+  gap = text[left.end..bare.start]
+  if not (if left.joint == "-" {
+    gap == "-"
+  } else {
+    gap.chars.all(char => prose.is_space(char))
+  }) {
+    return false
+  }
+
+  after = text[bare.end..]
+  next = prose.first_char(prose.skip_space(after)) else return true
+  if next is '.' | ',' | ';' | '!' | '?' | '(' | ')' | '\r' | '\n' { return true }
+
+  // Before a word, it has to look like a person's height.
+  if major.unit.row.quantity != :length or left.numeral.digits.size > 1 { return false }
+  (word, _) = prose.next_word(after) else return next is '-' | '–' | '×'
+  after_height.has(word) or gap == "" or major.form == :singular
+}
+
+// The range "5 ft 10–11 in" ends at 5 ft 11 in, so its second end takes the feet of the first.
+fn inherited_part(text: Str, left: Term, right: Term) -> Part? {
+  part = try left.last_part
+  (major, minor) = (try left.mention, try right.mention)
+  if part.is_named or not is_subunit(major, minor) or right.numeral.sign != "" { return none }
+  if link.read_link(text[left.end..right.start]) is not some(:dash | :to | :either) { return none }
+  Part { ..part, is_named: true }
+}
+
+fn is_subunit(major: Mention, minor: Mention) -> Bool {
+  major.unit.row.subunit is some(label) and minor.unit.is_called(label)
+}

@@ -1,0 +1,32 @@
+import ./helpers { expect_left_alone, to_metric, with_metric }
+
+test "a compound is one amount, as precise as its last part" {
+  expect to_metric(each("5 ft 10 in", "5 ft. 10 in", "5 ft, 10 in", `5'10"`, `5' - 10"`, "5 ft 10"))
+    == "1.78 m"
+  expect to_metric(each("5 feet and 10 inches", "5 foot 10")) == "1.78 meters"
+  expect to_metric("a 5-foot-11-inch man; 5ft10½in") == "a 1.80-meter man; 1.79m"
+  expect to_metric("7 lb 8 oz; 11 st 4 lb; 26 miles 385 yards")
+    == "3.40 kg; 71.7 kg; 42.195 kilometers"
+  expect with_metric("2 yd 1 ft 6 in") == "2 yd 1 ft 6 in (2.29 m)"
+}
+
+test "the last part's unit may be left out" {
+  expect with_metric("6 ft 2 in his socks") == "6 ft 2 (1.88 m) in his socks"
+  expect to_metric("a 6-foot-2 guard") == "a 1.88-meter guard"
+}
+
+test "compounds make ranges and dimensions" {
+  expect to_metric(each("5 ft 10 in–5 ft 11 in", "5 ft 10–11 in")) == "1.78 m–1.80 m"
+  expect to_metric(`10'6" x 12'`) == "3.20 m x 3.7 m"
+}
+
+test "other neighbors aren't parts" {
+  expect to_metric("lift 5 lb 8-10 times") == "lift 2.3 kg 8-10 times"
+  expect to_metric("the 1st 5 lb") == "the 1st 2.3 kg"
+  expect to_metric("1 lb 20 oz") == "450 g 570 g"
+  expect to_metric("At 6 feet, 1 in 5 fell.") == "At 1.8 meters, 1 in 5 fell."
+}
+
+test "a compound with a conversion is left alone" {
+  expect_left_alone(each("5 ft 10 in (178 cm)", `1.78 m / 5'10"`))
+}
