@@ -7,7 +7,12 @@ import ./units/restating { Sense }
 import ./units/unit_table { System, Unit, UnitTable }
 
 // There's one figure for each amount, and one unit for them all.
-pub data Conversion { unit: read Unit, figures: List<Figure> }
+pub data Conversion {
+  unit: read Unit,
+  figures: List<Figure>,
+  // The larger unit of a compound, if 70 in is to be written as 5 ft 10 in.
+  major: read Unit? = none,
+}
 
 // Returns none if the system has no unit of this quantity.
 pub fn convert(
@@ -20,6 +25,14 @@ pub fn convert(
 
   largest = amounts[find_largest(amounts)]
   unit = try units.target(largest.mention.unit, system, largest.magnitude())
+  if units.subunit(unit) is some(subunit) and suits_compound(amounts, unit, subunit) {
+    (number, source) = (largest.term.numeral, largest.mention.unit)
+    one_subunit = subunit.size.over(source.size)
+    step = if one_subunit.is_below(number.step) { one_subunit } else { number.step }
+    figure = restating.restate(number.value(), step, source, subunit, :change)
+    return Conversion { unit: subunit, figures: [figure], major: unit }
+  }
+
   var figures = List<Figure>()
   for index, amount in amounts {
     var step = copy amount.term.numeral.step
@@ -35,6 +48,18 @@ pub fn convert(
   }
 
   Conversion { unit, figures }
+}
+
+// A compound suits a single amount of a few units, whose precision is near that of the subunit.
+fn suits_compound(amounts: [Amount], unit: Unit, subunit: Unit) -> Bool {
+  [amount] = amounts else return false
+  count = amount.magnitude().over(unit.size)
+  step = amount.term.numeral.step.times(amount.mention.unit.size)
+  amount.term.numeral.sign == ""
+    and Ratio(1).is_below(count)
+    and count.is_below(Ratio(10))
+    and subunit.size.times(Ratio(1, 10)).is_below(step)
+    and step.is_below(unit.size.times(Ratio(1, 2)))
 }
 
 fn find_largest(amounts: [Amount]) -> Size {

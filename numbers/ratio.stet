@@ -106,3 +106,7 @@ pub fn Ratio.equals(self, other: Ratio) -> Bool {
 pub fn Ratio.nearest(self) -> Integer {
   @numerator.div_rounded(@denominator, :half_up) else panic("a denominator is never zero")
 }
+
+pub fn Ratio.floor(self) -> Integer {
+  @numerator.div_rounded(@denominator, :floor) else panic("a denominator is never zero")
+}

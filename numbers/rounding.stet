@@ -6,6 +6,10 @@ import ./ratio { Ratio }
 // A rounded number, whose last digit counts units of 10^place. So 16 at place -1 is 1.6.
 pub data Figure { digits: Integer, place: Int }
 
+pub fn Figure.at_place(exact: Ratio, place: Int) -> Figure {
+  Figure { digits: exact.times(Ratio.power_of_ten(-place)).nearest(), place }
+}
+
 pub fn Figure.value(self) -> Ratio { Ratio.whole(@digits).times(Ratio.power_of_ten(@place)) }
 
 // |a - b| < step / 2, in whole numbers.
@@ -26,7 +30,7 @@ pub fn round(exact: Ratio, step: Ratio, slack: Ratio) -> Figure {
 
   var place = leading_place(step.times(Ratio(3)))
   loop {
-    figure = Figure { digits: exact.times(Ratio.power_of_ten(-place)).nearest(), place }
+    figure = Figure.at_place(exact, place)
     value = figure.value()
     if is_close(value, exact, step) and not slack.is_below(value.distance_to(exact)) {
       return figure

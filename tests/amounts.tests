@@ -17,7 +17,7 @@ test "the digits set the precision" {
 test "the unit suits the amount and the writer's unit" {
   expect to_metric("1/4 inch; 4 inches; 2 ft; 30,000 ft")
     == "6.4 millimeters; 10 centimeters; 60 cm; 9,100 m"
-  expect to_customary("8,849 m; 5 km; 50 g; 900 g") == "29,032 ft; 3 mi; 1.76 oz; 1.98 lb"
+  expect to_customary("8,849 m; 5 km; 50 g; 900 g") == "29,032 ft; 3 mi; 1.76 oz; 1 lb 15.7 oz"
   expect to_customary("5 ml; 250 ml; 2 L; 50 L") == "1 tsp; 8.5 fl oz; 2.1 qt; 13.2 gal"
 }
 

@@ -1,4 +1,4 @@
-import ./helpers { expect_left_alone, to_metric, with_metric }
+import ./helpers { expect_left_alone, to_customary, to_metric, with_metric }
 
 test "a compound is one amount, as precise as its last part" {
   expect to_metric(each("5 ft 10 in", "5 ft. 10 in", "5 ft, 10 in", `5'10"`, `5' - 10"`, "5 ft 10"))
@@ -29,4 +29,11 @@ test "other neighbors aren't parts" {
 
 test "a compound with a conversion is left alone" {
   expect_left_alone(each("5 ft 10 in (178 cm)", `1.78 m / 5'10"`))
+}
+
+test "a result is a compound where a writer would use one" {
+  expect to_customary("1.78 m; 3.5 kg; 1.80 m") == "5 ft 10 in; 7 lb 11 oz; 5 ft 11 in"
+  expect to_customary("1.83 meters; 1.55 meters") == "6 feet 0 inches; 5 feet 1 inch"
+  expect to_customary("a 1.78-meter man") == "a 5-foot-10-inch man"
+  expect to_customary("2 m; 25.5 m; 1.6–1.8 m; -1.5 m") == "6.6 ft; 83.7 ft; 5.2–5.9 ft; -4.9 ft"
 }

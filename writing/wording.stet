@@ -12,18 +12,30 @@ import ../units/unit_table { Unit }
 pub fn write(original: Measurement, converted: Conversion) -> Text {
   require converted.figures.size == original.amounts.size
 
+  if converted.major is some(major) {
+    return write_compound(original.last(), converted.figures[0], major, converted.unit)
+  }
+
   var out = ""
   for index, amount in original.amounts {
     number = write_number(converted.figures[index], amount.term)
     out.add(write_link(amount, out, number))
     out.add(number)
     if amount.term.mention is none { continue }
-    out.add(
-      write_unit(converted.unit, amount, is_singular: number is "1" | "-1" or is_adjective(amount))
-    )
+    out.add(write_unit(converted.unit, amount, number))
   }
 
   out
+}
+
+// `total` counts the minor unit.
+fn write_compound(original: Amount, total: Figure, major: Unit, minor: Unit) -> Text {
+  per_major = major.size.over(minor.size)
+  whole = Figure { digits: total.value().over(per_major).floor(), place: 0 }
+  rest = Figure.at_place(total.value().minus(whole.value().times(per_major)), total.place)
+  (first, second) = (whole.text(), rest.text())
+  gap = if original.term.joint == "-" { "-" } else { " " }
+  first + write_unit(major, original, first) + gap + second + write_unit(minor, original, second)
 }
 
 // Keeps the writer's link, unless it would give "-12--7" or "23 cmx33 cm".
@@ -60,7 +72,7 @@ fn is_adjective(amount: Amount) -> Bool {
 }
 
 // Writes the unit, and what joins it to its number.
-fn write_unit(unit: Unit, original: Amount, is_singular: Bool) -> Text {
+fn write_unit(unit: Unit, original: Amount, number: Str) -> Text {
   joint = on_one_line(original.term.joint)
   if original.mention.form == :symbol and unit.row.symbols.first() is some(symbol) {
     // A mark such as ′ always touches its number, which says nothing of the writer's taste.
@@ -70,7 +82,7 @@ fn write_unit(unit: Unit, original: Amount, is_singular: Bool) -> Text {
   }
 
   name = unit.row.names[0]
-  word = if is_singular { name.singular } else { name.plural }
+  word = if number == "1" or is_adjective(original) { name.singular } else { name.plural }
   "{if joint == "" { " " } else { joint }}{in_case_of(original, word)}"
 }
 
