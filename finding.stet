@@ -2,9 +2,9 @@
 
 import ./context/ambiguity
 import ./context/repeats
+import ./context/temperature
 import ./conversion
 import ./reading/measurement { Measurement, find_measurements }
-import ./units/restating { Sense }
 import ./units/unit_table { System, UnitTable }
 import ./writing/wording
 
@@ -45,8 +45,7 @@ fn decide(found: Measurement, units: UnitTable, system: System) -> Outcome {
   if found.is_in(system) { return :already_in_system }
 
   if ambiguity.is_half_of_range(found) { return :unclear }
-  senses =
-    found.amounts.map(amount => if amount.is_tolerance() { Sense.change } else { Sense.level })
+  senses = temperature.senses(found) else return :unclear
   converted = conversion.convert(found.amounts, senses, units, system) else return :no_target_unit
   :converted(wording.write(found, converted))
 }

@@ -25,6 +25,7 @@ pub fn merge_compounds(text: Str, take terms: List<Term>, units: UnitTable) -> L
 // Adds `right` to `left` and returns true, if it's the next part of a compound.
 fn absorb(text: Str, edit left: Term, right: Term, units: UnitTable) -> Bool {
   major = left.mention else return false
+  if right.has_bare_degrees() { return false }
   is_whole = not left.numeral.step.times(major.unit.size).is_below(size_of_last_unit(left, major))
   if not is_whole or right.numeral.sign != "" or major.unit.row.quantity == :temperature {
     return false

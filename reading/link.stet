@@ -7,7 +7,7 @@ import ./term { Term }
 
 pub type Link = dash | to | times | both | either | comma | tolerance
 
-pub const link_words = prose.word_set("to up down through x by and or plus minus")
+pub const link_words = prose.word_set("to up down through x by and or give take")
 
 table link_named(word: Str) -> Link? {
   "" or "–" or "—" or "−" or "~"            => :dash
@@ -16,7 +16,7 @@ table link_named(word: Str) -> Link? {
   "and" or ", and" or "&"                   => :both
   "or" or ", or"                            => :either
   ","                                       => :comma
-  "±" or "+/" or "plus or minus"            => :tolerance
+  "±" or "+/" or "give or take"             => :tolerance
   else                                      => none
 }
 
@@ -32,6 +32,7 @@ pub fn between(text: Str, left: Term, right: Term, quantity: Quantity, next: Lin
 
   // The 2 in "2 x 500 mL" is a count.
   if link == :times and quantity != :length { return none }
+  if left.has_bare_degrees() and quantity != :temperature { return none }
 
   previous_word = prose.words_before(text[..left.start], 1).first() else ""
   is_linked = match left.mention {

@@ -13,10 +13,12 @@ pub data Numeral {
   step: Ratio,
 } where step.sign() > 0
 
-const signs: List<Text> = ["-", "−", "–", "minus ", "negative ", "+/-", "+", "±"]
+const signs: List<Text> = ["-", "−", "–", "minus ", "negative ", "+/-", "+", "±", "plus or minus "]
 pub const digit_set = ascii_set("0123456789")
 
-pub fn Numeral.is_tolerance(self) -> Bool { @sign is "±" | "+/-" }
+pub fn Numeral.is_tolerance(self) -> Bool {
+  @sign is "±" | "+/-" or prose.strip_phrase(@sign, "plus") is not none
+}
 
 pub fn Numeral.is_negative(self) -> Bool { @sign is not "" | "+" and not @is_tolerance() }
 

@@ -56,7 +56,9 @@ fn read_term(text: Str, start: Size, follows_term: Bool, units: UnitTable) -> Te
 
   end = start + number.size()
   rest = text[end..].strip_prefix("-") else prose.skip_space(text[end..])
-  mention = units.read_unit(rest) else return Term { start, end, numeral: number }
+  mention = units.read_unit(rest)
+    else return Term { start, end: end + size_of_bare_degrees(text[end..]), numeral: number }
+
   joint = text[end..text.size - rest.size]
   after = rest[mention.text.size..]
   has_period = is_abbreviation(mention) and starts_with_inner_period(after)
@@ -69,6 +71,14 @@ fn read_term(text: Str, start: Size, follows_term: Bool, units: UnitTable) -> Te
     has_period,
   }
 }
+
+// The first end of "50°–68°F" has degrees, and takes its scale from the second.
+fn size_of_bare_degrees(text: Str) -> Size {
+  rest = text.strip_prefix("°") else prose.strip_phrase(prose.skip_space(text), "degrees") else text
+  text.size - rest.size
+}
+
+pub fn Term.has_bare_degrees(self) -> Bool { @mention is none and @end > @start + @numeral.size() }
 
 fn is_abbreviation(mention: Mention) -> Bool {
   mention.form == :symbol and prose.last_char(mention.text) is some('a'..='z')

@@ -4,7 +4,7 @@ import ./standard_cues as cues
 import ./unit_table { Ambiguity, Name, Quantity, UnitRow }
 
 pub fn rows() -> List<UnitRow> {
-  lengths() + areas() + volumes() + masses() + speeds() + pressures()
+  lengths() + areas() + volumes() + masses() + speeds() + pressures() + temperatures()
 }
 
 // In meters.
@@ -127,6 +127,31 @@ fn pressures() -> List<UnitRow> {
       ["pound per square inch/pounds per square inch"],
     ),
   ]
+}
+
+// In degrees Celsius.
+fn temperatures() -> List<UnitRow> {
+  celsius = metric(
+    :temperature,
+    "1",
+    ["°C", "° C", "ºC", "℃", "C"],
+    degrees(["Celsius", "centigrade", "C"]),
+    [],
+    cues.degree,
+  )
+  fahrenheit = us(
+    :temperature,
+    "5/9",
+    ["°F", "° F", "ºF", "℉", "F"],
+    degrees(["Fahrenheit", "F"]),
+    [],
+    cues.degree,
+  )
+  [celsius, UnitRow { ..fahrenheit, zero: "32" }]
+}
+
+fn degrees(scales: [Text]) -> List<Text> {
+  scales.map(scale => "degree {scale}/degrees {scale}") + ["{scales[0]}/{scales[0]}"]
 }
 
 fn metric(

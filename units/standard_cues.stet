@@ -48,3 +48,12 @@ pub const stone = Ambiguity {
   cues_after: words("heavier lighter overweight underweight"),
   against: words("ring on century place"),
 }
+
+pub const degree = Ambiguity {
+  words: ["C", "F"],
+  suffixes: ["C", "F"],
+  cues_before: words("temperature temperatures temp oven bake roast preheat heat highs lows fever"),
+  cues_after: words("warmer cooler colder hotter"),
+  things: words("oven fever"),
+  against: words("seat gate apartment flat flour sugar milk water oil"),
+}

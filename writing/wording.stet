@@ -89,6 +89,9 @@ fn write_unit(unit: Unit, original: Amount, number: Str) -> Text {
 fn in_case_of(original: Amount, name: Str) -> Text {
   model = original.mention.text
   if original.mention.form == :symbol or model[0] is not 'A'..='Z' { return name }
+
+  // The capital in "20 Celsius" is the name's own.
+  if original.mention.unit.row.names.any(listed => listed.plural == model) { return name }
   if model == model.upper_ascii() { return name.upper_ascii() }
   name.split(' ').map(word => capitalized(word)).join(" ")
 }

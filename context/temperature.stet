@@ -1,0 +1,165 @@
+// Tells a temperature from a change of temperature, by the words around it.
+
+import ../numbers/ratio { Ratio }
+import ../reading/measurement { Measurement }
+import ../reading/prose { word_set }
+import ../units/restating { Sense }
+
+const comparatives =
+  word_set("warmer cooler colder hotter higher lower more less greater milder apart")
+
+const change_nouns = word_set("""
+  rise rises drop drops increase increases decrease decreases change changes difference differences
+  swing swings jump decline reduction variation variations fluctuation fluctuations anomaly
+  anomalies warming increment increments margin accuracy tolerance error
+  """)
+
+// These move a temperature, so what follows may be how far it moved or where it ended up.
+const moving_verbs = word_set("""
+  rise rises rose risen rising fall falls fell fallen falling drop drops dropped dropping
+  climb climbs climbed climbing jump jumps jumped plunge plunges plunged plummeted soared sank
+  dip dips dipped increase increases increased increasing decrease decreases decreased decreasing
+  warm warms warmed warming cool cools cooled cooling raised lowered reduced
+  """)
+
+// A temperature right after one of these is a change.
+const change_leads = word_set("""
+  up down another extra additional further gain gains gained lose loses lost add subtract
+  changed vary varies varied differ differs fluctuates
+  """)
+
+const adjusting_verbs = word_set("""
+  raise raises raised raising lower lowers lowered lowering reduce reduces reduced reducing
+  increase increases increased increasing decrease decreases decreased drop dropped
+  """)
+
+const settings = word_set("temperature temperatures temp heat oven thermostat it")
+
+const baselines = word_set("""
+  normal norm average averages mean usual freezing boiling ambient industrial preindustrial levels
+  record baseline room temperature temperatures point setpoint target that last yesterday
+  """)
+
+// Returns the sense of each amount, or none if the words allow either.
+pub fn senses(found: Measurement) -> List<Sense>? {
+  var sense = Sense.level
+  if found.last().mention.unit.row.quantity == :temperature {
+    before = without_hedges(prose.words_before(found.before, 12))
+    after = prose.words_after(found.after, 5)
+
+    // "10°F below zero" is a level whose sign comes after it, and whose zero is its own scale's.
+    if after is ["below" | "above", "zero", ..] | ["below"] { return none }
+    if announces_change(after) {
+      sense = :change
+    } else if is_set_off(found.before) {
+      if before.first() is some(word) and change_nouns.has(word) { sense = :change }
+    } else {
+      sense = try sense_after(before, is_single: found.amounts.size == 1)
+      if sense == :change and may_give_outcome(found, before) { return change_and_outcome(found) }
+    }
+  }
+
+  found.amounts.map(amount => if amount.is_tolerance() { Sense.change } else { sense })
+}
+
+// A verb doesn't reach past a colon or a parenthesis, as in "Fall: 50°F" and "keep it cool (50°F)".
+fn is_set_off(before: Str) -> Bool {
+  mark = before.bytes.find_last_where(byte => byte is ':' | '(') else return false
+  prose.words(before[mark..]).all(word => prose.hedges.has(word))
+}
+
+// `words` come after the temperature.
+fn announces_change(words: [Text]) -> Bool {
+  match words {
+    ["above" | "below" | "over" | "under", ..] => words.any(word => baselines.has(word))
+    ["of", ..] => words.first_items(3).any(word => word is "warming" | "cooling" | "difference")
+    ["per"]
+      | [
+        "per",
+        "second" | "minute" | "hour" | "day" | "year" | "decade" | "century" | "mile" | "km"
+          | "kilometer",
+        ..,
+      ] => true
+    ["temperature", word, ..] => change_nouns.has(word)
+    ["more" | "less", "often" | "frequently" | "quickly" | "slowly" | "or", ..] => false
+    ["more", "than"] | ["more", "than", "once" | "twice", ..] => false
+    ["higher" | "lower", "up" | "down" | "rack", ..] => false
+    // In "at 90°F increase the flow", the word is a verb.
+    ["increase" | "decrease" | "lower" | "drop" | "change", "the" | "your", ..] => false
+    [word, ..] => comparatives.has(word) or change_nouns.has(word)
+    [] => false
+  }
+}
+
+// `words` come before the temperature, nearest first.
+fn sense_after(words: [Text], is_single: Bool) -> Sense? {
+  // "Rose over 10°F" may be by how much, or past what.
+  if words is ["over" | "between", verb, ..] and moving_verbs.has(verb) { return none }
+  if words is ["to", "up", "rise" | "increase" | "climb" | "fall" | "drop", ..] { return none }
+
+  is_change = match words {
+    ["by", "followed" | "replaced" | "preceded" | "accompanied" | "hit", ..] => false
+    ["by", ..] => true
+    ["within", ..] | ["of", "range", ..] => is_single
+    ["of", ..] => names_change(words[1..])
+    ["is" | "was" | "are" | "were" | "be", ..] =>
+      words.has("difference") or names_change(words[1..])
+    // In "a warm 80°F" and "in the fall 50°F", the word isn't a verb.
+    ["warm" | "cool" | "fall", "a" | "the" | "in", ..] => false
+    [word, ..] if settings.has(word) => is_adjusted(words[1..])
+    [word, ..] => moving_verbs.has(word) or change_leads.has(word) or change_nouns.has(word)
+    [] => false
+  }
+
+  if is_change { :change } else { :level }
+}
+
+// Matches "a rise" and "a rise in sea temperature", read backward.
+fn names_change(words: [Text]) -> Bool {
+  nearest = words.first() else return false
+  if change_nouns.has(nearest) or words is ["fall" | "cooling", "a", ..] { return true }
+  settings.has(nearest)
+    and words.first_items(5).find("in") is some(at)
+    and words.get(at + 1) is some(noun)
+    and (change_nouns.has(noun) or noun == "fall")
+}
+
+// Matches what comes before "temperature" in "lower the oven temperature", but not in "at a lower
+// temperature".
+fn is_adjusted(words: [Text]) -> Bool {
+  at = words.first_items(3).find_where(word => adjusting_verbs.has(word)) else return false
+  not (words.get(at + 1) is some(word) and prose.determiners.has(word))
+}
+
+// Drops words such as "about" and "as much as" from the near end.
+fn without_hedges(words: [Text]) -> List<Text> {
+  var at = 0
+  loop {
+    at += match words[at..] {
+      ["as", "much" | "little", "as", ..] | ["of", "average", "an", ..] => 3
+      ["than", "more" | "less", ..]
+        | ["least" | "most", "at", ..]
+        | ["to", "up", "by" | "of", ..] => 2
+      ["over" | "under" | "between", "by" | "of", ..] => 1
+      [word, ..] if prose.hedges.has(word) => 1
+      else => return words[at..]
+    }
+  }
+}
+
+// "Rose 5°F to 70°F" has the form of a range, but may give a change and then where it led.
+fn may_give_outcome(found: Measurement, before: [Text]) -> Bool {
+  [first, second] = found.amounts else return false
+  (first.term.mention is not none or first.term.has_bare_degrees())
+    and second.link == :to
+    and before is not ["of", ..]
+}
+
+// Returns none for one like "rose 2°C to 4°C", which is as likely to be a range of changes.
+fn change_and_outcome(found: Measurement) -> List<Sense>? {
+  (first, second) = (found.amounts[0], found.last())
+  is_range_like = not second.term.numeral.is_negative()
+    and first.magnitude().is_below(second.magnitude())
+    and second.magnitude().is_below(first.magnitude().times(Ratio(5)))
+  if is_range_like { none } else { [Sense.change, Sense.level] }
+}

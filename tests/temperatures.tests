@@ -1,0 +1,84 @@
+import remeasure
+import ./helpers { expect_left_alone, to_customary, to_metric, units, with_metric }
+
+test "a temperature is converted with its scale's zero" {
+  text = each(
+    "It was 50°F.",
+    "rose to 50°F",
+    "warmed up to 50°F",
+    "fell below 50°F",
+    "50°F or higher",
+    "a high of 50°F",
+    "a cool 50°F",
+    "Prices rose. 50°F is mild.",
+    "The drop brought a low of 50°F",
+    "50°F above the clouds",
+    "followed by 50°F",
+    "at 50°F increase the flow",
+    "it hits 50°F more often",
+    "at a lower temperature (50°F)",
+    "Fall: 50°F",
+    "Keep it cool (50°F).",
+  )
+  expect to_metric(text) == text.replace("50°F", "10°C")
+}
+
+test "a change is converted without it" {
+  text = each(
+    "9°F warmer",
+    "9°F colder the next day",
+    "rose 9°F",
+    "fell by about 9°F",
+    "dropped as much as 9°F",
+    "by up to 9°F",
+    "an increase of 9°F",
+    "a 9°F drop",
+    "a rise in sea temperature of 9°F",
+    "9°F above the long-term average",
+    "9°F below freezing",
+    "within 9°F",
+    "Difference: 9°F",
+    "Lower the oven temperature 9°F.",
+    "The difference between day and night is 9°F",
+    "9°F of warming",
+    "9°F per hour",
+    "±9°F",
+  )
+  expect to_metric(text) == text.replace("9°F", "5°C")
+}
+
+test "one phrase can hold both" {
+  expect to_metric("rose 9°F to 68°F") == "rose 5°C to 20°C"
+  expect to_metric("rose from 50°F to 68°F") == "rose from 10°C to 20°C"
+  expect to_metric("rose by 9 to 18°F") == "rose by 5 to 10°C"
+  expect to_metric("68 ± 9°F") == "20 ± 5°C"
+  expect to_metric("68°F, plus or minus 9°F") == "20°C, plus or minus 5°C"
+}
+
+test "one that could be either is left alone, and reported" {
+  text = each("rose 2°F to 4°F", "climbed over 10°F", "10°F below zero", "may rise up to 9°F")
+  expect_left_alone(text)
+  expect remeasure.find(text, units, :metric)[0].outcome == :unclear
+}
+
+test "temperatures keep their style and precision" {
+  expect to_customary("100°C; 37.0 °C; −40°C; +5°C") == "212°F; 98.6 °F; −40°F; +41°F"
+  expect to_customary("minus 5 degrees Celsius; 20 Celsius")
+    == "23 degrees Fahrenheit; 68 degrees Fahrenheit"
+  expect to_metric("Bake at 350F, then 400° F.") == "Bake at 177°C, then 204°C."
+  expect to_metric("14–23°F") == "-10 to -5°C"
+  expect with_metric("50°–68°F") == "50°–68°F (10–20°C)"
+}
+
+test "degrees need a scale, and a bare letter needs context" {
+  expect_left_alone(
+    each(
+      "a 90 degree turn",
+      "70° out",
+      "seat 12F",
+      "apartment 4 C",
+      "350°F/180°C",
+      "the oven in flat 4C",
+    )
+  )
+}
