@@ -3,6 +3,7 @@
 import ../numbers/ratio { Ratio }
 import ../reading/link { link_words }
 import ../reading/measurement { Amount, Measurement }
+import ../reading/numeral { scale_words }
 import ../reading/prose
 import ../units/restating { Sense }
 
@@ -38,7 +39,7 @@ const sentence_ends = ascii_set(".!?")
 const equating_words =
   prose.hedges.union(prose.word_set("or is are equals equal i e c ca that s which"))
 
-const aside_words = equating_words.union(link_words)
+const aside_words = equating_words.union(link_words).union(scale_words)
 
 // Looks for a bracket right after a measurement that holds nothing but measurements in another
 // system, and returns the index of its last. The values needn't agree, as in "1 cup (120 g)". This

@@ -67,7 +67,8 @@ fn group(text: Str, take terms: List<Term>) -> List<List<Amount>> {
       quantity = first.mention.unit.row.quantity
       first.link = link.between(text, left, first.term, quantity, amounts.last()?.link) else break
       first.lead = text[left.end..first.term.start]
-      earlier = Amount { term: left, mention: left.mention else first.mention }
+      var earlier = Amount { term: left, mention: left.mention else first.mention }
+      if shares_scale(left, first) { earlier.term.numeral.set_scale(first.term.numeral.scale) }
       amounts.push(replace(edit first, earlier))
       _ = terms.pop()
     }
@@ -79,6 +80,15 @@ fn group(text: Str, take terms: List<Term>) -> List<List<Amount>> {
 
   groups.reverse()
   groups
+}
+
+// The 2 in "2 to 3 million" is millions too, and the 500 in "500 to 2 million" isn't.
+fn shares_scale(left: Term, right: Amount) -> Bool {
+  (own, next) = (left.numeral, right.term.numeral)
+  if left.mention is not none or own.scale > 0 or next.scale == 0 { return false }
+  scaled = own.magnitude.times(Ratio.power_of_ten(next.scale))
+  if not own.magnitude.is_below(Ratio(1000)) { return scaled.is_below(next.magnitude) }
+  right.is_tolerance() or scaled.is_below(next.magnitude.times(Ratio(10)))
 }
 
 fn separates(gap: Str) -> Bool { gap == "/" or (gap != "" and prose.ends_with_opening(gap)) }

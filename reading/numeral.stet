@@ -8,10 +8,23 @@ pub data Numeral {
   sign: Str = "",
   // What follows the sign, such as "1,200.5" or "2 1/2".
   digits: Str,
+  // A word such as " million" with the space before it, and the power of ten that multiplies the
+  // digits. The 2 in "2 to 3 million" has the power without the word.
+  scale_word: Str = "",
+  scale: Size = 0,
   magnitude: Ratio,
   // The writer is taken to have rounded to the nearest multiple of this.
   step: Ratio,
 } where step.sign() > 0
+
+table Scale | power: Size {
+  thousand  | 3
+  million   | 6
+  billion   | 9
+  trillion  | 12
+}
+
+pub const scale_words = Set.of(Scale.all.map(scale => copy scale.name))
 
 const signs: List<Text> = ["-", "−", "–", "minus ", "negative ", "+/-", "+", "±", "plus or minus "]
 pub const digit_set = ascii_set("0123456789")
@@ -26,10 +39,32 @@ pub fn Numeral.value(self) -> Ratio {
   if @is_negative() { @magnitude.negated() } else { @magnitude }
 }
 
-pub fn Numeral.size(self) -> Size { @sign.size + @digits.size }
+pub fn Numeral.size(self) -> Size { @sign.size + @digits.size + @scale_word.size }
+
+pub fn Numeral.set_scale(edit self, scale: Size) {
+  require @scale == 0
+
+  @scale = scale
+  @magnitude = @magnitude.times(Ratio.power_of_ten(scale))
+  @step = @step.times(Ratio.power_of_ten(scale))
+}
 
 // Reads the number at the start of the text.
 pub fn read_numeral(text: Str) -> Numeral? {
+  var numeral = try read_signed(text)
+  after = text[numeral.size()..]
+  word = after.strip_prefix("-") else prose.skip_space(after)
+  for scale in Scale.all {
+    rest = prose.strip_phrase(word, scale.name) else continue
+    if prose.starts_with_letter(rest) { continue }
+    numeral.scale_word = after[..after.size - rest.size]
+    numeral.set_scale(scale.power)
+  }
+
+  numeral
+}
+
+fn read_signed(text: Str) -> Numeral? {
   if read_unsigned(text) is some(numeral) { return numeral }
   for sign in signs {
     rest = prose.strip_phrase(text, sign) else continue

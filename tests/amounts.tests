@@ -61,3 +61,10 @@ test "find gives each measurement's place and outcome" {
   ]
   expect remeasure.find("3 kg", units, :other("nautical"))[0].outcome == :no_target_unit
 }
+
+test "a word such as million is part of the number" {
+  expect to_metric("93 million miles; 1.2 million acres")
+    == "150 million kilometers; 500,000 hectares"
+  expect to_metric("5 to 10 million mi; 500 to 5 million mi")
+    == "8 to 16 million km; 800 to 8 million km"
+}

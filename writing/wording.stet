@@ -16,9 +16,10 @@ pub fn write(original: Measurement, converted: Conversion) -> Text {
     return write_compound(original.last(), converted.figures[0], major, converted.unit)
   }
 
+  keeps_scale = keeps_scale_words(original.amounts, converted.figures)
   var out = ""
   for index, amount in original.amounts {
-    number = write_number(converted.figures[index], amount.term)
+    number = write_number(converted.figures[index], amount.term, keeps_scale)
     out.add(write_link(amount, out, number))
     out.add(number)
     if amount.term.mention is none { continue }
@@ -48,11 +49,25 @@ fn write_link(amount: Amount, written: Str, number: Str) -> Text {
   on_one_line(amount.lead)
 }
 
-fn write_number(figure: Figure, original: Term) -> Text {
-  var digits = Figure { ..figure, digits: figure.digits.abs() }.text()
+// A word such as "million" is kept, unless it would give "0.008 million".
+fn keeps_scale_words(amounts: [Amount], figures: [Figure]) -> Bool {
+  for index, amount in amounts {
+    scale = amount.term.numeral.scale
+    if scale > 0 and figures[index].value().abs().is_below(Ratio.power_of_ten(scale)) {
+      return false
+    }
+  }
+
+  true
+}
+
+fn write_number(figure: Figure, original: Term, keeps_scale: Bool) -> Text {
+  place = if keeps_scale { figure.place - original.numeral.scale } else { figure.place }
+  var digits = Figure { digits: figure.digits.abs(), place }.text()
   is_fine = original.numeral.digits.has('.') or original.last_part is not none
   if not is_fine { digits = digits.without_trailing_zeros() }
   if not omits_commas(original.numeral) { digits = digits.with_commas() }
+  if keeps_scale { digits.add(on_one_line(original.numeral.scale_word)) }
   write_sign(figure, original.numeral) + digits
 }
 
