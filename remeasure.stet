@@ -7,9 +7,9 @@
 pub module
 
 import ./finding
-import ./reading/prose
 import ./units/standard
 import ./units/unit_table
+import ./writing/placing
 
 pub type UnitRow = unit_table.UnitRow
 pub type Name = unit_table.Name
@@ -20,9 +20,7 @@ pub type TableError = unit_table.TableError
 pub type Fault = unit_table.Fault
 pub type Finding = finding.Finding
 pub type Outcome = finding.Outcome
-
-// Whether a conversion follows its original, or takes its place.
-pub type Placement = parentheses | replace
+pub type Placement = placing.Placement
 
 // A checked table of units. Make one, and use it for every text.
 pub type Table { checked: unit_table.UnitTable }
@@ -46,23 +44,7 @@ pub fn convert(
   system: System,
   placement: Placement = :parentheses,
 ) -> Text {
-  var out = "", done = 0
-  for found in find(text, units, system) {
-    :converted(conversion) = found.outcome else continue
-    match placement {
-      :parentheses => {
-        end = found.end + prose.tail_size(text[found.end..])
-        out.add("{text[done..end]} ({conversion})")
-        done = end
-      }
-      :replace => {
-        out.add("{text[done..found.start]}{conversion}")
-        done = found.end
-      }
-    }
-  }
-
-  out + text[done..]
+  placing.apply(text, find(text, units, system), placement)
 }
 
 // Lists a text's measurements in order, each with its conversion or the reason that it has none.

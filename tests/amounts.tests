@@ -68,3 +68,9 @@ test "a word such as million is part of the number" {
   expect to_metric("5 to 10 million mi; 500 to 5 million mi")
     == "8 to 16 million km; 800 to 8 million km"
 }
+
+test "the grammar still fits" {
+  expect to_metric("A 5-mile hike, an 8-mile ride") == "An 8-kilometer hike, a 13-kilometer ride"
+  expect to_metric("a 7 mile run; a 1 mile walk") == "an 11 kilometer run; a 1.6 kilometer walk"
+  expect to_metric("Trail A 5 mi, via 5 mi, than 10 mi") == "Trail A 8 km, via 8 km, than 16 km"
+}

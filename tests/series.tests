@@ -4,7 +4,7 @@ test "a range is converted as a whole" {
   expect with_metric("5–10 miles") == "5–10 miles (8–16 kilometers)"
   expect to_metric("5-10 mi; 5 to 10 mi; from 10 to 5 mi") == "8-16 km; 8 to 16 km; from 16 to 8 km"
   expect with_metric("between 5 and 10 lb") == "between 5 and 10 lb (2.3 and 4.5 kg)"
-  expect to_metric("a 5- to 10-mile hike") == "a 8- to 16-kilometer hike"
+  expect to_metric("a 5- to 10-mile hike") == "an 8- to 16-kilometer hike"
 }
 
 test "both ends get the same unit" {

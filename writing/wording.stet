@@ -13,7 +13,7 @@ pub fn write(original: Measurement, converted: Conversion) -> Text {
   require converted.figures.size == original.amounts.size
 
   if converted.major is some(major) {
-    return write_compound(original.last(), converted.figures[0], major, converted.unit)
+    return write_compound(original, converted.figures[0], major, converted.unit)
   }
 
   keeps_scale = keeps_scale_words(original.amounts, converted.figures)
@@ -23,20 +23,25 @@ pub fn write(original: Measurement, converted: Conversion) -> Text {
     out.add(write_link(amount, out, number))
     out.add(number)
     if amount.term.mention is none { continue }
-    out.add(write_unit(converted.unit, amount, number))
+    out.add(write_unit(converted.unit, amount, number, is_adjective(original, amount)))
   }
 
   out
 }
 
 // `total` counts the minor unit.
-fn write_compound(original: Amount, total: Figure, major: Unit, minor: Unit) -> Text {
+fn write_compound(original: Measurement, total: Figure, major: Unit, minor: Unit) -> Text {
   per_major = major.size.over(minor.size)
   whole = Figure { digits: total.value().over(per_major).floor(), place: 0 }
   rest = Figure.at_place(total.value().minus(whole.value().times(per_major)), total.place)
   (first, second) = (whole.text(), rest.text())
-  gap = if original.term.joint == "-" { "-" } else { " " }
-  first + write_unit(major, original, first) + gap + second + write_unit(minor, original, second)
+  amount = original.last()
+  stays_singular = is_adjective(original, amount)
+  first
+    + write_unit(major, amount, first, stays_singular)
+    + (if amount.term.joint == "-" { "-" } else { " " })
+    + second
+    + write_unit(minor, amount, second, stays_singular)
 }
 
 // Keeps the writer's link, unless it would give "-12--7" or "23 cmx33 cm".
@@ -78,16 +83,16 @@ fn write_sign(figure: Figure, original: Numeral) -> Text {
   if figure.digits.negative { "-" } else { "" }
 }
 
-// The unit stays singular in "a 10-mile hike" and "the 10 mile mark".
-fn is_adjective(amount: Amount) -> Bool {
-  amount.term.joint == "-"
-    or (amount.mention.form == :singular
-      and amount.term.last_part is none
-      and Ratio(1).is_below(amount.term.numeral.magnitude))
+// The unit stays singular in "a 10-mile hike", "the 10 mile mark" and "a 1 mile walk".
+fn is_adjective(original: Measurement, amount: Amount) -> Bool {
+  if amount.term.joint == "-" { return true }
+  if amount.mention.form != :singular { return false }
+  (amount.term.last_part is none and Ratio(1).is_below(amount.term.numeral.magnitude))
+    or prose.words_before(original.before, 1) is ["a" | "an"]
 }
 
 // Writes the unit, and what joins it to its number.
-fn write_unit(unit: Unit, original: Amount, number: Str) -> Text {
+fn write_unit(unit: Unit, original: Amount, number: Str, stays_singular: Bool) -> Text {
   joint = on_one_line(original.term.joint)
   if original.mention.form == :symbol and unit.row.symbols.first() is some(symbol) {
     // A mark such as ′ always touches its number, which says nothing of the writer's taste.
@@ -97,7 +102,7 @@ fn write_unit(unit: Unit, original: Amount, number: Str) -> Text {
   }
 
   name = unit.row.names[0]
-  word = if number == "1" or is_adjective(original) { name.singular } else { name.plural }
+  word = if number == "1" or stays_singular { name.singular } else { name.plural }
   "{if joint == "" { " " } else { joint }}{in_case_of(original, word)}"
 }
 
