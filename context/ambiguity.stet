@@ -83,7 +83,11 @@ fn closes_quotation(found: Measurement) -> Bool {
   }
 
   (outside, quoted) = found.before.cut_last_text(opening)
-  quoted is some(text) and prose.ends_with_opening(outside) and not text.contains(closing)
+  follows_measurement = outside == "" and found.before.size < found.start()
+  quoted is some(text)
+    and not follows_measurement
+    and prose.ends_with_opening(outside)
+    and not text.contains(closing)
 }
 
 const number_words =

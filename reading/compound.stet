@@ -104,7 +104,8 @@ fn continues(text: Str, left: Term, major: Mention, right: Term, minor: Mention)
     return is_plain and prose.skip_space(rest) == "" and previous_word != "between"
   }
 
-  gap == ""
+  // The period in "5 km. 300 m of it" ends a sentence, and a new line may be a new item.
+  gap == "" and (is_usual or text[left.end..right.start].chars.all(char => prose.is_space(char)))
 }
 
 const after_height = prose.word_set("tall high long wide deep in to or and but with by x")

@@ -7,7 +7,8 @@ import ./term { Term }
 
 pub type Link = dash | to | times | both | either | comma | tolerance
 
-pub const link_words = prose.word_set("to up down through x by and or give take")
+pub const link_words =
+  prose.word_set("to up down through x by and or give take plus minus negative")
 
 table link_named(word: Str) -> Link? {
   "" or "–" or "—" or "−" or "~"            => :dash
@@ -21,8 +22,15 @@ table link_named(word: Str) -> Link? {
 }
 
 // Returns the link from `left` to `right`, whose unit is of this quantity. `next` is the link that
-// follows `right`, if there's one.
-pub fn between(text: Str, left: Term, right: Term, quantity: Quantity, next: Link?) -> Link? {
+// follows `right`, if there's one, and `previous_word` comes before `left`.
+pub fn between(
+  text: Str,
+  previous_word: Str,
+  left: Term,
+  right: Term,
+  quantity: Quantity,
+  next: Link?,
+) -> Link? {
   gap = text[left.end..right.start]
   link = if right.numeral.is_tolerance() and prose.skip_space(gap) == "" {
     Link.tolerance
@@ -34,7 +42,6 @@ pub fn between(text: Str, left: Term, right: Term, quantity: Quantity, next: Lin
   if link == :times and quantity != :length { return none }
   if left.has_bare_degrees() and quantity != :temperature { return none }
 
-  previous_word = prose.words_before(text[..left.start], 1).first() else ""
   is_linked = match left.mention {
     some(own) => own.unit.row.quantity == quantity and joins_amounts(link, previous_word)
     none =>

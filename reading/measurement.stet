@@ -6,7 +6,7 @@ import ../units/unit_table { Mention, System, UnitTable }
 import ./compound { merge_compounds }
 import ./link { Link }
 import ./prose
-import ./term { Term, find_terms }
+import ./term { Term, find_terms, word_before }
 
 // One number of a measurement, and the unit that it counts.
 pub data Amount {
@@ -38,7 +38,7 @@ pub fn Measurement.is_in(self, system: System) -> Bool {
 }
 
 pub fn find_measurements(text: Str, units: UnitTable) -> List<Measurement> {
-  var found = List<Measurement>()
+  var found = List<Measurement>(), previous_end: Size? = none
   terms = merge_compounds(text, find_terms(text, units), units)
   for amounts in take group(text, terms) {
     before = text[(found.last()?.end() else 0)..amounts[0].term.start]
@@ -49,7 +49,8 @@ pub fn find_measurements(text: Str, units: UnitTable) -> List<Measurement> {
       separates(before)
     }
 
-    if not starts_cleanly or continues_unit(after, units) { continue }
+    touches_previous = replace(edit previous_end, text.size - after.size) == amounts[0].term.start
+    if touches_previous or not starts_cleanly or continues_unit(after, units) { continue }
     if edit found.last() is some(previous) { previous.after = before }
     found.push(Measurement { amounts, before, after })
   }
@@ -65,7 +66,14 @@ fn group(text: Str, take terms: List<Term>) -> List<List<Amount>> {
     var amounts = List<Amount>(), first = Amount { term: last, mention }
     while terms.last() is some(left) {
       quantity = first.mention.unit.row.quantity
-      first.link = link.between(text, left, first.term, quantity, amounts.last()?.link) else break
+      first.link = link.between(
+        text,
+        word_before(text, terms, terms.size - 1),
+        left,
+        first.term,
+        quantity,
+        amounts.last()?.link,
+      ) else break
       first.lead = text[left.end..first.term.start]
       var earlier = Amount { term: left, mention: left.mention else first.mention }
       if shares_scale(left, first) { earlier.term.numeral.set_scale(first.term.numeral.scale) }
@@ -91,7 +99,9 @@ fn shares_scale(left: Term, right: Amount) -> Bool {
   right.is_tolerance() or scaled.is_below(next.magnitude.times(Ratio(10)))
 }
 
-fn separates(gap: Str) -> Bool { gap == "/" or (gap != "" and prose.ends_with_opening(gap)) }
+fn separates(gap: Str) -> Bool {
+  gap is "/" | ")/" or (gap != "" and prose.ends_with_opening(gap))
+}
 
 // Says whether the unit is only the start of one that the table lacks, as in "5 lb/ft", "30 ft-lb"
 // or "9 meters squared".

@@ -88,3 +88,15 @@ fn is_abbreviation(mention: Mention) -> Bool {
 fn starts_with_inner_period(text: Str) -> Bool {
   text.bytes is ['.', ',' | ';' | '-', ..] | ['.', ' ', 'a'..='z', ..]
 }
+
+// Returns the word before a term in lower case, or "" if there's none. The unit of an earlier term
+// doesn't count, unless it may be prose.
+pub fn word_before(text: Str, terms: [Term], index: Size) -> Text {
+  start = if terms.get(index - 1) is some(earlier) and not earlier.is_doubtful() {
+    earlier.end
+  } else {
+    0
+  }
+
+  prose.words_before(text[start..terms[index].start], 1).first() else ""
+}
