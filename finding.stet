@@ -1,4 +1,4 @@
-// Decides what becomes of each measurement in a text.
+// Decides what becomes of each measurement in a sentence.
 
 import ./context/ambiguity
 import ./context/repeats
@@ -22,6 +22,12 @@ pub type Outcome =
   | unclear
   // The target system has no unit of this quantity.
   | no_target_unit
+  // Converting its sentence would change how that's read, so a second run would change it again.
+  | unstable
+
+pub fn has_conversion(findings: [Finding]) -> Bool {
+  findings.any(found => found.outcome is :converted(_))
+}
 
 pub fn find_all(text: Str, units: UnitTable, system: System) -> List<Finding> {
   var findings = List<Finding>()

@@ -7,6 +7,7 @@
 pub module
 
 import ./finding
+import ./sentence
 import ./units/standard
 import ./units/unit_table
 import ./writing/placing
@@ -44,10 +45,27 @@ pub fn convert(
   system: System,
   placement: Placement = :parentheses,
 ) -> Text {
-  placing.apply(text, find(text, units, system), placement)
+  var out = "", at = 0
+  while at < text.size {
+    next = sentence.first_of(text[at..])
+    out.add(sentence.convert(next, units.checked, system, placement))
+    at += next.size
+  }
+
+  out
 }
 
 // Lists a text's measurements in order, each with its conversion or the reason that it has none.
 pub fn find(text: Str, units: Table, system: System) -> List<Finding> {
-  finding.find_all(text, units.checked, system)
+  var findings = List<Finding>(), at = 0
+  while at < text.size {
+    next = sentence.first_of(text[at..])
+    for found in sentence.find(next, units.checked, system) {
+      findings.push(Finding { ..found, start: at + found.start, end: at + found.end })
+    }
+
+    at += next.size
+  }
+
+  findings
 }

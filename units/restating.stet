@@ -32,8 +32,21 @@ pub fn exactly(value: Ratio, source: Unit, target: Unit, sense: Sense) -> Ratio 
 
   match sense {
     :change => value.times(source.size).over(target.size)
-    :level => value.minus(source.zero).times(source.size).over(target.size).plus(target.zero)
+    :level => level_in(target, value.minus(source.zero).times(source.size))
   }
+}
+
+fn level_in(unit: Unit, base: Ratio) -> Ratio {
+  claim result.minus(unit.zero).times(unit.size).equals(base)
+
+  above_zero = base.over(unit.size)
+  level = above_zero.plus(unit.zero)
+
+  // Adding the zero and taking it away again scales the top and the bottom alike.
+  spec factor = unit.zero.bottom() * unit.zero.bottom()
+  prove level.minus(unit.zero).top() == base.top() * unit.size.bottom() * factor
+  prove level.minus(unit.zero).bottom() == base.bottom() * unit.size.top() * factor
+  level
 }
 
 // Returns how far rounding may move a result, however rough its original was. It keeps 1 mile from

@@ -1,6 +1,6 @@
 // Puts conversions into the text.
 
-import ../finding { Finding }
+import ../finding { Finding, has_conversion }
 import ../reading/numeral { digit_set }
 import ../reading/prose
 
@@ -8,8 +8,12 @@ import ../reading/prose
 pub type Placement = parentheses | replace
 
 pub fn apply(text: Str, findings: [Finding], placement: Placement) -> Text {
+  claim has_conversion(findings) or result == text
+
   var out = "", done = 0
   for found in findings {
+    invariant has_conversion(findings) or (out == "" and done == 0)
+
     :converted(conversion) = found.outcome else continue
     match placement {
       :parentheses => {

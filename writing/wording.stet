@@ -47,8 +47,8 @@ fn write_compound(original: Measurement, total: Figure, major: Unit, minor: Unit
 // Keeps the writer's link, unless it would give "-12--7" or "23 cmx33 cm".
 fn write_link(amount: Amount, written: Str, number: Str) -> Text {
   if amount.link == :dash and not prose.starts_with_digit(number) { return " to " }
-  if amount.lead is "x" | "X" and prose.last_char(written) is not some('0'..='9') {
-    return " {amount.lead} "
+  if prose.starts_with_letter(amount.lead) and prose.last_char(written) is not some('0'..='9') {
+    return " {on_one_line(amount.lead.trim())} "
   }
 
   on_one_line(amount.lead)
@@ -121,7 +121,12 @@ fn capitalized(word: Str) -> Text {
   if word == "per" { word } else { first.upper_ascii() + word[first.size..] }
 }
 
+// Turns each line break, and the indentation around it, into one space.
 fn on_one_line(text: Str) -> Text {
-  (line, next) = text.cut('\n')
-  if next is some(rest) { "{line.trim_end()} {on_one_line(rest.trim_start())}" } else { text }
+  var out = ""
+  for index, line in text.split('\n') {
+    out = if index == 0 { line } else { "{out.trim_end()} {line.trim_start()}" }
+  }
+
+  out
 }
