@@ -1,6 +1,7 @@
 // Decides what becomes of each measurement in a sentence.
 
 import ./context/ambiguity
+import ./context/fragments
 import ./context/repeats
 import ./context/temperature
 import ./conversion
@@ -50,7 +51,7 @@ fn decide(found: Measurement, units: UnitTable, system: System) -> Outcome {
   if ambiguity.may_be_prose(found) { return :may_be_prose }
   if found.is_in(system) { return :already_in_system }
 
-  if ambiguity.is_half_of_range(found) { return :unclear }
+  if fragments.may_be_misread(found) { return :unclear }
   senses = temperature.senses(found) else return :unclear
   converted = conversion.convert(found.amounts, senses, units, system) else return :no_target_unit
   :converted(wording.write(found, converted))

@@ -5,8 +5,13 @@ import ../reading/measurement { Amount, Measurement }
 import ../reading/prose
 
 pub fn may_be_prose(found: Measurement) -> Bool {
-  if is_proper_name(found.last()) or is_relay(found) { return true }
+  if is_proper_name(found.last()) or is_relay(found) or is_in_address(found) { return true }
   found.last().term.is_doubtful() and not is_supported(found)
+}
+
+fn is_in_address(found: Measurement) -> Bool {
+  (_, rest) = found.before.cut_last_text("://")
+  rest is some(address) and not address.bytes.any(byte => byte.is_space())
 }
 
 // The "4 x 100 m relay" is a race, and not an area.
@@ -88,23 +93,4 @@ fn closes_quotation(found: Measurement) -> Bool {
     and not follows_measurement
     and prose.ends_with_opening(outside)
     and not text.contains(closing)
-}
-
-const number_words =
-  prose.word_set("zero one two three four five six seven eight nine ten eleven twelve half")
-
-// Says whether it's one end of a range whose other end shares its unit but wasn't read, as in "five
-// to 10 miles" or "from 5 miles to 10". A new unit would change the meaning of that end.
-pub fn is_half_of_range(found: Measurement) -> Bool {
-  before = prose.words_before(found.before, 2)
-  if before is ["to" | "or" | "and" | "by", word] and number_words.has(word) { return true }
-  link = match before {
-    ["from", ..] => "to "
-    ["between", ..] => "and "
-    else => return false
-  }
-
-  found.amounts.size == 1
-    and prose.strip_phrase(prose.skip_space(found.after), link) is some(rest)
-    and prose.starts_with_digit(rest)
 }

@@ -83,7 +83,7 @@ fn announces_change(words: [Text]) -> Bool {
     ["temperature", word, ..] => change_nouns.has(word)
     ["more" | "less", "often" | "frequently" | "quickly" | "slowly" | "or", ..] => false
     ["more", "than"] | ["more", "than", "once" | "twice", ..] => false
-    ["higher" | "lower", "up" | "down" | "rack", ..] => false
+    ["higher" | "lower", "up" | "down" | "rack" | "limit" | "bound", ..] => false
     // In "at 90°F increase the flow", the word is a verb.
     ["increase" | "decrease" | "lower" | "drop" | "change", "the" | "your", ..] => false
     [word, ..] => comparatives.has(word) or change_nouns.has(word)
@@ -103,7 +103,7 @@ fn sense_after(words: [Text], is_single: Bool) -> Sense? {
     ["within", ..] | ["of", "range", ..] => is_single
     ["of", ..] => names_change(words[1..])
     ["is" | "was" | "are" | "were" | "be", ..] =>
-      words.has("difference") or names_change(words[1..])
+      has_difference_as_subject(words[1..]) or names_change(words[1..])
     // In "a warm 80°F" and "in the fall 50°F", the word isn't a verb.
     ["warm" | "cool" | "fall", "a" | "the" | "in", ..] => false
     [word, ..] if settings.has(word) => is_adjusted(words[1..])
@@ -112,6 +112,12 @@ fn sense_after(words: [Text], is_single: Bool) -> Sense? {
   }
 
   if is_change { :change } else { :level }
+}
+
+// Matches "the difference between day and night", read backward.
+fn has_difference_as_subject(words: [Text]) -> Bool {
+  words.find("difference") is some(at)
+    and not words[..at].any(word => word is "is" | "was" | "that" | "when" | "if" | "because")
 }
 
 // Matches "a rise" and "a rise in sea temperature", read backward.

@@ -7,18 +7,25 @@ import ./term { Term }
 
 pub type Link = dash | to | times | both | either | comma | tolerance
 
-pub const link_words =
-  prose.word_set("to up down through x by and or give take plus minus negative")
+// These may follow a link, as in "5 to about 10 miles".
+const qualifiers = prose.hedges.keys() + [
+  "more than", "less than", "as much as", "as high as", "as low as", "over", "under", "maybe",
+  "perhaps", "even",
+]
+
+pub const link_words = prose.word_set(
+  "to up down through x by and or vs versus give take plus minus negative"
+).union(prose.word_set(qualifiers.join(" ")))
 
 table link_named(word: Str) -> Link? {
-  "" or "–" or "—" or "−" or "~"            => :dash
-  "to" or "up to" or "down to" or "through" => :to
-  "x" or "×" or "by"                        => :times
-  "and" or ", and" or "&"                   => :both
-  "or" or ", or"                            => :either
-  ","                                       => :comma
-  "±" or "+/" or "give or take"             => :tolerance
-  else                                      => none
+  "" or "–" or "—" or "−" or "~"              => :dash
+  "to" or "up to" or "down to" or "through"   => :to
+  "x" or "×" or "by"                          => :times
+  "and" or ", and" or "&"                     => :both
+  "or" or ", or" or "vs" or "vs." or "versus" => :either
+  ","                                         => :comma
+  "±" or "+/" or "give or take"               => :tolerance
+  else                                        => none
 }
 
 // Returns the link from `left` to `right`, whose unit is of this quantity. `next` is the link that
@@ -55,10 +62,18 @@ pub fn between(
 pub fn read_link(gap: Str) -> Link? {
   word = unicode.trim_where(gap, char => prose.is_space(char) or char is '-' | '\r' | '\n')
   if gap.count("\n") > 1 or (word == "" and not gap.has('-')) or gap == "," { return none }
-  link = try link_named(word.lower_ascii())
+  link = try link_in(word.lower_ascii())
 
   // A dash that starts a line is a bullet.
   if link == :dash and gap.trim_end().has('\n') { none } else { link }
+}
+
+fn link_in(phrase: Str) -> Link? {
+  if phrase is ", maybe" | ", perhaps" | ", even" { return :either }
+  qualifier =
+    qualifiers.first_where(words => phrase.ends_with(words)) else return link_named(phrase)
+  link = link_named(phrase.trim_suffix(qualifier).trim_end())
+  if link is some(:to | :both | :either) { link } else { none }
 }
 
 // Says whether two amounts that each have a unit need to keep to the same one.
@@ -91,6 +106,5 @@ const before_years = prose.word_set("in since during until by")
 
 // Says whether a number names something, as in "from 3 miles in 1990 to 5 miles".
 fn is_label(term: Term, previous_word: Str) -> Bool {
-  is_year = term.numeral.digits.to_int() is some(year) and 1000 <= year <= 2200
-  labels.has(previous_word) or (is_year and before_years.has(previous_word))
+  labels.has(previous_word) or (term.numeral.looks_like_year() and before_years.has(previous_word))
 }

@@ -39,6 +39,8 @@ pub fn Numeral.value(self) -> Ratio {
   if @is_negative() { @magnitude.negated() } else { @magnitude }
 }
 
+pub fn Numeral.looks_like_year(self) -> Bool { @digits.to_int() is some(1000..=2200) }
+
 pub fn Numeral.size(self) -> Size { @sign.size + @digits.size + @scale_word.size }
 
 pub fn Numeral.set_scale(edit self, scale: Size) {
@@ -90,7 +92,9 @@ fn read_unsigned(text: Str) -> Numeral? {
   // A padded number such as 007 is a code, or part of a date.
   if point == 0 or (point > 1 and text[0] == '0') { return none }
   whole = text[..point]
-  rest = text[point..].strip_prefix("-") else prose.skip_space(text[point..])
+  rest = text[point..].strip_prefix("-")
+    else prose.strip_phrase(text[point..], " and ")
+    else prose.skip_space(text[point..])
   if read_fraction(rest) is some(fraction) {
     return Numeral {
       digits: text[..text.size - rest.size + fraction.size()],

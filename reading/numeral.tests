@@ -1,3 +1,5 @@
+fn number(text: Str) -> Ratio { Ratio.parse(text) else panic("not a number") }
+
 test "a number's digits give its value and its precision" {
   (text, value, step) = each(
     ("0", "0", "1"),
@@ -19,7 +21,7 @@ test "a number's digits give its value and its precision" {
   )
   numeral = read_numeral("{text} more") else panic("not read")
   expect numeral.size() == text.size
-  expect numeral.value().equals(value_of(value)) and numeral.step.equals(value_of(step))
+  expect numeral.value().equals(number(value)) and numeral.step.equals(number(step))
 }
 
 test "a number ends where its form does" {

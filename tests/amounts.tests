@@ -74,3 +74,17 @@ test "the grammar still fits" {
   expect to_metric("a 7 mile run; a 1 mile walk") == "an 11 kilometer run; a 1.6 kilometer walk"
   expect to_metric("Trail A 5 mi, via 5 mi, than 10 mi") == "Trail A 8 km, via 8 km, than 16 km"
 }
+
+test "a number is read whole, or not at all" {
+  expect to_metric("2 and 1/2 miles") == "4 kilometers"
+  expect_left_alone(
+    each(
+      "12 500 mi",
+      "five feet 10 inches",
+      "3 miles and a half",
+      "In 2019 miles of beach closed",
+      "2 - 8 oz cans",
+      "https://example.com/?w=10ft",
+    )
+  )
+}

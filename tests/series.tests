@@ -43,3 +43,9 @@ test "half of a range is never converted" {
 test "a range with a conversion is left alone" {
   expect_left_alone(each("5–10 mi (8 to 16 km)", "5-10 mi/8-16 km", "10 miles - 16 km"))
 }
+
+test "a word may qualify the second end" {
+  expect to_metric("5 to about 10 mi; 5 or more than 10 mi")
+    == "8 to about 16 km; 8 or more than 16 km"
+  expect to_metric("5, maybe 10 mi; 5 vs. 10 mi") == "8, maybe 16 km; 8 vs. 16 km"
+}

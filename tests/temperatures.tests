@@ -18,6 +18,8 @@ test "a temperature is converted with its scale's zero" {
     "it hits 50°F more often",
     "at a lower temperature (50°F)",
     "Fall: 50°F",
+    "a 50°F lower limit",
+    "The difference is that it was 50°F",
     "Keep it cool (50°F).",
   )
   expect to_metric(text) == text.replace("50°F", "10°C")

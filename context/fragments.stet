@@ -1,0 +1,70 @@
+// Recognizes a measurement that may be only part of what the writer said, or that may have taken in
+// a number that isn't its own. Converting one would give a wrong answer.
+
+import unicode
+import ../reading/measurement { Measurement }
+import ../reading/numeral { digit_set }
+import ../reading/prose
+
+pub fn may_be_misread(found: Measurement) -> Bool {
+  is_half_of_range(found)
+    or has_part_in_words(found)
+    or may_end_longer_number(found)
+    or may_be_year(found)
+    or may_start_with_count(found)
+}
+
+const number_words =
+  prose.word_set("zero one two three four five six seven eight nine ten eleven twelve half")
+
+// Says whether it's one end of a range whose other end shares its unit but wasn't read, as in "five
+// to 10 miles" or "from 5 miles to 10". A new unit would change the meaning of that end.
+fn is_half_of_range(found: Measurement) -> Bool {
+  before = prose.words_before(found.before, 2)
+  if before is ["to" | "or" | "and" | "by", word] and number_words.has(word) { return true }
+  link = match before {
+    ["from", ..] => "to "
+    ["between", ..] => "and "
+    else => return false
+  }
+
+  found.amounts.size == 1
+    and prose.strip_phrase(prose.skip_space(found.after), link) is some(rest)
+    and prose.starts_with_digit(rest)
+}
+
+// As in "five feet 10 inches" and "3 miles and a half".
+fn has_part_in_words(found: Measurement) -> Bool {
+  if prose.words_after(found.after, 3) is ["and", "a", "half" | "quarter"] { return true }
+  prose.words_before(found.before, 2) is ["foot" | "feet" | "pound" | "pounds" | "stone", word]
+    and number_words.has(word)
+}
+
+// "12 500 miles" may be one number, with a space between its groups of digits.
+fn may_end_longer_number(found: Measurement) -> Bool {
+  first = found.amounts[0].term.numeral
+  (head, gap) = unicode.split_suffix_where(found.before, prose.is_space)
+  (_, group) = unicode.split_suffix_where(head, unicode.is_digit)
+  gap.char_count() == 1
+    and 1 <= group.size <= 3
+    and first.sign == ""
+    and first.digits.bytes.skip(0, digit_set) == 3
+}
+
+// As in "In 2019 miles of beach were closed".
+fn may_be_year(found: Measurement) -> Bool {
+  first = found.amounts[0].term
+  first.mention?.form == :plural
+    and first.numeral.looks_like_year()
+    and prose.words_before(found.before, 1) is ["in" | "since" | "during" | "until"]
+}
+
+const containers =
+  prose.word_set("bags bottles boxes cans containers jars packages packets packs tins")
+
+// A recipe's "2 - 8 oz cans" are two cans.
+fn may_start_with_count(found: Measurement) -> Bool {
+  found.last().link == :dash
+    and found.amounts[0].term.mention is none
+    and prose.words_after(found.after, 1).any(word => containers.has(word))
+}
