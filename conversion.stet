@@ -1,7 +1,7 @@
 // Converts all the amounts of a measurement to one unit.
 
 import ./numbers/ratio { Ratio }
-import ./numbers/rounding { Figure }
+import ./numbers/rounding { Figure, is_within_half }
 import ./reading/measurement { Amount }
 import ./units/restating { Sense }
 import ./units/unit_table { System, Unit, UnitTable }
@@ -22,37 +22,51 @@ pub fn convert(
   system: System,
 ) -> Conversion? {
   require amounts.size > 0 and senses.size == amounts.size
+  claim if result is some(converted) {
+    converted.figures.size == amounts.size and every index in 0..amounts.size {
+      is_faithful(converted.figures[index], converted.unit, amounts[index], senses[index])
+    }
+  }
 
   largest = amounts[find_largest(amounts)]
   unit = try units.target(largest.mention.unit, system, largest.magnitude())
-  if units.subunit(unit) is some(subunit) and suits_compound(amounts, unit, subunit) {
-    (number, source) = (largest.term.numeral, largest.mention.unit)
-    one_subunit = subunit.size.over(source.size)
-    step = if one_subunit.is_below(number.step) { one_subunit } else { number.step }
-    figure = restating.restate(number.value(), step, source, subunit, :change)
+  if amounts is [amount]
+      and units.subunit(unit) is some(subunit)
+      and suits_compound(amount, unit, subunit) {
+    figure = restate(amount, senses[0], subunit, subunit.size.over(amount.mention.unit.size))
     return Conversion { unit: subunit, figures: [figure], major: unit }
   }
 
   var figures = List<Figure>()
   for index, amount in amounts {
-    var step = copy amount.term.numeral.step
-    for neighbor in max(index - 1, 0)..min(index + 2, amounts.size) {
-      if neighbor == index { continue }
-      limit = step_limit(amount, senses[index], amounts[neighbor], senses[neighbor]) else continue
-      if limit.sign() > 0 and limit.is_below(step) { step = limit }
+    invariant figures.size == index and every done in 0..index {
+      is_faithful(figures[done], unit, amounts[done], senses[done])
     }
 
-    figures.push(
-      restating.restate(amount.term.numeral.value(), step, amount.mention.unit, unit, senses[index])
-    )
+    figures.push(restate(amount, senses[index], unit, step_among_neighbors(amounts, senses, index)))
   }
 
   Conversion { unit, figures }
 }
 
+// The figure lies within the precision that the amount's digits imply.
+spec fn is_faithful(figure: Figure, unit: Unit, amount: Amount, sense: Sense) -> Bool {
+  is_within_half(
+    figure.value(),
+    restating.exactly(amount.term.numeral.value(), amount.mention.unit, unit, sense),
+    restating.exactly(amount.term.numeral.step, amount.mention.unit, unit, :change),
+  )
+}
+
+fn restate(amount: Amount, sense: Sense, unit: Unit, finer: Ratio) -> Figure {
+  claim is_faithful(result, unit, amount, sense)
+
+  number = amount.term.numeral
+  restating.restate(number.value(), number.step, finer, amount.mention.unit, unit, sense)
+}
+
 // A compound suits a single amount of a few units, whose precision is near that of the subunit.
-fn suits_compound(amounts: [Amount], unit: Unit, subunit: Unit) -> Bool {
-  [amount] = amounts else return false
+fn suits_compound(amount: Amount, unit: Unit, subunit: Unit) -> Bool {
   count = amount.magnitude().over(unit.size)
   step = amount.term.numeral.step.times(amount.mention.unit.size)
   amount.term.numeral.sign == ""
@@ -69,6 +83,18 @@ fn find_largest(amounts: [Amount]) -> Size {
   }
 
   largest
+}
+
+fn step_among_neighbors(amounts: [Amount], senses: [Sense], index: Size) -> Ratio {
+  var step = amounts[index].term.numeral.step
+  for neighbor in max(index - 1, 0)..min(index + 2, amounts.size) {
+    if neighbor == index { continue }
+    limit =
+      step_limit(amounts[index], senses[index], amounts[neighbor], senses[neighbor]) else continue
+    if limit.sign() > 0 and limit.is_below(step) { step = limit }
+  }
+
+  step
 }
 
 // A neighbor can show that an amount is more precise than it looks. The 100 in "100 ± 0.5" is as

@@ -19,6 +19,23 @@ pub spec fn is_within_half(a: Ratio, b: Ratio, step: Ratio) -> Bool {
   gap < limit and -gap < limit
 }
 
+pub proof fn finer_step_is_enough(a: Ratio, b: Ratio, fine: Ratio, coarse: Ratio) {
+  require is_within_half(a, b, fine) and fine.is_below(coarse)
+  claim is_within_half(a, b, coarse)
+
+  spec gap = 2 * (a.top() * b.bottom() - b.top() * a.bottom())
+  below_is_transitive(gap, a.bottom() * b.bottom(), fine, coarse)
+  below_is_transitive(-gap, a.bottom() * b.bottom(), fine, coarse)
+}
+
+proof fn below_is_transitive(top: Int, bottom: Int, middle: Ratio, high: Ratio) {
+  require bottom > 0 and top * middle.bottom() < middle.top() * bottom and middle.is_below(high)
+  claim top * high.bottom() < high.top() * bottom
+
+  prove top * middle.bottom() * high.bottom() < middle.top() * bottom * high.bottom()
+  prove middle.top() * high.bottom() * bottom < high.top() * middle.bottom() * bottom
+}
+
 // Rounds a value that is known to the nearest `step`. It starts at the decimal place that is
 // closest to the step, and adds digits until it's off by less than half a step, and by no more than
 // `slack`.

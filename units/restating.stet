@@ -8,9 +8,17 @@ import ./unit_table { Unit }
 // differently if the units have different zeros: a level of 9°F is -13°C, and a change is 5°C.
 pub type Sense = level | change
 
-// `step` is the precision of `value`, and both are in the source unit.
-pub fn restate(value: Ratio, step: Ratio, source: Unit, target: Unit, sense: Sense) -> Figure {
-  require step.sign() > 0
+// `step` is the precision of `value`, and `finer` is used in its place if it's smaller. All three
+// are in the source unit.
+pub fn restate(
+  value: Ratio,
+  step: Ratio,
+  finer: Ratio,
+  source: Unit,
+  target: Unit,
+  sense: Sense,
+) -> Figure {
+  require step.sign() > 0 and finer.sign() > 0
   claim is_within_half(
     result.value(),
     exactly(value, source, target, sense),
@@ -18,7 +26,15 @@ pub fn restate(value: Ratio, step: Ratio, source: Unit, target: Unit, sense: Sen
   )
 
   exact = exactly(value, source, target, sense)
-  rounding.round(exact, exactly(step, source, target, :change), slack(exact, target, sense))
+  implied = exactly(step, source, target, :change)
+  wanted = exactly(finer, source, target, :change)
+  if not wanted.is_below(implied) {
+    return rounding.round(exact, implied, slack(exact, target, sense))
+  }
+
+  figure = rounding.round(exact, wanted, slack(exact, target, sense))
+  proof rounding.finer_step_is_enough(figure.value(), exact, wanted, implied)
+  figure
 }
 
 pub fn exactly(value: Ratio, source: Unit, target: Unit, sense: Sense) -> Ratio {
