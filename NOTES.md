@@ -1,9 +1,34 @@
 # Notes
 
+## Open questions
+- How strict is "within the original's implied precision"? It's taken strictly, so 375°F becomes
+  190.6°C, where a cookbook would say 190°C. "About" doesn't loosen it.
+- Whose gallons, pints and tons? The standard table reads them as US units. British text needs its
+  own rows, as do results that are spelled "metre".
+- Should numbers in words, such as "ten miles", be converted? They have no digits to judge, so
+  they're left alone.
+
 ## Rules that must always hold
 1. Running it twice never adds a second conversion.
 2. Every result lies within the precision that my digits implied.
 3. Both ends of a range come out in the same unit, and in the order that I wrote them.
 4. A word that may be ordinary prose, such as "in", is left alone without supporting context.
 5. A change of temperature is never converted as if it were a temperature, nor the reverse.
-6. The rest of my text stays as I wrote it.
+6. The rest of my text stays as I wrote it, apart from an "a" or "an" before a replaced number.
+
+## Other rules
+- Rounding never moves a result by more than 5%, so 1 mile is 1.6 km and not 2. For a temperature,
+  the limit is half a degree or 0.5%, whichever is more.
+- A result keeps the original's symbol or name, spacing, hyphens, capitals and thousands commas. It
+  keeps "million" if there's still at least one. Fractions become decimals.
+- These need context: `in` apart from its number, `m` touching it, `pound`, `stone`, `st`, a bare
+  `C` or `F`, and quotation marks. Others don't, so "won 3 cups" is converted.
+- A measurement with a conversion beside it is left alone, in either direction and either
+  placement. A writer's own conversion in brackets isn't corrected.
+- What can be read in two ways is left alone, and `find` reports it as `:unclear`. Examples are
+  "rose 2°F to 4°F", "10°F below zero", "five to 10 miles", "12 500 miles" and "2 - 8 oz cans".
+- Degrees without a scale, decimal commas, and units that the table lacks, such as lb/ft, aren't read.
+- Lists ("5, 10 or 15 miles") and tolerances ("100 ± 0.5 mm") share one unit, as ranges do.
+- A single result of 1 to 10 feet or pounds is a compound if its precision suits one.
+- The period of "5 ft." belongs to the unit if a lower-case word, a comma, a semicolon or a hyphen
+  comes next.
