@@ -31,9 +31,6 @@ pub proof fn finer_step_is_enough(a: Ratio, b: Ratio, fine: Ratio, coarse: Ratio
 proof fn below_is_transitive(top: Int, bottom: Int, middle: Ratio, high: Ratio) {
   require bottom > 0 and top * middle.bottom() < middle.top() * bottom and middle.is_below(high)
   claim top * high.bottom() < high.top() * bottom
-
-  prove top * middle.bottom() * high.bottom() < middle.top() * bottom * high.bottom()
-  prove middle.top() * high.bottom() * bottom < high.top() * middle.bottom() * bottom
 }
 
 // Rounds a value that is known to the nearest `step`. It starts at the decimal place that is
@@ -61,8 +58,6 @@ fn is_close(a: Ratio, b: Ratio, step: Ratio) -> Bool {
   claim result == is_within_half(a, b, step)
 
   twice = a.minus(b).times(Ratio(2))
-  prove twice.top() == 2 * (a.top() * b.bottom() - b.top() * a.bottom())
-  prove twice.bottom() == a.bottom() * b.bottom()
   twice.is_below(step) and twice.negated().is_below(step)
 }
 

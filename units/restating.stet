@@ -55,14 +55,7 @@ pub fn exactly(value: Ratio, source: Unit, target: Unit, sense: Sense) -> Ratio 
 fn level_in(unit: Unit, base: Ratio) -> Ratio {
   claim result.minus(unit.zero).times(unit.size).equals(base)
 
-  above_zero = base.over(unit.size)
-  level = above_zero.plus(unit.zero)
-
-  // Adding the zero and taking it away again scales the top and the bottom alike.
-  spec factor = unit.zero.bottom() * unit.zero.bottom()
-  prove level.minus(unit.zero).top() == base.top() * unit.size.bottom() * factor
-  prove level.minus(unit.zero).bottom() == base.bottom() * unit.size.top() * factor
-  level
+  base.over(unit.size).plus(unit.zero)
 }
 
 // Returns how far rounding may move a result, however rough its original was. It keeps 1 mile from

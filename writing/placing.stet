@@ -12,8 +12,6 @@ pub fn apply(text: Str, findings: [Finding], placement: Placement) -> Text {
 
   var out = "", done = 0
   for found in findings {
-    invariant has_conversion(findings) or (out == "" and done == 0)
-
     :converted(conversion) = found.outcome else continue
     match placement {
       :parentheses => {
