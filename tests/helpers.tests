@@ -1,4 +1,4 @@
-import remeasure { Placement, System }
+import remeasure { Outcome, Placement, System }
 
 pub const units = remeasure.standard_table()
 
@@ -13,6 +13,7 @@ pub fn converted(text: Str, system: System, placement: Placement) -> Text {
 pub fn to_metric(text: Str) -> Text { replaced(text, :metric) }
 pub fn to_customary(text: Str) -> Text { replaced(text, :customary) }
 pub fn with_metric(text: Str) -> Text { converted(text, :metric, :parentheses) }
+pub fn with_customary(text: Str) -> Text { converted(text, :customary, :parentheses) }
 
 fn replaced(text: Str, system: System) -> Text {
   _ = converted(text, system, :parentheses)
@@ -22,4 +23,9 @@ fn replaced(text: Str, system: System) -> Text {
 pub fn expect_left_alone(text: Str) {
   expect to_metric(text) == text
   expect to_customary(text) == text
+}
+
+// The outcome of the last measurement in a text.
+pub fn last_outcome(text: Str, system: System) -> Outcome {
+  remeasure.find(text, units, system).last()?.outcome else panic("no measurement in {text}")
 }
