@@ -1,12 +1,11 @@
 # Notes
 
 ## Open questions
-- How strict is "within the original's implied precision"? It's taken strictly, so 375°F becomes
-  190.6°C, where a cookbook would say 190°C. "About" doesn't loosen it.
-- Whose gallons, pints and tons? The standard table reads them as US units. British text needs its
-  own rows, as do results that are spelled "metre".
-- Should numbers in words, such as "ten miles", be converted? They have no digits to judge, so
-  they're left alone.
+- Is a measurement that's partly a change, such as "fell 9°F to 5°F", "rose 2°F to 4°F" or
+  "20 ± 2°C", a hint for a small temperature later in its sentence? It's taken as one, since a
+  refusal does less harm than a wrong figure.
+- What's small on a caller's own scale, such as kelvins? It's taken as above 0 and below 10, unless
+  the unit has the symbol °F or "Fahrenheit" in a name.
 
 ## Rules that must always hold
 1. Running it twice never adds a second conversion.
@@ -14,9 +13,16 @@
 3. Both ends of a range come out in the same unit, and in the order that I wrote them.
 4. A word that may be ordinary prose, such as "in", is left alone without supporting context.
 5. A change of temperature is never converted as if it were a temperature, nor the reverse.
+   README.md gives the limit of this.
 6. The rest of my text stays as I wrote it, apart from an "a" or "an" before a replaced number.
+7. A small temperature in a sentence that hints at a change is converted as a change or reported as
+   unclear, and never silently as a temperature, unless it's in a phrase that holds both.
 
 ## Other rules
+- Precision is strict, so 375°F becomes 190.6°C. "About" doesn't loosen it.
+- The standard gallons, pints and tons are US ones. British text needs its own rows, as do results
+  that are spelled "metre".
+- Numbers in words, such as "ten miles", are left alone.
 - Rounding never moves a result by more than 5%, so 1 mile is 1.6 km and not 2. For a temperature,
   the limit is half a degree or 0.5%, whichever is more.
 - A result keeps the original's symbol or name, spacing, hyphens, capitals and thousands commas. It
@@ -27,6 +33,7 @@
   placement. A writer's own conversion in brackets isn't corrected.
 - What can be read in two ways is left alone, and `find` reports it as `:unclear`. Examples are
   "rose 2°F to 4°F", "10°F below zero", "five to 10 miles", "12 500 miles" and "2 - 8 oz cans".
+- A comma parts the words of a hint, so "5°C, above the forecast" has none.
 - Degrees without a scale, decimal commas, and units that the table lacks, such as lb/ft, aren't read.
 - Lists ("5, 10 or 15 miles") and tolerances ("100 ± 0.5 mm") share one unit, as ranges do.
 - A single result of 1 to 10 feet or pounds is a compound if its precision suits one.

@@ -66,6 +66,20 @@ whole number's trailing zeros don't, apart from its first two digits. So 10 mean
 means 3,000 ± 50, and 2.50 means 2.50 ± 0.005. A fraction is as precise as its denominator, and a
 compound as its last part. The arithmetic is exact, for numbers of any length.
 
+## Temperatures and changes
+Nearby words tell a temperature from a change, as in "9°F warmer". They can't always, so what would
+be converted as a temperature is left alone, and `find` reports it as `:unclear`, if it's small and
+its sentence hints at a change.
+- Small is above 0 and below 10 in Celsius, or above 0 and below 18 in Fahrenheit. In a range or a
+  list, every amount must be small.
+- One hint is "above" or "below" as the next word.
+- The others may come anywhere earlier in the sentence, in any capitals: "warming"; "rise" or
+  "increase" right after "a", "an", "the" or "temperature"; or another change of temperature.
+
+So "limit global warming to 1.5°C" is left alone. A phrase that holds both, such as "fell 9°F to
+5°F" or "5 ± 2°C", is converted whatever the hints. **With no hint, as in "the 1.5°C target", a
+change is still taken for a temperature.**
+
 ## What's proved, and what isn't
 Proved, for calls that return:
 - Once a measurement has been read, each of its amounts is converted exactly, and then rounded to a
@@ -83,6 +97,6 @@ Only tested:
 - Reading numbers and their precision, printing results, the order of a range's ends, and the sizes
   of the standard units.
 - That the rest of the text is unchanged, and that no text causes a panic.
-- Every judgment of context: whether "in" is a unit, whether a temperature is a change, and whether
-  the writer has already given a conversion. These go by lists of nearby words, so unusual prose can
-  fool them. Parentheses are the safer placement, since they keep the original.
+- Every judgment of context: whether "in" is a unit, whether a temperature is a change or is hinted
+  to be one, and whether the writer has already given a conversion. These go by lists of words, so
+  unusual prose can fool them. Parentheses are the safer placement, since they keep the original.

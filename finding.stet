@@ -2,6 +2,7 @@
 
 import ./context/ambiguity
 import ./context/fragments
+import ./context/hints
 import ./context/repeats
 import ./context/temperature
 import ./conversion
@@ -34,11 +35,12 @@ pub fn find_all(text: Str, units: UnitTable, system: System) -> List<Finding> {
   var findings = List<Finding>()
   measurements = find_measurements(text, units)
   is_paired = repeats.mark_pairs(measurements)
+  may_be_change = hints.mark_doubtful(measurements, is_paired)
   for index, found in measurements {
     outcome = if is_paired[index] {
       Outcome.already_converted
     } else {
-      decide(found, units, system)
+      decide(found, may_be_change[index], units, system)
     }
 
     findings.push(Finding { start: found.start(), end: found.end(), outcome })
@@ -47,12 +49,13 @@ pub fn find_all(text: Str, units: UnitTable, system: System) -> List<Finding> {
   findings
 }
 
-fn decide(found: Measurement, units: UnitTable, system: System) -> Outcome {
+fn decide(found: Measurement, may_be_change: Bool, units: UnitTable, system: System) -> Outcome {
   if ambiguity.may_be_prose(found) { return :may_be_prose }
   if found.is_in(system) { return :already_in_system }
 
   if fragments.may_be_misread(found) { return :unclear }
   senses = temperature.senses(found) else return :unclear
   converted = conversion.convert(found.amounts, senses, units, system) else return :no_target_unit
+  if may_be_change and not senses.has(:change) { return :unclear }
   :converted(wording.write(found, converted))
 }

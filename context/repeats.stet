@@ -24,6 +24,13 @@ pub fn mark_pairs(found: [Measurement]) -> List<Bool> {
   is_paired
 }
 
+// Returns the text after a measurement, and after any conversion in brackets that follows it. So
+// "3°C (5.4°F) warmer" can be read as "3°C warmer" was.
+pub fn text_after(found: [Measurement], index: Size) -> Str {
+  last = end_of_aside(found, index) else return found[index].after
+  found[last].after.trim_prefix(".")[1..]
+}
+
 // "10 miles - 16 km" has the form of a range.
 fn is_dashed_pair(found: Measurement) -> Bool {
   [first, second] = found.amounts else return false

@@ -40,26 +40,42 @@ const baselines = word_set("""
   record baseline room temperature temperatures point setpoint target that last yesterday
   """)
 
+// The last is for a phrase such as "rose 5°F to 70°F".
+type Reading = level | change | change_and_outcome
+
 // Returns the sense of each amount, or none if the words allow either.
 pub fn senses(found: Measurement) -> List<Sense>? {
-  var sense = Sense.level
-  if found.last().mention.unit.row.quantity == :temperature {
-    before = without_hedges(prose.words_before(found.before, 12))
-    after = prose.words_after(found.after, 5)
-
-    // "10°F below zero" is a level whose sign comes after it, and whose zero is its own scale's.
-    if after is ["below" | "above", "zero", ..] | ["below"] { return none }
-    if announces_change(after) {
-      sense = :change
-    } else if is_set_off(found.before) {
-      if before.first() is some(word) and change_nouns.has(word) { sense = :change }
-    } else {
-      sense = try sense_after(before, is_single: found.amounts.size == 1)
-      if sense == :change and may_give_outcome(found, before) { return change_and_outcome(found) }
-    }
+  sense: Sense = match try reading(found, found.after) {
+    :level => :level
+    :change => :change
+    :change_and_outcome => return change_and_outcome(found)
   }
 
   found.amounts.map(amount => if amount.is_tolerance() { Sense.change } else { sense })
+}
+
+// Says whether any of its amounts is a change of temperature, given the text that follows it.
+pub fn has_change(found: Measurement, following: Str) -> Bool {
+  found.is_temperature()
+    and (found.amounts.any(amount => amount.is_tolerance())
+      or reading(found, following) is some(:change | :change_and_outcome))
+}
+
+fn reading(found: Measurement, following: Str) -> Reading? {
+  if not found.is_temperature() { return :level }
+  before = without_hedges(prose.words_before(found.before, 12))
+  after = prose.words_after(following, 5)
+
+  // "10°F below zero" is a level whose sign comes after it, and whose zero is its own scale's.
+  if after is ["below" | "above", "zero", ..] | ["below"] { return none }
+  if announces_change(after) { return :change }
+  if is_set_off(found.before) {
+    return if before.first() is some(word) and change_nouns.has(word) { :change } else { :level }
+  }
+
+  sense = try sense_after(before, is_single: found.amounts.size == 1)
+  if sense == :level { return :level }
+  if may_give_outcome(found, before) { :change_and_outcome } else { :change }
 }
 
 // A verb doesn't reach past a colon or a parenthesis, as in "Fall: 50°F" and "keep it cool (50°F)".

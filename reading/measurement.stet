@@ -33,6 +33,10 @@ pub fn Measurement.last(self) -> read Amount { @amounts[@amounts.size - 1] }
 pub fn Measurement.start(self) -> Size { @amounts[0].term.start }
 pub fn Measurement.end(self) -> Size { @last().term.end }
 
+pub fn Measurement.is_temperature(self) -> Bool {
+  @last().mention.unit.row.quantity == :temperature
+}
+
 pub fn Measurement.is_in(self, system: System) -> Bool {
   @amounts.all(amount => amount.mention.unit.row.system == system)
 }
