@@ -156,3 +156,19 @@ test "what's small doesn't depend on the base unit of a caller's table" {
     == "Warming: to 17 degF; to -5 degC"
   expect remeasure.find("Warming to 9 degC", own, :customary)[0].outcome == :no_target_unit
 }
+
+test "a hint reaches past an abbreviation's period" {
+  name = each(
+    "the U.S. Midwest",
+    "D.C. Metro",
+    "St. Louis",
+    "(Dr. Hansen's) view",
+    "James E. Hansen's view",
+  )
+  expect last_outcome("Warming in {name} could reach 3°C.", :customary) == :unclear
+}
+
+test "a unit isn't such an abbreviation" {
+  amount = each("20°C", "20 degrees C", "2 million L", "5 km", "68°F")
+  expect last_outcome("Warming gave us {amount}. It fell to 2°C.", :customary) == :converted("36°F")
+}
