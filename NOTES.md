@@ -33,6 +33,9 @@
   placement. A writer's own conversion in brackets isn't corrected.
 - What can be read in two ways is left alone, and `find` reports it as `:unclear`. Examples are
   "rose 2°F to 4°F", "10°F below zero", "five to 10 miles", "12 500 miles" and "2 - 8 oz cans".
+- A sentence ends at a blank line, or at ".", "!" or "?" before a space and a capital. The period of
+  an initial or a title, as in "U.S." and "Dr.", doesn't end one. So a hint may carry on into a
+  sentence that follows "U.S." or a closing quote, or that starts with a number.
 - A comma parts the words of a hint, so "5°C, above the forecast" has none.
 - Degrees without a scale, decimal commas, and units that the table lacks, such as lb/ft, aren't read.
 - Lists ("5, 10 or 15 miles") and tolerances ("100 ± 0.5 mm") share one unit, as ranges do.

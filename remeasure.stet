@@ -47,7 +47,7 @@ pub fn convert(
 ) -> Text {
   var out = "", at = 0
   while at < text.size {
-    next = sentence.first_of(text[at..])
+    next = sentence.first_of(text[at..], units.checked)
     out.add(sentence.convert(next, units.checked, system, placement))
     at += next.size
   }
@@ -59,7 +59,7 @@ pub fn convert(
 pub fn find(text: Str, units: Table, system: System) -> List<Finding> {
   var findings = List<Finding>(), at = 0
   while at < text.size {
-    next = sentence.first_of(text[at..])
+    next = sentence.first_of(text[at..], units.checked)
     for found in sentence.find(next, units.checked, system) {
       findings.push(Finding { ..found, start: at + found.start, end: at + found.end })
     }
