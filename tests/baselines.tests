@@ -1,6 +1,6 @@
 // A temperature that's measured from a baseline is a change.
 
-import ./helpers { with_customary, with_metric }
+import ./helpers { last_outcome, to_customary, with_customary, with_metric }
 
 test "a baseline may be dated" {
   (head, result, tail) = each(
@@ -11,4 +11,59 @@ test "a baseline may be dated" {
   expect with_customary("{head} {tail}") == "{head} ({result}) {tail}"
   expect with_metric("It was 5°F above the 1991–2020 average.")
     == "It was 5°F (2.8°C) above the 1991–2020 average."
+}
+
+const dates: List<Text> = [
+  "2016",
+  "2016's",
+  "1980s",
+  "pre-1900",
+  "1850-1900",
+  "1991–2020",
+  "1961–90",
+  "2015/16",
+  "1850 to 1900",
+  "(1991–2020)",
+  "30-year",
+  "30 year",
+  "12-month",
+  "10 years'",
+  "20th century",
+  "19th-Century",
+  "21st-century",
+  "21st century (2001–2020)",
+]
+
+test "no date changes how a comparison with a baseline is read" {
+  date = each(dates)
+  (amount, change) = each(("2°C", "3.6°F"), ("15°C", "27°F"))
+  (link, baseline) = each(
+    ("above the", "average"),
+    ("below", "levels"),
+    ("over the", "norm"),
+    ("under the", "record"),
+    ("above the", "global annual mean"),
+  )
+  expect last_outcome("It was {amount} {link} {baseline}.", :customary) == :converted(change)
+  expect to_customary("It was {amount} {link} {date} {baseline}.")
+    == "It was {change} {link} {date} {baseline}."
+}
+
+test "a change from a dated baseline is a hint" {
+  date = each(dates)
+  expect with_customary("July was 2°C above the {date} mean, and May 1°C.")
+    == "July was 2°C (3.6°F) above the {date} mean, and May 1°C."
+}
+
+test "a date isn't a baseline, and another number isn't a date" {
+  tail = each(
+    "above 2016",
+    "above 2000 ft on average",
+    "above 1500-2000 ft on average",
+    "above 2000m on average",
+    "above 500 on average",
+    "below the 3rd floor room",
+    "above the 1890 line. The average is less",
+  )
+  expect to_customary("It was 15°C {tail}.") == "It was 59°F {tail}."
 }
