@@ -36,6 +36,8 @@
 - A sentence ends at a blank line, or at ".", "!" or "?" before a space and a capital. The period of
   an initial or a title, as in "U.S." and "Dr.", doesn't end one. So a hint may carry on into a
   sentence that follows "U.S." or a closing quote, or that starts with a number.
+- A temperature above or below a baseline, such as an average, is a change. The baseline may be
+  dated by a year, a decade, a span of years, or words such as "30-year" or "20th century".
 - A comma parts the words of a hint, so "5°C, above the forecast" has none.
 - Degrees without a scale, decimal commas, and units that the table lacks, such as lb/ft, aren't read.
 - Lists ("5, 10 or 15 miles") and tolerances ("100 ± 0.5 mm") share one unit, as ranges do.

@@ -1,6 +1,7 @@
 // Tells a temperature from a change of temperature, by the words around it.
 
 import ../numbers/ratio { Ratio }
+import ../reading/dates
 import ../reading/measurement { Measurement }
 import ../reading/prose { word_set }
 import ../units/restating { Sense }
@@ -67,8 +68,9 @@ fn reading(found: Measurement, following: Str) -> Reading? {
   after = prose.words_after(following, 5)
 
   // "10°F below zero" is a level whose sign comes after it, and whose zero is its own scale's.
-  if after is ["below" | "above", "zero", ..] | ["below"] { return none }
-  if announces_change(after) { return :change }
+  if after is ["below" | "above", "zero", ..] { return none }
+  if announces_change(after, following) { return :change }
+  if after is ["below"] { return none }
   if is_set_off(found.before) {
     return if before.first() is some(word) and change_nouns.has(word) { :change } else { :level }
   }
@@ -84,10 +86,11 @@ fn is_set_off(before: Str) -> Bool {
   prose.words(before[mark..]).all(word => prose.hedges.has(word))
 }
 
-// `words` come after the temperature.
-fn announces_change(words: [Text]) -> Bool {
+// `text` comes after the temperature, and starts with `words`.
+fn announces_change(words: [Text], text: Str) -> Bool {
   match words {
-    ["above" | "below" | "over" | "under", ..] => words.any(word => baselines.has(word))
+    ["above" | "below" | "over" | "under", ..] =>
+      prose.words_after(dates.without_dates(text), 5).any(word => baselines.has(word))
     ["of", ..] => words.first_items(3).any(word => word is "warming" | "cooling" | "difference")
     ["per"]
       | [

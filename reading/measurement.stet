@@ -4,6 +4,7 @@ import unicode
 import ../numbers/ratio { Ratio }
 import ../units/unit_table { Mention, System, UnitTable }
 import ./compound { merge_compounds }
+import ./dates
 import ./link { Link }
 import ./prose
 import ./term { Term, find_terms, word_before }
@@ -26,7 +27,8 @@ pub fn Amount.magnitude(self) -> Ratio { @term.numeral.magnitude.times(@mention.
 // A single amount, a range, a list or a set of dimensions.
 //
 // `before` and `after` reach only as far as the neighboring measurements. So converting one doesn't
-// change the context of another, and a second run decides as the first did.
+// change the context of another, and a second run decides as the first did. The one exception
+// is a date after a temperature, since the "21st" of "above the 21st-century mean" reads as stones.
 pub data Measurement { amounts: List<Amount>, before: Str, after: Str } where amounts.size > 0
 
 pub fn Measurement.last(self) -> read Amount { @amounts[@amounts.size - 1] }
@@ -59,7 +61,19 @@ pub fn find_measurements(text: Str, units: UnitTable) -> List<Measurement> {
     found.push(Measurement { amounts, before, after })
   }
 
+  for index in 0..found.size {
+    if found[index].is_temperature() { found[index].after = past_dates(text, found, index) }
+  }
+
   found
+}
+
+// Returns the text from one measurement to the next that isn't the start of a date.
+fn past_dates(text: Str, found: [Measurement], index: Size) -> Str {
+  from text
+
+  next = found[index + 1..].first_where(later => dates.strip_period(text[later.start()..]) is none)
+  text[found[index].end()..(next?.start() else text.size)]
 }
 
 // Gathers the terms that are linked. It works backward, since a series ends with its unit.

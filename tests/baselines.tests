@@ -28,7 +28,9 @@ const dates: List<Text> = [
   "30 year",
   "12-month",
   "10 years'",
+  "10 years’",
   "20th century",
+  "late 19th century",
   "19th-Century",
   "21st-century",
   "21st century (2001–2020)",
@@ -62,6 +64,7 @@ test "a date isn't a baseline, and another number isn't a date" {
     "above 1500-2000 ft on average",
     "above 2000m on average",
     "above 500 on average",
+    "over 3 days setting record highs",
     "below the 3rd floor room",
     "above the 1890 line. The average is less",
   )
