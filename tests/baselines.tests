@@ -70,3 +70,12 @@ test "a date isn't a baseline, and another number isn't a date" {
   )
   expect to_customary("It was 15°C {tail}.") == "It was 59°F {tail}."
 }
+
+test "a stretch of time isn't a baseline" {
+  (head, result, tail) = each(
+    ("It hit 40°C", "104°F", "over the last three days."),
+    ("It stayed 25°C", "77°F", "over that period."),
+    ("It was 2°C", "3.6°F", "over the average."),
+  )
+  expect with_customary("{head} {tail}") == "{head} ({result}) {tail}"
+}
