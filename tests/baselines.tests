@@ -79,3 +79,45 @@ test "a stretch of time isn't a baseline" {
   )
   expect with_customary("{head} {tail}") == "{head} ({result}) {tail}"
 }
+
+test "over a stretch of time is a temperature, whatever describes or follows it" {
+  lead = each("the last", "that", "the last few", "a normal", "the record-breaking", "the 2023")
+  stretch = each("week", "days", "hour", "summer", "period", "weekend", "30 years")
+  tail = each("", " on average", " as temperatures soared", " setting a record", " - a record")
+  expect to_customary("It hit 40°C over {lead} {stretch}{tail}.")
+    == "It hit 104°F over {lead} {stretch}{tail}."
+}
+
+test "so is over or under anything else that isn't a baseline" {
+  tail = each(
+    "over yesterday and today",
+    "over the 1991–2020 baseline period",
+    "over that region",
+    "over land on average",
+    "over boiling water",
+    "under cover at room temperature",
+    "under normal pressure",
+    "under normal operating conditions",
+    "under the last bridge",
+  )
+  expect to_customary("It was 40°C {tail}.") == "It was 104°F {tail}."
+}
+
+test "over or under a baseline is a change, whatever describes or follows it" {
+  link = each("over", "under", "over or under")
+  baseline = each(
+    "normal",
+    "the record",
+    "room temperature",
+    "that of 2016",
+    "that limit",
+    "last year's average",
+    "last week’s high",
+    "yesterday's low",
+    "last summer record",
+    "average summer temperatures",
+  )
+  tail = each("", " last week", " for the month", " most days", " set in 1976")
+  expect to_customary("It was 15°C {link} {baseline}{tail}.")
+    == "It was 27°F {link} {baseline}{tail}."
+}
