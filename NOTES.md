@@ -38,6 +38,8 @@
   sentence that follows "U.S." or a closing quote, or that starts with a number.
 - A temperature above or below a baseline, such as an average, is a change. The baseline may be
   dated by a year, a decade, a span of years, or words such as "30-year" or "20th century".
+- "Over" or "under" makes a change only if it leads to an average, a norm, a record or the like. A
+  stretch of time isn't one, even in "2°C over last year", and nor is "under normal pressure".
 - A comma parts the words of a hint, so "5°C, above the forecast" has none.
 - Degrees without a scale, decimal commas, and units that the table lacks, such as lb/ft, aren't read.
 - Lists ("5, 10 or 15 miles") and tolerances ("100 ± 0.5 mm") share one unit, as ranges do.

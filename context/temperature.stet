@@ -1,10 +1,10 @@
 // Tells a temperature from a change of temperature, by the words around it.
 
 import ../numbers/ratio { Ratio }
-import ../reading/dates
 import ../reading/measurement { Measurement }
 import ../reading/prose { word_set }
 import ../units/restating { Sense }
+import ./baselines
 
 const comparatives =
   word_set("warmer cooler colder hotter higher lower more less greater milder apart")
@@ -35,11 +35,6 @@ const adjusting_verbs = word_set("""
   """)
 
 const settings = word_set("temperature temperatures temp heat oven thermostat it")
-
-const baselines = word_set("""
-  normal norm average averages mean usual freezing boiling ambient industrial preindustrial levels
-  record baseline room temperature temperatures point setpoint target that last yesterday
-  """)
 
 // The last is for a phrase such as "rose 5°F to 70°F".
 type Reading = level | change | change_and_outcome
@@ -89,8 +84,7 @@ fn is_set_off(before: Str) -> Bool {
 // `text` comes after the temperature, and starts with `words`.
 fn announces_change(words: [Text], text: Str) -> Bool {
   match words {
-    ["above" | "below" | "over" | "under", ..] =>
-      prose.words_after(dates.without_dates(text), 5).any(word => baselines.has(word))
+    ["above" | "below" | "over" | "under", ..] => baselines.is_comparison(text)
     ["of", ..] => words.first_items(3).any(word => word is "warming" | "cooling" | "difference")
     ["per"]
       | [

@@ -4,11 +4,11 @@ import unicode
 import ./numeral { digit_set, read_numeral }
 import ./prose
 
-// Returns the text with a space for each date, up to the first number that isn't one.
+// Returns the text with a space for each date before the first number that isn't one.
 pub fn without_dates(text: Str) -> Text {
   var out = "", rest = text
   while rest.find_in(digit_set) is some(at) {
-    later = strip_period(rest[at..]) else strip_years(rest[at..]) else return out + rest[..at]
+    later = strip_period(rest[at..]) else strip_years(rest[at..]) else break
     head = without_qualifier(rest[..at])
     is_bracketed = head.ends_with("(") and later.starts_with(")")
     out.add("{if is_bracketed { head.trim_suffix("(") } else { head }} ")
@@ -27,7 +27,7 @@ fn without_qualifier(text: Str) -> Str {
 
 const qualifier_joints = ascii_set(" -")
 
-const periods = prose.word_set("day week month year yr decade century")
+const periods = prose.word_set("hour day week month year yr decade century")
 
 // Returns what follows "30-year", "20th century" or "10 years'" at the start of the text.
 pub fn strip_period(text: Str) -> Str? {

@@ -63,6 +63,7 @@ test "a date isn't a baseline, and another number isn't a date" {
     "above 2000 ft on average",
     "above 1500-2000 ft on average",
     "above 2000m on average",
+    "above 2000 last night",
     "above 500 on average",
     "over 3 days setting record highs",
     "below the 3rd floor room",
@@ -92,6 +93,7 @@ test "so is over or under anything else that isn't a baseline" {
   tail = each(
     "over yesterday and today",
     "over the 1991–2020 baseline period",
+    "over 2023 breaking the record",
     "over that region",
     "over land on average",
     "over boiling water",
@@ -115,9 +117,18 @@ test "over or under a baseline is a change, whatever describes or follows it" {
     "last week’s high",
     "yesterday's low",
     "last summer record",
+    "pre-industrial times",
     "average summer temperatures",
   )
-  tail = each("", " last week", " for the month", " most days", " set in 1976")
+  tail = each(
+    "",
+    " last week",
+    " for the month",
+    " most days",
+    " year-round",
+    " 3 days ago",
+    " set in 1976",
+  )
   expect to_customary("It was 15°C {link} {baseline}{tail}.")
     == "It was 27°F {link} {baseline}{tail}."
 }
