@@ -9,6 +9,9 @@ pub fn without_dates(text: Str) -> Text {
   var out = "", rest = text
   while rest.find_in(digit_set) is some(at) {
     later = strip_period(rest[at..]) else strip_years(rest[at..]) else break
+
+    // The year in "over 2023 - a record" doesn't describe what follows.
+    if prose.words_after(later, 1).any(word => prose.articles.has(word)) { break }
     head = without_qualifier(rest[..at])
     is_bracketed = head.ends_with("(") and later.starts_with(")")
     out.add("{if is_bracketed { head.trim_suffix("(") } else { head }} ")
@@ -31,7 +34,7 @@ const periods = prose.word_set("hour day week month year yr decade century")
 
 // Returns what follows "30-year", "20th century" or "10 years'" at the start of the text.
 pub fn strip_period(text: Str) -> Str? {
-  (_, after_number) = unicode.split_prefix_where(text, unicode.is_digit)
+  after_number = text[(try read_numeral(text)).size()..]
   has_ending = after_number.first_bytes(2).lower_ascii() is "st" | "nd" | "rd" | "th"
   (word, rest) = try prose.next_word(if has_ending { after_number[2..] } else { after_number })
   if periods.has(word) { return rest }
@@ -43,10 +46,11 @@ pub fn strip_period(text: Str) -> Str? {
 
 // Returns what follows "2016", "1980s", "1961–90" or "1850 to 1900" at the start of the text.
 fn strip_years(text: Str) -> Str? {
-  first = try read_numeral(text)
-  if not first.looks_like_year() { return none }
+  // The first four digits are read alone, or "1991/2020" would be a fraction.
+  first = try read_numeral(text.first_bytes(4))
+  if not first.looks_like_year() or prose.starts_with_digit(text[4..]) { return none }
   rest = text[first.size()..].trim_prefix("s")
-  for link in ["-", "–", "—", "/", "to", "through"] {
+  for link in ["-", "‑", "–", "—", "−", "/", "to", "through"] {
     end = prose.skip_space(prose.strip_phrase(prose.skip_space(rest), link) else continue)
     size = end.bytes.skip(0, digit_set)
     if size is 2 | 4 { return end[size..].trim_prefix("s") }

@@ -22,6 +22,9 @@ const dates: List<Text> = [
   "1991–2020",
   "1961–90",
   "2015/16",
+  "1991/2020",
+  "1850−1900",
+  "1,000-year",
   "1850 to 1900",
   "(1991–2020)",
   "30-year",
@@ -64,6 +67,8 @@ test "a date isn't a baseline, and another number isn't a date" {
     "above 1500-2000 ft on average",
     "above 2000m on average",
     "above 2000 last night",
+    "over 2023 - a record",
+    "above 20000 on average",
     "above 500 on average",
     "over 3 days setting record highs",
     "below the 3rd floor room",
