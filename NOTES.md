@@ -27,6 +27,8 @@
   the limit is half a degree or 0.5%, whichever is more.
 - A result keeps the original's symbol or name, spacing, hyphens, capitals and thousands commas. It
   keeps "million" if there's still at least one. Fractions become decimals.
+- A unit's name is read with hyphens between its words, in a caller's table too, and the result's
+  name is then hyphenated throughout. Symbols are matched exactly, so "sq-ft" isn't read.
 - These need context: `in` apart from its number, `m` touching it, `pound`, `stone`, `st`, a bare
   `C` or `F`, and quotation marks. Others don't, so "won 3 cups" is converted.
 - A measurement with a conversion beside it is left alone, in either direction and either

@@ -9,6 +9,7 @@ keeping the precision and style that the writer implied.
 | 10.00 mi | 10.00 mi (16.09 km) |
 | 2 to 9 ft | 2 to 9 ft (0.6 to 2.7 m) |
 | a 9x13-inch pan | a 9x13-inch (23x33-centimeter) pan |
+| a 2,400-square-foot house | a 2,400-square-foot (220-square-meter) house |
 | 5 ft 10 in | 5 ft 10 in (1.78 m) |
 | It's 68°F, 9°F warmer | It's 68°F (20°C), 9°F (5°C) warmer |
 | 1 in 5 paid 20 pounds | 1 in 5 paid 20 pounds |

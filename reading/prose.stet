@@ -24,11 +24,16 @@ pub fn starts_with_letter(text: Str) -> Bool {
 }
 
 // Returns what follows a phrase at the start of the text, however its words are spaced.
-pub fn strip_phrase(text: Str, phrase: Str, ignore_case: Bool = true) -> Str? {
+pub fn strip_phrase(
+  text: Str,
+  phrase: Str,
+  ignore_case: Bool = true,
+  allow_hyphens: Bool = false,
+) -> Str? {
   var rest = text
   for index, word in phrase.split(' ') {
     if index > 0 {
-      after_space = skip_space(rest)
+      after_space = skip_space(if allow_hyphens { rest.trim_prefix("-") } else { rest })
       if after_space.size == rest.size { return none }
       rest = after_space
     }

@@ -27,7 +27,7 @@ pub fn Term.is_doubtful(self) -> Bool {
   if @last_part?.is_named == true { return false }
   ambiguity = mention.unit.row.ambiguity
   spellings = if @joint == "" { ambiguity.suffixes } else { ambiguity.words }
-  spellings.any(spelling => spelling.equals_no_case_ascii(mention.text))
+  spellings.any(spelling => spelling.equals_no_case_ascii(mention.spelling))
 }
 
 pub fn find_terms(text: Str, units: UnitTable) -> List<Term> {

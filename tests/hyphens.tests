@@ -49,6 +49,7 @@ test "any name of several words converts the same with hyphens as with spaces" {
 test "a hyphenated name keeps its capitals, and may wrap a line" {
   expect to_metric("A 55-Mile-per-Hour Limit") == "An 89-Kilometer-per-Hour Limit"
   expect to_metric("a 2,400-square-\nfoot house") == "a 220-square-meter house"
+  expect remeasure.convert("2 Old-English-rods", own, :metric, :replace) == "10 meters"
 }
 
 test "a name's own hyphen is no style, and tells it from another name" {

@@ -22,9 +22,9 @@ const numbers =
   "0|1|2|3|5|6|8|10|11|16|32|70|100|1990|1,500|1.6|1.78|.5|1/2|2½|-4|−40|minus 5|+3|±2|2 million"
 
 const joints = " | | ||-|\n"
-const spellings = "mi|miles|Mile|km|ft|ft.|feet|foot|'|in|in.|inches|\"|m|cm|lb|pounds|oz|st|kg|g|°F|°C|F|°|cups|L|sq ft|mph"
+const spellings = "mi|miles|Mile|km|ft|ft.|feet|foot|'|in|in.|inches|\"|m|cm|lb|pounds|oz|st|kg|g|°F|°C|F|°|cups|L|sq ft|mph|square-foot|miles-per-hour"
 const gaps = " | | |, |, |. |-|–| - | to | to | and | or | x |x| by |/| (|) |)| ± |\n|: |\"|é|"
-const words = "between |from |rose |by |weighs |width |a |the |in |about |five | long |-long | warmer | of | tall |. The |\n\n"
+const words = "between |from |rose |by |weighs |width |a |the |in |about |five | long |-long | warmer |warming to | above | over the 1990 mean | of | tall |. The |\n\n"
 
 fn pick(edit rng: random.Rng, choices: Str) -> Text {
   all = choices.split('|').list()

@@ -16,7 +16,7 @@ pub data UnitRow {
   size: Text,
   // What it reads when the base unit reads zero, such as "32" for Fahrenheit.
   zero: Text = "0",
-  // Symbols are matched exactly, and names in any ASCII case.
+  // Symbols are matched exactly, and names in any ASCII case, with spaces or hyphens between words.
   symbols: List<Text> = [],
   names: List<Name>,
   // The units that it should become, by symbol or singular name. If none of them is in the target
@@ -119,8 +119,11 @@ fn UnitTable.add_spelling(edit self, spelling: Spelling) fails Fault {
   if not is_readable(spelling.text) { fail :bad_spelling(spelling.text) }
   edit similar = @spellings.get_or_insert(spelling.text[0].lower_ascii(), [])
   if similar.any(other => clash(spelling, other)) { fail :repeated_spelling(spelling.text) }
-  similar.insert(similar.partition_point(other => other.text.size >= spelling.text.size), spelling)
+  similar.insert(similar.partition_point(other => other.rank() >= spelling.rank()), spelling)
 }
+
+// "Sea mile" also matches "sea-mile", so a spelling that has the hyphen is tried before it.
+fn Spelling.rank(self) -> (Int, Int) { (@text.size, @text.count("-")) }
 
 const reserved = ascii_set("()[]\t\r\n")
 
@@ -171,20 +174,25 @@ fn UnitTable.relative(self, unit: Unit, label: Str) -> read Unit? {
   @units.first_where(other => other.row.quantity == unit.row.quantity and other.is_called(label))
 }
 
-// A unit as it was written.
-pub data Mention { unit: read Unit, form: Form, text: Str }
+// A unit as it was written, and the spelling in the table that it matched.
+pub data Mention { unit: read Unit, form: Form, text: Str, spelling: Str }
+
+// Says whether the writer put a hyphen where the table has a space.
+pub fn Mention.is_hyphenated(self) -> Bool { @text.count("-") > @spelling.count("-") }
 
 // Reads the longest spelling of a unit at the start of the text.
 pub fn UnitTable.read_unit(self, text: Str) -> Mention? {
   first = try text.get(0)
   for spelling in try @spellings.get(first.lower_ascii()) {
-    rest =
-      prose.strip_phrase(text, spelling.text, ignore_case: spelling.form != :symbol) else continue
+    is_name = spelling.form != :symbol
+    rest = prose.strip_phrase(text, spelling.text, ignore_case: is_name, allow_hyphens: is_name)
+      else continue
     if continues_word(rest) { continue }
     return Mention {
       unit: @units[spelling.unit_id],
       form: spelling.form,
       text: text[..text.size - rest.size],
+      spelling: spelling.text,
     }
   }
 

@@ -102,8 +102,10 @@ fn write_unit(unit: Unit, original: Amount, number: Str, stays_singular: Bool) -
   }
 
   name = unit.row.names[0]
-  word = if number == "1" or stays_singular { name.singular } else { name.plural }
-  "{if joint == "" { " " } else { joint }}{in_case_of(original, word)}"
+  var word =
+    in_case_of(original, if number == "1" or stays_singular { name.singular } else { name.plural })
+  if original.mention.is_hyphenated() { word = word.replace(" ", "-") }
+  "{if joint == "" { " " } else { joint }}{word}"
 }
 
 fn in_case_of(original: Amount, name: Str) -> Text {
@@ -111,7 +113,11 @@ fn in_case_of(original: Amount, name: Str) -> Text {
   if original.mention.form == :symbol or model[0] is not 'A'..='Z' { return name }
 
   // The capital in "20 Celsius" is the name's own.
-  if original.mention.unit.row.names.any(listed => listed.plural == model) { return name }
+  spaced = model.replace("-", " ")
+  if original.mention.unit.row.names.any(listed => listed.plural.replace("-", " ") == spaced) {
+    return name
+  }
+
   if model == model.upper_ascii() { return name.upper_ascii() }
   name.split(' ').map(word => capitalized(word)).join(" ")
 }
