@@ -56,7 +56,8 @@ pub fn is_comparison(text: Str) -> Bool {
 // Returns the words of a clause, with "several" for a count, and without the "year's" of "last
 // year's average".
 fn clause_words(text: Str) -> List<Text> {
-  var words = List<Text>(), rest = text
+  plain = text.replace("’", "'").replace("s' ", "'s ")
+  var words = List<Text>(), rest = plain[..]
   loop {
     next = prose.skip_space(rest)
     if prose.starts_with_digit(next) {
@@ -65,10 +66,9 @@ fn clause_words(text: Str) -> List<Text> {
     }
 
     (word, later) = prose.next_word(rest) else return words
-    rest = prose.strip_possessive(later)
-    if rest.size == later.size {
-      words.push(if counts.has(word) { "several" } else { word })
-    }
+    rest = later.trim_prefix("'s")
+    if later.starts_with("'s") and not is_baseline(word) { continue }
+    words.push(if counts.has(word) { "several" } else { word })
   }
 }
 

@@ -15,7 +15,7 @@ pub fn without_dates(text: Str) -> Text {
     head = without_qualifier(rest[..at])
     is_bracketed = head.ends_with("(") and later.starts_with(")")
     out.add("{if is_bracketed { head.trim_suffix("(") } else { head }} ")
-    rest = if is_bracketed { later[1..] } else { prose.strip_possessive(later) }
+    rest = if is_bracketed { later[1..] } else { strip_possessive(later) }
   }
 
   out + rest
@@ -40,7 +40,7 @@ pub fn strip_period(text: Str) -> Str? {
   if periods.has(word) { return rest }
 
   // The plural in "over 3 days" only says how long.
-  describes_noun = prose.strip_possessive(rest) != rest or prose.words_after(rest, 1) is ["average"]
+  describes_noun = strip_possessive(rest) != rest or prose.words_after(rest, 1) is ["average"]
   if describes_noun and periods.has(word.trim_suffix("s")) { rest } else { none }
 }
 
@@ -57,4 +57,9 @@ fn strip_years(text: Str) -> Str? {
   }
 
   rest
+}
+
+// Skips the ending of "year's" or "years'", if the text starts with one.
+fn strip_possessive(text: Str) -> Str {
+  (text.strip_prefix("'") else text.strip_prefix("’") else return text).trim_prefix("s")
 }

@@ -46,11 +46,6 @@ pub fn strip_phrase(
   rest
 }
 
-// Skips the ending of "year's" or "years'", if the text starts with one.
-pub fn strip_possessive(text: Str) -> Str {
-  (text.strip_prefix("'") else text.strip_prefix("’") else return text).trim_prefix("s")
-}
-
 pub fn last_char(text: Str) -> Char? {
   var rest = text
   rest.next_back()

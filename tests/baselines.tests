@@ -137,3 +137,13 @@ test "over or under a baseline is a change, whatever describes or follows it" {
   expect to_customary("It was 15°C {link} {baseline}{tail}.")
     == "It was 27°F {link} {baseline}{tail}."
 }
+
+test "a closing quote isn't a possessive" {
+  (tail, result) = each(
+    ("the average", "27°F"),
+    ("1990 levels", "27°F"),
+    ("that period", "59°F"),
+    ("last week", "59°F"),
+  )
+  expect to_customary("‘15°C over {tail}’ he said") == "‘{result} over {tail}’ he said"
+}
