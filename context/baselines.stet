@@ -39,18 +39,18 @@ const counts = word_set("two three four five six seven eight nine ten few")
 // The text follows a temperature, and starts with "above", "below", "over" or "under".
 pub fn is_comparison(text: Str) -> Bool {
   undated = dates.without_dates(text)
-  if not prose.words_after(undated, 5).any(word => baselines.has(word))
+  nearest = prose.words_after(undated, 5)
+  if not nearest.any(word => baselines.has(word))
       and not prose.words_after(text, 5).any(word => pointers.has(word)) {
     return false
   }
 
+  if nearest is ["above" | "below", ..] { return true }
+
   // "Over" and "under" also say when, where and in what conditions.
   words = clause_words(undated)
-  match words {
-    ["above" | "below", ..] => true
-    [_, "or" | "and", "above" | "below" | "over" | "under", ..] => names_baseline(words[3..])
-    else => names_baseline(words[1..])
-  }
+  is_doubled = words is [_, "or" | "and", "above" | "below" | "over" | "under", ..]
+  names_baseline(words[if is_doubled { 3 } else { 1 }..])
 }
 
 // Returns the words of a clause, with "several" for a count, and without the "year's" of "last

@@ -22,11 +22,11 @@ pub fn mark_doubtful(found: [Measurement], is_paired: [Bool]) -> List<Bool> {
     is_doubtful[index] = is_small_temperature(current)
       and (has_earlier_hint or prose.words_after(current.after, 1) is ["above" | "below"])
 
+    if has_earlier_hint or index == last or not current.is_temperature() { continue }
+
     // A change that has been converted still counts, or a second run would find no hint.
-    if is_paired[index] or not ambiguity.may_be_prose(current) {
-      has_earlier_hint =
-        has_earlier_hint or temperature.has_change(current, repeats.text_after(found, index))
-    }
+    has_earlier_hint = (is_paired[index] or not ambiguity.may_be_prose(current))
+      and temperature.has_change(current, repeats.text_after(found, index))
   }
 
   is_doubtful

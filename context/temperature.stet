@@ -50,11 +50,10 @@ pub fn senses(found: Measurement) -> List<Sense>? {
   found.amounts.map(amount => if amount.is_tolerance() { Sense.change } else { sense })
 }
 
-// Says whether any of its amounts is a change of temperature, given the text that follows it.
+// Says whether any of its amounts is a change, given the text that follows it.
 pub fn has_change(found: Measurement, following: Str) -> Bool {
-  found.is_temperature()
-    and (found.amounts.any(amount => amount.is_tolerance())
-      or reading(found, following) is some(:change | :change_and_outcome))
+  found.amounts.any(amount => amount.is_tolerance())
+    or reading(found, following) is some(:change | :change_and_outcome)
 }
 
 fn reading(found: Measurement, following: Str) -> Reading? {
