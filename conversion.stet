@@ -89,9 +89,7 @@ fn step_among_neighbors(amounts: [Amount], senses: [Sense], index: Size) -> Rati
   var step = amounts[index].term.numeral.step
   for neighbor in max(index - 1, 0)..min(index + 2, amounts.size) {
     if neighbor == index { continue }
-    limit =
-      step_limit(amounts[index], senses[index], amounts[neighbor], senses[neighbor]) else continue
-    if limit.sign() > 0 and limit.is_below(step) { step = limit }
+    step = refined(step, amounts[index], senses[index], amounts[neighbor], senses[neighbor])
   }
 
   step
@@ -100,13 +98,21 @@ fn step_among_neighbors(amounts: [Amount], senses: [Sense], index: Size) -> Rati
 // A neighbor can show that an amount is more precise than it looks. The 100 in "100 ± 0.5" is as
 // precise as its tolerance. The 300 in "299–300" is as precise as the range is wide, which also
 // keeps the rounded ends from meeting or crossing.
-fn step_limit(amount: Amount, sense: Sense, neighbor: Amount, neighbor_sense: Sense) -> Ratio? {
+fn refined(
+  take step: Ratio,
+  amount: Amount,
+  sense: Sense,
+  neighbor: Amount,
+  neighbor_sense: Sense,
+) -> Ratio {
   (own, other) = (amount.term.numeral, neighbor.term.numeral)
   if neighbor.is_tolerance() {
-    return restating.exactly(other.step, neighbor.mention.unit, amount.mention.unit, :change)
+    step =
+      step.min(restating.exactly(other.step, neighbor.mention.unit, amount.mention.unit, :change))
   }
 
-  if sense != neighbor_sense { return none }
-  restating.exactly(other.value(), neighbor.mention.unit, amount.mention.unit, sense)
+  if sense != neighbor_sense { return step }
+  width = restating.exactly(other.value(), neighbor.mention.unit, amount.mention.unit, sense)
     .distance_to(own.value())
+  if width.sign() > 0 { step.min(width) } else { step }
 }

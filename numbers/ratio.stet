@@ -102,6 +102,10 @@ pub fn Ratio.equals(self, other: Ratio) -> Bool {
   @minus(other).sign() == 0
 }
 
+pub fn Ratio.min(take self, take other: Ratio) -> Ratio {
+  if other.is_below(self) { other } else { self }
+}
+
 // Returns the nearest whole number. A half goes away from zero.
 pub fn Ratio.nearest(self) -> Integer {
   @numerator.div_rounded(@denominator, :half_up) else panic("a denominator is never zero")

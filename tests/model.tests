@@ -203,7 +203,7 @@ pub data Printed { value: Ratio, unit: Model }
 // Reads an amount such as "minus 1,200.5 million sq ft" or "5 ft 10 in".
 pub fn read_back(text: Str) -> Printed {
   plain = text.replace("minus ", "-").replace("negative ", "-").replace("−", "-").replace(",", "")
-  words = plain.words().list()
+  words = plain.trim_prefix("±").words().list()
   if words is [whole, major, rest, minor] and rest[0].is_digit() {
     unit = model_named(major)
     fraction = parsed(rest).times(model_named(minor).size()).over(unit.size())

@@ -108,6 +108,19 @@ test "a change of temperature is as precise, and has no zero" (
   }
 }
 
+fn as_tolerance(number: Number, unit: Model) -> Stated {
+  Stated { number: Number { ..number, text: "±{number.text}" }, unit, sense: :change }
+}
+
+test "a range of tolerances keeps its order too" (low: Written, places: Places, choice: u8) {
+  size = Written { digits: low.digits.abs(), places: low.places }.number()
+  for unit in Model.all {
+    (first, other) = (as_tolerance(size, unit), relative_of(unit, choice))
+    near = Number.near(first.value_in(other), max(places, 0))
+    expect_sound_range(first, as_tolerance(near, other))
+  }
+}
+
 // Only the last amount's unit is written.
 fn expect_sound_series(amounts: [Stated], link: Str) {
   (unit, system) = (amounts[0].unit, amounts[0].unit.other_system())

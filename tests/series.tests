@@ -15,6 +15,8 @@ test "both ends get the same unit" {
 
 test "close ends stay apart and in order" { expect to_metric("299–300 mi") == "481–483 km" }
 
+test "so do close tolerances" { expect to_metric("±1 oz to ±28 g") == "±28.3 g to ±28 g" }
+
 test "dimensions share a unit, and a count doesn't" {
   expect to_metric("10 by 12 feet; 2×4×8 ft") == "3 by 3.7 meters; 0.6×1.2×2.4 m"
   expect to_metric(`a 9x13-inch pan; 9"x13"; 8½ x 11 in.`)
