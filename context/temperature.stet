@@ -41,6 +41,13 @@ type Reading = level | change | change_and_outcome
 
 // Returns the sense of each amount, or none if the words allow either.
 pub fn senses(found: Measurement) -> List<Sense>? {
+  // A tolerance is never converted as a temperature.
+  claim if result is some(all) {
+    all.size == found.amounts.size and every index, amount in found.amounts {
+      if amount.is_tolerance() { all[index] == :change }
+    }
+  }
+
   sense: Sense = match try reading(found, found.after) {
     :level => :level
     :change => :change
@@ -170,6 +177,7 @@ fn may_give_outcome(found: Measurement, before: [Text]) -> Bool {
   [first, second] = found.amounts else return false
   (first.term.mention is not none or first.term.has_bare_degrees())
     and second.link == :to
+    and not second.is_tolerance()
     and before is not ["of", ..]
 }
 

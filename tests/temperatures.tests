@@ -57,6 +57,12 @@ test "one phrase can hold both" {
   expect to_metric("68°F, plus or minus 9°F") == "20°C, plus or minus 5°C"
 }
 
+test "a tolerance is a change, whatever leads to it" {
+  lead = each("accuracy", "the error rose", "it varies by", "it was", "a margin of")
+  expect to_metric("{lead} ±1°F to ±9°F") == "{lead} ±0.56°C to ±5°C"
+  expect to_metric("{lead} ±9°F to ±18°F") == "{lead} ±5°C to ±10°C"
+}
+
 test "one that could be either is left alone, and reported" {
   text = each("rose 2°F to 4°F", "climbed over 10°F", "10°F below zero", "may rise up to 9°F")
   expect_left_alone(text)
