@@ -26,7 +26,8 @@
 - Rounding never moves a result by more than 5%, so 1 mile is 1.6 km and not 2. For a temperature,
   the limit is half a degree or 0.5%, whichever is more.
 - A result keeps the original's symbol or name, spacing, hyphens, capitals and thousands commas. It
-  keeps "million" if there's still at least one. Fractions become decimals.
+  keeps "million" if there's still at least one, and no earlier number would wrongly seem to share
+  it. Fractions become decimals.
 - A unit's name is read with hyphens between its words, in a caller's table too, and the result's
   name is then hyphenated throughout. Symbols are matched exactly, so "sq-ft" isn't read.
 - These need context: `in` apart from its number, `m` touching it, `pound`, `stone`, `st`, a bare

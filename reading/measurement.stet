@@ -108,13 +108,21 @@ fn group(text: Str, take terms: List<Term>) -> List<List<Amount>> {
   groups
 }
 
-// The 2 in "2 to 3 million" is millions too, and the 500 in "500 to 2 million" isn't.
 fn shares_scale(left: Term, right: Amount) -> Bool {
-  (own, next) = (left.numeral, right.term.numeral)
-  if left.mention is not none or own.scale > 0 or next.scale == 0 { return false }
-  scaled = own.magnitude.times(Ratio.power_of_ten(next.scale))
-  if not own.magnitude.is_below(Ratio(1000)) { return scaled.is_below(next.magnitude) }
-  right.is_tolerance() or scaled.is_below(next.magnitude.times(Ratio(10)))
+  may_share_scale(left, right)
+    and looks_scaled(left.numeral.magnitude, right.term.numeral.magnitude, right)
+}
+
+pub fn may_share_scale(left: Term, right: Amount) -> Bool {
+  left.mention is none and left.numeral.scale == 0 and right.term.numeral.scale > 0
+}
+
+// The 2 in "2 to 3 million" is millions too, and the 500 in "500 to 2 million" isn't. `next` is the
+// magnitude of `right`, or of its result.
+pub fn looks_scaled(own: Ratio, next: Ratio, right: Amount) -> Bool {
+  scaled = own.times(Ratio.power_of_ten(right.term.numeral.scale))
+  if not own.is_below(Ratio(1000)) { return scaled.is_below(next) }
+  right.is_tolerance() or scaled.is_below(next.times(Ratio(10)))
 }
 
 fn separates(gap: Str) -> Bool {

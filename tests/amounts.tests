@@ -69,6 +69,10 @@ test "a word such as million is part of the number" {
     == "8 to 16 million km; 800 to 8 million km"
 }
 
+test "it isn't kept where an earlier number would seem to share it" {
+  expect to_metric("1,000 to 500 million acres") == "400 to 202,000,000 hectares"
+}
+
 test "the grammar still fits" {
   expect to_metric("A 5-mile hike, an 8-mile ride") == "An 8-kilometer hike, a 13-kilometer ride"
   expect to_metric("a 7 mile run; a 1 mile walk") == "an 11 kilometer run; a 1.6 kilometer walk"

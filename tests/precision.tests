@@ -4,7 +4,8 @@ import remeasure { Quantity, System }
 import ../numbers/ratio { Ratio }
 import ./helpers { converted }
 import ./model {
-  Drawn, Model, Number, Places, Printed, Sense, Stated, Written, expect_close, read_back,
+  Drawn, Model, Number, Places, Printed, Scale, Sense, Stated, Written, expect_close, parsed,
+  read_back,
 }
 
 // These show that "in" or "st" is a unit, or that a temperature is a change.
@@ -156,6 +157,42 @@ test "each of a list or a set of dimensions keeps its own precision" (series: Se
 test "so do an amount and its tolerance" (amount: Drawn, tolerance: Drawn) {
   for unit in Model.all {
     expect_sound_series([in_series(amount, unit), in_series(tolerance, unit, :change)], " ± ")
+  }
+}
+
+type Count = Int where 1 <= it <= 999
+
+test "the first end of a range shares a word such as million only if it did before" (
+  low: Count,
+  extra: Count,
+  scale: Scale,
+  is_shared: Bool,
+) {
+  high = Drawn.scaled(
+    Written { digits: if is_shared { low + extra } else { extra }, places: 0 },
+    scale,
+  ).number()
+  first = if is_shared {
+    Number { ..Drawn.scaled(Written { digits: low, places: 0 }, scale).number(), text: "{low}" }
+  } else {
+    Written { digits: low, places: -3 }.number()
+  }
+
+  for unit in Model.all {
+    (start, system) = (Stated { number: first, unit }, unit.other_system())
+    result = result_of("{first.text} to {high.text} {unit.symbol}", start, system)
+    [left, right] = result.replace(",", "").split_text(" to ").list() else panic("{result}")
+    target = checked(right, Stated { number: high, unit }, system).unit
+
+    // A reader takes the 400 in "400 to 202 million" for millions.
+    (own, next) = (parsed(left), parsed(right.cut(' ').0))
+    looks_shared = right.contains(scale.name)
+      and (own.is_below(next) or own.is_below(Ratio(1000).min(next.times(Ratio(10)))))
+    _ = checked(
+      "{left} {if looks_shared { scale.name } else { "" }} {target.symbol}",
+      start,
+      system,
+    )
   }
 }
 

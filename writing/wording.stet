@@ -54,11 +54,17 @@ fn write_link(amount: Amount, written: Str, number: Str) -> Text {
   on_one_line(amount.lead)
 }
 
-// A word such as "million" is kept, unless it would give "0.008 million".
+// A word such as "million" is kept, unless it would give "0.008 million", or "400 to 202 million"
+// for a plain 400.
 fn keeps_scale_words(amounts: [Amount], figures: [Figure]) -> Bool {
   for index, amount in amounts {
     scale = amount.term.numeral.scale
-    if scale > 0 and figures[index].value().abs().is_below(Ratio.power_of_ten(scale)) {
+    if scale == 0 { continue }
+    magnitude = figures[index].value().abs()
+    if magnitude.is_below(Ratio.power_of_ten(scale)) { return false }
+    if index > 0
+        and measurement.may_share_scale(amounts[index - 1].term, amount)
+        and measurement.looks_scaled(figures[index - 1].value().abs(), magnitude, amount) {
       return false
     }
   }
