@@ -6,6 +6,10 @@
   refusal does less harm than a wrong figure.
 - What's small on a caller's own scale, such as kelvins? It's taken as above 0 and below 10, unless
   the unit has the symbol °F or "Fahrenheit" in a name.
+- Does "5 ft 10 in to 11 in" end at 5 ft 11 in? It's taken to end at 11 in, since "shrank from
+  1 ft 2 in to 8 in" has the same form.
+- Should a range's equal ends print alike? Each keeps its own precision, so "3 mi to 3.0 mi" becomes
+  "5 km to 4.8 km".
 
 ## Rules that must always hold
 1. Running it twice never adds a second conversion.
@@ -35,7 +39,8 @@
 - A measurement with a conversion beside it is left alone, in either direction and either
   placement. A writer's own conversion in brackets isn't corrected.
 - What can be read in two ways is left alone, and `find` reports it as `:unclear`. Examples are
-  "rose 2°F to 4°F", "10°F below zero", "five to 10 miles", "12 500 miles" and "2 - 8 oz cans".
+  "rose 2°F to 4°F", "10°F below zero", "five to 10 miles", "12 500 miles", "2 - 8 oz cans" and
+  "5 ft 10–12 in".
 - A sentence ends at a blank line, or at ".", "!" or "?" before a space and a capital. The period of
   an initial or a title, as in "U.S." and "Dr.", doesn't end one. So a hint may carry on into a
   sentence that follows "U.S." or a closing quote, or that starts with a number.

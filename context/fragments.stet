@@ -9,6 +9,7 @@ import ../reading/prose
 pub fn may_be_misread(found: Measurement) -> Bool {
   is_half_of_range(found)
     or has_part_in_words(found)
+    or may_lack_larger_part(found)
     or may_end_longer_number(found)
     or may_be_year(found)
     or may_start_with_count(found)
@@ -38,6 +39,16 @@ fn has_part_in_words(found: Measurement) -> Bool {
   if prose.words_after(found.after, 3) is ["and", "a", "half" | "quarter"] { return true }
   prose.words_before(found.before, 2) is ["foot" | "feet" | "pound" | "pounds" | "stone", word]
     and number_words.has(word)
+}
+
+// The second end of "5 ft 10–12 in" or "between 5 ft 10 and 11 in" probably has the feet too.
+fn may_lack_larger_part(found: Measurement) -> Bool {
+  [.., first, second] = found.amounts else return false
+  part = first.term.last_part else return false
+  not part.is_named
+    and second.link is some(:dash | :to | :both)
+    and second.mention.unit.size.equals(part.unit_size)
+    and second.magnitude().is_below(first.magnitude())
 }
 
 // "12 500 miles" may be one number, with a space between its groups of digits.

@@ -1,4 +1,4 @@
-import ./helpers { expect_left_alone, to_customary, to_metric, with_metric }
+import ./helpers { expect_left_alone, last_outcome, to_customary, to_metric, with_metric }
 
 test "a compound is one amount, as precise as its last part" {
   expect to_metric(each("5 ft 10 in", "5 ft. 10 in", "5 ft, 10 in", `5'10"`, `5' - 10"`, "5 ft 10"))
@@ -18,6 +18,22 @@ test "the last part's unit may be left out" {
 test "compounds make ranges and dimensions" {
   expect to_metric(each("5 ft 10 in–5 ft 11 in", "5 ft 10–11 in")) == "1.78 m–1.80 m"
   expect to_metric(`10'6" x 12'`) == "3.20 m x 3.7 m"
+  expect to_metric("5 ft 10 x 8 in; 5 ft 10 to 80 in") == "1.78 m x 0.2 m; 178 cm to 203 cm"
+}
+
+test "a range of heights is never turned around" {
+  (low, high) = (each(0..=11), each(1..=13))
+  if low >= high { return }
+  for link in ["–", " to ", " or ", " and "] {
+    text = "between 5 ft {low}{link}{high} in tall"
+    if high < 12 and link != " and " {
+      (first, second) = (to_metric("5 ft {low} in"), to_metric("5 ft {high} in"))
+      expect to_metric(text) == "between {first}{link}{second} tall"
+    } else if link != " or " {
+      expect_left_alone(text)
+      expect last_outcome(text, :metric) == :unclear
+    }
+  }
 }
 
 test "other neighbors aren't parts" {
