@@ -1,0 +1,38 @@
+// Draws texts that are packed with numbers, units and the words around them.
+
+import random
+
+// These are the pieces of a jumble, separated by bars.
+const numbers =
+  "0|1|2|3|5|6|8|10|11|16|32|70|100|1990|1,500|1.6|1.78|.5|1/2|2½|-4|−40|minus 5|+3|±2|2 million"
+
+const joints = " | | ||-|\n"
+const spellings = "mi|miles|Mile|km|ft|ft.|feet|foot|'|in|in.|inches|\"|m|cm|lb|pounds|oz|st|kg|g|°F|°C|F|°|cups|L|sq ft|mph|square-foot|miles-per-hour"
+const gaps = " | | |, |, |. |-|–| - | to | to | and | or | x |x| by |/| (|) |)| ± |\n|: |\"|é|"
+const words = "between |from |rose |by |weighs |width |a |the |in |about |five | long |-long | warmer |warming to | above | over the 1990 mean | of | tall |. The |\n\n"
+
+pub fn pick(edit rng: random.Rng, choices: Str) -> Text {
+  all = choices.split('|').list()
+  all[rng.below(all.size)]
+}
+
+fn jumble(edit rng: random.Rng) -> Text {
+  var text = ""
+  for _ in 0..=rng.below(4) {
+    if rng.below(3) == 0 { text.add(pick(edit rng, words)) }
+    text.add(pick(edit rng, numbers))
+    if rng.below(4) > 0 {
+      text.add(pick(edit rng, joints))
+      text.add(pick(edit rng, spellings))
+    }
+
+    text.add(pick(edit rng, gaps))
+  }
+
+  text
+}
+
+pub fn jumbles(seed: u64) -> List<Text> {
+  var rng = random.new(seed)
+  List.filled_by(10, _ => jumble(edit rng))
+}
