@@ -1,9 +1,10 @@
 // Converts all the amounts of a measurement to one unit.
 
+import ./numbers/fraction { Fraction, is_within_half }
 import ./numbers/ratio { Ratio }
-import ./numbers/rounding { Figure, is_within_half }
+import ./numbers/rounding { Figure }
 import ./reading/measurement { Amount }
-import ./units/restating { Sense }
+import ./units/restating { Sense, is_barely_moved, restated }
 import ./units/unit_table { System, Unit, UnitTable }
 
 // There's one figure for each amount, and one unit for them all.
@@ -33,7 +34,7 @@ pub fn convert(
   if amounts is [amount]
       and units.subunit(unit) is some(subunit)
       and suits_compound(amount, unit, subunit) {
-    figure = restate(amount, senses[0], subunit, subunit.size.over(amount.mention.unit.size))
+    figure = restate(amount, senses[0], subunit, Ratio(1))
     return Conversion { unit: subunit, figures: [figure], major: unit }
   }
 
@@ -43,26 +44,64 @@ pub fn convert(
       is_faithful(figures[done], unit, amounts[done], senses[done])
     }
 
-    figures.push(restate(amount, senses[index], unit, step_among_neighbors(amounts, senses, index)))
+    step = step_among_neighbors(amounts, senses, index)
+    figures.push(
+      restate(
+        amount,
+        senses[index],
+        unit,
+        restating.exactly(step, amount.mention.unit, unit, :change),
+      )
+    )
   }
 
   Conversion { unit, figures }
 }
 
-// The figure lies within the precision that the amount's digits imply.
+// The figure lies within the precision that the amount's digits imply, and within the limit on
+// rounding.
 spec fn is_faithful(figure: Figure, unit: Unit, amount: Amount, sense: Sense) -> Bool {
-  is_within_half(
-    figure.value(),
-    restating.exactly(amount.term.numeral.value(), amount.mention.unit, unit, sense),
-    restating.exactly(amount.term.numeral.step, amount.mention.unit, unit, :change),
-  )
+  opaque
+
+  exact = exact_value(amount, sense, unit)
+  is_within_half(figure.fraction(), exact, exact_step(amount, unit))
+    and is_barely_moved(figure.fraction(), exact, unit, sense)
 }
 
+spec fn exact_value(amount: Amount, sense: Sense, unit: Unit) -> Fraction {
+  restated(amount.term.numeral.fraction(), amount.mention.unit, unit, sense)
+}
+
+spec fn exact_step(amount: Amount, unit: Unit) -> Fraction {
+  restated(amount.term.numeral.step.fraction(), amount.mention.unit, unit, :change)
+}
+
+fn value_in(unit: Unit, amount: Amount, sense: Sense) -> Ratio {
+  claim result.fraction() == exact_value(amount, sense, unit)
+
+  restating.exactly(amount.term.numeral.value(), amount.mention.unit, unit, sense)
+}
+
+fn step_in(unit: Unit, amount: Amount) -> Ratio {
+  claim result.fraction() == exact_step(amount, unit)
+
+  restating.exactly(amount.term.numeral.step, amount.mention.unit, unit, :change)
+}
+
+// `finer` is in the new unit, and is used in place of the amount's own step if it's smaller.
 fn restate(amount: Amount, sense: Sense, unit: Unit, finer: Ratio) -> Figure {
   claim is_faithful(result, unit, amount, sense)
 
-  number = amount.term.numeral
-  restating.restate(number.value(), number.step, finer, amount.mention.unit, unit, sense)
+  (exact, implied) = (value_in(unit, amount, sense), step_in(unit, amount))
+  step = implied.min(finer)
+  figure = restating.rounded(exact, step, unit, sense)
+  proof fraction.finer_step_is_enough(
+    figure.fraction(),
+    exact.fraction(),
+    step.fraction(),
+    exact_step(amount, unit),
+  )
+  figure
 }
 
 // A compound suits a single amount of a few units, whose precision is near that of the subunit.

@@ -1,12 +1,14 @@
 // Exact fractions of any size, so that the only error in a conversion is its final rounding.
 
 import big { Integer }
+import ./fraction { Fraction, ten_to }
 
 // Fractions aren't reduced, so compare them with `equals` and not `==`.
 pub data Ratio { numerator: Integer, denominator: Integer } where denominator.sign() > 0
 
 pub spec fn Ratio.top(self) -> Int { @numerator.value() }
 pub spec fn Ratio.bottom(self) -> Int { @denominator.value() }
+pub spec fn Ratio.fraction(self) -> Fraction { Fraction.of(@top(), @bottom()) }
 
 pub fn Ratio.new(numerator: Int, denominator: Int = 1) -> Ratio {
   require denominator > 0
@@ -16,13 +18,23 @@ pub fn Ratio.new(numerator: Int, denominator: Int = 1) -> Ratio {
 }
 
 pub fn Ratio.whole(take numerator: Integer) -> Ratio {
+  claim result.top() == numerator.value() and result.bottom() == 1
+
   Ratio { numerator, denominator: Integer.from_int(1) }
 }
 
 pub fn Ratio.power_of_ten(exponent: Int) -> Ratio {
+  claim result.top() == ten_to(exponent) and result.bottom() == ten_to(-exponent)
+
   one = Integer.from_int(1)
   power = Integer.from_int(10).pow(exponent.abs())
+  proof powers_agree(exponent.abs())
   if exponent < 0 { Ratio { numerator: one, denominator: power } } else { Ratio.whole(power) }
+}
+
+proof fn powers_agree(exponent: Int) {
+  require exponent >= 0
+  claim big.power(10, exponent) == ten_to(exponent)
 }
 
 // Reads a decimal such as "-0.3048", or a quotient of two such as "5/9".
@@ -88,7 +100,11 @@ pub fn Ratio.over(self, divisor: Ratio) -> Ratio {
   @times(Ratio { numerator: divisor.denominator, denominator: divisor.numerator })
 }
 
-pub fn Ratio.distance_to(self, other: Ratio) -> Ratio { @minus(other).abs() }
+pub fn Ratio.distance_to(self, other: Ratio) -> Ratio {
+  claim result.fraction() == @fraction().distance_to(other.fraction())
+
+  @minus(other).abs()
+}
 
 pub fn Ratio.is_below(self, other: Ratio) -> Bool {
   claim result == (@top() * other.bottom() < other.top() * @bottom())

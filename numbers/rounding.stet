@@ -1,6 +1,7 @@
 // Rounds an exact result to as many digits as the original's precision supports.
 
 import big { Integer }
+import ./fraction { Fraction, is_within, is_within_half }
 import ./ratio { Ratio }
 
 // A rounded number, whose last digit counts units of 10^place. So 16 at place -1 is 1.6.
@@ -10,27 +11,12 @@ pub fn Figure.at_place(exact: Ratio, place: Int) -> Figure {
   Figure { digits: exact.times(Ratio.power_of_ten(-place)).nearest(), place }
 }
 
-pub fn Figure.value(self) -> Ratio { Ratio.whole(@digits).times(Ratio.power_of_ten(@place)) }
+pub spec fn Figure.fraction(self) -> Fraction { Fraction.at_place(@digits.value(), @place) }
 
-// |a - b| < step / 2, in whole numbers.
-pub spec fn is_within_half(a: Ratio, b: Ratio, step: Ratio) -> Bool {
-  gap = 2 * (a.top() * b.bottom() - b.top() * a.bottom()) * step.bottom()
-  limit = step.top() * a.bottom() * b.bottom()
-  gap < limit and -gap < limit
-}
+pub fn Figure.value(self) -> Ratio {
+  claim result.fraction() == @fraction()
 
-pub proof fn finer_step_is_enough(a: Ratio, b: Ratio, fine: Ratio, coarse: Ratio) {
-  require is_within_half(a, b, fine) and fine.is_below(coarse)
-  claim is_within_half(a, b, coarse)
-
-  spec gap = 2 * (a.top() * b.bottom() - b.top() * a.bottom())
-  below_is_transitive(gap, a.bottom() * b.bottom(), fine, coarse)
-  below_is_transitive(-gap, a.bottom() * b.bottom(), fine, coarse)
-}
-
-proof fn below_is_transitive(top: Int, bottom: Int, middle: Ratio, high: Ratio) {
-  require bottom > 0 and top * middle.bottom() < middle.top() * bottom and middle.is_below(high)
-  claim top * high.bottom() < high.top() * bottom
+  Ratio.whole(@digits).times(Ratio.power_of_ten(@place))
 }
 
 // Rounds a value that is known to the nearest `step`. It starts at the decimal place that is
@@ -40,7 +26,8 @@ pub fn round(exact: Ratio, step: Ratio, slack: Ratio) -> Figure {
   // Without these, no number of digits would be enough.
   require step.sign() > 0
   require slack.sign() > 0 or (slack.sign() == 0 and exact.sign() == 0)
-  claim is_within_half(result.value(), exact, step)
+  claim is_within_half(result.fraction(), exact.fraction(), step.fraction())
+  claim is_within(result.fraction(), exact.fraction(), slack.fraction())
 
   var place = leading_place(step.times(Ratio(3)))
   loop {
@@ -55,7 +42,7 @@ pub fn round(exact: Ratio, step: Ratio, slack: Ratio) -> Figure {
 }
 
 fn is_close(a: Ratio, b: Ratio, step: Ratio) -> Bool {
-  claim result == is_within_half(a, b, step)
+  claim result == is_within_half(a.fraction(), b.fraction(), step.fraction())
 
   twice = a.minus(b).times(Ratio(2))
   twice.is_below(step) and twice.negated().is_below(step)

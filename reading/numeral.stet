@@ -1,5 +1,6 @@
 // Reads a number as it's written in prose, and judges its precision from its digits.
 
+import ../numbers/fraction { Fraction }
 import ../numbers/ratio { Ratio }
 import ./prose
 
@@ -35,7 +36,16 @@ pub fn Numeral.is_tolerance(self) -> Bool {
 
 pub fn Numeral.is_negative(self) -> Bool { @sign is not "" | "+" and not @is_tolerance() }
 
+pub spec fn Numeral.fraction(self) -> Fraction {
+  Fraction.of(
+    if @is_negative() { -@magnitude.top() } else { @magnitude.top() },
+    @magnitude.bottom(),
+  )
+}
+
 pub fn Numeral.value(self) -> Ratio {
+  claim result.fraction() == @fraction()
+
   if @is_negative() { @magnitude.negated() } else { @magnitude }
 }
 

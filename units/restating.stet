@@ -1,43 +1,39 @@
 // Restates a number in another unit, to the same precision.
 
+import ../numbers/fraction { Fraction, is_within, is_within_half }
 import ../numbers/ratio { Ratio }
-import ../numbers/rounding { Figure, is_within_half }
+import ../numbers/rounding { Figure }
 import ./unit_table { Unit }
 
 // A level is a point on a scale, and a change is the distance between two. They only convert
 // differently if the units have different zeros: a level of 9°F is -13°C, and a change is 5°C.
 pub type Sense = level | change
 
-// `step` is the precision of `value`, and `finer` is used in its place if it's smaller. All three
-// are in the source unit.
-pub fn restate(
-  value: Ratio,
-  step: Ratio,
-  finer: Ratio,
-  source: Unit,
-  target: Unit,
-  sense: Sense,
-) -> Figure {
-  require step.sign() > 0 and finer.sign() > 0
-  claim is_within_half(
-    result.value(),
-    exactly(value, source, target, sense),
-    exactly(step, source, target, :change),
-  )
+// `exact` is in this unit, and is known to the nearest `step`.
+pub fn rounded(exact: Ratio, step: Ratio, unit: Unit, sense: Sense) -> Figure {
+  claim is_within_half(result.fraction(), exact.fraction(), step.fraction())
+  claim is_barely_moved(result.fraction(), exact.fraction(), unit, sense)
 
-  exact = exactly(value, source, target, sense)
-  implied = exactly(step, source, target, :change)
-  wanted = exactly(finer, source, target, :change)
-  if not wanted.is_below(implied) {
-    return rounding.round(exact, implied, slack(exact, target, sense))
+  rounding.round(exact, step, slack(exact, unit, sense))
+}
+
+pub spec fn restated(value: Fraction, source: Unit, target: Unit, sense: Sense) -> Fraction {
+  opaque
+
+  claim if value.is_valid() { result.is_valid() }
+
+  match sense {
+    :change => value.times(source.size.fraction()).over(target.size.fraction())
+    :level => value.minus(source.zero.fraction())
+      .times(source.size.fraction())
+      .over(target.size.fraction())
+      .plus(target.zero.fraction())
   }
-
-  figure = rounding.round(exact, wanted, slack(exact, target, sense))
-  proof rounding.finer_step_is_enough(figure.value(), exact, wanted, implied)
-  figure
 }
 
 pub fn exactly(value: Ratio, source: Unit, target: Unit, sense: Sense) -> Ratio {
+  claim result.fraction() == restated(value.fraction(), source, target, sense)
+
   // Both are the same number of base units.
   claim match sense {
     :change => result.times(target.size).equals(value.times(source.size))
@@ -56,6 +52,18 @@ fn level_in(unit: Unit, base: Ratio) -> Ratio {
   claim result.minus(unit.zero).times(unit.size).equals(base)
 
   base.over(unit.size).plus(unit.zero)
+}
+
+// Rounding moves a temperature by at most half a degree or 0.5%, and anything else by at most 5%.
+pub spec fn is_barely_moved(figure: Fraction, exact: Fraction, unit: Unit, sense: Sense) -> Bool {
+  opaque
+
+  if unit.row.quantity == :temperature and sense == :level {
+    is_within(figure, exact, Fraction.of(1, 2))
+      or is_within(figure, exact, exact.abs().times(Fraction.of(1, 200)))
+  } else {
+    is_within(figure, exact, exact.abs().times(Fraction.of(1, 20)))
+  }
 }
 
 // Returns how far rounding may move a result, however rough its original was. It keeps 1 mile from
