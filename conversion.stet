@@ -1,6 +1,6 @@
 // Converts all the amounts of a measurement to one unit.
 
-import ./numbers/fraction { Fraction, is_within_half }
+import ./numbers/fraction { Fraction, is_at_most, is_within_half, keeps_order, stays_nearer }
 import ./numbers/ratio { Ratio }
 import ./numbers/rounding { Figure }
 import ./reading/measurement { Amount }
@@ -29,6 +29,19 @@ pub fn convert(
     }
   }
 
+  // The ends of a range never meet or cross, and nor do neighbors in a list.
+  claim if result is some(converted) {
+    every index in 1..amounts.size {
+      senses[index - 1] != senses[index]
+        or keeps_order(
+          exact_value(amounts[index - 1], senses[index], converted.unit),
+          exact_value(amounts[index], senses[index], converted.unit),
+          converted.figures[index - 1].fraction(),
+          converted.figures[index].fraction(),
+        )
+    }
+  }
+
   largest = amounts[find_largest(amounts)]
   unit = try units.target(largest.mention.unit, system, largest.magnitude())
   if amounts is [amount]
@@ -39,20 +52,14 @@ pub fn convert(
   }
 
   var figures = List<Figure>()
-  for index, amount in amounts {
+  for index in 0..amounts.size {
     invariant figures.size == index and every done in 0..index {
       is_faithful(figures[done], unit, amounts[done], senses[done])
+        and avoids_neighbor(figures[done], unit, amounts, senses, done, done - 1)
+        and avoids_neighbor(figures[done], unit, amounts, senses, done, done + 1)
     }
 
-    step = step_among_neighbors(amounts, senses, index)
-    figures.push(
-      restate(
-        amount,
-        senses[index],
-        unit,
-        restating.exactly(step, amount.mention.unit, unit, :change),
-      )
-    )
+    figures.push(restate_among(amounts, senses, index, unit))
   }
 
   Conversion { unit, figures }
@@ -66,6 +73,23 @@ spec fn is_faithful(figure: Figure, unit: Unit, amount: Amount, sense: Sense) ->
   exact = exact_value(amount, sense, unit)
   is_within_half(figure.fraction(), exact, exact_step(amount, unit))
     and is_barely_moved(figure.fraction(), exact, unit, sense)
+}
+
+spec fn avoids_neighbor(
+  figure: Figure,
+  unit: Unit,
+  amounts: [Amount],
+  senses: [Sense],
+  own: Int,
+  other: Int,
+) -> Bool {
+  size = min(amounts.size, senses.size)
+  if not (0 <= own < size and 0 <= other < size and senses[own] == senses[other]) { return true }
+  stays_nearer(
+    figure.fraction(),
+    exact_value(amounts[own], senses[own], unit),
+    exact_value(amounts[other], senses[own], unit),
+  )
 }
 
 spec fn exact_value(amount: Amount, sense: Sense, unit: Unit) -> Fraction {
@@ -91,17 +115,9 @@ fn step_in(unit: Unit, amount: Amount) -> Ratio {
 // `finer` is in the new unit, and is used in place of the amount's own step if it's smaller.
 fn restate(amount: Amount, sense: Sense, unit: Unit, finer: Ratio) -> Figure {
   claim is_faithful(result, unit, amount, sense)
+  claim is_within_half(result.fraction(), exact_value(amount, sense, unit), finer.fraction())
 
-  (exact, implied) = (value_in(unit, amount, sense), step_in(unit, amount))
-  step = implied.min(finer)
-  figure = restating.rounded(exact, step, unit, sense)
-  proof fraction.finer_step_is_enough(
-    figure.fraction(),
-    exact.fraction(),
-    step.fraction(),
-    exact_step(amount, unit),
-  )
-  figure
+  restating.rounded(value_in(unit, amount, sense), step_in(unit, amount).min(finer), unit, sense)
 }
 
 // A compound suits a single amount of a few units, whose precision is near that of the subunit.
@@ -124,14 +140,24 @@ fn find_largest(amounts: [Amount]) -> Size {
   largest
 }
 
-fn step_among_neighbors(amounts: [Amount], senses: [Sense], index: Size) -> Ratio {
-  var step = amounts[index].term.numeral.step
-  for neighbor in max(index - 1, 0)..min(index + 2, amounts.size) {
-    if neighbor == index { continue }
-    step = refined(step, amounts[index], senses[index], amounts[neighbor], senses[neighbor])
+fn restate_among(amounts: [Amount], senses: [Sense], index: Size, unit: Unit) -> Figure {
+  require index < amounts.size and senses.size == amounts.size
+  claim is_faithful(result, unit, amounts[index], senses[index])
+  claim avoids_neighbor(result, unit, amounts, senses, index, index - 1)
+  claim avoids_neighbor(result, unit, amounts, senses, index, index + 1)
+
+  sense = senses[index]
+  exact = value_in(unit, amounts[index], sense)
+  var step = step_in(unit, amounts[index])
+  if index > 0 {
+    step = refined(step, exact, sense, amounts[index - 1], senses[index - 1], unit)
   }
 
-  step
+  if index + 1 < amounts.size {
+    step = refined(step, exact, sense, amounts[index + 1], senses[index + 1], unit)
+  }
+
+  restating.rounded(exact, step, unit, sense)
 }
 
 // A neighbor can show that an amount is more precise than it looks. The 100 in "100 ± 0.5" is as
@@ -139,19 +165,21 @@ fn step_among_neighbors(amounts: [Amount], senses: [Sense], index: Size) -> Rati
 // keeps the rounded ends from meeting or crossing.
 fn refined(
   take step: Ratio,
-  amount: Amount,
+  exact: Ratio,
   sense: Sense,
   neighbor: Amount,
   neighbor_sense: Sense,
+  unit: Unit,
 ) -> Ratio {
-  (own, other) = (amount.term.numeral, neighbor.term.numeral)
-  if neighbor.is_tolerance() {
-    step =
-      step.min(restating.exactly(other.step, neighbor.mention.unit, amount.mention.unit, :change))
+  spec other = exact_value(neighbor, sense, unit)
+
+  claim is_at_most(result.fraction(), (old step).fraction())
+  claim if sense == neighbor_sense and not exact.fraction().equals(other) {
+    is_at_most(result.fraction(), exact.fraction().distance_to(other))
   }
 
+  if neighbor.is_tolerance() { step = step.min(step_in(unit, neighbor)) }
   if sense != neighbor_sense { return step }
-  width = restating.exactly(other.value(), neighbor.mention.unit, amount.mention.unit, sense)
-    .distance_to(own.value())
+  width = exact.distance_to(value_in(unit, neighbor, sense))
   if width.sign() > 0 { step.min(width) } else { step }
 }

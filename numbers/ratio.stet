@@ -1,7 +1,7 @@
 // Exact fractions of any size, so that the only error in a conversion is its final rounding.
 
 import big { Integer }
-import ./fraction { Fraction, ten_to }
+import ./fraction { Fraction, is_at_most, ten_to }
 
 // Fractions aren't reduced, so compare them with `equals` and not `==`.
 pub data Ratio { numerator: Integer, denominator: Integer } where denominator.sign() > 0
@@ -119,6 +119,9 @@ pub fn Ratio.equals(self, other: Ratio) -> Bool {
 }
 
 pub fn Ratio.min(take self, take other: Ratio) -> Ratio {
+  claim is_at_most(result.fraction(), (old self).fraction())
+  claim is_at_most(result.fraction(), (old other).fraction())
+
   if other.is_below(self) { other } else { self }
 }
 
