@@ -53,14 +53,3 @@ fn leading_place(number: Ratio) -> Int {
   guess = number.numerator.decimal().size - number.denominator.decimal().size
   if number.is_below(Ratio.power_of_ten(guess)) { guess - 1 } else { guess }
 }
-
-pub fn Figure.text(self) -> Text {
-  if @place >= 0 {
-    return @digits.mul(Integer.from_int(10).pow(@place)).decimal()
-  }
-
-  digits = @digits.abs().decimal().pad_start(1 - @place, '0')
-  point = digits.size + @place
-  sign = if @digits.negative { "-" } else { "" }
-  "{sign}{digits[..point]}.{digits[point..]}"
-}

@@ -1,5 +1,8 @@
+import ./printing
+
 fn rounded(exact: Str, step: Str, slack: Str = "1000") -> Text {
-  round(number(exact), number(step), number(slack)).text()
+  figure = round(number(exact), number(step), number(slack))
+  (if figure.digits.negative { "-" } else { "" }) + printing.unsigned(figure)
 }
 
 fn number(text: Str) -> Ratio { Ratio.parse(text) else panic("not a number") }

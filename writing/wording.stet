@@ -1,6 +1,8 @@
 // Writes a result in the style of its original.
 
 import ../conversion { Conversion }
+import ../numbers/fraction { Fraction }
+import ../numbers/printing { Style, spells }
 import ../numbers/ratio { Ratio }
 import ../numbers/rounding { Figure }
 import ../reading/measurement { Amount, Measurement }
@@ -34,7 +36,7 @@ fn write_compound(original: Measurement, total: Figure, major: Unit, minor: Unit
   per_major = major.size.over(minor.size)
   whole = Figure { digits: total.value().over(per_major).floor(), place: 0 }
   rest = Figure.at_place(total.value().minus(whole.value().times(per_major)), total.place)
-  (first, second) = (whole.text(), rest.text())
+  (first, second) = (printing.unsigned(whole), printing.unsigned(rest))
   amount = original.last()
   stays_singular = is_adjective(original, amount)
   first
@@ -73,20 +75,47 @@ fn keeps_scale_words(amounts: [Amount], figures: [Figure]) -> Bool {
 }
 
 fn write_number(figure: Figure, original: Term, keeps_scale: Bool) -> Text {
+  // Between the sign and any word such as "million", the digits count how many of those there are.
+  claim if write_sign(figure, original.numeral) returns sign
+      and write_scale_word(original.numeral, keeps_scale) returns word {
+    scale = if keeps_scale { original.numeral.scale } else { 0 }
+    count = Fraction.at_place(figure.digits.value(), figure.place - scale).abs()
+    sign.size + word.size <= result.size
+      and result.starts_with(sign)
+      and result.ends_with(word)
+      and spells(result.bytes[sign.size..result.size - word.size], count)
+  }
+
   place = if keeps_scale { figure.place - original.numeral.scale } else { figure.place }
-  var digits = Figure { digits: figure.digits.abs(), place }.text()
-  is_fine = original.numeral.digits.has('.') or original.last_part is not none
-  if not is_fine { digits = digits.without_trailing_zeros() }
-  if not omits_commas(original.numeral) { digits = digits.with_commas() }
-  if keeps_scale { digits.add(on_one_line(original.numeral.scale_word)) }
-  write_sign(figure, original.numeral) + digits
+  style = Style {
+    keeps_zeros: original.numeral.digits.has('.') or original.last_part is not none,
+    has_commas: not omits_commas(original.numeral),
+  }
+
+  write_sign(figure, original.numeral)
+    + printing.unsigned(Figure { digits: figure.digits, place }, style)
+    + write_scale_word(original.numeral, keeps_scale)
+}
+
+fn write_scale_word(original: Numeral, keeps_scale: Bool) -> Text {
+  if keeps_scale { on_one_line(original.scale_word) } else { "" }
 }
 
 fn omits_commas(original: Numeral) -> Bool { original.digits.bytes.skip(0, numeral.digit_set) > 3 }
 
 fn write_sign(figure: Figure, original: Numeral) -> Text {
-  if figure.digits.negative == original.is_negative() { return on_one_line(original.sign) }
-  if figure.digits.negative { "-" } else { "" }
+  // The writer's own sign is only used where it means the right thing.
+  claim if on_one_line(original.sign) returns own {
+    if figure.digits.value() < 0 {
+      result == "-" or (original.is_negative() and result == own)
+    } else {
+      result == "" or (not original.is_negative() and result == own)
+    }
+  }
+
+  is_negative = figure.digits.sign() < 0
+  if is_negative == original.is_negative() { return on_one_line(original.sign) }
+  if is_negative { "-" } else { "" }
 }
 
 // The unit stays singular in "a 10-mile hike", "the 10 mile mark" and "a 1 mile walk".
