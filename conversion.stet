@@ -1,5 +1,6 @@
 // Converts all the amounts of a measurement to one unit.
 
+import big { Integer }
 import ./numbers/fraction { Fraction, is_at_most, is_within_half, keeps_order, stays_nearer }
 import ./numbers/ratio { Ratio }
 import ./numbers/rounding { Figure }
@@ -12,8 +13,11 @@ pub data Conversion {
   unit: read Unit,
   figures: List<Figure>,
   // The larger unit of a compound, if 70 in is to be written as 5 ft 10 in.
-  major: read Unit? = none,
+  major: Major? = none,
 }
+
+// `parts` is how many of the smaller unit make one of this.
+pub data Major { unit: read Unit, parts: Integer }
 
 // Returns none if the system has no unit of this quantity.
 pub fn convert(
@@ -42,13 +46,27 @@ pub fn convert(
     }
   }
 
+  // The unit is of the right kind, and so is a compound's larger one.
+  claim if result is some(converted) {
+    row = converted.unit.row
+    row.system == system
+      and any amount in amounts { amount.mention.unit.row.quantity == row.quantity }
+  }
+
+  claim if result is some(converted) and converted.major is some(major) {
+    amounts.size == 1
+      and major.unit.row.quantity == converted.unit.row.quantity
+      and major.unit.is_made_of(major.parts.value(), converted.unit)
+  }
+
   largest = amounts[find_largest(amounts)]
   unit = try units.target(largest.mention.unit, system, largest.magnitude())
   if amounts is [amount]
       and units.subunit(unit) is some(subunit)
-      and suits_compound(amount, unit, subunit) {
+      and suits_compound(amount, unit, subunit)
+      and unit.count_parts(subunit) is some(parts) {
     figure = restate(amount, senses[0], subunit, Ratio(1))
-    return Conversion { unit: subunit, figures: [figure], major: unit }
+    return Conversion { unit: subunit, figures: [figure], major: Major { unit, parts } }
   }
 
   var figures = List<Figure>()

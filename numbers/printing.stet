@@ -50,6 +50,16 @@ pub fn unsigned(figure: Figure, style: Style = Style {}) -> Text {
   text
 }
 
+// Writes the two numbers of a compound.
+pub fn compound(total: Figure, per_major: Integer) -> (Text, Text) {
+  claim if total.split(per_major) returns (whole, rest) {
+    spells(result.0, whole.fraction()) and spells(result.1, rest.fraction())
+  }
+
+  (major, minor) = total.split(per_major)
+  (unsigned(major), unsigned(minor))
+}
+
 fn write_whole(number: Integer, has_commas: Bool) -> Text {
   proved require number.value() >= 0
   claim result.bytes.filter(byte => byte != ',') == signed_decimal(number.value())

@@ -19,6 +19,24 @@ pub fn Figure.value(self) -> Ratio {
   Ratio.whole(@digits).times(Ratio.power_of_ten(@place))
 }
 
+// Splits a figure into a count of a larger unit and what's left, as 70 in is 5 ft and 10 in.
+pub fn Figure.split(self, per_major: Integer) -> (Figure, Figure) {
+  require @digits.sign() >= 0 and per_major.sign() > 0
+  spec major = Fraction.of(per_major.value(), 1)
+
+  claim result.0.fraction().times(major).plus(result.1.fraction()).equals(@fraction())
+  claim result.0.place == 0 and result.0.digits.value() >= 0
+  claim result.1.digits.value() >= 0 and result.1.fraction().is_below(major)
+
+  total = @value()
+  parts = total.numerator.div_rem_floor(per_major.mul(total.denominator))
+    else panic("both factors are positive")
+  (
+    Figure { digits: parts.quotient, place: 0 },
+    Figure { digits: parts.remainder, place: min(@place, 0) },
+  )
+}
+
 // Rounds a value that is known to the nearest `step`. It starts at the decimal place that is
 // closest to the step, and adds digits until it's off by less than half a step, and by no more than
 // `slack`.

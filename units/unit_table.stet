@@ -1,5 +1,7 @@
 // A table of units: the rows that a caller writes, and their checked form.
 
+import big { Integer }
+import ../numbers/fraction { Fraction }
 import ../numbers/ratio { Ratio }
 import ../reading/prose
 
@@ -148,21 +150,34 @@ fn UnitTable.check_references(self, unit: Unit) fails Fault {
   }
 
   label = unit.row.subunit else return
-  if not (@subunit(unit) is some(part) and divides_evenly(unit, part)) {
+  if not (@subunit(unit) is some(part) and unit.count_parts(part) is not none) {
     fail :bad_reference(label)
   }
 }
 
-fn divides_evenly(whole: Unit, part: Unit) -> Bool {
-  count = whole.size.over(part.size)
-  whole.row.system == part.row.system
-    and whole.row.quantity != :temperature
-    and Ratio(1).is_below(count)
-    and count.equals(Ratio.whole(count.nearest()))
+pub spec fn Unit.is_made_of(self, count: Int, part: Unit) -> Bool {
+  opaque
+
+  @row.system == part.row.system
+    and Fraction.of(count, 1).times(part.size.fraction()).equals(@size.fraction())
+}
+
+// Returns how many of a smaller unit make this one, or none if the two can't form a compound.
+pub fn Unit.count_parts(self, part: Unit) -> Integer? {
+  claim if result is some(count) { @is_made_of(count.value(), part) }
+
+  exact = @size.over(part.size)
+  nearest = exact.nearest()
+  divides_evenly = @row.system == part.row.system
+    and @row.quantity != :temperature
+    and Ratio(1).is_below(exact)
+    and exact.equals(Ratio.whole(nearest))
+  if divides_evenly { nearest } else { none }
 }
 
 pub fn UnitTable.subunit(self, unit: Unit) -> read Unit? {
   from self
+  claim if result is some(part) { part.row.quantity == unit.row.quantity }
 
   @relative(unit, try unit.row.subunit)
 }

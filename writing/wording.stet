@@ -1,6 +1,6 @@
 // Writes a result in the style of its original.
 
-import ../conversion { Conversion }
+import ../conversion { Conversion, Major }
 import ../numbers/fraction { Fraction }
 import ../numbers/printing { Style, spells }
 import ../numbers/ratio { Ratio }
@@ -32,15 +32,12 @@ pub fn write(original: Measurement, converted: Conversion) -> Text {
 }
 
 // `total` counts the minor unit.
-fn write_compound(original: Measurement, total: Figure, major: Unit, minor: Unit) -> Text {
-  per_major = major.size.over(minor.size)
-  whole = Figure { digits: total.value().over(per_major).floor(), place: 0 }
-  rest = Figure.at_place(total.value().minus(whole.value().times(per_major)), total.place)
-  (first, second) = (printing.unsigned(whole), printing.unsigned(rest))
+fn write_compound(original: Measurement, total: Figure, major: Major, minor: Unit) -> Text {
+  (first, second) = printing.compound(total, major.parts)
   amount = original.last()
   stays_singular = is_adjective(original, amount)
   first
-    + write_unit(major, amount, first, stays_singular)
+    + write_unit(major.unit, amount, first, stays_singular)
     + (if amount.term.joint == "-" { "-" } else { " " })
     + second
     + write_unit(minor, amount, second, stays_singular)
