@@ -31,12 +31,39 @@ pub fn has_conversion(findings: [Finding]) -> Bool {
   findings.any(found => found.outcome is :converted(_))
 }
 
+// Nothing is converted that has a conversion or may be prose. Nor is a small temperature with a
+// hint, unless it's a change, or its phrase holds one.
+spec fn is_allowed(
+  finding: Finding,
+  found: Measurement,
+  is_paired: Bool,
+  is_in_doubt: Bool,
+) -> Bool {
+  if finding.start != found.start() or finding.end != found.end() { return false }
+  if finding.outcome is not :converted(_) { return true }
+  not is_paired and not ambiguity.may_be_prose(found) and (not is_in_doubt or holds_change(found))
+}
+
+spec fn holds_change(found: Measurement) -> Bool {
+  temperature.senses(found) is some(senses) and senses.has(:change)
+}
+
 pub fn find_all(text: Str, units: UnitTable, system: System) -> List<Finding> {
+  claim if find_measurements(text, units) returns all and repeats.mark_pairs(all) returns pairs {
+    result.size == all.size and every index in 0..all.size {
+      is_allowed(result[index], all[index], pairs[index], hints.is_in_doubt(all, pairs, index))
+    }
+  }
+
   var findings = List<Finding>()
   measurements = find_measurements(text, units)
   is_paired = repeats.mark_pairs(measurements)
   may_be_change = hints.mark_doubtful(measurements, is_paired)
   for index, found in measurements {
+    invariant findings.size == index and every done in 0..index {
+      is_allowed(findings[done], measurements[done], is_paired[done], may_be_change[done])
+    }
+
     outcome = if is_paired[index] {
       Outcome.already_converted
     } else {
@@ -50,6 +77,14 @@ pub fn find_all(text: Str, units: UnitTable, system: System) -> List<Finding> {
 }
 
 fn decide(found: Measurement, may_be_change: Bool, units: UnitTable, system: System) -> Outcome {
+  claim (result == :may_be_prose) == ambiguity.may_be_prose(found)
+
+  // A small temperature with a hint is reported, unless there's another reason to leave it alone.
+  claim if may_be_change and not holds_change(found) {
+    result is :unclear | :may_be_prose | :no_target_unit
+      or (result == :already_in_system and found.is_in(system))
+  }
+
   if ambiguity.may_be_prose(found) { return :may_be_prose }
   if found.is_in(system) { return :already_in_system }
 

@@ -63,6 +63,11 @@ pub fn find(sentence: Str, units: UnitTable, system: System) -> List<Finding> {
       and not has_work(placing.apply(sentence, result, :replace), units, system)
   }
 
+  // So the rules on what's converted still hold.
+  claim if finding.find_all(sentence, units, system) returns all {
+    result == all or not finding.has_conversion(result)
+  }
+
   findings = finding.find_all(sentence, units, system)
   if not finding.has_conversion(findings) { return findings }
   if is_final(placing.apply(sentence, findings, :parentheses), units, system)

@@ -10,33 +10,76 @@ import ./ambiguity
 import ./repeats
 import ./temperature
 
-// Marks each of a sentence's measurements that's a small temperature with a hint. `is_paired` marks
-// those that already have a conversion.
+// One of a sentence's measurements is a small temperature, and has a hint. `is_paired` marks those
+// that already have a conversion.
+pub spec fn is_in_doubt(found: [Measurement], is_paired: [Bool], index: Size) -> Bool {
+  opaque
+
+  index < found.size
+    and is_small(found[index])
+    and (has_later_hint(found[index])
+      or has_hinting_word(found[index].before)
+      or has_hint_among(found, is_paired, index))
+}
+
+// One of the first `count` measurements is a change, or has a hinting word before it.
+spec fn has_hint_among(found: [Measurement], is_paired: [Bool], count: Int) -> Bool {
+  any index in 0..min(count, found.size) {
+    has_hinting_word(found[index].before) or is_change(found, is_paired, index)
+  }
+}
+
+spec fn is_small(found: Measurement) -> Bool {
+  opaque
+
+  found.is_temperature() and every amount in found.amounts {
+    value = amount.term.numeral.fraction()
+    0 < value.top < value.bottom * if is_fahrenheit(amount.mention.unit) { 18 } else { 10 }
+  }
+}
+
 pub fn mark_doubtful(found: [Measurement], is_paired: [Bool]) -> List<Bool> {
   require is_paired.size == found.size
+  claim result.size == found.size
+  claim every index in 0..found.size { result[index] == is_in_doubt(found, is_paired, index) }
 
   var is_doubtful = List.filled(found.size, false), has_earlier_hint = false
   last = found.find_last_where(is_small_temperature) else return is_doubtful
+  prove every at in last + 1..found.size { not is_small(found[at]) }
   for index, current in found[..=last] {
+    invariant is_doubtful.size == found.size
+    invariant index > last or has_earlier_hint == has_hint_among(found, is_paired, index)
+    invariant every at in 0..found.size {
+      is_doubtful[at] == (at < index and is_in_doubt(found, is_paired, at))
+    }
+
     has_earlier_hint = has_earlier_hint or has_hinting_word(current.before)
-    is_doubtful[index] = is_small_temperature(current)
-      and (has_earlier_hint or prose.words_after(current.after, 1) is ["above" | "below"])
-
-    if has_earlier_hint or index == last or not current.is_temperature() { continue }
-
-    // A change that has been converted still counts, or a second run would find no hint.
-    has_earlier_hint = (is_paired[index] or not ambiguity.may_be_prose(current))
-      and temperature.has_change(current, repeats.text_after(found, index))
+    is_doubtful[index] =
+      is_small_temperature(current) and (has_earlier_hint or has_later_hint(current))
+    has_earlier_hint = has_earlier_hint or (index < last and is_change(found, is_paired, index))
   }
 
   is_doubtful
 }
 
-fn is_small_temperature(found: Measurement) -> Bool {
-  found.is_temperature() and found.amounts.all(is_small)
+fn has_later_hint(found: Measurement) -> Bool {
+  prose.words_after(found.after, 1) is ["above" | "below"]
 }
 
-fn is_small(amount: Amount) -> Bool {
+// A change that has been converted still counts, or a second run would find no hint.
+fn is_change(found: [Measurement], is_paired: [Bool], index: Size) -> Bool {
+  found[index].is_temperature()
+    and (is_paired[index] or not ambiguity.may_be_prose(found[index]))
+    and temperature.has_change(found[index], repeats.text_after(found, index))
+}
+
+fn is_small_temperature(found: Measurement) -> Bool {
+  claim result == is_small(found)
+
+  found.is_temperature() and found.amounts.all(is_small_amount)
+}
+
+fn is_small_amount(amount: Amount) -> Bool {
   value = amount.term.numeral.value()
   value.sign() > 0
     and value.is_below(Ratio(if is_fahrenheit(amount.mention.unit) { 18 } else { 10 }))
