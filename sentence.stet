@@ -33,9 +33,9 @@ fn ends_with_abbreviation(text: Str, units: UnitTable) -> Bool {
   stem = text.strip_suffix(".") else return false
   (head, word) = unicode.split_suffix_where(stem, unicode.is_letter)
   is_initial = word.bytes is ['A'..='Z']
-  if is_initial and head.ends_with(".") { return true }
-  (is_initial or word is "Dr" | "Mr" | "Mrs" | "Ms" | "Prof" | "Gov" | "Sen" | "St" | "Mt" | "vs")
-    and units.read_unit(word) is none
+  is_title = word is "Dr" | "Mr" | "Mrs" | "Ms" | "Prof" | "Gov" | "Sen" | "St" | "Mt" | "vs"
+  if not (is_initial or is_title) or units.ends_longer_spelling(stem, word.size) { return false }
+  (is_initial and head.ends_with(".")) or units.read_unit(word) is none
 }
 
 pub fn convert(sentence: Str, units: UnitTable, system: System, placement: Placement) -> Text {

@@ -172,3 +172,13 @@ test "a unit isn't such an abbreviation" {
   amount = each("20°C", "20 degrees C", "2 million L", "5 km", "68°F")
   expect last_outcome("Warming gave us {amount}. It fell to 2°C.", :customary) == :converted("36°F")
 }
+
+test "nor is the end of a caller's unit" {
+  symbol = each("°R", "deg R", "deg.R", "Ra-Mt")
+  own = Table(
+    remeasure.standard_rows() + [scale(:other("absolute"), "5/9", "491.67", symbol, "Rankine")]
+  )
+  once = remeasure.convert("Warming gave us 20°C. It was calm.", own, :other("absolute"), :replace)
+  expect once.ends_with("{symbol}. It was calm.")
+  expect remeasure.find("{once} 2°C.", own, :customary).last()?.outcome == :converted("36°F")
+}

@@ -214,6 +214,15 @@ pub fn UnitTable.read_unit(self, text: Str) -> Mention? {
   none
 }
 
+// Says whether a text ends with a spelling of more than `size` bytes, as "528°R" may with "°R".
+pub fn UnitTable.ends_longer_spelling(self, text: Str, size: Size) -> Bool {
+  @spellings.any(
+    (_, similar) => similar.any(
+      spelling => spelling.text.size > size and text.ends_with(spelling.text)
+    )
+  )
+}
+
 // The x in "3mx4m" isn't part of a word.
 fn continues_word(rest: Str) -> Bool {
   prose.starts_with_letter(rest) and rest.bytes is not ['x' | 'X', '0'..='9', ..]
