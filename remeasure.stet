@@ -7,6 +7,7 @@
 pub module
 
 import ./finding
+import ./reading/splitting
 import ./sentence
 import ./units/standard
 import ./units/unit_table
@@ -47,7 +48,7 @@ pub fn convert(
 ) -> Text {
   var out = "", at = 0
   while at < text.size {
-    next = sentence.first_of(text[at..], units.checked)
+    next = splitting.first_sentence(text[at..], units.checked)
     out.add(sentence.convert(next, units.checked, system, placement))
     at += next.size
   }
@@ -59,7 +60,7 @@ pub fn convert(
 pub fn find(text: Str, units: Table, system: System) -> List<Finding> {
   var findings = List<Finding>(), at = 0
   while at < text.size {
-    next = sentence.first_of(text[at..], units.checked)
+    next = splitting.first_sentence(text[at..], units.checked)
     for found in sentence.find(next, units.checked, system) {
       findings.push(Finding { ..found, start: at + found.start, end: at + found.end })
     }

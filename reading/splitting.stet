@@ -1,0 +1,145 @@
+// Finds where a sentence ends. That depends only on the sentence itself and on how the next one
+// opens, so each can be converted without moving the ends of the others.
+
+import unicode
+import ../units/unit_table { UnitTable }
+import ./numeral
+
+// A sentence that starts with `before` ends there if `after` comes next.
+pub spec fn is_break(before: [u8], after: [u8], units: UnitTable) -> Bool {
+  starts_word(after) and (has_blank_line(before) or (has_full_stop(before, units) and opens(after)))
+}
+
+pub spec fn has_no_break(text: [u8], end: Int, units: UnitTable) -> Bool {
+  every at in 1..min(end, text.size) { not is_break(text[..at], text[at..], units) }
+}
+
+// The first sentence of the text is `text[..end]`.
+pub spec fn is_first_end(text: [u8], end: Int, units: UnitTable) -> Bool {
+  0 < end <= text.size
+    and has_no_break(text, end, units)
+    and (end == text.size or is_break(text[..end], text[end..], units))
+}
+
+spec fn starts_word(text: [u8]) -> Bool { text.size > 0 and not text[0].is_space() }
+
+// These are about the space at the end of a text, and what comes just before it.
+spec fn has_pause(text: [u8]) -> Bool { has_blank_line(text) or has_stop(text) }
+
+spec fn has_blank_line(text: [u8]) -> Bool {
+  opaque
+
+  text[text.trim_end().size..].count(byte => byte == '\n') > 1
+}
+
+spec fn has_stop(text: [u8]) -> Bool {
+  opaque
+
+  end = text.trim_end().size
+  0 < end < text.size and text[end - 1] is '.' | '!' | '?'
+}
+
+spec fn has_full_stop(text: [u8], units: UnitTable) -> Bool {
+  has_stop(text) and is_text(text) and not ends_with_abbreviation(text, units)
+}
+
+// The capital of "Minus 5°C" may not outlast its conversion, so it doesn't open a sentence.
+spec fn opens(text: [u8]) -> Bool {
+  opaque
+
+  clause = text[..next_pause(text, 1)]
+  text.get(0) is some('A'..='Z') and is_text(clause) and not starts_with_number(clause)
+}
+
+spec fn is_pause_at(text: [u8], at: Int) -> Bool {
+  0 < at < text.size and not text[at].is_space() and has_pause(text[..at])
+}
+
+spec fn next_pause(text: [u8], at: Int) -> Int {
+  decreases max(text.size - at, 0)
+  claim 0 <= result <= text.size
+
+  if at >= text.size { return text.size }
+  if is_pause_at(text, at) { at } else { next_pause(text, at + 1) }
+}
+
+// Code can only be given such bytes as a Str.
+pub spec fn is_text(bytes: [u8]) -> Bool { bytes.size <= Size.max_items() and is_utf8(bytes) }
+
+// Returns the first sentence of a text, with the space that follows it.
+pub fn first_sentence(text: Str, units: UnitTable) -> Str {
+  claim result.bytes.is_prefix_of(text)
+  claim text == "" or is_first_end(text, result.size, units)
+
+  for at in 1..text.size {
+    invariant has_no_break(text, at, units)
+
+    if not follows_space(text, at) { continue }
+    if ends_paragraph(text[..at])
+        or (ends_sentence(text[..at], units) and opens_sentence(text[at..])) {
+      return text[..at]
+    }
+  }
+
+  text
+}
+
+fn follows_space(text: Str, at: Size) -> Bool {
+  require 0 < at < text.size
+  claim result or not is_pause_at(text, at)
+
+  text[at - 1].is_space() and not text[at].is_space()
+}
+
+fn ends_paragraph(text: Str) -> Bool {
+  claim result == has_blank_line(text)
+
+  text.bytes[text.trim_end().size..].count(byte => byte == '\n') > 1
+}
+
+fn ends_with_stop(text: Str) -> Bool {
+  claim result == has_stop(text)
+
+  words = text.trim_end()
+  words.size < text.size and words.bytes is [.., '.' | '!' | '?']
+}
+
+fn ends_sentence(text: Str, units: UnitTable) -> Bool {
+  claim result == has_full_stop(text, units)
+
+  ends_with_stop(text) and not ends_with_abbreviation(text, units)
+}
+
+// A hint of a change has to reach past the periods in "the U.S. Midwest" and "Dr. James E. Hansen".
+// A unit isn't counted, since its conversion would move the end of the sentence.
+fn ends_with_abbreviation(text: Str, units: UnitTable) -> Bool {
+  stem = text.trim_end().strip_suffix(".") else return false
+  (head, word) = unicode.split_suffix_where(stem, unicode.is_letter)
+  is_initial = word.bytes is ['A'..='Z']
+  is_title = word is "Dr" | "Mr" | "Mrs" | "Ms" | "Prof" | "Gov" | "Sen" | "St" | "Mt" | "vs"
+  if not (is_initial or is_title) or units.ends_longer_spelling(stem, word.size) { return false }
+  (is_initial and head.ends_with(".")) or units.read_unit(word) is none
+}
+
+fn opens_sentence(text: Str) -> Bool {
+  claim result == opens(text)
+
+  text.get(0) is some('A'..='Z') and not starts_with_number(first_clause(text))
+}
+
+// Returns the text up to the first place where a sentence could end.
+fn first_clause(text: Str) -> Str {
+  claim result.bytes == text.bytes[..next_pause(text, 1)]
+
+  for at in 1..text.size {
+    invariant next_pause(text, 1) == next_pause(text, at)
+
+    if follows_space(text, at) and (ends_with_stop(text[..at]) or ends_paragraph(text[..at])) {
+      return text[..at]
+    }
+  }
+
+  text
+}
+
+fn starts_with_number(text: Str) -> Bool { numeral.read_numeral(text) is not none }
