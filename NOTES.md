@@ -43,7 +43,9 @@
   "5 ft 10–12 in".
 - A sentence ends at a blank line, or at ".", "!" or "?" before a space and a capital. The period of
   an initial or a title, as in "U.S." and "Dr.", doesn't end one. So a hint may carry on into a
-  sentence that follows "U.S." or a closing quote, or that starts with a number.
+  sentence that follows "U.S." or a closing quote, or that starts with a number. A unit's
+  spelling, or the end of one such as "°R", isn't an initial.
+- A sentence is left alone, as `:unstable`, if converting it would split it or join it to another.
 - A temperature above or below a baseline, such as an average, is a change. The baseline may be
   dated by a year, a decade, a span of years, or words such as "30-year" or "20th century".
 - "Over" or "under" makes a change only if it leads to an average, a norm, a record or the like. A

@@ -7,6 +7,7 @@
 pub module
 
 import ./finding
+import ./passage
 import ./reading/splitting
 import ./sentence
 import ./units/standard
@@ -46,14 +47,20 @@ pub fn convert(
   system: System,
   placement: Placement = :parentheses,
 ) -> Text {
-  var out = "", at = 0
-  while at < text.size {
-    next = splitting.first_sentence(text[at..], units.checked)
-    out.add(sentence.convert(next, units.checked, system, placement))
-    at += next.size
-  }
+  passage.convert(text, units.checked, system, placement)
+}
 
-  out
+// Whichever placement each run uses, the second changes nothing.
+pub proof fn second_run_changes_nothing(
+  text: Str,
+  units: Table,
+  system: System,
+  first: Placement,
+  second: Placement,
+) {
+  claim if convert(text, units, system, first) returns once {
+    if convert(once, units, system, second) returns twice { twice == once }
+  }
 }
 
 // Lists a text's measurements in order, each with its conversion or the reason that it has none.

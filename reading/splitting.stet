@@ -1,41 +1,90 @@
 // Finds where a sentence ends. That depends only on the sentence itself and on how the next one
 // opens, so each can be converted without moving the ends of the others.
 
+part proofs/splitting
+
 import unicode
 import ../units/unit_table { UnitTable }
 import ./numeral
 
 // A sentence that starts with `before` ends there if `after` comes next.
 pub spec fn is_break(before: [u8], after: [u8], units: UnitTable) -> Bool {
+  opaque
+
   starts_word(after) and (has_blank_line(before) or (has_full_stop(before, units) and opens(after)))
 }
 
-pub spec fn has_no_break(text: [u8], end: Int, units: UnitTable) -> Bool {
-  every at in 1..min(end, text.size) { not is_break(text[..at], text[at..], units) }
+spec fn is_break_at(text: [u8], at: Int, units: UnitTable) -> Bool {
+  opaque
+
+  0 < at < text.size and is_break(text[..at], text[at..], units)
+}
+
+spec fn has_no_break(text: [u8], end: Int, units: UnitTable) -> Bool {
+  every at in 1..min(end, text.size) { not is_break_at(text, at, units) }
 }
 
 // The first sentence of the text is `text[..end]`.
 pub spec fn is_first_end(text: [u8], end: Int, units: UnitTable) -> Bool {
   0 < end <= text.size
     and has_no_break(text, end, units)
-    and (end == text.size or is_break(text[..end], text[end..], units))
+    and (end == text.size or is_break_at(text, end, units))
+}
+
+pub spec fn first_end(text: [u8], units: UnitTable) -> Int {
+  opaque
+
+  claim if text.size == 0 { result == 0 } else { is_first_end(text, result, units) }
+
+  next_break(text, 1, units)
+}
+
+spec fn next_break(text: [u8], start: Int, units: UnitTable) -> Int {
+  decreases max(text.size - start, 0)
+  claim result == text.size or is_break_at(text, result, units)
+  claim every at in start..result { not is_break_at(text, at, units) }
+
+  if start >= text.size { return text.size }
+  if is_break_at(text, start, units) { start } else { next_break(text, start + 1, units) }
+}
+
+// `new` is one sentence, and is still apart from any neighbors that `original` was apart from.
+pub spec fn can_stand_in(new: [u8], original: [u8], units: UnitTable) -> Bool {
+  is_first_end(new, new.size, units)
+    and (starts_word(new) or not starts_word(original))
+    and (opens(new) or not opens(original))
+    and (has_blank_line(new) or not has_blank_line(original))
+    and (has_full_stop(new, units) or not has_full_stop(original, units))
 }
 
 spec fn starts_word(text: [u8]) -> Bool { text.size > 0 and not text[0].is_space() }
 
+spec fn end_of_words(text: [u8]) -> Int {
+  opaque
+
+  claim 0 <= result <= text.size and (result == 0 or not text[result - 1].is_space())
+  claim every at in result..text.size { text[at].is_space() }
+
+  if text.last() is some(byte) and byte.is_space() {
+    end_of_words(text[..text.size - 1])
+  } else {
+    text.size
+  }
+}
+
 // These are about the space at the end of a text, and what comes just before it.
-spec fn has_pause(text: [u8]) -> Bool { has_blank_line(text) or has_stop(text) }
+pub spec fn has_pause(text: [u8]) -> Bool { has_blank_line(text) or has_stop(text) }
 
 spec fn has_blank_line(text: [u8]) -> Bool {
   opaque
 
-  text[text.trim_end().size..].count(byte => byte == '\n') > 1
+  text[end_of_words(text)..].count(byte => byte == '\n') > 1
 }
 
 spec fn has_stop(text: [u8]) -> Bool {
   opaque
 
-  end = text.trim_end().size
+  end = end_of_words(text)
   0 < end < text.size and text[end - 1] is '.' | '!' | '?'
 }
 
@@ -82,6 +131,17 @@ pub fn first_sentence(text: Str, units: UnitTable) -> Str {
   }
 
   text
+}
+
+pub fn keeps_its_place(new: Str, original: Str, units: UnitTable) -> Bool {
+  claim result == can_stand_in(new, original, units)
+
+  new != ""
+    and first_sentence(new, units).size == new.size
+    and (not new[0].is_space() or original == "" or original[0].is_space())
+    and (opens_sentence(new) or not opens_sentence(original))
+    and (ends_paragraph(new) or not ends_paragraph(original))
+    and (ends_sentence(new, units) or not ends_sentence(original, units))
 }
 
 fn follows_space(text: Str, at: Size) -> Bool {

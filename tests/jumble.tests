@@ -9,7 +9,7 @@ const numbers =
 const joints = " | | ||-|\n"
 const spellings = "mi|miles|Mile|km|ft|ft.|feet|foot|'|in|in.|inches|\"|m|cm|lb|pounds|oz|st|kg|g|°F|°C|F|°|cups|L|sq ft|mph|square-foot|miles-per-hour"
 const gaps = " | | |, |, |. |-|–| - | to | to | and | or | x |x| by |/| (|) |)| ± |\n|: |\"|é|"
-const words = "between |from |rose |by |weighs |width |a |the |in |about |five | long |-long | warmer |warming to | above | over the 1990 mean | of | tall |. The |\n\n"
+const words = "between |from |rose |by |weighs |width |a |the |in |about |five | long |-long | warmer |warming to | above | over the 1990 mean | of | tall |. The |? A |. Minus |U.S. |Dr. No |E. |an |\n\n"
 
 pub fn pick(edit rng: random.Rng, choices: Str) -> Text {
   all = choices.split('|').list()

@@ -1,4 +1,4 @@
-import remeasure { Placement }
+import remeasure { Placement, System }
 import ./helpers { converted, expect_left_alone, to_customary, to_metric, units, with_metric }
 import ./jumble { jumbles }
 
@@ -15,6 +15,33 @@ test "a sentence that a second run would change is left alone, and the others ar
   expect to_customary(text) == "It's 3 m, 4 in/10 cm. Walk 3 mi."
   expect remeasure.find(text, units, :customary)[0].outcome == :unstable
   expect remeasure.find(text, units, :customary)[3].start == 27
+}
+
+test "so is one whose conversion would join it to the sentence before" {
+  text = "It was cold. Minus -5°C."
+  expect to_customary(text) == text
+  expect remeasure.find(text, units, :customary)[0].outcome == :unstable
+}
+
+test "any unit is converted at the end of a sentence, and still ends it" {
+  row = each(remeasure.standard_rows())
+  (system, small) = if row.system == :metric {
+    (System.customary, "2°C")
+  } else {
+    (System.metric, "2°F")
+  }
+
+  for spelling in row.symbols + row.names.map(name => name.plural) {
+    if row.ambiguity.words.has(spelling) { continue }
+    for ending in [". ", "? ", "\n\n"] {
+      (first, second) = ("Warming gave us 200 {spelling}{ending}", "It was {small}.")
+      for placement in Placement.all {
+        (one, two) = (converted(first, system, placement), converted(second, system, placement))
+        expect one != first and two != second
+        expect converted(first + second, system, placement) == one + two
+      }
+    }
+  }
 }
 
 test "in any jumble, a second run changes nothing" (seed: u64) {
