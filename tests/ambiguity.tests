@@ -27,6 +27,33 @@ test "a word that may be prose is left alone" {
   )
 }
 
+test "none of the words in NOTES.md is converted without context" {
+  word = each(
+    " in",
+    "m",
+    " pound",
+    " Pounds",
+    " stone",
+    " st",
+    "st",
+    " C",
+    "C",
+    " F",
+    "F",
+    "\"",
+    "”",
+    "'",
+    "’",
+  )
+  for number in ["1", "12", "2.5", "1,200", "3/4", "5 to 10", "2 million"] {
+    for before in ["", "We got ", "Mind the width. Take ", "(and "] {
+      for after in ["", ".", " today", ", long ago", "\n\nwide"] {
+        expect_left_alone(before + number + word + after)
+      }
+    }
+  }
+}
+
 test "context shows that it's a unit" {
   expect to_metric("It's 4 in long and 2 in wide.") == "It's 10 cm long and 5 cm wide."
   expect to_metric("Width: 4 in\n") == "Width: 10 cm\n"

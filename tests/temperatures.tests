@@ -21,6 +21,10 @@ test "a temperature is converted with its scale's zero" {
     "a 50°F lower limit",
     "The difference is that it was 50°F",
     "Keep it cool (50°F).",
+    "a 50°F temperature reading",
+    "it hit 50°F more than once",
+    "water temperature 50°F",
+    "at a lower temperature 50°F",
   )
   expect to_metric(text) == text.replace("50°F", "10°C")
 }
@@ -45,6 +49,8 @@ test "a change is converted without it" {
     "9°F of warming",
     "9°F per hour",
     "±9°F",
+    "a 9°F temperature swing",
+    "a fall in temperature of 9°F",
   )
   expect to_metric(text) == text.replace("9°F", "5°C")
 }
@@ -64,7 +70,13 @@ test "a tolerance is a change, whatever leads to it" {
 }
 
 test "one that could be either is left alone, and reported" {
-  text = each("rose 2°F to 4°F", "climbed over 10°F", "10°F below zero", "may rise up to 9°F")
+  text = each(
+    "rose 2°F to 4°F",
+    "climbed over 10°F",
+    "10°F below zero",
+    "20°F below.",
+    "may rise up to 9°F",
+  )
   expect_left_alone(text)
   expect remeasure.find(text, units, :metric)[0].outcome == :unclear
 }
