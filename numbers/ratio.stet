@@ -129,7 +129,3 @@ pub fn Ratio.min(take self, take other: Ratio) -> Ratio {
 pub fn Ratio.nearest(self) -> Integer {
   @numerator.div_rounded(@denominator, :half_up) else panic("a denominator is never zero")
 }
-
-pub fn Ratio.floor(self) -> Integer {
-  @numerator.div_rounded(@denominator, :floor) else panic("a denominator is never zero")
-}
