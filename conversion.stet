@@ -33,6 +33,14 @@ pub fn convert(
     }
   }
 
+  claim if result is none {
+    any amount in amounts {
+      every unit in units.units {
+        unit.row.system != system or unit.row.quantity != amount.mention.unit.row.quantity
+      }
+    }
+  }
+
   // The ends of a range never meet or cross, and nor do neighbors in a list.
   claim if result is some(converted) {
     every index in 1..amounts.size {
