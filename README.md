@@ -82,22 +82,40 @@ So "limit global warming to 1.5°C" is left alone. A phrase that holds both, suc
 change is still taken for a temperature.**
 
 ## What's proved, and what isn't
-Proved, for calls that return:
-- Once a measurement has been read, each of its amounts is converted exactly, and then rounded to a
-  figure that's within that amount's precision. All its figures count the same unit, so both ends of
-  a range do.
-- The unit that's picked measures the same quantity and is in the target system. Finding the smaller
-  unit of a compound result is only tested.
+Proved, for calls that return, with any table. The first five start from a measurement that has been
+read, and judged to be a temperature or a change.
+- **Precision.** Each amount is converted exactly, and then rounded to a figure that's within that
+  amount's precision.
+- **The limit on rounding.** It moves a temperature by at most half a degree or 0.5%, and anything
+  else by at most 5%.
+- **Ranges.** All of a measurement's figures count the same unit. Neighboring amounts that differ
+  never meet or cross, unless just one of them is a change or a tolerance.
+- **Units.** The unit that's picked measures the same quantity and is in the target system. So are
+  both units of a compound result.
+- **Printing a number.** Its digits read back as exactly the figure, with or without commas, dropped
+  zeros or a word such as "million". The two numbers of a compound add up to the figure. A negative
+  figure gets "-" or the writer's own negative sign, and no other figure does. Joining the numbers
+  to their units and links is only tested, as is which numbers share a "million".
+- **Refusals.** A small temperature with a hint is never converted, unless it's a change or its
+  phrase holds one. It's `:unclear` if there's no other reason to leave it alone. Nor is anything
+  converted that was judged to be prose, or to have a conversion already. Recognizing a hint's words
+  and Fahrenheit's name is only tested.
+- **Tolerances.** An amount that was read as one is never taken for a temperature.
 
 Checked on every call:
-- A second run changes nothing. Each converted sentence is read again, and if that would convert
-  anything more, it's left as it was and `find` reports `:unstable`. It's proved that this is enough
-  for one sentence. Splitting a text into sentences is only tested.
+- A second run of `convert`, with the same table and system, changes nothing. Each converted
+  sentence is read again. If that would convert anything more, or move where a sentence starts or
+  ends, it's left as it was and `find` reports `:unstable`. It's proved that this check is enough
+  for a whole text, whichever placement each run uses. That it seldom refuses is only tested.
 
 Only tested:
-- Reading numbers and their precision, printing results, the order of a range's ends, and the sizes
-  of the standard units.
-- That the rest of the text is unchanged, and that no text causes a panic.
-- Every judgment of context: whether "in" is a unit, whether a temperature is a change or is hinted
-  to be one, and whether the writer has already given a conversion. These go by lists of words, so
-  unusual prose can fool them. Parentheses are the safer placement, since they keep the original.
+- Reading numbers and their precision, and the sizes of the standard units. tests/precision.tests
+  draws amounts, fractions, compounds, changes, lists, dimensions and ranges of mixed units. It reads
+  each result back, and checks its precision, rounding and order exactly, against a separate list of
+  all the standard units.
+- That the rest of the text is unchanged with either placement, that `find` gives the right byte
+  ranges, and that no text causes a panic.
+- Every judgment of context: whether "in" is a unit, whether a temperature is a change, whether a
+  period is an abbreviation's, and whether the writer has already given a conversion. These go by
+  lists of words, so unusual prose can fool them. Parentheses are the safer placement, since they
+  keep the original.
