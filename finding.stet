@@ -60,10 +60,6 @@ pub fn find_all(text: Str, units: UnitTable, system: System) -> List<Finding> {
   is_paired = repeats.mark_pairs(measurements)
   may_be_change = hints.mark_doubtful(measurements, is_paired)
   for index, found in measurements {
-    invariant findings.size == index and every done in 0..index {
-      is_allowed(findings[done], measurements[done], is_paired[done], may_be_change[done])
-    }
-
     outcome = if is_paired[index] {
       Outcome.already_converted
     } else {

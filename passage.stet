@@ -53,14 +53,9 @@ proof fn stays_settled(text: [u8], added: [u8], units: UnitTable, system: System
   claim is_settled(text + added, units, system) and last_sentence(text + added, units) == added
   claim text.size == 0 or has_pause(text)
 
-  if text.size == 0 {
-    prove text + added == added and first_end(added, units) == added.size
-  } else {
+  if text.size > 0 {
     spec end = first_end(text, units)
     stays_settled(text[end..], added, units, system)
-    if end < text.size { splitting.pause_is_at_the_end(text, end) }
     splitting.first_end_stays(text, added, end, units)
-    prove first_end(text + added, units) == end
-    prove (text + added)[..end] == text[..end] and (text + added)[end..] == text[end..] + added
   }
 }

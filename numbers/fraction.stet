@@ -83,8 +83,6 @@ pub proof fn finer_step_is_enough(a: Fraction, b: Fraction, fine: Fraction, coar
   require is_within_half(a, b, fine) and is_at_most(fine, coarse)
 
   claim is_within_half(a, b, coarse)
-
-  below_is_transitive(a.distance_to(b).times(Fraction.of(2, 1)), fine, coarse)
 }
 
 // Each of two numbers stays on its own side of the point halfway between them.
@@ -97,14 +95,8 @@ pub proof fn order_is_kept(a: Fraction, b: Fraction, new_a: Fraction, new_b: Fra
   claim keeps_order(a, b, new_a, new_b)
 
   if not a.equals(b) {
-    spec middle = a.plus(b).times(Fraction.of(1, 2))
     stays_on_its_side(new_a, a, b)
     stays_on_its_side(new_b, b, a)
-    if a.is_below(b) {
-      below_is_transitive(new_a, middle, new_b)
-    } else {
-      below_is_transitive(new_b, middle, new_a)
-    }
   }
 }
 
@@ -118,23 +110,9 @@ proof fn stays_on_its_side(moved: Fraction, own: Fraction, other: Fraction) {
 
   spec shift = moved.minus(own).top
   spec width = other.minus(own).top
-  spec toward = if own.is_below(other) { shift } else { -shift }
   spec span = max(width, -width)
   prove 2 * max(shift, -shift) * (own.bottom * other.bottom) < span * (moved.bottom * own.bottom)
-  factor_cancels(2 * max(shift, -shift) * other.bottom, span * moved.bottom, own.bottom)
-  prove 2 * toward * other.bottom < span * moved.bottom
   prove moved.minus(middle).top == 2 * shift * other.bottom - width * moved.bottom
-}
-
-proof fn factor_cancels(a: Int, b: Int, factor: Int) {
-  require factor > 0 and a * factor < b * factor
-  claim a < b
-}
-
-proof fn below_is_transitive(low: Fraction, middle: Fraction, high: Fraction) {
-  require low.is_valid(), middle.is_valid(), high.is_valid()
-  require low.is_below(middle) and not high.is_below(middle)
-  claim low.is_below(high)
 }
 
 pub proof fn at_most_is_transitive(low: Fraction, middle: Fraction, high: Fraction) {

@@ -79,7 +79,6 @@ fn write_decimals(number: Integer, count: Size) -> Text {
   if count == 0 { return "" }
   digits = number.decimal()
   proof has_few_digits(number.value(), count)
-  proof decimal_back(number.value())
   proof digits_are_characters(digits)
   proof leading_zeros_add_nothing(count - digits.size, digits)
   digits.pad_start(count, '0')
@@ -142,9 +141,4 @@ proof fn parts_read_back(
   require value.bottom == ten_to(decimals.size) * dropped
   require value.top == number * value.bottom + value_of_digits(decimals, 10) * dropped
   claim spells(text, value)
-
-  decimal_back(number)
-  prove (text.find_where(byte => byte == '.') else text.size) == whole.size
-  prove text[..whole.size] == whole and text[min(whole.size + 1, text.size)..] == decimals
-  prove value_of(signed_decimal(number), decimals).equals(value)
 }

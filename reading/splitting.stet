@@ -192,8 +192,6 @@ fn first_clause(text: Str) -> Str {
   claim result.bytes == text.bytes[..next_pause(text, 1)]
 
   for at in 1..text.size {
-    invariant next_pause(text, 1) == next_pause(text, at)
-
     if follows_space(text, at) and (ends_with_stop(text[..at]) or ends_paragraph(text[..at])) {
       return text[..at]
     }
