@@ -51,6 +51,8 @@
 - "Over" or "under" makes a change only if it leads to an average, a norm, a record or the like. A
   stretch of time isn't one, even in "2°C over last year", and nor is "under normal pressure".
 - A comma parts the words of a hint, so "5°C, above the forecast" has none.
+- A dash or a bullet ends a clause, so "95°F - hotter than ever" is a temperature. So is one that
+  ends a line, if the next opens with a capital, as in "Lower humidity later".
 - Degrees without a scale, decimal commas, and units that the table lacks, such as lb/ft, aren't read.
 - Lists ("5, 10 or 15 miles") and tolerances ("100 ± 0.5 mm") share one unit, as ranges do.
 - A single result of 1 to 10 feet or pounds is a compound if its precision suits one.

@@ -66,25 +66,21 @@ pub fn has_change(found: Measurement, following: Str) -> Bool {
 fn reading(found: Measurement, following: Str) -> Reading? {
   if not found.is_temperature() { return :level }
   before = without_hedges(prose.words_before(found.before, 12))
-  after = prose.words_after(following, 5)
+  after = prose.words_after(if prose.starts_new_statement(following) { "" } else { following }, 5)
 
   // "10°F below zero" is a level whose sign comes after it, and whose zero is its own scale's.
   if after is ["below" | "above", "zero", ..] { return none }
   if announces_change(after, following) { return :change }
   if after is ["below"] { return none }
-  if is_set_off(found.before) {
+
+  // A verb doesn't reach it in "Fall: 50°F" or "keep it cool (50°F)".
+  if prose.ends_with_lead_in(found.before) {
     return if before.first() is some(word) and change_nouns.has(word) { :change } else { :level }
   }
 
   sense = try sense_after(before, is_single: found.amounts.size == 1)
   if sense == :level { return :level }
   if may_give_outcome(found, before) { :change_and_outcome } else { :change }
-}
-
-// A verb doesn't reach past a colon or a parenthesis, as in "Fall: 50°F" and "keep it cool (50°F)".
-fn is_set_off(before: Str) -> Bool {
-  mark = before.bytes.find_last_where(byte => byte is ':' | '(') else return false
-  prose.words(before[mark..]).all(word => prose.hedges.has(word))
 }
 
 // `text` comes after the temperature, and starts with `words`.

@@ -54,7 +54,7 @@ pub fn last_char(text: Str) -> Char? {
 // Says whether a new word can begin after this text. It can't in "$5", "I-95" or "v1.5".
 pub fn ends_with_opening(text: Str) -> Bool {
   last = last_char(text) else return true
-  last.is_space() or is_space(last) or text.ends_with("--") or openers.has(last)
+  is_blank(last) or text.ends_with("--") or openers.has(last)
 }
 
 const openers = "([\{\"'“‘«—~≈=<>≤≥*_|;".char_list()
@@ -96,7 +96,7 @@ pub fn words_before(text: Str, limit: Size) -> List<Text> {
       char => is_between_words(char) or char is ':' | '(' | '~' | '≈',
     )
     (earlier, word) = unicode.split_suffix_where(head, unicode.is_letter)
-    if word == "" or gap.count("\n") > 1 { break }
+    if word == "" or gap.count("\n") > 1 or (has_bullet(gap) and not gap.has(':')) { break }
     found.push(word.lower_ascii())
     rest = earlier
   }
@@ -119,7 +119,39 @@ pub fn words_after(text: Str, limit: Size) -> List<Text> {
 pub fn next_word(text: Str) -> (Text, Str)? {
   (gap, tail) = unicode.split_prefix_where(text, is_between_words)
   (word, later) = unicode.split_prefix_where(tail, unicode.is_letter)
-  if word == "" or gap.count("\n") > 1 { none } else { (word.lower_ascii(), later) }
+  if word == "" or gap.count("\n") > 1 or has_dash(gap) or has_bullet(gap) { return none }
+  (word.lower_ascii(), later)
+}
+
+// Says whether the gap between two words has a hyphen that parts them, and doesn't join them.
+fn has_dash(gap: Str) -> Bool {
+  (before, after) = gap.cut('-')
+  next = first_char(after else return false) else return false
+  next == '-' or (is_blank(next) and last_char(before) is some(last) and is_blank(last))
+}
+
+fn is_blank(char: Char) -> Bool { char.is_space() or is_space(char) }
+
+fn has_bullet(gap: Str) -> Bool {
+  gap.cut('\n').1 is some(line) and line.trim_start().bytes is ['-' | '*', ' ', ..]
+}
+
+// Says whether a colon, a parenthesis or a dash ends the text, apart from a word such as "about".
+pub fn ends_with_lead_in(text: Str) -> Bool {
+  var rest = text
+  loop {
+    (head, gap) = unicode.split_suffix_where(rest, char => not unicode.is_letter(char))
+    if gap.has(':') or gap.has('(') or has_dash(gap) { return true }
+    (earlier, word) = unicode.split_suffix_where(head, unicode.is_letter)
+    if not hedges.has(word.lower_ascii()) { return false }
+    rest = earlier
+  }
+}
+
+// Says whether a new line comes next, and opens with a capital as a new statement would.
+pub fn starts_new_statement(text: Str) -> Bool {
+  (gap, rest) = unicode.split_prefix_where(text, is_between_words)
+  gap.has('\n') and rest.bytes is ['A'..='Z', 'a'..='z', ..]
 }
 
 // Asterisks and underscores are Markdown's emphasis.
