@@ -1,6 +1,6 @@
 // Only the words of a temperature's own clause can make it a change.
 
-import ./helpers { to_metric, with_metric }
+import ./helpers { expect_unclear, to_metric, with_metric }
 
 test "the next step of a recipe doesn't make a temperature a change" {
   expect with_metric("- Preheat oven to 350°F\n- Drop spoonfuls on a tray")
@@ -57,4 +57,8 @@ test "a clause goes on past a wrapped line, a hyphen or emphasis" {
   }
 
   expect to_metric("18°F\n{cue.upper_ascii()}") == "10°C\n{cue.upper_ascii()}"
+}
+
+test "a change after a dash doesn't make the temperature before it one" {
+  expect_unclear("It hit 104°F—20°F above normal.", :metric)
 }

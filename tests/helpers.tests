@@ -29,3 +29,8 @@ pub fn expect_left_alone(text: Str) {
 pub fn last_outcome(text: Str, system: System) -> Outcome {
   remeasure.find(text, units, system).last()?.outcome else panic("no measurement in {text}")
 }
+
+pub fn expect_unclear(text: Str, system: System) {
+  expect_left_alone(text)
+  expect last_outcome(text, system) == :unclear
+}
