@@ -62,3 +62,18 @@ test "a clause goes on past a wrapped line, a hyphen or emphasis" {
 test "a change after a dash doesn't make the temperature before it one" {
   expect_unclear("It hit 104°F—20°F above normal.", :metric)
 }
+
+test "a temperature that leads to a change is never converted as one" {
+  cue = each("above normal", "below the 1991–2020 average", "colder than usual")
+  link = each("—", " — ", " – ", " - ", "--", " -- ")
+  for (level, change) in [(104, 20), (68, 9), (31, 30), (-20, 15), (-5, 30)] {
+    expect_unclear("It hit {level}°F{link}{change}°F {cue}.", :metric)
+  }
+
+  expect_unclear("It fell from 68°F to 10°F {cue}.", :metric)
+}
+
+test "a rising range of changes is still converted" {
+  link = each("–", " - ", " to ")
+  expect to_metric("from 9°F{link}18°F above normal") == "from 5°C{link}10°C above normal"
+}
