@@ -3,6 +3,7 @@
 import ../numbers/ratio { Ratio }
 import ../reading/measurement { Measurement }
 import ../reading/prose { word_set }
+import ../reading/term { Term }
 import ../units/restating { Sense }
 import ./baselines
 
@@ -70,7 +71,10 @@ fn reading(found: Measurement, following: Str) -> Reading? {
 
   // "10°F below zero" is a level whose sign comes after it, and whose zero is its own scale's.
   if after is ["below" | "above", "zero", ..] { return none }
-  if announces_change(after, following) { return :change }
+  if announces_change(after, following) {
+    return if may_start_with_level(found, before) { none } else { :change }
+  }
+
   if after is ["below"] { return none }
 
   // A verb doesn't reach it in "Fall: 50°F" or "keep it cool (50°F)".
@@ -104,6 +108,16 @@ fn announces_change(words: [Text], text: Str) -> Bool {
     [word, ..] => comparatives.has(word) or change_nouns.has(word)
     [] => false
   }
+}
+
+// "104°F—20°F above normal" and "from 68°F to 10°F below normal" have the form of a range of
+// changes, but such a range would rise.
+fn may_start_with_level(found: Measurement, before: [Text]) -> Bool {
+  [first, second, ..] = found.amounts else return false
+  if not has_own_degrees(first.term) { return false }
+  is_falling = second.term.numeral.value().is_below(first.term.numeral.value())
+  if second.link == :dash { return is_falling or first.term.numeral.is_negative() }
+  second.link == :to and is_falling and before is ["from", ..]
 }
 
 // `words` come before the temperature, nearest first.
@@ -171,11 +185,13 @@ fn without_hedges(words: [Text]) -> List<Text> {
 // "Rose 5°F to 70°F" has the form of a range, but may give a change and then where it led.
 fn may_give_outcome(found: Measurement, before: [Text]) -> Bool {
   [first, second] = found.amounts else return false
-  (first.term.mention is not none or first.term.has_bare_degrees())
+  has_own_degrees(first.term)
     and second.link == :to
     and not second.is_tolerance()
     and before is not ["of", ..]
 }
+
+fn has_own_degrees(own: Term) -> Bool { own.mention is not none or own.has_bare_degrees() }
 
 // Returns none for one like "rose 2°C to 4°C", which is as likely to be a range of changes.
 fn change_and_outcome(found: Measurement) -> List<Sense>? {
