@@ -1,8 +1,65 @@
 // A word that may belong to another phrase doesn't make a temperature a change, nor the reverse.
 
-import ./helpers { expect_unclear }
+import remeasure { Outcome }
+import ./helpers { expect_unclear, last_outcome, to_metric }
 
 test "a temperature isn't converted as a change for a word that only stands next to it" {
   expect_unclear("Add 110°F water to the yeast.", :metric)
   expect_unclear("Temperatures above 30°C increase mortality.", :customary)
+}
+
+fn expect_no_change(text: Str) {
+  expect [Outcome.converted("35°C"), Outcome.unclear].has(last_outcome(text, :metric))
+}
+
+test "one that describes a thing is never a change, whatever comes before it" {
+  lead = each("Add", "another", "use warm", "with cool", "caused by", "rising", "a drop of")
+  thing = each("water", "milk", "air", "oil", "day", "nights", "heat", "weather", "temperatures")
+  expect_no_change("{lead} 95°F {thing}")
+}
+
+test "nor is a threshold, whatever its sentence goes on to say" {
+  lead = each("At", "Above", "below about", "Temperatures over", "A fever of", "Highs of")
+  rest = each(
+    "more water evaporates",
+    "more than half die",
+    "less growth occurs",
+    "lower yields follow",
+    "increase mortality",
+    "increases the risk",
+    "drops the count",
+    "change is slow",
+    "changes in texture begin",
+  )
+  expect_no_change("{lead} 95°F {rest}.")
+}
+
+test "nor is one whose cue has another meaning" {
+  expect_no_change(
+    each(
+      "a pleasantly warm 95°F",
+      "This fall 95°F was common.",
+      "in the range of 95°F",
+      "Reaching 95°F increases the risk.",
+    )
+  )
+}
+
+test "a plain change with such words around it is still converted" {
+  text = each(
+    "Bake at 18°F lower than usual.",
+    "Bake at 18°F less.",
+    "at 18°F increments from there",
+    "At 18°F warming the reefs die.",
+    "It's over 18°F warmer today.",
+    "It's at least 18°F warmer today.",
+    "Add 18°F for a fan oven.",
+    "an 18°F drop the next day",
+  )
+  expect last_outcome(text, :metric) == :converted("10°C")
+}
+
+test "one that's refused since it may be a change is still a hint" {
+  text = each("It hit 104°F—20°F above normal", "At 20°F higher today") + ", and May had 5°F."
+  expect to_metric(text) == text
 }
