@@ -37,8 +37,21 @@ const adjusting_verbs = word_set("""
 
 const settings = word_set("temperature temperatures temp heat oven thermostat it")
 
-// The last is for a phrase such as "rose 5°F to 70°F".
-type Reading = level | change | change_and_outcome
+// These name a level, as in "a fever of 104°F".
+const level_nouns = word_set("temperature temperatures temp temps heat fever high highs low lows")
+
+// A level describes these, as in "110°F water".
+const described_nouns = word_set("""
+  water milk oil air oven day days night nights weather heat heatwave fever temperatures temps
+  """)
+
+type Reading =
+  | level
+  | change
+  // As in "rose 5°F to 70°F".
+  | change_and_outcome
+  // A word points to a change, and something else points away from one.
+  | doubtful_change
 
 // Returns the sense of each amount, or none if the words allow either.
 pub fn senses(found: Measurement) -> List<Sense>? {
@@ -53,15 +66,16 @@ pub fn senses(found: Measurement) -> List<Sense>? {
     :level => :level
     :change => :change
     :change_and_outcome => return change_and_outcome(found)
+    :doubtful_change => return none
   }
 
   found.amounts.map(amount => if amount.is_tolerance() { Sense.change } else { sense })
 }
 
-// Says whether any of its amounts is a change, given the text that follows it.
+// Says whether any of its amounts looks like a change, given the text that follows it.
 pub fn has_change(found: Measurement, following: Str) -> Bool {
   found.amounts.any(amount => amount.is_tolerance())
-    or reading(found, following) is some(:change | :change_and_outcome)
+    or reading(found, following) is some(:change | :change_and_outcome | :doubtful_change)
 }
 
 fn reading(found: Measurement, following: Str) -> Reading? {
@@ -71,8 +85,9 @@ fn reading(found: Measurement, following: Str) -> Reading? {
 
   // "10°F below zero" is a level whose sign comes after it, and whose zero is its own scale's.
   if after is ["below" | "above", "zero", ..] { return none }
-  if announces_change(after, following) {
-    return if may_start_with_level(found, before) { none } else { :change }
+  if announces_change(after, following) and not is_instruction(before, after) {
+    is_doubtful = may_start_with_level(found, before) or may_start_new_phrase(before, after)
+    return if is_doubtful { :doubtful_change } else { :change }
   }
 
   if after is ["below"] { return none }
@@ -84,6 +99,11 @@ fn reading(found: Measurement, following: Str) -> Reading? {
 
   sense = try sense_after(before, is_single: found.amounts.size == 1)
   if sense == :level { return :level }
+  if before is ["of", "range", _, "in", ..]
+      or (after.first() is some(noun) and described_nouns.has(noun)) {
+    return :doubtful_change
+  }
+
   if may_give_outcome(found, before) { :change_and_outcome } else { :change }
 }
 
@@ -103,11 +123,32 @@ fn announces_change(words: [Text], text: Str) -> Bool {
     ["more" | "less", "often" | "frequently" | "quickly" | "slowly" | "or", ..] => false
     ["more", "than"] | ["more", "than", "once" | "twice", ..] => false
     ["higher" | "lower", "up" | "down" | "rack" | "limit" | "bound", ..] => false
-    // In "at 90°F increase the flow", the word is a verb.
-    ["increase" | "decrease" | "lower" | "drop" | "change", "the" | "your", ..] => false
     [word, ..] => comparatives.has(word) or change_nouns.has(word)
     [] => false
   }
+}
+
+// Matches "at 90°F increase the flow", but not "a 9°F drop the next day".
+fn is_instruction(before: [Text], after: [Text]) -> Bool {
+  after is ["increase" | "decrease" | "lower" | "drop" | "change", "the" | "your", ..]
+    and before is not ["a" | "an", ..]
+}
+
+// Says whether the cue after a temperature may not be about it, as in "at 100°C more water boils"
+// and "90°F increases the risk".
+fn may_start_new_phrase(before: [Text], after: [Text]) -> Bool {
+  match after {
+    ["increases" | "decreases" | "drops" | "changes", "the" | "your", ..] => true
+    ["more" | "less", _, ..] => leads_to_level(before)
+    [_, "than", ..] | ["increment" | "increments" | "warming", ..] => false
+    [cue, _, ..] => (comparatives.has(cue) or change_nouns.has(cue)) and leads_to_level(before)
+    else => false
+  }
+}
+
+fn leads_to_level(before: [Text]) -> Bool {
+  before is ["at" | "above" | "below" | "beyond" | "exceeding", ..]
+    or (before is ["of" | "over" | "under", noun, ..] and level_nouns.has(noun))
 }
 
 // "104°F—20°F above normal" and "from 68°F to 10°F below normal" have the form of a range of
@@ -133,8 +174,9 @@ fn sense_after(words: [Text], is_single: Bool) -> Sense? {
     ["of", ..] => names_change(words[1..])
     ["is" | "was" | "are" | "were" | "be", ..] =>
       has_difference_as_subject(words[1..]) or names_change(words[1..])
-    // In "a warm 80°F" and "in the fall 50°F", the word isn't a verb.
+    // In "a very warm 80°F" and "in the fall 50°F", the word isn't a verb.
     ["warm" | "cool" | "fall", "a" | "the" | "in", ..] => false
+    ["warm" | "cool", _, "a" | "an", ..] | ["fall", "this" | "last" | "next", ..] => false
     [word, ..] if settings.has(word) => is_adjusted(words[1..])
     [word, ..] => moving_verbs.has(word) or change_leads.has(word) or change_nouns.has(word)
     [] => false
