@@ -63,3 +63,8 @@ test "one that's refused since it may be a change is still a hint" {
   text = each("It hit 104°F—20°F above normal", "At 20°F higher today") + ", and May had 5°F."
   expect to_metric(text) == text
 }
+
+test "a change isn't converted as a temperature for want of a word in a list" {
+  expect to_metric("It warms at 18°F per week.") == "It warms at 10°C per week."
+  expect to_metric("It will be 27°F or 36°F warmer.") == "It will be 27°F or 20°C warmer."
+}
