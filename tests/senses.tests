@@ -1,7 +1,7 @@
 // A word that may belong to another phrase doesn't make a temperature a change, nor the reverse.
 
 import remeasure { Outcome }
-import ./helpers { expect_unclear, last_outcome, to_metric }
+import ./helpers { expect_unclear, last_outcome, to_metric, with_metric }
 
 test "a temperature isn't converted as a change for a word that only stands next to it" {
   expect_unclear("Add 110°F water to the yeast.", :metric)
@@ -67,4 +67,43 @@ test "one that's refused since it may be a change is still a hint" {
 test "a change isn't converted as a temperature for want of a word in a list" {
   expect to_metric("It warms at 18°F per week.") == "It warms at 10°C per week."
   expect to_metric("It will be 27°F or 36°F warmer.") == "It will be 27°F or 20°C warmer."
+}
+
+test "a rate is a change, over any time or distance" {
+  span = each("second", "minute", "hour", "day", "week", "month", "year", "decade", "century")
+  distance = each("mile", "km", "kilometer", "kilometre", "meter", "thousand feet")
+  for rate in ["per {span}", "a {span}", "a {span} since then", "per {distance}"] {
+    expect to_metric("That's 18°F {rate}.") == "That's 10°C {rate}."
+  }
+
+  for time in ["a {span} ago", "a {span} later", "every {span}", "per the recipe"] {
+    expect to_metric("That's 95°F {time}.") == "That's 35°C {time}."
+  }
+}
+
+test "a hedge doesn't hide a cue" {
+  hedge = each("or so", "or more", "or less")
+  cue = each("warmer", "lower", "above normal", "below the 1991–2020 average")
+  expect to_metric("18°F {hedge} {cue}") == "10°C {hedge} {cue}"
+  expect to_metric("95°F {hedge} increases risk") == "35°C {hedge} increases risk"
+  for stress in ["a full", "a whopping", "a good", "a mere"] {
+    expect to_metric("It fell by {stress} 18°F") == "It fell by {stress} 10°C"
+    expect to_metric("It hit {stress} 95°F") == "It hit {stress} 35°C"
+  }
+}
+
+test "the distance between two temperatures is a change, by any name" {
+  noun = each("gap", "differential", "gradient", "offset", "deviation", "steps", "intervals")
+  expect to_metric("the {noun} of 18°F; at 18°F {noun}") == "the {noun} of 10°C; at 10°C {noun}"
+  expect to_metric("accurate to 18°F") == "accurate to 10°C"
+  expect_unclear("It runs 25°F too hot.", :metric)
+}
+
+test "nothing that's listed with a change is converted as a temperature" {
+  others = each("27°F or", "45°F and", "18°F, 27°F or", "18°F, 27°F, and")
+  expect to_metric("{others} 36°F warmer") == "{others} 20°C warmer"
+  expect with_metric("{others} 36°F warmer") == "{others} 36°F (20°C) warmer"
+  expect with_metric("up by 36°F and 27°F") == "up by 36°F (20°C) and 27°F"
+  expect to_metric("95°F, or 18°F warmer") == "35°C, or 10°C warmer"
+  expect to_metric("68 ± 9°F or 95°F") == "20 ± 5°C or 35°C"
 }
