@@ -50,6 +50,8 @@
   dated by a year, a decade, a span of years, or words such as "30-year" or "20th century".
 - "Over" or "under" makes a change only if it leads to an average, a norm, a record or the like. A
   stretch of time isn't one, even in "2°C over last year", and nor is "under normal pressure".
+- A rate, such as "2°C per week" or "0.2°C a decade", is a change. A temperature that's listed with
+  a change, as in "10°F or 20°F warmer", is `:unclear`.
 - A comma parts the words of a hint, so "5°C, above the forecast" has none.
 - A dash or a bullet ends a clause, so "95°F - hotter than ever" is a temperature. So is one that
   ends a line, if the next opens with a capital, as in "Lower humidity later".

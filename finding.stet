@@ -3,6 +3,7 @@
 import ./context/ambiguity
 import ./context/fragments
 import ./context/hints
+import ./context/lists
 import ./context/repeats
 import ./context/temperature
 import ./conversion
@@ -58,12 +59,13 @@ pub fn find_all(text: Str, units: UnitTable, system: System) -> List<Finding> {
   var findings = List<Finding>()
   measurements = find_measurements(text, units)
   is_paired = repeats.mark_pairs(measurements)
-  may_be_change = hints.mark_doubtful(measurements, is_paired)
+  has_hint = hints.mark_doubtful(measurements, is_paired)
+  is_listed_with_change = lists.mark_mixed(measurements)
   for index, found in measurements {
     outcome = if is_paired[index] {
       Outcome.already_converted
     } else {
-      decide(found, may_be_change[index], units, system)
+      decide(found, has_hint[index] or is_listed_with_change[index], units, system)
     }
 
     findings.push(Finding { start: found.start(), end: found.end(), outcome })
@@ -75,7 +77,8 @@ pub fn find_all(text: Str, units: UnitTable, system: System) -> List<Finding> {
 fn decide(found: Measurement, may_be_change: Bool, units: UnitTable, system: System) -> Outcome {
   claim (result == :may_be_prose) == ambiguity.may_be_prose(found)
 
-  // A small temperature with a hint is reported, unless there's another reason to leave it alone.
+  // A temperature that may be a change is reported, unless there's another reason to leave it
+  // alone.
   claim if may_be_change and not holds_change(found) {
     result is :unclear | :may_be_prose | :no_target_unit
       or (result == :already_in_system and found.is_in(system))

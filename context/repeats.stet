@@ -31,6 +31,11 @@ pub fn text_after(found: [Measurement], index: Size) -> Str {
   found[last].after.trim_prefix(".")[1..]
 }
 
+// Returns the index that follows a measurement, and any conversion in brackets after it.
+pub fn next_after(found: [Measurement], index: Size) -> Size {
+  (end_of_aside(found, index) else index) + 1
+}
+
 // "10 miles - 16 km" has the form of a range.
 fn is_dashed_pair(found: Measurement) -> Bool {
   [first, second] = found.amounts else return false

@@ -16,6 +16,15 @@ const change_nouns = word_set("""
   anomalies warming increment increments margin accuracy tolerance error
   """)
 
+// These only count in "a gap of 5°C" and "a 5°C gap", since "Steps: 350°F, then 400°F" has levels.
+const gap_nouns = word_set("gap differential gradient offset deviation resolution steps intervals")
+
+// A rate of change is given over one of these.
+const spans = word_set("""
+  second minute hour day week month year decade century
+  foot meter metre mile km kilometer kilometre hundred thousand
+  """)
+
 // These move a temperature, so what follows may be how far it moved or where it ended up.
 const moving_verbs = word_set("""
   rise rises rose risen rising fall falls fell fallen falling drop drops dropped dropping
@@ -74,23 +83,31 @@ pub fn senses(found: Measurement) -> List<Sense>? {
 
 // Says whether any of its amounts looks like a change, given the text that follows it.
 pub fn has_change(found: Measurement, following: Str) -> Bool {
-  found.amounts.any(amount => amount.is_tolerance())
-    or reading(found, following) is some(:change | :change_and_outcome | :doubtful_change)
+  found.amounts.any(amount => amount.is_tolerance()) or has_cue(found, following)
+}
+
+// Says whether the words around it point to a change.
+pub fn has_cue(found: Measurement, following: Str) -> Bool {
+  reading(found, following) is some(:change | :change_and_outcome | :doubtful_change)
 }
 
 fn reading(found: Measurement, following: Str) -> Reading? {
   if not found.is_temperature() { return :level }
   before = without_hedges(prose.words_before(found.before, 12))
-  after = prose.words_after(if prose.starts_new_statement(following) { "" } else { following }, 5)
+  rest = if prose.starts_new_statement(following) { "" } else { past_hedge(following) }
+  after = prose.words_after(rest, 5)
 
   // "10°F below zero" is a level whose sign comes after it, and whose zero is its own scale's.
   if after is ["below" | "above", "zero", ..] { return none }
-  if announces_change(after, following) and not is_instruction(before, after) {
+  if announces_change(after, rest) and not is_instruction(before, after) {
     is_doubtful = may_start_with_level(found, before) or may_start_new_phrase(before, after)
     return if is_doubtful { :doubtful_change } else { :change }
   }
 
   if after is ["below"] { return none }
+
+  // "It runs 25°F too hot" has a change, and "Is 95°F too hot?" has a level.
+  if after is ["too", "hot" | "warm" | "cool" | "cold" | "high" | "low", ..] { return none }
 
   // A verb doesn't reach it in "Fall: 50°F" or "keep it cool (50°F)".
   if prose.ends_with_lead_in(found.before) {
@@ -107,23 +124,29 @@ fn reading(found: Measurement, following: Str) -> Reading? {
   if may_give_outcome(found, before) { :change_and_outcome } else { :change }
 }
 
+// Skips the start of "or more above normal" or "or so warmer".
+fn past_hedge(text: Str) -> Str {
+  (first, later) = prose.next_word(text) else return text
+  (second, rest) = prose.next_word(later) else return text
+  is_hedge = first == "or"
+    and second is "so" | "more" | "less"
+    and prose.words_after(rest, 1) is [cue]
+    and (cue is "above" | "below" or comparatives.has(cue))
+  if is_hedge { rest } else { text }
+}
+
 // `text` comes after the temperature, and starts with `words`.
 fn announces_change(words: [Text], text: Str) -> Bool {
   match words {
     ["above" | "below" | "over" | "under", ..] => baselines.is_comparison(text)
     ["of", ..] => words.first_items(3).any(word => word is "warming" | "cooling" | "difference")
-    ["per"]
-      | [
-        "per",
-        "second" | "minute" | "hour" | "day" | "year" | "decade" | "century" | "mile" | "km"
-          | "kilometer",
-        ..,
-      ] => true
-    ["temperature", word, ..] => change_nouns.has(word)
+    ["per"] => true
+    ["per", span, ..] | ["a" | "an", span] | ["a" | "an", span, "since", ..] => spans.has(span)
+    ["temperature", word, ..] => change_nouns.has(word) or gap_nouns.has(word)
     ["more" | "less", "often" | "frequently" | "quickly" | "slowly" | "or", ..] => false
     ["more", "than"] | ["more", "than", "once" | "twice", ..] => false
     ["higher" | "lower", "up" | "down" | "rack" | "limit" | "bound", ..] => false
-    [word, ..] => comparatives.has(word) or change_nouns.has(word)
+    [word, ..] => comparatives.has(word) or change_nouns.has(word) or gap_nouns.has(word)
     [] => false
   }
 }
@@ -171,6 +194,8 @@ fn sense_after(words: [Text], is_single: Bool) -> Sense? {
     ["by", "followed" | "replaced" | "preceded" | "accompanied" | "hit", ..] => false
     ["by", ..] => true
     ["within", ..] | ["of", "range", ..] => is_single
+    ["to", "accurate", ..] => true
+    ["of", noun, ..] if gap_nouns.has(noun) => true
     ["of", ..] => names_change(words[1..])
     ["is" | "was" | "are" | "were" | "be", ..] =>
       has_difference_as_subject(words[1..]) or names_change(words[1..])
@@ -216,6 +241,7 @@ fn without_hedges(words: [Text]) -> List<Text> {
       ["as", "much" | "little", "as", ..] | ["of", "average", "an", ..] => 3
       ["than", "more" | "less", ..]
         | ["least" | "most", "at", ..]
+        | ["full" | "good" | "mere" | "staggering" | "whopping", "a", ..]
         | ["to", "up", "by" | "of", ..] => 2
       ["over" | "under" | "between", "by" | "of", ..] => 1
       [word, ..] if prose.hedges.has(word) => 1
