@@ -102,3 +102,8 @@ test "degrees need a scale, and a bare letter needs context" {
     )
   )
 }
+
+test "a tolerance isn't converted as a temperature for a space or a second end" {
+  expect to_customary("It's good to ± 2°C.") == "It's good to ± 3.6°F."
+  expect_left_alone("It's good to ±1-2°C.")
+}
