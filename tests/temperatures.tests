@@ -107,3 +107,26 @@ test "a tolerance isn't converted as a temperature for a space or a second end" 
   expect to_customary("It's good to ± 2°C.") == "It's good to ± 3.6°F."
   expect_left_alone("It's good to ±1-2°C.")
 }
+
+test "every way to write a tolerance gives a change, or is left alone" {
+  sign = each("±", "± ", "±\u{a0}", "+/-", "+/- ", "+/−", "+-", "+- ", "plus or minus ")
+  for (lead, result) in [
+    ("to ", "to "),
+    ("68 ", "20 "),
+    ("68°F (", "20°C ("),
+    ("68°F, ", "20°C, "),
+  ] {
+    expect to_metric("{lead}{sign}9°F") == "{result}{sign}5°C"
+    for range in ["9-18°F", "9 to 18°F", "9 or 18°F", "9°F–18°F"] {
+      expect to_metric("{lead}{sign}{range}").ends_with(sign + range)
+    }
+  }
+
+  expect to_metric("68 {sign}9 to 86 {sign}9°F") == "20 {sign}5 to 30 {sign}5°C"
+  expect to_metric("68 {sign}9°F to 86°F") == "20 {sign}5°C to 30°C"
+}
+
+test "its sign may touch both numbers" {
+  sign = each("±", "+/-", "+/−", "+-")
+  expect to_metric("68{sign}9°F") == "20{sign}5°C"
+}
