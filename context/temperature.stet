@@ -72,13 +72,21 @@ pub fn senses(found: Measurement) -> List<Sense>? {
   }
 
   sense: Sense = match try reading(found, found.after) {
-    :level => :level
+    :level => if may_extend_tolerance(found) { return none } else { :level }
     :change => :change
     :change_and_outcome => return change_and_outcome(found)
     :doubtful_change => return none
   }
 
   found.amounts.map(amount => if amount.is_tolerance() { Sense.change } else { sense })
+}
+
+// The 2 in "±1-2°C" is a tolerance too, but the 30 in "20 ± 2°C to 30°C" isn't.
+fn may_extend_tolerance(found: Measurement) -> Bool {
+  [.., tolerance, last] = found.amounts else return false
+  is_range_of_levels =
+    not found.amounts[0].is_tolerance() and has_own_degrees(tolerance.term) and last.link != :dash
+  tolerance.is_tolerance() and not last.is_tolerance() and not is_range_of_levels
 }
 
 // Says whether any of its amounts looks like a change, given the text that follows it.

@@ -2,6 +2,7 @@
 
 import unicode
 import ../units/unit_table { Quantity }
+import ./numeral
 import ./prose
 import ./term { Term }
 
@@ -24,7 +25,7 @@ table link_named(word: Str) -> Link? {
   "and" or ", and" or "&"                     => :both
   "or" or ", or" or "vs" or "vs." or "versus" => :either
   ","                                         => :comma
-  "±" or "+/" or "give or take"               => :tolerance
+  "give or take"                              => :tolerance
   else                                        => none
 }
 
@@ -62,6 +63,7 @@ pub fn between(
 pub fn read_link(gap: Str) -> Link? {
   word = unicode.trim_where(gap, char => prose.is_space(char) or char is '-' | '\r' | '\n')
   if gap.count("\n") > 1 or (word == "" and not gap.has('-')) or gap == "," { return none }
+  if numeral.tolerance_marks.has(unicode.trim(gap)) { return :tolerance }
   link = try link_in(word.lower_ascii())
 
   // A dash that starts a line is a bullet.

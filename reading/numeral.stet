@@ -27,11 +27,18 @@ table Scale | power: Size {
 
 pub const scale_words = Set.of(Scale.all.map(scale => copy scale.name))
 
-const signs: List<Text> = ["-", "−", "–", "minus ", "negative ", "+/-", "+", "±", "plus or minus "]
+pub const tolerance_marks: List<Text> = ["±", "+/-", "+/−", "+-"]
+
+// Each comes before any other that it starts with.
+const signs = tolerance_marks.map(mark => "{mark} ")
+  + tolerance_marks
+  + ["plus or minus ", "+", "-", "−", "–", "minus ", "negative "]
+
 pub const digit_set = ascii_set("0123456789")
 
 pub fn Numeral.is_tolerance(self) -> Bool {
-  @sign is "±" | "+/-" or prose.strip_phrase(@sign, "plus") is not none
+  tolerance_marks.any(mark => @sign.starts_with(mark))
+    or prose.strip_phrase(@sign, "plus") is not none
 }
 
 pub fn Numeral.is_negative(self) -> Bool { @sign is not "" | "+" and not @is_tolerance() }
