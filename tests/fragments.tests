@@ -1,8 +1,36 @@
 // A number that may have been misread, or read only in part, is never converted.
 
-import ./helpers { expect_unclear }
+import ./helpers { expect_unclear, last_outcome, to_metric }
 
 test "a pair of amounts isn't a fraction" {
   expect_unclear("Highs of 68/72°F.", :metric)
   expect_unclear("a 50/60 lb bag", :metric)
+}
+
+test "no two neighboring amounts are" {
+  (low, rise) = (each(10..=60), each(1, 2, 5, 10))
+  expect_unclear("{low}/{low + rise}°F", :metric)
+  if low + rise is not 16 | 32 | 64 { expect_unclear("{low}/{low + rise} mph", :metric) }
+}
+
+test "a fraction is read at its value or refused, and a ruler's or a recipe's is always read" {
+  bottom = each(2..=64)
+  for top in 1..bottom {
+    outcome = last_outcome("{top}/{bottom} mi", :metric)
+    is_usual = top == 1 or (top.gcd(bottom) == 1 and bottom is 3 | 4 | 5 | 8 | 10 | 16 | 32 | 64)
+    if is_usual or outcome != :unclear {
+      expect outcome is :converted(_)
+      expect outcome == last_outcome("{top}\u{2044}{bottom} mi", :metric)
+    }
+  }
+}
+
+test "so are a half degree, and tenths or thirty-seconds of one unit" {
+  expect to_metric("1/2°F warmer; 2/10 mile; 4/32 inch")
+    == "0.28°C warmer; 320 meters; 3.2 millimeters"
+}
+
+test "nor is other shorthand with a dash taken for a plain range" {
+  expect_unclear(each("1.5 x 10-3 ft", "2 × 10−6 mi", "5-6,000 ft", "10–15,000 feet"), :metric)
+  expect to_metric("5-600,000 ft") == "1.5-183,000 m"
 }
