@@ -2,7 +2,8 @@
 // a number that isn't its own. Converting one would give a wrong answer.
 
 import unicode
-import ../reading/measurement { Measurement }
+import ../numbers/ratio { Ratio }
+import ../reading/measurement { Amount, Measurement }
 import ../reading/numeral { digit_set }
 import ../reading/prose
 
@@ -13,6 +14,9 @@ pub fn may_be_misread(found: Measurement) -> Bool {
     or may_end_longer_number(found)
     or may_be_year(found)
     or may_start_with_count(found)
+    or found.amounts.any(may_be_pair)
+    or may_have_exponent(found)
+    or may_share_thousands(found)
 }
 
 const number_words =
@@ -78,4 +82,38 @@ fn may_start_with_count(found: Measurement) -> Bool {
   found.last().link == :dash
     and found.amounts[0].term.mention is none
     and prose.words_after(found.after, 1).any(word => containers.has(word))
+}
+
+// "68/72°F" and "50/60 lb" have the form of a fraction, but nobody would write that one.
+fn may_be_pair(amount: Amount) -> Bool {
+  (head, tail) = amount.term.numeral.digits.cut('/')
+  bottom = (tail else return false).to_int() else return true
+  top = unicode.split_suffix_where(head, unicode.is_digit).1.to_int() else return true
+  if amount.mention.unit.row.quantity == :temperature { return (top, bottom) != (1, 2) }
+  is_usual = bottom is 3 | 4 | 5 | 8 | 10 | 16 | 32 | 64 | 100 | 1000
+    and (top.gcd(bottom) == 1 or amount.mention.form == :singular)
+  top != 1 and not is_usual
+}
+
+// "1.5 x 10-3 m" has lost its superscript.
+fn may_have_exponent(found: Measurement) -> Bool {
+  found.amounts is [.., base, power]
+    and base.link == :times
+    and base.term.numeral.digits == "10"
+    and base.term.mention is none
+    and power.link == :dash
+    and power.magnitude().is_below(base.magnitude())
+}
+
+// "5-6,000 ft" probably starts at 5,000.
+fn may_share_thousands(found: Measurement) -> Bool {
+  [first, second] = found.amounts else return false
+  if first.term.mention is not none
+      or second.link is not some(:dash | :to | :either | :both)
+      or not second.term.numeral.digits.ends_with(",000") {
+    return false
+  }
+
+  thousands = first.magnitude().times(Ratio(1000))
+  thousands.is_below(second.magnitude()) and second.magnitude().is_below(thousands.times(Ratio(3)))
 }

@@ -171,7 +171,10 @@ pub fn Drawn.number(self) -> Number {
     }
     :fraction(fraction) => {
       parts = 1 + Int(fraction.parts) % (fraction.denominator - 1)
-      mixed(fraction.whole, " {parts}/{fraction.denominator}", parts, fraction.denominator)
+
+      // With a plain slash, one such as 20/25 is refused. tests/fragments.tests covers those.
+      slash = if fraction.denominator == 2 { "/" } else { "\u{2044}" }
+      mixed(fraction.whole, " {parts}{slash}{fraction.denominator}", parts, fraction.denominator)
     }
     :glyph(whole, glyph) => mixed(whole, glyph.mark, glyph.parts, glyph.denominator)
   }
