@@ -130,3 +130,7 @@ test "its sign may touch both numbers" {
   sign = each("±", "+/-", "+/−", "+-")
   expect to_metric("68{sign}9°F") == "20{sign}5°C"
 }
+
+test "the second end of a range keeps its minus sign" {
+  expect to_customary("Lows of -10–-5°C") == "Lows of 14–23°F"
+}
