@@ -134,3 +134,14 @@ test "its sign may touch both numbers" {
 test "the second end of a range keeps its minus sign" {
   expect to_customary("Lows of -10–-5°C") == "Lows of 14–23°F"
 }
+
+test "a temperature below zero is never converted as one above it" {
+  lead = each("", "-30–", "−30°C–", "-30-", "-30°C-", "-30 -", "-30 to", "-30°C/", "-30—", "-30~")
+  for sign in ["-", "−"] { expect not to_customary("{lead}{sign}20°C").contains("68") }
+  expect_left_alone(each("It was − 20°C", "minus about 20°C", "It was 20°C below and windy"))
+}
+
+test "a sign is read after a dash or a slash" {
+  expect to_customary("−30°C–−20°C; -30°C/-20°C") == "−22°F to −4°F; -22°F/-4°F"
+  expect_left_alone("14°F/-10°C")
+}
