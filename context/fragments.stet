@@ -12,6 +12,7 @@ pub fn may_be_misread(found: Measurement) -> Bool {
     or has_part_in_words(found)
     or may_lack_larger_part(found)
     or may_end_longer_number(found)
+    or may_lack_sign(found)
     or may_be_year(found)
     or may_start_with_count(found)
     or found.amounts.any(may_be_pair)
@@ -64,6 +65,20 @@ fn may_end_longer_number(found: Measurement) -> Bool {
     and 1 <= group.size <= 3
     and first.sign == ""
     and first.digits.bytes.skip(0, digit_set) == 3
+}
+
+// As in "− 5°C", "minus about 5°C" and "-10--5°C". Only a temperature's figure depends on its sign.
+fn may_lack_sign(found: Measurement) -> Bool {
+  if not found.is_temperature() { return false }
+  first = found.amounts[0].term.numeral
+  if first.is_negative() {
+    return found.amounts.any(amount => amount.lead != "-" and amount.lead.ends_with("-"))
+      or found.amounts.any(amount => amount.lead.ends_with("−"))
+  }
+
+  unicode.trim(found.before).ends_with("−")
+    or (prose.words_before(found.before, 2) is [word, "minus" | "negative"]
+      and prose.hedges.has(word))
 }
 
 // As in "In 2019 miles of beach were closed".

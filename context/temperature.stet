@@ -112,7 +112,9 @@ fn reading(found: Measurement, following: Str) -> Reading? {
     return if is_doubtful { :doubtful_change } else { :change }
   }
 
-  if after is ["below"] { return none }
+  if after is ["below"] | ["below", "and" | "but" | "at" | "in" | "on" | "with" | "tonight", ..] {
+    return none
+  }
 
   // "It runs 25°F too hot" has a change, and "Is 95°F too hot?" has a level.
   if after is ["too", "hot" | "warm" | "cool" | "cold" | "high" | "low", ..] { return none }

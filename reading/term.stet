@@ -33,8 +33,7 @@ pub fn Term.is_doubtful(self) -> Bool {
 pub fn find_terms(text: Str, units: UnitTable) -> List<Term> {
   var terms = List<Term>(), at = 0
   while at < text.size {
-    follows_term = terms.last()?.end == at
-    if read_term(text, at, follows_term, units) is some(term) {
+    if read_term(text, at, terms.last()?.end, units) is some(term) {
       at = term.end
       terms.push(term)
     } else {
@@ -45,14 +44,9 @@ pub fn find_terms(text: Str, units: UnitTable) -> List<Term> {
   terms
 }
 
-fn read_term(text: Str, start: Size, follows_term: Bool, units: UnitTable) -> Term? {
+fn read_term(text: Str, start: Size, previous_end: Size?, units: UnitTable) -> Term? {
   number = try read_numeral(try text.slice(start, text.size))
-
-  // The dash in "5-10" or "F-16" isn't a minus sign.
-  if number.sign != ""
-      and (follows_term or not prose.ends_with_opening(text[..start].trim_suffix("/"))) {
-    return none
-  }
+  if number.sign != "" and not allows_sign(text[..start], previous_end) { return none }
 
   end = start + number.size()
   rest = text[end..].strip_prefix("-") else prose.skip_space(text[end..])
@@ -70,6 +64,12 @@ fn read_term(text: Str, start: Size, follows_term: Bool, units: UnitTable) -> Te
     mention,
     has_period,
   }
+}
+
+// The dash in "5-10" or "F-16" isn't a minus sign, but the last in "-10–-5" or "14°F/-10°C" is.
+fn allows_sign(before: Str, previous_end: Size?) -> Bool {
+  if previous_end is some(end) and before[end..] is "" | "–" | "/" { return end < before.size }
+  prose.ends_with_opening(before.trim_suffix("/"))
 }
 
 // The first end of "50°–68°F" has degrees, and takes its scale from the second.
