@@ -51,3 +51,7 @@ test "a word may qualify the second end" {
     == "8 to about 16 km; 8 or more than 16 km"
   expect to_metric("5, maybe 10 mi; 5 vs. 10 mi") == "8, maybe 16 km; 8 vs. 16 km"
 }
+
+test "one end is not converted without the other, nor an amount without its tolerance" {
+  expect_left_alone(each("5 to just over 10 miles", "fifteen to 20 miles", "100 mm ± 2"))
+}
