@@ -55,3 +55,38 @@ test "a word may qualify the second end" {
 test "one end is not converted without the other, nor an amount without its tolerance" {
   expect_left_alone(each("5 to just over 10 miles", "fifteen to 20 miles", "100 mm ± 2"))
 }
+
+test "whatever stands between its ends, both are converted or neither is" {
+  link = each(" to ", " or ", " and ", " thru ", " until ", "+ to ", "** to ", "–", " - ", " -")
+  for hedge in ["", "~", ">", "about ", "just over ", "at least ", "as far as ", "a maximum of "] {
+    text = "5{link}{hedge}10 mi"
+    expect [text, "8{link}{hedge}16 km"].has(to_metric(text))
+  }
+}
+
+test "an end in words keeps the other from being converted" {
+  word = each("five", "thirteen", "twenty", "ninety", "forty-two", "a hundred", "a dozen")
+  expect_left_alone(word + each(" to ", " or ", " to about ", " to just over ") + "200 mi")
+}
+
+test "so does a bare number that comes after the unit" {
+  link = each(" ± ", " +/-", " to ", " to about ", "–", " or ", " x ", " by ")
+  for end in ["", ".", ", he said", ")", "\n"] { expect_left_alone("30 yd{link}40{end}") }
+  expect_left_alone("from about 5 mi to 10 a day")
+  expect_left_alone("between 5 mi and about 10 a day")
+}
+
+test "a number that says something else doesn't" {
+  text = each(
+    "5 mi or 10 minutes",
+    "5 mi ± 2%",
+    "5 mi to 10 Downing Street",
+    "5 mi by 2030.",
+    "5 mi - 45:10",
+    "from its start in 1990 to just over 5 mi",
+    "Add 2 to the 5 mi",
+    "He was 25 and at least 5 mi from home",
+    "- 3\n- 5 mi",
+  )
+  expect to_metric(text) == text.replace("5 mi", "8 km")
+}
