@@ -4,8 +4,9 @@
 import unicode
 import ../numbers/ratio { Ratio }
 import ../reading/measurement { Amount, Measurement }
-import ../reading/numeral { digit_set }
+import ../reading/numeral { digit_set, number_words }
 import ../reading/prose
+import ./half_ranges { is_half_of_range }
 
 pub fn may_be_misread(found: Measurement) -> Bool {
   is_half_of_range(found)
@@ -18,25 +19,6 @@ pub fn may_be_misread(found: Measurement) -> Bool {
     or found.amounts.any(may_be_pair)
     or may_have_exponent(found)
     or may_share_thousands(found)
-}
-
-const number_words =
-  prose.word_set("zero one two three four five six seven eight nine ten eleven twelve half")
-
-// Says whether it's one end of a range whose other end shares its unit but wasn't read, as in "five
-// to 10 miles" or "from 5 miles to 10". A new unit would change the meaning of that end.
-fn is_half_of_range(found: Measurement) -> Bool {
-  before = prose.words_before(found.before, 2)
-  if before is ["to" | "or" | "and" | "by", word] and number_words.has(word) { return true }
-  link = match before {
-    ["from", ..] => "to "
-    ["between", ..] => "and "
-    else => return false
-  }
-
-  found.amounts.size == 1
-    and prose.strip_phrase(prose.skip_space(found.after), link) is some(rest)
-    and prose.starts_with_digit(rest)
 }
 
 // As in "five feet 10 inches" and "3 miles and a half".

@@ -91,12 +91,14 @@ fn joins_amounts(link: Link, previous_word: Str) -> Bool {
 fn shares_unit(link: Link, left: Term, right: Term, previous_word: Str, next: Link?) -> Bool {
   match link {
     :dash | :to | :times | :either | :tolerance => true
-    // "He was 25 and 180 lb" gives an age.
-    :both => previous_word is not "is" | "was" | "am" | "s" | "m"
+    :both => not leads_to_age(previous_word)
     :comma => next is some(:both | :either | :comma)
       and left.numeral.value().is_below(right.numeral.value())
   }
 }
+
+// "He was 25 and 180 lb" gives an age.
+pub fn leads_to_age(word: Str) -> Bool { word is "is" | "was" | "am" | "s" | "m" }
 
 const labels = prose.word_set("""
   january february march april may june july august september october november december

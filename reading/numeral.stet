@@ -27,6 +27,13 @@ table Scale | power: Size {
 
 pub const scale_words = Set.of(Scale.all.map(scale => copy scale.name))
 
+// These aren't read, but show that a number is there.
+pub const number_words = prose.word_set("""
+  zero one two three four five six seven eight nine ten eleven twelve thirteen fourteen fifteen
+  sixteen seventeen eighteen nineteen twenty thirty forty fifty sixty seventy eighty ninety hundred
+  thousand dozen half
+  """)
+
 pub const tolerance_marks: List<Text> = ["±", "+/-", "+/−", "+-"]
 
 // Each comes before any other that it starts with.

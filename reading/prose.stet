@@ -5,6 +5,8 @@ import unicode
 // The ordinary, no-break, thin and narrow no-break spaces. A tab separates columns, not words.
 pub fn is_space(char: Char) -> Bool { char is ' ' | '\u{a0}' | '\u{2009}' | '\u{202f}' }
 
+pub fn is_blank(char: Char) -> Bool { char.is_space() or is_space(char) }
+
 // Skips the space between two words, which may wrap a line but can't end a paragraph.
 pub fn skip_space(text: Str) -> Str {
   (_, rest) = unicode.split_prefix_where(text, is_space)
@@ -58,6 +60,11 @@ pub fn ends_with_opening(text: Str) -> Bool {
 }
 
 const openers = "([\{\"'“‘«—~≈=<>≤≥*_|;".char_list()
+
+// Says whether punctuation, or the end of a line or of the text, comes next.
+pub fn is_at_pause(text: Str) -> Bool {
+  text.get(0) is none | some('.' | ',' | ';' | '!' | '?' | ')' | '\r' | '\n')
+}
 
 // Returns the runs of letters in a text, in lower case.
 pub fn words(text: Str) -> List<Text> {
@@ -129,8 +136,6 @@ fn has_dash(gap: Str) -> Bool {
   next = first_char(after else return false) else return false
   next == '-' or (is_blank(next) and last_char(before) is some(last) and is_blank(last))
 }
-
-fn is_blank(char: Char) -> Bool { char.is_space() or is_space(char) }
 
 fn has_bullet(gap: Str) -> Bool {
   gap.cut('\n').1 is some(line) and line.trim_start().bytes is ['-' | '*', ' ', ..]
