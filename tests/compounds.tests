@@ -53,3 +53,7 @@ test "a result is a compound where a writer would use one" {
   expect to_customary("a 1.78-meter man") == "a 5-foot-10-inch man"
   expect to_customary("2 m; 25.5 m; 1.6–1.8 m; -1.5 m") == "6.6 ft; 83.7 ft; 5.2–5.9 ft; -4.9 ft"
 }
+
+test "a range of weights is read as a range of heights is" {
+  expect to_metric("7 lb 8-10 oz") == "3.40 kg-3.46 kg"
+}
