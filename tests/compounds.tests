@@ -57,3 +57,20 @@ test "a result is a compound where a writer would use one" {
 test "a range of weights is read as a range of heights is" {
   expect to_metric("7 lb 8-10 oz") == "3.40 kg-3.46 kg"
 }
+
+test "any compound's range means the same with its larger part written once, or is refused" {
+  (major, minor, limit) =
+    each(("7 lb", "oz", 16), ("11 st", "lb", 14), ("12 ft", "in", 12), ("5 ft", "in", 12))
+  link = each("-", "–", " to ", " or ")
+  for low in 0..limit - 1 {
+    (first, second) = ("{major} {low} {minor}", "{major} {low + 1} {minor}")
+    expect to_metric("{major} {low}{link}{low + 1} {minor}") == to_metric(first + link + second)
+    expect_left_alone("{major} {low}{link}{limit} {minor}")
+    expect_left_alone("between {major} {low} and {low + 1} {minor}")
+  }
+}
+
+test "a compound's larger part isn't converted without the rest" {
+  expect_left_alone(each("He is 1 m 80 tall.", "3 m 4", "It weighs 2 kg 500.", "5 ft 6-10"))
+  expect to_customary("Run 50 m 4 times") == "Run 164 ft 4 times"
+}
