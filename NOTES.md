@@ -40,8 +40,8 @@
   placement. A writer's own conversion in brackets isn't corrected.
 - What can be read in two ways is left alone, and `find` reports it as `:unclear`. Examples are
   "rose 2°F to 4°F", "10°F below zero", "five to 10 miles", "12 500 miles", "2 - 8 oz cans" and
-  "5 ft 10–12 in". So is an amount whose unit a bare number may share, as in "100 mm ± 2" and
-  "5 to just over 10 miles".
+  "5 ft 10–12 in". So is an amount that a bare number may belong to, as in "100 mm ± 2", "1 m 80"
+  and "5 to just over 10 miles".
 - Two numbers with a slash are a fraction only if it's a usual one, such as 1/25, 3/8 or "2/10 mile",
   and for a temperature only 1/2. Others, such as "68/72°F", are `:unclear`, as are "5-6,000 ft" and
   "1.5 x 10-3 m".

@@ -12,6 +12,7 @@ pub fn may_be_misread(found: Measurement) -> Bool {
   is_half_of_range(found)
     or has_part_in_words(found)
     or may_lack_larger_part(found)
+    or may_lack_smaller_part(found)
     or may_end_longer_number(found)
     or may_lack_sign(found)
     or may_be_year(found)
@@ -33,9 +34,20 @@ fn may_lack_larger_part(found: Measurement) -> Bool {
   [.., first, second] = found.amounts else return false
   part = first.term.last_part else return false
   not part.is_named
-    and second.link is some(:dash | :to | :both)
+    and second.link is some(:dash | :to | :either | :both)
     and second.mention.unit.size.equals(part.unit_size)
     and second.magnitude().is_below(first.magnitude())
+}
+
+// "1 m 80" and "2 kg 500" leave out their last unit.
+fn may_lack_smaller_part(found: Measurement) -> Bool {
+  amount = found.last()
+  next = found.after.strip_prefix(" ") else return false
+  rest = next.trim_start_chars(digit_set)
+  rest.size < next.size
+    and (amount.mention.unit.is_called("m") or amount.mention.unit.is_called("kg"))
+    and amount.term.numeral.digits.to_int() is not none
+    and (prose.is_at_pause(rest) or prose.words_after(rest, 1) is ["tall"])
 }
 
 // "12 500 miles" may be one number, with a space between its groups of digits.

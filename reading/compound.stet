@@ -8,8 +8,12 @@ import ./term { Part, Term }
 
 pub fn merge_compounds(text: Str, take terms: List<Term>, units: UnitTable) -> List<Term> {
   var merged = List<Term>()
-  for right in take terms {
-    if edit merged.last() is some(left) and absorb(text, edit left, right, units) { continue }
+  for index, right in terms {
+    later = terms[index + 1..]
+    if edit merged.last() is some(left) and absorb(text, edit left, right, later, units) {
+      continue
+    }
+
     merged.push(right)
   }
 
@@ -23,7 +27,7 @@ pub fn merge_compounds(text: Str, take terms: List<Term>, units: UnitTable) -> L
 }
 
 // Adds `right` to `left` and returns true, if it's the next part of a compound.
-fn absorb(text: Str, edit left: Term, right: Term, units: UnitTable) -> Bool {
+fn absorb(text: Str, edit left: Term, right: Term, later: [Term], units: UnitTable) -> Bool {
   major = left.mention else return false
   if right.has_bare_degrees() { return false }
   is_whole = not left.numeral.step.times(major.unit.size).is_below(size_of_last_unit(left, major))
@@ -43,7 +47,10 @@ fn absorb(text: Str, edit left: Term, right: Term, units: UnitTable) -> Bool {
     numeral: right.numeral,
   }
 
-  if left.last_part is not none or not implies_subunit(text, left, major, bare) { return false }
+  if left.last_part is not none or not implies_subunit(text, left, major, bare, later) {
+    return false
+  }
+
   subunit = units.subunit(major.unit) else return false
   add_part(edit left, bare, Part { unit_size: subunit.size, is_named: false, whole })
 }
@@ -111,7 +118,7 @@ fn continues(text: Str, left: Term, major: Mention, right: Term, minor: Mention)
 const after_height = prose.word_set("tall high long wide deep in to or and but with by x")
 
 // Says whether a bare number counts the subunit, as in "6 foot 2" but not "lift 5 lb 8 times".
-fn implies_subunit(text: Str, left: Term, major: Mention, bare: Term) -> Bool {
+fn implies_subunit(text: Str, left: Term, major: Mention, bare: Term, later: [Term]) -> Bool {
   gap = text[left.end..bare.start]
   if not (if left.joint == "-" {
     gap == "-"
@@ -119,6 +126,14 @@ fn implies_subunit(text: Str, left: Term, major: Mention, bare: Term) -> Bool {
     gap.chars.all(char => prose.is_space(char))
   }) {
     return false
+  }
+
+  // The other end of a range may name it, as in "7 lb 8-10 oz".
+  if later.first() is some(end)
+      and end.mention is some(minor)
+      and is_subunit(major, minor)
+      and link.read_link(text[bare.end..end.start]) is some(:dash | :to | :either | :both) {
+    return true
   }
 
   after = text[bare.end..]

@@ -51,6 +51,11 @@ pub fn between(
   if left.has_bare_degrees() and quantity != :temperature { return none }
 
   is_linked = match left.mention {
+    // The 14 in "7 lb 14 or 15 oz" takes its unit from the next, as a bare number does.
+    some(own) if link == :either and left.last_part?.is_named == false => right.mention
+        is some(other)
+      and other.unit.row.quantity == own.unit.row.quantity
+      and other.unit.row.system == own.unit.row.system
     some(own) => own.unit.row.quantity == quantity and joins_amounts(link, previous_word)
     none =>
       not is_label(left, previous_word) and shares_unit(link, left, right, previous_word, next)
