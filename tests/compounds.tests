@@ -74,3 +74,7 @@ test "a compound's larger part isn't converted without the rest" {
   expect_left_alone(each("He is 1 m 80 tall.", "3 m 4", "It weighs 2 kg 500.", "5 ft 6-10"))
   expect to_customary("Run 50 m 4 times") == "Run 164 ft 4 times"
 }
+
+test "an area or a latitude isn't a height" {
+  expect_left_alone(each("a house of 1,200 ft2.", "40° 5′ 10\u{2033} N"))
+}
