@@ -78,3 +78,30 @@ test "a compound's larger part isn't converted without the rest" {
 test "an area or a latitude isn't a height" {
   expect_left_alone(each("a house of 1,200 ft2.", "40° 5′ 10\u{2033} N"))
 }
+
+test "a flat exponent is never a compound's last part" {
+  (amount, power) = (each("5 ft", "12ft", "1,200 ft", "3 yd", "2 to 5 ft"), each(2, 3))
+  for end in ["", ".", ", or so", " of soil", " in all"] {
+    expect_left_alone("{amount}{power}{end}")
+  }
+
+  expect to_metric("5ft{power}") == to_metric("5ft {power}in")
+}
+
+test "nor is a count of times" {
+  count = each("3 times", "2 or 3 times", "2-3 times", "2 to 3 times")
+  expect to_metric("He fell 6 ft {count}") == "He fell 1.8 m {count}"
+  expect to_metric("He fell 6 foot {count}").ends_with(count)
+}
+
+test "the minutes and seconds of an angle are never lengths" {
+  (minute, second) = each(("′", "\u{2033}"), ("'", "\""), ("’", "”"))
+  (gap, later_gap) = (each("", " ", "\u{a0}"), each("", " "))
+  for seconds in ["", "10{second}", "46.5{second}", "05{second}"] {
+    for minutes in ["5", "05", "26.3"] {
+      expect_left_alone("altitude 40°{gap}{minutes}{minute}{later_gap}{seconds} high")
+    }
+  }
+
+  expect to_metric("a 90° 2{second} pipe, 5 ft long").ends_with("1.5 m long")
+}
