@@ -29,7 +29,7 @@ pub fn merge_compounds(text: Str, take terms: List<Term>, units: UnitTable) -> L
 // Adds `right` to `left` and returns true, if it's the next part of a compound.
 fn absorb(text: Str, edit left: Term, right: Term, later: [Term], units: UnitTable) -> Bool {
   major = left.mention else return false
-  if right.has_bare_degrees() { return false }
+  if right.has_bare_degrees() or is_exponent(left, major, right) { return false }
   is_whole = not left.numeral.step.times(major.unit.size).is_below(size_of_last_unit(left, major))
   if not is_whole or right.numeral.sign != "" or major.unit.row.quantity == :temperature {
     return false
@@ -53,6 +53,15 @@ fn absorb(text: Str, edit left: Term, right: Term, later: [Term], units: UnitTab
 
   subunit = units.subunit(major.unit) else return false
   add_part(edit left, bare, Part { unit_size: subunit.size, is_named: false, whole })
+}
+
+// "5 ft2" is an area, though "5ft2" and "12'2" are heights.
+fn is_exponent(left: Term, major: Mention, right: Term) -> Bool {
+  left.end == right.start
+    and right.numeral.digits is "2" | "3"
+    and prose.starts_with_letter(major.text)
+    and not (left.joint == "" and left.numeral.digits.size == 1)
+    and not (right.joint == "" and right.mention is not none)
 }
 
 fn size_of_last_unit(compound: Term, major: Mention) -> Ratio {
@@ -128,12 +137,13 @@ fn implies_subunit(text: Str, left: Term, major: Mention, bare: Term, later: [Te
     return false
   }
 
-  // The other end of a range may name it, as in "7 lb 8-10 oz".
+  if counts_times(text, bare) { return false }
+
+  // The other end of a range may say what it counts, as in "7 lb 8-10 oz".
   if later.first() is some(end)
-      and end.mention is some(minor)
-      and is_subunit(major, minor)
       and link.read_link(text[bare.end..end.start]) is some(:dash | :to | :either | :both) {
-    return true
+    if end.mention is some(minor) and is_subunit(major, minor) { return true }
+    if counts_times(text, end) { return false }
   }
 
   after = text[bare.end..]
@@ -144,6 +154,10 @@ fn implies_subunit(text: Str, left: Term, major: Mention, bare: Term, later: [Te
   if major.unit.row.quantity != :length or left.numeral.digits.size > 1 { return false }
   (word, _) = prose.next_word(after) else return next is '-' | '–' | '×'
   after_height.has(word) or gap == "" or major.form == :singular
+}
+
+fn counts_times(text: Str, count: Term) -> Bool {
+  count.mention is none and prose.words_after(text[count.end..], 1) is ["times"]
 }
 
 // The range "5 ft 10–11 in" ends at 5 ft 11 in, so its second end takes the feet of the first.

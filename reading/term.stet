@@ -74,8 +74,23 @@ fn allows_sign(before: Str, previous_end: Size?) -> Bool {
 
 // The first end of "50°–68°F" has degrees, and takes its scale from the second.
 fn size_of_bare_degrees(text: Str) -> Size {
-  rest = text.strip_prefix("°") else prose.strip_phrase(prose.skip_space(text), "degrees") else text
-  text.size - rest.size
+  rest =
+    text.strip_prefix("°") else prose.strip_phrase(prose.skip_space(text), "degrees") else return 0
+
+  // The rest of an angle such as 40° 5′ isn't feet and inches.
+  past_minutes = strip_marked_number(rest, ["′", "'", "’"]) else return text.size - rest.size
+  text.size - (strip_marked_number(past_minutes, ["\u{2033}", "\"", "”"]) else past_minutes).size
+}
+
+const decimal_set = ascii_set("0123456789.")
+
+fn strip_marked_number(text: Str, marks: [Text]) -> Str? {
+  from text
+
+  number = prose.skip_space(text)
+  if not prose.starts_with_digit(number) { return none }
+  rest = number.trim_start_chars(decimal_set)
+  rest.strip_prefix(try marks.first_where(mark => rest.starts_with(mark)))
 }
 
 pub fn Term.has_bare_degrees(self) -> Bool { @mention is none and @end > @start + @numeral.size() }
