@@ -30,3 +30,9 @@ test "a neighbor that says something else isn't a conversion" {
 test "a parenthesis doesn't split a hyphenated word" {
   expect with_metric("a 10-mile-long lake") == "a 10-mile-long (16-kilometer) lake"
 }
+
+test "an oven's gas mark doesn't hide its conversion" { expect_left_alone("200°C/400°F/gas 6") }
+
+test "the temperature at a height isn't its conversion" {
+  expect with_metric("at 5,000 ft (10°C)") == "at 5,000 ft (1,520 m) (10°C)"
+}
