@@ -1,4 +1,6 @@
-import ./helpers { expect_left_alone, with_metric }
+import remeasure
+import ./helpers { expect_left_alone, units, with_metric }
+import ./model { Model }
 
 test "a measurement that has a conversion doesn't get another, in either direction" {
   expect_left_alone(
@@ -35,4 +37,19 @@ test "an oven's gas mark doesn't hide its conversion" { expect_left_alone("200°
 
 test "the temperature at a height isn't its conversion" {
   expect with_metric("at 5,000 ft (10°C)") == "at 5,000 ft (1,520 m) (10°C)"
+}
+
+test "an oven's other settings never hide one" {
+  setting = each("gas 4", "Gas Mark 4", "fan")
+  expect_left_alone("350°F/180°C/{setting}")
+  expect_left_alone("180°C/350°F/{setting}")
+  expect_left_alone("350°F (180°C/{setting})")
+}
+
+test "an aside is a conversion only if it measures the same thing, or weighs a volume" {
+  (own, other) = (each(Model.all), each(Model.all))
+  is_alike = own.quantity == other.quantity
+    or (own.quantity, other.quantity) is (:volume, :mass) | (:mass, :volume)
+  found = remeasure.find("5 {own.symbol} (7 {other.symbol})", units, own.other_system())
+  expect (found[0].outcome == :already_converted) == (is_alike and own.system != other.system)
 }
