@@ -37,7 +37,8 @@
 - These need context: `in` apart from its number, `m` touching it, `pound`, `stone`, `st`, a bare
   `C` or `F`, and quotation marks. Others don't, so "won 3 cups" is converted.
 - A measurement with a conversion beside it is left alone, in either direction and either
-  placement. A writer's own conversion in brackets isn't corrected.
+  placement. A writer's own conversion in brackets isn't corrected. It may give a weight for a
+  volume or the reverse, but no other kind of quantity.
 - What can be read in two ways is left alone, and `find` reports it as `:unclear`. Examples are
   "rose 2°F to 4°F", "10°F below zero", "five to 10 miles", "12 500 miles", "2 - 8 oz cans" and
   "5 ft 10–12 in". So is an amount that a bare number may belong to, as in "100 mm ± 2", "1 m 80"

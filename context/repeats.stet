@@ -63,9 +63,7 @@ fn end_of_aside(found: [Measurement], original: Size) -> Size? {
   for index in original + 1..found.size {
     inside = found[index]
     gap = if index == original + 1 { opening[1..] } else { inside.before }
-    if not has_only(gap, aside_words) or not differ_in_system(found[original], inside) {
-      return none
-    }
+    if not has_only(gap, aside_words) or not may_restate(found[original], inside) { return none }
 
     if inside.after.trim_prefix(".").get(0) is some(')' | ']') { return index }
   }
@@ -89,6 +87,12 @@ fn offers_equivalent(gap: Str) -> Bool {
 
 fn has_only(gap: Str, allowed: Set<Text>) -> Bool {
   gap.find_in(brackets) is none and prose.words(gap).all(word => allowed.has(word))
+}
+
+// Cooks give a weight for a volume.
+fn may_restate(a: Measurement, b: Measurement) -> Bool {
+  (own, other) = (a.last().mention.unit.row.quantity, b.last().mention.unit.row.quantity)
+  differ_in_system(a, b) and (own == other or (own is :volume | :mass and other is :volume | :mass))
 }
 
 fn differ_in_system(a: Measurement, b: Measurement) -> Bool {

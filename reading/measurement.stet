@@ -137,7 +137,11 @@ fn continues_unit(after: Str, units: UnitTable) -> Bool {
     return true
   }
 
-  if first is '/' | '.' and prose.starts_with_letter(after[1..]) { return true }
+  // An oven's "400°F/gas 6" isn't a rate.
+  if first is '/' | '.' and prose.starts_with_letter(after[1..]) {
+    return prose.words_after(after[1..], 1) is not ["gas" | "fan"]
+  }
+
   next = after.strip_prefix("-") else prose.skip_space(after)
   if next.starts_with("squared") or next.starts_with("cubed") { return true }
   prose.starts_with_letter(next) and units.read_unit(next) is some(mention) and mention.text != "in"
