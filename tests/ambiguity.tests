@@ -68,3 +68,7 @@ test "an abbreviation's period is part of it, unless it may end the sentence" {
   expect with_metric("Cut 4 in. from it") == "Cut 4 in. (10 cm) from it"
   expect to_metric("Add 8 oz. butter to 2 lb. Stir.") == "Add 230 g butter to 900 g. Stir."
 }
+
+test "a code, a sum of money and a cupful aren't converted as something else" {
+  expect_left_alone(each("a 4-F classification", "a 5-million-pound deal", "Heat 2 C broth"))
+}
