@@ -72,3 +72,21 @@ test "an abbreviation's period is part of it, unless it may end the sentence" {
 test "a code, a sum of money and a cupful aren't converted as something else" {
   expect_left_alone(each("a 4-F classification", "a 5-million-pound deal", "Heat 2 C broth"))
 }
+
+test "a hyphen doesn't make a letter a scale" {
+  expect_left_alone("{each("a", "the", "his")} 10-{each("C", "F")} {each("form", "bus", "rating")}")
+}
+
+test "pounds aren't weight beside a word for money, nor C degrees beside an ingredient" {
+  for noun in [
+    "deal", "ticket", "bet", "budget", "contract", "loan", "prize", "profit", "investment",
+  ] {
+    for amount in ["50", "5-million"] { expect_left_alone("a {amount}-pound {noun}") }
+    expect_left_alone("5 million pounds of {noun}")
+  }
+
+  for food in ["broth", "stock", "cream", "rice", "butter", "juice"] {
+    expect_left_alone("Heat 2 C {food}")
+    expect_left_alone("Heat 2 C of {food}")
+  }
+}
