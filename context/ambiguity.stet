@@ -43,7 +43,11 @@ fn is_supported(found: Measurement) -> Bool {
       and prose.determiners.has(previous)
       and after.first() is some(noun) {
     if ambiguity.things.has(noun) { return true }
-    if last.term.joint == "-" and not found.after.starts_with("-") { return true }
+
+    // A letter after a hyphen is a code, as in "a 4-F classification".
+    if last.term.joint == "-" and not found.after.starts_with("-") and not found.is_temperature() {
+      return true
+    }
   }
 
   has_cue_before = before.any(word => ambiguity.cues_before.has(word)) or has_telling_form(found)

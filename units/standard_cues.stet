@@ -37,7 +37,8 @@ pub const pound = Ambiguity {
   cues_after: words("of heavier lighter overweight underweight"),
   things: words("bag sack box weight dumbbell baby turkey roast"),
   against: words("cost costs pay pays paid spend spent owe owes owed earn earned worth price")
-    + words("note notes coin fine fee bill money cash debt credit tax savings sterling voucher"),
+    + words("note notes coin fine fee bill money cash debt credit tax savings sterling voucher")
+    + words("deal ticket bet budget contract loan prize profit investment salary funding grant"),
 }
 
 // "1st" and "21st" are ordinals.
@@ -55,5 +56,6 @@ pub const degree = Ambiguity {
   cues_before: words("temperature temperatures temp oven bake roast preheat heat highs lows fever"),
   cues_after: words("warmer cooler colder hotter"),
   things: words("oven fever"),
-  against: words("seat gate apartment flat flour sugar milk water oil"),
+  against: words("seat gate apartment flat")
+    + words("flour sugar milk water oil broth stock cream rice butter juice"),
 }
