@@ -92,3 +92,5 @@ test "a number is read whole, or not at all" {
     )
   )
 }
+
+test "the size of a cup is converted" { expect to_customary("a 350 ml cup") == "a 12 fl oz cup" }
