@@ -94,3 +94,12 @@ test "a number is read whole, or not at all" {
 }
 
 test "the size of a cup is converted" { expect to_customary("a 350 ml cup") == "a 12 fl oz cup" }
+
+test "a thing that's named like a unit is measured as any other is" {
+  size = each("350 ml", "16-fluid-ounce", "100 ft", "1/2-acre", "500 sq ft", "5 kg", "2-ton")
+  for thing in ["cup", "Cups", "pint", "yard", "yards", "stone"] {
+    (text, model) = ("the {size} {thing}", "the {size} thing")
+    expect to_metric(text) == to_metric(model).replace("thing", thing)
+    expect to_customary(text) == to_customary(model).replace("thing", thing)
+  }
+}
