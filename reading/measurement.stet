@@ -144,5 +144,10 @@ fn continues_unit(after: Str, units: UnitTable) -> Bool {
 
   next = after.strip_prefix("-") else prose.skip_space(after)
   if next.starts_with("squared") or next.starts_with("cubed") { return true }
-  prose.starts_with_letter(next) and units.read_unit(next) is some(mention) and mention.text != "in"
+  prose.starts_with_letter(next)
+    and units.read_unit(next) is some(mention)
+    and not plain_words.has(mention.text.lower_ascii())
 }
+
+// After another unit, these are prose, as in "5 ft in all" and "a 12 oz cup".
+const plain_words = prose.word_set("in cup cups pint pints yard yards stone")
