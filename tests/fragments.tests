@@ -28,6 +28,7 @@ test "a fraction is read at its value or refused, and a ruler's or a recipe's is
 test "so are a half degree, and tenths or thirty-seconds of one unit" {
   expect to_metric("1/2°F warmer; 2/10 mile; 4/32 inch")
     == "0.28°C warmer; 320 meters; 3.2 millimeters"
+  expect to_metric(`4/32" deep`) == "3.2 mm deep"
 }
 
 test "nor is other shorthand with a dash taken for a plain range" {

@@ -107,3 +107,7 @@ test "nothing that's listed with a change is converted as a temperature" {
   expect to_metric("95°F, or 18°F warmer") == "35°C, or 10°C warmer"
   expect to_metric("68 ± 9°F or 95°F") == "20 ± 5°C or 35°C"
 }
+
+test "an average for each day isn't converted as a rate" {
+  expect_no_change("It {each("averages", "averaged")} 95°F {each("a day", "per month")}.")
+}

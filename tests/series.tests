@@ -31,6 +31,10 @@ test "lists and tolerances share a unit" {
   expect to_customary("100 ± 0.5 mm; 100 +/-5 kg") == "3.937 ± 0.02 in; 220 +/-11 lb"
 }
 
+test "so does a tolerance whose sign has lost its minus" {
+  expect to_customary("100 +/ 5 mm") == "3.94 +/ 0.2 in"
+}
+
 test "a number that counts something else is no part of it" {
   expect to_metric("from 3 mi in 1990 to 5 mi") == "from 5 km in 1990 to 8 km"
   expect to_metric("On May 3, 5 or 10 mi") == "On May 3, 8 or 16 km"
@@ -87,6 +91,12 @@ test "a number that says something else doesn't" {
     "Add 2 to the 5 mi",
     "He was 25 and at least 5 mi from home",
     "- 3\n- 5 mi",
+    "I saw two and a 5 mi queue",
+    "from 3 to a 5 mi walk",
+    "on May 3 and at 5 mi",
+    "Day 3 - about 5 mi",
+    "10:30 - about 5 mi",
+    "CO2 and at least 5 mi",
   )
   expect to_metric(text) == text.replace("5 mi", "8 km")
 }
