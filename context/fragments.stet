@@ -98,7 +98,11 @@ fn may_be_pair(amount: Amount) -> Bool {
   (head, tail) = amount.term.numeral.digits.cut('/')
   bottom = (tail else return false).to_int() else return true
   top = unicode.split_suffix_where(head, unicode.is_digit).1.to_int() else return true
-  if amount.mention.unit.row.quantity == :temperature { return (top, bottom) != (1, 2) }
+  quantity = amount.mention.unit.row.quantity
+  if quantity == :temperature { return (top, bottom) != (1, 2) }
+
+  // A tire's tread is given in thirty-seconds, which aren't reduced.
+  if quantity == :length and bottom == 32 and top <= 16 { return false }
   is_usual = bottom is 3 | 4 | 5 | 8 | 10 | 16 | 32 | 64 | 100 | 1000
     and (top.gcd(bottom) == 1 or amount.mention.form == :singular)
   top != 1 and not is_usual

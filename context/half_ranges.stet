@@ -8,7 +8,10 @@ import ../reading/numeral { digit_set, number_words, read_numeral }
 import ../reading/prose
 
 pub fn is_half_of_range(found: Measurement) -> Bool {
-  follows_end_in_words(found) or follows_bare_end(found) or precedes_bare_end(found)
+  // "And a 5 lb bag" starts a phrase of its own.
+  may_be_second = prose.words_before(found.before, 1) is not ["a" | "at"]
+  precedes_bare_end(found)
+    or (may_be_second and (follows_end_in_words(found) or follows_bare_end(found)))
 }
 
 // These may stand between the two ends, as well as the words of a link that can be read.
@@ -35,6 +38,10 @@ fn follows_bare_end(found: Measurement) -> Bool {
   )
   (earlier, digits) = unicode.split_suffix_where(head, unicode.is_digit)
   if digits == "" or read_numeral(digits)?.looks_like_year() == true { return false }
+  previous_word = prose.words_before(earlier, 1).first() else ""
+  is_part_of_code =
+    prose.last_char(earlier) is some(last) and (last == ':' or unicode.is_letter(last))
+  if is_part_of_code or link.labels.has(previous_word) { return false }
 
   // A number before a plain link has already been judged to count something else.
   if link.read_link(gap) is not none { return false }
@@ -42,7 +49,7 @@ fn follows_bare_end(found: Measurement) -> Bool {
   if not words.all(word => may_join(word)) { return false }
   match words {
     ["to" | "or" | "through" | "thru" | "until" | "till", ..] => true
-    ["and", ..] => not link.leads_to_age(prose.words_before(earlier, 1).first() else "")
+    ["and", ..] => not link.leads_to_age(previous_word)
     else => {
       marks = gap + found.amounts[0].term.numeral.sign
       not marks.has('\n') and prose.first_char(marks.trim_start()) is some('-' | '–')

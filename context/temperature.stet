@@ -172,6 +172,7 @@ fn is_instruction(before: [Text], after: [Text]) -> Bool {
 fn may_start_new_phrase(before: [Text], after: [Text]) -> Bool {
   match after {
     ["increases" | "decreases" | "drops" | "changes", "the" | "your", ..] => true
+    ["per" | "a" | "an", ..] => before is ["average" | "averages" | "averaged" | "averaging", ..]
     ["more" | "less", _, ..] => leads_to_level(before)
     [_, "than", ..] | ["increment" | "increments" | "warming", ..] => false
     [cue, _, ..] => (comparatives.has(cue) or change_nouns.has(cue)) and leads_to_level(before)

@@ -25,7 +25,7 @@ table link_named(word: Str) -> Link? {
   "and" or ", and" or "&"                     => :both
   "or" or ", or" or "vs" or "vs." or "versus" => :either
   ","                                         => :comma
-  "give or take"                              => :tolerance
+  "+/" or "give or take"                      => :tolerance
   else                                        => none
 }
 
@@ -105,7 +105,7 @@ fn shares_unit(link: Link, left: Term, right: Term, previous_word: Str, next: Li
 // "He was 25 and 180 lb" gives an age.
 pub fn leads_to_age(word: Str) -> Bool { word is "is" | "was" | "am" | "s" | "m" }
 
-const labels = prose.word_set("""
+pub const labels = prose.word_set("""
   january february march april may june july august september october november december
   day week year age aged turned step stage lap round page chapter section figure table item
   number route highway exit level mark model

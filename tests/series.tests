@@ -98,5 +98,5 @@ test "a number that says something else doesn't" {
     "10:30 - about 5 mi",
     "CO2 and at least 5 mi",
   )
-  expect to_metric(text) == text.replace("5 mi", "8 km")
+  expect to_metric(text) == text.replace("a 5 mi", "an 8 km").replace("5 mi", "8 km")
 }
