@@ -92,7 +92,9 @@ pub fn read_numeral(text: Str) -> Numeral? {
 
 fn read_signed(text: Str) -> Numeral? {
   if read_unsigned(text) is some(numeral) { return numeral }
+  first = (try text.get(0)).lower_ascii()
   for sign in signs {
+    if sign[0] != first { continue }
     rest = prose.strip_phrase(text, sign) else continue
     return Numeral { ..try read_unsigned(rest), sign: text[..text.size - rest.size] }
   }
