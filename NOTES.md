@@ -10,6 +10,24 @@
   1 ft 2 in to 8 in" has the same form.
 - Should a range's equal ends print alike? Each keeps its own precision, so "3 mi to 3.0 mi" becomes
   "5 km to 4.8 km".
+- Should a change with two amounts be refused unless it's plainly a range? "Will rise by 1.1°C to
+  6.4°C" is taken to end at a temperature (43.5°F), and "a rise of 9°F to 68°F" and "rose 5 to 70°F"
+  at a change (38°C and 39°C). The writer probably meant the reverse.
+- Should a temperature be refused unless a word shows that it is one? Today it's the default, so "the
+  1.5°C target", "a spread of 20°F", "25°F off" and "10°C above the surrounding air" all come out as
+  temperatures. Refusing would lose a bare "68°F" too.
+- Should a single line break end a clause before a number? It's taken for a wrapped line, so 20°C
+  right under the heading "Climate change" is converted as a change.
+- Should "cup", "foot", "yard", "ton", "g" and "L" need context? They don't, so "won 3 cups", "5 yard
+  sales", "a 5g phone" and "10 L x 5 W" are converted. And should "a 50-pound" need a cue? It's
+  weight unless a listed word for money is near, so "a 50-pound bonus" is converted.
+- Should a number that may be a count or a label be refused? "10 x 100m sprints" is taken for
+  dimensions, and "Version 2 - 10 kg" for a range.
+- Does the minus in "minus 10-15°C" cover both ends, and is the hyphen in "was - 5°C" one? Neither
+  is taken to.
+- Is an equal amount after just a space a conversion, as in "8 oz 225 g"? It's not taken as one, so
+  it gets another.
+- Should the unit after "per" be converted? "30 miles per gallon" becomes "48 kilometers per gallon".
 
 ## Rules that must always hold
 1. Running it twice never adds a second conversion.
@@ -35,7 +53,7 @@
 - A unit's name is read with hyphens between its words, in a caller's table too, and the result's
   name is then hyphenated throughout. Symbols are matched exactly, so "sq-ft" isn't read.
 - These need context: `in` apart from its number, `m` touching it, `pound`, `stone`, `st`, a bare
-  `C` or `F`, and quotation marks. Others don't, so "won 3 cups" is converted.
+  `C` or `F`, and quotation marks.
 - A measurement with a conversion beside it is left alone, in either direction and either
   placement. A writer's own conversion in brackets isn't corrected. It may give a weight for a
   volume or the reverse, but no other kind of quantity.
@@ -60,7 +78,8 @@
 - A comma parts the words of a hint, so "5°C, above the forecast" has none.
 - A dash or a bullet ends a clause, so "95°F - hotter than ever" is a temperature. So is one that
   ends a line, if the next opens with a capital, as in "Lower humidity later".
-- Degrees without a scale, decimal commas, and units that the table lacks, such as lb/ft, aren't read.
+- Degrees without a scale, an angle's minutes and seconds, decimal commas, and units that the table
+  lacks, such as lb/ft and ft2, aren't read.
 - Lists ("5, 10 or 15 miles") and tolerances ("100 ± 0.5 mm") share one unit, as ranges do.
 - A single result of 1 to 10 feet or pounds is a compound if its precision suits one.
 - The period of "5 ft." belongs to the unit if a lower-case word, a comma, a semicolon or a hyphen

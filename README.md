@@ -78,18 +78,21 @@ its sentence hints at a change.
   "increase" right after "a", "an", "the" or "temperature"; or another change of temperature.
 
 So "limit global warming to 1.5°C" is left alone. A phrase that holds both, such as "fell 9°F to
-5°F" or "5 ± 2°C", is converted whatever the hints. **With no hint, as in "the 1.5°C target", a
-change is still taken for a temperature.**
+5°F" or "5 ± 2°C", is converted whatever the hints. One of any size is `:unclear` if its words point
+both ways, as in "add 110°F water". **With no hint, as in "the 1.5°C target", a change
+is still taken for a temperature.**
 
 ## What's proved, and what isn't
-Proved, for calls that return, with any table. The first five start from a measurement that has been
-read, and judged to be a temperature or a change.
+Proved, for calls that return, with any table. Each is about one step, and starts from a measurement
+that has been read, and judged to be a temperature or a change. So none rules out a wrong figure
+from a misreading. That each step's answer reaches the final text is only tested.
 - **Precision.** Each amount is converted exactly, and then rounded to a figure that's within that
-  amount's precision.
+  amount's precision. That it has no needless digits, as 16.09344 would, is only tested.
 - **The limit on rounding.** It moves a temperature by at most half a degree or 0.5%, and anything
   else by at most 5%.
 - **Ranges.** All of a measurement's figures count the same unit. Neighboring amounts that differ
-  never meet or cross, unless just one of them is a change or a tolerance.
+  never meet or cross, unless just one of them is a change or a tolerance. Finding both ends is only
+  tested.
 - **Units.** The unit that's picked measures the same quantity and is in the target system. So are
   both units of a compound result.
 - **Printing a number.** Its digits read back as exactly the figure, with or without commas, dropped
@@ -117,5 +120,5 @@ Only tested:
   ranges, and that no text causes a panic.
 - Every judgment of context: whether "in" is a unit, whether a temperature is a change, whether a
   period is an abbreviation's, and whether the writer has already given a conversion. These go by
-  lists of words, so unusual prose can fool them. Parentheses are the safer placement, since they
-  keep the original.
+  lists of words, so even ordinary prose can fool them, and NOTES.md gives the known cases.
+  Parentheses are the safer placement, since they keep the original.
