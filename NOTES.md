@@ -13,13 +13,13 @@
 - Should a change with two amounts be refused unless it's plainly a range? "Will rise by 1.1°C to
   6.4°C" is taken to end at a temperature (43.5°F), and "a rise of 9°F to 68°F" and "rose 5 to 70°F"
   at a change (38°C and 39°C). The writer probably meant the reverse.
-- Should a temperature be refused unless a word shows that it is one? Today it's the default, so "the
-  1.5°C target", "a spread of 20°F", "25°F off" and "10°C above the surrounding air" all come out as
-  temperatures. Refusing would lose a bare "68°F" too.
+- Should a temperature be refused unless a word shows that it is one? Today it's the default, so
+  "the 1.5°C target", "a spread of 20°F", "25°F off" and "10°C above the surrounding air" all come
+  out as temperatures. Refusing would lose a bare "68°F" too.
 - Should a single line break end a clause before a number? It's taken for a wrapped line, so 20°C
   right under the heading "Climate change" is converted as a change.
-- Should "cup", "foot", "yard", "ton", "g" and "L" need context? They don't, so "won 3 cups", "5 yard
-  sales", "a 5g phone" and "10 L x 5 W" are converted. And should "a 50-pound" need a cue? It's
+- Should "cup", "foot", "yard", "ton", "g" and "L" need context? They don't, so "won 3 cups", "5
+  yard sales", "a 5g phone" and "10 L x 5 W" are converted. And should "a 50-pound" need a cue? It's
   weight unless a listed word for money is near, so "a 50-pound bonus" is converted.
 - Should a number that may be a count or a label be refused? "10 x 100m sprints" is taken for
   dimensions, and "Version 2 - 10 kg" for a range.
@@ -27,7 +27,8 @@
   is taken to.
 - Is an equal amount after just a space a conversion, as in "8 oz 225 g"? It's not taken as one, so
   it gets another.
-- Should the unit after "per" be converted? "30 miles per gallon" becomes "48 kilometers per gallon".
+- Should the unit after "per" be converted? "30 miles per gallon" becomes "48 kilometers per
+  gallon".
 
 ## Rules that must always hold
 1. Running it twice never adds a second conversion.
@@ -61,9 +62,9 @@
   "rose 2°F to 4°F", "10°F below zero", "five to 10 miles", "12 500 miles", "2 - 8 oz cans" and
   "5 ft 10–12 in". So is an amount that a bare number may belong to, as in "100 mm ± 2", "1 m 80"
   and "5 to just over 10 miles".
-- Two numbers with a slash are a fraction only if it's a usual one, such as 1/25, 3/8 or "2/10 mile",
-  and for a temperature only 1/2. Others, such as "68/72°F", are `:unclear`, as are "5-6,000 ft" and
-  "1.5 x 10-3 m".
+- Two numbers with a slash are a fraction only if it's a usual one, such as 1/25, 3/8 or "2/10
+  mile", and for a temperature only 1/2. Others, such as "68/72°F", are `:unclear`, as are "5-6,000
+  ft" and "1.5 x 10-3 m".
 - A sentence ends at a blank line, or at ".", "!" or "?" before a space and a capital. The period of
   an initial or a title, as in "U.S." and "Dr.", doesn't end one. So a hint may carry on into a
   sentence that follows "U.S." or a closing quote, or that starts with a number. A unit's

@@ -78,9 +78,10 @@ its sentence hints at a change.
   "increase" right after "a", "an", "the" or "temperature"; or another change of temperature.
 
 So "limit global warming to 1.5°C" is left alone. A phrase that holds both, such as "fell 9°F to
-5°F" or "5 ± 2°C", is converted whatever the hints. One of any size is `:unclear` if its words point
-both ways, as in "add 110°F water". **With no hint, as in "the 1.5°C target", a change
-is still taken for a temperature.**
+5°F" or "5 ± 2°C", is converted whatever the hints. **With no hint, as in "the 1.5°C target", a
+change is still taken for a temperature.**
+
+A temperature of any size is `:unclear` if its words point both ways, as in "add 110°F water".
 
 ## What's proved, and what isn't
 Proved, for calls that return, with any table. Each is about one step, and starts from a measurement
