@@ -34,3 +34,9 @@ pub fn expect_unclear(text: Str, system: System) {
   expect_left_alone(text)
   expect last_outcome(text, system) == :unclear
 }
+
+// The text has just one measurement, which is refused as a whole.
+pub fn expect_one_unclear(text: Str, system: System) {
+  expect_left_alone(text)
+  expect remeasure.find(text, units, system).map(found => found.outcome) == [Outcome.unclear]
+}
