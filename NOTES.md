@@ -10,9 +10,8 @@
   1 ft 2 in to 8 in" has the same form.
 - Should a range's equal ends print alike? Each keeps its own precision, so "3 mi to 3.0 mi" becomes
   "5 km to 4.8 km".
-- Should a change with two amounts be refused unless it's plainly a range? "Will rise by 1.1°C to
-  6.4°C" is taken to end at a temperature (43.5°F), and "a rise of 9°F to 68°F" and "rose 5 to 70°F"
-  at a change (38°C and 39°C). The writer probably meant the reverse.
+- Should a change with two amounts be refused unless it's plainly a range? "A rise of 9°F to 68°F"
+  and "rose 5 to 70°F" are taken to end at a change (38°C and 39°C).
 - Should a temperature be refused unless a word shows that it is one? Today it's the default, so
   "the 1.5°C target", "a spread of 20°F", "25°F off" and "10°C above the surrounding air" all come
   out as temperatures. Refusing would lose a bare "68°F" too.

@@ -78,8 +78,14 @@ its sentence hints at a change.
   "increase" right after "a", "an", "the" or "temperature"; or another change of temperature.
 
 So "limit global warming to 1.5°C" is left alone. A phrase that holds both, such as "fell 9°F to
-5°F" or "5 ± 2°C", is converted whatever the hints. **With no hint, as in "the 1.5°C target", a
+5°F" or "5 ± 2°C", isn't affected by the hints. **With no hint, as in "the 1.5°C target", a
 change is still taken for a temperature.**
+
+A phrase that would be a change and the temperature that it led to is `:unclear` if its second
+amount is small and greater than its first, since "will rise by 1.1°C to 6.4°C" may be a range of
+changes. So is one whose second amount is greater but less than five times the first. This refuses a
+true "rose 1°C to 8°C", and **a wider range, such as "will rise by 1°C to 12°C", still ends as a
+temperature.**
 
 A temperature of any size is `:unclear` if its words point both ways, as in "add 110°F water".
 

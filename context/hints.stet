@@ -79,7 +79,7 @@ fn is_small_temperature(found: Measurement) -> Bool {
   found.is_temperature() and found.amounts.all(is_small_amount)
 }
 
-fn is_small_amount(amount: Amount) -> Bool {
+pub fn is_small_amount(amount: Amount) -> Bool {
   value = amount.term.numeral.value()
   value.sign() > 0
     and value.is_below(Ratio(if is_fahrenheit(amount.mention.unit) { 18 } else { 10 }))

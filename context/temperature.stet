@@ -6,6 +6,7 @@ import ../reading/prose { word_set }
 import ../reading/term { Term }
 import ../units/restating { Sense }
 import ./baselines
+import ./hints
 
 const comparatives =
   word_set("warmer cooler colder hotter higher lower more less greater milder apart")
@@ -272,11 +273,14 @@ fn may_give_outcome(found: Measurement, before: [Text]) -> Bool {
 
 fn has_own_degrees(own: Term) -> Bool { own.mention is not none or own.has_bare_degrees() }
 
-// Returns none for one like "rose 2°C to 4°C", which is as likely to be a range of changes.
+// Returns none for one like "rose 10°F to 20°F" or "will rise by 1°C to 6°C", which is as likely to
+// be a range of changes.
 fn change_and_outcome(found: Measurement) -> List<Sense>? {
   (first, second) = (found.amounts[0], found.last())
-  is_range_like = not second.term.numeral.is_negative()
+  rises_a_little = not second.term.numeral.is_negative()
     and first.magnitude().is_below(second.magnitude())
     and second.magnitude().is_below(first.magnitude().times(Ratio(5)))
-  if is_range_like { none } else { [Sense.change, Sense.level] }
+  rises_to_small =
+    hints.is_small_amount(second) and first.signed_magnitude().is_below(second.signed_magnitude())
+  if rises_a_little or rises_to_small { none } else { [Sense.change, Sense.level] }
 }

@@ -24,6 +24,8 @@ pub fn Amount.is_tolerance(self) -> Bool { @link == :tolerance or @term.numeral.
 // Returns the size of the amount in base units, ignoring its sign.
 pub fn Amount.magnitude(self) -> Ratio { @term.numeral.magnitude.times(@mention.unit.size) }
 
+pub fn Amount.signed_magnitude(self) -> Ratio { @term.numeral.value().times(@mention.unit.size) }
+
 // A single amount, a range, a list or a set of dimensions.
 //
 // `before` and `after` reach only as far as the neighboring measurements. So converting one doesn't
