@@ -1,6 +1,7 @@
 // A number that names something is no part of the measurement after it.
 
-import ./helpers { to_metric, with_customary, with_metric }
+import remeasure { Placement }
+import ./helpers { converted, expect_unclear, to_metric, with_customary, with_metric }
 
 test "a label isn't converted" {
   expect with_metric("Room 101 - 500 sq ft") == "Room 101 - 500 sq ft (46 m²)"
@@ -12,4 +13,75 @@ test "a label isn't converted" {
 test "a range is" {
   expect with_metric("Each room 100-500 sq ft") == "Each room 100-500 sq ft (9-46 m²)"
   expect with_metric("Walk 5 - 10 miles.") == "Walk 5 - 10 miles (8 - 16 kilometers)."
+}
+
+const nouns: List<Text> = [
+  "room", "Bedroom", "UNIT", "Suite", "apartment", "Lot", "oPtIoN", "Version", "**Room**",
+]
+
+const numbers: List<Text> = ["0", "2", "101", "007", "1,200", "1990", "12345678901234567890123"]
+const dashes: List<Text> = [" - ", " – ", " — ", " -- ", "\u{a0}–\u{a0}", "  -  ", " -\n"]
+
+// Each of these could be joined to a number before it, or refused because of one.
+const phrases: List<Text> = [
+  "500 sq ft",
+  "12 x 10 ft",
+  "100 - 500 sq ft",
+  "5, 10 or 15 mi",
+  "5 ft 10 in",
+  "1/2 acre",
+  "5 million acres",
+  "3,000 sq ft",
+  "8 oz cans",
+  "about 500 sq ft",
+  "up to 500 sq ft",
+  "~500 sq ft",
+  "-4°F",
+  "9°F warmer",
+  "five to 10 mi",
+]
+
+fn pick(choices: [Text], number: u8) -> Text { choices[Int(number) % choices.size] }
+
+test "any label stays as it's written, and what follows is converted as it is alone" (
+  choices: [u8; 4],
+) {
+  label = pick(nouns, choices[0])
+    + pick([" ", "\u{a0}", "\n"], choices[1])
+    + pick(numbers, choices[2])
+    + pick(dashes, choices[3])
+  for phrase in phrases {
+    for placement in Placement.all {
+      expect converted(label + phrase, :metric, placement)
+        == label + converted(phrase, :metric, placement)
+    }
+  }
+}
+
+test "each of those nouns takes a label, anywhere in a sentence" {
+  noun = each(nouns)
+  expect to_metric("{noun} 1 - 5 mi, {noun} 2 - 10 mi") == "{noun} 1 - 8 km, {noun} 2 - 16 km"
+}
+
+test "a number that isn't bare and whole, or has no spaced dash, still starts a range" {
+  range = each(
+    "2.5 - 10 ft",
+    "2 1/2 - 10 ft",
+    "2 ft - 10 ft",
+    "2 million - 3 million acres",
+    "-4 - 50°F",
+    "41° - 50°F",
+    "2–10 ft",
+    "2- 10 ft",
+    "2 ~ 10 ft",
+    "2 to 10 ft",
+    "2 x 10 ft",
+  )
+  expect to_metric("Room {range}") == "Room {to_metric(range)}"
+  expect_unclear("Room 2 -10 ft", :metric)
+}
+
+test "so does one that isn't right after such a noun" {
+  lead = each("Room: ", "Room (", "Room ~", "Rooms ", "Headroom ", "Room\n\n", "Room\n* ", "Room\t")
+  expect to_metric("{lead}100 - 500 sq ft") == "{lead}9 - 46 m²"
 }
