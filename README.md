@@ -89,6 +89,13 @@ temperature.**
 
 A temperature of any size is `:unclear` if its words point both ways, as in "add 110°F water".
 
+## Numbers that can be read in two ways
+Words can't always settle these, so each has one simple rule, and a limit.
+- **Labels.** A bare whole number stays as written if it comes right after "room", "bedroom",
+  "unit", "suite", "apartment", "lot", "option" or "version", in any capitals, and before a dash
+  with a space on each side: "Room 101 - 500 sq ft (46 m²)". So the true range in "each room 100 -
+  500 sq ft" is only half converted, and "Cabin 3 - 500 sq ft" is still taken for a range.
+
 ## What's proved, and what isn't
 Proved, for calls that return, with any table. Each is about one step, and starts from a measurement
 that has been read, and judged to be a temperature or a change. So none rules out a wrong figure

@@ -41,7 +41,9 @@ fn follows_bare_end(found: Measurement) -> Bool {
   previous_word = prose.words_before(earlier, 1).first() else ""
   is_part_of_code =
     prose.last_char(earlier) is some(last) and (last == ':' or unicode.is_letter(last))
-  if is_part_of_code or link.labels.has(previous_word) { return false }
+  if is_part_of_code or link.labels.has(previous_word) or link.is_dashed_label(head, gap) {
+    return false
+  }
 
   // A number before a plain link has already been judged to count something else.
   if link.read_link(gap) is not none { return false }

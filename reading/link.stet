@@ -57,8 +57,9 @@ pub fn between(
       and other.unit.row.quantity == own.unit.row.quantity
       and other.unit.row.system == own.unit.row.system
     some(own) => own.unit.row.quantity == quantity and joins_amounts(link, previous_word)
-    none =>
-      not is_label(left, previous_word) and shares_unit(link, left, right, previous_word, next)
+    none => not is_label(left, previous_word)
+      and not is_dashed_label(text[..left.end], gap)
+      and shares_unit(link, left, right, previous_word, next)
   }
 
   if is_linked { link } else { none }
@@ -116,4 +117,30 @@ const before_years = prose.word_set("in since during until by")
 // Says whether a number names something, as in "from 3 miles in 1990 to 5 miles".
 fn is_label(term: Term, previous_word: Str) -> Bool {
   labels.has(previous_word) or (term.numeral.looks_like_year() and before_years.has(previous_word))
+}
+
+// A size may follow these too, as in "each room 100-500 sq ft".
+const labels_before_dash = prose.word_set("room bedroom unit suite apartment lot option version")
+
+const emphasis = ascii_set("*_")
+
+// Says whether `head` ends with a label such as "Room 101", and `gap` starts with its dash.
+pub fn is_dashed_label(head: Str, gap: Str) -> Bool {
+  if not starts_with_spaced_dash(gap) { return false }
+  (lead, number) = unicode.split_suffix_where(head, char => char.is_digit() or char == ',')
+  (earlier, space) = unicode.split_suffix_where(lead, prose.is_blank)
+  (_, noun) = unicode.split_suffix_where(earlier.trim_end_chars(emphasis), unicode.is_letter)
+  is_whole = if number.has(',') {
+    numeral.read_numeral(number)?.digits == number
+  } else {
+    number != ""
+  }
+
+  is_whole and prose.skip_space(space) == "" and labels_before_dash.has(noun.lower_ascii())
+}
+
+fn starts_with_spaced_dash(text: Str) -> Bool {
+  start = prose.skip_space(text)
+  (dash, rest) = unicode.split_prefix_where(start, char => char is '-' | '–' | '—' | '−')
+  start.size < text.size and dash != "" and prose.skip_space(rest).size < rest.size
 }
