@@ -20,7 +20,6 @@
 - Should "cup", "foot", "yard", "ton", "g" and "L" need context? They don't, so "won 3 cups", "5
   yard sales", "a 5g phone" and "10 L x 5 W" are converted. And should "a 50-pound" need a cue? It's
   weight unless a listed word for money is near, so "a 50-pound bonus" is converted.
-- Should a number that may be a count be refused? "10 x 100m sprints" is taken for dimensions.
 - Does the minus in "minus 10-15°C" cover both ends, and is the hyphen in "was - 5°C" one? Neither
   is taken to.
 - Is an equal amount after just a space a conversion, as in "8 oz 225 g"? It's not taken as one, so

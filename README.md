@@ -95,6 +95,10 @@ Words can't always settle these, so each has one simple rule, and a limit.
   "unit", "suite", "apartment", "lot", "option" or "version", in any capitals, and before a dash
   with a space on each side: "Room 101 - 500 sq ft (46 m²)". So the true range in "each room 100 -
   500 sq ft" is only half converted, and "Cabin 3 - 500 sq ft" is still taken for a range.
+- **Counts.** So does a bare whole number that's multiplied by one length, if the next word is
+  "sprints", "repeats", "reps", "intervals" or "laps": "10 x 100 m (330 ft) sprints". So the grid in
+  "planted at 2 x 3 m intervals" is only half converted, and "10 x 100 m strides" and "10 x 100-200
+  m sprints" are still taken for dimensions.
 
 ## What's proved, and what isn't
 Proved, for calls that return, with any table. Each is about one step, and starts from a measurement

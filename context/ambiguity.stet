@@ -62,10 +62,11 @@ fn is_supported(found: Measurement) -> Bool {
   has_cue_before and ends_phrase(found.after)
 }
 
-// Dimensions are a cue, and so is an earlier unit that isn't in doubt.
+// Dimensions and counts are cues, and so is an earlier unit that isn't in doubt.
 fn has_telling_form(found: Measurement) -> Bool {
   found.amounts.any(
     amount => amount.link == :times
+      or amount.is_counted
       or (amount.term.mention is not none and not amount.term.is_doubtful())
   )
 }

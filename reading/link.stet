@@ -127,16 +127,12 @@ const emphasis = ascii_set("*_")
 // Says whether `head` ends with a label such as "Room 101", and `gap` starts with its dash.
 pub fn is_dashed_label(head: Str, gap: Str) -> Bool {
   if not starts_with_spaced_dash(gap) { return false }
-  (lead, number) = unicode.split_suffix_where(head, char => char.is_digit() or char == ',')
+  (lead, number) = unicode.split_suffix_where(head, is_in_whole_number)
   (earlier, space) = unicode.split_suffix_where(lead, prose.is_blank)
   (_, noun) = unicode.split_suffix_where(earlier.trim_end_chars(emphasis), unicode.is_letter)
-  is_whole = if number.has(',') {
-    numeral.read_numeral(number)?.digits == number
-  } else {
-    number != ""
-  }
-
-  is_whole and prose.skip_space(space) == "" and labels_before_dash.has(noun.lower_ascii())
+  is_bare_whole(number)
+    and prose.skip_space(space) == ""
+    and labels_before_dash.has(noun.lower_ascii())
 }
 
 fn starts_with_spaced_dash(text: Str) -> Bool {
@@ -144,3 +140,21 @@ fn starts_with_spaced_dash(text: Str) -> Bool {
   (dash, rest) = unicode.split_prefix_where(start, char => char is '-' | '–' | '—' | '−')
   start.size < text.size and dash != "" and prose.skip_space(rest).size < rest.size
 }
+
+const repetitions = prose.word_set("sprints repeats reps intervals laps")
+
+// Says whether `left` is how many times a length is repeated, as in "10 x 100 m sprints".
+pub fn is_count(text: Str, left: Term, right: Term) -> Bool {
+  is_bare_whole(text[left.start..left.end])
+    and right.mention?.unit.row.quantity == :length
+    and prose.words_after(text[right.end..], 1).any(word => repetitions.has(word))
+    and read_link(text[left.end..right.start]) == :times
+}
+
+fn is_bare_whole(text: Str) -> Bool {
+  text != ""
+    and text.chars.all(is_in_whole_number)
+    and (not text.has(',') or numeral.read_numeral(text)?.digits == text)
+}
+
+fn is_in_whole_number(char: Char) -> Bool { char is '0'..='9' | ',' }

@@ -17,6 +17,8 @@ pub data Amount {
   // How it's joined to the amount before it, and by what text.
   link: Link? = none,
   lead: Str = "",
+  // Whether it follows a count, as in "10 x 100 m sprints". That's no part of the measurement.
+  is_counted: Bool = false,
 }
 
 pub fn Amount.is_tolerance(self) -> Bool { @link == :tolerance or @term.numeral.is_tolerance() }
@@ -51,11 +53,8 @@ pub fn find_measurements(text: Str, units: UnitTable) -> List<Measurement> {
   for amounts in take group(text, terms) {
     before = text[(found.last()?.end() else 0)..amounts[0].term.start]
     after = text[amounts[amounts.size - 1].term.end..]
-    starts_cleanly = if found.is_empty() {
-      prose.ends_with_opening(before)
-    } else {
-      separates(before)
-    }
+    starts_cleanly = amounts[0].is_counted
+      or if found.is_empty() { prose.ends_with_opening(before) } else { separates(before) }
 
     touches_previous = replace(edit previous_end, text.size - after.size) == amounts[0].term.start
     if touches_previous or not starts_cleanly or continues_unit(after, units) { continue }
@@ -85,6 +84,8 @@ fn group(text: Str, take terms: List<Term>) -> List<List<Amount>> {
     mention = last.mention else continue
     var amounts = List<Amount>(), first = Amount { term: last, mention }
     while terms.last() is some(left) {
+      first.is_counted = link.is_count(text, left, first.term)
+      if first.is_counted { break }
       quantity = first.mention.unit.row.quantity
       first.link = link.between(
         text,
