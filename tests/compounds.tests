@@ -1,4 +1,6 @@
-import ./helpers { expect_left_alone, last_outcome, to_customary, to_metric, with_metric }
+import ./helpers {
+  expect_left_alone, expect_one_unclear, last_outcome, to_customary, to_metric, with_metric,
+}
 
 test "a compound is one amount, as precise as its last part" {
   expect to_metric(each("5 ft 10 in", "5 ft. 10 in", "5 ft, 10 in", `5'10"`, `5' - 10"`, "5 ft 10"))
@@ -104,4 +106,18 @@ test "the minutes and seconds of an angle are never lengths" {
   }
 
   expect to_metric("a 90° 2{second} pipe, 5 ft long").ends_with("1.5 m long")
+}
+
+test "a range doesn't lose its feet" {
+  expect_one_unclear("He is 5 ft 10 in to 11 in tall.", :metric)
+  expect_one_unclear("The baby weighed 7 lb 8 oz to 10 oz.", :metric)
+}
+
+test "one whose end can't go on from its last part is converted" {
+  expect with_metric("He is 5 ft 10 in to 6 ft tall.")
+    == "He is 5 ft 10 in to 6 ft (1.78 m to 1.83 m) tall."
+  expect with_metric("It grew from 1 ft 2 in to 20 in.")
+    == "It grew from 1 ft 2 in to 20 in (36 cm to 51 cm)."
+  expect with_metric("Cut it from 5 ft 10 in to 8 in.")
+    == "Cut it from 5 ft 10 in to 8 in (1.78 m to 0.2 m)."
 }
