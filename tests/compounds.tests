@@ -121,3 +121,44 @@ test "one whose end can't go on from its last part is converted" {
   expect with_metric("Cut it from 5 ft 10 in to 8 in.")
     == "Cut it from 5 ft 10 in to 8 in (1.78 m to 0.2 m)."
 }
+
+test "an end that may share the compound's larger part is refused, and any other is converted" {
+  (major, minor, limit) = each(
+    ("5 ft ", " in", 12),
+    ("5'", "\"", 12),
+    ("7 pounds, ", " ounces", 16),
+    ("11 st ", " lb", 14),
+    ("2 gal ", " qt", 4),
+  )
+  link = each(" to ", "-", "–", " - ", " up to ", " to about ", " and ")
+  for low in 0..limit {
+    for high in [0, low, low + 1, limit - 1, limit, limit + 1] {
+      text = "between {major}{low}{minor}{link}{high}{minor}."
+      if low < high < limit {
+        expect_one_unclear(text, :metric)
+      } else {
+        expect last_outcome(text, :metric) is :converted(_)
+      }
+    }
+  }
+}
+
+test "it's refused in either system, with any digits, and anywhere in a series" {
+  expect_one_unclear(each("1 m 80 cm to 90 cm", "2 kg 500 g to 500.5 g"), :customary)
+  expect_one_unclear(
+    each(
+      "5 ft 10 in to 10½ in",
+      "5 ft 9 in to 10 or 11 in",
+      "5 ft 9 to 10 or 11 in",
+      "5 ft 10 in to 11 in x 3 ft",
+      "3 ft x 5 ft 10 in to 11 in",
+      "2 yd 1 ft 6 in to 8 in",
+    ),
+    :metric,
+  )
+}
+
+test "a dimension or a tolerance isn't such an end" {
+  link = each(" x ", " ± ")
+  expect to_metric("5 ft 2 in{link}4 in") == "1.57 m{link}0.1 m"
+}
