@@ -6,8 +6,8 @@
   refusal does less harm than a wrong figure.
 - What's small on a caller's own scale, such as kelvins? It's taken as above 0 and below 10, unless
   the unit has the symbol °F or "Fahrenheit" in a name.
-- Does "5 ft 10 in to 11 in" end at 5 ft 11 in? It's taken to end at 11 in, since "shrank from
-  1 ft 2 in to 8 in" has the same form.
+- Should "5 ft 10 in or 11 in" be refused, as the range is? It's read as two measurements, so the
+  second becomes 28 cm.
 - Should a range's equal ends print alike? Each keeps its own precision, so "3 mi to 3.0 mi" becomes
   "5 km to 4.8 km".
 - Should a change with two amounts be refused unless it's plainly a range? "A rise of 9°F to 68°F"
@@ -79,6 +79,8 @@
 - Degrees without a scale, an angle's minutes and seconds, decimal commas, and units that the table
   lacks, such as lb/ft and ft2, aren't read.
 - Lists ("5, 10 or 15 miles") and tolerances ("100 ± 0.5 mm") share one unit, as ranges do.
+- In a compound of three parts, the smaller unit is its last and the larger is its first. So "2 yd
+  1 ft 6 in to 20 in" is `:unclear`.
 - A single result of 1 to 10 feet or pounds is a compound if its precision suits one.
 - The period of "5 ft." belongs to the unit if a lower-case word, a comma, a semicolon or a hyphen
   comes next.

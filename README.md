@@ -99,6 +99,9 @@ Words can't always settle these, so each has one simple rule, and a limit.
   "sprints", "repeats", "reps", "intervals" or "laps": "10 x 100 m (330 ft) sprints". So the grid in
   "planted at 2 x 3 m intervals" is only half converted, and "10 x 100 m strides" and "10 x 100-200
   m sprints" are still taken for dimensions.
+- **A range from a compound to its smaller unit** is `:unclear` if that end is more than the
+  compound's last part, and less than one of its larger unit, as in "5 ft 10 in to 11 in". This
+  refuses "shrank from 1 ft 2 in to 8 in" too, and "5 ft 10 in to 8 in" always ends at 8 inches.
 
 ## What's proved, and what isn't
 Proved, for calls that return, with any table. Each is about one step, and starts from a measurement

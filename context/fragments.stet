@@ -12,6 +12,7 @@ pub fn may_be_misread(found: Measurement) -> Bool {
   is_half_of_range(found)
     or has_part_in_words(found)
     or may_lack_larger_part(found)
+    or found.any_neighbors(may_continue_last_part)
     or may_lack_smaller_part(found)
     or may_end_longer_number(found)
     or may_lack_sign(found)
@@ -37,6 +38,17 @@ fn may_lack_larger_part(found: Measurement) -> Bool {
     and second.link is some(:dash | :to | :either | :both)
     and second.mention.unit.size.equals(part.unit_size)
     and second.magnitude().is_below(first.magnitude())
+}
+
+// So does that of "5 ft 10 in to 11 in", but not that of "5 ft 10 in to 8 in" or "to 20 in".
+fn may_continue_last_part(first: Amount, second: Amount) -> Bool {
+  part = first.term.last_part else return false
+  (larger_unit, end) = (first.mention.unit.size, second.signed_magnitude())
+  second.link is some(:dash | :to | :either | :both)
+    and second.term.last_part is none
+    and second.mention.unit.size.equals(part.unit_size)
+    and first.magnitude().minus(part.whole.times(larger_unit)).is_below(end)
+    and end.is_below(larger_unit)
 }
 
 // "1 m 80" and "2 kg 500" leave out their last unit.

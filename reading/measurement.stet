@@ -47,6 +47,15 @@ pub fn Measurement.is_in(self, system: System) -> Bool {
   @amounts.all(amount => amount.mention.unit.row.system == system)
 }
 
+// Says whether any amount and the one after it pass a test.
+pub fn Measurement.any_neighbors(self, passes: fn(Amount, Amount) -> Bool) -> Bool {
+  for index in 1..@amounts.size {
+    if passes(@amounts[index - 1], @amounts[index]) { return true }
+  }
+
+  false
+}
+
 pub fn find_measurements(text: Str, units: UnitTable) -> List<Measurement> {
   var found = List<Measurement>(), previous_end: Size? = none
   terms = merge_compounds(text, find_terms(text, units), units)
