@@ -1,5 +1,8 @@
 import remeasure
-import ./helpers { expect_left_alone, to_customary, to_metric, units, with_metric }
+import ./helpers {
+  expect_left_alone, expect_one_unclear, to_customary, to_metric, units, with_customary,
+  with_metric,
+}
 
 test "a temperature is converted with its scale's zero" {
   text = each(
@@ -144,4 +147,15 @@ test "a temperature below zero is never converted as one above it" {
 test "a sign is read after a dash or a slash" {
   expect to_customary("−30°C–−20°C; -30°C/-20°C") == "−22°F to −4°F; -22°F/-4°F"
   expect_left_alone("14°F/-10°C")
+}
+
+test "a frost doesn't become a mild day" {
+  expect_one_unclear("It was minus 10-15°C.", :customary)
+  expect_one_unclear("It was negative 10°F–15°F.", :metric)
+}
+
+test "a range may still cross zero" {
+  expect with_customary("Rated for -20–60°C.") == "Rated for -20–60°C (-4–140°F)."
+  expect with_customary("It ranged from minus 10 to 15°C.")
+    == "It ranged from minus 10 to 15°C (14 to 59°F)."
 }
