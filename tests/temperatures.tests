@@ -159,3 +159,22 @@ test "a range may still cross zero" {
   expect with_customary("It ranged from minus 10 to 15°C.")
     == "It ranged from minus 10 to 15°C (14 to 59°F)."
 }
+
+test "an end that a spoken sign may cover is never converted as one above zero" {
+  sign = each("minus ", "Minus ", "MINUS ", "negative ", "Negative\u{a0}", "minus\n")
+  dash = each("-", "–", "—", " - ", " – ", "~")
+  for first in ["10", "10°", "10°C", "10 degrees", "0.5", "20"] {
+    for second in ["15°C", "15 degrees Celsius", "15 or 20°C"] {
+      expect_one_unclear("It was {sign}{first}{dash}{second}.", :customary)
+    }
+  }
+
+  expect_one_unclear("It was 5 or {sign}10{dash}15°C.", :customary)
+}
+
+test "one with its own sign is converted, and so is any other quantity" {
+  sign = each("minus ", "negative ")
+  expect to_customary("{sign}10–+15°C") == "14 to +59°F"
+  expect to_customary("{sign}10 – {sign}15°C") == "14 – 5°F"
+  expect to_customary("{sign}10-15 m") == "{sign}33-49 ft"
+}
