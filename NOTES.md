@@ -20,8 +20,7 @@
 - Should "cup", "foot", "yard", "ton", "g" and "L" need context? They don't, so "won 3 cups", "5
   yard sales", "a 5g phone" and "10 L x 5 W" are converted. And should "a 50-pound" need a cue? It's
   weight unless a listed word for money is near, so "a 50-pound bonus" is converted.
-- Does the minus in "minus 10-15°C" cover both ends, and is the hyphen in "was - 5°C" one? Neither
-  is taken to.
+- Is the hyphen in "was - 5°C" a minus? It isn't taken for one.
 - Is an equal amount after just a space a conversion, as in "8 oz 225 g"? It's not taken as one, so
   it gets another.
 - Should the unit after "per" be converted? "30 miles per gallon" becomes "48 kilometers per
@@ -81,6 +80,7 @@
 - Lists ("5, 10 or 15 miles") and tolerances ("100 ± 0.5 mm") share one unit, as ranges do.
 - In a compound of three parts, the smaller unit is its last and the larger is its first. So "2 yd
   1 ft 6 in to 20 in" is `:unclear`.
+- "Minus 10-15°C" is `:unclear` even where it's a change, or has "~" for its dash.
 - A single result of 1 to 10 feet or pounds is a compound if its precision suits one.
 - The period of "5 ft." belongs to the unit if a lower-case word, a comma, a semicolon or a hyphen
   comes next.

@@ -76,6 +76,7 @@ fn may_end_longer_number(found: Measurement) -> Bool {
 // As in "− 5°C", "minus about 5°C" and "-10--5°C". Only a temperature's figure depends on its sign.
 fn may_lack_sign(found: Measurement) -> Bool {
   if not found.is_temperature() { return false }
+  if found.any_neighbors(may_share_sign) { return true }
   first = found.amounts[0].term.numeral
   if first.is_negative() {
     return found.amounts.any(amount => amount.lead != "-" and amount.lead.ends_with("-"))
@@ -85,6 +86,14 @@ fn may_lack_sign(found: Measurement) -> Bool {
   unicode.trim(found.before).ends_with("−")
     or (prose.words_before(found.before, 2) is [word, "minus" | "negative"]
       and prose.hedges.has(word))
+}
+
+// The word in "minus 10-15°C" may cover both ends. The mark in "-20–60°C" doesn't.
+fn may_share_sign(first: Amount, second: Amount) -> Bool {
+  first.term.numeral.is_negative()
+    and prose.starts_with_letter(first.term.numeral.sign)
+    and second.link == :dash
+    and second.term.numeral.sign == ""
 }
 
 // As in "In 2019 miles of beach were closed".
