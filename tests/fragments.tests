@@ -1,6 +1,6 @@
 // A number that may have been misread, or read only in part, is never converted.
 
-import ./helpers { expect_unclear, last_outcome, to_metric }
+import ./helpers { expect_unclear, last_outcome, to_metric, with_metric }
 
 test "a pair of amounts isn't a fraction" {
   expect_unclear("Highs of 68/72°F.", :metric)
@@ -34,4 +34,15 @@ test "so are a half degree, and tenths or thirty-seconds of one unit" {
 test "nor is other shorthand with a dash taken for a plain range" {
   expect_unclear(each("1.5 x 10-3 ft", "2 × 10−6 mi", "5-6,000 ft", "10–15,000 feet"), :metric)
   expect to_metric("5-600,000 ft") == "1.5-183,000 m"
+}
+
+test "a fraction after a whole number needn't be reduced" {
+  expect with_metric("The buck scored 152 4/8 inches.")
+    == "The buck scored 152 4/8 inches (387.4 centimeters)."
+  expect with_metric("Go 1 2/10 miles to the gate.")
+    == "Go 1 2/10 miles (1.9 kilometers) to the gate."
+}
+
+test "other unusual fractions are refused" {
+  expect_unclear(each("Buy 2 50/60 lb bags.", "Walk 5/6 mile.", "Set it to 68/72°F."), :metric)
 }
