@@ -46,3 +46,16 @@ test "a fraction after a whole number needn't be reduced" {
 test "other unusual fractions are refused" {
   expect_unclear(each("Buy 2 50/60 lb bags.", "Walk 5/6 mile.", "Set it to 68/72°F."), :metric)
 }
+
+test "after a whole number, just those up to sixteenths and a ruler's finer ones are added" {
+  bottom = each(2..=65)
+  for top in 1..bottom {
+    is_read = bottom is 2..=16 | 32 | 64 or last_outcome("{top}/{bottom} mi", :metric) != :unclear
+    expect last_outcome("7 {top}/{bottom} mi", :metric)
+      == if is_read { last_outcome("7 {top}\u{2044}{bottom} mi", :metric) } else { :unclear }
+  }
+}
+
+test "that doesn't go for a temperature, or a whole number that's further off" {
+  expect_unclear(each("98 4/8°F", "98 3/4°F", "4 and 6/8 lb", "2 to 4/8 lb", "2 x 4/8 ft"), :metric)
+}

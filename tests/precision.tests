@@ -41,6 +41,27 @@ test "an amount in any form and unit stays within half of its last digit" (drawn
   }
 }
 
+test "so does a whole number with a plain fraction, reduced or not" (
+  whole: u16,
+  choices: [u8; 2],
+  is_hyphenated: Bool,
+) {
+  bottoms = List.filled_by(15, index => index + 2) + [32, 64]
+  bottom = bottoms[Int(choices[0]) % bottoms.size]
+  top = 1 + Int(choices[1]) % (bottom - 1)
+  number = Number {
+    text: "{Int(whole).with_commas()}{if is_hyphenated { "-" } else { " " }}{top}/{bottom}",
+    value: Ratio(Int(whole) * bottom + top, bottom),
+    step: Ratio(1, bottom),
+  }
+
+  for unit in Model.all {
+    if unit.quantity == :temperature { continue }
+    (amount, system) = (Stated { number, unit }, unit.other_system())
+    _ = checked(result_of("{amount}", amount, system), amount, system)
+  }
+}
+
 fn expect_sound_range(first: Stated, second: Stated) {
   system = first.unit.other_system()
   result = result_of("{first} to {second}", first, system)
