@@ -60,7 +60,8 @@
   and "5 to just over 10 miles".
 - Two numbers with a slash are a fraction only if it's a usual one, such as 1/25, 3/8 or "2/10
   mile", and for a temperature only 1/2. Others, such as "68/72°F", are `:unclear`, as are "5-6,000
-  ft" and "1.5 x 10-3 m".
+  ft" and "1.5 x 10-3 m". README.md allows more right after a whole number, which means with a space
+  or a hyphen between them, and not "and".
 - A sentence ends at a blank line, or at ".", "!" or "?" before a space and a capital. The period of
   an initial or a title, as in "U.S." and "Dr.", doesn't end one. So a hint may carry on into a
   sentence that follows "U.S." or a closing quote, or that starts with a number. A unit's

@@ -105,6 +105,9 @@ Words can't always settle these, so each has one simple rule, and a limit.
 - **A range of temperatures** is `:unclear` if it starts with the word "minus" or "negative", a dash
   joins its ends, and the second has no sign, as in "minus 10-15°C". "-10-15°C" and "minus 10 to
   15°C" always end above zero.
+- **A fraction right after a whole number** needn't be reduced, if it's below one and its bottom is
+  16 or less, 32 or 64, as in "152 4/8 inches". That doesn't go for temperatures. So "2 10/12 lb
+  bags" is taken for one weight, while "2 50/60 lb bags" and a lone "5/6 mile" are `:unclear`.
 
 ## What's proved, and what isn't
 Proved, for calls that return, with any table. Each is about one step, and starts from a measurement

@@ -118,9 +118,14 @@ fn may_start_with_count(found: Measurement) -> Bool {
 fn may_be_pair(amount: Amount) -> Bool {
   (head, tail) = amount.term.numeral.digits.cut('/')
   bottom = (tail else return false).to_int() else return true
-  top = unicode.split_suffix_where(head, unicode.is_digit).1.to_int() else return true
+  (whole, numerator) = unicode.split_suffix_where(head, unicode.is_digit)
+  top = numerator.to_int() else return true
   quantity = amount.mention.unit.row.quantity
   if quantity == :temperature { return (top, bottom) != (1, 2) }
+
+  // Antlers are scored as "152 4/8 inches", but "4 and 6/8 lb" may list three sizes.
+  follows_whole = whole != "" and prose.words(whole).is_empty()
+  if follows_whole and (bottom <= 16 or bottom is 32 | 64) { return false }
 
   // A tire's tread is given in thirty-seconds, which aren't reduced.
   if quantity == :length and bottom == 32 and top <= 16 { return false }
