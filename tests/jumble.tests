@@ -3,12 +3,12 @@
 import random
 
 // These are the pieces of a jumble, separated by bars.
-const numbers = "0|1|2|3|5|6|8|10|11|16|32|70|100|1990|1,500|1.6|1.78|.5|1/2|2½|-4|−40|minus 5|+3|±2|± 1|+-3|68/72|6,000|2 million"
+const numbers = "0|1|2|3|5|6|8|10|11|16|32|70|100|1990|1,500|1.6|1.78|.5|1/2|2½|-4|−40|minus 5|+3|±2|± 1|+-3|68/72|2 4/8|6,000|2 million"
 
 const joints = " | | ||-|\n"
 const spellings = "mi|miles|Mile|km|ft|ft.|feet|foot|'|in|in.|inches|\"|m|cm|lb|pounds|oz|st|kg|g|°F|°C|F|°|cups|L|sq ft|mph|square-foot|miles-per-hour"
-const gaps = " | | |, |, |. |-|–| - | to | to | and | or | x |x| by |/| (|) |)| ± |\n|: |\"|é|--|\n- | to just over |/gas |"
-const words = "between |from |rose |by |weighs |width |a |the |in |about |five | long |-long | warmer |warming to | above | over the 1990 mean | of | tall |at | or so | a day| water |. The |? A |. Minus |U.S. |Dr. No |E. |an |\n\n"
+const gaps = " | | |, |, |. |-|–| - | to | to | and | or | x |x| by |/| (|) |)| ± |\n|: |\"|é|--|\n- | to just over |/gas | reps |"
+const words = "between |from |rose |by |weighs |width |a |the |in |about |five | long |-long | warmer |warming to | above | over the 1990 mean | of | tall |at | or so | a day| water |Room |. The |? A |. Minus |U.S. |Dr. No |E. |an |\n\n"
 
 pub fn pick(edit rng: random.Rng, choices: Str) -> Text {
   all = choices.split('|').list()
