@@ -1,30 +1,10 @@
 # Notes
 
 ## Open questions
-- Is a measurement that's partly a change, such as "fell 9°F to 5°F", "rose 2°F to 4°F" or
-  "20 ± 2°C", a hint for a small temperature later in its sentence? It's taken as one, since a
-  refusal does less harm than a wrong figure.
-- What's small on a caller's own scale, such as kelvins? It's taken as above 0 and below 10, unless
-  the unit has the symbol °F or "Fahrenheit" in a name.
-- Should "5 ft 10 in or 11 in" be refused, as the range is? It's read as two measurements, so the
-  second becomes 28 cm.
-- Should a range's equal ends print alike? Each keeps its own precision, so "3 mi to 3.0 mi" becomes
-  "5 km to 4.8 km".
-- Should a change with two amounts be refused unless it's plainly a range? "A rise of 9°F to 68°F"
-  and "rose 5 to 70°F" are taken to end at a change (38°C and 39°C).
-- Should a temperature be refused unless a word shows that it is one? Today it's the default, so
-  "the 1.5°C target", "a spread of 20°F", "25°F off" and "10°C above the surrounding air" all come
-  out as temperatures. Refusing would lose a bare "68°F" too.
-- Should a single line break end a clause before a number? It's taken for a wrapped line, so 20°C
-  right under the heading "Climate change" is converted as a change.
-- Should "cup", "foot", "yard", "ton", "g" and "L" need context? They don't, so "won 3 cups", "5
-  yard sales", "a 5g phone" and "10 L x 5 W" are converted. And should "a 50-pound" need a cue? It's
-  weight unless a listed word for money is near, so "a 50-pound bonus" is converted.
-- Is the hyphen in "was - 5°C" a minus? It isn't taken for one.
-- Is an equal amount after just a space a conversion, as in "8 oz 225 g"? It's not taken as one, so
-  it gets another.
-- Should the unit after "per" be converted? "30 miles per gallon" becomes "48 kilometers per
-  gallon".
+- Should "5 ft 10 in or 11 in tall" be refused, as the range is? It's read as two measurements, so
+  the second becomes 28 cm.
+- Is the 10 in "10 x 100-200 m sprints" a count? A range isn't one length, so it's taken for a
+  dimension, and becomes 33.
 
 ## Rules that must always hold
 1. Running it twice never adds a second conversion.
@@ -36,6 +16,8 @@
 6. The rest of my text stays as I wrote it, apart from an "a" or "an" before a replaced number.
 7. A small temperature in a sentence that hints at a change is converted as a change or reported as
    unclear, and never silently as a temperature, unless it's in a phrase that holds both.
+8. A label or a count that README.md's rules name stays as I wrote it, with either placement.
+9. What's refused is left exactly as written, and reported as unclear.
 
 ## Other rules
 - Precision is strict, so 375°F becomes 190.6°C. "About" doesn't loosen it.
@@ -50,7 +32,8 @@
 - A unit's name is read with hyphens between its words, in a caller's table too, and the result's
   name is then hyphenated throughout. Symbols are matched exactly, so "sq-ft" isn't read.
 - These need context: `in` apart from its number, `m` touching it, `pound`, `stone`, `st`, a bare
-  `C` or `F`, and quotation marks.
+  `C` or `F`, and quotation marks. No other unit does, and "a 50-pound" is a weight unless a listed
+  word for money is near.
 - A measurement with a conversion beside it is left alone, in either direction and either
   placement. A writer's own conversion in brackets isn't corrected. It may give a weight for a
   volume or the reverse, but no other kind of quantity.
@@ -79,8 +62,16 @@
 - Degrees without a scale, an angle's minutes and seconds, decimal commas, and units that the table
   lacks, such as lb/ft and ft2, aren't read.
 - Lists ("5, 10 or 15 miles") and tolerances ("100 ± 0.5 mm") share one unit, as ranges do.
+- A range's equal ends keep their own precision, so "3 mi to 3.0 mi" becomes "5 km to 4.8 km".
+- Only space or Markdown's emphasis may part a label from its noun, so "Room: 100 - 500 sq ft" is a
+  range.
+- A count may be joined by "x", "×" or "by", and is context enough for a unit, as in "10x100m
+  sprints". Bare numbers before it stay too, as in "3 x 10 x 100 m sprints". A compound's last part
+  isn't one, as in "2 ft 6 x 3 ft intervals".
 - In a compound of three parts, the smaller unit is its last and the larger is its first. So "2 yd
   1 ft 6 in to 20 in" is `:unclear`.
+- A change and its outcome are compared with their signs, and by size if their scales differ. So
+  "will change by -5°C to 3°C" is `:unclear`.
 - "Minus 10-15°C" is `:unclear` even where it's a change, or has "~" for its dash.
 - A single result of 1 to 10 feet or pounds is a compound if its precision suits one.
 - The period of "5 ft." belongs to the unit if a lower-case word, a comma, a semicolon or a hyphen

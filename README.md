@@ -71,15 +71,17 @@ compound as its last part. The arithmetic is exact, for numbers of any length.
 Nearby words tell a temperature from a change, as in "9°F warmer". They can't always, so what would
 be converted as a temperature is left alone, and `find` reports it as `:unclear`, if it's small and
 its sentence hints at a change.
-- Small is above 0 and below 10 in Celsius, or above 0 and below 18 in Fahrenheit. In a range or a
-  list, every amount must be small.
+- Small is above 0 and below 18 in Fahrenheit, which is any unit with the symbol °F or "Fahrenheit"
+  in a name. In Celsius, or on a scale of your own, it's above 0 and below 10. In a range or a list,
+  every amount must be small.
 - One hint is "above" or "below" as the next word.
 - The others may come anywhere earlier in the sentence, in any capitals: "warming"; "rise" or
-  "increase" right after "a", "an", "the" or "temperature"; or another change of temperature.
+  "increase" right after "a", "an", "the" or "temperature"; or another change of temperature. A
+  phrase that's partly a change counts as one, even if it's refused.
 
 So "limit global warming to 1.5°C" is left alone. A phrase that holds both, such as "fell 9°F to
-5°F" or "5 ± 2°C", isn't affected by the hints. **With no hint, as in "the 1.5°C target", a
-change is still taken for a temperature.**
+5°F" or "5 ± 2°C", isn't affected by the hints. **With no hint, as in "the 1.5°C target", a change
+is still taken for a temperature.**
 
 A phrase that would be a change and the temperature that it led to is `:unclear` if its second
 amount is small and greater than its first, since "will rise by 1.1°C to 6.4°C" may be a range of
@@ -108,6 +110,19 @@ Words can't always settle these, so each has one simple rule, and a limit.
 - **A fraction right after a whole number** needn't be reduced, if it's below one and its bottom is
   16 or less, 32 or 64, as in "152 4/8 inches". That doesn't go for temperatures. So "2 10/12 lb
   bags" is taken for one weight, while "2 50/60 lb bags" and a lone "5/6 mile" are `:unclear`.
+
+## Other ways to get a wrong figure
+These are converted without a report:
+- A temperature is the default, so "a spread of 20°F" is taken for one. "A rise of 9°F to 68°F" and
+  "rose 5 to 70°F" are taken for ranges of changes.
+- A single line break is a wrapped line, so a heading needs a blank line after it. Right under
+  "Climate change", 20°C is taken for a change.
+- Most units need no context, so "won 3 cups", "a 5g phone" and "a 50-pound bonus" are converted.
+- A hyphen that stands apart isn't a minus, so "was - 5°C" gives 41°F.
+
+These are right, but may surprise you:
+- An amount after just a space isn't a conversion, so "8 oz 225 g" gets another.
+- The unit after "per" is left alone, so "30 miles per gallon" becomes "48 kilometers per gallon".
 
 ## What's proved, and what isn't
 Proved, for calls that return, with any table. Each is about one step, and starts from a measurement
@@ -146,6 +161,7 @@ Only tested:
 - That the rest of the text is unchanged with either placement, that `find` gives the right byte
   ranges, and that no text causes a panic.
 - Every judgment of context: whether "in" is a unit, whether a temperature is a change, whether a
-  period is an abbreviation's, and whether the writer has already given a conversion. These go by
-  lists of words, so even ordinary prose can fool them, and NOTES.md gives the known cases.
-  Parentheses are the safer placement, since they keep the original.
+  period is an abbreviation's, and whether the writer has already given a conversion. So are the
+  rules on a change and its outcome, and on numbers that can be read in two ways. These go by lists
+  of words, so even ordinary prose can fool them, as the cases above show. Parentheses are the safer
+  placement, since they keep the original.
