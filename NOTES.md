@@ -1,10 +1,7 @@
 # Notes
 
 ## Open questions
-- Should "5 ft 10 in or 11 in tall" be refused, as the range is? It's read as two measurements, so
-  the second becomes 28 cm.
-- Is the 10 in "10 x 100-200 m sprints" a count? A range isn't one length, so it's taken for a
-  dimension, and becomes 33.
+None.
 
 ## Rules that must always hold
 1. Running it twice never adds a second conversion.
@@ -18,12 +15,21 @@
    unclear, and never silently as a temperature, unless it's in a phrase that holds both.
 8. A label or a count that README.md's rules name stays as I wrote it, with either placement.
 9. What's refused is left exactly as written, and reported as unclear.
+10. An amount in words gets the same figure and unit as that amount in digits.
+11. A number in words is converted whole or not at all.
 
 ## Other rules
 - Precision is strict, so 375°F becomes 190.6°C. "About" doesn't loosen it.
 - The standard gallons, pints and tons are US ones. British text needs its own rows, as do results
   that are spelled "metre".
-- Numbers in words, such as "ten miles", are left alone.
+- Whole numbers and usual fractions are read in words too, and every other rule holds for them. The
+  result is in digits.
+- "And a half" after a unit belongs to it, unless a hyphen or another unit follows.
+- A closing "hundred" or "thousand" in words is shared along a series, as "million" is.
+- The "a" of "a hundred miles" is part of the measurement, unless a hyphen joins number and unit.
+- After words, a symbol that ever needs context is never a unit. "One foot" and "two feet" need a
+  word such as "deep" or "of" next.
+- Part of a longer or vaguer number is `:unclear`, and so is "twenty five-gallon drums".
 - Rounding never moves a result by more than 5%, so 1 mile is 1.6 km and not 2. For a temperature,
   the limit is half a degree or 0.5%, whichever is more.
 - A result keeps the original's symbol or name, spacing, hyphens, capitals and thousands commas. It
@@ -38,7 +44,7 @@
   placement. A writer's own conversion in brackets isn't corrected. It may give a weight for a
   volume or the reverse, but no other kind of quantity.
 - What can be read in two ways is left alone, and `find` reports it as `:unclear`. Examples are
-  "rose 2°F to 4°F", "10°F below zero", "five to 10 miles", "12 500 miles", "2 - 8 oz cans" and
+  "rose 2°F to 4°F", "10°F below zero", "12 500 miles", "2 - 8 oz cans" and
   "5 ft 10–12 in". So is an amount that a bare number may belong to, as in "100 mm ± 2", "1 m 80"
   and "5 to just over 10 miles".
 - Two numbers with a slash are a fraction only if it's a usual one, such as 1/25, 3/8 or "2/10
@@ -47,8 +53,8 @@
   or a hyphen between them, and not "and".
 - A sentence ends at a blank line, or at ".", "!" or "?" before a space and a capital. The period of
   an initial or a title, as in "U.S." and "Dr.", doesn't end one. So a hint may carry on into a
-  sentence that follows "U.S." or a closing quote, or that starts with a number. A unit's
-  spelling, or the end of one such as "°R", isn't an initial.
+  sentence that follows "U.S." or a closing quote, or that starts with a number in digits or
+  words. A unit's spelling, or the end of one such as "°R", isn't an initial.
 - A sentence is left alone, as `:unstable`, if converting it would split it or join it to another.
 - A temperature above or below a baseline, such as an average, is a change. The baseline may be
   dated by a year, a decade, a span of years, or words such as "30-year" or "20th century".
