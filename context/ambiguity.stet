@@ -3,10 +3,26 @@
 import ../numbers/ratio { Ratio }
 import ../reading/measurement { Amount, Measurement }
 import ../reading/prose
+import ../reading/term { has_article }
+import ../units/standard_cues
 
 pub fn may_be_prose(found: Measurement) -> Bool {
   if is_proper_name(found.last()) or is_relay(found) or is_in_address(found) { return true }
+  if may_be_anatomy(found) { return true }
   found.last().term.is_doubtful() and not is_supported(found)
+}
+
+// As in "one foot in the door", but not "two feet of snow".
+fn may_be_anatomy(found: Measurement) -> Bool {
+  [amount] = found.amounts else return false
+  own = amount.term
+  phrase = (own.numeral.digits.lower_ascii(), amount.mention.text.lower_ascii())
+  phrase is ("one", "foot") | ("two", "feet")
+    and own.numeral.size() == own.numeral.digits.size
+    and own.joint != "-"
+    and own.last_part is none
+    and not amount.is_counted
+    and not prose.words_after(found.after, 1).any(word => standard_cues.inch.cues_after.has(word))
 }
 
 fn is_in_address(found: Measurement) -> Bool {
@@ -39,9 +55,9 @@ fn is_supported(found: Measurement) -> Bool {
   if last.term.has_period { return true }
 
   // It describes a noun, as in "a 10-pound turkey" and "a 9 in pan".
-  if before.first() is some(previous)
-      and prose.determiners.has(previous)
-      and after.first() is some(noun) {
+  has_determiner = has_article(found.amounts[0].term.numeral)
+    or (before.first() is some(previous) and prose.determiners.has(previous))
+  if has_determiner and after.first() is some(noun) {
     if ambiguity.things.has(noun) { return true }
 
     // A letter after a hyphen is a code, as in "a 4-F classification".

@@ -3,12 +3,15 @@
 import ../numbers/fraction { Fraction }
 import ../numbers/ratio { Ratio }
 import ./prose
+import ./spelled
 
 pub data Numeral {
   // The sign as it was written, such as "−" or "minus ", if there is one.
   sign: Str = "",
-  // What follows the sign, such as "1,200.5" or "2 1/2".
+  // What follows the sign, such as "1,200.5", "2 1/2" or "twenty-six".
   digits: Str,
+  // Whether any of those are words.
+  is_spelled: Bool = false,
   // A word such as " million" with the space before it, and the power of ten that multiplies the
   // digits. The 2 in "2 to 3 million" has the power without the word.
   scale_word: Str = "",
@@ -18,16 +21,16 @@ pub data Numeral {
   step: Ratio,
 } where step.sign() > 0
 
-table Scale | power: Size {
-  thousand  | 3
-  million   | 6
-  billion   | 9
-  trillion  | 12
+pub table Scale | power: Size {
+  thousand      | 3
+  million       | 6
+  billion       | 9
+  trillion      | 12
 }
 
 pub const scale_words = Set.of(Scale.all.map(scale => copy scale.name))
 
-// These aren't read, but show that a number is there.
+// These show that a number is there, even where it isn't read.
 pub const number_words = prose.word_set("""
   zero one two three four five six seven eight nine ten eleven twelve thirteen fourteen fifteen
   sixteen seventeen eighteen nineteen twenty thirty forty fifty sixty seventy eighty ninety hundred
@@ -78,6 +81,7 @@ pub fn Numeral.set_scale(edit self, scale: Size) {
 // Reads the number at the start of the text.
 pub fn read_numeral(text: Str) -> Numeral? {
   var numeral = try read_signed(text)
+  if numeral.is_spelled { return numeral }
   after = text[numeral.size()..]
   word = after.strip_prefix("-") else prose.skip_space(after)
   for scale in Scale.all {
@@ -103,6 +107,7 @@ fn read_signed(text: Str) -> Numeral? {
 }
 
 fn read_unsigned(text: Str) -> Numeral? {
+  if (try text.get(0)).is_letter() { return spelled.read(text) }
   if read_fraction(text) is some(fraction) { return fraction }
   point = end_of_whole_part(text)
   if text.get(point) == '.' and prose.starts_with_digit(text[point + 1..]) {
@@ -142,7 +147,7 @@ fn end_of_whole_part(text: Str) -> Size {
 
 // Trailing zeros only hold places, but the first two digits always count. So 10 is taken to the
 // nearest 1, and 3,000 to the nearest 100.
-fn step_of_whole(whole: Str) -> Ratio {
+pub fn step_of_whole(whole: Str) -> Ratio {
   digits = whole.replace(",", "")
   significant = max(digits.trim_end_chars("0").size, min(digits.size, 2))
   Ratio.power_of_ten(digits.size - significant)

@@ -18,6 +18,15 @@ test "a number's digits give its value and its precision" {
     ("−40", "-40", "1"),
     ("Minus 3", "-3", "1"),
     ("±2", "2", "1"),
+    ("zero", "0", "1"),
+    ("Twenty-Six", "26", "1"),
+    ("minus forty", "-40", "1"),
+    ("a hundred and five", "105", "1"),
+    ("fifteen hundred", "1500", "100"),
+    ("two thousand", "2000", "100"),
+    ("three million", "3000000", "1000000"),
+    ("two hundred million", "200000000", "10000000"),
+    ("one million two hundred thousand", "1200000", "100000"),
   )
   numeral = read_numeral("{text} more") else panic("not read")
   expect numeral.size() == text.size
@@ -29,6 +38,20 @@ test "a number ends where its form does" {
   expect read_numeral(text)?.digits == digits
 }
 
+test "one in words ends where another starts" {
+  (first, rest) = each(
+    ("two hundred", " and three hundred"),
+    ("two thousand", " and three thousand"),
+    ("a thousand", " and twelve hundred"),
+    ("two thousand five hundred", " and three thousand"),
+    ("five hundred thousand", " and two million"),
+    ("two", " fifteen"),
+    ("twenty", " zero"),
+    ("twenty", "\n\nfive"),
+  )
+  expect read_numeral(first + rest)?.size() == first.size
+}
+
 test "other text isn't a number" {
-  expect read_numeral(each("", "-", ".", "007", "minus", "minus3", "ten")) is none
+  expect read_numeral(each("", "-", ".", "007", "minus", "minus3", "a", "tent", "a lot")) is none
 }

@@ -14,6 +14,23 @@ pub fn skip_space(text: Str) -> Str {
   unicode.split_prefix_where(next_line, is_space).1
 }
 
+// Skips the space or hyphen that joins two words.
+pub fn past_joint(text: Str) -> Str { skip_space(text.trim_prefix("-")) }
+
+// Returns the letters at the very start of the text in lower case, and the text after them.
+pub fn split_word(text: Str) -> (Text, Str) {
+  (word, rest) = unicode.split_prefix_where(text, unicode.is_letter)
+  (word.lower_ascii(), rest)
+}
+
+// Returns what follows a whole word at the start of the text, in any capitals.
+pub fn strip_word(text: Str, word: Str) -> Str? {
+  from text, word
+
+  rest = try strip_phrase(text, word)
+  if starts_with_letter(rest) { none } else { rest }
+}
+
 pub fn first_char(text: Str) -> Char? {
   var rest = text
   rest.next_char()

@@ -5,13 +5,14 @@ part proofs/splitting
 
 import unicode
 import ../units/unit_table { UnitTable }
-import ./numeral
+import ./term { starts_with_term }
 
 // A sentence that starts with `before` ends there if `after` comes next.
 pub spec fn is_break(before: [u8], after: [u8], units: UnitTable) -> Bool {
   opaque
 
-  starts_word(after) and (has_blank_line(before) or (has_full_stop(before, units) and opens(after)))
+  starts_word(after)
+    and (has_blank_line(before) or (has_full_stop(before, units) and opens(after, units)))
 }
 
 spec fn is_break_at(text: [u8], at: Int, units: UnitTable) -> Bool {
@@ -52,7 +53,7 @@ spec fn next_break(text: [u8], start: Int, units: UnitTable) -> Int {
 pub spec fn can_stand_in(new: [u8], original: [u8], units: UnitTable) -> Bool {
   is_first_end(new, new.size, units)
     and (starts_word(new) or not starts_word(original))
-    and (opens(new) or not opens(original))
+    and (opens(new, units) or not opens(original, units))
     and (has_blank_line(new) or not has_blank_line(original))
     and (has_full_stop(new, units) or not has_full_stop(original, units))
 }
@@ -92,12 +93,13 @@ spec fn has_full_stop(text: [u8], units: UnitTable) -> Bool {
   has_stop(text) and is_text(text) and not ends_with_abbreviation(text, units)
 }
 
-// The capital of "Minus 5°C" may not outlast its conversion, so it doesn't open a sentence.
-spec fn opens(text: [u8]) -> Bool {
+// The capital of "Minus 5°C" or "Five miles" may not outlast its conversion, so it doesn't open a
+// sentence.
+spec fn opens(text: [u8], units: UnitTable) -> Bool {
   opaque
 
   clause = text[..next_pause(text, 1)]
-  text.get(0) is some('A'..='Z') and is_text(clause) and not starts_with_number(clause)
+  text.get(0) is some('A'..='Z') and is_text(clause) and not starts_with_term(clause, units)
 }
 
 spec fn is_pause_at(text: [u8], at: Int) -> Bool {
@@ -125,7 +127,7 @@ pub fn first_sentence(text: Str, units: UnitTable) -> Str {
 
     if not follows_space(text, at) { continue }
     if ends_paragraph(text[..at])
-        or (ends_sentence(text[..at], units) and opens_sentence(text[at..])) {
+        or (ends_sentence(text[..at], units) and opens_sentence(text[at..], units)) {
       return text[..at]
     }
   }
@@ -139,7 +141,7 @@ pub fn keeps_its_place(new: Str, original: Str, units: UnitTable) -> Bool {
   new != ""
     and first_sentence(new, units).size == new.size
     and (not new[0].is_space() or original == "" or original[0].is_space())
-    and (opens_sentence(new) or not opens_sentence(original))
+    and (opens_sentence(new, units) or not opens_sentence(original, units))
     and (ends_paragraph(new) or not ends_paragraph(original))
     and (ends_sentence(new, units) or not ends_sentence(original, units))
 }
@@ -181,10 +183,10 @@ fn ends_with_abbreviation(text: Str, units: UnitTable) -> Bool {
   (is_initial and head.ends_with(".")) or units.read_unit(word) is none
 }
 
-fn opens_sentence(text: Str) -> Bool {
-  claim result == opens(text)
+fn opens_sentence(text: Str, units: UnitTable) -> Bool {
+  claim result == opens(text, units)
 
-  text.get(0) is some('A'..='Z') and not starts_with_number(first_clause(text))
+  text.get(0) is some('A'..='Z') and not starts_with_term(first_clause(text), units)
 }
 
 // Returns the text up to the first place where a sentence could end.
@@ -199,5 +201,3 @@ fn first_clause(text: Str) -> Str {
 
   text
 }
-
-fn starts_with_number(text: Str) -> Bool { numeral.read_numeral(text) is not none }

@@ -8,6 +8,7 @@ test "a sentence ends at a blank line, or at a stop before a capital" {
     ("Why?\n", "No!"),
     ("A title\r\n \r\n  ", "5 km"),
     ("It took 5 L. ", "Then more."),
+    ("It fell. ", "A hundred-mile race began."),
     ("It fell. ", "Minus the wind, 5°C"),
     ("It fell. ", "Minus\n\n5°C"),
   )
@@ -23,6 +24,8 @@ test "it doesn't end anywhere else" {
     "Dr. No",
     "the U.S. Army",
     "It fell. 5 more",
+    "It fell. Five more",
+    "It fell. A hundred more",
     "It fell. Minus .5°C. ",
   )
   expect first_sentence(text, units) == text

@@ -1,9 +1,11 @@
 // Finds each number in a text, with the unit that follows it if there is one.
 
+import unicode
 import ../numbers/ratio { Ratio }
 import ../units/unit_table { Mention, UnitTable }
 import ./numeral { Numeral, read_numeral }
 import ./prose
+import ./spelled
 
 pub data Term {
   start: Size,
@@ -26,7 +28,10 @@ pub fn Term.is_doubtful(self) -> Bool {
   mention = @mention else return false
   if @last_part?.is_named == true { return false }
   ambiguity = mention.unit.row.ambiguity
-  spellings = if @joint == "" { ambiguity.suffixes } else { ambiguity.words }
+  is_among(mention, if @joint == "" { ambiguity.suffixes } else { ambiguity.words })
+}
+
+fn is_among(mention: Mention, spellings: [Text]) -> Bool {
   spellings.any(spelling => spelling.equals_no_case_ascii(mention.spelling))
 }
 
@@ -36,6 +41,9 @@ pub fn find_terms(text: Str, units: UnitTable) -> List<Term> {
     if read_term(text, at, terms.last()?.end, units) is some(term) {
       at = term.end
       terms.push(term)
+    } else if text.slice(at, text.size) is some(rest) and prose.starts_with_letter(rest) {
+      // No number starts inside a word, such as "often".
+      at += unicode.split_prefix_where(rest, unicode.is_letter).0.size
     } else {
       at = max(at + 1, text.bytes.skip(at, numeral.digit_set))
     }
@@ -44,13 +52,22 @@ pub fn find_terms(text: Str, units: UnitTable) -> List<Term> {
   terms
 }
 
+pub fn starts_with_term(text: Str, units: UnitTable) -> Bool {
+  read_term(text, 0, none, units)?.start == 0
+}
+
 fn read_term(text: Str, start: Size, previous_end: Size?, units: UnitTable) -> Term? {
   number = try read_numeral(try text.slice(start, text.size))
   if number.sign != "" and not allows_sign(text[..start], previous_end) { return none }
 
   end = start + number.size()
+
+  // The "a" of "a hundred-mile race" is the race's.
+  if has_article(number) and text.get(end) == '-' { return none }
+  if is_unit_of_rate(text[..start], number) { return none }
+
   rest = text[end..].strip_prefix("-") else prose.skip_space(text[end..])
-  mention = units.read_unit(rest)
+  mention = read_unit(rest, number.is_spelled, units)
     else return Term { start, end: end + size_of_bare_degrees(text[end..]), numeral: number }
 
   joint = text[end..text.size - rest.size]
@@ -64,6 +81,26 @@ fn read_term(text: Str, start: Size, previous_end: Size?, units: UnitTable) -> T
     mention,
     has_period,
   }
+}
+
+// The unit after "per" is left alone, in "per thousand feet" too.
+fn is_unit_of_rate(before: Str, number: Numeral) -> Bool {
+  spelled.lacks_count(number) and prose.words_before(before, 1) is ["per"]
+}
+
+// Says whether it starts with "a" or "an", as "a hundred" does.
+pub fn has_article(number: Numeral) -> Bool {
+  number.sign == "" and prose.split_word(number.digits).0 is "a" | "an"
+}
+
+// After words, a symbol that ever needs context isn't a unit, as in "one in five".
+fn read_unit(text: Str, follows_word: Bool, units: UnitTable) -> Mention? {
+  mention = try units.read_unit(text)
+  ambiguity = mention.unit.row.ambiguity
+  is_prose = follows_word
+    and mention.form == :symbol
+    and (is_among(mention, ambiguity.words) or is_among(mention, ambiguity.suffixes))
+  if is_prose { none } else { mention }
 }
 
 // The dash in "5-10" or "F-16" isn't a minus sign, but the last in "-10–-5" or "14°F/-10°C" is.

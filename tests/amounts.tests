@@ -81,10 +81,10 @@ test "the grammar still fits" {
 
 test "a number is read whole, or not at all" {
   expect to_metric("2 and 1/2 miles") == "4 kilometers"
+  expect to_metric("five feet 10 inches") == "1.78 meters"
   expect_left_alone(
     each(
       "12 500 mi",
-      "five feet 10 inches",
       "3 miles and a half",
       "In 2019 miles of beach closed",
       "2 - 8 oz cans",

@@ -43,7 +43,9 @@ test "a number that counts something else is no part of it" {
 }
 
 test "half of a range is never converted" {
-  expect_left_alone(each("five to 10 miles", "from 5 miles to 10.", "from 3 feet to 5 in a year"))
+  expect_left_alone(
+    each("a dozen to 20 miles", "from 5 miles to 10.", "from 3 feet to 5 in a year")
+  )
 }
 
 test "a range with a conversion is left alone" {
@@ -57,7 +59,7 @@ test "a word may qualify the second end" {
 }
 
 test "one end is not converted without the other, nor an amount without its tolerance" {
-  expect_left_alone(each("5 to just over 10 miles", "fifteen to 20 miles", "100 mm ± 2"))
+  expect_left_alone(each("5 to just over 10 miles", "fifteen to just over 20 miles", "100 mm ± 2"))
 }
 
 test "whatever stands between its ends, both are converted or neither is" {
@@ -68,9 +70,19 @@ test "whatever stands between its ends, both are converted or neither is" {
   }
 }
 
-test "an end in words keeps the other from being converted" {
-  word = each("five", "thirteen", "twenty", "ninety", "forty-two", "a hundred", "a dozen")
-  expect_left_alone(word + each(" to ", " or ", " to about ", " to just over ") + "200 mi")
+test "an end in words is converted with the other, or keeps it from being converted" {
+  (word, result) = each(
+    ("five", "8"),
+    ("thirteen", "21"),
+    ("twenty", "32"),
+    ("ninety", "145"),
+    ("forty-two", "68"),
+    ("a hundred", "160"),
+  )
+  link = each(" to ", " or ", " to about ")
+  expect to_metric("{word}{link}200 mi") == "{result}{link}320 km"
+  expect_left_alone(each("{word} to just over 200 mi", "a dozen{link}200 mi"))
+  expect_left_alone("a dozen to just over 200 mi")
 }
 
 test "so does a bare number that comes after the unit" {

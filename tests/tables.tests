@@ -10,6 +10,7 @@ const furlong = UnitRow {
 test "a caller can add a unit" {
   units = Table(remeasure.standard_rows() + [furlong])
   expect remeasure.convert("6 furlongs", units, :metric) == "6 furlongs (1.2 kilometers)"
+  expect remeasure.convert("six furlongs", units, :metric) == "six furlongs (1.2 kilometers)"
 }
 
 test "a caller can add a system" {

@@ -74,7 +74,7 @@ fn keeps_scale_words(amounts: [Amount], figures: [Figure]) -> Bool {
 fn write_number(figure: Figure, original: Term, keeps_scale: Bool) -> Text {
   // Between the sign and any word such as "million", the digits count how many of those there are.
   claim if write_sign(figure, original.numeral) returns sign
-      and write_scale_word(original.numeral, keeps_scale) returns word {
+      and write_scale_word(original, keeps_scale) returns word {
     scale = if keeps_scale { original.numeral.scale } else { 0 }
     count = Fraction.at_place(figure.digits.value(), figure.place - scale).abs()
     sign.size + word.size <= result.size
@@ -91,11 +91,18 @@ fn write_number(figure: Figure, original: Term, keeps_scale: Bool) -> Text {
 
   write_sign(figure, original.numeral)
     + printing.unsigned(Figure { digits: figure.digits, place }, style)
-    + write_scale_word(original.numeral, keeps_scale)
+    + write_scale_word(original, keeps_scale)
 }
 
-fn write_scale_word(original: Numeral, keeps_scale: Bool) -> Text {
-  if keeps_scale { on_one_line(original.scale_word) } else { "" }
+fn write_scale_word(original: Term, keeps_scale: Bool) -> Text {
+  if not keeps_scale { return "" }
+
+  // Nothing comes before the word in "a million-mile warranty" or "the first million miles".
+  if prose.starts_with_letter(original.numeral.scale_word) {
+    return (if original.joint == "-" { "-" } else { " " }) + original.numeral.scale_word
+  }
+
+  on_one_line(original.numeral.scale_word)
 }
 
 fn omits_commas(original: Numeral) -> Bool { original.digits.bytes.skip(0, numeral.digit_set) > 3 }

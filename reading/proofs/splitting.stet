@@ -10,7 +10,7 @@ pub proof fn first_stands_alone(previous: [u8], text: [u8], end: Int, units: Uni
 
   if end < text.size {
     breaks_stay(text[..end], text[end..], units)
-    opening_stays(text[..end], text[end..])
+    opening_stays(text[..end], text[end..], units)
   }
 }
 
@@ -38,7 +38,7 @@ proof fn break_stays(text: [u8], more: [u8], at: Int, units: UnitTable) {
   if starts_word(text[at..]) {
     // What follows `at` ends with a pause too, so its opening can't depend on `more`.
     pause_is_at_the_end(text, at)
-    opening_stays(text[at..], more)
+    opening_stays(text[at..], more, units)
   }
 }
 
@@ -47,7 +47,7 @@ proof fn pause_is_at_the_end(text: [u8], at: Int) {
   claim has_pause(text[at..]) == has_pause(text)
 }
 
-proof fn opening_stays(text: [u8], more: [u8]) {
+proof fn opening_stays(text: [u8], more: [u8], units: UnitTable) {
   require has_pause(text) and starts_word(more)
-  claim opens(text + more) == opens(text)
+  claim opens(text + more, units) == opens(text, units)
 }
