@@ -1,9 +1,7 @@
 // Tells a unit from ordinary prose that's spelled the same, as in "1 in 5" and "paid 20 pounds".
 
-import ../numbers/ratio { Ratio }
 import ../reading/measurement { Amount, Measurement }
 import ../reading/prose
-import ../reading/term { has_article }
 import ../units/standard_cues
 
 pub fn may_be_prose(found: Measurement) -> Bool {
@@ -37,10 +35,7 @@ fn is_relay(found: Measurement) -> Bool {
 
 // "8 Mile Road" is a name. A heading would say "8 Miles" or "8-Mile".
 fn is_proper_name(amount: Amount) -> Bool {
-  amount.mention.form == :singular
-    and amount.mention.text[0] is 'A'..='Z'
-    and amount.term.joint != "-"
-    and Ratio(1).is_below(amount.term.numeral.magnitude)
+  amount.is_singular_for_many() and amount.mention.text[0] is 'A'..='Z' and amount.term.joint != "-"
 }
 
 fn is_supported(found: Measurement) -> Bool {
@@ -55,7 +50,7 @@ fn is_supported(found: Measurement) -> Bool {
   if last.term.has_period { return true }
 
   // It describes a noun, as in "a 10-pound turkey" and "a 9 in pan".
-  has_determiner = has_article(found.amounts[0].term.numeral)
+  has_determiner = found.amounts[0].term.numeral.has_article()
     or (before.first() is some(previous) and prose.determiners.has(previous))
   if has_determiner and after.first() is some(noun) {
     if ambiguity.things.has(noun) { return true }

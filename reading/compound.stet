@@ -4,6 +4,7 @@ import ../numbers/ratio { Ratio }
 import ../units/unit_table { Mention, UnitTable }
 import ./link
 import ./prose
+import ./spelled
 import ./term { Part, Term }
 
 pub fn merge_compounds(text: Str, take terms: List<Term>, units: UnitTable) -> List<Term> {
@@ -137,7 +138,7 @@ fn implies_subunit(text: Str, left: Term, major: Mention, bare: Term, later: [Te
     return false
   }
 
-  if counts_times(text, bare) { return false }
+  if counts_times(text, bare) or spelled.lacks_top(bare.numeral) { return false }
 
   // The other end of a range may say what it counts, as in "7 lb 8-10 oz".
   if later.first() is some(end)

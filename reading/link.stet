@@ -1,9 +1,11 @@
 // Decides whether two neighboring numbers belong to one measurement.
 
 import unicode
+import ../numbers/ratio { Ratio }
 import ../units/unit_table { Quantity }
 import ./numeral
 import ./prose
+import ./spelled
 import ./term { Term }
 
 pub type Link = dash | to | times | both | either | comma | tolerance
@@ -59,6 +61,7 @@ pub fn between(
     some(own) => own.unit.row.quantity == quantity and joins_amounts(link, previous_word)
     none => not is_label(left, previous_word)
       and not is_dashed_label(text[..left.end], gap)
+      and not is_proportion(link, left, right, previous_word)
       and shares_unit(link, left, right, previous_word, next)
   }
 
@@ -101,6 +104,21 @@ fn shares_unit(link: Link, left: Term, right: Term, previous_word: Str, next: Li
     :comma => next is some(:both | :either | :comma)
       and left.numeral.value().is_below(right.numeral.value())
   }
+}
+
+const before_proportions =
+  prose.word_set("by in first second third fourth last next final other this that each per")
+
+// Says whether a fraction in words is part of something else, as in "reduce by half to 2 cups" and
+// "rose a quarter to 500 tons".
+fn is_proportion(link: Link, left: Term, right: Term, previous_word: Str) -> Bool {
+  fraction = left.numeral
+  is_fraction = fraction.is_spelled and fraction.has_fraction() and fraction.is_below_one()
+  if not is_fraction or right.numeral.is_below_one() { return false }
+  if before_proportions.has(previous_word) { return true }
+  may_be_range = right.numeral.magnitude.is_below(Ratio(10))
+    and (link is :dash | :to | :either | :times or previous_word == "between")
+  spelled.lacks_top(fraction) and not may_be_range
 }
 
 // "He was 25 and 180 lb" gives an age.

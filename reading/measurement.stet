@@ -23,6 +23,13 @@ pub data Amount {
 
 pub fn Amount.is_tolerance(self) -> Bool { @link == :tolerance or @term.numeral.is_tolerance() }
 
+// As in "the 10 mile mark".
+pub fn Amount.is_singular_for_many(self) -> Bool {
+  @mention.form == :singular
+    and not @term.names_one_unit
+    and Ratio(1).is_below(@term.numeral.magnitude)
+}
+
 // Returns the size of the amount in base units, ignoring its sign.
 pub fn Amount.magnitude(self) -> Ratio { @term.numeral.magnitude.times(@mention.unit.size) }
 

@@ -68,6 +68,20 @@ pub fn Numeral.value(self) -> Ratio {
 
 pub fn Numeral.looks_like_year(self) -> Bool { @digits.to_int() is some(1000..=2200) }
 
+pub fn Numeral.is_whole(self) -> Bool { @scale == 0 and not @step.is_below(Ratio(1)) }
+
+// Says whether it ends with a fraction, as 3/4 and "two and a half" do.
+pub fn Numeral.has_fraction(self) -> Bool {
+  @scale == 0 and @step.is_below(Ratio(1)) and not @digits.has('.')
+}
+
+pub fn Numeral.is_below_one(self) -> Bool { @magnitude.is_below(Ratio(1)) }
+
+// Says whether it starts with "a" or "an", as "a hundred" does.
+pub fn Numeral.has_article(self) -> Bool {
+  @sign == "" and prose.strip_article(@digits) is not none
+}
+
 pub fn Numeral.size(self) -> Size { @sign.size + @digits.size + @scale_word.size }
 
 pub fn Numeral.set_scale(edit self, scale: Size) {
@@ -134,7 +148,8 @@ fn read_unsigned(text: Str) -> Numeral? {
     }
   }
 
-  Numeral { digits: whole, magnitude: value_of(whole), step: step_of_whole(whole) }
+  numeral = Numeral { digits: whole, magnitude: value_of(whole), step: step_of_whole(whole) }
+  spelled.with_fraction(text, numeral) else numeral
 }
 
 // Commas only belong to a number if they mark off groups of three digits.
@@ -158,7 +173,7 @@ fn value_of(digits: Str) -> Ratio {
 }
 
 // Reads a proper fraction, such as "3/8" or "½". One such as 24/7 isn't an amount.
-fn read_fraction(text: Str) -> Numeral? {
+pub fn read_fraction(text: Str) -> Numeral? {
   first = try prose.first_char(text)
   if vulgar_fraction(first) is some((parts, whole)) {
     return Numeral {

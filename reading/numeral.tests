@@ -18,6 +18,12 @@ test "a number's digits give its value and its precision" {
     ("−40", "-40", "1"),
     ("Minus 3", "-3", "1"),
     ("±2", "2", "1"),
+    ("half", "0.5", "1/2"),
+    ("fifteen-sixteenths", "15/16", "1/16"),
+    ("two and a half", "2.5", "1/2"),
+    ("2-and-two-thirds", "8/3", "1/3"),
+    ("two and ¼", "2.25", "1/4"),
+    ("two hundred and three quarters", "200.75", "1/4"),
     ("zero", "0", "1"),
     ("Twenty-Six", "26", "1"),
     ("minus forty", "-40", "1"),
@@ -53,5 +59,7 @@ test "one in words ends where another starts" {
 }
 
 test "other text isn't a number" {
-  expect read_numeral(each("", "-", ".", "007", "minus", "minus3", "a", "tent", "a lot")) is none
+  expect read_numeral(
+    each("", "-", ".", "007", "minus", "minus3", "a", "tent", "a lot", "a third", "eighth")
+  ) is none
 }

@@ -31,6 +31,8 @@ pub fn strip_word(text: Str, word: Str) -> Str? {
   if starts_with_letter(rest) { none } else { rest }
 }
 
+pub fn strip_article(text: Str) -> Str? { strip_word(text, "a") else strip_word(text, "an") }
+
 pub fn first_char(text: Str) -> Char? {
   var rest = text
   rest.next_char()

@@ -3,7 +3,7 @@
 import unicode
 import ../numbers/ratio { Ratio }
 import ./numeral { Numeral, Scale, step_of_whole }
-import ./prose { past_joint, split_word, strip_word }
+import ./prose { past_joint, split_word, strip_article, strip_word }
 
 const small_numbers: Map<Text, Int> = numbered("""
   zero one two three four five six seven eight nine ten eleven twelve thirteen fourteen fifteen
@@ -25,6 +25,23 @@ pub fn power_named(word: Str) -> Size? {
   if word == "hundred" { 2 } else { Scale.from_name(word)?.power }
 }
 
+pub table bottom_named(word: Str) -> Int? {
+  "half" or "halves"          => 2
+  "third" or "thirds"         => 3
+  "quarter" or "quarters" or "fourth" or "fourths" => 4
+  "eighth" or "eighths"       => 8
+  "tenth" or "tenths"         => 10
+  "sixteenth" or "sixteenths" => 16
+  else                        => none
+}
+
+// Says whether it's a fraction such as "half" or "a third".
+pub fn lacks_top(number: Numeral) -> Bool {
+  if not number.is_spelled { return false }
+  rest = strip_article(number.digits) else number.digits
+  bottom_named(split_word(past_joint(rest)).0) is not none
+}
+
 // Says whether it starts with a word such as "hundred".
 pub fn lacks_count(number: Numeral) -> Bool {
   number.is_spelled
@@ -36,12 +53,17 @@ data Whole { value: Int, rest: Str }
 
 // Reads the number at the start of the text, or as much of it as makes one number.
 pub fn read(text: Str) -> Numeral? {
+  if read_fraction(text) is some(fraction) {
+    return if stands_alone(fraction, text[fraction.size()..]) { fraction } else { none }
+  }
+
   whole = try read_whole(text)
   written = text[..text.size - whole.rest.size]
 
   // "Three million" is 3 million, though "two thousand" is 2,000.
   (head, last) = unicode.split_suffix_where(written, unicode.is_letter)
-  if power_named(last.lower_ascii()) is some(power) and power > 3 {
+  power = power_named(last.lower_ascii()) else 0
+  if power > 3 {
     count = whole.value / Int(10).pow(power)
     if count < 1000 {
       digits = unicode.split_suffix_where(head, char => not unicode.is_letter(char)).0
@@ -51,7 +73,51 @@ pub fn read(text: Str) -> Numeral? {
     }
   }
 
-  of_whole(written, whole.value)
+  // The half in "a million and a half" isn't half of one.
+  numeral = of_whole(written, whole.value)
+  if power >= 3 { numeral } else { with_fraction(text, numeral) else numeral }
+}
+
+// Reads on from the whole number at the start of "two and a half", "2 and a half" or "two and 1/2".
+pub fn with_fraction(text: Str, whole: Numeral) -> Numeral? {
+  rest = past_joint(try strip_word(past_joint(text[whole.size()..]), "and"))
+  if whole.magnitude.sign() == 0 or bottom_named(split_word(rest).0) is not none { return none }
+  fraction = read_fraction(rest)
+    else if whole.is_spelled { try numeral.read_fraction(rest) } else { return none }
+  Numeral {
+    digits: text[..text.size - rest.size + fraction.size()],
+    is_spelled: true,
+    magnitude: whole.magnitude.plus(fraction.magnitude),
+    step: fraction.step,
+  }
+}
+
+// Reads a proper fraction, such as "two-thirds", "an eighth" or "half".
+fn read_fraction(text: Str) -> Numeral? {
+  top = read_small(text) else Whole { value: 1, rest: strip_article(text) else text }
+  (word, rest) = split_word(past_joint(top.rest))
+  bottom = try bottom_named(word)
+  if not 0 < top.value < bottom { return none }
+  Numeral {
+    digits: text[..text.size - rest.size],
+    is_spelled: true,
+    magnitude: Ratio(top.value, bottom),
+    step: Ratio(1, bottom),
+  }
+}
+
+// "A third" is a fraction before "of a", or where it may start a range, but not in "a third cup".
+fn stands_alone(fraction: Numeral, after: Str) -> Bool {
+  if not lacks_top(fraction) or prose.words(fraction.digits) is [.., "half" | "quarter"] {
+    return true
+  }
+
+  match prose.words_after(after.trim_prefix(","), 2) {
+    ["of", "a" | "an"] => true
+    ["to" | "or" | "and", ..] => strip_article(fraction.digits) is not none
+    [word, ..] => after.starts_with(",") and (word is "a" | "an" or small_numbers.has(word))
+    [] => false
+  }
 }
 
 fn of_whole(digits: Str, value: Int) -> Numeral {
@@ -105,10 +171,11 @@ fn with_hundreds(count: Whole, limit: Size?) -> Whole {
 }
 
 // Says whether these words go on from the ones before them. The "three" of "two hundred and three
-// hundred" starts a number of its own.
+// hundred" starts a number of its own, and that of "two hundred and three-quarters" is a top.
 fn is_tail(tail: Whole, limit: Size?) -> Bool {
-  if tail.value is not 1..=999 { return false }
-  power = power_named(split_word(past_joint(tail.rest)).0) else return true
+  (next, _) = split_word(past_joint(tail.rest))
+  if tail.value is not 1..=999 or bottom_named(next) is not none { return false }
+  power = power_named(next) else return true
   power > 2 and not (limit is some(last) and power >= last)
 }
 

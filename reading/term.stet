@@ -3,6 +3,7 @@
 import unicode
 import ../numbers/ratio { Ratio }
 import ../units/unit_table { Mention, UnitTable }
+import ./link
 import ./numeral { Numeral, read_numeral }
 import ./prose
 import ./spelled
@@ -16,6 +17,8 @@ pub data Term {
   mention: Mention? = none,
   // Whether the unit ends with an abbreviation's period.
   has_period: Bool = false,
+  // Whether the unit is singular whatever the amount, as in "1 3/4 of an inch".
+  names_one_unit: Bool = false,
   last_part: Part? = none,
 }
 
@@ -38,7 +41,7 @@ fn is_among(mention: Mention, spellings: [Text]) -> Bool {
 pub fn find_terms(text: Str, units: UnitTable) -> List<Term> {
   var terms = List<Term>(), at = 0
   while at < text.size {
-    if read_term(text, at, terms.last()?.end, units) is some(term) {
+    if read_term(text, at, terms.last(), units) is some(term) {
       at = term.end
       terms.push(term)
     } else if text.slice(at, text.size) is some(rest) and prose.starts_with_letter(rest) {
@@ -56,31 +59,66 @@ pub fn starts_with_term(text: Str, units: UnitTable) -> Bool {
   read_term(text, 0, none, units)?.start == 0
 }
 
-fn read_term(text: Str, start: Size, previous_end: Size?, units: UnitTable) -> Term? {
+fn read_term(text: Str, start: Size, previous: read Term?, units: UnitTable) -> Term? {
+  from text, units
+
   number = try read_numeral(try text.slice(start, text.size))
-  if number.sign != "" and not allows_sign(text[..start], previous_end) { return none }
-
-  end = start + number.size()
-
-  // The "a" of "a hundred-mile race" is the race's.
-  if has_article(number) and text.get(end) == '-' { return none }
+  if number.sign != "" and not allows_sign(text[..start], previous?.end) { return none }
   if is_unit_of_rate(text[..start], number) { return none }
 
-  rest = text[end..].strip_prefix("-") else prose.skip_space(text[end..])
-  mention = read_unit(rest, number.is_spelled, units)
+  // The "a" of "a hundred-mile race" is the race's.
+  is_adjective = number.has_article() and text.get(start + number.size()) == '-'
+  if is_adjective and not ends_range(text[..start], previous) { return none }
+
+  with_any_unit(text, start, number, units)
+}
+
+fn with_any_unit(text: Str, start: Size, take number: Numeral, units: UnitTable) -> Term {
+  end = start + number.size()
+  after_article = past_article(text[end..], number)
+  gap = after_article else text[end..]
+  rest = gap.strip_prefix("-") else prose.skip_space(gap)
+  follows_word = after_article is not none or (number.is_spelled and text[end - 1].is_letter())
+  mention = read_unit(rest, number, follows_word, units)
     else return Term { start, end: end + size_of_bare_degrees(text[end..]), numeral: number }
 
-  joint = text[end..text.size - rest.size]
   after = rest[mention.text.size..]
   has_period = is_abbreviation(mention) and starts_with_inner_period(after)
   Term {
     start,
     end: text.size - after.size + if has_period { 1 } else { 0 },
     numeral: number,
-    joint,
+    joint: gap[..gap.size - rest.size],
     mention,
     has_period,
+    names_one_unit: after_article is not none,
   }
+}
+
+// Skips the "of an" in "3/4 of an inch", or the "a" in "half a mile".
+fn past_article(text: Str, number: Numeral) -> Str? {
+  from text
+
+  if not number.has_fraction() { return none }
+  next = prose.past_joint(text)
+  if prose.strip_word(next, "of") is some(rest) {
+    return prose.strip_article(prose.past_joint(rest))
+  }
+
+  is_half = number.is_spelled and number.magnitude.equals(Ratio(1, 2))
+  if is_half { prose.strip_article(next) } else { none }
+}
+
+fn is_plural(mention: Mention) -> Bool {
+  mention.form == :plural and not mention.unit.is_called(mention.spelling)
+}
+
+// Says whether a fraction and a link come last, as they do in "a quarter to a half-inch".
+fn ends_range(before: Str, previous: read Term?) -> Bool {
+  first = previous else return false
+  first.mention is none
+    and first.numeral.has_fraction()
+    and link.read_link(before[first.end..]) is not none
 }
 
 // The unit after "per" is left alone, in "per thousand feet" too.
@@ -88,14 +126,15 @@ fn is_unit_of_rate(before: Str, number: Numeral) -> Bool {
   spelled.lacks_count(number) and prose.words_before(before, 1) is ["per"]
 }
 
-// Says whether it starts with "a" or "an", as "a hundred" does.
-pub fn has_article(number: Numeral) -> Bool {
-  number.sign == "" and prose.split_word(number.digits).0 is "a" | "an"
-}
+fn read_unit(text: Str, number: Numeral, follows_word: Bool, units: UnitTable) -> Mention? {
+  from text, units
 
-// After words, a symbol that ever needs context isn't a unit, as in "one in five".
-fn read_unit(text: Str, follows_word: Bool, units: UnitTable) -> Mention? {
   mention = try units.read_unit(text)
+
+  // As in "his second half yards".
+  if spelled.lacks_top(number) and not number.has_article() and is_plural(mention) { return none }
+
+  // After words, a symbol that ever needs context isn't a unit, as in "one in five".
   ambiguity = mention.unit.row.ambiguity
   is_prose = follows_word
     and mention.form == :symbol

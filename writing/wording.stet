@@ -126,7 +126,7 @@ fn write_sign(figure: Figure, original: Numeral) -> Text {
 fn is_adjective(original: Measurement, amount: Amount) -> Bool {
   if amount.term.joint == "-" { return true }
   if amount.mention.form != :singular { return false }
-  (amount.term.last_part is none and Ratio(1).is_below(amount.term.numeral.magnitude))
+  (amount.term.last_part is none and amount.is_singular_for_many())
     or prose.words_before(original.before, 1) is ["a" | "an"]
 }
 
