@@ -81,6 +81,7 @@ fn add_part(edit left: Term, right: Term, part: Part) -> Bool {
   scale = part.unit_size.over(major.unit.size)
   left.numeral.magnitude = part.whole.plus(right.numeral.magnitude.times(scale))
   left.numeral.step = right.numeral.step.times(scale)
+  left.numeral.is_partial = left.numeral.is_partial or right.numeral.is_partial
   left.end = right.end
   left.has_period = right.has_period
   left.last_part = part

@@ -50,6 +50,10 @@ pub fn Measurement.is_temperature(self) -> Bool {
   @last().mention.unit.row.quantity == :temperature
 }
 
+pub fn Measurement.is_partial(self) -> Bool {
+  @amounts.any(amount => amount.term.numeral.is_partial)
+}
+
 pub fn Measurement.is_in(self, system: System) -> Bool {
   @amounts.all(amount => amount.mention.unit.row.system == system)
 }
@@ -70,6 +74,7 @@ pub fn find_measurements(text: Str, units: UnitTable) -> List<Measurement> {
     before = text[(found.last()?.end() else 0)..amounts[0].term.start]
     after = text[amounts[amounts.size - 1].term.end..]
     starts_cleanly = amounts[0].is_counted
+      or amounts[0].term.numeral.is_partial
       or if found.is_empty() { prose.ends_with_opening(before) } else { separates(before) }
 
     touches_previous = replace(edit previous_end, text.size - after.size) == amounts[0].term.start

@@ -12,6 +12,8 @@ pub data Numeral {
   digits: Str,
   // Whether any of those are words.
   is_spelled: Bool = false,
+  // Whether it's part of a number that isn't read, so that its magnitude is wrong.
+  is_partial: Bool = false,
   // A word such as " million" with the space before it, and the power of ten that multiplies the
   // digits. The 2 in "2 to 3 million" has the power without the word.
   scale_word: Str = "",
@@ -73,6 +75,10 @@ pub fn Numeral.is_whole(self) -> Bool { @scale == 0 and not @step.is_below(Ratio
 // Says whether it ends with a fraction, as 3/4 and "two and a half" do.
 pub fn Numeral.has_fraction(self) -> Bool {
   @scale == 0 and @step.is_below(Ratio(1)) and not @digits.has('.')
+}
+
+pub fn Numeral.is_one_digit(self) -> Bool {
+  if @is_spelled { @is_whole() and @magnitude.is_below(Ratio(10)) } else { @digits.size == 1 }
 }
 
 pub fn Numeral.is_below_one(self) -> Bool { @magnitude.is_below(Ratio(1)) }

@@ -23,6 +23,11 @@ pub fn split_word(text: Str) -> (Text, Str) {
   (word.lower_ascii(), rest)
 }
 
+// Returns the letters at the very end of the text, in lower case.
+pub fn last_word(text: Str) -> Text {
+  unicode.split_suffix_where(text, unicode.is_letter).1.lower_ascii()
+}
+
 // Returns what follows a whole word at the start of the text, in any capitals.
 pub fn strip_word(text: Str, word: Str) -> Str? {
   from text, word

@@ -5,6 +5,7 @@ import ../numbers/ratio { Ratio }
 import ../units/unit_table { Mention, UnitTable }
 import ./link
 import ./numeral { Numeral, read_numeral }
+import ./partial
 import ./prose
 import ./spelled
 
@@ -43,7 +44,7 @@ pub fn find_terms(text: Str, units: UnitTable) -> List<Term> {
   while at < text.size {
     if read_term(text, at, terms.last(), units) is some(term) {
       at = term.end
-      terms.push(term)
+      partial.push(text, edit terms, term)
     } else if text.slice(at, text.size) is some(rest) and prose.starts_with_letter(rest) {
       // No number starts inside a word, such as "often".
       at += unicode.split_prefix_where(rest, unicode.is_letter).0.size
