@@ -17,6 +17,7 @@ fn may_be_anatomy(found: Measurement) -> Bool {
   phrase = (own.numeral.digits.lower_ascii(), amount.mention.text.lower_ascii())
   phrase is ("one", "foot") | ("two", "feet")
     and own.numeral.size() == own.numeral.digits.size
+    and own.numeral.is_whole()
     and own.joint != "-"
     and own.last_part is none
     and not amount.is_counted

@@ -6,6 +6,7 @@ import ../numbers/ratio { Ratio }
 import ../reading/measurement { Amount, Measurement }
 import ../reading/numeral { digit_set, number_words }
 import ../reading/prose
+import ../reading/spelled
 import ./half_ranges { is_half_of_range }
 
 pub fn may_be_misread(found: Measurement) -> Bool {
@@ -23,11 +24,26 @@ pub fn may_be_misread(found: Measurement) -> Bool {
     or may_share_thousands(found)
 }
 
-// As in "five feet 10 inches" and "3 miles and a half".
+// As in "a dozen feet 10 inches" and "3 miles and a quarter".
 fn has_part_in_words(found: Measurement) -> Bool {
-  if prose.words_after(found.after, 3) is ["and", "a", "half" | "quarter"] { return true }
+  if precedes_fraction(found) { return true }
   prose.words_before(found.before, 2) is ["foot" | "feet" | "pound" | "pounds" | "stone", word]
     and number_words.has(word)
+}
+
+fn precedes_fraction(found: Measurement) -> Bool {
+  ("and", later) = prose.next_word(found.after) else return false
+  next = prose.past_joint(later)
+  fraction =
+    spelled.read_fraction(next) else return prose.words_after(later, 2) is ["a", "half" | "quarter"]
+  rest = next[fraction.size()..]
+  match prose.words(fraction.digits) {
+    // The half in "3 miles and a half-hour" is the hour's.
+    ["a", "half"] => not rest.starts_with("-") or found.after.starts_with("-")
+    ["a", "quarter"] => true
+    else => prose.is_at_pause(rest)
+      or (found.last().term.numeral.is_spelled and not spelled.lacks_top(fraction))
+  }
 }
 
 // The second end of "5 ft 10–12 in" or "between 5 ft 10 and 11 in" probably has the feet too.

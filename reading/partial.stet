@@ -50,7 +50,7 @@ fn may_start_with_count(written: Str) -> Bool {
 
 // As in "hundred" and "a million".
 fn starts_with_multiplier(number: Numeral) -> Bool {
-  lacks_count(number) or (number.has_article() and not lacks_top(number))
+  lacks_count(number) or (number.has_article() and not number.has_fraction())
 }
 
 const vague_counts = word_set("""

@@ -44,8 +44,8 @@ pub fn lacks_top(number: Numeral) -> Bool {
 
 // Says whether it starts with a word such as "hundred".
 pub fn lacks_count(number: Numeral) -> Bool {
-  number.is_spelled
-    and (number.digits == "" or power_named(split_word(number.digits).0) is not none)
+  first = if number.digits == "" { number.scale_word } else { number.digits }
+  number.is_spelled and power_named(split_word(first).0) is not none
 }
 
 // `rest` is the text after the number's last word.
@@ -93,7 +93,7 @@ pub fn with_fraction(text: Str, whole: Numeral) -> Numeral? {
 }
 
 // Reads a proper fraction, such as "two-thirds", "an eighth" or "half".
-fn read_fraction(text: Str) -> Numeral? {
+pub fn read_fraction(text: Str) -> Numeral? {
   top = read_small(text) else Whole { value: 1, rest: strip_article(text) else text }
   (word, rest) = split_word(past_joint(top.rest))
   bottom = try bottom_named(word)

@@ -18,7 +18,8 @@ pub data Term {
   mention: Mention? = none,
   // Whether the unit ends with an abbreviation's period.
   has_period: Bool = false,
-  // Whether the unit is singular whatever the amount, as in "1 3/4 of an inch".
+  // Whether the unit is singular whatever the amount, as in "1 3/4 of an inch" and "a mile and a
+  // half".
   names_one_unit: Bool = false,
   last_part: Part? = none,
 }
@@ -63,7 +64,8 @@ pub fn starts_with_term(text: Str, units: UnitTable) -> Bool {
 fn read_term(text: Str, start: Size, previous: read Term?, units: UnitTable) -> Term? {
   from text, units
 
-  number = try read_numeral(try text.slice(start, text.size))
+  number = read_numeral(try text.slice(start, text.size))
+    else return read_unit_and_half(text, start, units)
   if number.sign != "" and not allows_sign(text[..start], previous?.end) { return none }
   if is_unit_of_rate(text[..start], number) { return none }
 
@@ -71,7 +73,55 @@ fn read_term(text: Str, start: Size, previous: read Term?, units: UnitTable) -> 
   is_adjective = number.has_article() and text.get(start + number.size()) == '-'
   if is_adjective and not ends_range(text[..start], previous) { return none }
 
-  with_any_unit(text, start, number, units)
+  var term = with_any_unit(text, start, number, units)
+  _ = add_half(text, edit term, units)
+  term
+}
+
+// Reads "a mile and a half", where "a" stands for one.
+fn read_unit_and_half(text: Str, start: Size, units: UnitTable) -> Term? {
+  from text, units
+
+  rest = try prose.strip_article(text[start..])
+  if units.read_unit(prose.skip_space(rest)) is none { return none }
+  digits = text[start..text.size - rest.size]
+  one = Numeral { digits, is_spelled: true, magnitude: Ratio(1), step: Ratio(1) }
+  var term = with_any_unit(text, start, one, units)
+  is_adjective = text.get(term.end) == '-'
+  if not add_half(text, edit term, units) { return none }
+
+  // The "a" of "a mile-and-a-half walk" is the walk's.
+  if is_adjective {
+    term.start += digits.size + term.joint.size
+    term.numeral.digits = ""
+    term.joint = "-"
+  }
+
+  term
+}
+
+// Takes in an "and a half" after a whole amount's unit and returns true, if it belongs there.
+fn add_half(text: Str, edit term: Term, units: UnitTable) -> Bool {
+  if term.mention is none or not term.numeral.is_whole() { return false }
+  after_and = prose.strip_word(prose.past_joint(text[term.end..]), "and") else return false
+  next = prose.past_joint(after_and)
+  half = read_numeral(next) else return false
+  if prose.words(half.digits) is not ["a", "half"] { return false }
+
+  // It isn't the unit's in "and a half-hour", "and a half teaspoon" or "and a half million".
+  rest = next[half.size()..]
+  if rest.starts_with("-")
+      or prose.words_after(rest, 1)
+        .any(word => word == "dozen" or spelled.power_named(word) is not none)
+      or with_any_unit(text, text.size - next.size, half, units).mention is not none {
+    return false
+  }
+
+  term.numeral.magnitude = term.numeral.magnitude.plus(Ratio(1, 2))
+  term.numeral.step = Ratio(1, 2)
+  term.end = text.size - rest.size
+  term.names_one_unit = true
+  true
 }
 
 fn with_any_unit(text: Str, start: Size, take number: Numeral, units: UnitTable) -> Term {

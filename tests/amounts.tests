@@ -81,11 +81,12 @@ test "the grammar still fits" {
 
 test "a number is read whole, or not at all" {
   expect to_metric("2 and 1/2 miles") == "4 kilometers"
+  expect to_metric("3 miles and a half") == "5.6 kilometers"
   expect to_metric("five feet 10 inches") == "1.78 meters"
   expect_left_alone(
     each(
       "12 500 mi",
-      "3 miles and a half",
+      "3 miles and a quarter",
       "In 2019 miles of beach closed",
       "2 - 8 oz cans",
       "https://example.com/?w=10ft",

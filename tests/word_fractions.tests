@@ -1,7 +1,10 @@
 // A fraction in words is converted as its digits would be.
 
 import remeasure
-import ./helpers { expect_left_alone, to_customary, to_metric, units, with_customary, with_metric }
+import ./helpers {
+  expect_left_alone, expect_one_unclear, to_customary, to_metric, units, with_customary,
+  with_metric,
+}
 import ./spelling { spell }
 
 test "a fraction in words is converted" {
@@ -110,4 +113,46 @@ test "one that's part of something else doesn't" {
   expect to_metric("It rose a quarter to 500 tons") == "It rose a quarter to 450 tonnes"
   expect to_metric("Cut it to 5 ft a quarter.") == "Cut it to 1.5 m a quarter."
   expect_left_alone("Reduce it by half to 2 cups.")
+}
+
+test "and a half after a unit belongs to it" {
+  expect with_metric("Walk a mile and a half.") == "Walk a mile and a half (2.4 kilometers)."
+  expect to_metric("Walk a mile and a half.") == "Walk 2.4 kilometers."
+  expect to_metric("It was late. A Mile And A Half") == "It was late. 2.4 Kilometers"
+  expect to_metric("It was late. A mile-and-a-half walk") == "It was late. A 2.4-kilometer walk"
+}
+
+test "it gives what the digits do" {
+  (words, digits) = each(
+    ("an inch and a half", "1 1/2 inches"),
+    ("one mile and a half", "1 1/2 miles"),
+    ("two feet and a half", "2 1/2 feet"),
+    ("100 yd and a half", "100 1/2 yd"),
+    ("a pound and a half of beef", "1 1/2 pounds of beef"),
+    ("a mile and a half in the rain", "1 1/2 miles in the rain"),
+    ("five feet ten inches and a half", "5 feet 10 1/2 inches"),
+    ("a mile and a half to two miles", "1 1/2 miles to 2 miles"),
+  )
+  expect to_metric(words) == to_metric(digits)
+}
+
+test "it doesn't if a hyphen or another unit follows" {
+  expect to_metric("3 miles and a half-hour") == "5 kilometers and a half-hour"
+  expect to_metric("a cup and a half teaspoon") == "a cup and 2.5 milliliters"
+  expect to_metric("2 cups and a half-teaspoon") == "470 milliliters and a 2.5-milliliter"
+}
+
+test "an amount isn't converted without a fraction that may be its own" {
+  expect_one_unclear(
+    each(
+      "two miles and a quarter",
+      "two inches and three quarters long",
+      "2 cups and a third.",
+      "2.5 miles and a half",
+      "5 acres and a half million dollars",
+      "a two-mile-and-a-half-long trail",
+    ),
+    :metric,
+  )
+  expect to_metric("2 cups and a third of the flour") == "470 milliliters and a third of the flour"
 }
