@@ -7,6 +7,7 @@ import ../reading/measurement { Amount, Measurement }
 import ../reading/numeral { digit_set, number_words }
 import ../reading/prose
 import ../reading/spelled
+import ../reading/term { follows_between }
 import ./half_ranges { is_half_of_range }
 
 pub fn may_be_misread(found: Measurement) -> Bool {
@@ -22,6 +23,8 @@ pub fn may_be_misread(found: Measurement) -> Bool {
     or found.amounts.any(may_be_pair)
     or may_have_exponent(found)
     or may_share_thousands(found)
+    or found.any_neighbors(may_share_bottom)
+    or may_be_two_ends(found)
 }
 
 // As in "a dozen feet 10 inches" and "3 miles and a quarter".
@@ -100,6 +103,7 @@ fn may_lack_sign(found: Measurement) -> Bool {
   }
 
   unicode.trim(found.before).ends_with("−")
+    or (first.has_article() and prose.words_before(found.before, 1) is ["minus" | "negative"])
     or (prose.words_before(found.before, 2) is [word, "minus" | "negative"]
       and prose.hedges.has(word))
 }
@@ -171,4 +175,24 @@ fn may_share_thousands(found: Measurement) -> Bool {
 
   thousands = first.magnitude().times(Ratio(1000))
   thousands.is_below(second.magnitude()) and second.magnitude().is_below(thousands.times(Ratio(3)))
+}
+
+// "Two or three tenths of a mile" starts at two tenths.
+fn may_share_bottom(first: Amount, second: Amount) -> Bool {
+  (top, fraction) = (first.term.numeral, second.term.numeral)
+  first.term.mention is none
+    and second.link is some(:dash | :to | :either | :both | :comma)
+    and top.is_whole()
+    and top.magnitude.sign() > 0
+    and fraction.is_spelled
+    and fraction.is_below_one()
+    and top.magnitude.times(fraction.step).is_below(fraction.magnitude)
+}
+
+// "Between one and three quarters of a mile" isn't one amount.
+fn may_be_two_ends(found: Measurement) -> Bool {
+  [amount] = found.amounts else return false
+  amount.term.numeral.is_spelled
+    and prose.words(amount.term.numeral.digits).has("and")
+    and follows_between(found.before)
 }

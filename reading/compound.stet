@@ -153,7 +153,7 @@ fn implies_subunit(text: Str, left: Term, major: Mention, bare: Term, later: [Te
   if next is '.' | ',' | ';' | '!' | '?' | '(' | ')' | '\r' | '\n' { return true }
 
   // Before a word, it has to look like a person's height.
-  if major.unit.row.quantity != :length or left.numeral.digits.size > 1 { return false }
+  if major.unit.row.quantity != :length or not left.numeral.is_one_digit() { return false }
   (word, _) = prose.next_word(after) else return next is '-' | '–' | '×'
   after_height.has(word) or gap == "" or major.form == :singular
 }

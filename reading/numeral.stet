@@ -18,6 +18,10 @@ pub data Numeral {
   // digits. The 2 in "2 to 3 million" has the power without the word.
   scale_word: Str = "",
   scale: Size = 0,
+  // Whether it closes with a "hundred" or "thousand" that an earlier number may share. "Three
+  // hundred thousand" has both, and so does the "two" before it in a range.
+  lends_hundred: Bool = false,
+  lends_thousand: Bool = false,
   magnitude: Ratio,
   // The writer is taken to have rounded to the nearest multiple of this.
   step: Ratio,
@@ -96,6 +100,17 @@ pub fn Numeral.set_scale(edit self, scale: Size) {
   @scale = scale
   @magnitude = @magnitude.times(Ratio.power_of_ten(scale))
   @step = @step.times(Ratio.power_of_ten(scale))
+}
+
+// Multiplies it by a shared "hundred" or "thousand". It's then as precise as its digits would be.
+pub fn Numeral.multiply(edit self, power: Size) {
+  @magnitude = @magnitude.times(Ratio.power_of_ten(power))
+  whole = @magnitude.nearest()
+  @step = if @magnitude.equals(Ratio.whole(whole)) {
+    step_of_whole(whole.decimal())
+  } else {
+    @step.times(Ratio.power_of_ten(power))
+  }
 }
 
 // Reads the number at the start of the text.

@@ -121,7 +121,22 @@ fn stands_alone(fraction: Numeral, after: Str) -> Bool {
 }
 
 fn of_whole(digits: Str, value: Int) -> Numeral {
-  Numeral { digits, is_spelled: true, magnitude: Ratio(value), step: step_of_whole("{value}") }
+  last = prose.last_word(digits)
+  count = if last == "thousand" { value / 1000 } else { value }
+  Numeral {
+    digits,
+    is_spelled: true,
+    // "Five to a hundred" and "one to one hundred" share nothing.
+    lends_hundred: count > 100 and closes_with_hundred(prose.words(digits)),
+    lends_thousand: last == "thousand" and 1 < count < 1000,
+    magnitude: Ratio(value),
+    step: step_of_whole("{value}"),
+  }
+}
+
+fn closes_with_hundred(words: [Text]) -> Bool {
+  at = words.find_where(word => power_named(word) is not none) else return false
+  words[at..] is ["hundred"] | ["hundred", "thousand"]
 }
 
 fn read_whole(text: Str) -> Whole? {

@@ -74,8 +74,41 @@ fn read_term(text: Str, start: Size, previous: read Term?, units: UnitTable) -> 
   if is_adjective and not ends_range(text[..start], previous) { return none }
 
   var term = with_any_unit(text, start, number, units)
+  if first_of_two(text, term) is some(first) { return with_any_unit(text, start, first, units) }
   _ = add_half(text, edit term, units)
   term
+}
+
+// "Between five hundred and two thousand feet" has two ends, though its words could be 502,000.
+fn first_of_two(text: Str, term: Term) -> Numeral? {
+  from text
+
+  if not term.numeral.is_spelled { return none }
+  written = text[term.start..term.start + term.numeral.size()]
+  at = try find_and(written)
+  if not follows_between(text[..term.start]) { return none }
+  if prose.next_word(text[term.end..]) is some(("and" | "to", rest))
+      and read_numeral(prose.skip_space(rest)) is not none {
+    return none
+  }
+
+  first = try read_numeral(written[..at])
+  second = try read_numeral(try prose.strip_phrase(written[at..], " and "))
+  if first.magnitude.is_below(second.magnitude) { first } else { none }
+}
+
+fn find_and(text: Str) -> Size? {
+  for at in 0..text.size {
+    if prose.strip_phrase(text.slice(at, text.size) else continue, " and ") is not none {
+      return at
+    }
+  }
+
+  none
+}
+
+pub fn follows_between(before: Str) -> Bool {
+  prose.words_before(before, 2).filter(word => not prose.hedges.has(word)) is ["between", ..]
 }
 
 // Reads "a mile and a half", where "a" stands for one.
