@@ -70,14 +70,20 @@ fn may_continue_last_part(first: Amount, second: Amount) -> Bool {
     and end.is_below(larger_unit)
 }
 
-// "1 m 80" and "2 kg 500" leave out their last unit.
+// "1 m 80" and "two kilos five hundred" leave out their last unit.
 fn may_lack_smaller_part(found: Measurement) -> Bool {
   amount = found.last()
   next = found.after.strip_prefix(" ") else return false
-  rest = next.trim_start_chars(digit_set)
+  rest = if spelled.read(next) is some(part) and part.is_whole() {
+    next[part.size()..]
+  } else {
+    next.trim_start_chars(digit_set)
+  }
+
+  own = amount.term.numeral
   rest.size < next.size
     and (amount.mention.unit.is_called("m") or amount.mention.unit.is_called("kg"))
-    and amount.term.numeral.digits.to_int() is not none
+    and (own.digits.to_int() is not none or (own.is_spelled and own.is_whole()))
     and (prose.is_at_pause(rest) or prose.words_after(rest, 1) is ["tall"])
 }
 

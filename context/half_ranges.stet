@@ -1,11 +1,13 @@
-// Recognizes one end of a range whose other end shares its unit but wasn't read, as in "five to 10
-// miles" or "from 5 miles to 10". A new unit would change the meaning of that end.
+// Recognizes one end of a range whose other end shares its unit but wasn't read, as in "a dozen to
+// 20 miles" or "from 5 miles to 10". A new unit would change the meaning of that end.
 
 import unicode
+import ../numbers/ratio { Ratio }
 import ../reading/link
 import ../reading/measurement { Measurement }
-import ../reading/numeral { digit_set, number_words, read_numeral }
+import ../reading/numeral { number_words, read_numeral }
 import ../reading/prose
+import ../reading/spelled
 
 pub fn is_half_of_range(found: Measurement) -> Bool {
   // "And a 5 lb bag" starts a phrase of its own.
@@ -23,25 +25,40 @@ const loose_words = prose.word_set("""
 fn may_join(word: Str) -> Bool { link.link_words.has(word) or loose_words.has(word) }
 
 fn follows_end_in_words(found: Measurement) -> Bool {
-  before = prose.words_before(found.before, 6)
-  at = before.find_where(word => not may_join(word)) else return false
-  number_words.has(before[at]) and before[..at] is [.., "to" | "or" | "and" | "by"]
+  before = prose.words_before(found.before, 8)
+  at = before.first_items(6).find_where(word => not may_join(word)) else return false
+  if before[..at] is not [.., "to" | "or" | "and" | "by"] { return false }
+  if before[at] is "dozen" | "half" { return true }
+  if spelled.bottom_named(before[at]) is none { return false }
+
+  // A larger amount is where a fraction led, as in "fell by a third to 40 tons".
+  if not Ratio(2).is_below(found.amounts[0].term.numeral.magnitude) { return true }
+
+  // But not in "two and a quarter to just over 5 miles".
+  earlier = before[at + 1..]
+  (earlier is ["a" | "an", "and", ..] or (earlier is [top, ..] and number_words.has(top)))
+    and link.read_link(split_after_number(found.before).1) is none
 }
 
 const joining_marks = "*_+~≈<>≤≥-–".char_list()
 
 // As in "5 to just over 10 miles", "~5–~10 miles" and "5 -10 miles".
 fn follows_bare_end(found: Measurement) -> Bool {
-  (head, gap) = unicode.split_suffix_where(
-    found.before,
-    char => unicode.is_letter(char) or prose.is_blank(char) or joining_marks.has(char),
-  )
-  (earlier, digits) = unicode.split_suffix_where(head, unicode.is_digit)
+  (head, gap) = split_after_number(found.before)
+  (earlier, digits) = if prose.last_word(head) == "" {
+    unicode.split_suffix_where(head, unicode.is_digit)
+  } else {
+    spelled.split_last(head)
+  }
+
   if digits == "" or read_numeral(digits)?.looks_like_year() == true { return false }
   previous_word = prose.words_before(earlier, 1).first() else ""
   is_part_of_code =
     prose.last_char(earlier) is some(last) and (last == ':' or unicode.is_letter(last))
-  if is_part_of_code or link.labels.has(previous_word) or link.is_dashed_label(head, gap) {
+  if is_part_of_code
+      or link.labels.has(previous_word)
+      or link.is_dashed_label(head, gap)
+      or link.is_pronoun(head, gap) {
     return false
   }
 
@@ -59,9 +76,39 @@ fn follows_bare_end(found: Measurement) -> Bool {
   }
 }
 
+// Splits off the words and marks at the end of the text that may stand between two ends.
+fn split_after_number(text: Str) -> (Str, Str) {
+  var head = text
+  loop {
+    head =
+      unicode.split_suffix_where(head, char => prose.is_blank(char) or joining_marks.has(char)).0
+    (earlier, word) = unicode.split_suffix_where(head, unicode.is_letter)
+    if not may_join(word.lower_ascii()) { return (head, text[head.size..]) }
+    head = earlier
+  }
+}
+
+// Returns where the first number starts, if only the words of a link may come before it.
+fn start_of_number(text: Str) -> Size? {
+  var rest = text
+  loop {
+    rest = unicode.split_prefix_where(
+      rest,
+      char => not (unicode.is_letter(char) or unicode.is_digit(char)),
+    ).1
+    if prose.starts_with_digit(rest) or spelled.read(rest) is not none {
+      return text.size - rest.size
+    }
+
+    (word, later) = prose.split_word(rest)
+    if not link.link_words.has(word) { return none }
+    rest = later
+  }
+}
+
 // As in "100 mm ± 2", "10 ft x 12." and "from 5 miles to 10 a day".
 fn precedes_bare_end(found: Measurement) -> Bool {
-  at = found.after.find_in(digit_set) else return false
+  at = start_of_number(found.after) else return false
   joint = link.read_link(found.after[..at]) else return false
   end = read_numeral(found.after[at..]) else return false
   rest = found.after[at + end.size()..].trim_prefix("°")
@@ -75,7 +122,9 @@ fn precedes_bare_end(found: Measurement) -> Bool {
     :both => is_single and lead is ["between", ..]
     :either => is_alone
     :dash => is_alone and not found.after[..at].has(' ')
-    :times => is_alone and found.last().mention.unit.row.quantity == :length
+    // "Cut the 10 miles by half" has no second dimension.
+    :times =>
+      is_alone and not spelled.lacks_top(end) and found.last().mention.unit.row.quantity == :length
     :comma => false
   }
 }

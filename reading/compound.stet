@@ -106,6 +106,9 @@ fn continues(text: Str, left: Term, major: Mention, right: Term, minor: Mention)
   previous_word = prose.words_before(text[..left.start], 1).first() else ""
   if text[left.start..left.end] == "1st" and prose.determiners.has(previous_word) { return false }
 
+  // The capital shows that "5 ft. Two inches fell" is two sentences.
+  if text[left.end..].starts_with(".") and text[right.start] is 'A'..='Z' { return false }
+
   is_usual = is_subunit(major, minor)
   is_plain = is_usual
     and (not right.is_doubtful() or (major.form == :symbol) == (minor.form == :symbol))
@@ -141,6 +144,8 @@ fn implies_subunit(text: Str, left: Term, major: Mention, bare: Term, later: [Te
 
   if counts_times(text, bare) or spelled.lacks_top(bare.numeral) { return false }
 
+  if bare.numeral.is_spelled and gap != "-" and is_prose(text, left, bare) { return false }
+
   // The other end of a range may say what it counts, as in "7 lb 8-10 oz".
   if later.first() is some(end)
       and link.read_link(text[bare.end..end.start]) is some(:dash | :to | :either | :both) {
@@ -156,6 +161,21 @@ fn implies_subunit(text: Str, left: Term, major: Mention, bare: Term, later: [Te
   if major.unit.row.quantity != :length or not left.numeral.is_one_digit() { return false }
   (word, _) = prose.next_word(after) else return next is '-' | '–' | '×'
   after_height.has(word) or gap == "" or major.form == :singular
+}
+
+const after_pronoun = prose.word_set("and or but with for is was")
+
+// As in "a 6 foot three-legged stool" and "buy the 5 lb one."
+fn is_prose(text: Str, left: Term, bare: Term) -> Bool {
+  after = text[bare.end..]
+  if after.starts_with("-") and prose.words_after(after, 1) is [word] {
+    return not after_height.has(word) and spelled.read(after[1..]) is none
+  }
+
+  bare.numeral.digits.lower_ascii() == "one"
+    and prose.words_before(text[..left.start], 1).any(word => prose.determiners.has(word))
+    and (prose.is_at_pause(after)
+      or prose.words_after(after, 1).any(word => after_pronoun.has(word)))
 }
 
 fn counts_times(text: Str, count: Term) -> Bool {

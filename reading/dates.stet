@@ -3,11 +3,12 @@
 import unicode
 import ./numeral { digit_set, read_numeral }
 import ./prose
+import ./spelled
 
 // Returns the text with a space for each date before the first number that isn't one.
 pub fn without_dates(text: Str) -> Text {
   var out = "", rest = text
-  while rest.find_in(digit_set) is some(at) {
+  while find_date(rest) is some(at) {
     later = strip_period(rest[at..]) else strip_years(rest[at..]) else break
 
     // The year in "over 2023 - a record" doesn't describe what follows.
@@ -19,6 +20,24 @@ pub fn without_dates(text: Str) -> Text {
   }
 
   out + rest
+}
+
+// Returns where the first digit is, or any period in words before it, such as "thirty-year".
+fn find_date(text: Str) -> Size? {
+  var rest = text
+  loop {
+    rest = unicode.split_prefix_where(
+      rest,
+      char => not unicode.is_letter(char) and char is not '0'..='9',
+    ).1
+    if rest == "" { return none }
+    if prose.starts_with_digit(rest)
+        or (spelled.read(rest) is not none and strip_period(rest) is not none) {
+      return text.size - rest.size
+    }
+
+    rest = prose.split_word(rest).1
+  }
 }
 
 // Drops the first word of "pre-1900" or "late 19th century" from the end of the text.

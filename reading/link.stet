@@ -61,6 +61,7 @@ pub fn between(
     some(own) => own.unit.row.quantity == quantity and joins_amounts(link, previous_word)
     none => not is_label(left, previous_word)
       and not is_dashed_label(text[..left.end], gap)
+      and not is_pronoun(text[..left.end], gap)
       and not is_proportion(link, left, right, previous_word)
       and shares_unit(link, left, right, previous_word, next)
   }
@@ -145,7 +146,12 @@ const emphasis = ascii_set("*_")
 // Says whether `head` ends with a label such as "Room 101", and `gap` starts with its dash.
 pub fn is_dashed_label(head: Str, gap: Str) -> Bool {
   if not starts_with_spaced_dash(gap) { return false }
-  (lead, number) = unicode.split_suffix_where(head, is_in_whole_number)
+  (lead, number) = if prose.last_word(head) == "" {
+    unicode.split_suffix_where(head, is_in_whole_number)
+  } else {
+    spelled.split_last(head)
+  }
+
   (earlier, space) = unicode.split_suffix_where(lead, prose.is_blank)
   (_, noun) = unicode.split_suffix_where(earlier.trim_end_chars(emphasis), unicode.is_letter)
   is_bare_whole(number)
@@ -159,6 +165,17 @@ fn starts_with_spaced_dash(text: Str) -> Bool {
   start.size < text.size and dash != "" and prose.skip_space(rest).size < rest.size
 }
 
+// Says whether `head` ends as in "no one" or "the long one - 5 miles", and `gap` comes next.
+pub fn is_pronoun(head: Str, gap: Str) -> Bool {
+  if prose.last_word(head) != "one" { return false }
+  earlier = prose.words_before(head[..head.size - "one".size], 2)
+  is_aside = starts_with_spaced_dash(gap) or gap.starts_with("—") or gap.starts_with("--")
+  earlier is ["no", ..]
+    or (is_aside
+      and not earlier.any(word => numeral.number_words.has(word))
+      and earlier.any(word => prose.determiners.has(word) or word == "that"))
+}
+
 const repetitions = prose.word_set("sprints repeats reps intervals laps")
 
 // Says whether `left` is how many times a length is repeated, as in "10 x 100 m sprints".
@@ -170,6 +187,7 @@ pub fn is_count(text: Str, left: Term, right: Term) -> Bool {
 }
 
 fn is_bare_whole(text: Str) -> Bool {
+  if spelled.read(text) is some(number) { return number.is_whole() and number.size() == text.size }
   text != ""
     and text.chars.all(is_in_whole_number)
     and (not text.has(',') or numeral.read_numeral(text)?.digits == text)

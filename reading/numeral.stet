@@ -78,7 +78,7 @@ pub fn Numeral.is_whole(self) -> Bool { @scale == 0 and not @step.is_below(Ratio
 
 // Says whether it ends with a fraction, as 3/4 and "two and a half" do.
 pub fn Numeral.has_fraction(self) -> Bool {
-  @scale == 0 and @step.is_below(Ratio(1)) and not @digits.has('.')
+  @scale == 0 and @step.is_below(Ratio(1)) and (@is_spelled or not @digits.has('.'))
 }
 
 pub fn Numeral.is_one_digit(self) -> Bool {

@@ -48,6 +48,23 @@ pub fn lacks_count(number: Numeral) -> Bool {
   number.is_spelled and power_named(split_word(first).0) is not none
 }
 
+// Splits off the whole number in words that ends the text, which is "" if there's none.
+pub fn split_last(text: Str) -> (Str, Str) {
+  var start = text.size, rest = text
+  loop {
+    (head, letters) = unicode.split_suffix_where(rest, unicode.is_letter)
+    word = letters.lower_ascii()
+    if not (small_numbers.has(word) or power_named(word) is not none or word is "a" | "and") {
+      break
+    }
+
+    if read_whole(text[head.size..])?.rest == "" { start = head.size }
+    rest = unicode.split_suffix_where(head, prose.is_blank).0.trim_suffix("-")
+  }
+
+  (text[..start], text[start..])
+}
+
 // `rest` is the text after the number's last word.
 data Whole { value: Int, rest: Str }
 

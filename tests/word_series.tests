@@ -1,6 +1,9 @@
 // The rules on several amounts hold for words.
 
-import ./helpers { expect_one_unclear, to_customary, to_metric, with_metric }
+import remeasure { Outcome, System }
+import ./helpers {
+  expect_left_alone, expect_one_unclear, to_customary, to_metric, units, with_metric,
+}
 import ./spelling { in_digits, spell }
 
 test "several amounts in words are converted together" {
@@ -78,4 +81,90 @@ test "a spoken sign is never lost" {
     :customary,
   )
   expect to_customary("ten to -five °C") == "50 to 23 °F"
+}
+
+// Each # stands for a number.
+const frames: List<Text> = [
+  "# to just over # miles",
+  "~#–~# miles",
+  "# - about # miles",
+  "from # miles to #.",
+  "from about # mi to # a day",
+  "between # mi and # a day",
+  "# yd by #, he said",
+  "# mm ± #",
+  "# miles, give or take #.",
+  "# miles give or take #.",
+  "# miles or # minutes",
+  "He was # and # lb.",
+  "He was # and at least # mi from home",
+  "Day # - # mi",
+  "Day # - about # mi",
+  "from 3 mi in week # to # mi",
+  "Room # - # sq ft",
+  "Room # - about # sq ft",
+  "Do # x # yd sprints",
+  "Do # by #-yard laps",
+  "# x # mL",
+  "# - # oz cans",
+  "a #- to #-mile hike",
+  "a #-by-#-foot room",
+  "#, # or 200 miles",
+  "He is # foot # tall.",
+  "He is # feet #.",
+  "a #-foot-# guard",
+  "# lb # oz",
+  "# pounds, # ounces",
+  "# ft # to 11 inches",
+  "# ft # inches to 11 inches",
+  "He fell # ft # times",
+  "He is # meter # tall.",
+  "It rose # °C to # °C.",
+  "It was #°C, # degrees Celsius warmer",
+  "It was # degrees to # degrees Celsius",
+  "It was # °C above the #-year average.",
+]
+
+test "a number in words does what its digits do, wherever it stands" {
+  frame = each(frames)
+  for (first, second) in [(1, 5), (5, 10), (6, 2), (12, 3), (25, 42), (105, 125)] {
+    for system in [System.metric, System.customary] {
+      expected = outcomes(fill(frame, "{first}", "{second}"), system)
+      (one, two) = (spell(first).replace(" ", "-"), spell(second).replace(" ", "-"))
+      for text in [
+        fill(frame, one, two),
+        fill(frame, one, "{second}"),
+        fill(frame, "{first}", two),
+      ] {
+        expect (text, outcomes(text, system)) == (text, expected)
+      }
+    }
+  }
+}
+
+fn fill(frame: Str, first: Str, second: Str) -> Text {
+  frame.replace_first("#", first).replace_first("#", second)
+}
+
+fn outcomes(text: Str, system: System) -> List<Outcome> {
+  remeasure.find(text, units, system).map(found => found.outcome)
+}
+
+test "a word that's prose is no part of a measurement" {
+  text = each(
+    "Take the long one - 5 mi.",
+    "Take this one—5 mi.",
+    "I saw no one until 5 mi.",
+    "Cut the 5 mi by half.",
+    "Walk the 5 mi one.",
+  )
+  expect to_metric(text) == text.replace("5 mi", "8 km")
+  expect to_metric("Buy the 5 lb one.") == "Buy the 2.3 kg one."
+  expect to_metric("a 6 foot three-legged stool") == "a 1.8 meter three-legged stool"
+  expect to_metric("It was 5 ft. Two inches fell.") == "It was 1.5 m. 5 centimeters fell."
+}
+
+test "a fraction that isn't linked keeps the other end from being converted" {
+  expect_left_alone("one sixty-fourth to one-sixteenth of an inch")
+  expect_left_alone("two and {each("a quarter", "three-quarters")} to just over 5 miles")
 }
