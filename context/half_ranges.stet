@@ -28,14 +28,15 @@ fn follows_end_in_words(found: Measurement) -> Bool {
   before = prose.words_before(found.before, 8)
   at = before.first_items(6).find_where(word => not may_join(word)) else return false
   if before[..at] is not [.., "to" | "or" | "and" | "by"] { return false }
-  if before[at] is "dozen" | "half" { return true }
-  if spelled.bottom_named(before[at]) is none { return false }
+  if before[at..] is ["dozen" | "half", ..] | ["hundred" | "thousand"] { return true }
+  earlier = before[at + 1..]
+  is_period = earlier is [word, ..] and link.before_periods.has(word)
+  if spelled.bottom_named(before[at]) is none or is_period { return false }
 
   // A larger amount is where a fraction led, as in "fell by a third to 40 tons".
   if not Ratio(2).is_below(found.amounts[0].term.numeral.magnitude) { return true }
 
   // But not in "two and a quarter to just over 5 miles".
-  earlier = before[at + 1..]
   (earlier is ["a" | "an", "and", ..] or (earlier is [top, ..] and number_words.has(top)))
     and link.read_link(split_after_number(found.before).1) is none
 }
@@ -52,6 +53,12 @@ fn follows_bare_end(found: Measurement) -> Bool {
   }
 
   if digits == "" or read_numeral(digits)?.looks_like_year() == true { return false }
+
+  // The word in "2 million" isn't a number of its own.
+  if spelled.power_named(digits.lower_ascii()) is not none and prose.ends_with_digits(earlier) {
+    return false
+  }
+
   previous_word = prose.words_before(earlier, 1).first() else ""
   is_part_of_code =
     prose.last_char(earlier) is some(last) and (last == ':' or unicode.is_letter(last))

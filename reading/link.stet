@@ -107,16 +107,22 @@ fn shares_unit(link: Link, left: Term, right: Term, previous_word: Str, next: Li
   }
 }
 
-const before_proportions =
-  prose.word_set("by in first second third fourth last next final other this that each per")
+// As in "the third quarter" and "the second half".
+pub const before_periods =
+  prose.word_set("first second third fourth last next final other this that each per")
 
 // Says whether a fraction in words is part of something else, as in "reduce by half to 2 cups" and
 // "rose a quarter to 500 tons".
 fn is_proportion(link: Link, left: Term, right: Term, previous_word: Str) -> Bool {
   fraction = left.numeral
   is_fraction = fraction.is_spelled and fraction.has_fraction() and fraction.is_below_one()
-  if not is_fraction or right.numeral.is_below_one() { return false }
-  if before_proportions.has(previous_word) { return true }
+  if not is_fraction { return false }
+  if before_periods.has(previous_word) {
+    return not (right.numeral.is_spelled and right.numeral.is_below_one())
+  }
+
+  if right.numeral.is_below_one() { return false }
+  if previous_word is "by" | "in" { return true }
   may_be_range = right.numeral.magnitude.is_below(Ratio(10))
     and (link is :dash | :to | :either | :times or previous_word == "between")
   spelled.lacks_top(fraction) and not may_be_range

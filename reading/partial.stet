@@ -68,7 +68,7 @@ fn has_unread_count(before: Str, number: Numeral) -> Bool {
 
   words.first_items(2).any(word => vague_counts.has(word))
     or words.first_items(1).any(is_bottom)
-    or prose.last_char(unicode.trim(before).trim_suffix("-")) is some('0'..='9')
+    or prose.ends_with_digits(before)
 }
 
 fn is_bottom(word: Text) -> Bool {

@@ -77,6 +77,11 @@ pub fn last_char(text: Str) -> Char? {
   rest.next_back()
 }
 
+// Says whether a digit comes last, apart from a space or a hyphen.
+pub fn ends_with_digits(text: Str) -> Bool {
+  last_char(unicode.split_suffix_where(text, is_blank).0.trim_suffix("-")) is some('0'..='9')
+}
+
 // Says whether a new word can begin after this text. It can't in "$5", "I-95" or "v1.5".
 pub fn ends_with_opening(text: Str) -> Bool {
   last = last_char(text) else return true

@@ -110,6 +110,7 @@ test "one that's part of something else doesn't" {
     "There is a fourth, ",
   )
   expect to_metric("{lead}5 or 6 tons") == "{lead}4.5 or 5.4 tonnes"
+  expect to_metric("in the last quarter to 0.5 mi") == "in the last quarter to 800 m"
   expect to_metric("It rose a quarter to 500 tons") == "It rose a quarter to 450 tonnes"
   expect to_metric("Cut it to 5 ft a quarter.") == "Cut it to 1.5 m a quarter."
   expect_left_alone("Reduce it by half to 2 cups.")
