@@ -7,6 +7,8 @@ pub fn is_space(char: Char) -> Bool { char is ' ' | '\u{a0}' | '\u{2009}' | '\u{
 
 pub fn is_blank(char: Char) -> Bool { char.is_space() or is_space(char) }
 
+pub const ascii_letters = ascii_set_where(byte => byte is 'a'..='z' | 'A'..='Z')
+
 // Skips the space between two words, which may wrap a line but can't end a paragraph.
 pub fn skip_space(text: Str) -> Str {
   (_, rest) = unicode.split_prefix_where(text, is_space)

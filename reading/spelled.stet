@@ -70,6 +70,7 @@ data Whole { value: Int, rest: Str }
 
 // Reads the number at the start of the text, or as much of it as makes one number.
 pub fn read(text: Str) -> Numeral? {
+  if not starts_with_number_word(text) { return none }
   if read_fraction(text) is some(fraction) {
     return if stands_alone(fraction, text[fraction.size()..]) { fraction } else { none }
   }
@@ -93,6 +94,27 @@ pub fn read(text: Str) -> Numeral? {
   // The half in "a million and a half" isn't half of one.
   numeral = of_whole(written, whole.value)
   if power >= 3 { numeral } else { with_fraction(text, numeral) else numeral }
+}
+
+// Every word of a text is tried, so this turns most away without copying them.
+fn starts_with_number_word(text: Str) -> Bool {
+  first = text[..text.bytes.skip(0, prose.ascii_letters)]
+  rest = if first.equals_no_case_ascii("a") or first.equals_no_case_ascii("an") {
+    past_joint(text[first.size..])
+  } else {
+    text
+  }
+
+  word = rest[..rest.bytes.skip(0, prose.ascii_letters)]
+  if word.bytes.any(byte => byte is 'A'..='Z') {
+    is_number_word(word.lower_ascii())
+  } else {
+    is_number_word(word)
+  }
+}
+
+fn is_number_word(word: Str) -> Bool {
+  small_numbers.has(word) or power_named(word) is not none or bottom_named(word) is not none
 }
 
 // Reads on from the whole number at the start of "two and a half", "2 and a half" or "two and 1/2".

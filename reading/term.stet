@@ -43,7 +43,9 @@ fn is_among(mention: Mention, spellings: [Text]) -> Bool {
 pub fn find_terms(text: Str, units: UnitTable) -> List<Term> {
   var terms = List<Term>(), at = 0
   while at < text.size {
-    if read_term(text, at, terms.last(), units) is some(term) {
+    if text[at] == ' ' {
+      at += 1
+    } else if read_term(text, at, terms.last(), units) is some(term) {
       at = term.end
       partial.push(text, edit terms, term)
     } else if text.slice(at, text.size) is some(rest) and prose.starts_with_letter(rest) {
