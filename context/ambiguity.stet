@@ -14,6 +14,7 @@ pub fn may_be_prose(found: Measurement) -> Bool {
 fn may_be_anatomy(found: Measurement) -> Bool {
   [amount] = found.amounts else return false
   own = amount.term
+  if not own.numeral.is_spelled { return false }
   phrase = (own.numeral.digits.lower_ascii(), amount.mention.text.lower_ascii())
   phrase is ("one", "foot") | ("two", "feet")
     and own.numeral.size() == own.numeral.digits.size

@@ -186,11 +186,11 @@ fn may_share_thousands(found: Measurement) -> Bool {
 // "Two or three tenths of a mile" starts at two tenths.
 fn may_share_bottom(first: Amount, second: Amount) -> Bool {
   (top, fraction) = (first.term.numeral, second.term.numeral)
-  first.term.mention is none
+  fraction.is_spelled
+    and first.term.mention is none
     and second.link is some(:dash | :to | :either | :both | :comma)
     and top.is_whole()
     and top.magnitude.sign() > 0
-    and fraction.is_spelled
     and fraction.is_below_one()
     and top.magnitude.times(fraction.step).is_below(fraction.magnitude)
 }

@@ -32,9 +32,10 @@ pub fn last_word(text: Str) -> Text {
 
 // Returns what follows a whole word at the start of the text, in any capitals.
 pub fn strip_word(text: Str, word: Str) -> Str? {
-  from text, word
+  from text
 
-  rest = try strip_phrase(text, word)
+  if not (try text.slice(0, word.size)).equals_no_case_ascii(word) { return none }
+  rest = text[word.size..]
   if starts_with_letter(rest) { none } else { rest }
 }
 

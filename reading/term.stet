@@ -137,11 +137,11 @@ fn read_unit_and_half(text: Str, start: Size, units: UnitTable) -> Term? {
 
 // Takes in an "and a half" after a whole amount's unit and returns true, if it belongs there.
 fn add_half(text: Str, edit term: Term, units: UnitTable) -> Bool {
-  if term.mention is none or not term.numeral.is_whole() { return false }
+  if term.mention is none { return false }
   after_and = prose.strip_word(prose.past_joint(text[term.end..]), "and") else return false
   next = prose.past_joint(after_and)
-  half = read_numeral(next) else return false
-  if prose.words(half.digits) is not ["a", "half"] { return false }
+  half = spelled.read(next) else return false
+  if prose.words(half.digits) is not ["a", "half"] or not term.numeral.is_whole() { return false }
 
   // It isn't the unit's in "and a half-hour", "and a half teaspoon" or "and a half million".
   rest = next[half.size()..]
@@ -185,9 +185,8 @@ fn with_any_unit(text: Str, start: Size, take number: Numeral, units: UnitTable)
 fn past_article(text: Str, number: Numeral) -> Str? {
   from text
 
-  if not number.has_fraction() { return none }
   next = prose.past_joint(text)
-  if prose.strip_word(next, "of") is some(rest) {
+  if prose.strip_word(next, "of") is some(rest) and number.has_fraction() {
     return prose.strip_article(prose.past_joint(rest))
   }
 
