@@ -5,7 +5,7 @@ part proofs/splitting
 
 import unicode
 import ../units/unit_table { UnitTable }
-import ./term { starts_with_term }
+import ./term { end_of_opening_term }
 
 // A sentence that starts with `before` ends there if `after` comes next.
 pub spec fn is_break(before: [u8], after: [u8], units: UnitTable) -> Bool {
@@ -90,7 +90,7 @@ spec fn has_stop(text: [u8]) -> Bool {
 }
 
 spec fn has_full_stop(text: [u8], units: UnitTable) -> Bool {
-  has_stop(text) and is_text(text) and not ends_with_abbreviation(text, units)
+  has_stop(text) and is_text(text) and last_abbreviation(text, units) is none
 }
 
 // The capital of "Minus 5°C" or "Five miles" may not outlast its conversion, so it doesn't open a
@@ -99,7 +99,7 @@ spec fn opens(text: [u8], units: UnitTable) -> Bool {
   opaque
 
   clause = text[..next_pause(text, 1)]
-  text.get(0) is some('A'..='Z') and is_text(clause) and not starts_with_term(clause, units)
+  text.get(0) is some('A'..='Z') and is_text(clause) and end_of_opening_term(clause, units) is none
 }
 
 spec fn is_pause_at(text: [u8], at: Int) -> Bool {
@@ -169,24 +169,32 @@ fn ends_with_stop(text: Str) -> Bool {
 fn ends_sentence(text: Str, units: UnitTable) -> Bool {
   claim result == has_full_stop(text, units)
 
-  ends_with_stop(text) and not ends_with_abbreviation(text, units)
+  ends_with_stop(text) and last_abbreviation(text, units) is none
 }
 
-// A hint of a change has to reach past the periods in "the U.S. Midwest" and "Dr. James E. Hansen".
-// A unit isn't counted, since its conversion would move the end of the sentence.
-fn ends_with_abbreviation(text: Str, units: UnitTable) -> Bool {
-  stem = text.trim_end().strip_suffix(".") else return false
+// Returns where the initial or title that ends the text starts. A hint of a change has to reach
+// past the periods in "the U.S. Midwest" and "Dr. James E. Hansen". A unit isn't counted, since its
+// conversion would move the end of the sentence.
+//
+// The spec functions call this and `end_of_opening_term`. Both return an optional and not a Bool,
+// so that a proof needn't show that they return.
+fn last_abbreviation(text: Str, units: UnitTable) -> Size? {
+  stem = try text.trim_end().strip_suffix(".")
   (head, word) = unicode.split_suffix_where(stem, unicode.is_letter)
   is_initial = word.bytes is ['A'..='Z']
   is_title = word is "Dr" | "Mr" | "Mrs" | "Ms" | "Prof" | "Gov" | "Sen" | "St" | "Mt" | "vs"
-  if not (is_initial or is_title) or units.ends_longer_spelling(stem, word.size) { return false }
-  (is_initial and head.ends_with(".")) or units.read_unit(word) is none
+  if not (is_initial or is_title) or units.ends_longer_spelling(stem, word.size) { return none }
+  if (is_initial and head.ends_with(".")) or units.read_unit(word) is none {
+    head.size
+  } else {
+    none
+  }
 }
 
 fn opens_sentence(text: Str, units: UnitTable) -> Bool {
   claim result == opens(text, units)
 
-  text.get(0) is some('A'..='Z') and not starts_with_term(first_clause(text), units)
+  text.get(0) is some('A'..='Z') and end_of_opening_term(first_clause(text), units) is none
 }
 
 // Returns the text up to the first place where a sentence could end.

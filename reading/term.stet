@@ -59,8 +59,10 @@ pub fn find_terms(text: Str, units: UnitTable) -> List<Term> {
   terms
 }
 
-pub fn starts_with_term(text: Str, units: UnitTable) -> Bool {
-  read_term(text, 0, none, units)?.start == 0
+// Returns where the term that opens the text ends, if one does.
+pub fn end_of_opening_term(text: Str, units: UnitTable) -> Size? {
+  first = try read_term(text, 0, none, units)
+  if first.start == 0 { first.end } else { none }
 }
 
 fn read_term(text: Str, start: Size, previous: read Term?, units: UnitTable) -> Term? {
