@@ -22,7 +22,6 @@ pub fn convert(text: Str, units: UnitTable, system: System, placement: Placement
     prove next.bytes == rest.bytes[..next.size] and first_end(rest, units) == next.size
     proof splitting.first_stands_alone(last_sentence(out, units), rest, next.size, units)
     proof stays_settled(out, converted, units, system)
-    proof splitting.stand_in_keeps_break(converted, next, rest[next.size..], units)
     out.add(converted)
     rest = rest[next.size..]
   }

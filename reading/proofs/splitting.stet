@@ -22,12 +22,6 @@ pub proof fn first_end_stays(text: [u8], more: [u8], end: Int, units: UnitTable)
   breaks_stay(text, more, units)
 }
 
-// A converted sentence still ends before whatever its original did.
-pub proof fn stand_in_keeps_break(new: [u8], original: [u8], after: [u8], units: UnitTable) {
-  require new == original or can_stand_in(new, original, units)
-  claim if is_break(original, after, units) { is_break(new, after, units) }
-}
-
 proof fn breaks_stay(text: [u8], more: [u8], units: UnitTable) {
   require has_pause(text) and starts_word(more)
   claim every at in 1..text.size {
