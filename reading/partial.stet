@@ -3,6 +3,7 @@
 
 import unicode
 import ../numbers/ratio { Ratio }
+import ./link
 import ./numeral { Numeral, number_words }
 import ./prose { word_set }
 import ./spelled { lacks_count, lacks_top, power_named }
@@ -113,7 +114,7 @@ fn goes_on(text: Str, previous: Term, next: Term) -> Bool {
 
   match words {
     [] if gap.has('-') => gap.starts_with("-") and (fits or is_joined(first, next))
-    [] => is_next_word(text, first, next, fits)
+    [] => is_next_word(text, first, next, fits) and not is_prose(text, previous, second)
     ["and"] => fits or (first.is_whole() and is_bare_fraction(next))
     ["and", "a"] => fits and lacks_top(second)
     ["a"] | ["of"] | ["of", "a"] => first.has_fraction() and starts_with_multiplier(second)
@@ -151,6 +152,28 @@ fn is_next_word(text: Str, first: Numeral, next: Term, fits: Bool) -> Bool {
   if is_hyphenated(text, next) { return first.is_partial or (fits and second.is_whole()) }
   first.is_spelled or fits or (is_bare_fraction(next) and not first.looks_like_year())
 }
+
+// Says whether the first of two numbers is a pronoun, a period or a label, as in "each one five
+// miles long", "in the third quarter five tons" and "on day two ten miles".
+fn is_prose(text: Str, previous: Term, second: Numeral) -> Bool {
+  if starts_with_multiplier(second) or lacks_top(second) { return false }
+  words = prose.words_before(text[..previous.start], 2)
+  nearest = words.first() else return false
+  first = previous.numeral
+  if first.digits.equals_no_case_ascii("one")
+      and nearest != "a"
+      and words.any(word => before_pronouns.has(word)) {
+    return true
+  }
+
+  if lacks_top(first) {
+    link.before_periods.has(nearest)
+  } else {
+    not first.is_partial and link.labels.has(nearest)
+  }
+}
+
+const before_pronouns = prose.determiners.union(word_set("another that which no any"))
 
 // As in "1 third of a mile" and "one and half cup".
 fn is_bare_fraction(own: Term) -> Bool {

@@ -71,6 +71,8 @@ test "so is one that's parted by a comma, by digits or by emphasis" {
       "one million, two hundred thousand, five hundred miles",
       "two hundred and 50 miles",
       "*twenty* five miles",
+      "a one fifty ounce jar",
+      "the last half million gallons",
       "forty below zero Fahrenheit",
       "ten degrees below zero Fahrenheit",
       "five foot ten point five inches",
@@ -113,6 +115,10 @@ test "a neighboring word that's no part of the number doesn't refuse it" {
     "In 1990 ",
     "a city of two million, ",
     "half of ",
+    "three loops, each one ",
+    "a small one ",
+    "In the third quarter ",
+    "On day two ",
     "some ",
     "Chapter Twenty\n\n",
   )
