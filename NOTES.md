@@ -1,7 +1,11 @@
 # Notes
 
 ## Open questions
-None.
+- Should "five to two hundred miles" start at 500? It does, since "hundred" is shared as "million"
+  is, even in a falling range. I made exceptions where that would plainly turn a range around: "five
+  to a hundred", "one to one thousand", "twenty to three hundred", and ends with different signs.
+- Should "two and a half million acres" and "three trillion miles" be converted, as their digits
+  are? The ticket on words lists neither, so they're `:unclear`.
 
 ## Rules that must always hold
 1. Running it twice never adds a second conversion.
@@ -22,14 +26,23 @@ None.
 - Precision is strict, so 375°F becomes 190.6°C. "About" doesn't loosen it.
 - The standard gallons, pints and tons are US ones. British text needs its own rows, as do results
   that are spelled "metre".
-- Whole numbers and usual fractions are read in words too, and every other rule holds for them. The
-  result is in digits.
-- "And a half" after a unit belongs to it, unless a hyphen or another unit follows.
-- A closing "hundred" or "thousand" in words is shared along a series, as "million" is.
-- The "a" of "a hundred miles" is part of the measurement, unless a hyphen joins number and unit.
-- After words, a symbol that ever needs context is never a unit. "One foot" and "two feet" need a
-  word such as "deep" or "of" next.
-- Part of a longer or vaguer number is `:unclear`, and so is "twenty five-gallon drums".
+- "Hundred" and the like need no count, as in "the last hundred yards". After a vague word or digits
+  they're `:unclear`, and "per thousand feet" is left alone.
+- After "between", the "and" in "five hundred and two thousand feet" parts two ends. If it can't be
+  read as a rising range, and there's no second end, it's `:unclear`. So is "two or three tenths of
+  a mile".
+- "Two or three hundred thousand" starts at 200,000, and "two or three hundred million" at 200
+  million.
+- A hyphen between two numbers in words makes a range if the second is greater, and is at most ten
+  or twice the first. So "two-three miles" is one, and "two-fifty miles" is `:unclear`.
+- Two numbers in words with just a space between them are `:unclear`, unless the first is a count
+  before a hyphenated amount, a label, or prose such as "each one" or "the third quarter". So are
+  "two thousand, five hundred miles", "two miles and a quarter" and "forty below zero Fahrenheit".
+- A fraction in words doesn't start a range after "by" or "in" if the other end is one or more, nor
+  does "the third quarter". One with no top doesn't if the other end is ten or more.
+- "One" is a pronoun in "no one", "the long one - 5 miles" and "buy the 5 lb one", and joins
+  nothing.
+- The words that show "two feet" to be a unit are the standard table's for "in", with any table.
 - Rounding never moves a result by more than 5%, so 1 mile is 1.6 km and not 2. For a temperature,
   the limit is half a degree or 0.5%, whichever is more.
 - A result keeps the original's symbol or name, spacing, hyphens, capitals and thousands commas. It

@@ -12,6 +12,7 @@ keeping the precision and style that the writer implied.
 | a 2,400-square-foot house | a 2,400-square-foot (220-square-meter) house |
 | 5 ft 10 in | 5 ft 10 in (1.78 m) |
 | It's 68°F, 9°F warmer | It's 68°F (20°C), 9°F (5°C) warmer |
+| two and a half miles | two and a half miles (4 kilometers) |
 | 1 in 5 paid 20 pounds | 1 in 5 paid 20 pounds |
 
 ## Using it
@@ -67,6 +68,40 @@ whole number's trailing zeros don't, apart from its first two digits. So 10 mean
 means 3,000 ± 50, and 2.50 means 2.50 ± 0.005. A fraction is as precise as its denominator, and a
 compound as its last part. The arithmetic is exact, for numbers of any length.
 
+## Numbers in words
+These are read in any capitals, with any table. The result is in digits, and is what the same amount
+in digits would give. So "two thousand" is 2,000, "three million" is 3 million, and "two and a half"
+is 2 1/2. Every other rule here holds for words too, and words and digits may mix in a range.
+- **Whole numbers** are zero to ninety-nine, with hundred, thousand, million and billion, joined by
+  spaces or hyphens: "two hundred and fifty", "fifteen hundred", "a thousand". "A" alone is no
+  number, so "a cup of tea" stays.
+- **Fractions** are halves, thirds, quarters, fourths, eighths, tenths and sixteenths. They may have
+  a top ("two-thirds cup") or "of a" ("a third of a mile", "3/4 of an inch"), or follow a whole
+  number ("two and a half miles"). Only half and quarter may go without, so "a third cup" stays.
+- **"And a half" after a unit** belongs to it, unless a hyphen or another unit follows. So **"3
+  miles and a half hour" is taken for 3½ miles.**
+- **A closing "hundred" or "thousand" is shared** as "million" is, so "two or three hundred yards"
+  starts at 200. That goes for a falling range too, so **"five to two hundred miles" starts at
+  500.** But "five to a hundred", "one to one thousand", "twenty to three hundred" and "minus five
+  to two hundred" share nothing.
+- **The "a"** of "a hundred miles" or "a half mile" is replaced with it, unless a hyphen joins the
+  number to its unit. So "a half mile walk" becomes "800 meters walk", and "walk a half-mile"
+  becomes "walk an 800-meter".
+- **Prose.** After words, a symbol that ever needs context, such as "in", "m" or "F", is never a
+  unit. So "five ft ten in" leaves its "in" behind. "One foot" or "two feet", by itself and with no
+  hyphen, may be prose, unless the next word is one such as "deep" or "of". So "two feet from the
+  wall" is left alone, while "one foot across the line" and "the whole nine yards" are converted.
+- **Part of a longer or vaguer number** is `:unclear`: "two point five miles", "two fifty miles",
+  "half a million gallons", "two and a half million acres", "three trillion miles", "several hundred
+  miles". This refuses "at one point five miles remained" too. With no number that's read before
+  the unit, as in "two dozen miles" and "a fifth of a mile", there's no finding.
+- **A count** before a hyphenated amount stays, as in "two fifteen-ounce cans". If it could be part
+  of the amount, as in "twenty five-gallon drums" and "a two hundred-mile race", that's `:unclear`.
+
+A number word joins a measurement wherever its digits would, even if it's prose. So **"For one, 5 or
+10 miles is a lot" is taken for a list, "rose a quarter to 8 tons" for a range, and "2 cups one
+tablespoon at a time" for a compound.**
+
 ## Temperatures and changes
 Nearby words tell a temperature from a change, as in "9°F warmer". They can't always, so what would
 be converted as a temperature is left alone, and `find` reports it as `:unclear`, if it's small and
@@ -115,6 +150,7 @@ Words can't always settle these, so each has one simple rule, and a limit.
 These are converted without a report:
 - A temperature is the default, so "a spread of 20°F" is taken for one. "A rise of 9°F to 68°F" and
   "rose 5 to 70°F" are taken for ranges of changes.
+- "5 ft 10 in or 11 in tall" is two measurements, so the second becomes 28 cm.
 - A single line break is a wrapped line, so a heading needs a blank line after it. Right under
   "Climate change", 20°C is taken for a change.
 - Most units need no context, so "won 3 cups", "a 5g phone" and "a 50-pound bonus" are converted.
@@ -143,8 +179,8 @@ from a misreading. That each step's answer reaches the final text is only tested
   to their units and links is only tested, as is which numbers share a "million".
 - **Refusals.** A small temperature with a hint is never converted, unless it's a change or its
   phrase holds one. It's `:unclear` if there's no other reason to leave it alone. Nor is anything
-  converted that was judged to be prose, or to have a conversion already. Recognizing a hint's words
-  and Fahrenheit's name is only tested.
+  converted that was judged to be prose, to be part of a longer number in words, or to have a
+  conversion already. Recognizing a hint's words, Fahrenheit's name and such a number is only tested.
 - **Tolerances.** An amount that was read as one is never taken for a temperature.
 
 Checked on every call:
@@ -158,6 +194,9 @@ Only tested:
   draws amounts, fractions, compounds, changes, lists, dimensions and ranges of mixed units. It reads
   each result back, and checks its precision, rounding and order exactly, against a separate list of
   all the standard units.
+- That an amount in words gets the same figure and unit as its digits, and is read whole or not at
+  all. tests/words.tests draws whole numbers below a trillion, and compares their results with their
+  digits'. Other tests do that for every fraction, and for words in ranges, compounds and the like.
 - That the rest of the text is unchanged with either placement, that `find` gives the right byte
   ranges, and that no text causes a panic.
 - Every judgment of context: whether "in" is a unit, whether a temperature is a change, whether a
