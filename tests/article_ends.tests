@@ -1,7 +1,9 @@
 // "A foot" is one foot where it's an end of a range.
 
-import remeasure { Outcome }
-import ./helpers { expect_left_alone, to_customary, to_metric, units, with_metric }
+import remeasure { Outcome, Placement, System }
+import ../numbers/ratio { Ratio }
+import ./helpers { converted, expect_left_alone, to_customary, to_metric, units, with_metric }
+import ./model { Model, Number, Stated, read_back }
 
 test "a range with an a for one end is converted whole" {
   (range, result) = each(
@@ -51,4 +53,99 @@ test "nor is it one without a measurement to join" {
   text = each("Have a cup of tea.", "It is an inch to a foot deep.", "Walk a mile to 3 shops.")
   expect_left_alone(text)
   expect outcomes(text).is_empty()
+}
+
+fn is_extent(unit: Model) -> Bool { unit.quantity is :length | :area | :volume | :mass }
+
+// This is the rule in README.md, for a whole number beside one of a unit.
+fn is_range(number: Number, own: Model, unit: Model) -> Bool {
+  if own.quantity != unit.quantity or not is_extent(unit) { return false }
+  ratio = Stated { number, unit: own }.value_in(unit)
+  exact = Stated { number: Number.near(Ratio(1), 0), unit }.value_in(own)
+  error = exact.minus(number.value).abs()
+  zeros = number.text.size - number.text.trim_end_chars("0").size
+  is_rounded = own.system != unit.system
+    and not Ratio.power_of_ten(zeros).is_below(error.times(Ratio(2)))
+    and not exact.is_below(error.times(Ratio(20)))
+  not (error.sign() == 0 or is_rounded or is_far(ratio))
+}
+
+fn is_far(ratio: Ratio) -> Bool { ratio.is_below(Ratio(1, 20)) or Ratio(20).is_below(ratio) }
+
+// An amount may be too far from one of the unit, and its result not. A second run would take that
+// for a range, so it can't be converted.
+fn is_rounded_into_range(text: Str, amount: Stated, unit: Model, system: System) -> Bool {
+  if amount.unit.quantity != unit.quantity or not is_extent(unit) or unit.system == system {
+    return false
+  }
+
+  if not is_far(amount.value_in(unit)) { return false }
+  [found] = remeasure.find(text, units, system) else return false
+  :converted(result) = found.outcome else return false
+  printed = read_back(result)
+  rounded = Stated { number: Number.near(printed.value, 9), unit: printed.unit }
+  not is_far(rounded.value_in(unit))
+}
+
+fn name_of(unit: Model) -> Text {
+  if unit == :psi { "pound per square inch" } else { unit.name.replace("_", " ") }
+}
+
+// The # is the measurement, and the @ is the end that may have an "a".
+const frames: List<Text> = [
+  "Expect # to @ of it.",
+  "Expect @ to # of it.",
+  "Expect # to over @ of it.",
+  "Expect @ to nearly # of it.",
+  "It fell from # down to @ of it.",
+  "Expect between # and @ of it.",
+  "Expect between @ and more than # of it.",
+  "It was late. @ to # of it fell.",
+]
+
+fn expect_rule_holds(frame: Str, number: Number, own: Model, unit: Model, system: System) {
+  // The word "in" would need context.
+  other = "{number.text} {if own is :inch { "\u{2033}" } else { own.symbol }}"
+  opens = frame.contains(". @")
+  (a, one, the) = if opens { ("An", "One", "The") } else { ("a", "one", "the") }
+  template = frame.replace("#", other).replace("@", "@ {name_of(unit)}")
+  text = template.replace("@", a)
+  stand_in = if is_range(number, own, unit) { one } else { the }
+  model = template.replace("@", stand_in)
+
+  if is_rounded_into_range(model, Stated { number, unit: own }, unit, system) {
+    expect remeasure.find(text, units, system).map(found => found.outcome) == [Outcome.unstable]
+    return
+  }
+
+  for placement in Placement.all {
+    expected = converted(model, system, placement).replace(" {stand_in} ", " {a} ")
+    expect (text, converted(text, system, placement)) == (text, expected)
+  }
+}
+
+test "an a gives what one does in any range, and is no number beside any other amount" (
+  count: u8,
+  choice: u8,
+) {
+  frame = frames[Int(choice) % frames.size]
+  for unit in Model.all {
+    relatives = Model.all.filter(other => other.quantity == unit.quantity) + [Model.cup]
+    own = relatives[(Int(choice) / frames.size) % relatives.size]
+    expect_rule_holds(frame, Number.near(Ratio(Int(count)), 0), own, unit, own.other_system())
+  }
+}
+
+test "that holds for equal amounts, and on both sides of each limit" {
+  (frame, share) = (each(frames[..2]), each(Ratio(1, 20), Ratio(1), Ratio(20)))
+  for unit in Model.all.filter(is_extent) {
+    for own in Model.all.filter(other => other.quantity == unit.quantity) {
+      exact = Stated { number: Number.near(share, 2), unit }.value_in(own)
+      if Ratio(1000).is_below(exact) { continue }
+      for offset in -1..=1 {
+        number = Number.near(exact.plus(Ratio(offset)).abs(), 0)
+        expect_rule_holds(frame, number, own, unit, own.other_system())
+      }
+    }
+  }
 }
