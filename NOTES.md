@@ -1,16 +1,15 @@
 # Notes
 
 ## Open questions
-- Should "five to two hundred miles" start at 500? It does, since "hundred" is shared as "million"
-  is, even in a falling range. I made exceptions where that would plainly turn a range around: "five
-  to a hundred", "one to one thousand", "twenty to three hundred", and ends with different signs.
-- Should "two and a half million acres" and "three trillion miles" be converted, as their digits
-  are? The ticket on words lists neither, so they're `:unclear`.
+- Do "90 centimeters" and "a yard" differ? I took them not to, since replacing "3 feet to a yard"
+  gives that, and a second run must leave it. So an amount in another system counts as equal to "a
+  yard" if it's a yard rounded at its last digit other than a placeholding zero, and within 5%.
 
 ## Rules that must always hold
 1. Running it twice never adds a second conversion.
 2. Every result lies within the precision that my digits implied.
-3. Both ends of a range come out in the same unit, and in the order that I wrote them.
+3. Both ends of a range come out in the same unit, and in the order that I wrote them, also where
+   one is read from "a foot".
 4. A word that may be ordinary prose, such as "in", is left alone without supporting context.
 5. A change of temperature is never converted as if it were a temperature, nor the reverse.
    README.md gives the limit of this.
@@ -40,6 +39,11 @@
   "two thousand, five hundred miles", "two miles and a quarter" and "forty below zero Fahrenheit".
 - A fraction in words doesn't start a range after "by" or "in" if the other end is one or more, nor
   does "the third quarter". One with no top doesn't if the other end is ten or more.
+- "Up to" and "down to" join "a foot" to a range as "to" does, and "through" doesn't. It's compared
+  with the nearest amount, which may be another such end, as in "an inch to a foot to 18 inches".
+  After a fraction that isn't read with it, as in "1/2 a mile to 2 miles", it's `:unclear`.
+- If rounding would bring an amount within twenty times "a foot" that it's joined to, its sentence
+  is `:unstable`.
 - "One" is a pronoun in "no one", "the long one - 5 miles" and "buy the 5 lb one", and joins
   nothing.
 - The words that show "two feet" to be a unit are the standard table's for "in", with any table.

@@ -52,7 +52,8 @@ fn is_supported(found: Measurement) -> Bool {
   if last.term.has_period { return true }
 
   // It describes a noun, as in "a 10-pound turkey" and "a 9 in pan".
-  has_determiner = found.amounts[0].term.numeral.has_article()
+  first = found.amounts[0].term
+  has_determiner = (first.numeral.has_article() and not first.is_article)
     or (before.first() is some(previous) and prose.determiners.has(previous))
   if has_determiner and after.first() is some(noun) {
     if ambiguity.things.has(noun) { return true }

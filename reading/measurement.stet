@@ -3,6 +3,7 @@
 import unicode
 import ../numbers/ratio { Ratio }
 import ../units/unit_table { Mention, System, UnitTable }
+import ./articles
 import ./compound { merge_compounds }
 import ./dates
 import ./link { Link }
@@ -68,8 +69,23 @@ pub fn Measurement.any_neighbors(self, passes: fn(Amount, Amount) -> Bool) -> Bo
 }
 
 pub fn find_measurements(text: Str, units: UnitTable) -> List<Measurement> {
+  found = gather(text, find_terms(text, Set(), units), units)
+  ends = articles.find_ends(text, found, units)
+  if ends.is_empty() { found } else { gather(text, find_terms(text, ends, units), units) }
+}
+
+// Returns where the number and unit that open the text end, if it opens with those.
+pub fn end_of_opening(text: Str, units: UnitTable) -> Size? {
+  if term.end_of_opening_term(text, units) is some(end) { return end }
+  article = try term.read_article(text, 0, units)
+  if find_measurements(text, units).first()?.start() == 0 { article.end } else { none }
+}
+
+fn gather(text: Str, take parts: List<Term>, units: UnitTable) -> List<Measurement> {
+  from text, parts, units
+
   var found = List<Measurement>(), previous_end: Size? = none
-  terms = merge_compounds(text, find_terms(text, units), units)
+  terms = merge_compounds(text, parts, units)
   for amounts in take group(text, terms) {
     before = text[(found.last()?.end() else 0)..amounts[0].term.start]
     after = text[amounts[amounts.size - 1].term.end..]

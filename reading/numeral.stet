@@ -131,11 +131,29 @@ pub fn read_numeral(text: Str) -> Numeral? {
 
 fn read_signed(text: Str) -> Numeral? {
   if read_unsigned(text) is some(numeral) { return numeral }
+  rest = try strip_sign(text)
+  Numeral { ..try read_unsigned(rest), sign: text[..text.size - rest.size] }
+}
+
+// Reads the "a" or "an" at the start of the text as one, with any sign before it.
+pub fn read_article(text: Str) -> Numeral? {
+  unsigned = strip_sign(text) else text
+  rest = try prose.strip_article(unsigned)
+  Numeral {
+    sign: text[..text.size - unsigned.size],
+    digits: unsigned[..unsigned.size - rest.size],
+    is_spelled: true,
+    magnitude: Ratio(1),
+    step: Ratio(1),
+  }
+}
+
+fn strip_sign(text: Str) -> Str? {
+  from text
+
   first = (try text.get(0)).lower_ascii()
   for sign in signs {
-    if sign[0] != first { continue }
-    rest = prose.strip_phrase(text, sign) else continue
-    return Numeral { ..try read_unsigned(rest), sign: text[..text.size - rest.size] }
+    if sign[0] == first and prose.strip_phrase(text, sign) is some(rest) { return rest }
   }
 
   none

@@ -5,7 +5,7 @@ part proofs/splitting
 
 import unicode
 import ../units/unit_table { UnitTable }
-import ./term { end_of_opening_term }
+import ./measurement { end_of_opening }
 
 // A sentence that starts with `before` ends there if `after` comes next.
 pub spec fn is_break(before: [u8], after: [u8], units: UnitTable) -> Bool {
@@ -99,7 +99,7 @@ spec fn opens(text: [u8], units: UnitTable) -> Bool {
   opaque
 
   clause = text[..next_pause(text, 1)]
-  text.get(0) is some('A'..='Z') and is_text(clause) and end_of_opening_term(clause, units) is none
+  text.get(0) is some('A'..='Z') and is_text(clause) and end_of_opening(clause, units) is none
 }
 
 spec fn is_pause_at(text: [u8], at: Int) -> Bool {
@@ -176,7 +176,7 @@ fn ends_sentence(text: Str, units: UnitTable) -> Bool {
 // past the periods in "the U.S. Midwest" and "Dr. James E. Hansen". A unit isn't counted, since its
 // conversion would move the end of the sentence.
 //
-// The spec functions call this and `end_of_opening_term`. Both return an optional and not a Bool,
+// The spec functions call this and `end_of_opening`. Both return an optional and not a Bool,
 // so that a proof needn't show that they return.
 fn last_abbreviation(text: Str, units: UnitTable) -> Size? {
   stem = try text.trim_end().strip_suffix(".")
@@ -194,7 +194,7 @@ fn last_abbreviation(text: Str, units: UnitTable) -> Size? {
 fn opens_sentence(text: Str, units: UnitTable) -> Bool {
   claim result == opens(text, units)
 
-  text.get(0) is some('A'..='Z') and end_of_opening_term(first_clause(text), units) is none
+  text.get(0) is some('A'..='Z') and end_of_opening(first_clause(text), units) is none
 }
 
 // Returns the text up to the first place where a sentence could end.

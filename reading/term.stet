@@ -21,6 +21,8 @@ pub data Term {
   // Whether the unit is singular whatever the amount, as in "1 3/4 of an inch" and "a mile and a
   // half".
   names_one_unit: Bool = false,
+  // Whether its number is just the "a" of "six inches to a foot".
+  is_article: Bool = false,
   last_part: Part? = none,
 }
 
@@ -40,7 +42,10 @@ fn is_among(mention: Mention, spellings: [Text]) -> Bool {
   spellings.any(spelling => spelling.equals_no_case_ascii(mention.spelling))
 }
 
-pub fn find_terms(text: Str, units: UnitTable) -> List<Term> {
+// `articles` has the start of each term whose "a" stands for one.
+pub fn find_terms(text: Str, articles: Set<Size>, units: UnitTable) -> List<Term> {
+  from text, units
+
   var terms = List<Term>(), at = 0
   while at < text.size {
     if text[at] == ' ' {
@@ -48,15 +53,36 @@ pub fn find_terms(text: Str, units: UnitTable) -> List<Term> {
     } else if read_term(text, at, terms.last(), units) is some(term) {
       at = term.end
       partial.push(text, edit terms, term)
-    } else if text.slice(at, text.size) is some(rest) and prose.starts_with_letter(rest) {
-      // No number starts inside a word, such as "often".
-      at += unicode.split_prefix_where(rest, unicode.is_letter).0.size
+    } else if articles.has(at) and read_article(text, at, units) is some(term) {
+      at = term.end
+      partial.push(text, edit terms, term)
     } else {
-      at = max(at + 1, text.bytes.skip(at, numeral.digit_set))
+      at = next_start(text, at)
     }
   }
 
   terms
+}
+
+// Returns the next place where a number could start. None starts inside a word, such as "often".
+pub fn next_start(text: Str, at: Size) -> Size {
+  if text.slice(at, text.size) is some(rest) and prose.starts_with_letter(rest) {
+    return at + unicode.split_prefix_where(rest, unicode.is_letter).0.size
+  }
+
+  max(at + 1, text.bytes.skip(at, numeral.digit_set))
+}
+
+// Reads "a", a space and a unit's singular name as one of that unit, if a range could end with it.
+pub fn read_article(text: Str, start: Size, units: UnitTable) -> Term? {
+  from text, units
+
+  one = try numeral.read_article(try text.slice(start, text.size))
+  if one.sign != "" and not allows_sign(text[..start], none) { return none }
+  term = with_any_unit(text, start, one, units)
+  mention = try term.mention
+  if term.joint is "" | "-" or mention.form == :symbol or is_plural(mention) { return none }
+  if mention.unit.is_extent() { Term { ..term, is_article: true } } else { none }
 }
 
 // Returns where the term that opens the text ends, if one does.

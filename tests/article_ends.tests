@@ -1,8 +1,11 @@
 // "A foot" is one foot where it's an end of a range.
 
-import remeasure { Outcome, Placement, System }
+import remeasure { Name, Outcome, Placement, System, Table, UnitRow }
 import ../numbers/ratio { Ratio }
-import ./helpers { converted, expect_left_alone, to_customary, to_metric, units, with_metric }
+import ./helpers {
+  converted, expect_left_alone, expect_one_unclear, last_outcome, to_customary, to_metric, units,
+  with_metric,
+}
 import ./model { Model, Number, Stated, read_back }
 
 test "a range with an a for one end is converted whole" {
@@ -53,6 +56,64 @@ test "nor is it one without a measurement to join" {
   text = each("Have a cup of tea.", "It is an inch to a foot deep.", "Walk a mile to 3 shops.")
   expect_left_alone(text)
   expect outcomes(text).is_empty()
+}
+
+test "it's read wherever one would be" {
+  text = each(
+    "EXPECT SIX INCHES TO A FOOT OF SNOW.",
+    "Expect six inches up to a\nfoot of snow.",
+    "Expect a foot to 18 or 20 inches.",
+    "Expect 5 ft 10 in to a yard.",
+    "Expect 6 inches to a foot 2 inches.",
+    "It went from minus a foot to 2 feet.",
+    "Expect an inch to a foot to 18 inches to a yard to a meter.",
+    "Lose 5 lb to a stone.",
+    "Use a foot to 18 in pipe.",
+  )
+  var model: Text = text
+  for (article, one) in [
+    (" a ", " one "),
+    (" an ", " one "),
+    (" A ", " ONE "),
+    (" a\n", " one\n"),
+  ] {
+    model = model.replace(article, one)
+  }
+
+  expect outcomes(text) == outcomes(model)
+}
+
+test "no other form or link makes it a number" {
+  other = each(
+    "to a-foot",
+    "to a ft",
+    "to a feet",
+    "to the foot",
+    "through a foot",
+    "and a foot",
+    "or a foot",
+    "by a foot",
+    "- a foot",
+    "of snow to a foot",
+  )
+  expect to_metric("It is 6 inches {other} deep.") == "It is 15 centimeters {other} deep."
+}
+
+test "it isn't taken from a fraction that it's part of" {
+  expect_one_unclear(each("1/2 a mile to 2 miles", "a fifth of a mile to 2 miles"), :metric)
+}
+
+test "a sentence that opens with an a joins the one before only if that's a range's end" {
+  expect last_outcome("Warming is real. A foot to 18 inches fell at 2°C.", :customary) == :unclear
+  expect last_outcome("Warming is real. A foot bridge fell at 2°C.", :customary) is :converted(_)
+}
+
+test "it's read with a caller's units too" {
+  names: List<Name> = [Name { singular: "furlong", plural: "furlongs" }]
+  furlong = UnitRow { quantity: :length, system: :customary, size: "201.168", names }
+  racing = Table(remeasure.standard_rows() + [furlong])
+  expect remeasure.convert("a furlong to 300 yards", racing, :metric, :replace)
+    == "200 meters to 270 meters"
 }
 
 fn is_extent(unit: Model) -> Bool { unit.quantity is :length | :area | :volume | :mass }

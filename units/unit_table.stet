@@ -259,6 +259,9 @@ fn suits_better(unit: Unit, rival: Unit, source: Unit, magnitude: Ratio) -> Bool
 
 fn Unit.prefers(self, other: Unit) -> Bool { @row.prefers.any(label => other.is_called(label)) }
 
+// Says whether it measures how much there is of something, which a speed or a pressure doesn't.
+pub fn Unit.is_extent(self) -> Bool { @row.quantity is :length | :area | :volume | :mass }
+
 pub fn Unit.is_called(self, label: Str) -> Bool {
   @row.symbols.has(label) or @row.names.any(name => name.singular == label)
 }

@@ -1,0 +1,88 @@
+// Finds where "a foot" stands for one foot, which is only at an end of a range.
+
+import ../numbers/ratio { Ratio }
+import ../units/unit_table { UnitTable }
+import ./link
+import ./measurement { Amount, Measurement }
+import ./prose
+import ./term { follows_between, read_article }
+
+// Returns where each such end starts. `found` is what the text holds without them.
+pub fn find_ends(text: Str, found: [Measurement], units: UnitTable) -> Set<Size> {
+  var starts = Set<Size>()
+  if found.is_empty() { return starts }
+  for index in 0..=found.size {
+    (earlier, later) = (found.get(index - 1), found.get(index))
+    ends = read_all(text[..(later?.start() else text.size)], earlier?.end() else 0, units)
+
+    // An end that's read can be joined to another, as in "an inch to a foot to 18 inches".
+    if earlier is some(previous) {
+      for at, end in ends {
+        if not are_ends(text, ends.get(at - 1) else previous.last(), end) { break }
+        starts.add(end.term.start)
+      }
+    }
+
+    if later is some(next) {
+      for at, end in reverse ends {
+        if not are_ends(text, end, ends.get(at + 1) else next.amounts[0]) { break }
+        starts.add(end.term.start)
+      }
+    }
+  }
+
+  starts
+}
+
+// Reads each "a foot" and the like, from `start` to the end of the text.
+fn read_all(text: Str, start: Size, units: UnitTable) -> List<Amount> {
+  from text, units
+
+  var ends = List<Amount>(), at = start
+  while at < text.size {
+    if read_article(text, at, units) is some(own) and own.mention is some(mention) {
+      at = own.end
+      ends.push(Amount { term: own, mention })
+    } else {
+      at = term.next_start(text, at)
+    }
+  }
+
+  ends
+}
+
+// Says whether two amounts are joined as a range is, and are close enough to be one.
+fn are_ends(text: Str, first: Amount, second: Amount) -> Bool {
+  first.mention.unit.row.quantity == second.mention.unit.row.quantity
+    and are_joined(text, first, second)
+    and not first.magnitude().times(Ratio(20)).is_below(second.magnitude())
+    and not second.magnitude().times(Ratio(20)).is_below(first.magnitude())
+    and not first.signed_magnitude().equals(second.signed_magnitude())
+    and not is_rounded_from(first, second)
+    and not is_rounded_from(second, first)
+}
+
+fn are_joined(text: Str, first: Amount, second: Amount) -> Bool {
+  gap = text[first.term.end..second.term.start]
+  match link.read_link(gap) {
+    some(:to) => not prose.words(gap).has("through")
+    some(:both) => follows_between(text[..first.term.start])
+    else => false
+  }
+}
+
+// "90 centimeters to a yard" gives one length twice. It's what "3 feet to a yard" becomes, so a
+// second run mustn't take it for a range.
+fn is_rounded_from(figure: Amount, whole: Amount) -> Bool {
+  if not whole.term.is_article or figure.mention.unit.row.system == whole.mention.unit.row.system {
+    return false
+  }
+
+  // A result's last zero may only hold a place.
+  (number, unit) = (figure.term.numeral, figure.mention.unit)
+  tens = number.magnitude.over(number.step.times(Ratio(10)))
+  is_round = number.is_whole() and tens.equals(Ratio.whole(tens.nearest()))
+  step = number.step.times(unit.size).times(Ratio(if is_round { 10 } else { 1 }))
+  allowance = step.times(Ratio(1, 2)).min(whole.magnitude().times(Ratio(1, 20)))
+  not allowance.is_below(figure.signed_magnitude().distance_to(whole.signed_magnitude()))
+}
