@@ -42,6 +42,11 @@
 - "Up to" and "down to" join "a foot" to a range as "to" does, and "through" doesn't. It's compared
   with the nearest amount, which may be another such end, as in "an inch to a foot to 18 inches".
   After a fraction that isn't read with it, as in "1/2 a mile to 2 miles", it's `:unclear`.
+- "Just over", "at least" and the like leave such a range as two findings, each with its own
+  parentheses, as with "one". But they're converted together, so "half a mile to just over a mile"
+  starts at 0.8 kilometers, and "a foot" isn't taken for prose. If one end is left alone, so is the
+  other, for the same reason. If one is already in the target system, but not in the unit that the
+  range would get, the other is `:unclear`.
 - If rounding would bring an amount within twenty times "a foot" that it's joined to, its sentence
   is `:unstable`.
 - "One" is a pronoun in "no one", "the long one - 5 miles" and "buy the 5 lb one", and joins

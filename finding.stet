@@ -7,6 +7,7 @@ import ./context/lists
 import ./context/repeats
 import ./context/temperature
 import ./conversion
+import ./parted_ranges
 import ./reading/measurement { Measurement, find_measurements }
 import ./units/unit_table { System, UnitTable }
 import ./writing/wording
@@ -72,6 +73,7 @@ pub fn find_all(text: Str, units: UnitTable, system: System) -> List<Finding> {
     findings.push(Finding { start: found.start(), end: found.end(), outcome })
   }
 
+  parted_ranges.align(text, measurements, edit findings, units, system)
   findings
 }
 

@@ -52,7 +52,7 @@ fn read_all(text: Str, start: Size, units: UnitTable) -> List<Amount> {
 }
 
 // Says whether two amounts are joined as a range is, and are close enough to be one.
-fn are_ends(text: Str, first: Amount, second: Amount) -> Bool {
+pub fn are_ends(text: Str, first: Amount, second: Amount) -> Bool {
   first.mention.unit.row.quantity == second.mention.unit.row.quantity
     and are_joined(text, first, second)
     and not first.magnitude().times(Ratio(20)).is_below(second.magnitude())
@@ -62,13 +62,31 @@ fn are_ends(text: Str, first: Amount, second: Amount) -> Bool {
     and not is_rounded_from(second, first)
 }
 
+// These may come before the second end, as in "to just over a foot".
+const qualifying_words = link.qualifier_words.union(prose.word_set("""
+  a little bit slightly somewhat well barely not quite no at least most near close up upwards upward
+  to of in excess far long many deep possibly sometimes
+  """))
+
 fn are_joined(text: Str, first: Amount, second: Amount) -> Bool {
   gap = text[first.term.end..second.term.start]
-  match link.read_link(gap) {
-    some(:to) => not prose.words(gap).has("through")
-    some(:both) => follows_between(text[..first.term.start])
-    else => false
+  words = prose.words(gap)
+  rest = match words {
+    ["to", ..] => words[1..]
+    ["up" | "down", "to", ..] => words[2..]
+    ["and", ..] if follows_between(text[..first.term.start]) => words[1..]
+    else => return false
   }
+
+  rest.all(word => qualifying_words.has(word))
+    and (prose.has_only_words(gap) or link.read_link(gap) is not none)
+}
+
+// Matches what follows "A foot" in "A foot (30 centimeters) to just over 18 inches". That has to
+// open a sentence as it did before it was converted.
+pub fn has_conversion_before_link(after: Str) -> Bool {
+  inside = after.strip_prefix(" (") else return false
+  inside.cut(')').1 is some(rest) and prose.words_after(rest, 2).has("to")
 }
 
 // "90 centimeters to a yard" gives one length twice. It's what "3 feet to a yard" becomes, so a

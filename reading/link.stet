@@ -16,9 +16,11 @@ const qualifiers = prose.hedges.keys() + [
   "perhaps", "even",
 ]
 
+pub const qualifier_words = prose.word_set(qualifiers.join(" "))
+
 pub const link_words = prose.word_set(
   "to up down through x by and or vs versus give take plus minus negative"
-).union(prose.word_set(qualifiers.join(" ")))
+).union(qualifier_words)
 
 table link_named(word: Str) -> Link? {
   "" or "–" or "—" or "−" or "~"              => :dash

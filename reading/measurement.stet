@@ -78,7 +78,9 @@ pub fn find_measurements(text: Str, units: UnitTable) -> List<Measurement> {
 pub fn end_of_opening(text: Str, units: UnitTable) -> Size? {
   if term.end_of_opening_term(text, units) is some(end) { return end }
   article = try term.read_article(text, 0, units)
-  if find_measurements(text, units).first()?.start() == 0 { article.end } else { none }
+  is_end = articles.has_conversion_before_link(text[article.end..])
+    or find_measurements(text, units).first()?.start() == 0
+  if is_end { article.end } else { none }
 }
 
 fn gather(text: Str, take parts: List<Term>, units: UnitTable) -> List<Measurement> {

@@ -106,7 +106,7 @@ fn goes_on(text: Str, previous: Term, next: Term) -> Bool {
       and prose.skip_space(rest) == ""
   }
 
-  if not gap.chars.all(is_inside_number) { return false }
+  if not prose.has_only_words(gap) { return false }
   words = prose.words(gap)
   if previous.has_bare_degrees() or words is ["below"] {
     return words is ["below" | "above"] and second.is_spelled and second.magnitude.sign() == 0
@@ -123,11 +123,6 @@ fn goes_on(text: Str, previous: Term, next: Term) -> Bool {
     ["point", "oh", ..] | ["oh"] => second.is_spelled
     else => false
   }
-}
-
-// Asterisks and underscores are Markdown's emphasis.
-fn is_inside_number(char: Char) -> Bool {
-  unicode.is_letter(char) or prose.is_space(char) or char is '\r' | '\n' | '-' | '*' | '_'
 }
 
 // A hyphen makes a range of "two-three miles", but not of "two-fifty miles" or "half-million".

@@ -191,5 +191,10 @@ pub fn starts_new_statement(text: Str) -> Bool {
   gap.has('\n') and rest.bytes is ['A'..='Z', 'a'..='z', ..]
 }
 
+// Says whether the text has no digits or punctuation.
+pub fn has_only_words(text: Str) -> Bool {
+  text.chars.all(char => unicode.is_letter(char) or is_between_words(char))
+}
+
 // Asterisks and underscores are Markdown's emphasis.
 fn is_between_words(char: Char) -> Bool { is_space(char) or char is '\r' | '\n' | '-' | '*' | '_' }
