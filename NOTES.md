@@ -4,6 +4,8 @@
 - Do "90 centimeters" and "a yard" differ? I took them not to, since replacing "3 feet to a yard"
   gives that, and a second run must leave it. So an amount in another system counts as equal to "a
   yard" if it's a yard rounded at its last digit other than a placeholding zero, and within 5%.
+- Is "0.5" a fraction below one, in "0.5 of the 10 miles"? I took only forms such as "1/2" and
+  "half" for fractions, since this may mean half a mile. So that total is `:unclear`.
 
 ## Rules that must always hold
 1. Running it twice never adds a second conversion.
@@ -20,6 +22,7 @@
 9. What's refused is left exactly as written, and reported as unclear.
 10. An amount in words gets the same figure and unit as that amount in digits.
 11. A number in words is converted whole or not at all.
+12. A total that README.md's rule names is never converted without its share.
 
 ## Other rules
 - Precision is strict, so 375°F becomes 190.6°C. "About" doesn't loosen it.
@@ -49,6 +52,10 @@
   range would get, the other is `:unclear`.
 - If rounding would bring an amount within twenty times "a foot" that it's joined to, its sentence
   is `:unstable`.
+- A share may be in dozens, and one whose words can't be read whole, such as "two point five", is
+  taken to be small enough. "Several hundred" counts as 100. A price, a code such as "I-95", and "no
+  one" aren't shares. A year is 1000 to 2200, in digits with no comma. A total that may be prose is
+  still `:may_be_prose`.
 - "One" is a pronoun in "no one", "the long one - 5 miles" and "buy the 5 lb one", and joins
   nothing.
 - The words that show "two feet" to be a unit are the standard table's for "in", with any table.

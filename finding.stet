@@ -33,8 +33,9 @@ pub fn has_conversion(findings: [Finding]) -> Bool {
   findings.any(found => found.outcome is :converted(_))
 }
 
-// Nothing is converted that has a conversion, may be prose or is part of a longer number. Nor is a
-// small temperature with a hint, unless it's a change, or its phrase holds one.
+// Nothing is converted that has a conversion, may be prose, is part of a longer number or is the
+// total of a share. Nor is a small temperature with a hint, unless it's a change, or its phrase
+// holds one.
 spec fn is_allowed(
   finding: Finding,
   found: Measurement,
@@ -44,6 +45,7 @@ spec fn is_allowed(
   if finding.start != found.start() or finding.end != found.end() { return false }
   if finding.outcome is not :converted(_) { return true }
   if found.amounts.any(amount => amount.term.numeral.is_partial) { return false }
+  if found.amounts[0].is_total { return false }
   not is_paired and not ambiguity.may_be_prose(found) and (not is_in_doubt or holds_change(found))
 }
 
@@ -80,6 +82,9 @@ pub fn find_all(text: Str, units: UnitTable, system: System) -> List<Finding> {
 fn decide(found: Measurement, may_be_change: Bool, units: UnitTable, system: System) -> Outcome {
   claim (result == :may_be_prose) == ambiguity.may_be_prose(found)
   claim if found.is_partial() { result is not :converted(_) }
+  claim if found.is_total() and not ambiguity.may_be_prose(found) {
+    result == if found.is_in(system) { Outcome.already_in_system } else { Outcome.unclear }
+  }
 
   // A temperature that may be a change is reported, unless there's another reason to leave it
   // alone.
@@ -91,7 +96,7 @@ fn decide(found: Measurement, may_be_change: Bool, units: UnitTable, system: Sys
   if ambiguity.may_be_prose(found) { return :may_be_prose }
   if found.is_in(system) { return :already_in_system }
 
-  if found.is_partial() or fragments.may_be_misread(found) { return :unclear }
+  if found.is_partial() or found.is_total() or fragments.may_be_misread(found) { return :unclear }
   senses = temperature.senses(found) else return :unclear
   converted = conversion.convert(found.amounts, senses, units, system) else return :no_target_unit
   if may_be_change and not senses.has(:change) { return :unclear }

@@ -9,6 +9,7 @@ import ./dates
 import ./link { Link }
 import ./prose
 import ./term { Term, find_terms, word_before }
+import ./totals
 
 // One number of a measurement, and the unit that it counts.
 pub data Amount {
@@ -20,6 +21,8 @@ pub data Amount {
   lead: Str = "",
   // Whether it follows a count, as in "10 x 100 m sprints". That's no part of the measurement.
   is_counted: Bool = false,
+  // Whether it follows its share, as in "300 out of 500 acres". That's no part of it either.
+  is_total: Bool = false,
 }
 
 pub fn Amount.is_tolerance(self) -> Bool { @link == :tolerance or @term.numeral.is_tolerance() }
@@ -54,6 +57,8 @@ pub fn Measurement.is_temperature(self) -> Bool {
 pub fn Measurement.is_partial(self) -> Bool {
   @amounts.any(amount => amount.term.numeral.is_partial)
 }
+
+pub fn Measurement.is_total(self) -> Bool { @amounts[0].is_total }
 
 pub fn Measurement.is_in(self, system: System) -> Bool {
   @amounts.all(amount => amount.mention.unit.row.system == system)
@@ -147,6 +152,7 @@ fn group(text: Str, take terms: List<Term>) -> List<List<Amount>> {
 
     amounts.push(first)
     amounts.reverse()
+    amounts[0].is_total = totals.is_total(text, terms.last(), amounts)
     groups.push(amounts)
   }
 

@@ -1,7 +1,7 @@
 // A total isn't converted without its share, which has no unit to convert.
 
-import remeasure { Placement }
-import ./helpers { converted, expect_unclear, with_metric }
+import remeasure { Name, Outcome, Placement, Table, UnitRow }
+import ./helpers { converted, expect_unclear, to_metric, units, with_metric }
 import ./model { Model }
 import ./spelling { in_digits, spell }
 
@@ -29,6 +29,74 @@ test "an amount after any other number is converted" {
   expect with_metric(head + tail) == "{head} ({result}){tail}"
   expect with_metric("They paved 40 miles of the 100 miles.")
     == "They paved 40 miles (64 kilometers) of the 100 miles (160 kilometers)."
+}
+
+test "a share or a total may have any form" {
+  text = each(
+    "ONE IN THREE MILES",
+    "0 of 10 miles",
+    "0.5 of the 10 miles",
+    "two and a half of the 3 miles",
+    "two point five of the 3 miles",
+    "half a million of the 600,000 acres",
+    "several hundred of the 900 acres",
+    "two dozen of the 24 miles",
+    "half a dozen of the 10 miles",
+    "300-400 out of 500 acres",
+    "**300** out of **500 acres**",
+    "1990 of the 3,000 acres",
+    "1,990 in 3,000 acres",
+    "2000 million in 5 billion acres",
+    "one in a hundred miles",
+    "40 of the 100 to 200 miles",
+    "20 of its 3 to 5 million acres",
+    "two of the 5 lb bags",
+  )
+  expect_unclear(text, :metric)
+}
+
+test "nothing else is a share" {
+  (head, amount) = each(
+    ("1/2 of the", "10 miles"),
+    ("two-thirds of", "10 miles"),
+    ("both halves of the", "10 miles"),
+    ("10% of the", "10 miles"),
+    ("six of the top", "10 miles"),
+    ("six of her", "10 miles"),
+    ("six, in", "10 miles"),
+    ("150 of the", "100 to 200 miles"),
+    ("two dozen of the", "20 lb bags"),
+    ("several hundred of the", "50 lb bags"),
+    ("two of the", "5- to 10-mile races"),
+    ("two of the", "9x13-inch pans"),
+    ("$5 in", "10 miles"),
+    ("I-95 in", "100 miles"),
+    ("no one in", "10 miles"),
+    ("1.85 m in the", "100 yards"),
+  )
+  expect to_metric(amount) != amount
+  expect to_metric("{head} {amount}") == "{head} {to_metric(amount)}"
+}
+
+test "the last part of a compound isn't one" {
+  expect to_metric("He is 6 ft 2 in the 100 yards.") == "He is 1.88 m in the 90 meters."
+}
+
+test "another reason to leave a total alone is still given" {
+  (text, outcome) = each(
+    ("300 out of 500 hectares", Outcome.already_in_system),
+    ("300 out of 500 acres (200 hectares)", Outcome.already_converted),
+    ("She spent 5 of the 20 pounds.", Outcome.may_be_prose),
+  )
+  expect to_metric(text) == text
+  expect remeasure.find(text, units, :metric)[0].outcome == outcome
+}
+
+test "a total in a caller's unit is refused too" {
+  names: List<Name> = [Name { singular: "furlong", plural: "furlongs" }]
+  furlong = UnitRow { quantity: :length, system: :customary, size: "201.168", names }
+  racing = Table(remeasure.standard_rows() + [furlong])
+  expect remeasure.find("2 of the 6 furlongs", racing, :metric)[0].outcome == :unclear
 }
 
 const links: List<Text> = ["in", "of", "out of", "IN", "Out\nOf"]
