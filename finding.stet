@@ -66,6 +66,10 @@ pub fn find_all(text: Str, units: UnitTable, system: System) -> List<Finding> {
   has_hint = hints.mark_doubtful(measurements, is_paired)
   is_listed_with_change = lists.mark_mixed(measurements)
   for index, found in measurements {
+    invariant findings.size == index and every done in 0..index {
+      is_allowed(findings[done], measurements[done], is_paired[done], has_hint[done])
+    }
+
     outcome = if is_paired[index] {
       Outcome.already_converted
     } else {

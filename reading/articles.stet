@@ -12,7 +12,8 @@ pub fn find_ends(text: Str, found: [Measurement], units: UnitTable) -> Set<Size>
   var starts = Set<Size>()
   if found.is_empty() { return starts }
   for index in 0..=found.size {
-    (earlier, later) = (found.get(index - 1), found.get(index))
+    earlier: read Measurement? = found.get(index - 1)
+    later: read Measurement? = found.get(index)
     ends = read_all(text[..(later?.start() else text.size)], earlier?.end() else 0, units)
 
     // An end that's read can be joined to another, as in "an inch to a foot to 18 inches".
