@@ -1,5 +1,6 @@
 // Finds where "a foot" stands for one foot, which is only at an end of a range.
 
+import unicode
 import ../numbers/ratio { Ratio }
 import ../units/unit_table { UnitTable }
 import ./link
@@ -14,7 +15,14 @@ pub fn find_ends(text: Str, found: [Measurement], units: UnitTable) -> Set<Size>
   for index in 0..=found.size {
     earlier: read Measurement? = found.get(index - 1)
     later: read Measurement? = found.get(index)
-    ends = read_all(text[..(later?.start() else text.size)], earlier?.end() else 0, units)
+    (start, stop) = (earlier?.end() else 0, later?.start() else text.size)
+
+    // Most text has no link beside a measurement, and needn't be read again.
+    gap = text[start..stop]
+    may_join = (earlier is not none and may_start_with_link(gap))
+      or (later is not none and may_end_with_link(gap))
+    if not may_join { continue }
+    ends = read_all(text[..stop], start, units)
 
     // An end that's read can be joined to another, as in "an inch to a foot to 18 inches".
     if earlier is some(previous) {
@@ -68,6 +76,22 @@ const qualifying_words = link.qualifier_words.union(prose.word_set("""
   a little bit slightly somewhat well barely not quite no at least most near close up upwards upward
   to of in excess far long many deep possibly sometimes
   """))
+
+fn may_start_with_link(gap: Str) -> Bool {
+  rest = unicode.split_prefix_where(gap, char => not unicode.is_letter(char)).1
+  prose.split_word(rest).0 is "to" | "up" | "down" | "and"
+}
+
+fn may_end_with_link(gap: Str) -> Bool {
+  var rest = gap
+  loop {
+    head = unicode.split_suffix_where(rest, char => not unicode.is_letter(char)).0
+    word = prose.last_word(head)
+    if word is "to" | "and" { return true }
+    if not qualifying_words.has(word) { return false }
+    rest = head[..head.size - word.size]
+  }
+}
 
 fn are_joined(text: Str, first: Amount, second: Amount) -> Bool {
   gap = text[first.term.end..second.term.start]
