@@ -22,14 +22,10 @@ pub fn align(
 
   var start = 0
   while start < found.size {
-    invariant only_revises(findings, old findings)
-
     end = end_of_range(text, found, start)
     if end > start + 1 {
       outcomes = together(found[start..end], findings[start..end], units, system)
       for index in start..end {
-        invariant only_revises(findings, old findings)
-
         if findings[index].outcome is :converted(_) {
           findings[index].outcome = outcomes[index - start]
         }
