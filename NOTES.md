@@ -51,7 +51,8 @@
   other, for the same reason. If one is already in the target system, but not in the unit that the
   range would get, the other is `:unclear`.
 - If rounding would bring an amount within twenty times "a foot" that it's joined to, its sentence
-  is `:unstable`.
+  is `:unstable`. So is one that opens with such a range and has a period inside the other end's
+  unit, as in "A cup to 12 fl. oz".
 - A share may be in dozens, and one whose words can't be read whole, such as "two point five", is
   taken to be small enough. "Several hundred" counts as 100. A price, a code such as "I-95", and "no
   one" aren't shares. A year is 1000 to 2200, in digits with no comma. A total that may be prose is

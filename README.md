@@ -13,6 +13,7 @@ keeping the precision and style that the writer implied.
 | 5 ft 10 in | 5 ft 10 in (1.78 m) |
 | It's 68°F, 9°F warmer | It's 68°F (20°C), 9°F (5°C) warmer |
 | two and a half miles | two and a half miles (4 kilometers) |
+| six inches to a foot | six inches to a foot (15 centimeters to 30 centimeters) |
 | 1 in 5 paid 20 pounds | 1 in 5 paid 20 pounds |
 
 ## Using it
@@ -74,7 +75,7 @@ in digits would give. So "two thousand" is 2,000, "three million" is 3 million, 
 is 2 1/2. Every other rule here holds for words too, and words and digits may mix in a range.
 - **Whole numbers** are zero to ninety-nine, with hundred, thousand, million and billion, joined by
   spaces or hyphens: "two hundred and fifty", "fifteen hundred", "a thousand". "A" alone is no
-  number, so "a cup of tea" stays.
+  number except at an end of a range (see below), so "a cup of tea" stays.
 - **Fractions** are halves, thirds, quarters, fourths, eighths, tenths and sixteenths. They may have
   a top ("two-thirds cup") or "of a" ("a third of a mile", "3/4 of an inch"), or follow a whole
   number ("two and a half miles"). Only half and quarter may go without, so "a third cup" stays.
@@ -101,6 +102,30 @@ is 2 1/2. Every other rule here holds for words too, and words and digits may mi
 A number word joins a measurement wherever its digits would, even if it's prose. So **"For one, 5 or
 10 miles is a lot" is taken for a list, "rose a quarter to 8 tons" for a range, and "2 cups one
 tablespoon at a time" for a compound.**
+
+## "A foot" in a range
+For lengths, areas, volumes and masses, "a" or "an", a space and a unit's singular name give what
+"one" would, if all of these are true. Parentheses keep the "a", and replacing removes it.
+- They're joined to a measurement of the same quantity, before or after them, by "to" or by "between
+  … and". Words such as "over", "nearly" or "just over" may come before the second end.
+- The two amounts differ. Those in "12 inches to a foot" don't, and nor do those in "30 centimeters
+  to a foot", which is the same thing rounded.
+- Neither is more than twenty times the other, so "two tablespoons to a gallon of water" keeps its
+  gallon.
+
+So **a wider range, such as "2 inches to a mile", is still half converted, and "300 yards to a mile
+marker" is taken for a range.** "An inch to a foot" has no measurement to join, and stays.
+
+## A share of a total
+Converting the total in "300 out of 500 acres" would make its share false. So a length, an area, a
+volume or a mass is `:unclear` if all of these are true:
+- It comes right after a number with no unit of its own, and then "in", "of" or "out of". One of
+  "the", "every", "its", "their", "these" or "those" may come next.
+- That number, in digits or words, is no greater than the amount's own number, or its first if it's
+  a range. It isn't a fraction below one, or a year before "in".
+- The amount isn't hyphenated to its unit, as it is in "one of the 10-mile races".
+
+This refuses "two of the 5 lb bags" too, and **"six of the top 10 miles" is still converted.**
 
 ## Temperatures and changes
 Nearby words tell a temperature from a change, as in "9°F warmer". They can't always, so what would
@@ -158,6 +183,8 @@ These are converted without a report:
 
 These are right, but may surprise you:
 - An amount after just a space isn't a conversion, so "8 oz 225 g" gets another.
+- "A foot (30 centimeters)" by itself has no number before its bracket, so converting it back gives
+  the centimeters a conversion of their own.
 - The unit after "per" is left alone, so "30 miles per gallon" becomes "48 kilometers per gallon".
 
 ## What's proved, and what isn't
@@ -179,8 +206,9 @@ from a misreading. That each step's answer reaches the final text is only tested
   to their units and links is only tested, as is which numbers share a "million".
 - **Refusals.** A small temperature with a hint is never converted, unless it's a change or its
   phrase holds one. It's `:unclear` if there's no other reason to leave it alone. Nor is anything
-  converted that was judged to be prose, to be part of a longer number in words, or to have a
-  conversion already. Recognizing a hint's words, Fahrenheit's name and such a number is only tested.
+  converted that was judged to be prose, to be part of a longer number in words, to be the total of
+  a share, or to have a conversion already. Recognizing a hint's words, Fahrenheit's name, such a
+  number and a total is only tested.
 - **Tolerances.** An amount that was read as one is never taken for a temperature.
 
 Checked on every call:
@@ -197,6 +225,10 @@ Only tested:
 - That an amount in words gets the same figure and unit as its digits, and is read whole or not at
   all. tests/words.tests draws whole numbers below a trillion, and compares their results with their
   digits'. Other tests do that for every fraction, and for words in ranges, compounds and the like.
+- When "a foot" is an end of a range, and that ends which "just over" or the like parts into two
+  findings still share a unit. tests/article_ends.tests draws ranges in the standard units and
+  compares them with "one", and tests/parted_ranges.tests reads such ends back.
+- Which amounts are totals. tests/totals.tests draws shares and totals, in digits and words.
 - That the rest of the text is unchanged with either placement, that `find` gives the right byte
   ranges, and that no text causes a panic.
 - Every judgment of context: whether "in" is a unit, whether a temperature is a change, whether a
