@@ -1,11 +1,10 @@
 # Notes
 
 ## Open questions
-- Do "90 centimeters" and "a yard" differ? I took them not to, since replacing "3 feet to a yard"
-  gives that, and a second run must leave it. So an amount in another system counts as equal to "a
-  yard" if it's a yard rounded at its last digit other than a placeholding zero, and within 5%.
-- Is "0.5" a fraction below one, in "0.5 of the 10 miles"? I took only forms such as "1/2" and
-  "half" for fractions, since this may mean half a mile. So that total is `:unclear`.
+- Is a measurement that the writer converted a first mention? One that an earlier run converted has
+  to be, or a second run would convert its repeat. I took the writer's to be one too, if it agrees
+  with ours, however it's worded or rounded. So "26 miles" repeats "26 miles (41.8 km)" and "42 km
+  (26 miles)", but "1 cup" doesn't repeat "1 cup (120 g)", nor "10 miles" a wrong "10 miles (20 km)".
 
 ## Rules that must always hold
 1. Running it twice never adds a second conversion.
@@ -23,6 +22,9 @@
 10. An amount in words gets the same figure and unit as that amount in digits.
 11. A number in words is converted whole or not at all.
 12. A total that README.md's rule names is never converted without its share.
+13. With first mentions only, a first mention gets just the conversion that it gets otherwise.
+14. Callers who don't ask for first mentions get every mention converted, with no change to their
+    code, even if it matches on every `Outcome`.
 
 ## Other rules
 - Precision is strict, so 375°F becomes 190.6°C. "About" doesn't loosen it.
@@ -50,6 +52,8 @@
   starts at 0.8 kilometers, and "a foot" isn't taken for prose. If one end is left alone, so is the
   other, for the same reason. If one is already in the target system, but not in the unit that the
   range would get, the other is `:unclear`.
+- An amount in another system counts as equal to "a yard" if it's a yard rounded at its last digit
+  other than a placeholding zero, and within 5%. So "90 centimeters to a yard" is no range.
 - If rounding would bring an amount within twenty times "a foot" that it's joined to, its sentence
   is `:unstable`. So is one that opens with such a range and has a period inside the other end's
   unit, as in "A cup to 12 fl. oz".
@@ -57,6 +61,7 @@
   taken to be small enough. "Several hundred" counts as 100. A price, a code such as "I-95", and "no
   one" aren't shares. A year is 1000 to 2200, in digits with no comma. A total that may be prose is
   still `:may_be_prose`.
+- A decimal share isn't a fraction below one, so the total in "0.5 of the 10 miles" is `:unclear`.
 - "One" is a pronoun in "no one", "the long one - 5 miles" and "buy the 5 lb one", and joins
   nothing.
 - The words that show "two feet" to be a unit are the standard table's for "in", with any table.
@@ -112,3 +117,8 @@
 - A single result of 1 to 10 feet or pounds is a compound if its precision suits one.
 - The period of "5 ft." belongs to the unit if a lower-case word, a comma, a semicolon or a hyphen
   comes next.
+- With first mentions only, a range that "just over" or the like parts into two findings is compared
+  whole, with an "a" or without. Both ends are repeats, or neither is.
+- A conversion's wording counts, so "a 1 mile (1.6 kilometer) walk" doesn't repeat "1 mile (1.6
+  kilometers)". What's `:unstable` or has no target unit is neither a first mention nor a repeat.
+- If leaving a sentence's repeats would give a second run something to convert, they're converted.
