@@ -60,8 +60,17 @@ pub fn find_all(text: Str, units: UnitTable, system: System) -> List<Finding> {
     }
   }
 
+  decide_all(text, find_measurements(text, units), units, system)
+}
+
+// This is for a caller that needs the text's measurements too, since they're slow to read.
+pub fn decide_all(
+  text: Str,
+  measurements: [Measurement],
+  units: UnitTable,
+  system: System,
+) -> List<Finding> {
   var findings = List<Finding>()
-  measurements = find_measurements(text, units)
   is_paired = repeats.mark_pairs(measurements)
   has_hint = hints.mark_doubtful(measurements, is_paired)
   is_listed_with_change = lists.mark_mixed(measurements)

@@ -7,6 +7,7 @@
 pub module
 
 import ./finding
+import ./first_mentions
 import ./passage
 import ./reading/splitting
 import ./sentence
@@ -24,6 +25,8 @@ pub type Fault = unit_table.Fault
 pub type Finding = finding.Finding
 pub type Outcome = finding.Outcome
 pub type Placement = placing.Placement
+pub type FirstMentionFinding = first_mentions.FirstMentionFinding
+pub type FirstMentionOutcome = first_mentions.FirstMentionOutcome
 
 // A checked table of units. Make one, and use it for every text.
 pub type Table { checked: unit_table.UnitTable }
@@ -76,4 +79,15 @@ pub fn find(text: Str, units: Table, system: System) -> List<Finding> {
   }
 
   findings
+}
+
+// Like `convert` with parentheses, but leaves a measurement as written if an earlier one is written
+// the same and has the same conversion.
+pub fn convert_first_mentions(text: Str, units: Table, system: System) -> Text {
+  first_mentions.convert(text, units.checked, system)
+}
+
+// Like `find`, but what `convert_first_mentions` leaves for that reason is a `:repeat`.
+pub fn find_first_mentions(text: Str, units: Table, system: System) -> List<FirstMentionFinding> {
+  first_mentions.find(text, units.checked, system)
 }

@@ -49,6 +49,10 @@ pub fn find(sentence: Str, units: UnitTable, system: System) -> List<Finding> {
     return findings
   }
 
+  withdrawn(findings)
+}
+
+pub fn withdrawn(findings: [Finding]) -> List<Finding> {
   findings.map(found => if found.outcome is :converted(_) {
     Finding { ..found, outcome: :unstable }
   } else {
@@ -56,7 +60,7 @@ pub fn find(sentence: Str, units: UnitTable, system: System) -> List<Finding> {
   })
 }
 
-fn is_final(converted: Str, original: Str, units: UnitTable, system: System) -> Bool {
+pub fn is_final(converted: Str, original: Str, units: UnitTable, system: System) -> Bool {
   splitting.keeps_its_place(converted, original, units) and not has_work(converted, units, system)
 }
 

@@ -1,4 +1,4 @@
-import remeasure { Outcome, Placement, System }
+import remeasure { FirstMentionOutcome, Outcome, Placement, System }
 
 pub const units = remeasure.standard_table()
 
@@ -39,4 +39,25 @@ pub fn expect_unclear(text: Str, system: System) {
 pub fn expect_one_unclear(text: Str, system: System) {
   expect_left_alone(text)
   expect remeasure.find(text, units, system).map(found => found.outcome) == [Outcome.unclear]
+}
+
+// This checks a second run too.
+pub fn with_first_mentions(text: Str, system: System = :metric) -> Text {
+  once = remeasure.convert_first_mentions(text, units, system)
+  expect remeasure.convert_first_mentions(once, units, system) == once
+  once
+}
+
+// Converts the text without its parentheses, expects to get them back, and returns the outcomes.
+pub fn expect_first_mentions(
+  expected: Str,
+  system: System = :metric,
+) -> ignorable List<FirstMentionOutcome> {
+  text = without_parentheses(expected)
+  expect with_first_mentions(text, system) == expected
+  remeasure.find_first_mentions(text, units, system).map(found => found.outcome)
+}
+
+pub fn without_parentheses(text: Str) -> Text {
+  text.split(')').map(piece => piece.cut_text(" (").0).join("")
 }

@@ -1,0 +1,150 @@
+// Converts each measurement only at its first mention.
+//
+// What's remembered of a sentence is read from its converted text. A second run reads that same
+// text, so it remembers the same, and leaves the same repeats.
+
+import ./finding { Finding, Outcome, has_conversion }
+import ./phrases { Phrase, Wording }
+import ./reading/measurement { find_measurements }
+import ./reading/splitting
+import ./sentence
+import ./units/unit_table { System, UnitTable }
+import ./writing/placing
+
+// The measurement is `text[start..end]`, counted in bytes.
+pub data FirstMentionFinding { start: Size, end: Size, outcome: FirstMentionOutcome }
+
+// These are the cases of `Outcome`, and one more. Adding it there would break a caller's `match`.
+pub type FirstMentionOutcome =
+  | converted(Text)
+  // An earlier measurement is written the same, and has the same conversion.
+  | repeat
+  | already_in_system
+  | already_converted
+  | may_be_prose
+  | unclear
+  | no_target_unit
+  | unstable
+
+pub fn convert(text: Str, units: UnitTable, system: System) -> Text {
+  var out = "", rest = text, seen = Set<Wording>()
+  while rest != "" {
+    next = splitting.first_sentence(rest, units)
+    planned = plan(next, seen, units, system)
+    out.add(planned.output.text)
+    seen = remember(seen, planned.output.phrases)
+    rest = rest[next.size..]
+  }
+
+  out
+}
+
+pub fn find(text: Str, units: UnitTable, system: System) -> List<FirstMentionFinding> {
+  var findings = List<FirstMentionFinding>(), at = 0, seen = Set<Wording>()
+  while at < text.size {
+    next = splitting.first_sentence(text[at..], units)
+    planned = plan(next, seen, units, system)
+    for index, found in planned.findings {
+      outcome = reported(found.outcome, planned.is_repeat[index])
+      findings.push(FirstMentionFinding { start: at + found.start, end: at + found.end, outcome })
+    }
+
+    seen = remember(seen, planned.output.phrases)
+    at += next.size
+  }
+
+  findings
+}
+
+fn reported(outcome: Outcome, is_repeat: Bool) -> FirstMentionOutcome {
+  match outcome {
+    :converted(conversion) => if is_repeat { :repeat } else { :converted(conversion) }
+    :already_in_system => :already_in_system
+    :already_converted => :already_converted
+    :may_be_prose => :may_be_prose
+    :unclear => :unclear
+    :no_target_unit => :no_target_unit
+    :unstable => :unstable
+  }
+}
+
+// A sentence, and what's found in it before any second run is rehearsed.
+data Reading { text: Text, findings: List<Finding>, phrases: List<Phrase> }
+
+fn read_sentence(text: Str, units: UnitTable, system: System) -> Reading {
+  found = find_measurements(text, units)
+  findings = finding.decide_all(text, found, units, system)
+  Reading { text, phrases: phrases.find_all(text, found, findings), findings }
+}
+
+// A sentence's usual findings, which of them are repeats, and what it becomes.
+data Plan { findings: List<Finding>, is_repeat: List<Bool>, output: Reading }
+
+fn Plan.as_usual(take findings: List<Finding>, take output: Reading) -> Plan {
+  Plan { is_repeat: List.filled(findings.size, false), findings, output }
+}
+
+fn plan(text: Str, seen: Set<Wording>, units: UnitTable, system: System) -> Plan {
+  input = read_sentence(text, units, system)
+  if not has_conversion(input.findings) { return Plan.as_usual(input.findings, input) }
+
+  // This is the rehearsal in `sentence.find`. Calling that would mean reading both texts again.
+  full = read_sentence(placing.apply(text, input.findings, :parentheses), units, system)
+  is_stable = splitting.keeps_its_place(full.text, text, units)
+    and not has_conversion(full.findings)
+    and sentence.is_final(placing.apply(text, input.findings, :replace), text, units, system)
+  if not is_stable {
+    return Plan.as_usual(sentence.withdrawn(input.findings), input)
+  }
+
+  is_repeat = mark_repeats(input, seen)
+  if not is_repeat.has(true) { return Plan.as_usual(input.findings, full) }
+  firsts = without_repeats(input.findings, is_repeat)
+  if not has_conversion(firsts) {
+    return Plan { findings: input.findings, is_repeat, output: input }
+  }
+
+  // A sentence may be read differently with only some of its conversions. Then it gets them all.
+  partial = read_sentence(placing.apply(text, firsts, :parentheses), units, system)
+  if has_first_mention(partial, seen) or not splitting.keeps_its_place(partial.text, text, units) {
+    return Plan.as_usual(input.findings, full)
+  }
+
+  Plan { findings: input.findings, is_repeat, output: partial }
+}
+
+fn has_first_mention(reading: Reading, seen: Set<Wording>) -> Bool {
+  has_conversion(without_repeats(reading.findings, mark_repeats(reading, seen)))
+}
+
+// Marks each finding whose phrase has been seen, or comes earlier in its own sentence.
+fn mark_repeats(reading: Reading, seen: Set<Wording>) -> List<Bool> {
+  var is_repeat = List.filled(reading.findings.size, false), earlier = Set<Wording>()
+  for phrase in reading.phrases {
+    if seen.has(phrase.wording) or earlier.has(phrase.wording) {
+      for index in phrase.start..phrase.end { is_repeat[index] = true }
+    }
+
+    earlier.add(phrase.wording)
+  }
+
+  is_repeat
+}
+
+fn without_repeats(findings: [Finding], is_repeat: [Bool]) -> List<Finding> {
+  var kept = List<Finding>()
+  for index, found in findings {
+    if not is_repeat[index] { kept.push(found) }
+  }
+
+  kept
+}
+
+// Adds the phrases whose conversions the reader has been given.
+fn remember(take seen: Set<Wording>, found: [Phrase]) -> Set<Wording> {
+  for phrase in found {
+    if not phrase.needs_conversion { seen.add(phrase.wording) }
+  }
+
+  seen
+}

@@ -1,0 +1,117 @@
+// A measurement is converted only at its first mention, for callers who ask.
+
+import remeasure { FirstMentionFinding, Name, Table, UnitRow }
+import ./helpers {
+  expect_first_mentions, units, with_first_mentions, with_metric, without_parentheses,
+}
+
+const race = "The race is 26 miles. Few enjoy 26 miles.\n\nAfter 26 miles they rest."
+
+test "a repeat is left as written, in any paragraph, and has its own finding" {
+  expect with_first_mentions(race) == race.replace_first("miles", "miles (42 kilometers)")
+  expect remeasure.find_first_mentions(race, units, :metric) == [
+    FirstMentionFinding { start: 12, end: 20, outcome: :converted("42 kilometers") },
+    FirstMentionFinding { start: 32, end: 40, outcome: :repeat },
+    FirstMentionFinding { start: 49, end: 57, outcome: :repeat },
+  ]
+}
+
+test "a caller who doesn't ask gets every conversion, and has no new case to match" {
+  expect with_metric(race) == race.replace("miles", "miles (42 kilometers)")
+  for found in remeasure.find(race, units, :metric) {
+    match found.outcome {
+      :converted(conversion) => expect conversion == "42 kilometers"
+      :already_in_system | :already_converted | :may_be_prose | :unclear | :no_target_unit
+        | :unstable => panic("{found}")
+    }
+  }
+}
+
+test "nothing is remembered from one call to the next" {
+  for _ in 0..2 { expect_first_mentions("26 miles (42 kilometers)") }
+}
+
+test "what's written differently is a first mention" {
+  expect_first_mentions(
+    "It is 26 miles (42 kilometers). The 26-mile (42-kilometer) race is signed as 26 mi (42 km), "
+      + "and was measured at 26.0 miles (41.8 kilometers)."
+  )
+  expect_first_mentions(
+    "It's 5 ft. (1.5 m) long, 5 ft (1.5 m) high. Mine is 5 ft. long, 5 ft high."
+  )
+}
+
+test "capitals and the kind of space don't matter" {
+  space = each(" ", "\n", "\r\n  ", "  ", "\u{a0}", "\u{202f}")
+  expect_first_mentions("Ten miles (16 kilometers) is far, but ten{space}miles is the plan.")
+  (heading, body) = ("TEN{space}MILES", "\n\nWe ran ten miles.")
+  expect with_first_mentions(heading + body) == with_metric(heading) + body
+}
+
+test "a range, a list, a dimension or a compound is compared whole" {
+  (whole, piece) = each(
+    ("5 to 10 miles (8 to 16 kilometers)", "10 miles (16 kilometers)"),
+    ("between 5 ft and 6 ft (1.5 m and 1.8 m)", "6 ft (1.8 m)"),
+    ("six inches to a foot (15 centimeters to 30 centimeters)", "six inches (15 centimeters)"),
+    ("5, 10 or 15 miles (8, 16 or 24 kilometers)", "15 miles (24 kilometers)"),
+    ("5 ft by 6 ft (1.5 m by 1.8 m)", "5 ft (1.5 m)"),
+    ("5 ft 10 in (1.78 m)", "5 ft (1.5 m)"),
+  )
+  expect_first_mentions(
+    "Walk {whole}. Then walk {piece}. Then walk {without_parentheses(whole)} again."
+  )
+  expect_first_mentions(
+    "Walk {piece}. Then walk {whole}. Then walk {without_parentheses(piece)} again."
+  )
+}
+
+test "the conversion has to be the same too" {
+  expect_first_mentions(
+    "It was 40°F (4.4°C) at dawn. Noon was 40°F (22°C) warmer. At dusk it was 40°F."
+  )
+  expect_first_mentions(
+    "Noon was 40°F (22°C) warmer. It was 40°F (4.4°C). Then it was 40°F warmer."
+  )
+  expect_first_mentions("It's 1 mile (1.6 kilometers). Take a 1 mile (1.6 kilometer) walk.")
+}
+
+test "prose is neither a first mention nor a repeat" {
+  outcomes = expect_first_mentions(
+    "It cost 20 pounds. It weighs 20 pounds (9 kilograms). The other weighs 20 pounds too. "
+      + "That cost 20 pounds."
+  )
+  expect outcomes is [:may_be_prose, :converted("9 kilograms"), :repeat, :may_be_prose]
+}
+
+test "nor is what's unclear" {
+  (share, park) = ("It burned 300 out of 500 acres.", "The park has 500 acres (202 hectares).")
+  expect expect_first_mentions("{share} {park}") is [:unclear, :converted(_)]
+  expect expect_first_mentions("{park} {share}") is [:converted(_), :unclear]
+}
+
+test "nor is what's unstable" {
+  unstable = "It's 3 m, 4 in/10 cm."
+  outcomes = expect_first_mentions("{unstable} Walk 3 m (10 ft). {unstable}", :customary)
+  expect outcomes is [:unstable, _, _, :converted(_), :unstable, _, _]
+}
+
+test "it works with either system" {
+  expected = "The wall is 3 m by 4 m (10 ft by 13 ft). The floor is 3 m by 4 m too. "
+    + "The path is 2 km (1.2 mi). The lane is 2 km."
+  expect_first_mentions(expected, :customary)
+  outcomes = expect_first_mentions(without_parentheses(expected), :metric)
+  expect outcomes.size == 4 and outcomes.all(outcome => outcome == :already_in_system)
+}
+
+test "it works with a caller's table" {
+  names: List<Name> = [Name { singular: "furlong", plural: "furlongs" }]
+  furlong = UnitRow { quantity: :length, system: :customary, size: "201.168", names }
+  text = "Run 6 furlongs, and walk 6 Furlongs."
+  expect remeasure.convert_first_mentions(
+    text,
+    Table(remeasure.standard_rows() + [furlong]),
+    :metric,
+  ) == "Run 6 furlongs (1.2 kilometers), and walk 6 Furlongs."
+  alone = remeasure.find_first_mentions(text, Table([furlong]), :metric)
+  expect alone.map(found => found.outcome) is [:no_target_unit, :no_target_unit]
+}
