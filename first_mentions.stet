@@ -74,7 +74,7 @@ data Reading { text: Text, findings: List<Finding>, phrases: List<Phrase> }
 fn read_sentence(text: Str, units: UnitTable, system: System) -> Reading {
   found = find_measurements(text, units)
   findings = finding.decide_all(text, found, units, system)
-  Reading { text, phrases: phrases.find_all(text, found, findings), findings }
+  Reading { text, phrases: phrases.find_all(text, found, findings, units), findings }
 }
 
 // A sentence's usual findings, which of them are repeats, and what it becomes.
@@ -122,7 +122,7 @@ fn mark_repeats(reading: Reading, seen: Set<Wording>) -> List<Bool> {
   var is_repeat = List.filled(reading.findings.size, false), earlier = Set<Wording>()
   for phrase in reading.phrases {
     if seen.has(phrase.wording) or earlier.has(phrase.wording) {
-      for index in phrase.start..phrase.end { is_repeat[index] = true }
+      for index in phrase.pending { is_repeat[index] = true }
     }
 
     earlier.add(phrase.wording)
@@ -143,7 +143,7 @@ fn without_repeats(findings: [Finding], is_repeat: [Bool]) -> List<Finding> {
 // Adds the phrases whose conversions the reader has been given.
 fn remember(take seen: Set<Wording>, found: [Phrase]) -> Set<Wording> {
   for phrase in found {
-    if not phrase.needs_conversion { seen.add(phrase.wording) }
+    if phrase.pending.is_empty() { seen.add(phrase.wording) }
   }
 
   seen

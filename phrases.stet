@@ -3,45 +3,93 @@
 import unicode
 import ./context/repeats
 import ./finding { Finding }
+import ./reading/articles
 import ./reading/measurement { Measurement }
 import ./reading/prose
+import ./units/unit_table { UnitTable }
 
-// How a measurement and its conversion are written, apart from capitals and the kind of space.
-pub data Wording { original: Text, conversion: Text }
+// How a phrase and its conversions are written, apart from capitals and the kind of space. This has
+// to be the same before and after those conversions are put in parentheses.
+pub data Wording { original: Text = "", conversions: List<Text> = [] }
 
-// A measurement that has a conversion, or would get one. Its findings are `start..end`.
-pub data Phrase { start: Size, end: Size, wording: Wording, needs_conversion: Bool }
+// What's compared whole: a measurement, or the ends of a range that words such as "just over" part.
+// `pending` has the index of each of its findings that would be converted.
+pub data Phrase { wording: Wording = Wording {}, pending: List<Size> = [] }
 
-// There's a finding for each measurement.
-pub fn find_all(text: Str, found: [Measurement], findings: [Finding]) -> List<Phrase> {
-  var phrases = List<Phrase>()
-  for index, own in findings {
-    phrases.push(Phrase {
-      start: index,
-      end: index + 1,
-      wording: wording_of(text, found, index, own.outcome) else continue,
-      needs_conversion: own.outcome is :converted(_),
-    })
+// Returns the phrases that have a conversion, or would get one. `findings` are those of `found`.
+pub fn find_all(
+  text: Str,
+  take found: List<Measurement>,
+  findings: [Finding],
+  units: UnitTable,
+) -> List<Phrase> {
+  all = with_converted_ends(text, found, units)
+  var phrases = List<Phrase>(), phrase = Phrase {}, index = 0
+  while index < all.size {
+    own = all[index]
+    phrase.wording.original.add(folded(text[own.start()..own.end()]))
+    at = findings.partition_point(other => other.start < own.start())
+    if findings[at].start == own.start() and findings[at].outcome is :converted(conversion) {
+      phrase.wording.conversions.push(folded(conversion))
+      phrase.pending.push(at)
+    } else if repeats.end_of_aside(all, index) is some(last) {
+      // The period of "5 ft. long" isn't read with its unit once a bracket follows.
+      if own.after.starts_with(".") { phrase.wording.original.add(".") }
+      phrase.wording.conversions.push(folded(text[all[index + 1].start()..all[last].end()]))
+    }
+
+    if link_to_next(text, all, index) is some(link) {
+      phrase.wording.original.add(" {folded(link)} ")
+      index = repeats.next_after(all, index)
+    } else {
+      whole = replace(edit phrase, Phrase {})
+      if not whole.wording.conversions.is_empty() { phrases.push(whole) }
+      index += 1
+    }
   }
 
   phrases
 }
 
-// This has to be the same before and after the conversion is put in parentheses.
-fn wording_of(text: Str, found: [Measurement], index: Size, outcome: finding.Outcome) -> Wording? {
-  own = found[index]
-  original = folded(text[own.start()..own.end()])
-  if outcome is :converted(conversion) {
-    return Wording { original, conversion: folded(conversion) }
+fn with_converted_ends(
+  text: Str,
+  take found: List<Measurement>,
+  units: UnitTable,
+) -> List<Measurement> {
+  from text, found, units
+
+  var all = List<Measurement>()
+  for own in take found {
+    if articles.read_converted_end(text, own, units) is some(end) {
+      if edit all.last() is some(previous) { previous.after = end.before }
+      before = end.after
+      all.push(end)
+      all.push(Measurement { ..own, before })
+    } else {
+      all.push(own)
+    }
   }
 
-  last = try repeats.end_of_aside(found, index)
+  all
+}
 
-  // The period of "5 ft. long" isn't read with its unit once a bracket follows.
-  Wording {
-    original: if own.after.starts_with(".") { original + "." } else { original },
-    conversion: folded(text[found[index + 1].start()..found[last].end()]),
+// Returns the words that make a range of a measurement and the next, if any do.
+fn link_to_next(text: Str, found: [Measurement], index: Size) -> Str? {
+  from found
+
+  next = try found.get(repeats.next_after(found, index))
+  (first, second) = (found[index].last(), next.amounts[0])
+  after = repeats.text_after(found, index)
+  gap = after[prose.tail_size(after)..]
+  if not articles.are_joined(text, first, gap, second) { return none }
+  is_range = if first.term.is_article or second.term.is_article {
+    articles.are_close(first, second)
+  } else {
+    // "Add 2 cups to a 3-quart pot" has none.
+    prose.words_before(gap, 1) is not ["a"]
   }
+
+  if is_range { gap } else { none }
 }
 
 fn folded(text: Str) -> Text {

@@ -60,11 +60,28 @@ fn read_all(text: Str, start: Size, units: UnitTable) -> List<Amount> {
   ends
 }
 
+// Reads the "a foot" of "a foot (30 centimeters)", given the measurement in its bracket. It isn't
+// found with the others, since brackets have parted it from the rest of its range.
+pub fn read_converted_end(text: Str, aside: Measurement, units: UnitTable) -> Measurement? {
+  from text, units
+
+  start = aside.start() - aside.before.size
+  stop = start + (try aside.before.strip_suffix(" (")).size
+  var ends = read_all(text[..stop], start, units)
+  end = try ends.pop()
+  after = text[end.term.end..aside.start()]
+  if after[prose.tail_size(after)..] != " (" { return none }
+  Measurement { before: text[start..end.term.start], after, amounts: [end] }
+}
+
 // Says whether two amounts are joined as a range is, and are close enough to be one.
 pub fn are_ends(text: Str, first: Amount, second: Amount) -> Bool {
-  first.mention.unit.row.quantity == second.mention.unit.row.quantity
-    and are_joined(text, first, second)
-    and not first.magnitude().times(Ratio(20)).is_below(second.magnitude())
+  are_joined(text, first, text[first.term.end..second.term.start], second)
+    and are_close(first, second)
+}
+
+pub fn are_close(first: Amount, second: Amount) -> Bool {
+  not first.magnitude().times(Ratio(20)).is_below(second.magnitude())
     and not second.magnitude().times(Ratio(20)).is_below(first.magnitude())
     and not first.signed_magnitude().equals(second.signed_magnitude())
     and not is_rounded_from(first, second)
@@ -93,8 +110,8 @@ fn may_end_with_link(gap: Str) -> Bool {
   }
 }
 
-fn are_joined(text: Str, first: Amount, second: Amount) -> Bool {
-  gap = text[first.term.end..second.term.start]
+pub fn are_joined(text: Str, first: Amount, gap: Str, second: Amount) -> Bool {
+  if first.mention.unit.row.quantity != second.mention.unit.row.quantity { return false }
   words = prose.words(gap)
   rest = match words {
     ["to", ..] => words[1..]

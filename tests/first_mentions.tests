@@ -65,6 +65,33 @@ test "a range, a list, a dimension or a compound is compared whole" {
   )
 }
 
+test "so is a range that's parted into two findings" {
+  range = each(
+    "8 inches (20 centimeters) to just over a foot (30 centimeters)",
+    "a foot (30 centimeters) to at least 8 inches (20 centimeters)",
+    "between 8 inches (20 centimeters) and just over a foot (30 centimeters)",
+    "8 inches (20 centimeters) to just over 10 inches (25 centimeters)",
+    "26 miles (42 kilometers) to just over 8 inches (20 centimeters)",
+    "10 cm to just over 8 inches (20 centimeters)",
+    "an inch (2.5 centimeters) to well over 8 inches (20 centimeters) to just over a foot (30 centimeters)",
+  )
+  bare = without_parentheses(range)
+  expect_first_mentions("We had 8 inches (20 centimeters). Expect {range}. Or {bare}.")
+  expect_first_mentions("Expect {range} today; {bare} later. We had 8 inches (20 centimeters).")
+}
+
+test "both ends of a parted range are repeats, or neither is" {
+  range = "half a mile (0.8 kilometers) to just over a mile (1.6 kilometers)"
+  outcomes = expect_first_mentions("Walk {range}. Run {without_parentheses(range)}.")
+  expect outcomes is [:converted(_), :converted(_), :repeat, :repeat]
+  expect_first_mentions("Walk {range}. Run {range.replace("over", "under")}.")
+}
+
+test "amounts that make no range are compared apart" {
+  expect_first_mentions("Boil 2 lb (900 g). Add 2 lb to a 10 lb (4.5 kg) sack.")
+  expect_first_mentions("Take 2 cups (470 milliliters). Heat 2 cups to just over 90°F (32°C).")
+}
+
 test "the conversion has to be the same too" {
   expect_first_mentions(
     "It was 40°F (4.4°C) at dawn. Noon was 40°F (22°C) warmer. At dusk it was 40°F."
