@@ -74,7 +74,7 @@ data Reading { text: Text, findings: List<Finding>, phrases: List<Phrase> }
 fn read_sentence(text: Str, units: UnitTable, system: System) -> Reading {
   found = find_measurements(text, units)
   findings = finding.decide_all(text, found, units, system)
-  Reading { text, phrases: phrases.find_all(text, found, findings, units), findings }
+  Reading { text, phrases: phrases.find_all(text, found, findings, units, system), findings }
 }
 
 // A sentence's usual findings, which of them are repeats, and what it becomes.
@@ -126,6 +126,7 @@ fn mark_repeats(reading: Reading, seen: Set<Wording>) -> List<Bool> {
     }
 
     earlier.add(phrase.wording)
+    earlier.put(phrase.usual_wording())
   }
 
   is_repeat
@@ -143,7 +144,9 @@ fn without_repeats(findings: [Finding], is_repeat: [Bool]) -> List<Finding> {
 // Adds the phrases whose conversions the reader has been given.
 fn remember(take seen: Set<Wording>, found: [Phrase]) -> Set<Wording> {
   for phrase in found {
-    if phrase.pending.is_empty() { seen.add(phrase.wording) }
+    if not phrase.pending.is_empty() { continue }
+    seen.add(phrase.wording)
+    seen.put(phrase.usual_wording())
   }
 
   seen

@@ -2,19 +2,31 @@
 
 import unicode
 import ./context/repeats
+import ./conversion
 import ./finding { Finding }
 import ./reading/articles
 import ./reading/measurement { Measurement }
 import ./reading/prose
-import ./units/unit_table { UnitTable }
+import ./units/restating { Sense }
+import ./units/unit_table { System, UnitTable }
+import ./writing/wording
 
 // How a phrase and its conversions are written, apart from capitals and the kind of space. This has
 // to be the same before and after those conversions are put in parentheses.
 pub data Wording { original: Text = "", conversions: List<Text> = [] }
 
 // What's compared whole: a measurement, or the ends of a range that words such as "just over" part.
-// `pending` has the index of each of its findings that would be converted.
-pub data Phrase { wording: Wording = Wording {}, pending: List<Size> = [] }
+pub data Phrase {
+  wording: Wording = Wording {},
+  // Its conversions as we'd write them, which a writer's own may not be.
+  usual: List<Text> = [],
+  // The index of each of its findings that would be converted.
+  pending: List<Size> = [],
+}
+
+pub fn Phrase.usual_wording(self) -> Wording {
+  Wording { original: @wording.original, conversions: @usual }
+}
 
 // Returns the phrases that have a conversion, or would get one. `findings` are those of `found`.
 pub fn find_all(
@@ -22,6 +34,7 @@ pub fn find_all(
   take found: List<Measurement>,
   findings: [Finding],
   units: UnitTable,
+  system: System,
 ) -> List<Phrase> {
   all = with_converted_ends(text, found, units)
   var phrases = List<Phrase>(), phrase = Phrase {}, index = 0
@@ -29,13 +42,20 @@ pub fn find_all(
     own = all[index]
     phrase.wording.original.add(folded(text[own.start()..own.end()]))
     at = findings.partition_point(other => other.start < own.start())
-    if findings[at].start == own.start() and findings[at].outcome is :converted(conversion) {
-      phrase.wording.conversions.push(folded(conversion))
+    if findings[at].start == own.start() and findings[at].outcome is :converted(converted) {
+      phrase.wording.conversions.push(folded(converted))
+      phrase.usual.push(folded(converted))
       phrase.pending.push(at)
-    } else if repeats.end_of_aside(all, index) is some(last) {
-      // The period of "5 ft. long" isn't read with its unit once a bracket follows.
-      if own.after.starts_with(".") { phrase.wording.original.add(".") }
-      phrase.wording.conversions.push(folded(text[all[index + 1].start()..all[last].end()]))
+    } else if not own.is_in(system) {
+      if repeats.end_of_aside(all, index) is some(last) {
+        // The period of "5 ft. long" isn't read with its unit once a bracket follows.
+        if own.after.starts_with(".") { phrase.wording.original.add(".") }
+        phrase.wording.conversions.push(folded(text[all[index + 1].start()..all[last].end()]))
+      }
+
+      if reworded(own, repeats.counterparts(all, index), units, system) is some(usual) {
+        phrase.usual.push(folded(usual))
+      }
     }
 
     if link_to_next(text, all, index) is some(link) {
@@ -43,12 +63,24 @@ pub fn find_all(
       index = repeats.next_after(all, index)
     } else {
       whole = replace(edit phrase, Phrase {})
-      if not whole.wording.conversions.is_empty() { phrases.push(whole) }
+      if whole.wording.conversions.size > 0 or whole.usual.size > 0 { phrases.push(whole) }
       index += 1
     }
   }
 
   phrases
+}
+
+// Returns the conversion that's given for a measurement as we'd write it, if the two agree. Its
+// figures say whether a temperature was taken for a change, whatever words are near.
+fn reworded(own: Measurement, given: [Measurement], units: UnitTable, system: System) -> Text? {
+  stated = given.filter(other => other.is_in(system)).flat_map(other => other.amounts)
+  var senses = List<Sense>()
+  for index, amount in own.amounts {
+    senses.push(try repeats.sense_between(amount, try stated.get(index)))
+  }
+
+  wording.write(own, try conversion.convert(own.amounts, senses, units, system))
 }
 
 fn with_converted_ends(

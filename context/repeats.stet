@@ -15,7 +15,7 @@ pub fn mark_pairs(found: [Measurement]) -> List<Bool> {
   for second in 1..found.size {
     if end_of_aside(found, second - 1) is some(last) {
       for index in second - 1..=last { is_paired[index] = true }
-    } else if offers_equivalent(found[second].before) and agree(found[second - 1], found[second]) {
+    } else if is_restated(found, second - 1) {
       is_paired[second - 1] = true
       is_paired[second] = true
     }
@@ -34,6 +34,22 @@ pub fn text_after(found: [Measurement], index: Size) -> Str {
 // Returns the index that follows a measurement, and any conversion in brackets after it.
 pub fn next_after(found: [Measurement], index: Size) -> Size {
   (end_of_aside(found, index) else index) + 1
+}
+
+// Returns the measurements beside one that give its conversion, or that it's the conversion of.
+pub fn counterparts(found: [Measurement], index: Size) -> [Measurement] {
+  if end_of_aside(found, index) is some(last) { return found[index + 1..=last] }
+  if is_restated(found, index) { return found[index + 1..index + 2] }
+  is_second =
+    index > 0 and (end_of_aside(found, index - 1) is not none or is_restated(found, index - 1))
+  found[(if is_second { index - 1 } else { index })..index]
+}
+
+// As in "10 miles, or about 16 km".
+fn is_restated(found: [Measurement], index: Size) -> Bool {
+  found.get(index + 1) is some(next)
+    and offers_equivalent(next.before)
+    and agree(found[index], next)
 }
 
 // "10 miles - 16 km" has the form of a range.
@@ -114,8 +130,17 @@ fn are_alike(a: Amount, b: Amount) -> Bool {
   if a.mention.unit.row.quantity != b.mention.unit.row.quantity { return false }
   stated = b.term.numeral
   allowance = stated.magnitude.times(Ratio(1, 10)).plus(stated.step.times(Ratio(1, 2)))
-  Sense.all.any(sense => {
-    exact = restating.exactly(a.term.numeral.value(), a.mention.unit, b.mention.unit, sense)
-    exact.distance_to(stated.value()).is_below(allowance)
-  })
+  Sense.all.any(sense => distance(a, b, sense).is_below(allowance))
+}
+
+// Returns whether `b` converts `a` as a level or as a change, or none if it does neither.
+pub fn sense_between(a: Amount, b: Amount) -> Sense? {
+  if not are_alike(a, b) { return none }
+  is_change = a.is_tolerance() or distance(a, b, :change).is_below(distance(a, b, :level))
+  if is_change { :change } else { :level }
+}
+
+fn distance(a: Amount, b: Amount, sense: Sense) -> Ratio {
+  exact = restating.exactly(a.term.numeral.value(), a.mention.unit, b.mention.unit, sense)
+  exact.distance_to(b.term.numeral.value())
 }

@@ -142,3 +142,39 @@ test "it works with a caller's table" {
   alone = remeasure.find_first_mentions(text, Table([furlong]), :metric)
   expect alone.map(found => found.outcome) is [:no_target_unit, :no_target_unit]
 }
+
+test "a measurement that the writer converted is a first mention" {
+  (given, again) = each(
+    ("26 miles (42 km)", "26 miles"),
+    ("26 miles [about 41.8 km]", "26 miles"),
+    ("26 miles, or 42 km", "26 miles"),
+    ("42 km (26 miles)", "26 miles"),
+    ("6 feet tall (1.8 m)", "6 feet"),
+    ("5 to 10 miles (8-16 km)", "5 to 10 miles"),
+    ("8 inches (20 cm) to just over a foot (30 cm)", "8 inches to just over a foot"),
+    ("40°F (4°C)", "40°F"),
+    ("40°F (22°C)", "40°F warmer"),
+  )
+  text = "It was {given}{each(". Then", "; then")} it was {again}."
+  expect with_first_mentions(text) == text
+  outcomes = remeasure.find_first_mentions(text, units, :metric).map(found => found.outcome)
+  expect outcomes is [:already_converted, .., :repeat]
+}
+
+test "but not if the writer's conversion says something else" {
+  (given, again) = each(
+    ("1 cup (120 g) of flour", "1 cup of milk"),
+    ("10 miles (20 km)", "10 miles"),
+    ("5 to 10 miles (8-16 km)", "10 miles"),
+    ("40°F (4°C)", "40°F warmer"),
+    ("40°F (22°C)", "40°F"),
+    ("1,005°F (558°C) hotter", "1,005°F"),
+  )
+  text = "It was {given}. Then it was {again}."
+  expect with_first_mentions(text) == with_metric(text) and with_metric(text) != text
+}
+
+test "a later conversion by the writer stays, and doesn't excuse the first mention" {
+  expect with_first_mentions("Run 26 miles. Walk 26 miles (42 km).")
+    == "Run 26 miles (42 kilometers). Walk 26 miles (42 km)."
+}
