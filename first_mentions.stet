@@ -4,7 +4,7 @@
 // text, so it remembers the same, and leaves the same repeats.
 
 import ./finding { Finding, Outcome, has_conversion }
-import ./phrases { Phrase, Wording }
+import ./phrases { Phrase, Span, Wording }
 import ./reading/measurement { find_measurements }
 import ./reading/splitting
 import ./sentence
@@ -69,12 +69,36 @@ fn reported(outcome: Outcome, is_repeat: Bool) -> FirstMentionOutcome {
 }
 
 // A sentence, and what's found in it before any second run is rehearsed.
-data Reading { text: Text, findings: List<Finding>, phrases: List<Phrase> }
+data Reading { text: Text, findings: List<Finding>, outline: Outline, phrases: List<Phrase> }
 
-fn read_sentence(text: Str, units: UnitTable, system: System) -> Reading {
+// A sentence that's stripped of its conversions, and where its phrases are.
+data Outline { text: Text, spans: List<Span> }
+
+// Converting a sentence doesn't change its outline, so passing that as `known` saves reading it
+// again.
+fn read_sentence(
+  text: Str,
+  units: UnitTable,
+  system: System,
+  known: read Outline? = none,
+) -> Reading {
   found = find_measurements(text, units)
   findings = finding.decide_all(text, found, units, system)
-  Reading { text, phrases: phrases.find_all(text, found, findings, units, system), findings }
+  stripped = phrases.strip(text, found, findings, units, system)
+  spans = if known is some(outline) and outline.text == stripped.text {
+    outline.spans
+  } else if stripped.text == text {
+    phrases.find_spans(text, found)
+  } else {
+    phrases.find_spans(stripped.text, find_measurements(stripped.text, units))
+  }
+
+  Reading {
+    text,
+    findings,
+    phrases: stripped.phrases(spans),
+    outline: Outline { text: stripped.text, spans },
+  }
 }
 
 // A sentence's usual findings, which of them are repeats, and what it becomes.
@@ -89,7 +113,8 @@ fn plan(text: Str, seen: Set<Wording>, units: UnitTable, system: System) -> Plan
   if not has_conversion(input.findings) { return Plan.as_usual(input.findings, input) }
 
   // This is the rehearsal in `sentence.find`. Calling that would mean reading both texts again.
-  full = read_sentence(placing.apply(text, input.findings, :parentheses), units, system)
+  full =
+    read_sentence(placing.apply(text, input.findings, :parentheses), units, system, input.outline)
   is_stable = splitting.keeps_its_place(full.text, text, units)
     and not has_conversion(full.findings)
     and sentence.is_final(placing.apply(text, input.findings, :replace), text, units, system)
@@ -105,7 +130,7 @@ fn plan(text: Str, seen: Set<Wording>, units: UnitTable, system: System) -> Plan
   }
 
   // A sentence may be read differently with only some of its conversions. Then it gets them all.
-  partial = read_sentence(placing.apply(text, firsts, :parentheses), units, system)
+  partial = read_sentence(placing.apply(text, firsts, :parentheses), units, system, input.outline)
   if has_first_mention(partial, seen) or not splitting.keeps_its_place(partial.text, text, units) {
     return Plan.as_usual(input.findings, full)
   }
@@ -121,12 +146,12 @@ fn has_first_mention(reading: Reading, seen: Set<Wording>) -> Bool {
 fn mark_repeats(reading: Reading, seen: Set<Wording>) -> List<Bool> {
   var is_repeat = List.filled(reading.findings.size, false), earlier = Set<Wording>()
   for phrase in reading.phrases {
-    if seen.has(phrase.wording) or earlier.has(phrase.wording) {
+    if seen.has(phrase.usual) or earlier.has(phrase.usual) {
       for index in phrase.pending { is_repeat[index] = true }
     }
 
-    earlier.add(phrase.wording)
-    earlier.put(phrase.usual_wording())
+    earlier.add(phrase.written)
+    earlier.add(phrase.usual)
   }
 
   is_repeat
@@ -145,8 +170,8 @@ fn without_repeats(findings: [Finding], is_repeat: [Bool]) -> List<Finding> {
 fn remember(take seen: Set<Wording>, found: [Phrase]) -> Set<Wording> {
   for phrase in found {
     if not phrase.pending.is_empty() { continue }
-    seen.add(phrase.wording)
-    seen.put(phrase.usual_wording())
+    seen.add(phrase.written)
+    seen.add(phrase.usual)
   }
 
   seen

@@ -72,7 +72,7 @@ const aside_words = equating_words.union(link_words).union(scale_words)
 // Looks for a bracket right after a measurement that holds nothing but measurements in another
 // system, and returns the index of its last. The values needn't agree, as in "1 cup (120 g)". This
 // is the form that we write.
-pub fn end_of_aside(found: [Measurement], original: Size) -> Size? {
+fn end_of_aside(found: [Measurement], original: Size) -> Size? {
   after = found[original].after
   opening = prose.skip_space(after[prose.tail_size(after)..].trim_prefix("."))
   if opening.get(0) is not some('(' | '[') { return none }

@@ -76,12 +76,9 @@ pub fn read_converted_end(text: Str, aside: Measurement, units: UnitTable) -> Me
 
 // Says whether two amounts are joined as a range is, and are close enough to be one.
 pub fn are_ends(text: Str, first: Amount, second: Amount) -> Bool {
-  are_joined(text, first, text[first.term.end..second.term.start], second)
-    and are_close(first, second)
-}
-
-pub fn are_close(first: Amount, second: Amount) -> Bool {
-  not first.magnitude().times(Ratio(20)).is_below(second.magnitude())
+  first.mention.unit.row.quantity == second.mention.unit.row.quantity
+    and are_joined(text, first, second)
+    and not first.magnitude().times(Ratio(20)).is_below(second.magnitude())
     and not second.magnitude().times(Ratio(20)).is_below(first.magnitude())
     and not first.signed_magnitude().equals(second.signed_magnitude())
     and not is_rounded_from(first, second)
@@ -110,8 +107,8 @@ fn may_end_with_link(gap: Str) -> Bool {
   }
 }
 
-pub fn are_joined(text: Str, first: Amount, gap: Str, second: Amount) -> Bool {
-  if first.mention.unit.row.quantity != second.mention.unit.row.quantity { return false }
+pub fn are_joined(text: Str, first: Amount, second: Amount) -> Bool {
+  gap = text[first.term.end..second.term.start]
   words = prose.words(gap)
   rest = match words {
     ["to", ..] => words[1..]

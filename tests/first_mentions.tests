@@ -92,6 +92,20 @@ test "amounts that make no range are compared apart" {
   expect_first_mentions("Take 2 cups (470 milliliters). Heat 2 cups to just over 90°F (32°C).")
 }
 
+test "a first mention counts even if its parentheses change how it's read" {
+  expect_first_mentions("Run 10 x 100 m (330 ft) sprints. Then run 5 x 100 m sprints.", :customary)
+  expect_first_mentions("Monday was 20°F (-6.7°C)/-5°F (-20.6°C). Tuesday was -5°F.")
+  expect_first_mentions("It's a 10-mile-long (16-kilometer) lake. It has a 10-mile shore.")
+}
+
+test "parentheses that hold no conversion don't matter" {
+  aside = each("(10°C)", "(10°C)or so")
+  expect with_first_mentions("Camp at 5,000 ft. Rest at 5,000 ft {aside}.")
+    == "Camp at 5,000 ft (1,520 m). Rest at 5,000 ft {aside}."
+  expect with_first_mentions("Camp at 5,000 ft {aside}. Rest at 5,000 ft.")
+    == "Camp at 5,000 ft (1,520 m) {aside}. Rest at 5,000 ft."
+}
+
 test "the conversion has to be the same too" {
   expect_first_mentions(
     "It was 40°F (4.4°C) at dawn. Noon was 40°F (22°C) warmer. At dusk it was 40°F."
