@@ -192,3 +192,13 @@ test "a later conversion by the writer stays, and doesn't excuse the first menti
   expect with_first_mentions("Run 26 miles. Walk 26 miles (42 km).")
     == "Run 26 miles (42 kilometers). Walk 26 miles (42 km)."
 }
+
+test "a repeat is converted if a second run would otherwise convert it" {
+  // After a bracket and a slash, the "±" wouldn't be read with its number.
+  expect_first_mentions("Allow ± 1 kg (± 2.2 lb)/± 1 kg (± 2.2 lb). Then allow ± 1 kg.", :customary)
+}
+
+test "each of many different measurements is remembered" {
+  text = List.filled_by(1000, miles => "Walk {miles} miles. ").join("")
+  expect with_first_mentions(text + text) == with_metric(text) + text
+}
