@@ -70,6 +70,17 @@ pub fn decide_all(
   units: UnitTable,
   system: System,
 ) -> List<Finding> {
+  claim if repeats.mark_pairs(measurements) returns pairs {
+    result.size == measurements.size and every index in 0..measurements.size {
+      is_allowed(
+        result[index],
+        measurements[index],
+        pairs[index],
+        hints.is_in_doubt(measurements, pairs, index),
+      )
+    }
+  }
+
   var findings = List<Finding>()
   is_paired = repeats.mark_pairs(measurements)
   has_hint = hints.mark_doubtful(measurements, is_paired)

@@ -3,10 +3,13 @@
 // What's remembered of a sentence is read from its converted text. A second run reads that same
 // text, so it remembers the same, and leaves the same repeats.
 
+part proofs/first_mentions
+
 import ./finding { Finding, Outcome, has_conversion }
+import ./passage { last_sentence }
 import ./phrases { Phrase, Span, Wording }
 import ./reading/measurement { find_measurements }
-import ./reading/splitting
+import ./reading/splitting { can_stand_in, first_end, has_pause, is_break, is_first_end, is_text }
 import ./sentence
 import ./units/unit_table { System, UnitTable }
 import ./writing/placing
@@ -27,10 +30,23 @@ pub type FirstMentionOutcome =
   | unstable
 
 pub fn convert(text: Str, units: UnitTable, system: System) -> Text {
+  claim is_settled(result, Set(), units, system)
+  claim if is_settled(text, Set(), units, system) { result == text }
+
   var out = "", rest = text, seen = Set<Wording>()
   while rest != "" {
+    invariant is_settled(out, Set(), units, system)
+    invariant identical(seen, seen_after_all(out, Set(), units, system))
+    invariant out == "" or rest == "" or is_break(last_sentence(out, units), rest, units)
+    invariant if is_settled(text, Set(), units, system) {
+      out.bytes + rest.bytes == text.bytes and is_settled(rest, seen, units, system)
+    }
+
     next = splitting.first_sentence(rest, units)
     planned = plan(next, seen, units, system)
+    prove next.bytes == rest.bytes[..next.size] and first_end(rest, units) == next.size
+    proof splitting.first_stands_alone(last_sentence(out, units), rest, next.size, units)
+    proof stays_settled(out, planned.output.text, Set(), units, system)
     out.add(planned.output.text)
     seen = remember(seen, planned.output.phrases)
     rest = rest[next.size..]
@@ -82,6 +98,11 @@ fn read_sentence(
   system: System,
   known: read Outline? = none,
 ) -> Reading {
+  proved require if known is some(outline) { known_spans(outline.text, units) == outline.spans }
+  claim result.text == text and result.findings == finding.find_all(text, units, system)
+  claim known_spans(result.outline.text, units) == result.outline.spans
+  claim read_afresh(text, units, system) == result
+
   found = find_measurements(text, units)
   findings = finding.decide_all(text, found, units, system)
   stripped = phrases.strip(text, found, findings, units, system)
@@ -90,15 +111,20 @@ fn read_sentence(
   } else if stripped.text == text {
     phrases.find_spans(text, found)
   } else {
-    phrases.find_spans(stripped.text, find_measurements(stripped.text, units))
+    spans_of(stripped.text, units)
   }
 
+  prove known_spans(stripped.text, units) == spans
   Reading {
     text,
     findings,
     phrases: stripped.phrases(spans),
     outline: Outline { text: stripped.text, spans },
   }
+}
+
+fn spans_of(text: Str, units: UnitTable) -> List<Span> {
+  phrases.find_spans(text, find_measurements(text, units))
 }
 
 // A sentence's usual findings, which of them are repeats, and what it becomes.
@@ -109,22 +135,31 @@ fn Plan.as_usual(take findings: List<Finding>, take output: Reading) -> Plan {
 }
 
 fn plan(text: Str, seen: Set<Wording>, units: UnitTable, system: System) -> Plan {
+  // So a first mention gets the conversion that it would anyway.
+  claim if sentence.find(text, units, system) returns usual { result.findings == usual }
+
+  claim read_afresh(result.output.text, units, system) == result.output
+  claim is_done(result.output.text, seen, units, system)
+  claim if is_done(text, seen, units, system) { result.output.text == text }
+  claim result.output.text == text or can_stand_in(result.output.text, text, units)
+
   input = read_sentence(text, units, system)
   if not has_conversion(input.findings) { return Plan.as_usual(input.findings, input) }
 
-  // This is the rehearsal in `sentence.find`. Calling that would mean reading both texts again.
+  // This is `sentence.is_stable`, but calling that would mean reading the converted text twice.
   full =
     read_sentence(placing.apply(text, input.findings, :parentheses), units, system, input.outline)
   is_stable = splitting.keeps_its_place(full.text, text, units)
     and not has_conversion(full.findings)
     and sentence.is_final(placing.apply(text, input.findings, :replace), text, units, system)
+  prove is_stable == sentence.is_stable(text, input.findings, units, system)
   if not is_stable {
     return Plan.as_usual(sentence.withdrawn(input.findings), input)
   }
 
   is_repeat = mark_repeats(input, seen)
-  if not is_repeat.has(true) { return Plan.as_usual(input.findings, full) }
   firsts = without_repeats(input.findings, is_repeat)
+  if firsts == input.findings { return Plan.as_usual(input.findings, full) }
   if not has_conversion(firsts) {
     return Plan { findings: input.findings, is_repeat, output: input }
   }

@@ -38,7 +38,7 @@ pub spec fn is_settled(text: [u8], units: UnitTable, system: System) -> Bool {
   is_done(text[..end], units, system) and is_settled(text[end..], units, system)
 }
 
-spec fn last_sentence(text: [u8], units: UnitTable) -> [u8] {
+pub spec fn last_sentence(text: [u8], units: UnitTable) -> [u8] {
   decreases text.size
 
   end = first_end(text, units)

@@ -87,6 +87,12 @@ pub fn convert_first_mentions(text: Str, units: Table, system: System) -> Text {
   first_mentions.convert(text, units.checked, system)
 }
 
+pub proof fn second_run_keeps_repeats(text: Str, units: Table, system: System) {
+  claim if convert_first_mentions(text, units, system) returns once {
+    if convert_first_mentions(once, units, system) returns twice { twice == once }
+  }
+}
+
 // Like `find`, but what `convert_first_mentions` leaves for that reason is a `:repeat`.
 pub fn find_first_mentions(text: Str, units: Table, system: System) -> List<FirstMentionFinding> {
   first_mentions.find(text, units.checked, system)

@@ -42,17 +42,27 @@ pub fn find(sentence: Str, units: UnitTable, system: System) -> List<Finding> {
     result == all or not finding.has_conversion(result)
   }
 
-  findings = finding.find_all(sentence, units, system)
-  if not finding.has_conversion(findings) { return findings }
-  if is_final(placing.apply(sentence, findings, :parentheses), sentence, units, system)
-      and is_final(placing.apply(sentence, findings, :replace), sentence, units, system) {
-    return findings
+  claim if finding.find_all(sentence, units, system) returns all {
+    if finding.has_conversion(all) and not is_stable(sentence, all, units, system) {
+      result == withdrawn(all)
+    } else {
+      result == all
+    }
   }
 
-  withdrawn(findings)
+  findings = finding.find_all(sentence, units, system)
+  if not finding.has_conversion(findings) { return findings }
+  if is_stable(sentence, findings, units, system) { findings } else { withdrawn(findings) }
+}
+
+pub fn is_stable(sentence: Str, findings: [Finding], units: UnitTable, system: System) -> Bool {
+  is_final(placing.apply(sentence, findings, :parentheses), sentence, units, system)
+    and is_final(placing.apply(sentence, findings, :replace), sentence, units, system)
 }
 
 pub fn withdrawn(findings: [Finding]) -> List<Finding> {
+  claim not finding.has_conversion(result)
+
   findings.map(found => if found.outcome is :converted(_) {
     Finding { ..found, outcome: :unstable }
   } else {
