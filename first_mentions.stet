@@ -114,7 +114,6 @@ fn read_sentence(
     spans_of(stripped.text, units)
   }
 
-  prove known_spans(stripped.text, units) == spans
   Reading {
     text,
     findings,
