@@ -37,6 +37,8 @@ fn main() {
 |-|-|
 | `convert(text, units, system, placement)` | Returns the converted text. The placement is `:parentheses` (the default) or `:replace`. |
 | `find(text, units, system)` | Lists each measurement's byte range, with its conversion or the reason that it's left alone. |
+| `convert_first_mentions(text, units, system)` | Converts each measurement only at its first mention, in parentheses. |
+| `find_first_mentions(text, units, system)` | Lists what `find` does, but each repeat's outcome is `:repeat`. |
 | `standard_table()` | Returns metric and US customary lengths, areas, volumes, masses, speeds, pressures and temperatures. |
 | `standard_rows()` | Returns that table's rows, for you to change or add to. |
 | `Table(rows)` | Checks your own rows, and fails with a `TableError` if one is faulty. |
@@ -62,6 +64,37 @@ demo/main.stet is a small program to start from:
     stet build demo/main.stet -o tmp/demo
     tmp/demo metric < demo/trail.txt
     tmp/demo metric --replace < demo/trail.txt
+
+## First mentions only
+An article needs each conversion once. Ask for that with `convert_first_mentions`, which always uses
+parentheses, since a replaced text needs every amount replaced.
+
+```stet
+import local/remeasure
+
+fn main() {
+  units = remeasure.standard_table()
+  text = "The race is 26 miles. Few enjoy 26 miles."
+
+  // The race is 26 miles (42 kilometers). Few enjoy 26 miles.
+  Console.print(remeasure.convert_first_mentions(text, units, :metric))
+
+  // A repeat at byte 32
+  for found in remeasure.find_first_mentions(text, units, :metric) {
+    if found.outcome == :repeat { Console.print("A repeat at byte {found.start}") }
+  }
+}
+```
+
+Each finding is a `FirstMentionFinding`, whose outcome has the cases of `Outcome` and `:repeat`.
+- A measurement is a repeat if one anywhere before it is written the same and has the same
+  conversion. Nothing is remembered from one call to the next.
+- Capitals and the kind of space don't matter, and anything else does. So "26 mi" doesn't repeat "26
+  miles", nor "40°F warmer" a plain "40°F".
+- A range, a list, a dimension or a compound is compared whole.
+- What's left alone as prose or as unclear is neither a first mention nor a repeat.
+- A measurement that already has its conversion, as in "26 miles (42 km)", is a first mention. So a
+  second run leaves the repeats too, while `convert` would convert them.
 
 ## Precision
 A number is taken to be right to within half of its last digit that counts. Every decimal counts. A
@@ -210,12 +243,17 @@ from a misreading. That each step's answer reaches the final text is only tested
   a share, or to have a conversion already. Recognizing a hint's words, Fahrenheit's name, such a
   number and a total is only tested.
 - **Tolerances.** An amount that was read as one is never taken for a temperature.
+- **First mentions.** Before its repeats are picked out, a sentence has just the findings and
+  conversions that `find` gives it. Which are repeats is only tested.
 
 Checked on every call:
 - A second run of `convert`, with the same table and system, changes nothing. Each converted
   sentence is read again. If that would convert anything more, or move where a sentence starts or
   ends, it's left as it was and `find` reports `:unstable`. It's proved that this check is enough
   for a whole text, whichever placement each run uses. That it seldom refuses is only tested.
+- Nor does a second run of `convert_first_mentions`. A sentence with both first mentions and repeats
+  is read again too, and has its repeats converted if a second run would change it. It's proved that
+  these checks are enough for a whole text.
 
 Only tested:
 - Reading numbers and their precision, and the sizes of the standard units. tests/precision.tests
@@ -229,6 +267,7 @@ Only tested:
   findings still share a unit. tests/article_ends.tests draws ranges in the standard units and
   compares them with "one", and tests/parted_ranges.tests reads such ends back.
 - Which amounts are totals. tests/totals.tests draws shares and totals, in digits and words.
+- Which measurements are repeats. tests/first_mentions_model.tests compares them with a plain model.
 - That the rest of the text is unchanged with either placement, that `find` gives the right byte
   ranges, and that no text causes a panic.
 - Every judgment of context: whether "in" is a unit, whether a temperature is a change, whether a
