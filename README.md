@@ -221,51 +221,52 @@ These are right, but may surprise you:
 - The unit after "per" is left alone, so "30 miles per gallon" becomes "48 kilometers per gallon".
 
 ## What's proved, and what isn't
-Proved, for calls that return, with any table. Each is about one step, and starts from a measurement
-that has been read, and judged to be a temperature or a change. So none rules out a wrong figure
-from a misreading. That each step's answer reaches the final text is only tested.
+Each rule below is proved for one step of the work, with any table, for calls that return. The
+proofs start from a measurement that has been read, and judged to be a temperature or a change. So
+none rules out a wrong figure from a misreading, such as a date that's taken for an amount. That a
+measurement is converted at all, and that each step's answer reaches the final text, is only tested.
 - **Precision.** Each amount is converted exactly, and then rounded to a figure that's within that
   amount's precision. That it has no needless digits, as 16.09344 would, is only tested.
-- **The limit on rounding.** It moves a temperature by at most half a degree or 0.5%, and anything
-  else by at most 5%.
-- **Ranges.** All of a measurement's figures count the same unit. Neighboring amounts that differ
-  never meet or cross, unless just one of them is a change or a tolerance. Finding both ends is only
-  tested.
+- **The limit on rounding.** It moves a temperature by at most half a degree or 0.5%, whichever is
+  more. It moves anything else, including a change of temperature, by at most 5%.
+- **Ranges.** Amounts that are read as one measurement all get the same unit. Neighboring amounts
+  that differ never meet or cross, unless just one of them is a change or a tolerance. **Words such
+  as "just over" or "at least" part a range into two measurements, and then its ends can get
+  different units, or cross.** So "98 km to just over 100 km" becomes "61 mi to just over 60 mi".
 - **Units.** The unit that's picked measures the same quantity and is in the target system. So are
   both units of a compound result.
-- **Printing a number.** Its digits read back as exactly the figure, with or without commas, dropped
-  zeros or a word such as "million". The two numbers of a compound add up to the figure. A negative
-  figure gets "-" or the writer's own negative sign, and no other figure does. Joining the numbers
-  to their units and links is only tested, as is which numbers share a "million".
-- **Refusals.** A small temperature with a hint is never converted, unless it's a change or its
-  phrase holds one. It's `:unclear` if there's no other reason to leave it alone. Nor is anything
-  converted that was judged to be prose, to be part of a longer number in words, to be the total of
-  a share, or to have a conversion already. Recognizing a hint's words, Fahrenheit's name, such a
-  number and a total is only tested.
+- **Printing a number.** Its digits read back as exactly the figure, with or without commas or
+  dropped zeros. The two numbers of a compound add up to the figure. A negative figure gets "-" or
+  the writer's own negative sign, and no other figure does. The words around the digits, such as
+  "million", the unit and "to", are only tested.
+- **Refusals.** Nothing is converted that was judged to be prose, to be part of a longer number in
+  words, to be the total of a share, or to have a conversion already. Nor is a small temperature
+  with a hint, unless it's a change or its phrase holds one. Recognizing each of these, and which
+  reason `find` gives, is only tested.
 - **Tolerances.** An amount that was read as one is never taken for a temperature.
-- **First mentions.** Before its repeats are picked out, a sentence has just the findings and
-  conversions that `find` gives it. Which are repeats is only tested.
+- **First mentions.** Asking for first mentions only doesn't change which measurements are found, or
+  what each converts to. Which of them are left as repeats is only tested.
 
-Checked on every call:
-- A second run of `convert`, with the same table and system, changes nothing. Each converted
-  sentence is read again. If that would convert anything more, or move where a sentence starts or
-  ends, it's left as it was and `find` reports `:unstable`. It's proved that this check is enough
-  for a whole text, whichever placement each run uses. That it seldom refuses is only tested.
-- Nor does a second run of `convert_first_mentions`. A sentence with both first mentions and repeats
-  is read again too, and has its repeats converted if a second run would change it. It's proved that
-  these checks are enough for a whole text.
+Checked on every call: a second run of the same function, with the same table and system, changes
+nothing. Each converted sentence is read again, and it's proved that checking each sentence is
+enough for a whole text. That the checks seldom hold back a conversion is only tested.
+- If a second run would convert anything more, or move where a sentence starts or ends, the sentence
+  is left as it was, and its conversions are reported as `:unstable`. This holds whichever placement
+  each run of `convert` uses.
+- `convert_first_mentions` also converts a sentence's repeats, if leaving them would give a second
+  run something to change.
 
 Only tested:
-- Reading numbers and their precision, and the sizes of the standard units. tests/precision.tests
-  draws amounts, fractions, compounds, changes, lists, dimensions and ranges of mixed units. It reads
-  each result back, and checks its precision, rounding and order exactly, against a separate list of
-  all the standard units.
+- Reading numbers and their precision, reading the sizes in a table, and that the standard sizes are
+  right. tests/precision.tests draws amounts, fractions, compounds, changes, lists, dimensions and
+  ranges of mixed units. It reads each result back, and checks its precision, rounding and order
+  exactly, against a separate list of all the standard units.
 - That an amount in words gets the same figure and unit as its digits, and is read whole or not at
   all. tests/words.tests draws whole numbers below a trillion, and compares their results with their
   digits'. Other tests do that for every fraction, and for words in ranges, compounds and the like.
-- When "a foot" is an end of a range, and that ends which "just over" or the like parts into two
-  findings still share a unit. tests/article_ends.tests draws ranges in the standard units and
-  compares them with "one", and tests/parted_ranges.tests reads such ends back.
+- Finding both ends of a range, and when "a foot" is one of them. A range with such an end does keep
+  one unit across "just over" or the like. tests/article_ends.tests draws ranges in the standard
+  units and compares "a" with "one", and tests/parted_ranges.tests reads the ends back.
 - Which amounts are totals. tests/totals.tests draws shares and totals, in digits and words.
 - Which measurements are repeats. tests/first_mentions_model.tests compares them with a plain model.
 - That the rest of the text is unchanged with either placement, that `find` gives the right byte
