@@ -87,3 +87,96 @@ README.md doesn't name these, but an owner could fairly accept them:
   miles. An amount in `<img alt="26 miles">` is the first mention, so the one that's seen gets no
   conversion.
 - An ounce is always a weight, so "a 12-ounce beer" becomes "a 340-gram beer".
+
+## 2027-01-08, at 69d9e36
+The code is the same as above, so I looked where that review didn't. I tried about 950 texts: lists,
+hardware and product sizes, possessives, tolerances in words, look-alike characters, and a table
+with 18 more rows in four systems. That table's results were right.
+
+In 150,000 spliced texts with odd Unicode, nothing panicked, and parentheses lost no text. Time grew
+in step with the input for 30 shapes, such as a number of 400,000 digits, CSV and SVG. The slowest
+took 2.6 s for 0.4 MB.
+
+### Bugs, worst first
+These use the standard table and `:replace`, and go to metric unless they say otherwise. None is
+reported as `:unclear`, and README.md's limits don't name them.
+
+1. **A list is half converted unless it rises and has an "and" or "or".** NOTES.md says that lists
+   share one unit, as "25, 50 or 100 miles" does.
+
+   | Input | Result | Should start at |
+   |-|-|-|
+   | The highs were 75, 68 and 72°F. | … 75, 20 and 22°C. | 24 |
+   | Choose 100, 50 or 25 miles. | … 100, 80 or 40 kilometers. | 160 |
+   | Choose 5, 10, 15, 20 miles. | … 5, 10, 15, 32 kilometers. | 8, 16, 24 |
+2. **A change is converted as a temperature, in forms that NOTES.md covers.** Rule 5 rules it out.
+   - "It was 20°F above the city's average." gives -6.7°C. It should give 11°C, as "the city average"
+     does. The same goes for "the U.S. average" and "Chicago's normal high".
+   - To customary, "Keep it at 20°C, give or take 2°C." gives "68°F, give or take 36°F". It should
+     give 3.6°F, as it does without the comma.
+3. **Two separate amounts are added into one.** Each should keep its own figure, by rules 2 and 6.
+   Parentheses give the same false sum.
+
+   | Input | Result |
+   |-|-|
+   | Buy a 50-foot 5/8-inch hose. | Buy a 15.256-meter hose. |
+   | The plane flew 300 miles 3,000 feet above the sea. | … flew 483.72 kilometers above the sea. |
+   | The water rose 1 foot 3 days ago. | The water rose 38 centimeters days ago. |
+   | Buy a 6 foot 3-prong cord. | Buy a 1.91 meter-prong cord. |
+4. **A number that counts something else is converted if "and" follows it.** It should stay, by
+   rule 6. So the "6-2 and 210 lbs" of the review above isn't only about heights.
+   - "It has a population of 5,000 and 12 miles of coastline." gives "a population of 8,000 and 19
+     kilometers".
+   - "We left at 6 and 20 miles later we stopped." gives "at 10 and 32 kilometers later".
+   - "Boeing 747 and 200 tons of cargo." gives "Boeing 678".
+5. **A plain temperature is converted as a change.** Rule 5 rules it out.
+
+   | Input | Result | Should be |
+   |-|-|-|
+   | It hit 100°F less than an hour later. | 56°C | 38°C |
+   | It hit 100°F more than ten times. | 56°C | 38°C, as with "10 times" |
+   | Expect another 100°F afternoon. | 56°C | 38°C, or `:unclear` as with "day" |
+   | Highs will be up around 90°F. | 50°C | 32°C |
+   | It has a cold tolerance of 20°F. | 11°C | -6.7°C |
+6. **Inches typed as two apostrophes are converted as feet.** `The shelf measures 24'' wide.` gives
+   `7.3 m' wide`, which is twelve times too much. It should give 61 cm, or stay. So should `Width:
+   24''`, and the same with ’’ or ′′.
+7. **A recipe's count or mixed number is taken for two amounts.**
+   - "Use 1-15 oz can of beans." gives "28-430 g can". The 1 should stay, or it should be `:unclear`
+     as "2 - 8 oz cans" is in NOTES.md.
+   - "Use 1 & 1/2 cups flour." gives "240 & 120 milliliters". It should give 350, as "and" does.
+   - "Use 2–1/2 cups flour.", with an en dash, gives "470–120 milliliters". It's about 590.
+8. **A range is half converted.** Rule 3 rules it out, and NOTES.md says that an amount which a bare
+   number may belong to is `:unclear`.
+   - "It grew from 300 to an estimated 500 acres." gives "from 300 to an estimated 202 hectares", so
+     it seems to shrink. It should start at 120. "To a record" does the same.
+   - "It went from 50º to 68ºF." gives "from 50º to 20°C". The table accepts this º (U+00BA) in "ºF",
+     so it should start at 10, as it does with °.
+9. **Money, a date or a label is converted as a weight or a volume.** Each should stay, by rule 4
+   or 6.
+   - "They wasted 5 million pounds of taxpayers' money." gives "2.3 million kilograms". `Ambiguity`
+     says that "money" within four words makes it prose, as it does in "taxpayer money".
+   - "The weigh-in is June 21st." gives "June 133kg".
+   - To customary, "It is 10L x 5W x 3H cm." gives "2.6gal x 5W x 3H cm".
+
+### For the owner to decide
+README.md names these limits too, and the table above leaves them out. Each gives a false figure
+with no report.
+
+| Limit | Input | With `:replace` |
+|-|-|-|
+| Changes | It rose 5 to 70°F. | It rose 2.8 to 39°C. |
+| | The temperature tumbled 40°F in an hour. | The temperature tumbled 4.4°C in an hour. |
+| Counts | Buy 2 10/12 lb bags. | Buy 1.3 kg bags. |
+| | Do 10 x 100-200 m sprints. | Do 33 x 330-660 ft sprints. |
+| Words | For one, 5 or 10 miles is a lot. | For 1.6, 8 or 16 kilometers is a lot. |
+| Prose | He put one foot across the line. | He put 30 centimeters across the line. |
+| | Runway 27L is closed. | Runway 7.1gal is closed. |
+| | Preheat oven and add 2 C cheese. | Preheat oven and add 3.6 °F cheese. |
+
+README.md doesn't name these, but an owner could fairly accept them:
+- Separate amounts are rounded apart, so they can cross. "He drove 98 km/h in a 100 km/h zone."
+  becomes "He drove 61 mph in a 60 mph zone." Each is within its precision, but now he's speeding.
+- Lumber's "a 2x4x8 ft stud" is all taken for feet, and becomes "a 0.6x1.2x2.4 m stud".
+- A writer's conversion can be missed, so "62 miles an hour (100 km/h)" becomes "62 miles (100
+  kilometers) an hour (100 km/h)". "5 lb (2.3 Kg)" gets a second one too.
