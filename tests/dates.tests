@@ -1,6 +1,7 @@
 // A date is no part of the measurement after it.
 
-import ./helpers { to_metric }
+import remeasure { Placement }
+import ./helpers { converted, expect_unclear, to_metric }
 
 test "a date between two amounts stays" {
   date = each(
@@ -21,4 +22,114 @@ test "so does one before a list" {
 
 test "an amount that only looks like a year is converted" {
   expect to_metric("Elevations of 2000 to 3000 feet") == "Elevations of 610 to 910 meters"
+}
+
+const months: List<Text> = [
+  "January", "February", "March", "April", "May", "June", "July", "August", "September", "October",
+  "November", "December",
+]
+
+const year_leads: List<Text> = [
+  "early ", "mid ", "mid-", "Late ", "FISCAL ", "the start of ", "the beginning of\n",
+  "the end of ",
+]
+
+type Day = Int where 1 <= it <= 31
+type Year = Int where 1000 <= it <= 2200
+
+fn pick(choices: [Text], number: u8) -> Text { choices[Int(number) % choices.size] }
+
+fn ordinal(day: Day) -> Text {
+  match day {
+    1 | 21 | 31 => "{day}st"
+    2 | 22 => "{day}nd"
+    3 | 23 => "{day}rd"
+    else => "{day}th"
+  }
+}
+
+// Each of these could join a number before it, or be refused because of one.
+const sequels: List<(Text, Text)> = [
+  (" to ", "500 acres"),
+  (" to ", "5,000 lb"),
+  (" to just over ", "500 lb"),
+  (" and ", "3 million acres"),
+  (" or ", "68°F"),
+  (" - ", "12 x 10 ft"),
+  (" by ", "6 ft"),
+  (", ", "10 lb"),
+  (", ", "40 or 50 inches"),
+  (", ", "3,000 or 4,000 ft"),
+  (" ", "ten miles"),
+]
+
+fn expect_date_stays(date: Str) {
+  for (link, amount) in sequels {
+    for placement in Placement.all {
+      expect converted("Then, {date}{link}{amount}", :metric, placement)
+        == "Then, {date}{link}{converted(amount, :metric, placement)}"
+    }
+  }
+}
+
+test "any date stays, and what follows is converted as it is alone" (
+  day: Day,
+  year: Year,
+  choices: [u8; 4],
+) {
+  name = pick(months, choices[0])
+  short = name[..3]
+  month = pick([name, short, "{short}.", "{short.upper_ascii()}.", "Sept", "Sept."], choices[1])
+  expect_date_stays("{month} {year}")
+  expect_date_stays(pick(year_leads, choices[2]) + "{year}")
+  for written in ["{day}", ordinal(day)] {
+    expect_date_stays("{month} {written}")
+    expect_date_stays("{month} {written}{pick([", ", " ", ",\n"], choices[3])}{year}")
+  }
+}
+
+test "that holds for every month, and for a day in any form" {
+  expect_date_stays(each(months)[..3] + ". 21st")
+  expect_date_stays(
+    each(
+      "Aug. five",
+      "August five, 2020",
+      "August twenty-first, 2020",
+      "Aug. 05, 2020",
+      "**Aug. 5**, 2020",
+    )
+  )
+}
+
+test "a date that may have a unit of its own is refused" {
+  expect_unclear(
+    each(
+      "In early 2019 miles of beach were closed.",
+      "On Aug. 21st, 2020 acres of forest burned.",
+      "The rainfall of late 2019 in and around Perth",
+      "She was weighed on Aug 21st, 2020.",
+    ),
+    :metric,
+  )
+  expect to_metric("at the end of 2000 ft of rope") == "at the end of 610 m of rope"
+}
+
+test "a number that's no date still starts a range" {
+  (lead, range) = each(
+    ("They mar ", "5 to 10 miles"),
+    ("Augment ", "5 to 10 miles"),
+    ("It was August. ", "5 to 10 miles"),
+    ("It was May. ", "Five to ten miles"),
+    ("Jan: ", "5 to 10 inches"),
+    ("Jan - ", "5 to 10 inches"),
+    ("Jan\n* ", "5 to 10 inches"),
+    ("On Aug. 5, ", "2,000 to 3,000 acres"),
+    ("On Aug. 5, ", "2201 to 3000 acres"),
+    ("Aug. 5: ", "2000 to 3000 acres"),
+    ("Aug. 32, ", "2000 to 3000 acres"),
+    ("Mid: ", "2000 to 3000 feet"),
+    ("the end of ", "999 to 3000 feet"),
+    ("a total of ", "2000 to 3000 feet"),
+  )
+  expect to_metric(lead + range) == lead + to_metric(range)
 }
