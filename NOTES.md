@@ -1,10 +1,8 @@
 # Notes
 
 ## Open questions
-- Is a measurement that the writer converted a first mention? One that an earlier run converted has
-  to be, or a second run would convert its repeat. I took the writer's to be one too, if it agrees
-  with ours, however it's worded or rounded. So "26 miles" repeats "26 miles (41.8 km)" and "42 km
-  (26 miles)", but "1 cup" doesn't repeat "1 cup (120 g)", nor "10 miles" a wrong "10 miles (20 km)".
+- Is a year still one if a unit follows it? "In early 2019 miles of beach" has a year, and "the end
+  of 2000 feet of rope" doesn't. I refuse both as `:unclear`, and convert "the end of 2000 ft".
 
 ## Rules that must always hold
 1. Running it twice never adds a second conversion.
@@ -25,6 +23,7 @@
 13. With first mentions only, a first mention gets just the conversion that it gets otherwise.
 14. Callers who don't ask for first mentions get every mention converted, with no change to their
     code, even if it matches on every `Outcome`.
+15. A date that README.md's rules name stays as I wrote it.
 
 ## Other rules
 - Precision is strict, so 375°F becomes 190.6°C. "About" doesn't loosen it.
@@ -106,6 +105,10 @@
 - A range's equal ends keep their own precision, so "3 mi to 3.0 mi" becomes "5 km to 4.8 km".
 - Only space or Markdown's emphasis may part a label from its noun, so "Room: 100 - 500 sq ft" is a
   range.
+- A colon, a bracket or a dash parts a number from a short month, a day or a word such as "mid", so
+  "Jan: 5 to 10 inches" is a range. So does a period before a capital, as in "in May. Five to ten
+  miles". A day is 1 to 31 in digits, or is in words, and the comma before its year is optional.
+- The "21st" of "Aug. 21st" joins no range or compound as stones. Before a year it's never converted.
 - A count may be joined by "x", "×" or "by", and is context enough for a unit, as in "10x100m
   sprints". Bare numbers before it stay too, as in "3 x 10 x 100 m sprints". A compound's last part
   isn't one, as in "2 ft 6 x 3 ft intervals".
@@ -119,6 +122,9 @@
   comes next.
 - With first mentions only, a range that "just over" or the like parts into two findings is compared
   whole, with an "a" or without. Both ends are repeats, or neither is.
+- A measurement that the writer converted is a first mention if that agrees with ours, however it's
+  worded or rounded. So "26 miles" repeats "26 miles (41.8 km)" and "42 km (26 miles)", but "1 cup"
+  doesn't repeat "1 cup (120 g)", nor "10 miles" a wrong "10 miles (20 km)".
 - A conversion's wording counts, so "a 1 mile (1.6 kilometer) walk" doesn't repeat "1 mile (1.6
   kilometers)". What's `:unstable` or has no target unit is neither a first mention nor a repeat.
 - If leaving a sentence's repeats would give a second run something to convert, they're converted.

@@ -3,6 +3,7 @@
 
 import unicode
 import ../numbers/ratio { Ratio }
+import ../reading/dates
 import ../reading/measurement { Amount, Measurement }
 import ../reading/numeral { digit_set, number_words }
 import ../reading/prose
@@ -19,6 +20,7 @@ pub fn may_be_misread(found: Measurement) -> Bool {
     or may_end_longer_number(found)
     or may_lack_sign(found)
     or may_be_year(found)
+    or may_be_day(found)
     or may_start_with_count(found)
     or found.amounts.any(may_be_pair)
     or may_have_exponent(found)
@@ -125,9 +127,15 @@ fn may_share_sign(first: Amount, second: Amount) -> Bool {
 // As in "In 2019 miles of beach were closed".
 fn may_be_year(found: Measurement) -> Bool {
   first = found.amounts[0].term
+  if first.date_part == :year { return first.mention?.form == :plural or first.is_doubtful() }
   first.mention?.form == :plural
     and first.numeral.looks_like_year()
     and prose.words_before(found.before, 1) is ["in" | "since" | "during" | "until"]
+}
+
+// As in "the weigh-in is Aug 21st, 2020".
+fn may_be_day(found: Measurement) -> Bool {
+  found.last().term.date_part == :day and dates.starts_with_year(found.after)
 }
 
 const containers =

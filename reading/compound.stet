@@ -30,6 +30,7 @@ pub fn merge_compounds(text: Str, take terms: List<Term>, units: UnitTable) -> L
 // Adds `right` to `left` and returns true, if it's the next part of a compound.
 fn absorb(text: Str, edit left: Term, right: Term, later: [Term], units: UnitTable) -> Bool {
   major = left.mention else return false
+  if left.date_part == :day { return false }
   if right.has_bare_degrees() or is_exponent(left, major, right) { return false }
   is_whole = not left.numeral.step.times(major.unit.size).is_below(size_of_last_unit(left, major))
   if not is_whole or right.numeral.sign != "" or major.unit.row.quantity == :temperature {

@@ -1,9 +1,72 @@
-// Recognizes the dates that may describe a baseline, as in "the 1850-1900 average".
+// Recognizes a number that's part of a date, as in "Aug. 5, 2020", and the dates that may describe
+// a baseline, as in "the 1850-1900 average".
 
 import unicode
 import ./numeral { digit_set, read_numeral }
 import ./prose
 import ./spelled
+import ./term { Term }
+
+pub type DatePart = day | year
+
+// Returns the part of a date that a term's number is, going by the words before it. A year may have
+// a unit, as in "in early 2019 miles of beach were closed", and so may the stones of "Aug. 21st".
+pub fn part_of(text: Str, own: Term) -> DatePart? {
+  (before, written) = (text[..own.start], text[own.start..own.end])
+  if own.numeral.looks_like_year() and leads_to_year(before) { return :year }
+  may_be_day = own.mention is none or written is "1st" | "21st" | "31st"
+  if not (may_be_day and follows_month(before, written)) { return none }
+  if own.numeral.looks_like_year() { :year } else { :day }
+}
+
+const months = prose.word_set("""
+  january february march april may june july august september october november december
+  """)
+
+const short_months = prose.word_set("jan feb mar apr may jun jul aug sep sept oct nov dec")
+
+// Says whether a number comes right after a month, given the text before it.
+pub fn follows_month(before: Str, number: Str) -> Bool {
+  head = prose.trim_joint(before)
+
+  // The capital shows that "in May. Five miles" is two sentences.
+  stem = if number.get(0) is some('A'..='Z') { head } else { head.trim_suffix(".") }
+  (_, word) = unicode.split_suffix_where(stem, unicode.is_letter)
+  months.has(prose.last_word(head))
+    or (word.get(0) is some('A'..='Z') and short_months.has(word.lower_ascii()))
+}
+
+fn leads_to_year(before: Str) -> Bool {
+  head = prose.trim_joint(before)
+  match prose.last_word(head) {
+    "early" | "mid" | "late" | "fiscal" => true
+    "of" => prose.words_before(head, 2) is [_, "start" | "beginning" | "end"]
+    else => ends_with_month_and_day(prose.trim_joint(head.trim_suffix(",")))
+  }
+}
+
+const ordinals = prose.word_set("""
+  first second third fourth fifth sixth seventh eighth ninth tenth eleventh twelfth thirteenth
+  fourteenth fifteenth sixteenth seventeenth eighteenth nineteenth twentieth thirtieth
+  """)
+
+// The day may be written as "5", "5th", "five" or "twenty-fifth".
+fn ends_with_month_and_day(text: Str) -> Bool {
+  (head, day) =
+    unicode.split_suffix_where(text, char => unicode.is_letter(char) or char is '0'..='9' | '-')
+  is_day = match prose.words(day) {
+    [] | ["st" | "nd" | "rd" | "th"] =>
+      day.trim_end_chars(prose.ascii_letters).to_int() is some(1..=31)
+    [.., last] => ordinals.has(last) or spelled.read(day)?.digits == day
+  }
+
+  is_day and follows_month(head, day)
+}
+
+// Says whether a year comes next, as it may after a day.
+pub fn starts_with_year(after: Str) -> Bool {
+  read_numeral(prose.skip_space(after.trim_prefix(",")))?.looks_like_year() == true
+}
 
 // Returns the text with a space for each date before the first number that isn't one.
 pub fn without_dates(text: Str) -> Text {

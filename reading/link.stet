@@ -53,6 +53,7 @@ pub fn between(
   // The 2 in "2 x 500 mL" is a count.
   if link == :times and quantity != :length { return none }
   if left.has_bare_degrees() and quantity != :temperature { return none }
+  if left.date_part == :day { return none }
 
   is_linked = match left.mention {
     // The 14 in "7 lb 14 or 15 oz" takes its unit from the next, as a bare number does.
@@ -143,7 +144,9 @@ const before_years = prose.word_set("in since during until by")
 
 // Says whether a number names something, as in "from 3 miles in 1990 to 5 miles".
 fn is_label(term: Term, previous_word: Str) -> Bool {
-  labels.has(previous_word) or (term.numeral.looks_like_year() and before_years.has(previous_word))
+  term.date_part is not none
+    or labels.has(previous_word)
+    or (term.numeral.looks_like_year() and before_years.has(previous_word))
 }
 
 // A size may follow these too, as in "each room 100-500 sq ft".

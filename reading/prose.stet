@@ -19,6 +19,13 @@ pub fn skip_space(text: Str) -> Str {
 // Skips the space or hyphen that joins two words.
 pub fn past_joint(text: Str) -> Str { skip_space(text.trim_prefix("-")) }
 
+// Drops the space, hyphen or emphasis that joins the end of the text to a next word. A dash or a
+// bullet joins nothing, and stays.
+pub fn trim_joint(text: Str) -> Str {
+  (head, gap) = unicode.split_suffix_where(text, is_between_words)
+  if has_dash(gap) or has_bullet(gap) { text } else { head }
+}
+
 // Returns the letters at the very start of the text in lower case, and the text after them.
 pub fn split_word(text: Str) -> (Text, Str) {
   (word, rest) = unicode.split_prefix_where(text, unicode.is_letter)

@@ -3,6 +3,7 @@
 import unicode
 import ../numbers/ratio { Ratio }
 import ../units/unit_table { Mention, UnitTable }
+import ./dates { DatePart }
 import ./link
 import ./numeral { Numeral, read_numeral }
 import ./partial
@@ -24,6 +25,7 @@ pub data Term {
   // Whether its number is just the "a" of "six inches to a foot".
   is_article: Bool = false,
   last_part: Part? = none,
+  date_part: DatePart? = none,
 }
 
 // The smallest part of a compound. `whole` is the sum of the parts before it, in the term's unit.
@@ -106,6 +108,7 @@ fn read_term(text: Str, start: Size, previous: read Term?, units: UnitTable) -> 
   var term = with_any_unit(text, start, number, units)
   if first_of_two(text, term) is some(first) { return with_any_unit(text, start, first, units) }
   _ = add_half(text, edit term, units)
+  term.date_part = dates.part_of(text, term)
   term
 }
 

@@ -107,7 +107,7 @@ test "a date that may have a unit of its own is refused" {
       "In early 2019 miles of beach were closed.",
       "On Aug. 21st, 2020 acres of forest burned.",
       "The rainfall of late 2019 in and around Perth",
-      "She was weighed on Aug 21st, 2020.",
+      "The weigh-in is Aug 21st, 2020.",
     ),
     :metric,
   )
