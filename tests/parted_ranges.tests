@@ -2,7 +2,7 @@
 
 import remeasure { Outcome }
 import ../numbers/ratio { Ratio }
-import ./helpers { converted, to_metric, units, with_metric }
+import ./helpers { converted, to_customary, to_metric, units, with_metric }
 import ./model { Model, Number, Stated, expect_close, read_back }
 
 test "each end gets its own conversion, as with one" {
@@ -67,4 +67,20 @@ test "any such range keeps one unit, its precision and its order" (
     expect_close(of_other, other)
     expect of_other.value.minus(of_one.value).sign() == value.minus(Ratio(1)).sign()
   }
+}
+
+test "ends that each have a number share a unit too" {
+  expect with_metric("It is from 0.5 miles to just over 1 mile.")
+    == "It is from 0.5 miles (0.8 kilometers) to just over 1 mile (1.6 kilometers)."
+  expect to_metric("From 6 inches to a maximum of 4 feet.")
+    == "From 0.15 meters to a maximum of 1.2 meters."
+}
+
+test "and they don't cross" {
+  expect to_customary("Stages run from 98 km to just over 100 km.")
+    == "Stages run from 61 mi to just over 62 mi."
+}
+
+test "a change and the temperature that it led to are no range" {
+  expect to_metric("It rose 9°F to just over 68°F.") == "It rose 5°C to just over 20°C."
 }
