@@ -166,6 +166,9 @@ test "a measurement that the writer converted is a first mention" {
     ("6 feet tall (1.8 m)", "6 feet"),
     ("5 to 10 miles (8-16 km)", "5 to 10 miles"),
     ("8 inches (20 cm) to just over a foot (30 cm)", "8 inches to just over a foot"),
+    ("0.5 miles (0.8 km) to just over 1 mile (1.6 km)", "0.5 miles to just over 1 mile"),
+    ("half a mile (800 m) to at least a mile (1.6 km)", "half a mile to at least a mile"),
+    ("5°F (3°C) to just over 10°F (6°C) warmer", "5°F to just over 10°F warmer"),
     ("40°F (4°C)", "40°F"),
     ("40°F (22°C)", "40°F warmer"),
   )

@@ -1,9 +1,9 @@
 // Words such as "just over" part a range's ends, but they're still converted together.
 
-import remeasure { Outcome }
+import remeasure { Outcome, System }
 import ../numbers/ratio { Ratio }
 import ./helpers { converted, to_customary, to_metric, units, with_metric }
-import ./model { Model, Number, Stated, expect_close, read_back }
+import ./model { Drawn, Model, Number, Stated, Written, expect_close, read_back }
 
 test "each end gets its own conversion, as with one" {
   words = each("just over", "well over", "at least", "a little more than", "close to", "**nearly**")
@@ -83,4 +83,114 @@ test "and they don't cross" {
 
 test "a change and the temperature that it led to are no range" {
   expect to_metric("It rose 9°F to just over 68°F.") == "It rose 5°C to just over 20°C."
+  expect to_metric("A rise of 9°F to just over 68°F") == "A rise of 5°C to just over 20°C"
+  expect to_metric("It fell 10°F to at least 20°F.") == "It fell 5.6°C to at least -6.7°C."
+  expect to_metric("It fell 9°F to just over 5°F.") == "It fell 5°C to just over 5°F."
+}
+
+test "nor is an amount and a thing that it goes in, a date or an aside" {
+  (first, gap, second) = each(
+    ("2 cups", " to a ", "3-quart pot"),
+    ("2 cups", " to a deep ", "3-quart pot"),
+    ("2 cups", " to an ", "11-quart pot"),
+    ("2 cups", " to a large ", "3-quart pot"),
+    ("2 cups", " to just over ", "90°F"),
+    ("300 lb", " on Aug. 21st to just over ", "8 oz"),
+    ("5 miles", " - nearly ", "500 feet of it uphill"),
+    ("20°F", " - at least ", "30°F below normal"),
+  )
+  expect with_metric(first + gap + second) == with_metric(first) + gap + with_metric(second)
+}
+
+const qualifiers: List<Text> = [
+  "just over",
+  "at least",
+  "a little more than",
+  "well under",
+  "close to",
+  "upwards of",
+  "in excess of",
+  "as far as",
+  "not quite",
+  "**nearly**",
+  "Just\nOver",
+  "as large as",
+  "a maximum of",
+  "an estimated",
+  "an estimated at most",
+  "possibly as large as",
+]
+
+// The words go where the @ is. Without them, the text has one measurement.
+fn expect_same_without_words(template: Str, words: Str, system: System) {
+  (text, plain) = (template.replace("@", "{words} "), template.replace("@", ""))
+  expect remeasure.find(plain, units, system).size == 1
+  expect (text, converted(text, system, :replace).replace("{words} ", ""))
+    == (text, converted(plain, system, :replace))
+}
+
+// The word "in" would need context, and so would "st".
+fn in_full(number: Number, unit: Model) -> Text {
+  "{number.text} {if unit == :inch { "inches" } else { unit.symbol }}"
+}
+
+test "any range gets the units and figures that it would without those words" (
+  low: Drawn,
+  high: Drawn,
+  choices: [u8; 3],
+) {
+  words = qualifiers[Int(choices[0]) % qualifiers.size]
+  (lead, link) =
+    [("", "to"), ("from ", "up to"), ("", "through"), ("between ", "and")][Int(choices[1]) % 4]
+  for unit in Model.all.filter(own => own != :stone) {
+    relatives = Model.all.filter(
+      other => other.quantity == unit.quantity and other.system == unit.system and other != :stone
+    )
+    (first, other) = (in_full(low.number(), unit), relatives[Int(choices[2]) % relatives.size])
+    template = "{lead}{first} {link} @{in_full(high.number(), other)}"
+    expect_same_without_words(template, words, unit.other_system())
+  }
+}
+
+test "so does one whose ends nearly meet" (low: Written) {
+  high = Written { ..low, digits: low.digits - low.digits.sign() }
+  for unit in Model.all.filter(own => own != :stone) {
+    template = "{in_full(low.number(), unit)} to @{in_full(high.number(), unit)}"
+    expect_same_without_words(template, "just over", unit.other_system())
+  }
+}
+
+test "so do ranges of changes, compounds and the like, whatever the words" {
+  template = each(
+    "It was 5°F to @10°F warmer.",
+    "a rise of 20°F to @30°F",
+    "It rose 20°F to @30°F above normal.",
+    "in a range of -40°F to @120°F",
+    "from 68°F to @10°F below normal",
+    "5 ft 10 in to @11 inches",
+    "5 ft 10 in to @6 ft",
+    "2 to 3 inches to @4 or 5 miles",
+    "1.2 million lb to @5 million lb",
+    "0.5 miles - @1 mile",
+    "6 inches to @a yard",
+    "a foot to @4 feet",
+  )
+  for words in qualifiers { expect_same_without_words(template, words, :metric) }
+}
+
+test "an end with a number isn't converted without the other either" {
+  (text, first, second) = each(
+    ("5 in to just over 2 feet", Outcome.may_be_prose, Outcome.may_be_prose),
+    ("1 mile to an estimated two point five miles", Outcome.unclear, Outcome.unclear),
+    ("800 meters to as large as 30 miles", Outcome.already_in_system, Outcome.unclear),
+    ("30 miles to at least 800 meters", Outcome.unclear, Outcome.already_in_system),
+    (
+      "8 inches to a maximum of 2 feet (20 to 60 cm)",
+      Outcome.already_converted,
+      Outcome.already_converted,
+    ),
+  )
+  expect to_metric(text) == text
+  expect remeasure.find(text, units, :metric).map(found => found.outcome)[..2] == [first, second]
+  expect to_customary("61 mi to just over 100 km") == "61 mi to just over 62 mi"
 }
