@@ -3,12 +3,15 @@
 ## Open questions
 - Is a year still one if a unit follows it? "In early 2019 miles of beach" has a year, and "the end
   of 2000 feet of rope" doesn't. I refuse both as `:unclear`, and convert "the end of 2000 ft".
+- Is "a rise of 20°F to just over 30°F" a range of changes, or a change and where it led? I take it
+  for a range, as it is without the words, if its second amount is greater and is small or less than
+  five times the first. So "a rise of 9°F to just over 68°F" ends as a temperature.
 
 ## Rules that must always hold
 1. Running it twice never adds a second conversion.
 2. Every result lies within the precision that my digits implied.
 3. Both ends of a range come out in the same unit, and in the order that I wrote them, also where
-   one is read from "a foot".
+   one is read from "a foot", and across words such as "just over".
 4. A word that may be ordinary prose, such as "in", is left alone without supporting context.
 5. A change of temperature is never converted as if it were a temperature, nor the reverse.
    README.md gives the limit of this.
@@ -46,11 +49,14 @@
 - "Up to" and "down to" join "a foot" to a range as "to" does, and "through" doesn't. It's compared
   with the nearest amount, which may be another such end, as in "an inch to a foot to 18 inches".
   After a fraction that isn't read with it, as in "1/2 a mile to 2 miles", it's `:unclear`.
-- "Just over", "at least" and the like leave such a range as two findings, each with its own
-  parentheses, as with "one". But they're converted together, so "half a mile to just over a mile"
-  starts at 0.8 kilometers, and "a foot" isn't taken for prose. If one end is left alone, so is the
-  other, for the same reason. If one is already in the target system, but not in the unit that the
-  range would get, the other is `:unclear`.
+- "Just over", "at least" and the like leave any range as two findings, each with its own
+  parentheses. But they're converted together, so "half a mile to just over a mile" starts at 0.8
+  kilometers, and "a foot" isn't taken for prose. If one end is left alone, so is the other, for the
+  same reason. If one is already in the target system, but not in the unit that the range would get,
+  the other is `:unclear`. Both are if the range would be without those words.
+- Those words may also follow "through", or a dash if the range rises and isn't of temperatures.
+  They make no range if they end with "a", or with "a" and one word before a hyphenated amount, as
+  in "2 cups to a deep 3-quart pot".
 - An amount in another system counts as equal to "a yard" if it's a yard rounded at its last digit
   other than a placeholding zero, and within 5%. So "90 centimeters to a yard" is no range.
 - If rounding would bring an amount within twenty times "a foot" that it's joined to, its sentence

@@ -149,6 +149,16 @@ For lengths, areas, volumes and masses, "a" or "an", a space and a unit's singul
 So **a wider range, such as "2 inches to a mile", is still half converted, and "300 yards to a mile
 marker" is taken for a range.** "An inch to a foot" has no measurement to join, and stays.
 
+## Words before a range's second end
+Where each end has a unit, words such as "just over", "at least", "as large as", "a maximum of" or
+"an estimated" don't change the unit or the figures, however far apart the ends are. Each end gets
+its own parentheses, as in "0.5 miles (0.8 kilometers) to just over 1 mile (1.6 kilometers)". If one
+end is left alone, so is the other. A change and the temperature that it led to, as in "rose 9°F to
+just over 68°F", are converted apart, and so are "2 cups to a 3-quart pot".
+
+The words come from a list, so **the ends of "98 km to a record 100 km" are still converted apart,
+and cross.** And "a drop of 20°F to just under 50°F" is taken for a range of changes.
+
 ## A share of a total
 Converting the total in "300 out of 500 acres" would make its share false. So a length, an area, a
 volume or a mass is `:unclear` if all of these are true:
@@ -237,9 +247,8 @@ measurement is converted at all, and that each step's answer reaches the final t
 - **The limit on rounding.** It moves a temperature by at most half a degree or 0.5%, whichever is
   more. It moves anything else, including a change of temperature, by at most 5%.
 - **Ranges.** Amounts that are read as one measurement all get the same unit. Neighboring amounts
-  that differ never meet or cross, unless just one of them is a change or a tolerance. **Words such
-  as "just over" or "at least" part a range into two measurements, and then its ends can get
-  different units, or cross.** So "98 km to just over 100 km" becomes "61 mi to just over 60 mi".
+  that differ never meet or cross, unless just one of them is a change or a tolerance. Words such as
+  "just over" part a range into two measurements. Putting those together again is only tested.
 - **Units.** The unit that's picked measures the same quantity and is in the target system. So are
   both units of a compound result.
 - **Printing a number.** Its digits read back as exactly the figure, with or without commas or
@@ -271,9 +280,9 @@ Only tested:
 - That an amount in words gets the same figure and unit as its digits, and is read whole or not at
   all. tests/words.tests draws whole numbers below a trillion, and compares their results with their
   digits'. Other tests do that for every fraction, and for words in ranges, compounds and the like.
-- Finding both ends of a range, and when "a foot" is one of them. A range with such an end does keep
-  one unit across "just over" or the like. tests/article_ends.tests draws ranges in the standard
-  units and compares "a" with "one", and tests/parted_ranges.tests reads the ends back.
+- Finding both ends of a range, and when "a foot" is one of them. tests/article_ends.tests draws
+  ranges in the standard units and compares "a" with "one". tests/parted_ranges.tests compares them
+  with and without words such as "just over".
 - Which amounts are totals. tests/totals.tests draws shares and totals, in digits and words.
 - Which measurements are repeats. tests/first_mentions_model.tests compares them with a plain model.
 - That the rest of the text is unchanged with either placement, that `find` gives the right byte

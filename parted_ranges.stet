@@ -1,11 +1,15 @@
-// Keeps both ends of "half a mile to just over a mile" in one unit. Those words part the ends into
+// Keeps both ends of "0.5 miles to just over 1 mile" in one unit. Those words part the ends into
 // two measurements, which would otherwise each pick their own.
 
-import ./conversion { Conversion }
+import unicode
+import ./context/fragments
+import ./context/temperature
+import ./conversion
 import ./finding { Finding, Outcome }
 import ./reading/articles
-import ./reading/measurement { Measurement }
-import ./units/restating { Sense }
+import ./reading/link { Link }
+import ./reading/measurement { Amount, Measurement }
+import ./reading/prose
 import ./units/unit_table { System, UnitTable }
 import ./writing/wording
 
@@ -24,7 +28,7 @@ pub fn align(
   while start < found.size {
     end = end_of_range(text, found, start)
     if end > start + 1 {
-      outcomes = together(found[start..end], findings[start..end], units, system)
+      outcomes = together(text, found[start..end], findings[start..end], units, system)
       for index in start..end {
         if findings[index].outcome is :converted(_) {
           findings[index].outcome = outcomes[index - start]
@@ -47,16 +51,52 @@ pub spec fn only_revises(new: [Finding], original: [Finding]) -> Bool {
 
 fn end_of_range(text: Str, found: [Measurement], start: Size) -> Size {
   for index in start + 1..found.size {
-    (first, second) = (found[index - 1].last(), found[index].amounts[0])
-    has_article = first.term.is_article or second.term.is_article
-    if not (has_article and articles.are_ends(text, first, second)) { return index }
+    (first, second) = (found[index - 1], found[index])
+    joint = link_between(text, first, second) else return index
+    if joint == :to and temperature.is_outcome(first, second) { return index }
   }
 
   found.size
 }
 
+// Returns the link that would join two neighbors, but for the words before the second.
+pub fn link_between(text: Str, earlier: Measurement, later: Measurement) -> Link? {
+  (first, second) = (earlier.last(), later.amounts[0])
+  if first.mention.unit.row.quantity != second.mention.unit.row.quantity { return none }
+  gap = text[first.term.end..second.term.start]
+  words = prose.words(gap)
+  if first.term.date_part == :day or leads_to_thing(words, second) { return none }
+  if articles.are_joined(text, first, second) {
+    return if words[0] == "and" { :both } else { :to }
+  }
+
+  if words is ["through", ..]
+      and prose.has_only_words(gap)
+      and articles.are_qualifiers(words[1..]) {
+    return :to
+  }
+
+  // A dash may also lead to an aside, as in "5 miles - nearly 500 feet of it uphill" and "20°F - at
+  // least 30°F below normal".
+  (mark, rest) =
+    unicode.split_prefix_where(gap, char => not unicode.is_letter(char) and char is not '*' | '_')
+  is_dashed = link.read_link(mark) == :dash
+    and prose.tail_size(gap) == 0
+    and prose.has_only_words(rest)
+    and articles.are_qualifiers(words)
+    and not earlier.is_temperature()
+    and first.signed_magnitude().is_below(second.signed_magnitude())
+  if is_dashed { :dash } else { none }
+}
+
+// "Add 2 cups to a 3-quart pot" has no range, and nor does "to a deep 3-quart pot".
+fn leads_to_thing(words: [Text], second: Amount) -> Bool {
+  words is [.., "a"] or (words is [.., "a", _] and second.term.joint == "-")
+}
+
 // Returns an outcome for each end, given what it would have by itself.
 fn together(
+  text: Str,
   ends: [Measurement],
   apart: [Finding],
   units: UnitTable,
@@ -66,24 +106,33 @@ fn together(
     return List.filled(ends.size, left.outcome)
   }
 
-  amounts = ends.flat_map(end => end.amounts)
-  senses = amounts.map(amount => if amount.is_tolerance() { Sense.change } else { Sense.level })
-  all = conversion.convert(amounts, senses, units, system)
+  unclear = List.filled(ends.size, Outcome.unclear)
+  whole = joined(text, ends)
+  if fragments.may_be_misread(whole) { return unclear }
+  senses = temperature.senses(whole) else return unclear
+  all = conversion.convert(whole.amounts, senses, units, system)
     else panic("each end has a unit to become")
 
   // An end that's in the target system stays as written, so its unit has to suit the others.
   if ends.any(
     end => end.is_in(system) and end.amounts.any(amount => amount.mention.unit.id != all.unit.id)
   ) {
-    return List.filled(ends.size, Outcome.unclear)
+    return unclear
   }
 
-  var outcomes = List<Outcome>(), at = 0
-  for end in ends {
-    figures = copy all.figures[at..at + end.amounts.size]
-    outcomes.push(:converted(wording.write(end, Conversion { unit: all.unit, figures })))
-    at += end.amounts.size
+  wording.write_ends(ends, all).map(written => Outcome.converted(written))
+}
+
+// Returns the measurement that would have been read without the words between its ends.
+fn joined(text: Str, ends: [Measurement]) -> Measurement {
+  from ends
+
+  var amounts = copy ends[0].amounts
+  for index in 1..ends.size {
+    at = amounts.size
+    amounts.extend(ends[index].amounts)
+    amounts[at].link = link_between(text, ends[index - 1], ends[index])
   }
 
-  outcomes
+  Measurement { amounts, before: ends[0].before, after: ends[ends.size - 1].after }
 }

@@ -7,8 +7,9 @@ import unicode
 import ./context/repeats
 import ./conversion
 import ./finding { Finding }
+import ./parted_ranges { link_between }
 import ./reading/articles
-import ./reading/measurement { Amount, Measurement }
+import ./reading/measurement { Measurement, find_measurements }
 import ./reading/prose
 import ./units/restating { Sense }
 import ./units/unit_table { System, UnitTable }
@@ -19,9 +20,9 @@ pub data Wording { original: Text, conversions: List<Text> }
 
 // What's compared whole: a measurement, or the ends of a range that words such as "just over" part.
 pub data Phrase {
-  // This has its conversions as we'd write them, which a writer's own may not be.
+  // This has each conversion as we'd write it by itself, which a writer's own may not be.
   usual: Wording,
-  // This has what its parentheses say. It keeps the unit that a parted range's ends got together.
+  // This has what its parentheses say. It serves where they can't be read as its conversion.
   written: Wording,
   // The index of each of its findings that would be converted.
   pending: List<Size>,
@@ -47,12 +48,13 @@ pub fn strip(
   for index, own in found {
     if findings[index].outcome is :converted(converted) {
       written = folded(converted)
-      glosses.push(Gloss {
-        at: out.size + own.end() - done,
-        written,
-        usual: written,
-        pending: index,
-      })
+      usual = if is_joined(text, found, index) or is_joined(text, found, index + 1) {
+        reworded(own, find_measurements(converted, units), units, system) else written
+      } else {
+        written
+      }
+
+      glosses.push(Gloss { at: out.size + own.end() - done, written, usual, pending: index })
     } else if not own.is_in(system) {
       usual = reworded(own, repeats.counterparts(found, index), units, system) else continue
       glosses.push(Gloss { at: out.size + own.end() - done, usual })
@@ -101,7 +103,7 @@ fn reworded(own: Measurement, given: [Measurement], units: UnitTable, system: Sy
 pub fn find_spans(text: Str, found: [Measurement]) -> List<Span> {
   var spans = List<Span>()
   for index, own in found {
-    if index > 0 and are_ends(text, found[index - 1].last(), own.amounts[0]) {
+    if is_joined(text, found, index) {
       spans[spans.size - 1].end = own.end()
     } else {
       spans.push(Span { start: own.start(), end: own.end() })
@@ -111,15 +113,9 @@ pub fn find_spans(text: Str, found: [Measurement]) -> List<Span> {
   spans
 }
 
-fn are_ends(text: Str, first: Amount, second: Amount) -> Bool {
-  if first.term.is_article or second.term.is_article {
-    return articles.are_ends(text, first, second)
-  }
-
-  // "Add 2 cups to a 3-quart pot" has no range.
-  first.mention.unit.row.quantity == second.mention.unit.row.quantity
-    and articles.are_joined(text, first, second)
-    and prose.words_before(text[..second.term.start], 1) is not ["a"]
+// Says whether there's a measurement at this index that goes on from the one before, in one range.
+fn is_joined(text: Str, found: [Measurement], index: Size) -> Bool {
+  0 < index < found.size and link_between(text, found[index - 1], found[index]) is not none
 }
 
 // Returns the phrases that have a conversion, or would get one.

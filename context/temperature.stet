@@ -1,7 +1,7 @@
 // Tells a temperature from a change of temperature, by the words around it.
 
 import ../numbers/ratio { Ratio }
-import ../reading/measurement { Measurement }
+import ../reading/measurement { Amount, Measurement }
 import ../reading/prose { word_set }
 import ../reading/term { Term }
 import ../units/restating { Sense }
@@ -273,14 +273,31 @@ fn may_give_outcome(found: Measurement, before: [Text]) -> Bool {
 
 fn has_own_degrees(own: Term) -> Bool { own.mention is not none or own.has_bare_degrees() }
 
-// Returns none for one like "rose 10°F to 20°F" or "will rise by 1°C to 6°C", which is as likely to
-// be a range of changes.
+// Returns none for one that's as likely to be a range of changes.
 fn change_and_outcome(found: Measurement) -> List<Sense>? {
-  (first, second) = (found.amounts[0], found.last())
+  if may_be_range(found.amounts[0], found.last()) { none } else { [Sense.change, Sense.level] }
+}
+
+// As in "rose 10°F to 20°F" and "will rise by 1°C to 6°C".
+fn may_be_range(first: Amount, second: Amount) -> Bool {
   rises_a_little = not second.term.numeral.is_negative()
     and first.magnitude().is_below(second.magnitude())
     and second.magnitude().is_below(first.magnitude().times(Ratio(5)))
   rises_to_small =
     hints.is_small_amount(second) and first.signed_magnitude().is_below(second.signed_magnitude())
-  if rises_a_little or rises_to_small { none } else { [Sense.change, Sense.level] }
+  rises_a_little or rises_to_small
+}
+
+// One of these leads to a temperature, which "swings" or "a difference" doesn't.
+const moves =
+  word_set("rise drop fall increase decrease jump decline reduction change warming cooling")
+
+// Says whether two measurements that "to just over" or the like joins are a change and the
+// temperature that it led to.
+pub fn is_outcome(first: Measurement, second: Measurement) -> Bool {
+  if not has_cue(first, first.after) or has_cue(second, second.after) { return false }
+  before = without_hedges(prose.words_before(first.before, 12))
+  if before is not ["of", ..] { return true }
+  before.first_items(6).any(word => moves.has(word))
+    and not may_be_range(first.last(), second.amounts[0])
 }

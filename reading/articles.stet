@@ -75,7 +75,7 @@ pub fn read_converted_end(text: Str, aside: Measurement, units: UnitTable) -> Me
 }
 
 // Says whether two amounts are joined as a range is, and are close enough to be one.
-pub fn are_ends(text: Str, first: Amount, second: Amount) -> Bool {
+fn are_ends(text: Str, first: Amount, second: Amount) -> Bool {
   first.mention.unit.row.quantity == second.mention.unit.row.quantity
     and are_joined(text, first, second)
     and not first.magnitude().times(Ratio(20)).is_below(second.magnitude())
@@ -91,6 +91,15 @@ const qualifying_words = link.qualifier_words.union(prose.word_set("""
   to of in excess far long many deep possibly sometimes
   """))
 
+const qualifying_phrases: List<Text> = ["as large as", "a maximum of", "an estimated"]
+const words_in_phrases = prose.word_set(qualifying_phrases.join(" "))
+
+pub fn are_qualifiers(words: [Text]) -> Bool {
+  var rest = " {words.join(" ")} "
+  for phrase in qualifying_phrases { rest = rest.replace(" {phrase} ", " ") }
+  rest.words().all(word => qualifying_words.has(word))
+}
+
 fn may_start_with_link(gap: Str) -> Bool {
   rest = unicode.split_prefix_where(gap, char => not unicode.is_letter(char)).1
   prose.split_word(rest).0 is "to" | "up" | "down" | "and"
@@ -102,7 +111,7 @@ fn may_end_with_link(gap: Str) -> Bool {
     head = unicode.split_suffix_where(rest, char => not unicode.is_letter(char)).0
     word = prose.last_word(head)
     if word is "to" | "and" { return true }
-    if not qualifying_words.has(word) { return false }
+    if not qualifying_words.has(word) and not words_in_phrases.has(word) { return false }
     rest = head[..head.size - word.size]
   }
 }
@@ -117,8 +126,7 @@ pub fn are_joined(text: Str, first: Amount, second: Amount) -> Bool {
     else => return false
   }
 
-  rest.all(word => qualifying_words.has(word))
-    and (prose.has_only_words(gap) or link.read_link(gap) is not none)
+  are_qualifiers(rest) and (prose.has_only_words(gap) or link.read_link(gap) is not none)
 }
 
 // Matches what follows "A foot" in "A foot (30 centimeters) to just over 18 inches". That has to

@@ -71,7 +71,7 @@ test "so is a range that's parted into two findings" {
     "a foot (30 centimeters) to at least 8 inches (20 centimeters)",
     "between 8 inches (20 centimeters) and just over a foot (30 centimeters)",
     "8 inches (20 centimeters) to just over 10 inches (25 centimeters)",
-    "26 miles (42 kilometers) to just over 8 inches (20 centimeters)",
+    "26 miles (42 kilometers) to just over 8 inches (0.0002 kilometers)",
     "10 cm to just over 8 inches (20 centimeters)",
     "an inch (2.5 centimeters) to well over 8 inches (20 centimeters) to just over a foot (30 centimeters)",
   )
@@ -168,7 +168,7 @@ test "a measurement that the writer converted is a first mention" {
     ("8 inches (20 cm) to just over a foot (30 cm)", "8 inches to just over a foot"),
     ("0.5 miles (0.8 km) to just over 1 mile (1.6 km)", "0.5 miles to just over 1 mile"),
     ("half a mile (800 m) to at least a mile (1.6 km)", "half a mile to at least a mile"),
-    ("5°F (3°C) to just over 10°F (6°C) warmer", "5°F to just over 10°F warmer"),
+    ("20°F (11°C) to at least 30°F (16.7°C) warmer", "20°F to at least 30°F warmer"),
     ("40°F (4°C)", "40°F"),
     ("40°F (22°C)", "40°F warmer"),
   )

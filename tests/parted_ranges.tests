@@ -165,7 +165,8 @@ test "so do ranges of changes, compounds and the like, whatever the words" {
     "It was 5°F to @10°F warmer.",
     "a rise of 20°F to @30°F",
     "It rose 20°F to @30°F above normal.",
-    "in a range of -40°F to @120°F",
+    "a range of -40°F to @120°F",
+    "swings of 20°F to @120°F",
     "from 68°F to @10°F below normal",
     "5 ft 10 in to @11 inches",
     "5 ft 10 in to @6 ft",
@@ -181,6 +182,8 @@ test "so do ranges of changes, compounds and the like, whatever the words" {
 test "an end with a number isn't converted without the other either" {
   (text, first, second) = each(
     ("5 in to just over 2 feet", Outcome.may_be_prose, Outcome.may_be_prose),
+    ("in a range of -40°F to just over 120°F", Outcome.unclear, Outcome.unclear),
+    ("Warming took it from 5°F to at least 30°F", Outcome.unclear, Outcome.unclear),
     ("1 mile to an estimated two point five miles", Outcome.unclear, Outcome.unclear),
     ("800 meters to as large as 30 miles", Outcome.already_in_system, Outcome.unclear),
     ("30 miles to at least 800 meters", Outcome.unclear, Outcome.already_in_system),

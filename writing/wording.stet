@@ -19,13 +19,30 @@ pub fn write(original: Measurement, converted: Conversion) -> Text {
   }
 
   keeps_scale = keeps_scale_words(original.amounts, converted.figures)
+  write_series(original, converted.figures, converted.unit, keeps_scale)
+}
+
+// Writes each of the measurements that were converted together as the ends of a range.
+pub fn write_ends(ends: [Measurement], converted: Conversion) -> List<Text> {
+  keeps_scale = keeps_scale_words(ends.flat_map(end => end.amounts), converted.figures)
+  var written = List<Text>(), at = 0
+  for end in ends {
+    figures = converted.figures[at..at + end.amounts.size]
+    written.push(write_series(end, figures, converted.unit, keeps_scale))
+    at += end.amounts.size
+  }
+
+  written
+}
+
+fn write_series(original: Measurement, figures: [Figure], unit: Unit, keeps_scale: Bool) -> Text {
   var out = ""
   for index, amount in original.amounts {
-    number = write_number(converted.figures[index], amount.term, keeps_scale)
+    number = write_number(figures[index], amount.term, keeps_scale)
     out.add(write_link(amount, out, number))
     out.add(number)
     if amount.term.mention is none { continue }
-    out.add(write_unit(converted.unit, amount, number, is_adjective(original, amount)))
+    out.add(write_unit(unit, amount, number, is_adjective(original, amount)))
   }
 
   out
