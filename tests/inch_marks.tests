@@ -1,6 +1,9 @@
 // Two apostrophes or primes are an inch mark.
 
-import ./helpers { expect_left_alone, to_metric }
+import random
+import remeasure { Outcome, System }
+import ./helpers { expect_left_alone, to_metric, units }
+import ./jumble { pick }
 
 const marks: List<Text> = ["''", "’’", "′′"]
 
@@ -11,3 +14,36 @@ test "a doubled mark is inches" {
 }
 
 test "it may close a quotation" { expect_left_alone("The ''top 24'' are here.") }
+
+test "even where a quotation's marks differ, and a word beside it points to inches" {
+  (opening, closing) = each(("''", "''"), ("``", "''"), ("‘‘", "’’"), ("’’", "’’"), ("′′", "′′"))
+  expect_left_alone("The {opening}top 24{closing} high schools")
+}
+
+// The # stands for the mark.
+const leads =
+  "|It is |width |a |the #top |the #big# |5'|5′ |5 ft |2 to |3# x |3#x|2#-|40° |40° 5' |40°5′"
+
+const numbers = "2|10|24|1.5|3/4|10½|ten|-4"
+const tails = "|.| wide| of rain| screen|-long|W|wide|s|x36#| x 3'| to 30# long| (61 cm)| 6|, 2 ft"
+
+fn outcomes(text: Str, system: System) -> List<Outcome> {
+  remeasure.find(text, units, system).map(found => found.outcome)
+}
+
+test "in any text, it's read just as a quotation mark is" (seed: u64) {
+  var rng = random.new(seed)
+  for _ in 0..50 {
+    template = pick(edit rng, leads)
+      + pick(edit rng, numbers)
+      + pick(edit rng, "#|#| #")
+      + pick(edit rng, tails)
+    for mark in marks {
+      for system in [System.metric, System.customary] {
+        text = template.replace("#", mark)
+        expect (text, outcomes(text, system))
+          == (text, outcomes(template.replace("#", "\""), system))
+      }
+    }
+  }
+}
