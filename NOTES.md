@@ -80,6 +80,7 @@
 - These need context: `in` apart from its number, `m` touching it, `pound`, `stone`, `st`, a bare
   `C` or `F`, and quotation marks. No other unit does, and "a 50-pound" is a weight unless a listed
   word for money is near.
+- The first half of a doubled `'`, `’` or `′` is no unit, in a caller's table too.
 - A measurement with a conversion beside it is left alone, in either direction and either
   placement. A writer's own conversion in brackets isn't corrected. It may give a weight for a
   volume or the reverse, but no other kind of quantity.

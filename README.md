@@ -214,6 +214,9 @@ Words can't always settle these, so each has one simple rule, and a limit.
 - **A range from a compound to its smaller unit** is `:unclear` if that end is more than the
   compound's last part, and less than one of its larger unit, as in "5 ft 10 in to 11 in". This
   refuses "shrank from 1 ft 2 in to 8 in" too, and "5 ft 10 in to 8 in" always ends at 8 inches.
+- **Inch marks.** With the standard table, `''`, `’’` and `′′` are read wherever `"` is, with the
+  same need for context, and never as feet. So `24''W` isn't converted. Two marks that differ or
+  stand apart, as in `measures 24'’`, are still taken for feet.
 - **A range of temperatures** is `:unclear` if it starts with the word "minus" or "negative", a dash
   joins its ends, and the second has no sign, as in "minus 10-15°C". "-10-15°C" and "minus 10 to
   15°C" always end above zero.

@@ -99,13 +99,17 @@ fn ends_phrase(text: Str) -> Bool {
 // The mark in `a "Top 10" high` isn't inches.
 fn closes_quotation(found: Measurement) -> Bool {
   closing = found.last().mention.text
-  opening = match closing {
-    "\"" | "'" => closing
-    "”" => "“"
-    "’" => "‘"
-    else => return false
+  match closing {
+    "\"" | "'" | "′′" => is_opened(found, closing, closing)
+    "”" => is_opened(found, "“", closing)
+    "’" => is_opened(found, "‘", closing)
+    "''" => is_opened(found, closing, closing) or is_opened(found, "``", closing)
+    "’’" => is_opened(found, closing, closing) or is_opened(found, "‘‘", closing)
+    else => false
   }
+}
 
+fn is_opened(found: Measurement, opening: Str, closing: Str) -> Bool {
   (outside, quoted) = found.before.cut_last_text(opening)
   follows_measurement = outside == "" and found.before.size < found.start()
   quoted is some(text)

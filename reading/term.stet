@@ -2,7 +2,8 @@
 
 import unicode
 import ../numbers/ratio { Ratio }
-import ../units/unit_table { Mention, UnitTable }
+import ../units/standard_cues
+import ../units/unit_table { Mention, UnitTable, is_half_of_mark }
 import ./dates { DatePart }
 import ./link
 import ./numeral { Numeral, read_numeral }
@@ -271,8 +272,10 @@ fn size_of_bare_degrees(text: Str) -> Size {
 
   // The rest of an angle such as 40° 5′ isn't feet and inches.
   past_minutes = strip_marked_number(rest, ["′", "'", "’"]) else return text.size - rest.size
-  text.size - (strip_marked_number(past_minutes, ["\u{2033}", "\"", "”"]) else past_minutes).size
+  text.size - (strip_marked_number(past_minutes, seconds_marks) else past_minutes).size
 }
+
+const seconds_marks: List<Text> = ["\u{2033}"] + standard_cues.inch_marks
 
 const decimal_set = ascii_set("0123456789.")
 
@@ -282,7 +285,8 @@ fn strip_marked_number(text: Str, marks: [Text]) -> Str? {
   number = prose.skip_space(text)
   if not prose.starts_with_digit(number) { return none }
   rest = number.trim_start_chars(decimal_set)
-  rest.strip_prefix(try marks.first_where(mark => rest.starts_with(mark)))
+  mark = try marks.first_where(own => rest.starts_with(own))
+  if is_half_of_mark(mark, rest[mark.size..]) { none } else { rest[mark.size..] }
 }
 
 pub fn Term.has_bare_degrees(self) -> Bool { @mention is none and @end > @start + @numeral.size() }

@@ -34,10 +34,13 @@ fn outcomes(text: Str, system: System) -> List<Outcome> {
 test "in any text, it's read just as a quotation mark is" (seed: u64) {
   var rng = random.new(seed)
   for _ in 0..50 {
-    template = pick(edit rng, leads)
+    var template = pick(edit rng, leads)
       + pick(edit rng, numbers)
       + pick(edit rng, "#|#| #")
       + pick(edit rng, tails)
+
+    // An apostrophe may close a quotation that an apostrophe opened, so it needn't be feet there.
+    if template.starts_with("the #") { template = template.replace("'", "′") }
     for mark in marks {
       for system in [System.metric, System.customary] {
         text = template.replace("#", mark)

@@ -14,7 +14,14 @@ fn lengths() -> List<UnitRow> {
     metric(:length, "0.01", ["cm"], ["centimeter", "centimetre"], ["in"]),
     metric(:length, "1", ["m"], ["meter", "metre"], ["in", "ft"], cues.meter),
     metric(:length, "1000", ["km", "kms"], ["kilometer", "kilometre"], ["mi"]),
-    us(:length, "0.0254", ["in", "\u{2033}", "\"", "”"], ["inch/inches"], ["mm", "cm"], cues.inch),
+    us(
+      :length,
+      "0.0254",
+      ["in", "\u{2033}"] + cues.inch_marks,
+      ["inch/inches"],
+      ["mm", "cm"],
+      cues.inch,
+    ),
     us(
       :length,
       "0.3048",

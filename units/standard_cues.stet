@@ -12,10 +12,12 @@ const of_length = Ambiguity {
     + words("board pan skillet baking photo sheet tile"),
 }
 
+pub const inch_marks: List<Text> = ["\"", "”", "''", "’’", "′′"]
+
 pub const inch = Ambiguity {
   ..of_length,
-  words: ["in", "\"", "”"],
-  suffixes: ["\"", "”"],
+  words: ["in"] + inch_marks,
+  suffixes: inch_marks,
   cues_after: of_length.cues_after + words("of"),
 }
 

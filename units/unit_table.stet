@@ -202,7 +202,7 @@ pub fn UnitTable.read_unit(self, text: Str) -> Mention? {
     is_name = spelling.form != :symbol
     rest = prose.strip_phrase(text, spelling.text, ignore_case: is_name, allow_hyphens: is_name)
       else continue
-    if continues_word(rest) { continue }
+    if continues_word(rest) or is_half_of_mark(spelling.text, rest) { continue }
     return Mention {
       unit: @units[spelling.unit_id],
       form: spelling.form,
@@ -226,6 +226,11 @@ pub fn UnitTable.ends_longer_spelling(self, text: Str, size: Size) -> Bool {
 // The x in "3mx4m" isn't part of a word.
 fn continues_word(rest: Str) -> Bool {
   prose.starts_with_letter(rest) and rest.bytes is not ['x' | 'X', '0'..='9', ..]
+}
+
+// The first mark in 24''W isn't feet, though the letter keeps both from being read as inches.
+pub fn is_half_of_mark(mark: Str, rest: Str) -> Bool {
+  mark is "'" | "’" | "′" and rest.starts_with(mark)
 }
 
 // Picks the unit in which to write an amount, whose magnitude is in base units. That's the largest
