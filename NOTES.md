@@ -27,6 +27,7 @@
 14. Callers who don't ask for first mentions get every mention converted, with no change to their
     code, even if it matches on every `Outcome`.
 15. A date that README.md's rules name stays as I wrote it.
+16. A list is converted whole or not at all.
 
 ## Other rules
 - Precision is strict, so 375°F becomes 190.6°C. "About" doesn't loosen it.
@@ -109,13 +110,16 @@
 - Degrees without a scale, an angle's minutes and seconds, decimal commas, and units that the table
   lacks, such as lb/ft and ft2, aren't read.
 - Lists ("5, 10 or 15 miles") and tolerances ("100 ± 0.5 mm") share one unit, as ranges do.
+- A refused list is one finding, from its first number. Its last item may be a range or a set of
+  dimensions. A price, a code such as "I-95", a time of day and a date in digits are no part of it.
 - A range's equal ends keep their own precision, so "3 mi to 3.0 mi" becomes "5 km to 4.8 km".
 - Only space or Markdown's emphasis may part a label from its noun, so "Room: 100 - 500 sq ft" is a
   range.
 - A colon, a bracket or a dash parts a number from a short month, a day or a word such as "mid", so
   "Jan: 5 to 10 inches" is a range. So does a period before a capital, as in "in May. Five to ten
   miles". A day is 1 to 31 in digits, or is in words, and the comma before its year is optional.
-- The "21st" of "Aug. 21st" joins no range or compound as stones. Before a year it's never converted.
+- The "21st" of "Aug. 21st" joins no range or compound as stones. Before a year it's never
+  converted.
 - A count may be joined by "x", "×" or "by", and is context enough for a unit, as in "10x100m
   sprints". Bare numbers before it stay too, as in "3 x 10 x 100 m sprints". A compound's last part
   isn't one, as in "2 ft 6 x 3 ft intervals".

@@ -214,6 +214,12 @@ Words can't always settle these, so each has one simple rule, and a limit.
 - **A range from a compound to its smaller unit** is `:unclear` if that end is more than the
   compound's last part, and less than one of its larger unit, as in "5 ft 10 in to 11 in". This
   refuses "shrank from 1 ft 2 in to 8 in" too, and "5 ft 10 in to 8 in" always ends at 8 inches.
+- **A list** is three or more numbers of which only the last has a unit. Commas part them, but "and"
+  or "or" may come before the last. A date or a label such as "day 3" is no part of it. It's
+  converted if it has that "and" or "or", and the numbers before that rise or share a "million". Any
+  other is `:unclear`, as in "75, 68 and 72°F" and "5, 10, 15, 20 miles". This refuses "of the 30, 5
+  or 10 miles" too, while "of the 3, 5 or 10 miles" is converted whole. Two numbers make no list, so
+  "5, 10 miles" is only half converted. So is a list of ranges, such as "10-15, 20-25 miles".
 - **Inch marks.** With the standard table, `''`, `’’` and `′′` are read wherever `"` is, with the
   same need for context, and never as feet. So `24''W` isn't converted. Two marks that differ or
   stand apart, as in `measures 24'’`, are still taken for feet.
@@ -259,9 +265,9 @@ measurement is converted at all, and that each step's answer reaches the final t
   the writer's own negative sign, and no other figure does. The words around the digits, such as
   "million", the unit and "to", are only tested.
 - **Refusals.** Nothing is converted that was judged to be prose, to be part of a longer number in
-  words, to be the total of a share, or to have a conversion already. Nor is a small temperature
-  with a hint, unless it's a change or its phrase holds one. Recognizing each of these, and which
-  reason `find` gives, is only tested.
+  words, to be the total of a share, to be a list that can't be read whole, or to have a conversion
+  already. Nor is a small temperature with a hint, unless it's a change or its phrase holds one.
+  Recognizing each of these, and which reason `find` gives, is only tested.
 - **Tolerances.** An amount that was read as one is never taken for a temperature.
 - **First mentions.** Asking for first mentions only doesn't change which measurements are found, or
   what each converts to. Which of them are left as repeats is only tested.

@@ -143,7 +143,7 @@ pub const labels = prose.word_set("""
 const before_years = prose.word_set("in since during until by")
 
 // Says whether a number names something, as in "from 3 miles in 1990 to 5 miles".
-fn is_label(term: Term, previous_word: Str) -> Bool {
+pub fn is_label(term: Term, previous_word: Str) -> Bool {
   term.date_part is not none
     or labels.has(previous_word)
     or (term.numeral.looks_like_year() and before_years.has(previous_word))

@@ -7,6 +7,7 @@ import ./articles
 import ./compound { merge_compounds }
 import ./dates
 import ./link { Link }
+import ./loose_lists
 import ./prose
 import ./term { Term, find_terms, word_before }
 import ./totals
@@ -23,6 +24,8 @@ pub data Amount {
   is_counted: Bool = false,
   // Whether it follows its share, as in "300 out of 500 acres". That's no part of it either.
   is_total: Bool = false,
+  // Whether it's only listed with the rest, and may count something else, as in "75, 68 and 72°F".
+  is_unlinked: Bool = false,
 }
 
 pub fn Amount.is_tolerance(self) -> Bool { @link == :tolerance or @term.numeral.is_tolerance() }
@@ -59,6 +62,8 @@ pub fn Measurement.is_partial(self) -> Bool {
 }
 
 pub fn Measurement.is_total(self) -> Bool { @amounts[0].is_total }
+
+pub fn Measurement.is_loose_list(self) -> Bool { @amounts[0].is_unlinked }
 
 pub fn Measurement.is_in(self, system: System) -> Bool {
   @amounts.all(amount => amount.mention.unit.row.system == system)
@@ -97,6 +102,7 @@ fn gather(text: Str, take parts: List<Term>, units: UnitTable) -> List<Measureme
     before = text[(found.last()?.end() else 0)..amounts[0].term.start]
     after = text[amounts[amounts.size - 1].term.end..]
     starts_cleanly = amounts[0].is_counted
+      or amounts[0].is_unlinked
       or amounts[0].term.numeral.is_partial
       or if found.is_empty() { prose.ends_with_opening(before) } else { separates(before) }
 
@@ -152,6 +158,15 @@ fn group(text: Str, take terms: List<Term>) -> List<List<Amount>> {
 
     amounts.push(first)
     amounts.reverse()
+    unlinked = terms.split_off(terms.size - loose_lists.count_unlinked(text, terms, amounts))
+    if not unlinked.is_empty() {
+      amounts = unlinked.map(own => Amount {
+        term: own,
+        mention: amounts[0].mention,
+        is_unlinked: true,
+      }) + amounts
+    }
+
     amounts[0].is_total = totals.is_total(text, terms.last(), amounts)
     groups.push(amounts)
   }

@@ -85,7 +85,7 @@ fn is_bare_number(text: Str, own: Term) -> Bool {
 }
 
 // As in "$5", "M6" and "I-95".
-fn is_price_or_code(before: Str, own: Term) -> Bool {
+pub fn is_price_or_code(before: Str, own: Term) -> Bool {
   prose.last_char(before) is some('$' | '£' | '€' | '¥')
     or (not own.numeral.is_spelled and prose.last_word(before.trim_suffix("-")) != "")
 }

@@ -18,6 +18,11 @@ test "one that rises to an and or an or is converted" {
   expect to_metric("Choose 25, 50 or 100 miles.") == "Choose 40, 80 or 160 kilometers."
 }
 
+test "so is one that shares a word such as million, in any order" {
+  expect to_metric("1, 1 and 1 million gallons") == "3.8, 3.8 and 3.8 million liters"
+  expect to_metric("75, 68 and 72 million gallons") == "284, 257 and 273 million liters"
+}
+
 test "a date makes no list" {
   expect to_metric("On August 5, 2020, 500 acres burned.")
     == "On August 5, 2020, 202 hectares burned."
@@ -27,7 +32,7 @@ type Item = Int where 1 <= it <= 300
 type Items = List<Item> where 3 <= it.size <= 6
 
 const last_links: List<Text> = [", ", " and ", ", and ", " or ", ", or ", ",\n"]
-const endings: List<Text> = [" miles", "°F", " lb", "-acre plots", " million gallons"]
+const endings: List<Text> = [" miles", "°F", " lb", "-acre plots", " gallons"]
 
 // None of these is part of a list that follows it.
 const leads: List<Text> = [
