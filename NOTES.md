@@ -125,6 +125,11 @@
   isn't one, as in "2 ft 6 x 3 ft intervals".
 - In a compound of three parts, the smaller unit is its last and the larger is its first. So "2 yd
   1 ft 6 in to 20 in" is `:unclear`.
+- Feet right after miles are `:unclear` even if inches follow. The fraction in "6 ft 0 1/2 in" isn't
+  a lone one, nor is a decimal.
+- A unit of time after a bare number may be singular or short, as "hr" is, and may end a range, as
+  in "1 foot 3 or 4 days ago". A hyphen before a word such as "tall", "by" or "to" still leaves
+  inches.
 - A change and its outcome are compared with their signs, and by size if their scales differ. So
   "will change by -5°C to 3°C" is `:unclear`.
 - "Minus 10-15°C" is `:unclear` even where it's a change, or has "~" for its dash.

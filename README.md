@@ -220,6 +220,13 @@ Words can't always settle these, so each has one simple rule, and a limit.
   other is `:unclear`, as in "75, 68 and 72°F" and "5, 10, 15, 20 miles". This refuses "of the 30, 5
   or 10 miles" too, while "of the 3, 5 or 10 miles" is converted whole. Two numbers make no list, so
   "5, 10 miles" is only half converted. So is a list of ranges, such as "10-15, 20-25 miles".
+- **Two lengths side by side** are `:unclear`, and aren't added, if the second is a lone fraction
+  below one, as in "a 50-foot 5/8-inch hose", or if it's feet right after miles. This refuses a true
+  "20 ft 5/8 in" too, and "a 50-foot 2-inch hose" is still taken for one length.
+- **A bare number after feet and a space** isn't inches if a hyphen joins it to a word, as in "a 6
+  foot 3-prong cord", or if a unit of time from seconds to years follows, as in "rose 1 foot 3 days
+  ago". It stays, and the feet are converted. So "a 6 foot 2 second baseman" is only half converted,
+  and "a 6 foot 3 prong cord" is still taken for a height.
 - **Inch marks.** With the standard table, `''`, `’’` and `′′` are read wherever `"` is, with the
   same need for context, and never as feet. So `24''W` isn't converted. Two marks that differ or
   stand apart, as in `measures 24'’`, are still taken for feet.

@@ -17,6 +17,7 @@ pub fn may_be_misread(found: Measurement) -> Bool {
     or may_lack_larger_part(found)
     or found.any_neighbors(may_continue_last_part)
     or may_lack_smaller_part(found)
+    or found.amounts.any(amount => amount.term.last_part?.may_be_separate == true)
     or may_end_longer_number(found)
     or may_lack_sign(found)
     or may_be_year(found)

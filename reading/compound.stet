@@ -3,6 +3,7 @@
 import ../numbers/ratio { Ratio }
 import ../units/unit_table { Mention, UnitTable }
 import ./link
+import ./numeral { Numeral }
 import ./prose
 import ./spelled
 import ./term { Part, Term }
@@ -85,8 +86,21 @@ fn add_part(edit left: Term, right: Term, part: Part) -> Bool {
   left.numeral.is_partial = left.numeral.is_partial or right.numeral.is_partial
   left.end = right.end
   left.has_period = right.has_period
-  left.last_part = part
+  may_be_separate = left.last_part?.may_be_separate == true
+    or (major.unit.row.quantity == :length
+      and (is_lone_fraction(right.numeral)
+        or limit.over(part.unit_size).equals(Ratio(feet_in_mile))))
+  left.last_part = Part { ..part, may_be_separate }
   true
+}
+
+// Feet right after miles may be a height, as in "flew 300 miles 3,000 feet above the sea". They're
+// known by their sizes, since a caller's table may spell them in any way.
+const feet_in_mile = 5280
+
+// The fraction in "6 ft 0 1/2 in" isn't alone.
+fn is_lone_fraction(number: Numeral) -> Bool {
+  number.has_fraction() and number.is_below_one() and not number.digits.starts_with("0")
 }
 
 // As in "6 ft 2 in his socks" and "6 ft 2 in height".
@@ -145,7 +159,10 @@ fn implies_subunit(text: Str, left: Term, major: Mention, bare: Term, later: [Te
 
   if counts_times(text, bare) or spelled.lacks_top(bare.numeral) { return false }
 
-  if bare.numeral.is_spelled and gap != "-" and is_prose(text, left, bare) { return false }
+  if bare.numeral.is_spelled and gap != "-" and is_pronoun(text, left, bare) { return false }
+  if gap is not "" | "-" and (describes_thing(text, bare) or counts_time(text, bare, later)) {
+    return false
+  }
 
   // The other end of a range may say what it counts, as in "7 lb 8-10 oz".
   if later.first() is some(end)
@@ -166,17 +183,41 @@ fn implies_subunit(text: Str, left: Term, major: Mention, bare: Term, later: [Te
 
 const after_pronoun = prose.word_set("and or but with for is was")
 
-// As in "a 6 foot three-legged stool" and "buy the 5 lb one."
-fn is_prose(text: Str, left: Term, bare: Term) -> Bool {
+// As in "buy the 5 lb one."
+fn is_pronoun(text: Str, left: Term, bare: Term) -> Bool {
   after = text[bare.end..]
-  if after.starts_with("-") and prose.words_after(after, 1) is [word] {
-    return not after_height.has(word) and spelled.read(after[1..]) is none
-  }
-
   bare.numeral.digits.lower_ascii() == "one"
     and prose.words_before(text[..left.start], 1).any(word => prose.determiners.has(word))
     and (prose.is_at_pause(after)
       or prose.words_after(after, 1).any(word => after_pronoun.has(word)))
+}
+
+// As in "a 6 foot three-legged stool" and "a 6 foot 3-prong cord".
+fn describes_thing(text: Str, bare: Term) -> Bool {
+  after = text[bare.end..]
+  after.starts_with("-")
+    and not after.starts_with("- ")
+    and prose.words_after(after, 1) is [word]
+    and not after_height.has(word)
+    and spelled.read(after[1..]) is none
+}
+
+const time_units =
+  prose.word_set("second sec minute min hour hr day week wk fortnight month mo year yr")
+
+// As in "rose 1 foot 3 days ago" or "3 or 4 days ago", but not "6 foot 2 - 25 years old".
+fn counts_time(text: Str, bare: Term, later: [Term]) -> Bool {
+  if starts_with_time_unit(text[bare.end..]) { return true }
+  end = later.first() else return false
+  gap = text[bare.end..end.start]
+  (gap is "-" | "–" or link.read_link(gap) is some(:to | :either))
+    and end.mention is none
+    and starts_with_time_unit(text[end.end..])
+}
+
+fn starts_with_time_unit(text: Str) -> Bool {
+  prose.words_after(text, 1).any(word => time_units.has(word.trim_suffix("s")))
+    and not prose.starts_new_statement(text)
 }
 
 fn counts_times(text: Str, count: Term) -> Bool {

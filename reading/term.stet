@@ -30,7 +30,13 @@ pub data Term {
 }
 
 // The smallest part of a compound. `whole` is the sum of the parts before it, in the term's unit.
-pub data Part { unit_size: Ratio, is_named: Bool, whole: Ratio }
+pub data Part {
+  unit_size: Ratio,
+  is_named: Bool,
+  whole: Ratio,
+  // Whether it or an earlier part may be an amount of its own, as in "a 50-foot 5/8-inch hose".
+  may_be_separate: Bool = false,
+}
 
 // Says whether its unit is spelled like ordinary prose. The units of a compound vouch for each
 // other.
