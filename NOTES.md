@@ -117,7 +117,8 @@
   range.
 - A colon, a bracket or a dash parts a number from a short month, a day or a word such as "mid", so
   "Jan: 5 to 10 inches" is a range. So does a period before a capital, as in "in May. Five to ten
-  miles". A day is 1 to 31 in digits, or is in words, and the comma before its year is optional.
+  miles". A day is 1 to 31 in digits, a span such as "5-6", or in words. The comma before its year
+  is optional.
 - The "21st" of "Aug. 21st" joins no range or compound as stones. Before a year it's never
   converted.
 - A count may be joined by "x", "×" or "by", and is context enough for a unit, as in "10x100m

@@ -50,17 +50,24 @@ const ordinals = prose.word_set("""
   fourteenth fifteenth sixteenth seventeenth eighteenth nineteenth twentieth thirtieth
   """)
 
-// The day may be written as "5", "5th", "five" or "twenty-fifth".
+// This bounds the search for a day, or each year of "2020-2020-…" would reread all the others.
+const longest_day = "twenty-seventh".size
+
+// The day may be written as "5", "5th", "5-6", "five" or "twenty-fifth".
 fn ends_with_month_and_day(text: Str) -> Bool {
-  (head, day) =
-    unicode.split_suffix_where(text, char => unicode.is_letter(char) or char is '0'..='9' | '-')
-  is_day = match prose.words(day) {
-    [] | ["st" | "nd" | "rd" | "th"] =>
-      day.trim_end_chars(prose.ascii_letters).to_int() is some(1..=31)
-    [.., last] => ordinals.has(last) or spelled.read(day)?.digits == day
+  (_, day) = unicode.split_suffix_where(
+    text.last_bytes(longest_day),
+    char => unicode.is_letter(char) or char is '0'..='9' | '-' | '–',
+  )
+  words = prose.words(day)
+  is_day = if prose.starts_with_digit(day) {
+    day[..day.bytes.skip(0, digit_set)].to_int() is some(1..=31)
+      and words.all(word => word is "st" | "nd" | "rd" | "th")
+  } else {
+    (words.last() is some(last) and ordinals.has(last)) or spelled.read(day)?.digits == day
   }
 
-  is_day and follows_month(head, day)
+  is_day and follows_month(text[..text.size - day.size], day)
 }
 
 // Says whether a year comes next, as it may after a day.

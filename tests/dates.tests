@@ -1,7 +1,7 @@
 // A date is no part of the measurement after it.
 
 import remeasure { Placement }
-import ./helpers { converted, expect_unclear, to_metric }
+import ./helpers { converted, expect_unclear, to_metric, units }
 
 test "a date between two amounts stays" {
   date = each(
@@ -95,6 +95,9 @@ test "that holds for every month, and for a day in any form" {
       "Aug. five",
       "August five, 2020",
       "August twenty-first, 2020",
+      "August twenty-seventh, 2020",
+      "August 5-6, 2020",
+      "Aug. 5th–6th, 2020",
       "Aug. 05, 2020",
       "**Aug. 5**, 2020",
     )
@@ -132,4 +135,9 @@ test "a number that's no date still starts a range" {
     ("a total of ", "2000 to 3000 feet"),
   )
   expect to_metric(lead + range) == lead + to_metric(range)
+}
+
+test "a long run of years doesn't take long" {
+  text = "2020-".repeat(10_000)
+  expect remeasure.convert(text, units, :metric) == text
 }
