@@ -129,7 +129,7 @@
 - Feet right after miles are `:unclear` even if inches follow. The fraction in "6 ft 0 1/2 in" isn't
   a lone one, nor is a decimal.
 - A unit of time after a bare number may be singular or short, as "hr" is, and may end a range, as
-  in "1 foot 3 or 4 days ago". A hyphen before a word such as "tall", "by" or "to" still leaves
+  in "1 foot 3 or 4 days ago". A hyphen before a word such as "tall" or "to" still leaves
   inches.
 - A change and its outcome are compared with their signs, and by size if their scales differ. So
   "will change by -5°C to 3°C" is `:unclear`.

@@ -192,13 +192,13 @@ fn is_pronoun(text: Str, left: Term, bare: Term) -> Bool {
       or prose.words_after(after, 1).any(word => after_pronoun.has(word)))
 }
 
-// As in "a 6 foot three-legged stool" and "a 6 foot 3-prong cord".
+// As in "a 6 foot three-legged stool" and "an 8 foot 2-by-4", but not "6 foot 2-tall".
 fn describes_thing(text: Str, bare: Term) -> Bool {
   after = text[bare.end..]
   after.starts_with("-")
     and not after.starts_with("- ")
     and prose.words_after(after, 1) is [word]
-    and not after_height.has(word)
+    and (word is "by" | "x" or not after_height.has(word))
     and spelled.read(after[1..]) is none
 }
 

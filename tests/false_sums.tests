@@ -76,9 +76,9 @@ test "a weight may end in a fraction, and a length in and a half" {
 }
 
 const others: List<Text> = [
-  "-prong cord", "-legged stool", "-day rise", " seconds later", " minutes ago", " hours ago",
-  " Days Ago", " weeks on", " months ago", " years ago", " year old", " hrs ago", "\ndays ago",
-  " or 12 days ago", " to 12 hours ago", "-12 weeks ago",
+  "-prong cord", "-by-4 board", "-legged stool", "-day rise", " seconds later", " minutes ago",
+  " hours ago", " Days Ago", " weeks on", " months ago", " years ago", " year old", " hrs ago",
+  "\ndays ago", " or 12 days ago", " to 12 hours ago", "-12 weeks ago",
 ]
 
 type Feet = Int where 1 <= it <= 12
