@@ -295,7 +295,7 @@ const moves =
 // Says whether two measurements that "to just over" or the like joins are a change and the
 // temperature that it led to.
 pub fn is_outcome(first: Measurement, second: Measurement) -> Bool {
-  if not has_cue(first, first.after) or has_cue(second, second.after) { return false }
+  if reading(first, first.after) == :level or has_cue(second, second.after) { return false }
   before = without_hedges(prose.words_before(first.before, 12))
   if before is not ["of", ..] { return true }
   before.first_items(6).any(word => moves.has(word))
