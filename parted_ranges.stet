@@ -84,6 +84,7 @@ pub fn link_between(text: Str, earlier: Measurement, later: Measurement) -> Link
     and prose.tail_size(gap) == 0
     and prose.has_only_words(rest)
     and articles.are_qualifiers(words)
+    and words is not ["at" | "in"]
     and not earlier.is_temperature()
     and first.signed_magnitude().is_below(second.signed_magnitude())
   if is_dashed { :dash } else { none }

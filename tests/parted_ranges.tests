@@ -98,6 +98,7 @@ test "nor is an amount and a thing that it goes in, a date or an aside" {
     ("2 cups", " to just over ", "90°F"),
     ("300 lb", " on Aug. 21st to just over ", "8 oz"),
     ("5 miles", " - nearly ", "500 feet of it uphill"),
+    ("0.5 miles", " - at ", "6,000 feet"),
     ("20°F", " - at least ", "30°F below normal"),
   )
   expect with_metric(first + gap + second) == with_metric(first) + gap + with_metric(second)
