@@ -5,7 +5,7 @@
   of 2000 feet of rope" doesn't. I refuse both as `:unclear`, and convert "the end of 2000 ft".
 - Is "a rise of 20°F to just over 30°F" a range of changes, or a change and where it led? I take it
   for a range, as it is without the words, if its second amount is greater and is small or less than
-  five times the first. So "a rise of 9°F to just over 68°F" ends as a temperature.
+  twice the first. So "a drop of 20°F to just under 50°F" ends as a temperature.
 
 ## Rules that must always hold
 1. Running it twice never adds a second conversion.

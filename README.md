@@ -157,7 +157,7 @@ end is left alone, so is the other. A change and the temperature that it led to,
 just over 68°F", are converted apart, and so are "2 cups to a 3-quart pot".
 
 The words come from a list, so **the ends of "98 km to a record 100 km" are still converted apart,
-and cross.** And "a drop of 20°F to just under 50°F" is taken for a range of changes.
+and cross.** And "a drop of 30°F to just under 50°F" is taken for a range of changes.
 
 ## A share of a total
 Converting the total in "300 out of 500 acres" would make its share false. So a length, an area, a

@@ -1,7 +1,7 @@
 // Tells a temperature from a change of temperature, by the words around it.
 
 import ../numbers/ratio { Ratio }
-import ../reading/measurement { Amount, Measurement }
+import ../reading/measurement { Measurement }
 import ../reading/prose { word_set }
 import ../reading/term { Term }
 import ../units/restating { Sense }
@@ -273,19 +273,16 @@ fn may_give_outcome(found: Measurement, before: [Text]) -> Bool {
 
 fn has_own_degrees(own: Term) -> Bool { own.mention is not none or own.has_bare_degrees() }
 
-// Returns none for one that's as likely to be a range of changes.
+// Returns none for one like "rose 10°F to 20°F" or "will rise by 1°C to 6°C", which is as likely to
+// be a range of changes.
 fn change_and_outcome(found: Measurement) -> List<Sense>? {
-  if may_be_range(found.amounts[0], found.last()) { none } else { [Sense.change, Sense.level] }
-}
-
-// As in "rose 10°F to 20°F" and "will rise by 1°C to 6°C".
-fn may_be_range(first: Amount, second: Amount) -> Bool {
+  (first, second) = (found.amounts[0], found.last())
   rises_a_little = not second.term.numeral.is_negative()
     and first.magnitude().is_below(second.magnitude())
     and second.magnitude().is_below(first.magnitude().times(Ratio(5)))
   rises_to_small =
     hints.is_small_amount(second) and first.signed_magnitude().is_below(second.signed_magnitude())
-  rises_a_little or rises_to_small
+  if rises_a_little or rises_to_small { none } else { [Sense.change, Sense.level] }
 }
 
 // One of these leads to a temperature, which "swings" or "a difference" doesn't.
@@ -298,6 +295,10 @@ pub fn is_outcome(first: Measurement, second: Measurement) -> Bool {
   if reading(first, first.after) == :level or has_cue(second, second.after) { return false }
   before = without_hedges(prose.words_before(first.before, 12))
   if before is not ["of", ..] { return true }
-  before.first_items(6).any(word => moves.has(word))
-    and not may_be_range(first.last(), second.amounts[0])
+
+  // "A rise of 20°F to just over 30°F" is a range of changes, and "to just over 68°F" isn't.
+  (low, high) = (first.last().signed_magnitude(), second.amounts[0].signed_magnitude())
+  is_range = low.is_below(high)
+    and (hints.is_small_amount(second.amounts[0]) or high.is_below(low.times(Ratio(2))))
+  before.first_items(6).any(word => moves.has(word)) and not is_range
 }

@@ -86,6 +86,7 @@ test "a change and the temperature that it led to are no range" {
   expect to_metric("A rise of 9°F to just over 68°F") == "A rise of 5°C to just over 20°C"
   expect to_metric("It fell 10°F to at least 20°F.") == "It fell 5.6°C to at least -6.7°C."
   expect to_metric("It rose over 9°F to at least 68°F.") == "It rose over 9°F to at least 20°C."
+  expect to_metric("A drop of 20°F to just under 50°F") == "A drop of 11°C to just under 10°C"
   expect to_metric("It fell 9°F to just over 5°F.") == "It fell 5°C to just over 5°F."
 }
 
