@@ -55,9 +55,9 @@
   kilometers, and "a foot" isn't taken for prose. If one end is left alone, so is the other, for the
   same reason. If one is already in the target system, but not in the unit that the range would get,
   the other is `:unclear`. Both are if the range would be without those words.
-- Those words may also follow "through", or a dash if the range rises and isn't of temperatures.
-  They make no range if they end with "a", or with "a" and one word before a hyphenated amount, as
-  in "2 cups to a deep 3-quart pot".
+- Those words may also follow "through". They may follow a dash if the range rises and isn't of
+  temperatures, and they're more than just "at" or "in". They make no range if they end with "a", or
+  with "a" and one word before a hyphenated amount, as in "2 cups to a deep 3-quart pot".
 - An amount in another system counts as equal to "a yard" if it's a yard rounded at its last digit
   other than a placeholding zero, and within 5%. So "90 centimeters to a yard" is no range.
 - If rounding would bring an amount within twenty times "a foot" that it's joined to, its sentence
@@ -118,7 +118,8 @@
 - A colon, a bracket or a dash parts a number from a short month, a day or a word such as "mid", so
   "Jan: 5 to 10 inches" is a range. So does a period before a capital, as in "in May. Five to ten
   miles". A day is 1 to 31 in digits, a span such as "5-6", or in words. The comma before its year
-  is optional.
+  is optional. A month's full name does reach past a colon, so "January: 5 to 10 inches" keeps its
+  5.
 - The "21st" of "Aug. 21st" joins no range or compound as stones. Before a year it's never
   converted.
 - A count may be joined by "x", "×" or "by", and is context enough for a unit, as in "10x100m
@@ -129,8 +130,7 @@
 - Feet right after miles are `:unclear` even if inches follow. The fraction in "6 ft 0 1/2 in" isn't
   a lone one, nor is a decimal.
 - A unit of time after a bare number may be singular or short, as "hr" is, and may end a range, as
-  in "1 foot 3 or 4 days ago". A hyphen before a word such as "tall" or "to" still leaves
-  inches.
+  in "1 foot 3 or 4 days ago". A hyphen before a word such as "tall" or "to" still leaves inches.
 - A change and its outcome are compared with their signs, and by size if their scales differ. So
   "will change by -5°C to 3°C" is `:unclear`.
 - "Minus 10-15°C" is `:unclear` even where it's a change, or has "~" for its dash.

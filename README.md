@@ -247,6 +247,23 @@ These are converted without a report:
 - Most units need no context, so "won 3 cups", "a 5g phone" and "a 50-pound bonus" are converted.
 - A hyphen that stands apart isn't a minus, so "was - 5°C" gives 41°F.
 
+The reviews in REVIEWS.md found these too, and they aren't fixed:
+- A temperature is taken for a change in "killed by 165°F", "warm 110°F tap water", "hit 100°F less
+  than an hour later", "another 100°F afternoon", "up around 90°F" and "a cold tolerance of 20°F".
+- A change is taken for a temperature in "15°C every minute", "20°F above the city's average" and
+  "20°C, give or take 2°C".
+- A number that counts something else is converted in "6-2 and 210 lbs", "a population of 5,000 and
+  12 miles of coastline", "a 1/4-20 x 1 inch bolt", "a 2x4x8 ft stud" and "1-15 oz can".
+- The mixed numbers in "1 & 1/2 cups" and "2–1/2 cups", with an en dash, are taken for two amounts.
+- "From 300 to an estimated 500 acres" and "50º to 68ºF", with º for °, are half converted.
+- "5 million pounds of taxpayers' money" and "the weigh-in is June 21st" are taken for weights, and
+  "10L x 5W x 3H cm" starts with a volume. An ounce is always a weight, even of beer.
+- "1600 cm⁻¹" and `5 km<sup>2</sup>` are taken for lengths, and other markup is read as prose too.
+- Separate amounts are rounded apart, so "98 km/h in a 100 km/h zone" gets 61 mph and 60 mph.
+- A writer's conversion is missed in "62 miles an hour (100 km/h)" and "5 lb (2.3 Kg)".
+- With first mentions only, a wrong conversion such as "104°F (37°C)" may count as the first. And
+  the amounts of "5 miles, 10 miles or 15 miles" are compared apart, so only some may be converted.
+
 These are right, but may surprise you:
 - An amount after just a space isn't a conversion, so "8 oz 225 g" gets another.
 - "A foot (30 centimeters)" by itself has no number before its bracket, so converting it back gives
@@ -300,6 +317,8 @@ Only tested:
   ranges in the standard units and compares "a" with "one". tests/parted_ranges.tests compares them
   with and without words such as "just over".
 - Which amounts are totals. tests/totals.tests draws shares and totals, in digits and words.
+- Which numbers are dates, inch marks, lists or separate amounts. tests/dates.tests,
+  tests/inch_marks.tests, tests/lists.tests and tests/false_sums.tests draw each of those.
 - Which measurements are repeats. tests/first_mentions_model.tests compares them with a plain model.
 - That the rest of the text is unchanged with either placement, that `find` gives the right byte
   ranges, and that no text causes a panic.
