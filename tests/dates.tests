@@ -1,7 +1,7 @@
 // A date is no part of the measurement after it.
 
 import remeasure { Placement }
-import ./helpers { converted, expect_unclear, to_metric, units }
+import ./helpers { converted, expect_unclear, to_customary, to_metric, units }
 
 test "a date between two amounts stays" {
   date = each(
@@ -10,6 +10,11 @@ test "a date between two amounts stays" {
     "on Sept 5th, 2020",
     "in early 2019",
     "at the end of 2019",
+    "on July 31",
+    "on July 05",
+    "on July five",
+    "in July 2019",
+    "in January (2019)",
   )
   expect to_metric("It grew from 300 acres {date} to 500 acres.")
     == "It grew from 120 hectares {date} to 202 hectares."
@@ -140,4 +145,22 @@ test "a number that's no date still starts a range" {
 test "a long run of years doesn't take long" {
   text = "2020-".repeat(10_000)
   expect remeasure.convert(text, units, :metric) == text
+}
+
+test "a range after a month is converted whole" {
+  (head, tail) = each(("July: ", ""), ("July (", ")"), ("In July ", " is usual."), ("Jul ", ""))
+  expect to_metric("{head}70 to 85°F{tail}") == "{head}21 to 29.4°C{tail}"
+  expect to_metric("Jul 70-85°F") == "Jul 21-29.4°C"
+}
+
+test "a colon, a bracket or a dash parts a number from a month's full name" {
+  expect to_metric("January: 5 to 10 inches") == "January: 13 to 25 centimeters"
+  expect to_metric("January - 5 to 10 inches") == "January - 13 to 25 centimeters"
+  expect to_customary("July (18-25°C)") == "July (64-77°F)"
+}
+
+test "a number with a sign, a point or a comma is no day" {
+  expect to_metric("January -5 to 10°F") == "January -20.6 to -12°C"
+  expect to_metric("Jan 2.5 to 4 inches") == "Jan 6.4 to 10 centimeters"
+  expect to_metric("Feb 1,000 to 2,000 acres") == "Feb 400 to 800 hectares"
 }
