@@ -2,6 +2,7 @@
 
 import remeasure { Placement }
 import ./helpers { converted, expect_unclear, to_customary, to_metric, units }
+import ./spelling { spell }
 
 test "a date between two amounts stays" {
   date = each(
@@ -163,4 +164,89 @@ test "a number with a sign, a point or a comma is no day" {
   expect to_metric("January -5 to 10°F") == "January -20.6 to -12°C"
   expect to_metric("Jan 2.5 to 4 inches") == "Jan 6.4 to 10 centimeters"
   expect to_metric("Feb 1,000 to 2,000 acres") == "Feb 400 to 800 hectares"
+}
+
+// The full name, or one of the ways to shorten it.
+fn month_named(month: u8, style: u8) -> Text {
+  name = pick(months, month)
+  pick([name, name.lower_ascii(), name.upper_ascii(), name[..3], "{name[..3]}.", "Sept"], style)
+}
+
+// Each of these goes on from a bare number. Some are converted with it, and some refused for it.
+const range_ends: List<Text> = [
+  " to 85°F", "-85°F", " - 85 inches", " or 85 lb", " x 85 ft", ", 900 or 950 miles",
+  ", 20, 10 miles", " to just over 85°F", " - about 85 acres", " ten miles",
+]
+
+fn outcomes(text: Str) -> List<remeasure.Outcome> {
+  remeasure.find(text, units, :metric).map(found => found.outcome)
+}
+
+fn expect_same_as_highs(month: Str, rest: Str) {
+  expect (month + rest, outcomes(month + rest)) == (month + rest, outcomes("Highs" + rest))
+  expect to_metric(month + rest) == month + to_metric("Highs" + rest).trim_prefix("Highs")
+}
+
+type Beyond = Int where 32 <= it <= 999
+
+test "any number that can't be a day or a year is read after a month as it is after Highs" (
+  day: Day,
+  beyond: Beyond,
+  year: Year,
+  choices: [u8; 3],
+) {
+  month = month_named(choices[0], choices[1])
+  end = pick(range_ends, choices[2])
+  numbers: List<Text> = [
+    "0",
+    "zero",
+    "{beyond}",
+    spell(beyond),
+    "{year + 1201}",
+    year.with_commas(),
+    "{year} million",
+    "-{day}",
+    "−{day}",
+    "+{day}",
+    "minus {day}",
+    "-{spell(day)}",
+    "{day}.0",
+    "{day}.5",
+    "{day} 1/2",
+    "3/4",
+    "half",
+    "{spell(day)} and a half",
+    "{day} million",
+    "{day}°",
+    "{day} degrees",
+    "{year}°",
+  ]
+
+  for number in numbers { expect_same_as_highs(month, " {number}{end}") }
+}
+
+test "so is one that a colon, a bracket or a dash parts from the month" (
+  day: Day,
+  choices: [u8; 3],
+) {
+  month = month_named(choices[0], choices[1])
+  end = pick(range_ends, choices[2])
+  for mark in [": ", ":\n", "**: ", ":\n- ", " (", " [", " - ", " -- ", " – ", "—", " ~"] {
+    for number in ["{day}", spell(day)] { expect_same_as_highs(month, mark + number + end) }
+  }
+}
+
+test "the days end at 1 and 31, and may be padded or in words" {
+  month = each("July", "Jul")
+  expect_date_stays("{month} {each("1", "31", "01", "one", "thirty-one", "fourth")}")
+  expect to_metric("On {month} fourth, five or six miles")
+    == "On {month} fourth, 8 or 10 kilometers"
+  beyond = each("32", "thirty-two")
+  for end in range_ends { expect_same_as_highs(month, " {beyond}{end}") }
+}
+
+test "a year stays even past a colon, a bracket or a dash, if the month's name is full" {
+  mark = each(": ", " (", " - ")
+  expect_date_stays("January{mark}2019")
+  expect_same_as_highs("Jan", "{mark}2000 to 3000 feet")
 }
