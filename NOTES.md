@@ -1,8 +1,6 @@
 # Notes
 
 ## Open questions
-- Is a year still one if a unit follows it? "In early 2019 miles of beach" has a year, and "the end
-  of 2000 feet of rope" doesn't. I refuse both as `:unclear`, and convert "the end of 2000 ft".
 - Is "a rise of 20°F to just over 30°F" a range of changes, or a change and where it led? I take it
   for a range, as it is without the words, if its second amount is greater and is small or less than
   twice the first. So "a drop of 20°F to just under 50°F" ends as a temperature.
@@ -28,6 +26,7 @@
     code, even if it matches on every `Outcome`.
 15. A date that README.md's rules name stays as I wrote it.
 16. A list is converted whole or not at all.
+17. After a month, only a number that could be a day or a year is taken for a date.
 
 ## Other rules
 - Precision is strict, so 375°F becomes 190.6°C. "About" doesn't loosen it.
@@ -115,11 +114,14 @@
 - A range's equal ends keep their own precision, so "3 mi to 3.0 mi" becomes "5 km to 4.8 km".
 - Only space or Markdown's emphasis may part a label from its noun, so "Room: 100 - 500 sq ft" is a
   range.
-- A colon, a bracket or a dash parts a number from a short month, a day or a word such as "mid", so
-  "Jan: 5 to 10 inches" is a range. So does a period before a capital, as in "in May. Five to ten
-  miles". A day is 1 to 31 in digits, a span such as "5-6", or in words. The comma before its year
-  is optional. A month's full name does reach past a colon, so "January: 5 to 10 inches" keeps its
-  5.
+- A colon, a bracket, a dash or a "~" parts a day from its month. It parts a year from a short
+  month, a day or a word such as "mid". So does a period before a capital, as in "in May. Five to
+  ten miles". A day may be padded, in words, or a span such as "5-6". The comma before its year is
+  optional.
+- After a month, a number with degrees or a "million" is an amount, as in "January 5° to 10°F". So
+  is "two thousand", since a year is in digits. A year's sign is ignored, as in "January -2019".
+- A year with a unit after it is `:unclear` if that's a plural name or may be prose, as in "in early
+  2019 miles of beach" and "the end of 2000 feet of rope". "The end of 2000 ft" is converted.
 - The "21st" of "Aug. 21st" joins no range or compound as stones. Before a year it's never
   converted.
 - A count may be joined by "x", "×" or "by", and is context enough for a unit, as in "10x100m

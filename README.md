@@ -196,13 +196,16 @@ A temperature of any size is `:unclear` if its words point both ways, as in "add
 
 ## Numbers that can be read in two ways
 Words can't always settle these, so each has one simple rule, and a limit.
-- **Dates.** A bare number stays as written if it comes right after a month. That's its full name,
-  or else its first three letters or "Sept", with a capital and perhaps a period. So does a year,
-  which is 1000 to 2200 with no comma, after a month and day ("Aug. 5th, 2020"), or right after
-  "in", "since", "during", "until", "by", "early", "mid", "late", "fiscal", "start of", "beginning
-  of" or "end of". So the true ranges in "gave Jan 5 to 10 lb", "in May. 5 to 10 miles" and "the end
-  of 2000 to 3000 feet" are only half converted, and "the summer of 2019 to 500 acres" is still
-  taken for a range. "On Aug. 5, 1500 acres burned" is `:unclear`.
+- **Dates.** A day or a year stays as written if it's a bare number right after a month. That's its
+  full name, or else its first three letters or "Sept", with a capital and perhaps a period. A day
+  is whole, from 1 to 31, with no sign, and a year is 1000 to 2200 with no comma. Any other number
+  is an amount, as in "July 70 to 85°F". So is one past a colon, a bracket or a dash, as in
+  "January: 5 to 10 inches", unless it's a year after a full name. A year also stays after a month
+  and day ("Aug. 5th, 2020"), or right after "in", "since", "during", "until", "by", "early", "mid",
+  "late", "fiscal", "start of", "beginning of" or "end of". So **a true range such as "January 5 to
+  10 inches" is only half converted,** as are those in "gave Jan 5 to 10 lb", "in May. 5 to 10
+  miles", "January: 2000 to 3000 feet" and "the end of 2000 to 3000 feet". "The summer of 2019 to
+  500 acres" is still taken for a range, and "On Aug. 5, 1500 acres burned" is `:unclear`.
 - **Labels.** A bare whole number stays as written if it comes right after "room", "bedroom",
   "unit", "suite", "apartment", "lot", "option" or "version", in any capitals, and before a dash
   with a space on each side: "Room 101 - 500 sq ft (46 m²)". So the true range in "each room 100 -

@@ -65,7 +65,7 @@ fn follows_bare_end(found: Measurement) -> Bool {
     prose.last_char(earlier) is some(last) and (last == ':' or unicode.is_letter(last))
   if is_part_of_code
       or link.labels.has(previous_word)
-      or dates.follows_month(earlier, digits)
+      or dates.is_day(earlier, digits)
       or link.is_dashed_label(head, gap)
       or link.is_pronoun(head, gap) {
     return false

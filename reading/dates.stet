@@ -2,6 +2,7 @@
 // a baseline, as in "the 1850-1900 average".
 
 import unicode
+import ../numbers/ratio { Ratio }
 import ./numeral { digit_set, read_numeral }
 import ./prose
 import ./spelled
@@ -13,10 +14,36 @@ pub type DatePart = day | year
 // a unit, as in "in early 2019 miles of beach were closed", and so may the stones of "Aug. 21st".
 pub fn part_of(text: Str, own: Term) -> DatePart? {
   (before, written) = (text[..own.start], text[own.start..own.end])
-  if own.numeral.looks_like_year() and leads_to_year(before) { return :year }
-  may_be_day = own.mention is none or written is "1st" | "21st" | "31st"
-  if not (may_be_day and follows_month(before, written)) { return none }
-  if own.numeral.looks_like_year() { :year } else { :day }
+  if own.numeral.looks_like_year() {
+    is_bare = own.mention is none and not own.has_bare_degrees() and own.numeral.scale == 0
+
+    // Unlike a day, a year may be past a colon, a bracket or a dash, as in "January (2019)".
+    is_after_month = is_bare
+      and (follows_month(before, written)
+        or prose.words_before(before, 1).any(word => months.has(word)))
+    return if is_after_month or leads_to_year(before) { :year } else { none }
+  }
+
+  number = if written is "1st" | "21st" | "31st" { own.numeral.digits } else { written }
+  if is_day(before, number) { :day } else { none }
+}
+
+// Says whether a number is a day, given the text before it.
+pub fn is_day(before: Str, number: Str) -> Bool {
+  // The hyphen is a sign in "Jan -5", and a joint in "Jan-5".
+  has_sign = before.strip_suffix("-") is some(head) and prose.ends_with_opening(head)
+  follows_month(before, number) and not has_sign and could_be_day(number)
+}
+
+// Matches "5", "05", "five" and "fourth", but not "5.0", "5°", "5 ft" or "five million".
+fn could_be_day(number: Str) -> Bool {
+  if number.parse_digits(10) is some(value) { return 1 <= value <= 31 }
+  if ordinals.has(number.lower_ascii()) { return true }
+  own = spelled.read(number) else return false
+  own.size() == number.size
+    and own.is_whole()
+    and not own.is_below_one()
+    and own.magnitude.is_below(Ratio(32))
 }
 
 const months = prose.word_set("""
@@ -26,7 +53,7 @@ const months = prose.word_set("""
 const short_months = prose.word_set("jan feb mar apr may jun jul aug sep sept oct nov dec")
 
 // Says whether a number comes right after a month, given the text before it.
-pub fn follows_month(before: Str, number: Str) -> Bool {
+fn follows_month(before: Str, number: Str) -> Bool {
   head = prose.trim_joint(before)
 
   // The capital shows that "in May. Five miles" is two sentences.
@@ -60,14 +87,14 @@ fn ends_with_month_and_day(text: Str) -> Bool {
     char => unicode.is_letter(char) or char is '0'..='9' | '-' | '–',
   )
   words = prose.words(day)
-  is_day = if prose.starts_with_digit(day) {
-    day[..day.bytes.skip(0, digit_set)].to_int() is some(1..=31)
+  is_in_month = if prose.starts_with_digit(day) {
+    could_be_day(day[..day.bytes.skip(0, digit_set)])
       and words.all(word => word is "st" | "nd" | "rd" | "th")
   } else {
-    (words.last() is some(last) and ordinals.has(last)) or spelled.read(day)?.digits == day
+    (words.last() is some(last) and ordinals.has(last)) or could_be_day(day)
   }
 
-  is_day and follows_month(text[..text.size - day.size], day)
+  is_in_month and follows_month(text[..text.size - day.size], day)
 }
 
 // Says whether a year comes next, as it may after a day.

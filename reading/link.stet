@@ -135,7 +135,6 @@ fn is_proportion(link: Link, left: Term, right: Term, previous_word: Str) -> Boo
 pub fn leads_to_age(word: Str) -> Bool { word is "is" | "was" | "am" | "s" | "m" }
 
 pub const labels = prose.word_set("""
-  january february march april may june july august september october november december
   day week year age aged turned step stage lap round page chapter section figure table item
   number route highway exit level mark model
   """)

@@ -152,7 +152,7 @@ fn is_next_word(text: Str, first: Numeral, next: Term, fits: Bool) -> Bool {
 // miles long", "in the third quarter five tons" and "on day two ten miles".
 fn is_prose(text: Str, previous: Term, second: Numeral) -> Bool {
   if starts_with_multiplier(second) or lacks_top(second) { return false }
-  if previous.date_part == :day and previous.numeral.is_whole() { return true }
+  if previous.date_part == :day { return true }
   words = prose.words_before(text[..previous.start], 2)
   nearest = words.first() else return false
   first = previous.numeral

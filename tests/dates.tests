@@ -136,6 +136,7 @@ test "a number that's no date still starts a range" {
     ("On Aug. 5, ", "2201 to 3000 acres"),
     ("Aug. 5: ", "2000 to 3000 acres"),
     ("Aug. 32, ", "2000 to 3000 acres"),
+    ("Aug. thirty-two, ", "2000 to 3000 acres"),
     ("Mid: ", "2000 to 3000 feet"),
     ("the end of ", "999 to 3000 feet"),
     ("a total of ", "2000 to 3000 feet"),
