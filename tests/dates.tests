@@ -1,7 +1,7 @@
 // A date is no part of the measurement after it.
 
 import remeasure { Placement }
-import ./helpers { converted, expect_unclear, to_customary, to_metric, units }
+import ./helpers { converted, expect_unclear, outcomes, to_customary, to_metric, units }
 import ./spelling { spell }
 
 test "a date between two amounts stays" {
@@ -179,12 +179,9 @@ const range_ends: List<Text> = [
   ", 20, 10 miles", " to just over 85°F", " - about 85 acres", " ten miles",
 ]
 
-fn outcomes(text: Str) -> List<remeasure.Outcome> {
-  remeasure.find(text, units, :metric).map(found => found.outcome)
-}
-
 fn expect_same_as_highs(month: Str, rest: Str) {
-  expect (month + rest, outcomes(month + rest)) == (month + rest, outcomes("Highs" + rest))
+  expect (month + rest, outcomes(month + rest, :metric))
+    == (month + rest, outcomes("Highs" + rest, :metric))
   expect to_metric(month + rest) == month + to_metric("Highs" + rest).trim_prefix("Highs")
 }
 

@@ -25,6 +25,10 @@ pub fn expect_left_alone(text: Str) {
   expect to_customary(text) == text
 }
 
+pub fn outcomes(text: Str, system: System) -> List<Outcome> {
+  remeasure.find(text, units, system).map(found => found.outcome)
+}
+
 // The outcome of the last measurement in a text.
 pub fn last_outcome(text: Str, system: System) -> Outcome {
   remeasure.find(text, units, system).last()?.outcome else panic("no measurement in {text}")
@@ -38,7 +42,7 @@ pub fn expect_unclear(text: Str, system: System) {
 // The text has just one measurement, which is refused as a whole.
 pub fn expect_one_unclear(text: Str, system: System) {
   expect_left_alone(text)
-  expect remeasure.find(text, units, system).map(found => found.outcome) == [Outcome.unclear]
+  expect outcomes(text, system) == [Outcome.unclear]
 }
 
 // This checks a second run too.

@@ -1,7 +1,10 @@
 // A number that names something is no part of the measurement after it.
 
-import remeasure { Placement }
-import ./helpers { converted, expect_unclear, to_metric, with_customary, with_metric }
+import remeasure { Outcome, Placement }
+import ./helpers {
+  converted, expect_left_alone, expect_one_unclear, expect_unclear, outcomes, to_metric,
+  with_customary, with_metric,
+}
 
 test "a label isn't converted" {
   expect with_metric("Room 101 - 500 sq ft") == "Room 101 - 500 sq ft (46 m²)"
@@ -84,4 +87,18 @@ test "a number that isn't bare and whole, or has no spaced dash, still starts a 
 test "so does one that isn't right after such a noun" {
   lead = each("Room: ", "Room (", "Room ~", "Rooms ", "Headroom ", "Room\n\n", "Room\n* ", "Room\t")
   expect to_metric("{lead}100 - 500 sq ft") == "{lead}9 - 46 m²"
+}
+
+test "an amount that a dash joins to a date or a label is reported" {
+  expect_one_unclear(each("Jan 3-4 inches", "Every day 5-10 miles are covered."), :metric)
+}
+
+test "it's reported as prose if its unit may be" {
+  text = "On Jan 3-4 in Boston it snowed."
+  expect_left_alone(text)
+  expect outcomes(text, :metric) == [Outcome.may_be_prose]
+}
+
+test "one after a dash with spaces is still converted" {
+  expect to_metric("Jan 3 - 4 inches") == "Jan 3 - 10 centimeters"
 }
