@@ -2,7 +2,7 @@
 
 import remeasure { Outcome, Placement }
 import ./helpers {
-  converted, expect_left_alone, expect_one_unclear, expect_unclear, outcomes, to_metric,
+  converted, expect_left_alone, expect_one_unclear, expect_unclear, outcomes, to_metric, units,
   with_customary, with_metric,
 }
 
@@ -101,4 +101,63 @@ test "it's reported as prose if its unit may be" {
 
 test "one after a dash with spaces is still converted" {
   expect to_metric("Jan 3 - 4 inches") == "Jan 3 - 10 centimeters"
+}
+
+// Each has its number where the @ is.
+const dates_and_labels: List<Text> = [
+  "Jan @", "Sept. @", "January @", "Jan-@", "Jan 0@", "Jan @th", "Jan @, 2020", "Jan @-12",
+  "July 201@", "July: 201@", "mid-201@", "since 201@", "day @", "Stage: @", "Route @6", "Exit 0@",
+  "level @.5",
+]
+
+const amounts: List<Text> = [
+  "40 inches",
+  "40.5 lb",
+  "85°F",
+  "9°F warmer",
+  "40 to 50 miles",
+  "40, 50 or 60 miles",
+  "12 x 10 ft",
+  "5 ft 10 in",
+  "5 million acres",
+  "ten miles",
+]
+
+type Digit = Int where 4 <= it <= 9
+
+fn expect_reported(lead: Str, amount: Str) {
+  text = "Then, {lead}{amount}, after 26 miles."
+  expect to_metric(text) == "Then, {lead}{amount}, after 42 kilometers."
+  [.., own, _] = remeasure.find(text, units, :metric) else panic("no finding in {text}")
+  expect (text, own.outcome) == (text, Outcome.unclear)
+  expect text[own.start..own.end].ends_with(amount.trim_suffix(" warmer"))
+}
+
+test "any amount that any dash joins to any date or label stays, and is reported" (
+  digit: Digit,
+  choices: [u8; 2],
+) {
+  label = pick(dates_and_labels, choices[0]).replace("@", "{digit}")
+  dash = pick(["-", "–", "−", "‑"], choices[1])
+  for amount in amounts { expect_reported(label + dash, amount) }
+}
+
+test "that goes for a date or a label in words, and for a day that looks like stones" {
+  expect_reported(each("Jan three-", "July fourth-", "Jan 21st-", "day two-"), "10 miles")
+  expect_one_unclear("Jan three-four inches", :metric)
+}
+
+test "such an amount may be in the target system, or have its conversion" {
+  expect outcomes("Jan 3-4 cm", :metric) == [Outcome.already_in_system]
+  expect_left_alone("Jan 3-4 inches (10 cm)")
+}
+
+test "the rest of its range is left with it" {
+  text = "Jan 3-4 inches to just over 10 inches"
+  expect outcomes(text, :metric) == [Outcome.unclear, Outcome.unclear]
+}
+
+test "a code still has no finding" {
+  text = each("an F-16 in flight", "I-95 miles", "2020-08-15 in Boston", "Jan 3-4 lb/ft")
+  expect outcomes(text, :metric).is_empty()
 }
