@@ -122,6 +122,9 @@
   is "two thousand", since a year is in digits. A year's sign is ignored, as in "January -2019".
 - A year with a unit after it is `:unclear` if that's a plural name or may be prose, as in "in early
   2019 miles of beach" and "the end of 2000 feet of rope". "The end of 2000 ft" is converted.
+- An amount that a dash ties to a date or a label is `:already_in_system` or `:already_converted`
+  where any other would be. Its finding starts after the dash. One that's tied to a month alone or
+  to a date in digits, as in "July-70°F", is taken for part of a code, and has no finding.
 - The "21st" of "Aug. 21st" joins no range or compound as stones. Before a year it's never
   converted.
 - A count may be joined by "x", "×" or "by", and is context enough for a unit, as in "10x100m

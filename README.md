@@ -210,7 +210,10 @@ Words can't always settle these, so each has one simple rule, and a limit.
   "unit", "suite", "apartment", "lot", "option" or "version", in any capitals, and before a dash
   with a space on each side: "Room 101 - 500 sq ft (46 m²)". So the true range in "each room 100 -
   500 sq ft" is only half converted, and "Cabin 3 - 500 sq ft" is still taken for a range.
-- **Counts.** So does a bare whole number that's multiplied by one length, if the next word is
+- **An amount that a dash ties to a date or a label** is `:unclear`, as in "Jan 3-4 inches" and "day
+  5-10 miles", or `:may_be_prose`, as in "on Jan 3-4 in Boston". After a space, an em dash or "--"
+  it's converted by itself, so the true range in "Jan 3 - 4 inches" is only half converted.
+- **Counts.** A bare whole number stays if it's multiplied by one length, and the next word is
   "sprints", "repeats", "reps", "intervals" or "laps": "10 x 100 m (330 ft) sprints". So the grid in
   "planted at 2 x 3 m intervals" is only half converted, and "10 x 100 m strides" and "10 x 100-200
   m sprints" are still taken for dimensions.
@@ -292,9 +295,10 @@ measurement is converted at all, and that each step's answer reaches the final t
   the writer's own negative sign, and no other figure does. The words around the digits, such as
   "million", the unit and "to", are only tested.
 - **Refusals.** Nothing is converted that was judged to be prose, to be part of a longer number in
-  words, to be the total of a share, to be a list that can't be read whole, or to have a conversion
-  already. Nor is a small temperature with a hint, unless it's a change or its phrase holds one.
-  Recognizing each of these, and which reason `find` gives, is only tested.
+  words, to be the total of a share, to be a list that can't be read whole, to be tied to a date or
+  a label, or to have a conversion already. Nor is a small temperature with a hint, unless it's a
+  change or its phrase holds one. Recognizing each of these, and which reason `find` gives, is only
+  tested.
 - **Tolerances.** An amount that was read as one is never taken for a temperature.
 - **First mentions.** Asking for first mentions only doesn't change which measurements are found, or
   what each converts to. Which of them are left as repeats is only tested.

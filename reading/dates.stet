@@ -81,7 +81,7 @@ const ordinals = prose.word_set("""
 const longest_day = "twenty-seventh".size
 
 // The day may be written as "5", "5th", "5-6", "five" or "twenty-fifth".
-fn ends_with_month_and_day(text: Str) -> Bool {
+pub fn ends_with_month_and_day(text: Str) -> Bool {
   (_, day) = unicode.split_suffix_where(
     text.last_bytes(longest_day),
     char => unicode.is_letter(char) or char is '0'..='9' | '-' | '–',

@@ -3,10 +3,11 @@
 import unicode
 import ../numbers/ratio { Ratio }
 import ../units/unit_table { Quantity }
+import ./dates
 import ./numeral
 import ./prose
 import ./spelled
-import ./term { Term }
+import ./term { Term, word_before }
 
 pub type Link = dash | to | times | both | either | comma | tolerance
 
@@ -146,6 +147,24 @@ pub fn is_label(term: Term, previous_word: Str) -> Bool {
   term.date_part is not none
     or labels.has(previous_word)
     or (term.numeral.looks_like_year() and before_years.has(previous_word))
+}
+
+// Says whether the text ends with a date or a label, and a dash that ties it to what's next, as in
+// "Jan 3-4 inches". `terms` are those of the text.
+pub fn ends_with_tied_label(text: Str, terms: [Term]) -> Bool {
+  (head, dash) = unicode.split_suffix_where(text, char => char is '-' | '‑' | '–' | '−')
+  if dash == "" or prose.ends_with_opening(text) { return false }
+  if terms.last() is some(last) and last.end == head.size {
+    if last.date_part is not none { return true }
+    if last.mention is none and is_label(last, word_before(text, terms, terms.size - 1)) {
+      return true
+    }
+  }
+
+  // No term ends "Jan 3rd" or "day 05".
+  (lead, digits) = unicode.split_suffix_where(head, unicode.is_digit)
+  dates.ends_with_month_and_day(head)
+    or (digits != "" and prose.words_before(lead, 1).any(word => labels.has(word)))
 }
 
 // A size may follow these too, as in "each room 100-500 sq ft".

@@ -26,6 +26,9 @@ pub data Amount {
   is_total: Bool = false,
   // Whether it's only listed with the rest, and may count something else, as in "75, 68 and 72°F".
   is_unlinked: Bool = false,
+  // Whether a dash ties it to a date or a label, which may be its first end, as in "Jan 3-4
+  // inches".
+  is_tied: Bool = false,
 }
 
 pub fn Amount.is_tolerance(self) -> Bool { @link == :tolerance or @term.numeral.is_tolerance() }
@@ -65,6 +68,8 @@ pub fn Measurement.is_total(self) -> Bool { @amounts[0].is_total }
 
 pub fn Measurement.is_loose_list(self) -> Bool { @amounts[0].is_unlinked }
 
+pub fn Measurement.is_tied(self) -> Bool { @amounts[0].is_tied }
+
 pub fn Measurement.is_in(self, system: System) -> Bool {
   @amounts.all(amount => amount.mention.unit.row.system == system)
 }
@@ -103,6 +108,7 @@ fn gather(text: Str, take parts: List<Term>, units: UnitTable) -> List<Measureme
     after = text[amounts[amounts.size - 1].term.end..]
     starts_cleanly = amounts[0].is_counted
       or amounts[0].is_unlinked
+      or amounts[0].is_tied
       or amounts[0].term.numeral.is_partial
       or if found.is_empty() { prose.ends_with_opening(before) } else { separates(before) }
 
@@ -168,6 +174,7 @@ fn group(text: Str, take terms: List<Term>) -> List<List<Amount>> {
     }
 
     amounts[0].is_total = totals.is_total(text, terms.last(), amounts)
+    amounts[0].is_tied = link.ends_with_tied_label(text[..amounts[0].term.start], terms)
     groups.push(amounts)
   }
 
