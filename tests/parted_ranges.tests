@@ -2,7 +2,9 @@
 
 import remeasure { Outcome, System }
 import ../numbers/ratio { Ratio }
-import ./helpers { converted, to_customary, to_metric, units, with_metric }
+import ./helpers {
+  converted, expect_left_alone, outcomes, to_customary, to_metric, units, with_metric,
+}
 import ./model { Drawn, Model, Number, Stated, Written, expect_close, read_back }
 
 test "each end gets its own conversion, as with one" {
@@ -199,4 +201,34 @@ test "an end with a number isn't converted without the other either" {
   expect to_metric(text) == text
   expect remeasure.find(text, units, :metric).map(found => found.outcome)[..2] == [first, second]
   expect to_customary("61 mi to just over 100 km") == "61 mi to just over 62 mi"
+}
+
+fn expect_both_unclear(text: Str, system: System) {
+  expect (text, outcomes(text, system)) == (text, [Outcome.unclear, Outcome.unclear])
+  expect_left_alone(text)
+}
+
+test "a pair that only its sizes would make a range of changes is refused" {
+  expect_both_unclear("A rise of 12°C to just over 20°C.", :customary)
+  expect_both_unclear("A rise of 40°F to just over 70°F.", :metric)
+  expect_both_unclear("A drop of 20°F to near 32°F.", :metric)
+}
+
+test "one that its words settle is converted" {
+  expect to_metric("A swing of 40°F to just over 70°F.") == "A swing of 22°C to just over 39°C."
+  expect to_metric("A rise of 20°F to just over 30°F above normal.")
+    == "A rise of 11°C to just over 16.7°C above normal."
+  expect to_metric("A rise of between 20°F and just over 30°F.")
+    == "A rise of between 11°C and just over 16.7°C."
+  expect to_metric("A change of ±2°F to just over ±3°F.")
+    == "A change of ±1.1°C to just over ±1.7°C."
+  expect to_metric("A rise of 12°F to just over 20°F to at least 25°F above normal.")
+    == "A rise of 6.7°C to just over 11°C to at least 14°C above normal."
+}
+
+test "so is one that ends as a temperature, or is one finding" {
+  expect to_metric("A drop of 20°F to just under 50°F.") == "A drop of 11°C to just under 10°C."
+  expect to_metric("The change gave a range of 20°F to just over 30°F.")
+    == "The change gave a range of -6.7°C to just over -1°C."
+  expect to_metric("A rise of 9°F to 68°F.") == "A rise of 5°C to 38°C."
 }
