@@ -232,3 +232,53 @@ test "so is one that ends as a temperature, or is one finding" {
     == "The change gave a range of -6.7°C to just over -1°C."
   expect to_metric("A rise of 9°F to 68°F.") == "A rise of 5°C to 38°C."
 }
+
+const moves: List<Text> = [
+  "A rise of",
+  "a drop of",
+  "A fall of about",
+  "An increase of",
+  "a decrease of",
+  "A jump of",
+  "a decline of",
+  "A reduction of",
+  "a change of",
+  "Warming of",
+  "a cooling of",
+  "A rise in sea temperature of",
+]
+
+type Degrees = Int where -20 <= it <= 120
+
+test "whatever the sizes, where a change led is converted as a temperature or refused" (
+  change: Degrees,
+  reached: Degrees,
+  choices: [u8; 3],
+) {
+  lead = moves[Int(choices[0]) % moves.size]
+  link = ["to", "up to", "through"][Int(choices[1]) % 3]
+  words = qualifiers[Int(choices[2]) % qualifiers.size]
+  for (scale, system) in [("°F", System.metric), ("°C", System.customary)] {
+    for end in [reached, change + 1, 2 * change - 1, 2 * change] {
+      text = "{lead} {change}{scale} {link} {words} {end}{scale}."
+      if change < end < 2 * change { expect_both_unclear(text, system) }
+      [_, outcome] = outcomes(text, system) else panic("{text}")
+      is_small = 0 < end < if scale == "°F" { 18 } else { 10 }
+      expected = if is_small or change < end < 2 * change {
+        Outcome.unclear
+      } else {
+        outcomes("{end}{scale}", system)[0]
+      }
+
+      expect (text, outcome) == (text, expected)
+    }
+  }
+}
+
+test "that holds across scales, and for ends that aren't single amounts" {
+  expect outcomes("A rise of 12°C to just over 30°F", :metric)
+    == [Outcome.already_in_system, Outcome.unclear]
+  expect_both_unclear("A rise of 18 to 20°F to just over 30 ± 2°F", :metric)
+  expect outcomes("A rise of 20°F to just over 30°F to at least 35°F", :metric)
+    == List.filled(3, Outcome.unclear)
+}
