@@ -1,9 +1,9 @@
 # Notes
 
 ## Open questions
-- Is "a rise of 20°F to just over 30°F" a range of changes, or a change and where it led? I take it
-  for a range, as it is without the words, if its second amount is greater and is small or less than
-  twice the first. So "a drop of 20°F to just under 50°F" ends as a temperature.
+- Does "swings of" settle "climate change brings swings of 40°F to just over 70°F"? A noun such as
+  "change" counts anywhere in the six words before the amount, so a larger second amount ends as a
+  temperature. Only size would make this one a change, so by rule 18 I refuse both as `:unclear`.
 
 ## Rules that must always hold
 1. Running it twice never adds a second conversion.
@@ -27,6 +27,8 @@
 15. A date that README.md's rules name stays as I wrote it.
 16. A list is converted whole or not at all.
 17. After a month, only a number that could be a day or a year is taken for a date.
+18. A temperature is never converted as a change only because it's close in size to the change
+    before "to just over" or the like.
 
 ## Other rules
 - Precision is strict, so 375°F becomes 190.6°C. "About" doesn't loosen it.
@@ -57,6 +59,9 @@
 - Those words may also follow "through". They may follow a dash if the range rises and isn't of
   temperatures, and they're more than just "at" or "in". They make no range if they end with "a", or
   with "a" and one word before a hyphenated amount, as in "2 cups to a deep 3-quart pot".
+- In "a rise of 12°C to just over 20°C", the noun may be "rise", "drop", "fall", "increase",
+  "decrease", "jump", "decline", "reduction", "change", "warming" or "cooling". An end that's in the
+  target system is still `:already_in_system`. A "±" before the second end makes it a change.
 - An amount in another system counts as equal to "a yard" if it's a yard rounded at its last digit
   other than a placeholding zero, and within 5%. So "90 centimeters to a yard" is no range.
 - If rounding would bring an amount within twenty times "a foot" that it's joined to, its sentence

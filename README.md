@@ -157,7 +157,15 @@ end is left alone, so is the other. A change and the temperature that it led to,
 just over 68°F", are converted apart, and so are "2 cups to a 3-quart pot".
 
 The words come from a list, so **the ends of "98 km to a record 100 km" are still converted apart,
-and cross.** And "a drop of 30°F to just under 50°F" is taken for a range of changes.
+and cross.**
+
+After "a rise of", "a drop of" or the like, the second amount may end a range of changes, or be the
+temperature that the change led to. If it's greater than the first, and is small (see below) or less
+than twice the first, both are `:unclear`, as in "a rise of 12°C to just over 20°C". Otherwise it's
+a temperature. Other words may settle that it's a range, as "between", "a swing of" and a closing
+"above normal" do. This refuses a true range of changes too, and **a wider one, such as "a rise of
+20°F to just over 40°F", still ends as a temperature. "Rises of 12°C to just over 20°C", and a pair
+that's one finding, such as "a rise of 12°C to about 20°C", are always taken for ranges of changes.**
 
 ## A share of a total
 Converting the total in "300 out of 500 acres" would make its share false. So a length, an area, a
@@ -322,10 +330,11 @@ Only tested:
   digits'. Other tests do that for every fraction, and for words in ranges, compounds and the like.
 - Finding both ends of a range, and when "a foot" is one of them. tests/article_ends.tests draws
   ranges in the standard units and compares "a" with "one". tests/parted_ranges.tests compares them
-  with and without words such as "just over".
+  with and without words such as "just over", and draws changes and the temperatures they led to.
 - Which amounts are totals. tests/totals.tests draws shares and totals, in digits and words.
-- Which numbers are dates, inch marks, lists or separate amounts. tests/dates.tests,
-  tests/inch_marks.tests, tests/lists.tests and tests/false_sums.tests draw each of those.
+- Which numbers are dates, labels, inch marks, lists or separate amounts. tests/dates.tests,
+  tests/labels.tests, tests/inch_marks.tests, tests/lists.tests and tests/false_sums.tests draw each
+  of those.
 - Which measurements are repeats. tests/first_mentions_model.tests compares them with a plain model.
 - That the rest of the text is unchanged with either placement, that `find` gives the right byte
   ranges, and that no text causes a panic.

@@ -289,16 +289,25 @@ fn change_and_outcome(found: Measurement) -> List<Sense>? {
 const moves =
   word_set("rise drop fall increase decrease jump decline reduction change warming cooling")
 
-// Says whether two measurements that "to just over" or the like joins are a change and the
-// temperature that it led to.
-pub fn is_outcome(first: Measurement, second: Measurement) -> Bool {
-  if reading(first, first.after) == :level or has_cue(second, second.after) { return false }
-  before = without_hedges(prose.words_before(first.before, 12))
-  if before is not ["of", ..] { return true }
+// What a measurement is to the one that "to just over" or the like joins it to.
+pub type Sequel =
+  | range_end
+  // The temperature that a change led to.
+  | outcome
+  // The words allow both, and the sizes don't rule out a range.
+  | either
 
-  // "A rise of 20°F to just over 30°F" is a range of changes, and "to just over 68°F" isn't.
-  (low, high) = (first.last().signed_magnitude(), second.amounts[0].signed_magnitude())
-  is_range = low.is_below(high)
-    and (hints.is_small_amount(second.amounts[0]) or high.is_below(low.times(Ratio(2))))
-  before.first_items(6).any(word => moves.has(word)) and not is_range
+pub fn sequel(first: Measurement, second: Measurement) -> Sequel {
+  if reading(first, first.after) == :level or has_cue(second, second.after) { return :range_end }
+  before = without_hedges(prose.words_before(first.before, 12))
+  if before is not ["of", ..] { return :outcome }
+  if not before.first_items(6).any(word => moves.has(word)) { return :range_end }
+
+  // "A rise of 20°F to just over 30°F" may be a range of changes, and "to just over 68°F" isn't.
+  end = second.amounts[0]
+  (low, high) = (first.last().signed_magnitude(), end.signed_magnitude())
+  may_be_range =
+    low.is_below(high) and (hints.is_small_amount(end) or high.is_below(low.times(Ratio(2))))
+  if not may_be_range { return :outcome }
+  if end.is_tolerance() { :range_end } else { :either }
 }

@@ -168,7 +168,8 @@ test "so does one whose ends nearly meet" (low: Written) {
 test "so do ranges of changes, compounds and the like, whatever the words" {
   template = each(
     "It was 5°F to @10°F warmer.",
-    "a rise of 20°F to @30°F",
+    "a swing of 20°F to @30°F",
+    "a rise of 20°F to @30°F above normal",
     "It rose 20°F to @30°F above normal.",
     "a range of -40°F to @120°F",
     "swings of 20°F to @120°F",
