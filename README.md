@@ -162,10 +162,11 @@ and cross.**
 After "a rise of", "a drop of" or the like, the second amount may end a range of changes, or be the
 temperature that the change led to. If it's greater than the first, and is small (see below) or less
 than twice the first, both are `:unclear`, as in "a rise of 12°C to just over 20°C". Otherwise it's
-a temperature. Other words may settle that it's a range, as "between", "a swing of" and a closing
-"above normal" do. This refuses a true range of changes too, and **a wider one, such as "a rise of
-20°F to just over 40°F", still ends as a temperature. "Rises of 12°C to just over 20°C", and a pair
-that's one finding, such as "a rise of 12°C to about 20°C", are always taken for ranges of changes.**
+taken for a temperature. Other words may settle that it's a range, as "between", "a swing of" and a
+closing "above normal" do. This refuses a true range of changes too, and **a wider one, such as "a
+rise of 20°F to just over 40°F", still ends as a temperature. "Rises of 12°C to just over 20°C", and
+a pair that's one finding, such as "a rise of 12°C to about 20°C", are always taken for ranges of
+changes.**
 
 ## A share of a total
 Converting the total in "300 out of 500 acres" would make its share false. So a length, an area, a
