@@ -1,6 +1,6 @@
 // A temperature that's measured from a baseline is a change.
 
-import ./helpers { last_outcome, to_customary, with_customary, with_metric }
+import ./helpers { last_outcome, to_customary, to_metric, with_customary, with_metric }
 
 test "a baseline may be dated" {
   (head, result, tail) = each(
@@ -146,4 +146,9 @@ test "a closing quote isn't a possessive" {
     ("last week", "59°F"),
   )
   expect to_customary("‘15°C over {tail}’ he said") == "‘{result} over {tail}’ he said"
+}
+
+test "a baseline's date may have words in it" {
+  date = each("thirty-year", "post-1950", "1951 through 1980")
+  expect to_metric("It was 9°F above the {date} average.") == "It was 5°C above the {date} average."
 }

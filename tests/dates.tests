@@ -1,7 +1,9 @@
 // A date is no part of the measurement after it.
 
 import remeasure { Placement }
-import ./helpers { converted, expect_unclear, outcomes, to_customary, to_metric, units }
+import ./helpers {
+  converted, expect_one_unclear, expect_unclear, outcomes, to_customary, to_metric, units,
+}
 import ./spelling { spell }
 
 test "a date between two amounts stays" {
@@ -247,4 +249,11 @@ test "a year stays even past a colon, a bracket or a dash, if the month's name i
   mark = each(": ", " (", " - ")
   expect_date_stays("January{mark}2019")
   expect_same_as_highs("Jan", "{mark}2000 to 3000 feet")
+}
+
+test "by leads to a year only if that has no unit, and since does even if it has one" {
+  expect to_metric("It missed by 1500 miles.") == "It missed by 2400 kilometers."
+  expect to_metric("It grew from 300 acres by 2019 to 500 acres.")
+    == "It grew from 120 hectares by 2019 to 202 hectares."
+  expect_one_unclear("Since 2019 miles of beach were closed.", :metric)
 }

@@ -205,3 +205,10 @@ test "each of many different measurements is remembered" {
   text = List.filled_by(1000, miles => "Walk {miles} miles. ").join("")
   expect with_first_mentions(text + text) == with_metric(text) + text
 }
+
+test "an amount that's tied to a date is no first mention" {
+  outcomes = expect_first_mentions(
+    "Jan 3-4 inches fell. Then 4 inches (10 centimeters) fell. Again 4 inches fell."
+  )
+  expect outcomes is [:unclear, :converted(_), :repeat]
+}

@@ -161,3 +161,9 @@ test "a code still has no finding" {
   text = each("an F-16 in flight", "I-95 miles", "2020-08-15 in Boston", "Jan 3-4 lb/ft")
   expect outcomes(text, :metric).is_empty()
 }
+
+test "lap always takes a label, and room only before a dash with spaces" {
+  expect to_metric("Lap 3 to just over 5 miles.") == "Lap 3 to just over 8 kilometers."
+  expect_one_unclear("Lap 3-4 miles.", :metric)
+  expect to_metric("Room 3-4 miles.") == "Room 5-6.4 kilometers."
+}

@@ -1,6 +1,6 @@
 // A list is converted whole or not at all.
 
-import remeasure
+import remeasure { Finding }
 import ./helpers { expect_left_alone, expect_one_unclear, to_metric, units }
 
 test "a list that can't be read whole is refused" {
@@ -112,4 +112,15 @@ test "a list that the writer converted is left as that" {
   text = "75, 68 and 72°F (24, 20 and 22°C)"
   expect_left_alone(text)
   expect remeasure.find(text, units, :metric).all(found => found.outcome == :already_converted)
+}
+
+test "a refused list is one finding, even if it's also a total or is tied to a date" {
+  (lead, list, end) = each(
+    ("They paved 40 of the ", "300, 150 or 200 miles", "."),
+    ("Jan 3-", "40, 30 or 20 inches", ""),
+  )
+  text = lead + list + end
+  expect_left_alone(text)
+  expect remeasure.find(text, units, :metric)
+    == [Finding { start: lead.size, end: lead.size + list.size, outcome: :unclear }]
 }

@@ -3,7 +3,8 @@
 import remeasure { Outcome, System }
 import ../numbers/ratio { Ratio }
 import ./helpers {
-  converted, expect_left_alone, outcomes, to_customary, to_metric, units, with_metric,
+  converted, expect_left_alone, expect_one_unclear, outcomes, to_customary, to_metric, units,
+  with_metric,
 }
 import ./model { Drawn, Model, Number, Stated, Written, expect_close, read_back }
 
@@ -282,4 +283,19 @@ test "that holds across scales, and for ends that aren't single amounts" {
   expect_both_unclear("A rise of 18 to 20°F to just over 30 ± 2°F", :metric)
   expect outcomes("A rise of 20°F to just over 30°F to at least 35°F", :metric)
     == List.filled(3, Outcome.unclear)
+}
+
+test "a word that only parts a range leaves ends with their own units in one unit" {
+  word = each("barely", "sometimes")
+  expect to_metric("It is 0.5 miles to {word} 1 mile.")
+    == "It is 0.8 kilometers to {word} 1.6 kilometers."
+}
+
+test "a verb's second amount is refused for its size only if no words part it from the first" {
+  expect_one_unclear("It fell 10°F to 30°F.", :metric)
+  expect to_metric("It fell 10°F to just over 30°F.") == "It fell 5.6°C to just over -1°C."
+}
+
+test "a noun such as change counts even if a nearer one leads to no temperature" {
+  expect_both_unclear("Climate change brings swings of 40°F to just over 70°F.", :metric)
 }

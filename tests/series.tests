@@ -1,4 +1,4 @@
-import ./helpers { expect_left_alone, to_customary, to_metric, with_metric }
+import ./helpers { expect_left_alone, expect_one_unclear, to_customary, to_metric, with_metric }
 
 test "a range is converted as a whole" {
   expect with_metric("5–10 miles") == "5–10 miles (8–16 kilometers)"
@@ -111,4 +111,12 @@ test "a number that says something else doesn't" {
     "CO2 and at least 5 mi",
   )
   expect to_metric(text) == text.replace("a 5 mi", "an 8 km").replace("5 mi", "8 km")
+}
+
+test "a bare first end shares the unit across a link's own words, and is refused across others" {
+  words = each("as high as", "perhaps")
+  expect to_metric("It is 5 to {words} 10 miles.") == "It is 8 to {words} 16 kilometers."
+  for link in ["to sometimes", "to a minimum of", "till"] {
+    expect_one_unclear("It is 5 {link} 10 miles.", :metric)
+  }
 }
