@@ -1,15 +1,12 @@
 // Keeps both ends of "0.5 miles to just over 1 mile" in one unit. Those words part the ends into
 // two measurements, which would otherwise each pick their own.
 
-import unicode
 import ./context/fragments
 import ./context/temperature
 import ./conversion
 import ./finding { Finding, Outcome }
-import ./reading/articles
-import ./reading/link { Link }
-import ./reading/measurement { Amount, Measurement }
-import ./reading/prose
+import ./reading/joining
+import ./reading/measurement { Measurement }
 import ./units/restating { Sense }
 import ./units/unit_table { System, UnitTable }
 import ./writing/wording
@@ -53,47 +50,11 @@ pub spec fn only_revises(new: [Finding], original: [Finding]) -> Bool {
 fn end_of_range(text: Str, found: [Measurement], start: Size) -> Size {
   for index in start + 1..found.size {
     (first, second) = (found[index - 1], found[index])
-    joint = link_between(text, first, second) else return index
-    if joint == :to and temperature.sequel(first, second) == :outcome { return index }
+    link = joining.parted_link(text, first, second) else return index
+    if link == :to and temperature.sequel(first, second) == :outcome { return index }
   }
 
   found.size
-}
-
-// Returns the link that would join two neighbors, but for the words before the second.
-pub fn link_between(text: Str, earlier: Measurement, later: Measurement) -> Link? {
-  (first, second) = (earlier.last(), later.amounts[0])
-  if first.mention.unit.row.quantity != second.mention.unit.row.quantity { return none }
-  gap = text[first.term.end..second.term.start]
-  words = prose.words(gap)
-  if first.term.date_part == :day or leads_to_thing(words, second) { return none }
-  if articles.are_joined(text, first, second) {
-    return if words[0] == "and" { :both } else { :to }
-  }
-
-  if words is ["through", ..]
-      and prose.has_only_words(gap)
-      and articles.are_qualifiers(words[1..]) {
-    return :to
-  }
-
-  // A dash may also lead to an aside, as in "5 miles - nearly 500 feet of it uphill" and "20°F - at
-  // least 30°F below normal".
-  (mark, rest) =
-    unicode.split_prefix_where(gap, char => not unicode.is_letter(char) and char is not '*' | '_')
-  is_dashed = link.read_link(mark) == :dash
-    and prose.tail_size(gap) == 0
-    and prose.has_only_words(rest)
-    and articles.are_qualifiers(words)
-    and words is not ["at" | "in"]
-    and not earlier.is_temperature()
-    and first.signed_magnitude().is_below(second.signed_magnitude())
-  if is_dashed { :dash } else { none }
-}
-
-// "Add 2 cups to a 3-quart pot" has no range, and nor does "to a deep 3-quart pot".
-fn leads_to_thing(words: [Text], second: Amount) -> Bool {
-  words is [.., "a"] or (words is [.., "a", _] and second.term.joint == "-")
 }
 
 // Returns an outcome for each end, given what it would have by itself.
@@ -144,7 +105,7 @@ fn joined(text: Str, ends: [Measurement]) -> Measurement {
   for index in 1..ends.size {
     at = amounts.size
     amounts.extend(ends[index].amounts)
-    amounts[at].link = link_between(text, ends[index - 1], ends[index])
+    amounts[at].link = joining.parted_link(text, ends[index - 1], ends[index])
   }
 
   Measurement { amounts, before: ends[0].before, after: ends[ends.size - 1].after }

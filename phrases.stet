@@ -7,8 +7,8 @@ import unicode
 import ./context/repeats
 import ./conversion
 import ./finding { Finding }
-import ./parted_ranges { link_between }
 import ./reading/articles
+import ./reading/joining { parted_link }
 import ./reading/measurement { Measurement, find_measurements }
 import ./reading/prose
 import ./units/restating { Sense }
@@ -115,7 +115,7 @@ pub fn find_spans(text: Str, found: [Measurement]) -> List<Span> {
 
 // Says whether there's a measurement at this index that goes on from the one before, in one range.
 fn is_joined(text: Str, found: [Measurement], index: Size) -> Bool {
-  0 < index < found.size and link_between(text, found[index - 1], found[index]) is not none
+  0 < index < found.size and parted_link(text, found[index - 1], found[index]) is not none
 }
 
 // Returns the phrases that have a conversion, or would get one.

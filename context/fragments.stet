@@ -4,6 +4,7 @@
 import unicode
 import ../numbers/ratio { Ratio }
 import ../reading/dates
+import ../reading/link { may_make_range }
 import ../reading/measurement { Amount, Measurement }
 import ../reading/numeral { digit_set, number_words }
 import ../reading/prose
@@ -57,7 +58,7 @@ fn may_lack_larger_part(found: Measurement) -> Bool {
   [.., first, second] = found.amounts else return false
   part = first.term.last_part else return false
   not part.is_named
-    and second.link is some(:dash | :to | :either | :both)
+    and may_make_range(second.link)
     and second.mention.unit.size.equals(part.unit_size)
     and second.magnitude().is_below(first.magnitude())
 }
@@ -66,7 +67,7 @@ fn may_lack_larger_part(found: Measurement) -> Bool {
 fn may_continue_last_part(first: Amount, second: Amount) -> Bool {
   part = first.term.last_part else return false
   (larger_unit, end) = (first.mention.unit.size, second.signed_magnitude())
-  second.link is some(:dash | :to | :either | :both)
+  may_make_range(second.link)
     and second.term.last_part is none
     and second.mention.unit.size.equals(part.unit_size)
     and first.magnitude().minus(part.whole.times(larger_unit)).is_below(end)
@@ -183,7 +184,7 @@ fn may_have_exponent(found: Measurement) -> Bool {
 fn may_share_thousands(found: Measurement) -> Bool {
   [first, second] = found.amounts else return false
   if first.term.mention is not none
-      or second.link is not some(:dash | :to | :either | :both)
+      or not may_make_range(second.link)
       or not second.term.numeral.digits.ends_with(",000") {
     return false
   }
@@ -197,7 +198,7 @@ fn may_share_bottom(first: Amount, second: Amount) -> Bool {
   (top, fraction) = (first.term.numeral, second.term.numeral)
   fraction.is_spelled
     and first.term.mention is none
-    and second.link is some(:dash | :to | :either | :both | :comma)
+    and (may_make_range(second.link) or second.link == :comma)
     and top.is_whole()
     and top.magnitude.sign() > 0
     and fraction.is_below_one()

@@ -4,6 +4,7 @@
 import unicode
 import ../numbers/ratio { Ratio }
 import ../reading/dates
+import ../reading/joining { link_words, loose_words }
 import ../reading/link
 import ../reading/measurement { Measurement }
 import ../reading/numeral { number_words, read_numeral }
@@ -17,17 +18,9 @@ pub fn is_half_of_range(found: Measurement) -> Bool {
     or (may_be_second and (follows_end_in_words(found) or follows_bare_end(found)))
 }
 
-// These may stand between the two ends, as well as the words of a link that can be read.
-const loose_words = prose.word_set("""
-  thru until till at least most well upwards upward of far long many little close near a maximum
-  minimum max possibly sometimes
-  """)
-
-fn may_join(word: Str) -> Bool { link.link_words.has(word) or loose_words.has(word) }
-
 fn follows_end_in_words(found: Measurement) -> Bool {
   before = prose.words_before(found.before, 8)
-  at = before.first_items(6).find_where(word => not may_join(word)) else return false
+  at = before.first_items(6).find_where(word => not loose_words.has(word)) else return false
   if before[..at] is not [.., "to" | "or" | "and" | "by"] { return false }
   if before[at..] is ["dozen" | "half", ..] | ["hundred" | "thousand"] { return true }
   earlier = before[at + 1..]
@@ -39,14 +32,12 @@ fn follows_end_in_words(found: Measurement) -> Bool {
 
   // But not in "two and a quarter to just over 5 miles".
   (earlier is ["a" | "an", "and", ..] or (earlier is [top, ..] and number_words.has(top)))
-    and link.read_link(split_after_number(found.before).1) is none
+    and link.read_link(joining.split_loose_gap(found.before).1) is none
 }
-
-const joining_marks = "*_+~≈<>≤≥-–".char_list()
 
 // As in "5 to just over 10 miles", "~5–~10 miles" and "5 -10 miles".
 fn follows_bare_end(found: Measurement) -> Bool {
-  (head, gap) = split_after_number(found.before)
+  (head, gap) = joining.split_loose_gap(found.before)
   (earlier, digits) = if prose.last_word(head) == "" {
     unicode.split_suffix_where(head, unicode.is_digit)
   } else {
@@ -73,28 +64,8 @@ fn follows_bare_end(found: Measurement) -> Bool {
 
   // A number before a plain link has already been judged to count something else.
   if link.read_link(gap) is not none { return false }
-  words = prose.words(gap)
-  if not words.all(word => may_join(word)) { return false }
-  match words {
-    ["to" | "or" | "through" | "thru" | "until" | "till", ..] => true
-    ["and", ..] => not link.leads_to_age(previous_word)
-    else => {
-      marks = gap + found.amounts[0].term.numeral.sign
-      not marks.has('\n') and prose.first_char(marks.trim_start()) is some('-' | '–')
-    }
-  }
-}
-
-// Splits off the words and marks at the end of the text that may stand between two ends.
-fn split_after_number(text: Str) -> (Str, Str) {
-  var head = text
-  loop {
-    head =
-      unicode.split_suffix_where(head, char => prose.is_blank(char) or joining_marks.has(char)).0
-    (earlier, word) = unicode.split_suffix_where(head, unicode.is_letter)
-    if not may_join(word.lower_ascii()) { return (head, text[head.size..]) }
-    head = earlier
-  }
+  if link.leads_to_age(previous_word) and prose.words(gap) is ["and", ..] { return false }
+  joining.may_join_loosely(gap, found.amounts[0].term.numeral.sign)
 }
 
 // Returns where the first number starts, if only the words of a link may come before it.
@@ -110,7 +81,7 @@ fn start_of_number(text: Str) -> Size? {
     }
 
     (word, later) = prose.split_word(rest)
-    if not link.link_words.has(word) { return none }
+    if not link_words.has(word) { return none }
     rest = later
   }
 }

@@ -1,7 +1,7 @@
 // Recognizes measurements that already have a conversion, from the writer or from an earlier run.
 
 import ../numbers/ratio { Ratio }
-import ../reading/link { link_words }
+import ../reading/joining { link_words }
 import ../reading/measurement { Amount, Measurement }
 import ../reading/numeral { scale_words }
 import ../reading/prose

@@ -1,12 +1,11 @@
 // Finds where "a foot" stands for one foot, which is only at an end of a range.
 
-import unicode
 import ../numbers/ratio { Ratio }
 import ../units/unit_table { UnitTable }
-import ./link
+import ./joining
 import ./measurement { Amount, Measurement }
 import ./prose
-import ./term { follows_between, read_article }
+import ./term { read_article }
 
 // Returns where each such end starts. `found` is what the text holds without them.
 pub fn find_ends(text: Str, found: [Measurement], units: UnitTable) -> Set<Size> {
@@ -19,8 +18,8 @@ pub fn find_ends(text: Str, found: [Measurement], units: UnitTable) -> Set<Size>
 
     // Most text has no link beside a measurement, and needn't be read again.
     gap = text[start..stop]
-    may_join = (earlier is not none and may_start_with_link(gap))
-      or (later is not none and may_end_with_link(gap))
+    may_join = (earlier is not none and joining.may_start_with_link(gap))
+      or (later is not none and joining.may_end_with_link(gap))
     if not may_join { continue }
     ends = read_all(text[..stop], start, units)
 
@@ -74,59 +73,15 @@ pub fn read_converted_end(text: Str, aside: Measurement, units: UnitTable) -> Me
   Measurement { before: text[start..end.term.start], after, amounts: [end] }
 }
 
-// Says whether two amounts are joined as a range is, and are close enough to be one.
+// Says whether two amounts are joined as a range is, and are close enough to be one. The "a" of
+// "through a foot" or "- a foot" is never taken for a number.
 fn are_ends(text: Str, first: Amount, second: Amount) -> Bool {
-  first.mention.unit.row.quantity == second.mention.unit.row.quantity
-    and are_joined(text, first, second)
+  joining.read_join(text, first, second) is some(:to | :between_and)
     and not first.magnitude().times(Ratio(20)).is_below(second.magnitude())
     and not second.magnitude().times(Ratio(20)).is_below(first.magnitude())
     and not first.signed_magnitude().equals(second.signed_magnitude())
     and not is_rounded_from(first, second)
     and not is_rounded_from(second, first)
-}
-
-// These may come before the second end, as in "to just over a foot".
-const qualifying_words = link.qualifier_words.union(prose.word_set("""
-  a little bit slightly somewhat well barely not quite no at least most near close up upwards upward
-  to of in excess far long many deep possibly sometimes
-  """))
-
-const qualifying_phrases: List<Text> = ["as large as", "a maximum of", "an estimated"]
-const words_in_phrases = prose.word_set(qualifying_phrases.join(" "))
-
-pub fn are_qualifiers(words: [Text]) -> Bool {
-  var rest = " {words.join(" ")} "
-  for phrase in qualifying_phrases { rest = rest.replace(" {phrase} ", " ") }
-  rest.words().all(word => qualifying_words.has(word))
-}
-
-fn may_start_with_link(gap: Str) -> Bool {
-  rest = unicode.split_prefix_where(gap, char => not unicode.is_letter(char)).1
-  prose.split_word(rest).0 is "to" | "up" | "down" | "and"
-}
-
-fn may_end_with_link(gap: Str) -> Bool {
-  var rest = gap
-  loop {
-    head = unicode.split_suffix_where(rest, char => not unicode.is_letter(char)).0
-    word = prose.last_word(head)
-    if word is "to" | "and" { return true }
-    if not qualifying_words.has(word) and not words_in_phrases.has(word) { return false }
-    rest = head[..head.size - word.size]
-  }
-}
-
-pub fn are_joined(text: Str, first: Amount, second: Amount) -> Bool {
-  gap = text[first.term.end..second.term.start]
-  words = prose.words(gap)
-  rest = match words {
-    ["to", ..] => words[1..]
-    ["up" | "down", "to", ..] => words[2..]
-    ["and", ..] if follows_between(text[..first.term.start]) => words[1..]
-    else => return false
-  }
-
-  are_qualifiers(rest) and (prose.has_only_words(gap) or link.read_link(gap) is not none)
 }
 
 // Matches what follows "A foot" in "A foot (30 centimeters) to just over 18 inches". That has to

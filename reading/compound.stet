@@ -165,8 +165,7 @@ fn implies_subunit(text: Str, left: Term, major: Mention, bare: Term, later: [Te
   }
 
   // The other end of a range may say what it counts, as in "7 lb 8-10 oz".
-  if later.first() is some(end)
-      and link.read_link(text[bare.end..end.start]) is some(:dash | :to | :either | :both) {
+  if later.first() is some(end) and link.may_make_range(link.read_link(text[bare.end..end.start])) {
     if end.mention is some(minor) and is_subunit(major, minor) { return true }
     if counts_times(text, end) { return false }
   }
@@ -229,6 +228,8 @@ fn inherited_part(text: Str, left: Term, right: Term) -> Part? {
   part = try left.last_part
   (major, minor) = (try left.mention, try right.mention)
   if part.is_named or not is_subunit(major, minor) or right.numeral.sign != "" { return none }
+
+  // "And" isn't among these, since "5 ft 10 and 11 in" may be two amounts. That one is refused.
   if link.read_link(text[left.end..right.start]) is not some(:dash | :to | :either) { return none }
   Part { ..part, is_named: true }
 }

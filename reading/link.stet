@@ -1,9 +1,11 @@
-// Decides whether two neighboring numbers belong to one measurement.
+// Decides whether two neighboring numbers belong to one measurement. The words that may follow a
+// link are in joining.stet.
 
 import unicode
 import ../numbers/ratio { Ratio }
 import ../units/unit_table { Quantity }
 import ./dates
+import ./joining
 import ./numeral
 import ./prose
 import ./spelled
@@ -11,17 +13,9 @@ import ./term { Term, word_before }
 
 pub type Link = dash | to | times | both | either | comma | tolerance
 
-// These may follow a link, as in "5 to about 10 miles".
-const qualifiers = prose.hedges.keys() + [
-  "more than", "less than", "as much as", "as high as", "as low as", "over", "under", "maybe",
-  "perhaps", "even",
-]
-
-pub const qualifier_words = prose.word_set(qualifiers.join(" "))
-
-pub const link_words = prose.word_set(
-  "to up down through x by and or vs versus give take plus minus negative"
-).union(qualifier_words)
+// Says whether two numbers with this link may be the ends of a range, or two choices that are read
+// as one is. Dimensions and tolerances aren't, and a comma only makes a list.
+pub fn may_make_range(link: Link?) -> Bool { link is some(:dash | :to | :either | :both) }
 
 table link_named(word: Str) -> Link? {
   "" or "–" or "—" or "−" or "~"              => :dash
@@ -86,8 +80,8 @@ pub fn read_link(gap: Str) -> Link? {
 
 fn link_in(phrase: Str) -> Link? {
   if phrase is ", maybe" | ", perhaps" | ", even" { return :either }
-  qualifier =
-    qualifiers.first_where(words => phrase.ends_with(words)) else return link_named(phrase)
+  qualifier = joining.linking_qualifiers.first_where(words => phrase.ends_with(words))
+    else return link_named(phrase)
   link = link_named(phrase.trim_suffix(qualifier).trim_end())
   if link is some(:to | :both | :either) { link } else { none }
 }
