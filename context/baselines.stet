@@ -1,6 +1,6 @@
 // Recognizes what a change of temperature is measured from, as in "2°C above the 30-year average".
 
-import ../reading/dates
+import ../reading/baseline_dates
 import ../reading/numeral { digit_set }
 import ../reading/prose { word_set }
 
@@ -38,7 +38,7 @@ const counts = word_set("two three four five six seven eight nine ten few")
 
 // The text follows a temperature, and starts with "above", "below", "over" or "under".
 pub fn is_comparison(text: Str) -> Bool {
-  undated = dates.without_dates(text)
+  undated = baseline_dates.without_dates(text)
   nearest = prose.words_after(undated, 5)
   if not nearest.any(word => baselines.has(word))
       and not prose.words_after(text, 5).any(word => pointers.has(word)) {

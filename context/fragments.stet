@@ -21,7 +21,7 @@ pub fn may_be_misread(found: Measurement) -> Bool {
     or found.amounts.any(amount => amount.term.last_part?.may_be_separate == true)
     or may_end_longer_number(found)
     or may_lack_sign(found)
-    or may_be_year(found)
+    or dates.may_be_year(found.amounts[0].term, found.before)
     or may_be_day(found)
     or may_start_with_count(found)
     or found.amounts.any(may_be_pair)
@@ -124,15 +124,6 @@ fn may_share_sign(first: Amount, second: Amount) -> Bool {
     and prose.starts_with_letter(first.term.numeral.sign)
     and second.link == :dash
     and second.term.numeral.sign == ""
-}
-
-// As in "In 2019 miles of beach were closed".
-fn may_be_year(found: Measurement) -> Bool {
-  first = found.amounts[0].term
-  if first.date_part == :year { return first.mention?.form == :plural or first.is_doubtful() }
-  first.mention?.form == :plural
-    and first.numeral.looks_like_year()
-    and prose.words_before(found.before, 1) is ["in" | "since" | "during" | "until"]
 }
 
 // As in "the weigh-in is Aug 21st, 2020".

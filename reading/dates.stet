@@ -1,5 +1,4 @@
-// Recognizes a number that's part of a date, as in "Aug. 5, 2020", and the dates that may describe
-// a baseline, as in "the 1850-1900 average".
+// Recognizes a number that's part of a date, as in "Aug. 5, 2020".
 
 import unicode
 import ../numbers/ratio { Ratio }
@@ -63,6 +62,7 @@ fn follows_month(before: Str, number: Str) -> Bool {
     or (word.get(0) is some('A'..='Z') and short_months.has(word.lower_ascii()))
 }
 
+// A number such as 2019 after one of these words is a year, unless its unit says otherwise.
 fn leads_to_year(before: Str) -> Bool {
   head = prose.trim_joint(before)
   match prose.last_word(head) {
@@ -70,6 +70,26 @@ fn leads_to_year(before: Str) -> Bool {
     "of" => prose.words_before(head, 2) is [_, "start" | "beginning" | "end"]
     else => ends_with_month_and_day(prose.trim_joint(head.trim_suffix(",")))
   }
+}
+
+// These lead to amounts as well as to years, so `part_of` leaves them to the next two functions.
+const before_years = prose.word_set("in since during until")
+
+// Says whether a number that has no unit is a date. `previous_word` comes before it.
+pub fn is_bare_date(own: Term, previous_word: Str) -> Bool {
+  own.date_part is not none
+    or (own.numeral.looks_like_year()
+      and (before_years.has(previous_word) or previous_word == "by"))
+}
+
+// Says whether a number may be a year though a unit follows, as in "In 2019 miles of beach were
+// closed". "By" doesn't count here, since it usually says how far, as in "missed by 1500 miles".
+pub fn may_be_year(own: Term, before: Str) -> Bool {
+  is_plural = own.mention?.form == :plural
+  if own.date_part == :year { return is_plural or own.is_doubtful() }
+  is_plural
+    and own.numeral.looks_like_year()
+    and prose.words_before(before, 1).any(word => before_years.has(word))
 }
 
 const ordinals = prose.word_set("""
@@ -100,82 +120,4 @@ pub fn ends_with_month_and_day(text: Str) -> Bool {
 // Says whether a year comes next, as it may after a day.
 pub fn starts_with_year(after: Str) -> Bool {
   read_numeral(prose.skip_space(after.trim_prefix(",")))?.looks_like_year() == true
-}
-
-// Returns the text with a space for each date before the first number that isn't one.
-pub fn without_dates(text: Str) -> Text {
-  var out = "", rest = text
-  while find_date(rest) is some(at) {
-    later = strip_period(rest[at..]) else strip_years(rest[at..]) else break
-
-    // The year in "over 2023 - a record" doesn't describe what follows.
-    if prose.words_after(later, 1).any(word => prose.articles.has(word)) { break }
-    head = without_qualifier(rest[..at])
-    is_bracketed = head.ends_with("(") and later.starts_with(")")
-    out.add("{if is_bracketed { head.trim_suffix("(") } else { head }} ")
-    rest = if is_bracketed { later[1..] } else { strip_possessive(later) }
-  }
-
-  out + rest
-}
-
-// Returns where the first digit is, or any period in words before it, such as "thirty-year".
-fn find_date(text: Str) -> Size? {
-  var rest = text
-  loop {
-    rest = unicode.split_prefix_where(
-      rest,
-      char => not unicode.is_letter(char) and char is not '0'..='9',
-    ).1
-    if rest == "" { return none }
-    if prose.starts_with_digit(rest)
-        or (spelled.read(rest) is not none and strip_period(rest) is not none) {
-      return text.size - rest.size
-    }
-
-    rest = prose.split_word(rest).1
-  }
-}
-
-// Drops the first word of "pre-1900" or "late 19th century" from the end of the text.
-fn without_qualifier(text: Str) -> Str {
-  (head, word) =
-    unicode.split_suffix_where(text.trim_end_chars(qualifier_joints), unicode.is_letter)
-  if word.lower_ascii() is "pre" | "post" | "mid" | "early" | "late" { head } else { text }
-}
-
-const qualifier_joints = ascii_set(" -")
-
-const periods = prose.word_set("hour day week month year yr decade century")
-
-// Returns what follows "30-year", "20th century" or "10 years'" at the start of the text.
-pub fn strip_period(text: Str) -> Str? {
-  after_number = text[(try read_numeral(text)).size()..]
-  has_ending = after_number.first_bytes(2).lower_ascii() is "st" | "nd" | "rd" | "th"
-  (word, rest) = try prose.next_word(if has_ending { after_number[2..] } else { after_number })
-  if periods.has(word) { return rest }
-
-  // The plural in "over 3 days" only says how long.
-  describes_noun = strip_possessive(rest) != rest or prose.words_after(rest, 1) is ["average"]
-  if describes_noun and periods.has(word.trim_suffix("s")) { rest } else { none }
-}
-
-// Returns what follows "2016", "1980s", "1961–90" or "1850 to 1900" at the start of the text.
-fn strip_years(text: Str) -> Str? {
-  // The first four digits are read alone, or "1991/2020" would be a fraction.
-  first = try read_numeral(text.first_bytes(4))
-  if not first.looks_like_year() or prose.starts_with_digit(text[4..]) { return none }
-  rest = text[first.size()..].trim_prefix("s")
-  for link in ["-", "‑", "–", "—", "−", "/", "to", "through"] {
-    end = prose.skip_space(prose.strip_phrase(prose.skip_space(rest), link) else continue)
-    size = end.bytes.skip(0, digit_set)
-    if size is 2 | 4 { return end[size..].trim_prefix("s") }
-  }
-
-  rest
-}
-
-// Skips the ending of "year's" or "years'", if the text starts with one.
-fn strip_possessive(text: Str) -> Str {
-  (text.strip_prefix("'") else text.strip_prefix("’") else return text).trim_prefix("s")
 }

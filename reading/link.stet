@@ -134,13 +134,9 @@ pub const labels = prose.word_set("""
   number route highway exit level mark model
   """)
 
-const before_years = prose.word_set("in since during until by")
-
 // Says whether a number names something, as in "from 3 miles in 1990 to 5 miles".
 pub fn is_label(term: Term, previous_word: Str) -> Bool {
-  term.date_part is not none
-    or labels.has(previous_word)
-    or (term.numeral.looks_like_year() and before_years.has(previous_word))
+  dates.is_bare_date(term, previous_word) or labels.has(previous_word)
 }
 
 // Says whether the text ends with a date or a label, and a dash that ties it to what's next, as in

@@ -4,8 +4,8 @@ import unicode
 import ../numbers/ratio { Ratio }
 import ../units/unit_table { Mention, System, UnitTable }
 import ./articles
+import ./baseline_dates { strip_period }
 import ./compound { merge_compounds }
-import ./dates
 import ./link { Link }
 import ./loose_lists
 import ./prose
@@ -129,7 +129,7 @@ fn gather(text: Str, take parts: List<Term>, units: UnitTable) -> List<Measureme
 fn past_dates(text: Str, found: [Measurement], index: Size) -> Str {
   from text
 
-  next = found[index + 1..].first_where(later => dates.strip_period(text[later.start()..]) is none)
+  next = found[index + 1..].first_where(later => strip_period(text[later.start()..]) is none)
   text[found[index].end()..(next?.start() else text.size)]
 }
 
