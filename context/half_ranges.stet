@@ -3,10 +3,10 @@
 
 import unicode
 import ../numbers/ratio { Ratio }
-import ../reading/dates
 import ../reading/joining { link_words, loose_words }
 import ../reading/link
 import ../reading/measurement { Measurement }
+import ../reading/non_amounts
 import ../reading/numeral { number_words, read_numeral }
 import ../reading/prose
 import ../reading/spelled
@@ -24,7 +24,7 @@ fn follows_end_in_words(found: Measurement) -> Bool {
   if before[..at] is not [.., "to" | "or" | "and" | "by"] { return false }
   if before[at..] is ["dozen" | "half", ..] | ["hundred" | "thousand"] { return true }
   earlier = before[at + 1..]
-  is_period = earlier is [word, ..] and link.before_periods.has(word)
+  is_period = earlier is [word, ..] and non_amounts.leads_to_period(word)
   if spelled.bottom_named(before[at]) is none or is_period { return false }
 
   // A larger amount is where a fraction led, as in "fell by a third to 40 tons".
@@ -44,27 +44,15 @@ fn follows_bare_end(found: Measurement) -> Bool {
     spelled.split_last(head)
   }
 
-  if digits == "" or read_numeral(digits)?.looks_like_year() == true { return false }
+  if digits == "" or non_amounts.cannot_start_range(head, digits, gap) { return false }
 
   // The word in "2 million" isn't a number of its own.
   if spelled.power_named(digits.lower_ascii()) is not none and prose.ends_with_digits(earlier) {
     return false
   }
 
-  previous_word = prose.words_before(earlier, 1).first() else ""
-  is_part_of_code =
-    prose.last_char(earlier) is some(last) and (last == ':' or unicode.is_letter(last))
-  if is_part_of_code
-      or link.labels.has(previous_word)
-      or dates.is_day(earlier, digits)
-      or link.is_dashed_label(head, gap)
-      or link.is_pronoun(head, gap) {
-    return false
-  }
-
   // A number before a plain link has already been judged to count something else.
   if link.read_link(gap) is not none { return false }
-  if link.leads_to_age(previous_word) and prose.words(gap) is ["and", ..] { return false }
   joining.may_join_loosely(gap, found.amounts[0].term.numeral.sign)
 }
 

@@ -8,6 +8,7 @@ import ./baseline_dates { strip_period }
 import ./compound { merge_compounds }
 import ./link { Link }
 import ./loose_lists
+import ./non_amounts
 import ./prose
 import ./term { Term, find_terms, word_before }
 import ./totals
@@ -140,7 +141,7 @@ fn group(text: Str, take terms: List<Term>) -> List<List<Amount>> {
     mention = last.mention else continue
     var amounts = List<Amount>(), first = Amount { term: last, mention }
     while terms.last() is some(left) {
-      first.is_counted = link.is_count(text, left, first.term)
+      first.is_counted = non_amounts.is_count(text, left, first.term)
       if first.is_counted { break }
       quantity = first.mention.unit.row.quantity
       first.link = link.between(
@@ -174,7 +175,7 @@ fn group(text: Str, take terms: List<Term>) -> List<List<Amount>> {
     }
 
     amounts[0].is_total = totals.is_total(text, terms.last(), amounts)
-    amounts[0].is_tied = link.ends_with_tied_label(text[..amounts[0].term.start], terms)
+    amounts[0].is_tied = non_amounts.ends_with_tied_label(text[..amounts[0].term.start], terms)
     groups.push(amounts)
   }
 

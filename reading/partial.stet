@@ -3,7 +3,7 @@
 
 import unicode
 import ../numbers/ratio { Ratio }
-import ./link
+import ./non_amounts
 import ./numeral { Numeral, number_words }
 import ./prose { word_set }
 import ./spelled { lacks_count, lacks_top, power_named }
@@ -114,7 +114,7 @@ fn goes_on(text: Str, previous: Term, next: Term) -> Bool {
 
   match words {
     [] if gap.has('-') => gap.starts_with("-") and (fits or is_joined(first, next))
-    [] => is_next_word(text, first, next, fits) and not is_prose(text, previous, second)
+    [] => is_next_word(text, first, next, fits) and not stands_apart(text, previous, second)
     ["and"] => fits or (first.is_whole() and is_bare_fraction(next))
     ["and", "a"] => fits and lacks_top(second)
     ["a"] | ["of"] | ["of", "a"] => first.has_fraction() and starts_with_multiplier(second)
@@ -148,28 +148,12 @@ fn is_next_word(text: Str, first: Numeral, next: Term, fits: Bool) -> Bool {
   first.is_spelled or fits or (is_bare_fraction(next) and not first.looks_like_year())
 }
 
-// Says whether the first of two numbers is a pronoun, a period or a label, as in "each one five
-// miles long", "in the third quarter five tons" and "on day two ten miles".
-fn is_prose(text: Str, previous: Term, second: Numeral) -> Bool {
-  if starts_with_multiplier(second) or lacks_top(second) { return false }
-  if previous.date_part == :day { return true }
-  words = prose.words_before(text[..previous.start], 2)
-  nearest = words.first() else return false
-  first = previous.numeral
-  if first.digits.equals_no_case_ascii("one")
-      and nearest != "a"
-      and words.any(word => before_pronouns.has(word)) {
-    return true
-  }
-
-  if lacks_top(first) {
-    link.before_periods.has(nearest)
-  } else {
-    not first.is_partial and link.labels.has(nearest)
-  }
+// The second has to be a number by itself, which "hundred" and "quarter" aren't.
+fn stands_apart(text: Str, previous: Term, second: Numeral) -> Bool {
+  not starts_with_multiplier(second)
+    and not lacks_top(second)
+    and non_amounts.cannot_start_longer_number(text, previous)
 }
-
-const before_pronouns = prose.determiners.union(word_set("another that which no any"))
 
 // As in "1 third of a mile" and "one and half cup".
 fn is_bare_fraction(own: Term) -> Bool {

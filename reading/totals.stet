@@ -3,8 +3,8 @@
 
 import unicode
 import ../numbers/ratio { Ratio }
-import ./link
 import ./measurement { Amount }
+import ./non_amounts
 import ./prose
 import ./spelled
 import ./term { Term }
@@ -80,12 +80,5 @@ fn count_of_dozens(before: Str, previous: read Term?) -> Ratio {
 fn is_bare_number(text: Str, own: Term) -> Bool {
   own.start + own.numeral.size() == text.size
     and own.last_part is none
-    and not link.is_pronoun(text, "")
-    and not is_price_or_code(text[..own.start], own)
-}
-
-// As in "$5", "M6" and "I-95".
-pub fn is_price_or_code(before: Str, own: Term) -> Bool {
-  prose.last_char(before) is some('$' | '£' | '€' | '¥')
-    or (not own.numeral.is_spelled and prose.last_word(before.trim_suffix("-")) != "")
+    and not non_amounts.cannot_be_share(text, own)
 }
