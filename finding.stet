@@ -33,9 +33,8 @@ pub fn has_conversion(findings: [Finding]) -> Bool {
   findings.any(found => found.outcome is :converted(_))
 }
 
-// Nothing is converted that has a conversion, may be prose, is part of a longer number, is the
-// total of a share, is a list that wasn't linked whole or is tied to a date or a label. Nor is a
-// small temperature with a hint, unless it's a change, or its phrase holds one.
+// Nothing is converted that has a conversion, may be prose, is part of a longer number or has a
+// refusal. Nor is a small temperature with a hint, unless it's a change, or its phrase holds one.
 spec fn is_allowed(
   finding: Finding,
   found: Measurement,
@@ -45,10 +44,7 @@ spec fn is_allowed(
   if finding.start != found.start() or finding.end != found.end() { return false }
   if finding.outcome is not :converted(_) { return true }
   if found.amounts.any(amount => amount.term.numeral.is_partial) { return false }
-  if found.amounts[0].is_total or found.amounts[0].is_unlinked or found.amounts[0].is_tied {
-    return false
-  }
-
+  if found.refusal is not none { return false }
   not is_paired and not ambiguity.may_be_prose(found) and (not is_in_doubt or holds_change(found))
 }
 
@@ -109,8 +105,7 @@ pub fn decide_all(
 fn decide(found: Measurement, may_be_change: Bool, units: UnitTable, system: System) -> Outcome {
   claim (result == :may_be_prose) == ambiguity.may_be_prose(found)
   claim if found.is_partial() { result is not :converted(_) }
-  claim if (found.is_total() or found.is_loose_list() or found.is_tied())
-      and not ambiguity.may_be_prose(found) {
+  claim if found.refusal is not none and not ambiguity.may_be_prose(found) {
     result == if found.is_in(system) { Outcome.already_in_system } else { Outcome.unclear }
   }
 
@@ -123,11 +118,7 @@ fn decide(found: Measurement, may_be_change: Bool, units: UnitTable, system: Sys
 
   if ambiguity.may_be_prose(found) { return :may_be_prose }
   if found.is_in(system) { return :already_in_system }
-
-  if found.is_partial() or found.is_total() or found.is_loose_list() or found.is_tied() {
-    return :unclear
-  }
-
+  if found.is_partial() or found.refusal is not none { return :unclear }
   if fragments.may_be_misread(found) { return :unclear }
   senses = temperature.senses(found) else return :unclear
   converted = conversion.convert(found.amounts, senses, units, system) else return :no_target_unit

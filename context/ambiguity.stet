@@ -21,7 +21,7 @@ fn may_be_anatomy(found: Measurement) -> Bool {
     and own.numeral.is_whole()
     and own.joint != "-"
     and own.last_part is none
-    and not amount.is_counted
+    and not found.is_counted
     and not prose.words_after(found.after, 1).any(word => standard_cues.inch.cues_after.has(word))
 }
 
@@ -78,11 +78,11 @@ fn is_supported(found: Measurement) -> Bool {
 
 // Dimensions and counts are cues, and so is an earlier unit that isn't in doubt.
 fn has_telling_form(found: Measurement) -> Bool {
-  found.amounts.any(
-    amount => amount.link == :times
-      or amount.is_counted
-      or (amount.term.mention is not none and not amount.term.is_doubtful())
-  )
+  found.is_counted
+    or found.amounts.any(
+      amount => amount.link == :times
+        or (amount.term.mention is not none and not amount.term.is_doubtful())
+    )
 }
 
 const phrase_starters =

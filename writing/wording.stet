@@ -8,6 +8,7 @@ import ../numbers/rounding { Figure }
 import ../reading/measurement { Amount, Measurement }
 import ../reading/numeral { Numeral }
 import ../reading/prose
+import ../reading/scales
 import ../reading/term { Term }
 import ../units/unit_table { Unit }
 
@@ -79,8 +80,8 @@ fn keeps_scale_words(amounts: [Amount], figures: [Figure]) -> Bool {
     magnitude = figures[index].value().abs()
     if magnitude.is_below(Ratio.power_of_ten(scale)) { return false }
     if index > 0
-        and measurement.may_share_scale(amounts[index - 1].term, amount)
-        and measurement.looks_scaled(figures[index - 1].value().abs(), magnitude, amount) {
+        and scales.may_share_scale(amounts[index - 1].term, amount)
+        and scales.looks_scaled(figures[index - 1].value().abs(), magnitude, amount) {
       return false
     }
   }
