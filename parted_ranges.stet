@@ -1,13 +1,13 @@
 // Keeps both ends of "0.5 miles to just over 1 mile" in one unit. Those words part the ends into
 // two measurements, which would otherwise each pick their own.
 
+import ./context/destinations
 import ./context/fragments
 import ./context/temperature
 import ./conversion
 import ./finding { Finding, Outcome }
 import ./reading/joining
 import ./reading/measurement { Measurement }
-import ./units/restating { Sense }
 import ./units/unit_table { System, UnitTable }
 import ./writing/wording
 
@@ -51,7 +51,7 @@ fn end_of_range(text: Str, found: [Measurement], start: Size) -> Size {
   for index in start + 1..found.size {
     (first, second) = (found[index - 1], found[index])
     link = joining.parted_link(text, first, second) else return index
-    if link == :to and temperature.sequel(first, second) == :outcome { return index }
+    if destinations.judge_parted(first, link, second) == :destination { return index }
   }
 
   found.size
@@ -73,7 +73,7 @@ fn together(
   whole = joined(text, ends)
   if fragments.may_be_misread(whole) { return unclear }
   senses = temperature.senses(whole) else return unclear
-  if may_mistake_outcome(ends, whole, senses) { return unclear }
+  if destinations.stays_undecided(ends, whole, senses) { return unclear }
   all = conversion.convert(whole.amounts, senses, units, system)
     else panic("each end has a unit to become")
 
@@ -85,16 +85,6 @@ fn together(
   }
 
   wording.write_ends(ends, all).map(written => Outcome.converted(written))
-}
-
-// Says whether the second end would be converted as a change, though it may be the temperature that
-// the first led to. A closing cue such as "above normal" covers every end.
-fn may_mistake_outcome(ends: [Measurement], whole: Measurement, senses: [Sense]) -> Bool {
-  (second, last) = (ends[0].amounts.size, ends[ends.size - 1])
-  whole.amounts[second].link == :to
-    and senses[second] == :change
-    and temperature.sequel(ends[0], ends[1]) == :either
-    and not temperature.has_cue(last, last.after)
 }
 
 // Returns the measurement that would have been read without the words between its ends.

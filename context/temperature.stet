@@ -1,12 +1,10 @@
 // Tells a temperature from a change of temperature, by the words around it.
 
-import ../numbers/ratio { Ratio }
 import ../reading/measurement { Measurement }
 import ../reading/prose { word_set }
-import ../reading/term { Term }
 import ../units/restating { Sense }
 import ./baselines
-import ./hints
+import ./destinations
 
 const comparatives =
   word_set("warmer cooler colder hotter higher lower more less greater milder apart")
@@ -58,8 +56,9 @@ const described_nouns = word_set("""
 type Reading =
   | level
   | change
-  // As in "rose 5°F to 70°F".
-  | change_and_outcome
+  // These words before it make a change, though a second amount may be where that led, as in "rose
+  // 5°F to 70°F".
+  | change_after(List<Text>)
   // A word points to a change, and something else points away from one.
   | doubtful_change
 
@@ -75,7 +74,11 @@ pub fn senses(found: Measurement) -> List<Sense>? {
   sense: Sense = match try reading(found, found.after) {
     :level => if may_extend_tolerance(found) { return none } else { :level }
     :change => :change
-    :change_and_outcome => return change_and_outcome(found)
+    :change_after(lead) => match destinations.judge_linked(found, lead) {
+      :range_end => :change
+      :destination => return [Sense.change, Sense.level]
+      :undecided => return none
+    }
     :doubtful_change => return none
   }
 
@@ -86,7 +89,7 @@ pub fn senses(found: Measurement) -> List<Sense>? {
 fn may_extend_tolerance(found: Measurement) -> Bool {
   [.., tolerance, last] = found.amounts else return false
   is_range_of_levels =
-    not found.amounts[0].is_tolerance() and has_own_degrees(tolerance.term) and last.link != :dash
+    not found.amounts[0].is_tolerance() and tolerance.term.has_degrees() and last.link != :dash
   tolerance.is_tolerance() and not last.is_tolerance() and not is_range_of_levels
 }
 
@@ -97,12 +100,20 @@ pub fn has_change(found: Measurement, following: Str) -> Bool {
 
 // Says whether the words around it point to a change.
 pub fn has_cue(found: Measurement, following: Str) -> Bool {
-  reading(found, following) is some(:change | :change_and_outcome | :doubtful_change)
+  reading(found, following) is some(:change | :change_after(_) | :doubtful_change)
+}
+
+// This isn't the opposite of `has_cue`, since "10°F below zero" is neither.
+pub fn is_level(found: Measurement) -> Bool { reading(found, found.after) is some(:level) }
+
+// Returns the words before a measurement, nearest first, without any such as "about" next to it.
+pub fn lead_of(found: Measurement) -> List<Text> {
+  without_hedges(prose.words_before(found.before, 12))
 }
 
 fn reading(found: Measurement, following: Str) -> Reading? {
   if not found.is_temperature() { return :level }
-  before = without_hedges(prose.words_before(found.before, 12))
+  before = lead_of(found)
   rest = if prose.starts_new_statement(following) { "" } else { past_hedge(following) }
   after = prose.words_after(rest, 5)
 
@@ -132,7 +143,7 @@ fn reading(found: Measurement, following: Str) -> Reading? {
     return :doubtful_change
   }
 
-  if may_give_outcome(found, before) { :change_and_outcome } else { :change }
+  :change_after(before)
 }
 
 // Skips the start of "or more above normal" or "or so warmer".
@@ -190,7 +201,7 @@ fn leads_to_level(before: [Text]) -> Bool {
 // changes, but such a range would rise.
 fn may_start_with_level(found: Measurement, before: [Text]) -> Bool {
   [first, second, ..] = found.amounts else return false
-  if not has_own_degrees(first.term) { return false }
+  if not first.term.has_degrees() { return false }
   is_falling = second.term.numeral.value().is_below(first.term.numeral.value())
   if second.link == :dash { return is_falling or first.term.numeral.is_negative() }
   second.link == :to and is_falling and before is ["from", ..]
@@ -260,54 +271,4 @@ fn without_hedges(words: [Text]) -> List<Text> {
       else => return words[at..]
     }
   }
-}
-
-// "Rose 5°F to 70°F" has the form of a range, but may give a change and then where it led.
-fn may_give_outcome(found: Measurement, before: [Text]) -> Bool {
-  [first, second] = found.amounts else return false
-  has_own_degrees(first.term)
-    and second.link == :to
-    and not second.is_tolerance()
-    and before is not ["of", ..]
-}
-
-fn has_own_degrees(own: Term) -> Bool { own.mention is not none or own.has_bare_degrees() }
-
-// Returns none for one like "rose 10°F to 20°F" or "will rise by 1°C to 6°C", which is as likely to
-// be a range of changes.
-fn change_and_outcome(found: Measurement) -> List<Sense>? {
-  (first, second) = (found.amounts[0], found.last())
-  rises_a_little = not second.term.numeral.is_negative()
-    and first.magnitude().is_below(second.magnitude())
-    and second.magnitude().is_below(first.magnitude().times(Ratio(5)))
-  rises_to_small =
-    hints.is_small_amount(second) and first.signed_magnitude().is_below(second.signed_magnitude())
-  if rises_a_little or rises_to_small { none } else { [Sense.change, Sense.level] }
-}
-
-// One of these leads to a temperature, which "swings" or "a difference" doesn't.
-const moves =
-  word_set("rise drop fall increase decrease jump decline reduction change warming cooling")
-
-// What a measurement is to the one that "to just over" or the like joins it to.
-pub type Sequel =
-  | range_end
-  // The temperature that a change led to.
-  | outcome
-  // The words allow both, and the sizes don't rule out a range.
-  | either
-
-pub fn sequel(first: Measurement, second: Measurement) -> Sequel {
-  if reading(first, first.after) == :level or has_cue(second, second.after) { return :range_end }
-  before = without_hedges(prose.words_before(first.before, 12))
-  if before is not ["of", ..] { return :outcome }
-  if not before.first_items(6).any(word => moves.has(word)) { return :range_end }
-
-  // "A rise of 20°F to just over 30°F" may be a range of changes, and "to just over 68°F" isn't.
-  end = second.amounts[0]
-  (low, high) = (first.last().signed_magnitude(), end.signed_magnitude())
-  may_be_range =
-    low.is_below(high) and (hints.is_small_amount(end) or high.is_below(low.times(Ratio(2))))
-  if not may_be_range { return :outcome }
-  if end.is_tolerance() { :range_end } else { :either }
 }

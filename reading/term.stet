@@ -297,6 +297,9 @@ fn strip_marked_number(text: Str, marks: [Text]) -> Str? {
 
 pub fn Term.has_bare_degrees(self) -> Bool { @mention is none and @end > @start + @numeral.size() }
 
+// Says whether a temperature's number has degrees of its own, with a scale or without.
+pub fn Term.has_degrees(self) -> Bool { @mention is not none or @has_bare_degrees() }
+
 fn is_abbreviation(mention: Mention) -> Bool {
   mention.form == :symbol and prose.last_char(mention.text) is some('a'..='z')
 }

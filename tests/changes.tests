@@ -48,12 +48,12 @@ test "no range of changes that rises to a small amount is converted" (low: Tenth
   }
 }
 
-test "a change and its outcome are each converted as they are alone, unless they may be a range" {
+test "a change and its destination are each converted as if alone, unless they may be a range" {
   (scale, change) = (each(Scale.all), each(-60, 0, 1, 15, 60, 250))
-  for outcome in [-60, 0, 1, 15, 60, scale.limit - 1, scale.limit, 300] {
-    (first, second) = (written(change) + scale.symbol, written(outcome) + scale.symbol)
+  for end in [-60, 0, 1, 15, 60, scale.limit - 1, scale.limit, 300] {
+    (first, second) = (written(change) + scale.symbol, written(end) + scale.symbol)
     text = "rose {first} to {second}"
-    if max(change, 0) < outcome < scale.limit or change.abs() < outcome < 5 * change.abs() {
+    if max(change, 0) < end < scale.limit or change.abs() < end < 5 * change.abs() {
       expect_one_unclear(text, scale.target)
     } else {
       parts = ["rose {first}", second].map(part => converted(part, scale.target, :replace))
