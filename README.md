@@ -334,7 +334,7 @@ Only tested:
   with and without words such as "just over", and draws changes and the temperatures they led to.
 - Which amounts are totals. tests/totals.tests draws shares and totals, in digits and words.
 - Which numbers are dates, labels, inch marks, lists or separate amounts. tests/dates.tests,
-  tests/labels.tests, tests/inch_marks.tests, tests/lists.tests and tests/false_sums.tests draw each
+  tests/labels.tests, tests/inch_marks.tests, tests/loose_lists.tests and tests/false_sums.tests draw each
   of those.
 - Which measurements are repeats. tests/first_mentions_model.tests compares them with a plain model.
 - That the rest of the text is unchanged with either placement, that `find` gives the right byte

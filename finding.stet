@@ -1,11 +1,11 @@
 // Decides what becomes of each measurement in a sentence.
 
 import ./context/ambiguity
+import ./context/existing_conversions
 import ./context/fragments
 import ./context/hints
-import ./context/lists
-import ./context/repeats
 import ./context/temperature
+import ./context/temperature_lists
 import ./conversion
 import ./parted_ranges
 import ./reading/measurement { Measurement, find_measurements }
@@ -35,17 +35,12 @@ pub fn has_conversion(findings: [Finding]) -> Bool {
 
 // Nothing is converted that has a conversion, may be prose, is part of a longer number or has a
 // refusal. Nor is a small temperature with a hint, unless it's a change, or its phrase holds one.
-spec fn is_allowed(
-  finding: Finding,
-  found: Measurement,
-  is_paired: Bool,
-  is_in_doubt: Bool,
-) -> Bool {
+spec fn is_allowed(finding: Finding, found: Measurement, is_paired: Bool, is_hinted: Bool) -> Bool {
   if finding.start != found.start() or finding.end != found.end() { return false }
   if finding.outcome is not :converted(_) { return true }
   if found.amounts.any(amount => amount.term.numeral.is_partial) { return false }
   if found.refusal is not none { return false }
-  not is_paired and not ambiguity.may_be_prose(found) and (not is_in_doubt or holds_change(found))
+  not is_paired and not ambiguity.may_be_prose(found) and (not is_hinted or holds_change(found))
 }
 
 spec fn holds_change(found: Measurement) -> Bool {
@@ -53,9 +48,10 @@ spec fn holds_change(found: Measurement) -> Bool {
 }
 
 pub fn find_all(text: Str, units: UnitTable, system: System) -> List<Finding> {
-  claim if find_measurements(text, units) returns all and repeats.mark_pairs(all) returns pairs {
+  claim if find_measurements(text, units) returns all
+      and existing_conversions.mark_pairs(all) returns pairs {
     result.size == all.size and every index in 0..all.size {
-      is_allowed(result[index], all[index], pairs[index], hints.is_in_doubt(all, pairs, index))
+      is_allowed(result[index], all[index], pairs[index], hints.is_hinted(all, pairs, index))
     }
   }
 
@@ -69,30 +65,30 @@ pub fn decide_all(
   units: UnitTable,
   system: System,
 ) -> List<Finding> {
-  claim if repeats.mark_pairs(measurements) returns pairs {
+  claim if existing_conversions.mark_pairs(measurements) returns pairs {
     result.size == measurements.size and every index in 0..measurements.size {
       is_allowed(
         result[index],
         measurements[index],
         pairs[index],
-        hints.is_in_doubt(measurements, pairs, index),
+        hints.is_hinted(measurements, pairs, index),
       )
     }
   }
 
   var findings = List<Finding>()
-  is_paired = repeats.mark_pairs(measurements)
-  has_hint = hints.mark_doubtful(measurements, is_paired)
-  is_listed_with_change = lists.mark_mixed(measurements)
+  is_paired = existing_conversions.mark_pairs(measurements)
+  is_hinted = hints.mark_hinted(measurements, is_paired)
+  is_listed_with_change = temperature_lists.mark_mixed(measurements)
   for index, found in measurements {
     invariant findings.size == index and every done in 0..index {
-      is_allowed(findings[done], measurements[done], is_paired[done], has_hint[done])
+      is_allowed(findings[done], measurements[done], is_paired[done], is_hinted[done])
     }
 
     outcome = if is_paired[index] {
       Outcome.already_converted
     } else {
-      decide(found, has_hint[index] or is_listed_with_change[index], units, system)
+      decide(found, is_hinted[index] or is_listed_with_change[index], units, system)
     }
 
     findings.push(Finding { start: found.start(), end: found.end(), outcome })

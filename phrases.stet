@@ -4,7 +4,7 @@
 // read, as in "10 x 100 m (330 ft) sprints", so phrases are found in the sentence without them.
 
 import unicode
-import ./context/repeats
+import ./context/existing_conversions
 import ./conversion
 import ./finding { Finding }
 import ./reading/articles
@@ -56,7 +56,8 @@ pub fn strip(
 
       glosses.push(Gloss { at: out.size + own.end() - done, written, usual, pending: index })
     } else if not own.is_in(system) {
-      usual = reworded(own, repeats.counterparts(found, index), units, system) else continue
+      usual =
+        reworded(own, existing_conversions.counterparts(found, index), units, system) else continue
       glosses.push(Gloss { at: out.size + own.end() - done, usual })
     } else if end_in_parentheses(found[index..], system) is some(end) {
       out.add(text[done..own.start() - " (".size])
@@ -93,7 +94,7 @@ fn reworded(own: Measurement, given: [Measurement], units: UnitTable, system: Sy
   stated = given.filter(other => other.is_in(system)).flat_map(other => other.amounts)
   var senses = List<Sense>()
   for index, amount in own.amounts {
-    senses.push(try repeats.sense_between(amount, try stated.get(index)))
+    senses.push(try existing_conversions.sense_between(amount, try stated.get(index)))
   }
 
   folded(wording.write(own, try conversion.convert(own.amounts, senses, units, system)))

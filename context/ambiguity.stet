@@ -7,7 +7,7 @@ import ../units/standard_cues
 pub fn may_be_prose(found: Measurement) -> Bool {
   if is_proper_name(found.last()) or is_relay(found) or is_in_address(found) { return true }
   if may_be_anatomy(found) { return true }
-  found.last().term.is_doubtful() and not is_supported(found)
+  found.last().term.needs_context() and not is_supported(found)
 }
 
 // As in "one foot in the door", but not "two feet of snow".
@@ -76,12 +76,12 @@ fn is_supported(found: Measurement) -> Bool {
   has_cue_before and ends_phrase(found.after)
 }
 
-// Dimensions and counts are cues, and so is an earlier unit that isn't in doubt.
+// Dimensions and counts are cues, and so is an earlier unit that needs no context.
 fn has_telling_form(found: Measurement) -> Bool {
   found.is_counted
     or found.amounts.any(
       amount => amount.link == :times
-        or (amount.term.mention is not none and not amount.term.is_doubtful())
+        or (amount.term.mention is not none and not amount.term.needs_context())
     )
 }
 

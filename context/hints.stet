@@ -7,12 +7,12 @@ import ../reading/measurement { Amount, Measurement }
 import ../reading/prose
 import ../units/unit_table { Unit }
 import ./ambiguity
-import ./repeats
+import ./existing_conversions
 import ./temperature
 
 // One of a sentence's measurements is a small temperature, and has a hint. `is_paired` marks those
 // that already have a conversion.
-pub spec fn is_in_doubt(found: [Measurement], is_paired: [Bool], index: Size) -> Bool {
+pub spec fn is_hinted(found: [Measurement], is_paired: [Bool], index: Size) -> Bool {
   opaque
 
   index < found.size
@@ -38,28 +38,41 @@ spec fn is_small(found: Measurement) -> Bool {
   }
 }
 
-pub fn mark_doubtful(found: [Measurement], is_paired: [Bool]) -> List<Bool> {
+pub fn mark_hinted(found: [Measurement], is_paired: [Bool]) -> List<Bool> {
   require is_paired.size == found.size
   claim result.size == found.size
-  claim every index in 0..found.size { result[index] == is_in_doubt(found, is_paired, index) }
+  claim every index in 0..found.size { result[index] == is_hinted(found, is_paired, index) }
 
-  var is_doubtful = List.filled(found.size, false), has_earlier_hint = false
-  last = found.find_last_where(is_small_temperature) else return is_doubtful
-  prove every at in last + 1..found.size { not is_small(found[at]) }
+  var is_marked = List.filled(found.size, false), has_earlier_hint = false
+  last = find_last_small(found) else return is_marked
   for index, current in found[..=last] {
-    invariant is_doubtful.size == found.size
+    invariant is_marked.size == found.size
     invariant index > last or has_earlier_hint == has_hint_among(found, is_paired, index)
     invariant every at in 0..found.size {
-      is_doubtful[at] == (at < index and is_in_doubt(found, is_paired, at))
+      is_marked[at] == (at < index and is_hinted(found, is_paired, at))
     }
 
     has_earlier_hint = has_earlier_hint or has_hinting_word(current.before)
-    is_doubtful[index] =
+    is_marked[index] =
       is_small_temperature(current) and (has_earlier_hint or has_later_hint(current))
     has_earlier_hint = has_earlier_hint or (index < last and is_change(found, is_paired, index))
   }
 
-  is_doubtful
+  is_marked
+}
+
+// No hint needs to be looked for after this one.
+fn find_last_small(found: [Measurement]) -> Size? {
+  claim if result is some(last) { last < found.size }
+  claim every at in (result else -1) + 1..found.size { not is_small(found[at]) }
+
+  for index in reverse 0..found.size {
+    invariant every at in index + 1..found.size { not is_small(found[at]) }
+
+    if is_small_temperature(found[index]) { return index }
+  }
+
+  none
 }
 
 fn has_later_hint(found: Measurement) -> Bool {
@@ -70,7 +83,7 @@ fn has_later_hint(found: Measurement) -> Bool {
 fn is_change(found: [Measurement], is_paired: [Bool], index: Size) -> Bool {
   found[index].is_temperature()
     and (is_paired[index] or not ambiguity.may_be_prose(found[index]))
-    and temperature.has_change(found[index], repeats.text_after(found, index))
+    and temperature.has_change(found[index], existing_conversions.text_after(found, index))
 }
 
 fn is_small_temperature(found: Measurement) -> Bool {

@@ -126,7 +126,7 @@ fn continues(text: Str, left: Term, major: Mention, right: Term, minor: Mention)
 
   is_usual = is_subunit(major, minor)
   is_plain = is_usual
-    and (not right.is_doubtful() or (major.form == :symbol) == (minor.form == :symbol))
+    and (not right.needs_context() or (major.form == :symbol) == (minor.form == :symbol))
     and not prose.starts_with_digit(prose.skip_space(text[right.end..]))
   gap = prose.skip_space(
     text[left.end..right.start].trim_prefix(if major.form == :symbol { "." } else { "" })

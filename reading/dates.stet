@@ -86,7 +86,7 @@ pub fn is_bare_date(own: Term, previous_word: Str) -> Bool {
 // closed". "By" doesn't count here, since it usually says how far, as in "missed by 1500 miles".
 pub fn may_be_year(own: Term, before: Str) -> Bool {
   is_plural = own.mention?.form == :plural
-  if own.date_part == :year { return is_plural or own.is_doubtful() }
+  if own.date_part == :year { return is_plural or own.needs_context() }
   is_plural
     and own.numeral.looks_like_year()
     and prose.words_before(before, 1).any(word => before_years.has(word))

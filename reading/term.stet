@@ -40,7 +40,7 @@ pub data Part {
 
 // Says whether its unit is spelled like ordinary prose. The units of a compound vouch for each
 // other.
-pub fn Term.is_doubtful(self) -> Bool {
+pub fn Term.needs_context(self) -> Bool {
   mention = @mention else return false
   if @last_part?.is_named == true { return false }
   ambiguity = mention.unit.row.ambiguity
@@ -312,7 +312,7 @@ fn starts_with_inner_period(text: Str) -> Bool {
 // Returns the word before a term in lower case, or "" if there's none. The unit of an earlier term
 // doesn't count, unless it may be prose.
 pub fn word_before(text: Str, terms: [Term], index: Size) -> Text {
-  start = if terms.get(index - 1) is some(earlier) and not earlier.is_doubtful() {
+  start = if terms.get(index - 1) is some(earlier) and not earlier.needs_context() {
     earlier.end
   } else {
     0

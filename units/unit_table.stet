@@ -32,9 +32,9 @@ pub data UnitRow {
 // The spellings of a unit that may be ordinary prose, and the context that settles it. The words of
 // context are in lower case.
 pub data Ambiguity {
-  // Spellings that are in doubt when they stand apart from the number, as in "5 in".
+  // Spellings that need context when they stand apart from the number, as in "5 in".
   words: List<Text> = [],
-  // Spellings that are in doubt when they touch it, as in "5m".
+  // Spellings that need context when they touch it, as in "5m".
   suffixes: List<Text> = [],
   // It's a unit if one of these is among the four words before it.
   cues_before: List<Text> = [],

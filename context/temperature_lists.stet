@@ -1,7 +1,7 @@
 // Recognizes a temperature that may share its neighbor's cue, as in "10°F or 20°F warmer".
 
 import ../reading/measurement { Measurement }
-import ./repeats
+import ./existing_conversions
 import ./temperature
 
 // Marks each temperature that's read as a level, but is listed with a change.
@@ -15,7 +15,7 @@ pub fn mark_mixed(found: [Measurement]) -> List<Bool> {
       for index in members { is_mixed[index] = not is_change(found, index) }
     }
 
-    start = repeats.next_after(found, members[members.size - 1])
+    start = existing_conversions.next_after(found, members[members.size - 1])
   }
 
   is_mixed
@@ -26,8 +26,8 @@ fn run_from(found: [Measurement], start: Size) -> List<Size> {
   var members: List<Size> = [start], last = start
   while found[last].is_temperature()
       and gap_after(found, last) is "," | "and" | "or" | ", and" | ", or"
-      and found.get(repeats.next_after(found, last))?.is_temperature() == true {
-    last = repeats.next_after(found, last)
+      and found.get(existing_conversions.next_after(found, last))?.is_temperature() == true {
+    last = existing_conversions.next_after(found, last)
     members.push(last)
   }
 
@@ -41,8 +41,10 @@ fn is_list(found: [Measurement], members: [Size]) -> Bool {
   gap is "and" | "or" or (gap != "," and members.size > 2)
 }
 
-fn gap_after(found: [Measurement], index: Size) -> Str { repeats.text_after(found, index).trim() }
+fn gap_after(found: [Measurement], index: Size) -> Str {
+  existing_conversions.text_after(found, index).trim()
+}
 
 fn is_change(found: [Measurement], index: Size) -> Bool {
-  temperature.has_cue(found[index], repeats.text_after(found, index))
+  temperature.has_cue(found[index], existing_conversions.text_after(found, index))
 }

@@ -1,3 +1,5 @@
+// A measurement that already has a conversion doesn't get another.
+
 import remeasure
 import ./helpers { expect_left_alone, units, with_metric }
 import ./model { Model }
