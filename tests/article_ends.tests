@@ -1,10 +1,10 @@
 // "A foot" is one foot where it's an end of a range.
 
-import remeasure { Name, Outcome, Placement, System, Table, UnitRow }
+import remeasure { Outcome, Placement, System }
 import ../numbers/ratio { Ratio }
 import ./helpers {
-  converted, expect_left_alone, expect_one_unclear, last_outcome, to_customary, to_metric, units,
-  with_metric,
+  converted, expect_left_alone, expect_one_unclear, last_outcome, outcomes, pick, to_customary,
+  to_metric, units, with_furlongs, with_metric,
 }
 import ./model { Model, Number, Stated, read_back }
 
@@ -30,14 +30,10 @@ test "replacing removes the a" {
     == "Waves of 1.6 feet to 3.3 feet are expected."
 }
 
-fn outcomes(text: Str) -> List<Outcome> {
-  remeasure.find(text, units, :metric).map(found => found.outcome)
-}
-
 test "the writer's own conversion of it is kept" {
   text = "Expect six inches to a foot (15 to 30 centimeters) of snow."
   expect_left_alone(text)
-  expect outcomes(text) == [Outcome.already_converted, Outcome.already_converted]
+  expect outcomes(text, :metric) == [Outcome.already_converted, Outcome.already_converted]
 }
 
 test "an a is no number if the amounts are equal, far apart or of different quantities" {
@@ -55,7 +51,7 @@ test "an a is no number if the amounts are equal, far apart or of different quan
 test "nor is it one without a measurement to join" {
   text = each("Have a cup of tea.", "It is an inch to a foot deep.", "Walk a mile to 3 shops.")
   expect_left_alone(text)
-  expect outcomes(text).is_empty()
+  expect outcomes(text, :metric).is_empty()
 }
 
 test "it's read wherever one would be" {
@@ -80,7 +76,7 @@ test "it's read wherever one would be" {
     model = model.replace(article, one)
   }
 
-  expect outcomes(text) == outcomes(model)
+  expect outcomes(text, :metric) == outcomes(model, :metric)
 }
 
 test "no other form or link makes it a number" {
@@ -109,10 +105,7 @@ test "a sentence that opens with an a joins the one before only if that's a rang
 }
 
 test "it's read with a caller's units too" {
-  names: List<Name> = [Name { singular: "furlong", plural: "furlongs" }]
-  furlong = UnitRow { quantity: :length, system: :customary, size: "201.168", names }
-  racing = Table(remeasure.standard_rows() + [furlong])
-  expect remeasure.convert("a furlong to 300 yards", racing, :metric, :replace)
+  expect remeasure.convert("a furlong to 300 yards", with_furlongs, :metric, :replace)
     == "200 meters to 270 meters"
 }
 
@@ -175,7 +168,7 @@ fn expect_rule_holds(frame: Str, number: Number, own: Model, unit: Model, system
   model = template.replace("@", stand_in)
 
   if is_rounded_into_range(model, Stated { number, unit: own }, unit, system) {
-    expect remeasure.find(text, units, system).map(found => found.outcome) == [Outcome.unstable]
+    expect outcomes(text, system) == [Outcome.unstable]
     return
   }
 
@@ -189,10 +182,10 @@ test "an a gives what one does in any range, and is no number beside any other a
   count: u8,
   choice: u8,
 ) {
-  frame = frames[Int(choice) % frames.size]
+  frame = pick(frames, choice)
   for unit in Model.all {
     relatives = Model.all.filter(other => other.quantity == unit.quantity) + [Model.cup]
-    own = relatives[(Int(choice) / frames.size) % relatives.size]
+    own = pick(relatives, Int(choice) / frames.size)
     expect_rule_holds(frame, Number.near(Ratio(Int(count)), 0), own, unit, own.other_system())
   }
 }

@@ -2,7 +2,7 @@
 
 import remeasure { Placement }
 import ./helpers {
-  converted, expect_one_unclear, expect_unclear, outcomes, to_customary, to_metric, units,
+  converted, expect_one_unclear, expect_unclear, outcomes, pick, to_customary, to_metric, units,
 }
 import ./spelling { spell }
 
@@ -44,8 +44,6 @@ const year_leads: List<Text> = [
 
 type Day = Int where 1 <= it <= 31
 type Year = Int where 1000 <= it <= 2200
-
-fn pick(choices: [Text], number: u8) -> Text { choices[Int(number) % choices.size] }
 
 fn ordinal(day: Day) -> Text {
   match day {

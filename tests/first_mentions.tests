@@ -1,8 +1,9 @@
 // A measurement is converted only at its first mention, for callers who ask.
 
-import remeasure { FirstMentionFinding, Name, Table, UnitRow }
+import remeasure { FirstMentionFinding, Table }
 import ./helpers {
-  expect_first_mentions, units, with_first_mentions, with_metric, without_parentheses,
+  expect_first_mentions, furlong, units, with_first_mentions, with_furlongs, with_metric,
+  without_parentheses,
 }
 
 const race = "The race is 26 miles. Few enjoy 26 miles.\n\nAfter 26 miles they rest."
@@ -145,14 +146,9 @@ test "it works with either system" {
 }
 
 test "it works with a caller's table" {
-  names: List<Name> = [Name { singular: "furlong", plural: "furlongs" }]
-  furlong = UnitRow { quantity: :length, system: :customary, size: "201.168", names }
   text = "Run 6 furlongs, and walk 6 Furlongs."
-  expect remeasure.convert_first_mentions(
-    text,
-    Table(remeasure.standard_rows() + [furlong]),
-    :metric,
-  ) == "Run 6 furlongs (1.2 kilometers), and walk 6 Furlongs."
+  expect remeasure.convert_first_mentions(text, with_furlongs, :metric)
+    == "Run 6 furlongs (1.2 kilometers), and walk 6 Furlongs."
   alone = remeasure.find_first_mentions(text, Table([furlong]), :metric)
   expect alone.map(found => found.outcome) is [:no_target_unit, :no_target_unit]
 }

@@ -4,7 +4,7 @@ import random
 import remeasure { Finding, FirstMentionFinding, System }
 import unicode
 import ./helpers { units, with_first_mentions }
-import ./jumble { jumbles, pick }
+import ./jumble { draw, jumbles }
 
 fn repeated_jumbles(seed: u64) -> List<Text> {
   jumbles(seed).chunks(4).map(texts => "{texts[0]}\n\n{texts[1]}; so {texts[0]}\n\n{texts[1]}")
@@ -37,8 +37,8 @@ const clauses = [
 test "the repeats are just those that the model finds" (seed: u64, is_metric: Bool) {
   var rng = random.new(seed), text = ""
   for _ in 0..30 {
-    text.add(pick(edit rng, clauses))
-    text.add(pick(edit rng, ". Then |; and then |.\n\nSo "))
+    text.add(draw(edit rng, clauses))
+    text.add(draw(edit rng, ". Then |; and then |.\n\nSo "))
   }
 
   system = if is_metric { System.metric } else { System.customary }

@@ -1,6 +1,19 @@
-import remeasure { FirstMentionOutcome, Outcome, Placement, System }
+import remeasure { FirstMentionOutcome, Name, Outcome, Placement, System, Table, UnitRow }
 
 pub const units = remeasure.standard_table()
+
+// A unit that the standard table lacks.
+pub const furlong = UnitRow {
+  quantity: :length,
+  system: :customary,
+  size: "201.168",
+  names: [Name { singular: "furlong", plural: "furlongs" }],
+}
+
+pub const with_furlongs = Table(remeasure.standard_rows() + [furlong])
+
+// Turns a generated number into one of the choices.
+pub fn pick<T: Copy>(choices: [T], number: Size) -> T { choices[number % choices.size] }
 
 // Every example also checks that a second run changes nothing.
 pub fn converted(text: Str, system: System, placement: Placement) -> Text {

@@ -2,7 +2,8 @@
 
 import remeasure { Name, Placement, System, Table, UnitRow }
 import ./helpers {
-  converted, expect_left_alone, last_outcome, to_customary, units, with_customary, with_metric,
+  converted, expect_left_alone, last_outcome, pick, to_customary, units, with_customary,
+  with_metric,
 }
 
 test "a small temperature that may be a change is left alone, and reported" {
@@ -88,8 +89,6 @@ const middles: List<Text> = [
   "; then, as the people who had lived there for many long years had told us",
   ": noon saw 25°C in town",
 ]
-
-fn pick(choices: [Text], number: u8) -> Text { choices[Int(number) % choices.size] }
 
 type Tenths = Int where -20 <= it <= 200
 type Amounts = List<Tenths> where 1 <= it.size <= 3

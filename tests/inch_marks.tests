@@ -1,9 +1,9 @@
 // Two apostrophes or primes are an inch mark.
 
 import random
-import remeasure { Outcome, System }
-import ./helpers { expect_left_alone, to_metric, units }
-import ./jumble { pick }
+import remeasure { System }
+import ./helpers { expect_left_alone, outcomes, to_metric }
+import ./jumble { draw }
 
 const marks: List<Text> = ["''", "’’", "′′"]
 
@@ -27,17 +27,13 @@ const leads =
 const numbers = "2|10|24|1.5|3/4|10½|ten|-4"
 const tails = "|.| wide| of rain| screen|-long|W|wide|s|x36#| x 3'| to 30# long| (61 cm)| 6|, 2 ft"
 
-fn outcomes(text: Str, system: System) -> List<Outcome> {
-  remeasure.find(text, units, system).map(found => found.outcome)
-}
-
 test "in any text, it's read just as a quotation mark is" (seed: u64) {
   var rng = random.new(seed)
   for _ in 0..50 {
-    var template = pick(edit rng, leads)
-      + pick(edit rng, numbers)
-      + pick(edit rng, "#|#| #")
-      + pick(edit rng, tails)
+    var template = draw(edit rng, leads)
+      + draw(edit rng, numbers)
+      + draw(edit rng, "#|#| #")
+      + draw(edit rng, tails)
 
     // An apostrophe may close a quotation that an apostrophe opened, so it needn't be feet there.
     if template.starts_with("the #") { template = template.replace("'", "′") }

@@ -12,7 +12,8 @@ const spellings = "mi|miles|Mile|km|ft|ft.|feet|foot|'|in|in.|inches|\"|m|cm|lb|
 const gaps = " | | |, |, |. |-|–| - | to | to | and | or | x |x| by |/| (|) |)| ± |\n|: |\"|é|--|\n- | to just over |/gas | reps || and a half |-and-a-half "
 const words = "between |from |rose |by |weighs |width |a |the |in |about |five | long |-long | warmer |warming to | above | over the 1990 mean | of | tall |at | or so | a day| water |Room |. The |? A |. Minus |U.S. |Dr. No |E. |an |\n\n"
 
-pub fn pick(edit rng: random.Rng, choices: Str) -> Text {
+// `choices` are separated by bars.
+pub fn draw(edit rng: random.Rng, choices: Str) -> Text {
   all = choices.split('|').list()
   all[rng.below(all.size)]
 }
@@ -20,14 +21,14 @@ pub fn pick(edit rng: random.Rng, choices: Str) -> Text {
 fn jumble(edit rng: random.Rng, has_words: Bool) -> Text {
   var text = ""
   for _ in 0..=rng.below(4) {
-    if rng.below(3) == 0 { text.add(pick(edit rng, words)) }
-    text.add(pick(edit rng, if has_words and rng.below(3) > 0 { spelled } else { numbers }))
+    if rng.below(3) == 0 { text.add(draw(edit rng, words)) }
+    text.add(draw(edit rng, if has_words and rng.below(3) > 0 { spelled } else { numbers }))
     if rng.below(4) > 0 {
-      text.add(pick(edit rng, joints))
-      text.add(pick(edit rng, spellings))
+      text.add(draw(edit rng, joints))
+      text.add(draw(edit rng, spellings))
     }
 
-    text.add(pick(edit rng, gaps))
+    text.add(draw(edit rng, gaps))
   }
 
   text

@@ -2,8 +2,8 @@
 
 import remeasure { Outcome, Placement }
 import ./helpers {
-  converted, expect_left_alone, expect_one_unclear, expect_unclear, outcomes, to_metric, units,
-  with_customary, with_metric,
+  converted, expect_left_alone, expect_one_unclear, expect_unclear, outcomes, pick, to_metric,
+  units, with_customary, with_metric,
 }
 
 test "a label isn't converted" {
@@ -43,8 +43,6 @@ const phrases: List<Text> = [
   "9°F warmer",
   "five to 10 mi",
 ]
-
-fn pick(choices: [Text], number: u8) -> Text { choices[Int(number) % choices.size] }
 
 test "any label stays as it's written, and what follows is converted as it is alone" (
   choices: [u8; 4],

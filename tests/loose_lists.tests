@@ -1,7 +1,7 @@
 // A list is converted whole or not at all.
 
 import remeasure { Finding }
-import ./helpers { expect_left_alone, expect_one_unclear, to_metric, units }
+import ./helpers { expect_left_alone, expect_one_unclear, pick, to_metric, units }
 
 test "a list that can't be read whole is refused" {
   expect_one_unclear(
@@ -44,8 +44,6 @@ const leads: List<Text> = [
   "On day 400, ",
   "It is 5 kg, ",
 ]
-
-fn pick(choices: [Text], number: u8) -> Text { choices[Int(number) % choices.size] }
 
 test "any list is one finding, which is converted if it rises to an and or an or, or else refused" (
   drawn: Items,

@@ -3,7 +3,7 @@
 import remeasure { Outcome, System }
 import ../numbers/ratio { Ratio }
 import ./helpers {
-  converted, expect_left_alone, expect_one_unclear, outcomes, to_customary, to_metric, units,
+  converted, expect_left_alone, expect_one_unclear, outcomes, pick, to_customary, to_metric, units,
   with_metric,
 }
 import ./model { Drawn, Model, Number, Stated, Written, expect_close, read_back }
@@ -38,7 +38,7 @@ test "neither end is converted without the other" {
     ),
   )
   expect to_metric(text) == text
-  expect remeasure.find(text, units, :metric).map(found => found.outcome)[..2] == [first, second]
+  expect outcomes(text, :metric)[..2] == [first, second]
 }
 
 test "any such range keeps one unit, its precision and its order" (
@@ -145,14 +145,14 @@ test "any range gets the units and figures that it would without those words" (
   high: Drawn,
   choices: [u8; 3],
 ) {
-  words = qualifiers[Int(choices[0]) % qualifiers.size]
+  words = pick(qualifiers, choices[0])
   (lead, link) =
-    [("", "to"), ("from ", "up to"), ("", "through"), ("between ", "and")][Int(choices[1]) % 4]
+    pick([("", "to"), ("from ", "up to"), ("", "through"), ("between ", "and")], choices[1])
   for unit in Model.all.filter(own => own != :stone) {
     relatives = Model.all.filter(
       other => other.quantity == unit.quantity and other.system == unit.system and other != :stone
     )
-    (first, other) = (in_full(low.number(), unit), relatives[Int(choices[2]) % relatives.size])
+    (first, other) = (in_full(low.number(), unit), pick(relatives, choices[2]))
     template = "{lead}{first} {link} @{in_full(high.number(), other)}"
     expect_same_without_words(template, words, unit.other_system())
   }
@@ -201,7 +201,7 @@ test "an end with a number isn't converted without the other either" {
     ),
   )
   expect to_metric(text) == text
-  expect remeasure.find(text, units, :metric).map(found => found.outcome)[..2] == [first, second]
+  expect outcomes(text, :metric)[..2] == [first, second]
   expect to_customary("61 mi to just over 100 km") == "61 mi to just over 62 mi"
 }
 
@@ -257,9 +257,9 @@ test "whatever the sizes, where a change led is converted as a temperature or re
   reached: Degrees,
   choices: [u8; 3],
 ) {
-  lead = moves[Int(choices[0]) % moves.size]
-  link = ["to", "up to", "through"][Int(choices[1]) % 3]
-  words = qualifiers[Int(choices[2]) % qualifiers.size]
+  lead = pick(moves, choices[0])
+  link = pick(["to", "up to", "through"], choices[1])
+  words = pick(qualifiers, choices[2])
   for (scale, system) in [("°F", System.metric), ("°C", System.customary)] {
     for end in [reached, change + 1, 2 * change - 1, 2 * change] {
       text = "{lead} {change}{scale} {link} {words} {end}{scale}."

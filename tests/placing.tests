@@ -3,7 +3,7 @@
 import random
 import remeasure { System }
 import ./helpers { to_metric, units }
-import ./jumble { jumbles, pick }
+import ./jumble { draw, jumbles }
 
 test "in any jumble, parentheses are all that's added" (seed: u64) {
   for text in jumbles(seed) {
@@ -66,7 +66,7 @@ const closings = ") |” |* |; |. |.\n\n|? |… |-long |, é | in all | and more
 test "replacing keeps the marks, spaces and words on both sides" (seed: u64) {
   var rng = random.new(seed), text = "", expected = ""
   for _ in 0..=rng.below(6) {
-    (opening, closing) = (pick(edit rng, openings), pick(edit rng, closings))
+    (opening, closing) = (draw(edit rng, openings), draw(edit rng, closings))
     (phrase, result) = phrases[rng.below(phrases.size)]
     text.add("Then {opening}{phrase}{closing}")
     expected.add("Then {opening}{result}{closing}")

@@ -2,7 +2,7 @@
 
 import remeasure { Quantity, System }
 import ../numbers/ratio { Ratio }
-import ./helpers { converted }
+import ./helpers { converted, pick }
 import ./model {
   Drawn, Model, Number, Places, Printed, Scale, Sense, Stated, Written, expect_close, parsed,
   read_back,
@@ -47,7 +47,7 @@ test "so does a whole number with a plain fraction, reduced or not" (
   is_hyphenated: Bool,
 ) {
   bottoms = List.filled_by(15, index => index + 2) + [32, 64]
-  bottom = bottoms[Int(choices[0]) % bottoms.size]
+  bottom = pick(bottoms, choices[0])
   top = 1 + Int(choices[1]) % (bottom - 1)
   number = Number {
     text: "{Int(whole).with_commas()}{if is_hyphenated { "-" } else { " " }}{top}/{bottom}",
@@ -86,7 +86,7 @@ test "a range keeps one unit, its precision and its order" (low: Written, far: W
 
 fn relative_of(unit: Model, choice: u8) -> Model {
   relatives = Model.all.filter(other => other.quantity == unit.quantity)
-  relatives[Int(choice) % relatives.size]
+  pick(relatives, choice)
 }
 
 test "so does one whose ends are in different units or systems" (

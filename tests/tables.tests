@@ -1,11 +1,5 @@
-import remeasure { Ambiguity, Name, Table, TableError, UnitRow }
-
-const furlong = UnitRow {
-  quantity: :length,
-  system: :customary,
-  size: "201.168",
-  names: [Name { singular: "furlong", plural: "furlongs" }],
-}
+import remeasure { Ambiguity, Table, TableError, UnitRow }
+import ./helpers { furlong }
 
 test "a caller can add a unit" {
   units = Table(remeasure.standard_rows() + [furlong])

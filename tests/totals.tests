@@ -1,7 +1,7 @@
 // A total isn't converted without its share, which has no unit to convert.
 
-import remeasure { Name, Outcome, Placement, Table, UnitRow }
-import ./helpers { converted, expect_unclear, to_metric, units, with_metric }
+import remeasure { Outcome, Placement }
+import ./helpers { converted, expect_unclear, pick, to_metric, units, with_furlongs, with_metric }
 import ./model { Model }
 import ./spelling { in_digits, spell }
 
@@ -93,16 +93,11 @@ test "another reason to leave a total alone is still given" {
 }
 
 test "a total in a caller's unit is refused too" {
-  names: List<Name> = [Name { singular: "furlong", plural: "furlongs" }]
-  furlong = UnitRow { quantity: :length, system: :customary, size: "201.168", names }
-  racing = Table(remeasure.standard_rows() + [furlong])
-  expect remeasure.find("2 of the 6 furlongs", racing, :metric)[0].outcome == :unclear
+  expect remeasure.find("2 of the 6 furlongs", with_furlongs, :metric)[0].outcome == :unclear
 }
 
 const links: List<Text> = ["in", "of", "out of", "IN", "Out\nOf"]
 const determiners: List<Text> = ["", "the ", "every ", "its ", "their ", "these ", "THOSE "]
-
-fn pick(choices: [Text], number: u8) -> Text { choices[Int(number) % choices.size] }
 
 fn written(number: Int, choice: u8) -> Text {
   pick(["{number}", in_digits(number), spell(number)], choice)

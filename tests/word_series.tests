@@ -1,8 +1,8 @@
 // The rules on several amounts hold for words.
 
-import remeasure { Outcome, System }
+import remeasure { System }
 import ./helpers {
-  expect_left_alone, expect_one_unclear, to_customary, to_metric, units, with_metric,
+  expect_left_alone, expect_one_unclear, outcomes, to_customary, to_metric, with_metric,
 }
 import ./spelling { in_digits, spell }
 
@@ -144,10 +144,6 @@ test "a number in words does what its digits do, wherever it stands" {
 
 fn fill(frame: Str, first: Str, second: Str) -> Text {
   frame.replace_first("#", first).replace_first("#", second)
-}
-
-fn outcomes(text: Str, system: System) -> List<Outcome> {
-  remeasure.find(text, units, system).map(found => found.outcome)
 }
 
 test "a word that's prose is no part of a measurement" {

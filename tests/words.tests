@@ -2,8 +2,8 @@
 
 import remeasure { Outcome }
 import ./helpers {
-  converted, expect_left_alone, last_outcome, to_customary, to_metric, units, with_customary,
-  with_metric,
+  converted, expect_left_alone, last_outcome, outcomes, to_customary, to_metric, units,
+  with_customary, with_metric,
 }
 import ./model { Model }
 import ./spelling { in_digits, spell }
@@ -93,7 +93,7 @@ test "a temperature is told from a change" {
 test "the writer's own conversion is kept" {
   text = each("It is five miles (8 km) away.", "It is 5 miles (eight kilometers) away.")
   expect_left_alone(text)
-  expect remeasure.find(text, units, each(:metric, :customary)).map(found => found.outcome)
+  expect outcomes(text, each(:metric, :customary))
     == [Outcome.already_converted, Outcome.already_converted]
 }
 
