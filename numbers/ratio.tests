@@ -3,7 +3,7 @@ test "decimals and quotients are read exactly" {
   expect Ratio.parse(text) is some(ratio) and ratio.equals(Ratio(top, bottom))
 }
 
-test "anything else is refused" {
+test "text that's neither a decimal nor a quotient is refused" {
   expect Ratio.parse(each("", ".", "1/0", "1/-2", "1/2/3", "1.2.3", ".-5", "1e3", " 1")) is none
 }
 

@@ -44,7 +44,7 @@ test "a number ends where its form does" {
   expect read_numeral(text)?.digits == digits
 }
 
-test "one in words ends where another starts" {
+test "a number in words ends where another starts" {
   (first, rest) = each(
     ("two hundred", " and three hundred"),
     ("two thousand", " and three thousand"),
@@ -58,7 +58,7 @@ test "one in words ends where another starts" {
   expect read_numeral(first + rest)?.size() == first.size
 }
 
-test "other text isn't a number" {
+test "a lone sign, a padded code or a word such as a isn't a number" {
   expect read_numeral(
     each("", "-", ".", "007", "minus", "minus3", "a", "tent", "a lot", "a third", "eighth")
   ) is none

@@ -15,7 +15,7 @@ test "a sentence ends at a blank line, or at a stop before a capital" {
   expect first_sentence(first + rest, units) == first
 }
 
-test "it doesn't end anywhere else" {
+test "a sentence doesn't end at a line break, an abbreviation, or a stop before a number" {
   text = each(
     "",
     "One\nTwo",

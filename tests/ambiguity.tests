@@ -54,7 +54,7 @@ test "none of the words in NOTES.md is converted without context" {
   }
 }
 
-test "context shows that it's a unit" {
+test "context shows that a word such as in or pounds is a unit" {
   expect to_metric("It's 4 in long and 2 in wide.") == "It's 10 cm long and 5 cm wide."
   expect to_metric("Width: 4 in\n") == "Width: 10 cm\n"
   expect to_metric("2 in of rain; a 9 in pan; 4in") == "5 cm of rain; a 23 cm pan; 10cm"

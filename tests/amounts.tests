@@ -21,7 +21,7 @@ test "the unit suits the amount and the writer's unit" {
   expect to_customary("5 ml; 250 ml; 2 L; 50 L") == "1 tsp; 8.5 fl oz; 2.1 qt; 13.2 gal"
 }
 
-test "the style is kept" {
+test "a result keeps its original's style" {
   expect to_metric("5lb; 5\u{a0}lb; 12′") == "2.3kg; 2.3\u{a0}kg; 3.7 m"
   expect to_metric("a 10-mile hike to the 20 mile mark")
     == "a 16-kilometer hike to the 32 kilometer mark"
@@ -69,11 +69,11 @@ test "a word such as million is part of the number" {
     == "8 to 16 million km; 800 to 8 million km"
 }
 
-test "it isn't kept where an earlier number would seem to share it" {
+test "a result drops its million where an earlier number would seem to share it" {
   expect to_metric("1,000 to 500 million acres") == "400 to 202,000,000 hectares"
 }
 
-test "the grammar still fits" {
+test "an article and a singular unit still fit after replacing" {
   expect to_metric("A 5-mile hike, an 8-mile ride") == "An 8-kilometer hike, a 13-kilometer ride"
   expect to_metric("a 7 mile run; a 1 mile walk") == "an 11 kilometer run; a 1.6 kilometer walk"
   expect to_metric("Trail A 5 mi, via 5 mi, than 10 mi") == "Trail A 8 km, via 8 km, than 16 km"

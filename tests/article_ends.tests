@@ -19,7 +19,7 @@ test "a range with an a for one end is converted whole" {
   expect to_metric("Expect {range} of snow.") == "Expect {result} of snow."
 }
 
-test "replacing removes the a" {
+test "replacing removes the a of a range's end" {
   expect to_metric("Expect between half an inch and an inch of rain.")
     == "Expect between 1.3 centimeters and 2.5 centimeters of rain."
   expect to_metric("Add a cup to a cup and a half of stock.")
@@ -30,7 +30,7 @@ test "replacing removes the a" {
     == "Waves of 1.6 feet to 3.3 feet are expected."
 }
 
-test "the writer's own conversion of it is kept" {
+test "the writer's own conversion of a range with an a is kept" {
   text = "Expect six inches to a foot (15 to 30 centimeters) of snow."
   expect_left_alone(text)
   expect outcomes(text, :metric) == [Outcome.already_converted, Outcome.already_converted]
@@ -48,13 +48,13 @@ test "an a is no number if the amounts are equal, far apart or of different quan
   expect to_metric("{head} {amount} {tail}") == "{head} {result} {tail}"
 }
 
-test "nor is it one without a measurement to join" {
+test "an a is no number without a measurement to join" {
   text = each("Have a cup of tea.", "It is an inch to a foot deep.", "Walk a mile to 3 shops.")
   expect_left_alone(text)
   expect outcomes(text, :metric).is_empty()
 }
 
-test "it's read wherever one would be" {
+test "an a that ends a range is read wherever the word one would be" {
   text = each(
     "EXPECT SIX INCHES TO A FOOT OF SNOW.",
     "Expect six inches up to a\nfoot of snow.",
@@ -79,7 +79,7 @@ test "it's read wherever one would be" {
   expect outcomes(text, :metric) == outcomes(model, :metric)
 }
 
-test "no other form or link makes it a number" {
+test "an a is no number before a symbol or a plural, or after a link other than to" {
   other = each(
     "to a-foot",
     "to a ft",
@@ -95,7 +95,7 @@ test "no other form or link makes it a number" {
   expect to_metric("It is 6 inches {other} deep.") == "It is 15 centimeters {other} deep."
 }
 
-test "it isn't taken from a fraction that it's part of" {
+test "an a isn't taken from a fraction that it's part of" {
   expect_one_unclear(each("1/2 a mile to 2 miles", "a fifth of a mile to 2 miles"), :metric)
 }
 
@@ -104,7 +104,7 @@ test "a sentence that opens with an a joins the one before only if that's a rang
   expect last_outcome("Warming is real. A foot bridge fell at 2°C.", :customary) is :converted(_)
 }
 
-test "it's read with a caller's units too" {
+test "an a ends a range in a caller's units too" {
   expect remeasure.convert("a furlong to 300 yards", with_furlongs, :metric, :replace)
     == "200 meters to 270 meters"
 }
@@ -190,7 +190,7 @@ test "an a gives what one does in any range, and is no number beside any other a
   }
 }
 
-test "that holds for equal amounts, and on both sides of each limit" {
+test "the rule on an a holds for equal amounts, and on both sides of each limit" {
   (frame, share) = (each(frames[..2]), each(Ratio(1, 20), Ratio(1), Ratio(20)))
   for unit in Model.all.filter(is_extent) {
     for own in Model.all.filter(other => other.quantity == unit.quantity) {

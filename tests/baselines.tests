@@ -94,7 +94,7 @@ test "over a stretch of time is a temperature, whatever describes or follows it"
     == "It hit 104°F over {lead} {stretch}{tail}."
 }
 
-test "so is over or under anything else that isn't a baseline" {
+test "over or under anything that isn't a baseline is a temperature" {
   tail = each(
     "over yesterday and today",
     "over the 1991–2020 baseline period",

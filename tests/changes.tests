@@ -9,14 +9,14 @@ test "a range of changes doesn't end as a temperature" {
   expect_one_unclear("Temperatures are projected to increase 2°F to 11.5°F by 2100.", :metric)
 }
 
-test "one that can only be a range is converted" {
+test "a pair that can only be a range of changes is converted" {
   expect with_customary("It will rise by 1.1 to 6.4°C.")
     == "It will rise by 1.1 to 6.4°C (2.0 to 11.5°F)."
   expect with_customary("It will be 1.1°C to 6.4°C warmer.")
     == "It will be 1.1°C to 6.4°C (2.0°F to 11.5°F) warmer."
 }
 
-test "so is a change that leads to a lesser amount, or to one that isn't small" {
+test "a change that leads to a lesser amount, or to one that isn't small, is converted" {
   expect with_customary("It rose 1°C to 10°C.") == "It rose 1°C to 10°C (1.8°F to 50°F)."
   expect with_customary("It fell 1°C to -6°C.") == "It fell 1°C to -6°C (1.8°F to 21°F)."
   expect with_metric("It fell 9°F to 5°F.") == "It fell 9°F to 5°F (5°C to -15°C)."
@@ -62,7 +62,7 @@ test "a change and its destination are each converted as if alone, unless they m
   }
 }
 
-test "amounts on different scales are compared by their size" {
+test "a change and a temperature on different scales are compared by their size" {
   expect_one_unclear("It rose 0.5°F to 6°C.", :customary)
   expect with_metric("It fell 5°C to 8°F.") == "It fell 5°C to 8°F (5°C to -13.3°C)."
 }

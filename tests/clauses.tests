@@ -7,7 +7,7 @@ test "the next step of a recipe doesn't make a temperature a change" {
     == "- Preheat oven to 350°F (177°C)\n- Drop spoonfuls on a tray"
 }
 
-test "nor does a remark after a dash" {
+test "a remark after a dash doesn't make a temperature a change" {
   expect to_metric("It hit 95°F - hotter than ever.") == "It hit 35°C - hotter than ever."
 }
 
@@ -37,7 +37,7 @@ test "no later word reaches back past the end of a clause" {
   expect to_metric("It hit 95°F\n{line}") == "It hit 35°C\n{line}"
 }
 
-test "no earlier verb reaches past it" {
+test "no earlier verb reaches past the end of a clause" {
   lead = each("Temperatures are rising", "Prices are up", "Let it cool", "A storm went by")
   for gap in clause_breaks {
     expect to_metric("{lead}{gap}95°F now") == "{lead}{gap}35°C now"

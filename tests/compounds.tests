@@ -12,7 +12,7 @@ test "a compound is one amount, as precise as its last part" {
   expect with_metric("2 yd 1 ft 6 in") == "2 yd 1 ft 6 in (2.29 m)"
 }
 
-test "the last part's unit may be left out" {
+test "the unit of a compound's last part may be left out" {
   expect with_metric("6 ft 2 in his socks") == "6 ft 2 (1.88 m) in his socks"
   expect to_metric("a 6-foot-2 guard") == "a 1.88-meter guard"
 }
@@ -38,7 +38,7 @@ test "a range of heights is never turned around" {
   }
 }
 
-test "other neighbors aren't parts" {
+test "a count, an ordinal or too large an amount is no part of a compound" {
   expect to_metric("lift 5 lb 8-10 times") == "lift 2.3 kg 8-10 times"
   expect to_metric("the 1st 5 lb") == "the 1st 2.3 kg"
   expect to_metric("1 lb 20 oz") == "450 g 570 g"
@@ -90,7 +90,7 @@ test "a flat exponent is never a compound's last part" {
   expect to_metric("5ft{power}") == to_metric("5ft {power}in")
 }
 
-test "nor is a count of times" {
+test "a count of times is never a compound's last part" {
   count = each("3 times", "2 or 3 times", "2-3 times", "2 to 3 times")
   expect to_metric("He fell 6 ft {count}") == "He fell 1.8 m {count}"
   expect to_metric("He fell 6 foot {count}").ends_with(count)
@@ -108,12 +108,12 @@ test "the minutes and seconds of an angle are never lengths" {
   expect to_metric("a 90° 2{second} pipe, 5 ft long").ends_with("1.5 m long")
 }
 
-test "a range doesn't lose its feet" {
+test "a range from a compound doesn't lose its larger part" {
   expect_one_unclear("He is 5 ft 10 in to 11 in tall.", :metric)
   expect_one_unclear("The baby weighed 7 lb 8 oz to 10 oz.", :metric)
 }
 
-test "one whose end can't go on from its last part is converted" {
+test "a range whose end can't go on from a compound's last part is converted" {
   expect with_metric("He is 5 ft 10 in to 6 ft tall.")
     == "He is 5 ft 10 in to 6 ft (1.78 m to 1.83 m) tall."
   expect with_metric("It grew from 1 ft 2 in to 20 in.")
@@ -143,7 +143,7 @@ test "an end that may share the compound's larger part is refused, and any other
   }
 }
 
-test "it's refused in either system, with any digits, and anywhere in a series" {
+test "an end that may share a compound's larger part is refused in any system, digits or series" {
   expect_one_unclear(each("1 m 80 cm to 90 cm", "2 kg 500 g to 500.5 g"), :customary)
   expect_one_unclear(
     each(
@@ -158,7 +158,7 @@ test "it's refused in either system, with any digits, and anywhere in a series" 
   )
 }
 
-test "a dimension or a tolerance isn't such an end" {
+test "a dimension or a tolerance doesn't share a compound's larger part" {
   link = each(" x ", " ± ")
   expect to_metric("5 ft 2 in{link}4 in") == "1.57 m{link}0.1 m"
 }

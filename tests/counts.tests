@@ -8,7 +8,7 @@ test "a count isn't converted" {
   expect to_customary("Do 10 x 100 m sprints.") == "Do 10 x 330 ft sprints."
 }
 
-test "a dimension is" {
+test "a dimension that looks like a count is converted" {
   expect with_customary("A 10 x 100 m strip.") == "A 10 x 100 m (33 x 330 ft) strip."
 }
 
@@ -42,14 +42,14 @@ test "any count stays as it's written, and just its length is converted" (
   }
 }
 
-test "a length before it doesn't take the count as its other end" {
+test "a length before a count doesn't take that as its other end" {
   gap = each(" - ", "-", " to ", " or ", ", ", "/")
   text = "Jump 6 ft{gap}4 x 10 ft reps"
   expect to_metric(text) == "Jump 1.8 m{gap}4 x 3 m reps"
   expect with_metric(text) == "Jump 6 ft (1.8 m){gap}4 x 10 ft (3 m) reps"
 }
 
-test "anything but a bare whole number times one length is converted as before any other noun" {
+test "before laps, nothing is a count but a bare whole number times one length" {
   size = each(
     "2.5 x 100 m",
     "2½ x 100 m",
@@ -64,7 +64,7 @@ test "anything but a bare whole number times one length is converted as before a
   expect to_customary("{size} laps") == to_customary("{size} plots").replace("plots", "laps")
 }
 
-test "the noun has to be the next word" {
+test "a noun such as laps shows a count only if it's the next word" {
   tail = each(" pool for laps", ", laps aside", ". Laps are free.", " lapse", " lap pool")
   expect to_customary("10 x 100 meters{tail}") == "33 x 330 feet{tail}"
 }

@@ -23,7 +23,7 @@ test "a date between two amounts stays" {
     == "It grew from 120 hectares {date} to 202 hectares."
 }
 
-test "so does one before a list" {
+test "a date before a list stays" {
   expect to_metric("On Jan. 5, 10 or 12 inches of snow fell.")
     == "On Jan. 5, 25 or 30 centimeters of snow fell."
 }
@@ -94,7 +94,7 @@ test "any date stays, and what follows is converted as it is alone" (
   }
 }
 
-test "that holds for every month, and for a day in any form" {
+test "a date stays in every month, and with a day in any form" {
   expect_date_stays(each(months)[..3] + ". 21st")
   expect_date_stays(
     each(
@@ -223,7 +223,7 @@ test "any number that can't be a day or a year is read after a month as it is af
   for number in numbers { expect_same_as_highs(month, " {number}{end}") }
 }
 
-test "so is one that a colon, a bracket or a dash parts from the month" (
+test "a number that a colon, a bracket or a dash parts from a month is read as after Highs" (
   day: Day,
   choices: [u8; 3],
 ) {

@@ -41,7 +41,7 @@ test "the temperature at a height isn't its conversion" {
   expect with_metric("at 5,000 ft (10°C)") == "at 5,000 ft (1,520 m) (10°C)"
 }
 
-test "an oven's other settings never hide one" {
+test "an oven's other settings never hide a conversion" {
   setting = each("gas 4", "Gas Mark 4", "fan")
   expect_left_alone("350°F/180°C/{setting}")
   expect_left_alone("180°C/350°F/{setting}")

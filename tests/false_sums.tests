@@ -57,7 +57,7 @@ test "any length is refused if it ends in a lone fraction or has feet after mile
   }
 }
 
-test "that holds in words, in a range, and with more parts to come" {
+test "lengths that may be separate are refused in words, in a range, and before more parts" {
   expect_one_unclear(
     each(
       "six feet and half an inch",
@@ -98,7 +98,7 @@ test "any number of things or of time stays, and the feet are converted as they 
   }
 }
 
-test "so does one in words" {
+test "a number of days in words stays after feet" {
   expect to_metric("It rose 1 foot three days ago.") == "It rose 30 centimeters three days ago."
 }
 

@@ -42,14 +42,14 @@ test "what's written differently is a first mention" {
   )
 }
 
-test "capitals and the kind of space don't matter" {
+test "a repeat may differ in its capitals and its kind of space" {
   space = each(" ", "\n", "\r\n  ", "  ", "\u{a0}", "\u{202f}")
   expect_first_mentions("Ten miles (16 kilometers) is far, but ten{space}miles is the plan.")
   (heading, body) = ("TEN{space}MILES", "\n\nWe ran ten miles.")
   expect with_first_mentions(heading + body) == with_metric(heading) + body
 }
 
-test "a range, a list, a dimension or a compound is compared whole" {
+test "a range, a list, a dimension or a compound only repeats as a whole" {
   (whole, piece) = each(
     ("5 to 10 miles (8 to 16 kilometers)", "10 miles (16 kilometers)"),
     ("between 5 ft and 6 ft (1.5 m and 1.8 m)", "6 ft (1.8 m)"),
@@ -66,7 +66,7 @@ test "a range, a list, a dimension or a compound is compared whole" {
   )
 }
 
-test "so is a range that's parted into two findings" {
+test "a range that's parted into two findings only repeats as a whole" {
   range = each(
     "8 inches (20 centimeters) to just over a foot (30 centimeters)",
     "a foot (30 centimeters) to at least 8 inches (20 centimeters)",
@@ -99,7 +99,7 @@ test "a first mention counts even if its parentheses change how it's read" {
   expect_first_mentions("It's a 10-mile-long (16-kilometer) lake. It has a 10-mile shore.")
 }
 
-test "parentheses that hold no conversion don't matter" {
+test "parentheses that hold no conversion don't affect what's a repeat" {
   aside = each("(10°C)", "(10°C)or so")
   expect with_first_mentions("Camp at 5,000 ft. Rest at 5,000 ft {aside}.")
     == "Camp at 5,000 ft (1,520 m). Rest at 5,000 ft {aside}."
@@ -107,7 +107,7 @@ test "parentheses that hold no conversion don't matter" {
     == "Camp at 5,000 ft (1,520 m) {aside}. Rest at 5,000 ft."
 }
 
-test "the conversion has to be the same too" {
+test "a repeat has to have the same conversion as its first mention" {
   expect_first_mentions(
     "It was 40°F (4.4°C) at dawn. Noon was 40°F (22°C) warmer. At dusk it was 40°F."
   )
@@ -125,19 +125,19 @@ test "prose is neither a first mention nor a repeat" {
   expect outcomes is [:may_be_prose, :converted("9 kilograms"), :repeat, :may_be_prose]
 }
 
-test "nor is what's unclear" {
+test "what's unclear is neither a first mention nor a repeat" {
   (share, park) = ("It burned 300 out of 500 acres.", "The park has 500 acres (202 hectares).")
   expect expect_first_mentions("{share} {park}") is [:unclear, :converted(_)]
   expect expect_first_mentions("{park} {share}") is [:converted(_), :unclear]
 }
 
-test "nor is what's unstable" {
+test "what's unstable is neither a first mention nor a repeat" {
   unstable = "It's 3 m, 4 in/10 cm."
   outcomes = expect_first_mentions("{unstable} Walk 3 m (10 ft). {unstable}", :customary)
   expect outcomes is [:unstable, _, _, :converted(_), :unstable, _, _]
 }
 
-test "it works with either system" {
+test "first mentions are found with either system" {
   expected = "The wall is 3 m by 4 m (10 ft by 13 ft). The floor is 3 m by 4 m too. "
     + "The path is 2 km (1.2 mi). The lane is 2 km."
   expect_first_mentions(expected, :customary)
@@ -145,7 +145,7 @@ test "it works with either system" {
   expect outcomes.size == 4 and outcomes.all(outcome => outcome == :already_in_system)
 }
 
-test "it works with a caller's table" {
+test "first mentions are found with a caller's table" {
   text = "Run 6 furlongs, and walk 6 Furlongs."
   expect remeasure.convert_first_mentions(text, with_furlongs, :metric)
     == "Run 6 furlongs (1.2 kilometers), and walk 6 Furlongs."
@@ -174,7 +174,7 @@ test "a measurement that the writer converted is a first mention" {
   expect outcomes is [:already_converted, .., :repeat]
 }
 
-test "but not if the writer's conversion says something else" {
+test "a measurement is no first mention if the writer's conversion says something else" {
   (given, again) = each(
     ("1 cup (120 g) of flour", "1 cup of milk"),
     ("10 miles (20 km)", "10 miles"),

@@ -7,7 +7,7 @@ test "a pair of amounts isn't a fraction" {
   expect_unclear("a 50/60 lb bag", :metric)
 }
 
-test "no two neighboring amounts are" {
+test "no two close amounts with a slash between them are taken for a fraction" {
   (low, rise) = (each(10..=60), each(1, 2, 5, 10))
   expect_unclear("{low}/{low + rise}°F", :metric)
   if low + rise is not 16 | 32 | 64 { expect_unclear("{low}/{low + rise} mph", :metric) }
@@ -25,13 +25,13 @@ test "a fraction is read at its value or refused, and a ruler's or a recipe's is
   }
 }
 
-test "so are a half degree, and tenths or thirty-seconds of one unit" {
+test "a half degree, and tenths or thirty-seconds of one unit, are read as fractions" {
   expect to_metric("1/2°F warmer; 2/10 mile; 4/32 inch")
     == "0.28°C warmer; 320 meters; 3.2 millimeters"
   expect to_metric(`4/32" deep`) == "3.2 mm deep"
 }
 
-test "nor is other shorthand with a dash taken for a plain range" {
+test "an exponent or shared thousands with a dash isn't taken for a plain range" {
   expect_unclear(each("1.5 x 10-3 ft", "2 × 10−6 mi", "5-6,000 ft", "10–15,000 feet"), :metric)
   expect to_metric("5-600,000 ft") == "1.5-183,000 m"
 }
@@ -43,11 +43,11 @@ test "a fraction after a whole number needn't be reduced" {
     == "Go 1 2/10 miles (1.9 kilometers) to the gate."
 }
 
-test "other unusual fractions are refused" {
+test "an unusual fraction is refused if it's alone or its bottom is large" {
   expect_unclear(each("Buy 2 50/60 lb bags.", "Walk 5/6 mile.", "Set it to 68/72°F."), :metric)
 }
 
-test "after a whole number, just those up to sixteenths and a ruler's finer ones are added" {
+test "after a whole number, just fractions up to sixteenths and a ruler's finer ones are added" {
   bottom = each(2..=65)
   for top in 1..bottom {
     is_read = bottom is 2..=16 | 32 | 64 or last_outcome("{top}/{bottom} mi", :metric) != :unclear
@@ -56,6 +56,6 @@ test "after a whole number, just those up to sixteenths and a ruler's finer ones
   }
 }
 
-test "that doesn't go for a temperature, or a whole number that's further off" {
+test "an unusual fraction is refused in a temperature, or if its whole number is further off" {
   expect_unclear(each("98 4/8°F", "98 3/4°F", "4 and 6/8 lb", "2 to 4/8 lb", "2 x 4/8 ft"), :metric)
 }

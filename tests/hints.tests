@@ -17,7 +17,7 @@ test "a small temperature that may be a change is left alone, and reported" {
   expect last_outcome(text, :customary) == :unclear
 }
 
-test "so is one in Fahrenheit" {
+test "a small Fahrenheit temperature that may be a change is left alone, and reported" {
   expect_left_alone("Keep warming below 2.7°F.")
   expect last_outcome("Keep warming below 2.7°F.", :metric) == :unclear
 }
@@ -29,7 +29,7 @@ test "an earlier change is a hint, and is still converted" {
   expect last_outcome(text, :customary) == :unclear
 }
 
-test "one that isn't small, or has no hint in its sentence, is still a temperature" {
+test "a temperature that isn't small, or has no hint in its sentence, is still converted" {
   (head, result, tail) = each(
     ("It will rise to 5°C", "41°F", "."),
     ("After warming to 10°C", "50°F", ", add the yeast."),
@@ -167,12 +167,12 @@ test "a hint reaches past an abbreviation's period" {
   expect last_outcome("Warming in {name} could reach 3°C.", :customary) == :unclear
 }
 
-test "a unit isn't such an abbreviation" {
+test "a hint doesn't reach past a period that follows a unit" {
   amount = each("20°C", "20 degrees C", "2 million L", "5 km", "68°F")
   expect last_outcome("Warming gave us {amount}. It fell to 2°C.", :customary) == :converted("36°F")
 }
 
-test "nor is the end of a caller's unit" {
+test "a hint doesn't reach past a caller's unit that ends like an initial" {
   symbol = each("°R", "deg R", "deg.R", "Ra-Mt")
   own = Table(
     remeasure.standard_rows() + [scale(:other("absolute"), "5/9", "491.67", symbol, "Rankine")]

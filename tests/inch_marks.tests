@@ -13,9 +13,9 @@ test "a doubled mark is inches" {
   expect to_metric("It is 24'' x 36''.") == "It is 61 cm x 91 cm."
 }
 
-test "it may close a quotation" { expect_left_alone("The ''top 24'' are here.") }
+test "a doubled mark may close a quotation" { expect_left_alone("The ''top 24'' are here.") }
 
-test "even where a quotation's marks differ, and a word beside it points to inches" {
+test "a doubled mark closes a quotation even if the marks differ and a word points to inches" {
   (opening, closing) = each(("''", "''"), ("``", "''"), ("‘‘", "’’"), ("’’", "’’"), ("′′", "′′"))
   expect_left_alone("The {opening}top 24{closing} high schools")
 }
@@ -27,7 +27,7 @@ const leads =
 const numbers = "2|10|24|1.5|3/4|10½|ten|-4"
 const tails = "|.| wide| of rain| screen|-long|W|wide|s|x36#| x 3'| to 30# long| (61 cm)| 6|, 2 ft"
 
-test "in any text, it's read just as a quotation mark is" (seed: u64) {
+test "in any text, a doubled mark is read just as a quotation mark is" (seed: u64) {
   var rng = random.new(seed)
   for _ in 0..50 {
     var template = draw(edit rng, leads)

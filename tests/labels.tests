@@ -13,7 +13,7 @@ test "a label isn't converted" {
   expect with_customary("Version 2 - 10 kg") == "Version 2 - 10 kg (22 lb)"
 }
 
-test "a range is" {
+test "a range that looks like a label and an amount is converted" {
   expect with_metric("Each room 100-500 sq ft") == "Each room 100-500 sq ft (9-46 m²)"
   expect with_metric("Walk 5 - 10 miles.") == "Walk 5 - 10 miles (8 - 16 kilometers)."
 }
@@ -59,12 +59,12 @@ test "any label stays as it's written, and what follows is converted as it is al
   }
 }
 
-test "each of those nouns takes a label, anywhere in a sentence" {
+test "each noun such as room takes a label, anywhere in a sentence" {
   noun = each(nouns)
   expect to_metric("{noun} 1 - 5 mi, {noun} 2 - 10 mi") == "{noun} 1 - 8 km, {noun} 2 - 16 km"
 }
 
-test "a number that isn't bare and whole, or has no spaced dash, still starts a range" {
+test "after room, a number that isn't bare and whole, or has no spaced dash, starts a range" {
   range = each(
     "2.5 - 10 ft",
     "2 1/2 - 10 ft",
@@ -82,7 +82,7 @@ test "a number that isn't bare and whole, or has no spaced dash, still starts a 
   expect_unclear("Room 2 -10 ft", :metric)
 }
 
-test "so does one that isn't right after such a noun" {
+test "a number that isn't right after a noun such as room still starts a range" {
   lead = each("Room: ", "Room (", "Room ~", "Rooms ", "Headroom ", "Room\n\n", "Room\n* ", "Room\t")
   expect to_metric("{lead}100 - 500 sq ft") == "{lead}9 - 46 m²"
 }
@@ -91,13 +91,13 @@ test "an amount that a dash joins to a date or a label is reported" {
   expect_one_unclear(each("Jan 3-4 inches", "Every day 5-10 miles are covered."), :metric)
 }
 
-test "it's reported as prose if its unit may be" {
+test "an amount that's tied to a date is reported as prose if its unit may be" {
   text = "On Jan 3-4 in Boston it snowed."
   expect_left_alone(text)
   expect outcomes(text, :metric) == [Outcome.may_be_prose]
 }
 
-test "one after a dash with spaces is still converted" {
+test "an amount after a date and a dash with spaces is still converted" {
   expect to_metric("Jan 3 - 4 inches") == "Jan 3 - 10 centimeters"
 }
 
@@ -140,17 +140,17 @@ test "any amount that any dash joins to any date or label stays, and is reported
   for amount in amounts { expect_reported(label + dash, amount) }
 }
 
-test "that goes for a date or a label in words, and for a day that looks like stones" {
+test "an amount is tied to a date or a label in words too, and to a day that looks like stones" {
   expect_reported(each("Jan three-", "July fourth-", "Jan 21st-", "day two-"), "10 miles")
   expect_one_unclear("Jan three-four inches", :metric)
 }
 
-test "such an amount may be in the target system, or have its conversion" {
+test "an amount that's tied to a date may be in the target system, or have its conversion" {
   expect outcomes("Jan 3-4 cm", :metric) == [Outcome.already_in_system]
   expect_left_alone("Jan 3-4 inches (10 cm)")
 }
 
-test "the rest of its range is left with it" {
+test "the rest of a range is left with an end that's tied to a date" {
   text = "Jan 3-4 inches to just over 10 inches"
   expect outcomes(text, :metric) == [Outcome.unclear, Outcome.unclear]
 }

@@ -14,11 +14,11 @@ test "a list that can't be read whole is refused" {
   )
 }
 
-test "one that rises to an and or an or is converted" {
+test "a list that rises to an and or an or is converted" {
   expect to_metric("Choose 25, 50 or 100 miles.") == "Choose 40, 80 or 160 kilometers."
 }
 
-test "so is one that shares a word such as million, in any order" {
+test "a list that shares a word such as million is converted, in any order" {
   expect to_metric("1, 1 and 1 million gallons") == "3.8, 3.8 and 3.8 million liters"
   expect to_metric("75, 68 and 72 million gallons") == "284, 257 and 273 million liters"
 }
@@ -69,7 +69,7 @@ test "any list is one finding, which is converted if it rises to an and or an or
   }
 }
 
-test "its numbers may be in any form" {
+test "a refused list's numbers may be in any form" {
   expect_one_unclear(
     each(
       "ten, five or two miles",

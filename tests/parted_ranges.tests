@@ -8,7 +8,7 @@ import ./helpers {
 }
 import ./model { Drawn, Model, Number, Stated, Written, expect_close, read_back }
 
-test "each end gets its own conversion, as with one" {
+test "each end of a parted range gets its own conversion, even if it's a foot" {
   words = each("just over", "well over", "at least", "a little more than", "close to", "**nearly**")
   expect with_metric("Expect 8 inches to {words} a foot of snow.")
     == "Expect 8 inches (20 centimeters) to {words} a foot (30 centimeters) of snow."
@@ -18,7 +18,7 @@ test "each end gets its own conversion, as with one" {
     == "Expect between about 20 centimeters and {words} 30 centimeters."
 }
 
-test "the ends share a unit, and keep their order" {
+test "the ends of a parted range with an a share a unit, and keep their order" {
   expect to_metric("half a mile to just over a mile")
     == "0.8 kilometers to just over 1.6 kilometers"
   expect to_metric("11.9 inches to just under a foot")
@@ -26,7 +26,7 @@ test "the ends share a unit, and keep their order" {
   expect to_metric("10 cm to just over a foot") == "10 cm to just over 30 centimeters"
 }
 
-test "neither end is converted without the other" {
+test "neither end of a parted range with an a is converted without the other" {
   (text, first, second) = each(
     ("a foot to just over two feet.", Outcome.may_be_prose, Outcome.may_be_prose),
     ("two point five inches to just over a foot", Outcome.unclear, Outcome.unclear),
@@ -41,7 +41,7 @@ test "neither end is converted without the other" {
   expect outcomes(text, :metric)[..2] == [first, second]
 }
 
-test "any such range keeps one unit, its precision and its order" (
+test "any parted range with an a keeps one unit, its precision and its order" (
   hundredths: u16,
   is_first: Bool,
 ) {
@@ -72,14 +72,14 @@ test "any such range keeps one unit, its precision and its order" (
   }
 }
 
-test "ends that each have a number share a unit too" {
+test "parted ends that each have a number share a unit" {
   expect with_metric("It is from 0.5 miles to just over 1 mile.")
     == "It is from 0.5 miles (0.8 kilometers) to just over 1 mile (1.6 kilometers)."
   expect to_metric("From 6 inches to a maximum of 4 feet.")
     == "From 0.15 meters to a maximum of 1.2 meters."
 }
 
-test "and they don't cross" {
+test "the ends of a parted range don't cross" {
   expect to_customary("Stages run from 98 km to just over 100 km.")
     == "Stages run from 61 mi to just over 62 mi."
 }
@@ -93,7 +93,7 @@ test "a change and the temperature that it led to are no range" {
   expect to_metric("It fell 9°F to just over 5°F.") == "It fell 5°C to just over 5°F."
 }
 
-test "nor is an amount and a thing that it goes in, a date or an aside" {
+test "an amount makes no range with a thing that it goes in, a date or an aside" {
   (first, gap, second) = each(
     ("2 cups", " to a ", "3-quart pot"),
     ("2 cups", " to a deep ", "3-quart pot"),
@@ -140,7 +140,7 @@ fn in_full(number: Number, unit: Model) -> Text {
   "{number.text} {if unit == :inch { "inches" } else { unit.symbol }}"
 }
 
-test "any range gets the units and figures that it would without those words" (
+test "any range gets the same units and figures with words such as just over" (
   low: Drawn,
   high: Drawn,
   choices: [u8; 3],
@@ -158,7 +158,7 @@ test "any range gets the units and figures that it would without those words" (
   }
 }
 
-test "so does one whose ends nearly meet" (low: Written) {
+test "ends that nearly meet get the same figures with just over" (low: Written) {
   high = Written { ..low, digits: low.digits - low.digits.sign() }
   for unit in Model.all.filter(own => own != :stone) {
     template = "{in_full(low.number(), unit)} to @{in_full(high.number(), unit)}"
@@ -166,7 +166,7 @@ test "so does one whose ends nearly meet" (low: Written) {
   }
 }
 
-test "so do ranges of changes, compounds and the like, whatever the words" {
+test "ranges of changes, compounds and the like get the same figures with any parting words" {
   template = each(
     "It was 5°F to @10°F warmer.",
     "a swing of 20°F to @30°F",
@@ -186,7 +186,7 @@ test "so do ranges of changes, compounds and the like, whatever the words" {
   for words in qualifiers { expect_same_without_words(template, words, :metric) }
 }
 
-test "an end with a number isn't converted without the other either" {
+test "a parted end with a number isn't converted without the other" {
   (text, first, second) = each(
     ("5 in to just over 2 feet", Outcome.may_be_prose, Outcome.may_be_prose),
     ("in a range of -40°F to just over 120°F", Outcome.unclear, Outcome.unclear),
@@ -216,7 +216,7 @@ test "a pair that only its sizes would make a range of changes is refused" {
   expect_both_unclear("A drop of 20°F to near 32°F.", :metric)
 }
 
-test "one that its words settle is converted" {
+test "a pair that its words make a range of changes is converted" {
   expect to_metric("A swing of 40°F to just over 70°F.") == "A swing of 22°C to just over 39°C."
   expect to_metric("A rise of 20°F to just over 30°F above normal.")
     == "A rise of 11°C to just over 16.7°C above normal."
@@ -228,7 +228,7 @@ test "one that its words settle is converted" {
     == "A rise of 6.7°C to just over 11°C to at least 14°C above normal."
 }
 
-test "so is one that ends as a temperature, or is one finding" {
+test "a pair after a noun is converted if it ends as a temperature, or is one finding" {
   expect to_metric("A drop of 20°F to just under 50°F.") == "A drop of 11°C to just under 10°C."
   expect to_metric("The change gave a range of 20°F to just over 30°F.")
     == "The change gave a range of -6.7°C to just over -1°C."
@@ -277,7 +277,7 @@ test "whatever the sizes, where a change led is converted as a temperature or re
   }
 }
 
-test "that holds across scales, and for ends that aren't single amounts" {
+test "a change and a near amount are refused across scales, and if an end has several amounts" {
   expect outcomes("A rise of 12°C to just over 30°F", :metric)
     == [Outcome.already_in_system, Outcome.unclear]
   expect_both_unclear("A rise of 18 to 20°F to just over 30 ± 2°F", :metric)

@@ -53,7 +53,7 @@ const unread: List<Text> = [
   "one and half",
 ]
 
-test "it's refused with spaces or hyphens, in any capitals, and in a range" {
+test "part of a number is refused with spaces or hyphens, in any capitals, and in a range" {
   number = each(unread)
   takes_singular = number.ends_with(" a") or number.ends_with("half")
   phrase = "{number} {if takes_singular { "mile" } else { "miles" }}"
@@ -64,7 +64,7 @@ test "it's refused with spaces or hyphens, in any capitals, and in a range" {
   if not takes_singular { expect_one_unclear("It is {number} or 9 miles.", :metric) }
 }
 
-test "so is one that's parted by a comma, by digits or by emphasis" {
+test "a number in words that's parted by a comma, by digits or by emphasis is refused" {
   expect_one_unclear(
     each(
       "two thousand, five hundred miles",
@@ -81,7 +81,7 @@ test "so is one that's parted by a comma, by digits or by emphasis" {
   )
 }
 
-test "a count is kept" {
+test "a count before a hyphenated amount is kept" {
   expect with_metric("Buy two fifteen-ounce cans.") == "Buy two fifteen-ounce (430-gram) cans."
   expect with_metric("Buy two 15-ounce cans.") == "Buy two 15-ounce (430-gram) cans."
   expect to_metric("Run ten half-mile laps, or a dozen five- to ten-mile ones.")

@@ -41,7 +41,7 @@ test "an amount in any form and unit stays within half of its last digit" (drawn
   }
 }
 
-test "so does a whole number with a plain fraction, reduced or not" (
+test "a whole number with a plain fraction, reduced or not, stays within its precision" (
   whole: u16,
   choices: [u8; 2],
   is_hyphenated: Bool,
@@ -89,7 +89,7 @@ fn relative_of(unit: Model, choice: u8) -> Model {
   pick(relatives, choice)
 }
 
-test "so does one whose ends are in different units or systems" (
+test "a range across units or systems keeps one unit, its precision and its order" (
   low: Drawn,
   high: Drawn,
   choice: u8,
@@ -100,7 +100,7 @@ test "so does one whose ends are in different units or systems" (
   }
 }
 
-test "so does one whose ends nearly meet in different units" (
+test "a range whose ends nearly meet in different units keeps its precision and its order" (
   low: Written,
   places: Places,
   choice: u8,
@@ -114,7 +114,7 @@ test "so does one whose ends nearly meet in different units" (
   }
 }
 
-test "a change of temperature is as precise, and has no zero" (
+test "a change of temperature keeps its precision, and has no zero" (
   low: Drawn,
   high: Drawn,
   choice: u8,
@@ -134,7 +134,7 @@ fn as_tolerance(number: Number, unit: Model) -> Stated {
   Stated { number: Number { ..number, text: "±{number.text}" }, unit, sense: :change }
 }
 
-test "a range of tolerances keeps its order too" (low: Written, places: Places, choice: u8) {
+test "a range of tolerances keeps its order" (low: Written, places: Places, choice: u8) {
   size = Written { digits: low.digits.abs(), places: low.places }.number()
   for unit in Model.all {
     (first, other) = (as_tolerance(size, unit), relative_of(unit, choice))
@@ -175,7 +175,7 @@ test "each of a list or a set of dimensions keeps its own precision" (series: Se
   }
 }
 
-test "so do an amount and its tolerance" (amount: Drawn, tolerance: Drawn) {
+test "an amount and its tolerance each keep their own precision" (amount: Drawn, tolerance: Drawn) {
   for unit in Model.all {
     expect_sound_series([in_series(amount, unit), in_series(tolerance, unit, :change)], " ± ")
   }

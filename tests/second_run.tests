@@ -17,7 +17,7 @@ test "a sentence that a second run would change is left alone, and the others ar
   expect remeasure.find(text, units, :customary)[3].start == 27
 }
 
-test "so is one whose conversion would join it to the sentence before" {
+test "a sentence is left alone if its conversion would join it to the one before" {
   text = "It was cold. Minus -5°C."
   expect to_customary(text) == text
   expect remeasure.find(text, units, :customary)[0].outcome == :unstable

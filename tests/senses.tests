@@ -12,13 +12,13 @@ fn expect_no_change(text: Str) {
   expect [Outcome.converted("35°C"), Outcome.unclear].has(last_outcome(text, :metric))
 }
 
-test "one that describes a thing is never a change, whatever comes before it" {
+test "a temperature that describes a thing is never a change, whatever comes before it" {
   lead = each("Add", "another", "use warm", "with cool", "caused by", "rising", "a drop of")
   thing = each("water", "milk", "air", "oil", "day", "nights", "heat", "weather", "temperatures")
   expect_no_change("{lead} 95°F {thing}")
 }
 
-test "nor is a threshold, whatever its sentence goes on to say" {
+test "a threshold is never a change, whatever its sentence goes on to say" {
   lead = each("At", "Above", "below about", "Temperatures over", "A fever of", "Highs of")
   rest = each(
     "more water evaporates",
@@ -34,7 +34,7 @@ test "nor is a threshold, whatever its sentence goes on to say" {
   expect_no_change("{lead} 95°F {rest}.")
 }
 
-test "nor is one whose cue has another meaning" {
+test "a temperature whose cue has another meaning is never a change" {
   expect_no_change(
     each(
       "a pleasantly warm 95°F",
@@ -45,7 +45,7 @@ test "nor is one whose cue has another meaning" {
   )
 }
 
-test "a plain change with such words around it is still converted" {
+test "a plain change is still converted beside words such as at, over and add" {
   text = each(
     "Bake at 18°F lower than usual.",
     "Bake at 18°F less.",
@@ -59,7 +59,7 @@ test "a plain change with such words around it is still converted" {
   expect last_outcome(text, :metric) == :converted("10°C")
 }
 
-test "one that's refused since it may be a change is still a hint" {
+test "a temperature that's refused since it may be a change is still a hint" {
   text = each("It hit 104°F—20°F above normal", "At 20°F higher today") + ", and May had 5°F."
   expect to_metric(text) == text
 }

@@ -7,7 +7,7 @@ test "a range is converted as a whole" {
   expect to_metric("a 5- to 10-mile hike") == "an 8- to 16-kilometer hike"
 }
 
-test "both ends get the same unit" {
+test "both ends of a range get the same unit" {
   expect to_metric("2 to 9 ft") == "0.6 to 2.7 m"
   expect to_metric("between 900 feet and 2 miles") == "between 0.274 kilometers and 3.2 kilometers"
   expect to_metric("500 m to 2 mi") == "0.5 km to 3.2 km"
@@ -15,7 +15,9 @@ test "both ends get the same unit" {
 
 test "close ends stay apart and in order" { expect to_metric("299–300 mi") == "481–483 km" }
 
-test "so do close tolerances" { expect to_metric("±1 oz to ±28 g") == "±28.3 g to ±28 g" }
+test "close tolerances stay apart and in order" {
+  expect to_metric("±1 oz to ±28 g") == "±28.3 g to ±28 g"
+}
 
 test "dimensions share a unit, and a count doesn't" {
   expect to_metric("10 by 12 feet; 2×4×8 ft") == "3 by 3.7 meters; 0.6×1.2×2.4 m"
@@ -31,11 +33,11 @@ test "lists and tolerances share a unit" {
   expect to_customary("100 ± 0.5 mm; 100 +/-5 kg") == "3.937 ± 0.02 in; 220 +/-11 lb"
 }
 
-test "so does a tolerance whose sign has lost its minus" {
+test "a tolerance whose sign has lost its minus shares its amount's unit" {
   expect to_customary("100 +/ 5 mm") == "3.94 +/ 0.2 in"
 }
 
-test "a number that counts something else is no part of it" {
+test "a number that counts something else is no part of a series" {
   expect to_metric("from 3 mi in 1990 to 5 mi") == "from 5 km in 1990 to 8 km"
   expect to_metric("On May 3, 5 or 10 mi") == "On May 3, 8 or 16 km"
   expect to_metric("He was 25 and 165 lb. Day 2 - 5 mi") == "He was 25 and 75 kg. Day 2 - 8 km"
@@ -62,7 +64,7 @@ test "one end is not converted without the other, nor an amount without its tole
   expect_left_alone(each("5 to just over 10 miles", "fifteen to just over 20 miles", "100 mm ± 2"))
 }
 
-test "whatever stands between its ends, both are converted or neither is" {
+test "whatever stands between a range's ends, both are converted or neither is" {
   link = each(" to ", " or ", " and ", " thru ", " until ", "+ to ", "** to ", "–", " - ", " -")
   for hedge in ["", "~", ">", "about ", "just over ", "at least ", "as far as ", "a maximum of "] {
     text = "5{link}{hedge}10 mi"
@@ -85,14 +87,14 @@ test "an end in words is converted with the other, or keeps it from being conver
   expect_left_alone("a dozen to just over 200 mi")
 }
 
-test "so does a bare number that comes after the unit" {
+test "a bare number that's linked after a unit keeps the amount from being converted" {
   link = each(" ± ", " +/-", " to ", " to about ", "–", " or ", " x ", " by ")
   for end in ["", ".", ", he said", ")", "\n"] { expect_left_alone("30 yd{link}40{end}") }
   expect_left_alone("from about 5 mi to 10 a day")
   expect_left_alone("between 5 mi and about 10 a day")
 }
 
-test "a number that says something else doesn't" {
+test "a bare number that says something else doesn't keep an amount from being converted" {
   text = each(
     "5 mi or 10 minutes",
     "5 mi ± 2%",

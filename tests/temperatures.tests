@@ -32,7 +32,7 @@ test "a temperature is converted with its scale's zero" {
   expect to_metric(text) == text.replace("50°F", "10°C")
 }
 
-test "a change is converted without it" {
+test "a change is converted without its scale's zero" {
   text = each(
     "9°F warmer",
     "9°F colder the next day",
@@ -58,7 +58,7 @@ test "a change is converted without it" {
   expect to_metric(text) == text.replace("9°F", "5°C")
 }
 
-test "one phrase can hold both" {
+test "one phrase can hold both a change and a temperature" {
   expect to_metric("rose 9°F to 68°F") == "rose 5°C to 20°C"
   expect to_metric("rose from 50°F to 68°F") == "rose from 10°C to 20°C"
   expect to_metric("rose by 9 to 18°F") == "rose by 5 to 10°C"
@@ -72,7 +72,7 @@ test "a tolerance is a change, whatever leads to it" {
   expect to_metric("{lead} ±9°F to ±18°F") == "{lead} ±5°C to ±10°C"
 }
 
-test "one that could be either is left alone, and reported" {
+test "what could be a temperature or a change is left alone, and reported" {
   text = each(
     "rose 2°F to 4°F",
     "climbed over 10°F",
@@ -129,7 +129,7 @@ test "every way to write a tolerance gives a change, or is left alone" {
   expect to_metric("68 {sign}9°F to 86°F") == "20 {sign}5°C to 30°C"
 }
 
-test "its sign may touch both numbers" {
+test "a tolerance's sign may touch both numbers" {
   sign = each("±", "+/-", "+/−", "+-")
   expect to_metric("68{sign}9°F") == "20{sign}5°C"
 }
@@ -149,7 +149,7 @@ test "a sign is read after a dash or a slash" {
   expect_left_alone("14°F/-10°C")
 }
 
-test "a frost doesn't become a mild day" {
+test "a range whose spoken minus may cover both ends is refused" {
   expect_one_unclear("It was minus 10-15°C.", :customary)
   expect_one_unclear("It was negative 10°F–15°F.", :metric)
 }
@@ -172,7 +172,7 @@ test "an end that a spoken sign may cover is never converted as one above zero" 
   expect_one_unclear("It was 5 or {sign}10{dash}15°C.", :customary)
 }
 
-test "one with its own sign is converted, and so is any other quantity" {
+test "after a spoken minus, an end with its own sign is converted, as is any other quantity" {
   sign = each("minus ", "negative ")
   expect to_customary("{sign}10–+15°C") == "14 to +59°F"
   expect to_customary("{sign}10 – {sign}15°C") == "14 – 5°F"

@@ -18,7 +18,7 @@ test "a total is left alone, and reported" {
   expect_unclear("One in four hectares is lost.", :customary)
 }
 
-test "an amount after any other number is converted" {
+test "an amount after a number that isn't its share is converted" {
   (head, result, tail) = each(
     ("Half of the 10 miles", "16 kilometers", " is paved."),
     ("They paved 10 percent of the 500 miles", "800 kilometers", "."),
@@ -55,7 +55,7 @@ test "a share or a total may have any form" {
   expect_unclear(text, :metric)
 }
 
-test "nothing else is a share" {
+test "a fraction, a price, a code or a number that's too large or far off is no share" {
   (head, amount) = each(
     ("1/2 of the", "10 miles"),
     ("two-thirds of", "10 miles"),
@@ -78,7 +78,7 @@ test "nothing else is a share" {
   expect to_metric("{head} {amount}") == "{head} {to_metric(amount)}"
 }
 
-test "the last part of a compound isn't one" {
+test "the last part of a compound isn't a share" {
   expect to_metric("He is 6 ft 2 in the 100 yards.") == "He is 1.88 m in the 90 meters."
 }
 

@@ -25,7 +25,7 @@ test "a fraction in words is converted" {
   expect with_metric(head.replace(" (700 milliliters)", "") + tail) == "{head} ({result}){tail}"
 }
 
-test "so is a change of temperature" {
+test "a change of temperature by a fraction in words is converted" {
   expect with_customary("It warmed by half a degree Celsius.")
     == "It warmed by half a degree Celsius (0.9 degrees Fahrenheit)."
   expect to_customary("two-tenths of a degree Celsius warmer")
@@ -79,7 +79,7 @@ test "an a is replaced with its fraction, unless a hyphen joins that to the unit
   expect to_metric("It rained. An eighth-of-a-mile walk") == "It rained. A 200-meter walk"
 }
 
-test "other words aren't measurements" {
+test "a word such as third or quarter that's prose makes no measurement" {
   text = each(
     "She poured a third cup.",
     "They cost a quarter a pound.",
@@ -102,7 +102,7 @@ test "a fraction may start a range" {
   expect to_metric(words) == to_metric(digits)
 }
 
-test "one that's part of something else doesn't" {
+test "a fraction that's part of something else doesn't start a range" {
   lead = each(
     "It rose in the third quarter to ",
     "It fell by two-thirds to ",
@@ -123,7 +123,7 @@ test "and a half after a unit belongs to it" {
   expect to_metric("It was late. A mile-and-a-half walk") == "It was late. A 2.4-kilometer walk"
 }
 
-test "it gives what the digits do" {
+test "and a half after a unit gives what the digits do" {
   (words, digits) = each(
     ("an inch and a half", "1 1/2 inches"),
     ("one mile and a half", "1 1/2 miles"),
@@ -137,7 +137,7 @@ test "it gives what the digits do" {
   expect to_metric(words) == to_metric(digits)
 }
 
-test "it doesn't if a hyphen or another unit follows" {
+test "and a half doesn't belong to a unit if a hyphen or another unit follows" {
   expect to_metric("3 miles and a half-hour") == "5 kilometers and a half-hour"
   expect to_metric("a cup and a half teaspoon") == "a cup and 2.5 milliliters"
   expect to_metric("2 cups and a half-teaspoon") == "470 milliliters and a 2.5-milliliter"

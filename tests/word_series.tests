@@ -38,7 +38,7 @@ test "a closing hundred or thousand is shared" {
   expect to_metric("{words} miles") == to_metric("{digits} miles")
 }
 
-test "it isn't shared with a number that it wouldn't suit" {
+test "a closing hundred or thousand isn't shared with a number that it wouldn't suit" {
   (words, digits) = each(
     ("fifty to two hundred", "50 to 200"),
     ("ten to two hundred", "10 to 200"),

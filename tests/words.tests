@@ -52,7 +52,7 @@ test "any whole number gives what its digits do, in any unit and style" (
   }
 }
 
-test "so does a count of hundreds" {
+test "a count of hundreds gives what its digits do" {
   (count, rest) = (each(11..=99), each(0, 50))
   words = "{spell(count)} hundred{if rest == 0 { "" } else { " and fifty" }}"
   expect to_metric("{words} mi") == to_metric("{in_digits(count * 100 + rest)} mi")
@@ -75,12 +75,12 @@ test "a measurement that opens a sentence is converted" {
     == "It was late. 160 kilometers remained. A 160-kilometer race is long."
 }
 
-test "a hint carries on into such a sentence, as with digits" {
+test "a hint carries on into a sentence that opens with a number, in words or digits" {
   days = each("5", "Five")
   expect last_outcome("Warming is real. {days} days saw 2°C.", :customary) == :unclear
 }
 
-test "a temperature is told from a change" {
+test "a temperature in words is told from a change" {
   expect with_customary("It was minus five degrees Celsius.")
     == "It was minus five degrees Celsius (23 degrees Fahrenheit)."
   expect with_customary("It was two degrees Celsius warmer.")
@@ -90,14 +90,14 @@ test "a temperature is told from a change" {
   expect last_outcome("Limit warming to two degrees Celsius.", :customary) == :unclear
 }
 
-test "the writer's own conversion is kept" {
+test "the writer's own conversion is kept if either side is in words" {
   text = each("It is five miles (8 km) away.", "It is 5 miles (eight kilometers) away.")
   expect_left_alone(text)
   expect outcomes(text, each(:metric, :customary))
     == [Outcome.already_converted, Outcome.already_converted]
 }
 
-test "other words aren't measurements" {
+test "a number word before prose or a symbol that needs context makes no measurement" {
   text = each(
     "Have a cup of tea.",
     "Only one in five agreed.",
@@ -124,7 +124,7 @@ test "feet and pounds may be prose" {
   expect last_outcome(text, :metric) == :may_be_prose
 }
 
-test "context shows that they're units" {
+test "context shows that feet and pounds after words are units" {
   (head, result, tail) = each(
     ("We had two feet", "60 centimeters", " of snow."),
     ("It is one foot", "30 centimeters", " deep."),
