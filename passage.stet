@@ -11,6 +11,7 @@ pub fn convert(text: Str, units: UnitTable, system: System, placement: Placement
 
   var out = "", rest = text
   while rest != "" {
+    // A second run would leave all that has been written so far.
     invariant is_settled(out, units, system)
     invariant out == "" or rest == "" or is_break(last_sentence(out, units), rest, units)
     invariant if is_settled(text, units, system) {
@@ -19,7 +20,6 @@ pub fn convert(text: Str, units: UnitTable, system: System, placement: Placement
 
     next = splitting.first_sentence(rest, units)
     converted = sentence.convert(next, units, system, placement)
-    prove next.bytes == rest.bytes[..next.size] and first_end(rest, units) == next.size
     proof splitting.first_stands_alone(last_sentence(out, units), rest, next.size, units)
     proof stays_settled(out, converted, units, system)
     out.add(converted)

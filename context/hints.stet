@@ -46,7 +46,6 @@ pub fn mark_hinted(found: [Measurement], is_paired: [Bool]) -> List<Bool> {
   var is_marked = List.filled(found.size, false), has_earlier_hint = false
   last = find_last_small(found) else return is_marked
   for index, current in found[..=last] {
-    invariant is_marked.size == found.size
     invariant index > last or has_earlier_hint == has_hint_among(found, is_paired, index)
     invariant every at in 0..found.size {
       is_marked[at] == (at < index and is_hinted(found, is_paired, at))
@@ -67,8 +66,6 @@ fn find_last_small(found: [Measurement]) -> Size? {
   claim every at in (result else -1) + 1..found.size { not is_small(found[at]) }
 
   for index in reverse 0..found.size {
-    invariant every at in index + 1..found.size { not is_small(found[at]) }
-
     if is_small_temperature(found[index]) { return index }
   }
 

@@ -112,7 +112,6 @@ proof fn stays_on_its_side(moved: Fraction, own: Fraction, other: Fraction) {
   spec width = other.minus(own).top
   spec span = max(width, -width)
   prove 2 * max(shift, -shift) * (own.bottom * other.bottom) < span * (moved.bottom * own.bottom)
-  prove moved.minus(middle).top == 2 * shift * other.bottom - width * moved.bottom
 }
 
 pub proof fn at_most_is_transitive(low: Fraction, middle: Fraction, high: Fraction) {

@@ -123,6 +123,7 @@ pub fn first_sentence(text: Str, units: UnitTable) -> Str {
   claim text == "" or is_first_end(text, result.size, units)
 
   for at in 1..text.size {
+    // So the break that's found is the first.
     invariant has_no_break(text, at, units)
 
     if not follows_space(text, at) { continue }
